@@ -1,0 +1,20 @@
+// Times of day. Guns are fired on the minute, and boats are followed to the second.
+
+pub const last_minute = 24 * 60 - 1
+
+// Minutes since midnight.
+pub type Minute = Int where 0 <= it <= last_minute
+
+// An expected finish can fall after midnight, so this takes any count of minutes.
+pub fn time_text(minute: Int) -> Text {
+  "{(minute / 60 % 24).zero_pad(2)}:{(minute % 60).zero_pad(2)}"
+}
+
+pub fn length_text(minutes: Int) -> Text {
+  if minutes < 60 { "{minutes} min" } else { "{minutes / 60} h {(minutes % 60).zero_pad(2)} min" }
+}
+
+expect time_text(13 * 60 + 5) == "13:05"
+expect time_text(24 * 60 + 20) == "00:20"
+expect length_text(59) == "59 min"
+expect length_text(65) == "1 h 05 min"
