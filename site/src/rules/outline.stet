@@ -1,0 +1,48 @@
+// The branches of a running order: races hold starts, which hold fleets, which sail laps.
+import json { Json }
+import ./clock { Minute }
+import ./fleets { Fleet }
+
+pub const most_laps = 4
+pub const longest_gap = 30
+
+pub type Laps = Int where 1 <= it <= most_laps
+pub type Gap = Int where 0 <= it <= longest_gap
+
+// One fleet's part in one race.
+pub data Entry is Json { key id: Int, fleet: Fleet, laps: Laps }
+
+// `gap` is how many minutes longer than it has to that the start waits.
+pub data Start is Json { key id: Int, entries: List<Entry>, gap: Gap = 0 }
+
+// A race holds only the starts that are still waiting.
+pub data Race is Json { key number: Int, starts: List<Start> }
+
+// A start that has gone is kept apart from its race, where no move can reach it.
+pub data Gone is Json { race: Int, gun: Minute, start: Start }
+
+// The position of a race in the order, and of a start in that race.
+pub data Place { race: Size, start: Size }
+
+pub fn Start.fleets(self) -> List<Fleet> { @entries.map(entry => entry.fleet) }
+
+pub fn find_start(races: [Race], id: Int) -> Place? {
+  for race, it in races {
+    if it.starts.find_where(start => start.id == id) is some(start) { return Place { race, start } }
+  }
+
+  none
+}
+
+// Returns the place of the entry's start, and the entry's position in that start.
+pub fn find_entry(races: [Race], id: Int) -> (Place, Size)? {
+  for race, it in races {
+    for start, holder in it.starts {
+      if holder.entries.find_where(entry => entry.id == id) is some(at) {
+        return (Place { race, start }, at)
+      }
+    }
+  }
+
+  none
+}
