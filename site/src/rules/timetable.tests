@@ -1,0 +1,32 @@
+import ./outline { Gap, Laps }
+
+const medium = Winds { first: :medium }
+
+fn start_of(fleet: Fleet, laps: Laps, gap: Gap = 0) -> Start {
+  Start { id: 0, entries: [Entry { id: 0, fleet, laps }], gap }
+}
+
+fn guns(gone: [Gone], starts: List<Start>, hold: Minute) -> List<Int> {
+  schedule(gone, [Race { number: 1, starts }], hold, medium).map(slot => slot.gun)
+}
+
+test "starts go five minutes apart, plus any gap" {
+  starts: List<Start> = [start_of(:skiffs, 2), start_of(:lasers, 2), start_of(:toppers, 2, gap: 10)]
+  expect guns([], starts, 780) == [780, 785, 800]
+}
+
+test "a fleet waits for its last boat, and then ten minutes" {
+  // Two laps take the last Laser 33:20, so it's in by 13:34 and rested by 13:44.
+  starts: List<Start> = [start_of(:lasers, 2), start_of(:skiffs, 1), start_of(:lasers, 1)]
+  slots = schedule([], [Race { number: 1, starts }], 780, medium)
+  expect slots.map(slot => slot.gun) == [780, 785, 824]
+  expect resting_fleet(slots, 1, medium) is none
+  expect resting_fleet(slots, 2, medium) == :lasers
+}
+
+test "a hold delays the waiting starts and not the gone ones" {
+  gone = [Gone { race: 1, gun: 780, start: start_of(:lasers, 2) }]
+  expect guns(gone, [start_of(:skiffs, 2), start_of(:lasers, 1)], 800) == [780, 800, 824]
+}
+
+expect guns([], [], 780).is_empty()
