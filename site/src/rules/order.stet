@@ -1,0 +1,74 @@
+// A whole running order, and the ways to find things in it.
+import json { Json }
+import ./fleets { Fleet }
+import ./outline { Gone, Place, Race, Start, find_entry, find_start }
+import ./refusal { Refusal }
+
+pub data Order is Json { gone: List<Gone> = [], races: List<Race> }
+
+pub fn Order.race_position(self, number: Int) -> Size {
+  @races.find_where(race => race.number == number) else fail Refusal.missing
+}
+
+pub fn Order.waiting_start(self, id: Int) -> Place {
+  if @gone.first_where(it => it.start.id == id) is some(fired) {
+    fail Refusal.start_has_gone(fired.gun)
+  }
+
+  find_start(@races, id) else fail Refusal.missing
+}
+
+pub fn Order.waiting_entry(self, id: Int) -> (Place, Size) {
+  if @gone.first_where(it => it.start.entries.any(entry => entry.id == id)) is some(fired) {
+    fail Refusal.start_has_gone(fired.gun)
+  }
+
+  find_entry(@races, id) else fail Refusal.missing
+}
+
+pub fn Order.start_at(self, place: Place) -> Start { @races[place.race].starts[place.start] }
+
+// The places of the waiting starts, in the order that they'll go.
+pub fn Order.places(self) -> List<Place> {
+  var places = List<Place>()
+  for race, it in @races {
+    for start in 0..it.starts.size { places.push(Place { race, start }) }
+  }
+
+  places
+}
+
+pub fn Order.has_begun(self, race: Int) -> Bool { @gone.any(it => it.race == race) }
+
+// All of a race's starts, whether they've gone or not.
+pub fn Order.starts_of(self, race: Race) -> List<Start> {
+  @gone.filter(it => it.race == race.number).map(it => it.start) + race.starts
+}
+
+pub fn Order.fleets_of(self, race: Race) -> List<Fleet> {
+  @starts_of(race).flat_map(start => start.fleets())
+}
+
+// A race takes no more starts once a later one has begun.
+pub fn Order.refuse_closed_race(self, position: Size) {
+  latest = @gone.last() else return
+  if @races[position + 1..].any(race => race.number == latest.race) {
+    fail Refusal.ahead_of_gone(latest.gun)
+  }
+}
+
+pub fn Order.refuse_repeated_fleet(self) {
+  for race in @races {
+    fleets = @fleets_of(race)
+    for at, fleet in fleets {
+      if fleets[..at].has(fleet) { fail Refusal.twice_in_race(fleet, race.number) }
+    }
+  }
+}
+
+// This id, and every one above it, is free for a new start or entry.
+pub fn Order.unused_id(self) -> Int {
+  starts = @races.flat_map(race => @starts_of(race))
+  ids = starts.flat_map(start => start.entries.map(entry => entry.id) + [start.id])
+  (ids.max() else 0) + 1
+}
