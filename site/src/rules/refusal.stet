@@ -1,6 +1,7 @@
 // Why a change wasn't made, and how that's explained.
 import ./clock { time_text }
 import ./fleets { Fleet }
+import ./outline { longest_gap, most_laps }
 
 pub type Refusal =
   | missing
@@ -12,6 +13,10 @@ pub type Refusal =
   | already_there
   | already_alone(Fleet)
   | twice_in_race(fleet: Fleet, race: Int)
+  | only_lap(Fleet)
+  | too_many_laps
+  | no_gap
+  | gap_too_long
 
 pub fn Refusal.reason(self) -> Text {
   match self {
@@ -24,5 +29,9 @@ pub fn Refusal.reason(self) -> Text {
     :already_there => "It is there already."
     :already_alone(fleet) => "The {fleet.label} already have a start of their own."
     :twice_in_race(fleet, race) => "The {fleet.label} would sail Race {race} twice."
+    :only_lap(fleet) => "The {fleet.label} have only one lap, and a race needs at least that."
+    :too_many_laps => "No fleet sails more than {most_laps} laps."
+    :no_gap => "That start has no extra wait, so it already goes as soon as it can."
+    :gap_too_long => "A start can wait at most {longest_gap} extra minutes."
   }
 }

@@ -1,0 +1,89 @@
+// The changes that add to what's waiting, or take from it.
+import ./branches
+import ./fleets { Fleet }
+import ./order { Order }
+import ./outline { Entry, Gap, Laps, Race, Start }
+import ./refusal { Refusal }
+
+pub const gap_step = 5
+
+pub type Amendment =
+  | add_lap(entry: Int)
+  | remove_lap(entry: Int)
+  | widen_gap(start: Int)
+  | narrow_gap(start: Int)
+  | add_fleet(race: Int, fleet: Fleet)
+  | add_race
+  | remove_fleet(entry: Int)
+  | remove_start(id: Int)
+  | remove_race(number: Int)
+
+pub table usual_laps(fleet: Fleet) -> Laps {
+  :skiffs or :fireballs             => 3
+  :lasers or :wayfarers or :toppers => 2
+  :optimists                        => 1
+}
+
+pub fn amend(edit order: Order, amendment: Amendment) {
+  claim identical(order.gone, old order.gone)
+
+  match amendment {
+    :add_lap(entry) => change_laps(edit order, entry, 1)
+    :remove_lap(entry) => change_laps(edit order, entry, -1)
+    :widen_gap(start) => change_gap(edit order, start, gap_step)
+    :narrow_gap(start) => change_gap(edit order, start, -gap_step)
+    :add_fleet(race, fleet) => add_fleet(edit order, race, fleet)
+    :add_race => add_race(edit order)
+    :remove_fleet(entry) => remove_fleet(edit order, entry)
+    :remove_start(id) => remove_start(edit order, id)
+    :remove_race(number) => remove_race(edit order, number)
+  }
+}
+
+fn change_laps(edit order: Order, id: Int, more: Int) {
+  (place, at) = order.waiting_entry(id)
+  edit entry = order.races[place.race].starts[place.start].entries[at]
+  limit = if more > 0 { Refusal.too_many_laps } else { Refusal.only_lap(entry.fleet) }
+  entry.laps = Laps.of(entry.laps + more) else fail limit
+}
+
+fn change_gap(edit order: Order, id: Int, more: Int) {
+  place = order.waiting_start(id)
+  edit start = order.races[place.race].starts[place.start]
+  limit = if more > 0 { Refusal.gap_too_long } else { Refusal.no_gap }
+  start.gap = Gap.of(start.gap + more) else fail limit
+}
+
+// The fleet gets a start of its own, at the end of the race.
+fn add_fleet(edit order: Order, number: Int, fleet: Fleet) {
+  position = order.race_position(number)
+  order.refuse_closed_race(position)
+
+  id = order.unused_id()
+  entry = Entry { id: id + 1, fleet, laps: usual_laps(fleet) }
+  order.races[position].starts.push(Start { id, entries: [entry] })
+}
+
+// A new race has every fleet, with the fastest first.
+fn add_race(edit order: Order) {
+  number = (order.races.map(race => race.number).max() else 0) + 1
+  order.races.push(Race { number, starts: [] })
+  for fleet in Fleet.all { add_fleet(edit order, number, fleet) }
+}
+
+fn remove_fleet(edit order: Order, id: Int) {
+  (place, at) = order.waiting_entry(id)
+  _ = order.races[place.race].starts[place.start].entries.remove(at)
+  branches.close_if_empty(edit order.races, place)
+}
+
+fn remove_start(edit order: Order, id: Int) {
+  place = order.waiting_start(id)
+  _ = order.races[place.race].starts.remove(place.start)
+}
+
+fn remove_race(edit order: Order, number: Int) {
+  position = order.race_position(number)
+  if order.has_begun(number) { fail Refusal.race_has_begun(number) }
+  _ = order.races.remove(position)
+}
