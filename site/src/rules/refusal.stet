@@ -17,6 +17,14 @@ pub type Refusal =
   | too_many_laps
   | no_gap
   | gap_too_long
+  | too_late_to_shorten(Fleet)
+  | nothing_waiting
+  | needs_warning
+  | resting(fleet: Fleet, until: Int)
+  | not_next
+  | not_due(gun: Int)
+  | past_midnight
+  | gun_since
 
 pub fn Refusal.reason(self) -> Text {
   match self {
@@ -33,5 +41,13 @@ pub fn Refusal.reason(self) -> Text {
     :too_many_laps => "No fleet sails more than {most_laps} laps."
     :no_gap => "That start has no extra wait, so it already goes as soon as it can."
     :gap_too_long => "A start can wait at most {longest_gap} extra minutes."
+    :too_late_to_shorten(fleet) => "The leading {fleet.label} have begun their last lap by now."
+    :nothing_waiting => "No start is waiting."
+    :needs_warning => "The next start needs its five minutes of warning."
+    :resting(fleet, until) => "The {fleet.label} won't have rested until {time_text(until)}."
+    :not_next => "Another start is due to go first."
+    :not_due(gun) => "That start isn't due until {time_text(gun)}."
+    :past_midnight => "That would put a start after midnight."
+    :gun_since => "A start has gone since then."
   }
 }

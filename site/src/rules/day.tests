@@ -1,0 +1,76 @@
+import ./samples { sketch, small_order }
+
+// The Skiffs went at 13:00. The Lasers' two laps from 13:05 end at 13:39, so they rest until 13:49.
+fn small_day() -> Day { Day(small_order(), 780, :medium) }
+
+fn guns(day: Day) -> List<Int> { day.slots().map(slot => slot.gun) }
+
+expect guns(small_day()) == [780, 785, 790, 829]
+
+test "a postponement moves all that's waiting, and can be taken back" {
+  later = small_day().after(:postpone, 780)
+  expect guns(later) == [780, 790, 795, 834]
+  expect guns(later.after(:bring_forward, 780)) == [780, 785, 790, 829]
+  expect guns(later.after(:bring_forward, 783)) == [780, 788, 793, 832]
+  expect later.after(:bring_forward, 785) fails Refusal.needs_warning
+}
+
+test "an overdue start is postponed from now" {
+  expect guns(small_day().after(:postpone, 800)) == [780, 805, 810, 849]
+}
+
+test "a start isn't brought forward into a fleet's rest" {
+  day = small_day().after(:mark_gone(20, 785), 785).after(:mark_gone(30, 790), 790)
+  expect day.after(:bring_forward, 790) fails Refusal.resting(:lasers, 829)
+}
+
+test "a lull lengthens the wait for a rest, and leaves an overdue gun alone" {
+  // In light air the last Laser needs 44:27 for two laps.
+  expect guns(small_day().after(:set_wind(:light), 780)) == [780, 785, 790, 840]
+  expect guns(small_day().after(:set_wind(:light), 787))[1] == 785
+}
+
+test "a fleet that's moved up to the next gun gets five minutes' warning" {
+  expect guns(small_day().after(:move(:start(30, :earlier)), 783))[1] == 788
+  expect guns(small_day().after(:move(:fleet(22, :later)), 783))[1] == 785
+}
+
+test "only the next start can go, once, and not before its time" {
+  day = small_day()
+  expect day.after(:mark_gone(30, 790), 790) fails Refusal.not_next
+  expect day.after(:mark_gone(20, 785), 784) fails Refusal.not_due(785)
+  expect day.after(:mark_gone(20, 784), 790) fails Refusal.not_due(785)
+
+  late = day.after(:mark_gone(20, 787), 787)
+  expect guns(late) == [780, 787, 792, 831]
+  expect late.after(:mark_gone(20, 792), 792) fails Refusal.start_has_gone(787)
+}
+
+test "a fleet that's racing is shortened until its leaders begin their last lap" {
+  // The leading Skiff takes ten minutes a lap.
+  expect sketch(small_day().after(:shorten(11), 799).order) == "1: S2 L2+T1 O1 | 2: L4 | 3:"
+  expect small_day().after(:shorten(11), 800) fails Refusal.too_late_to_shorten(:skiffs)
+}
+
+test "a fleet sails a race once, counting the starts that have gone" {
+  expect small_day().after(:move(:join(21, 40)), 780) fails Refusal.twice_in_race(:lasers, 2)
+  expect small_day().after(:amend(:add_fleet(1, :skiffs)), 780) fails Refusal.twice_in_race(
+    :skiffs,
+    1,
+  )
+}
+
+test "nothing is added or postponed past midnight, but the wind can always change" {
+  late = Day(small_order(), 1395, :medium)
+  expect late.after(each(Change.postpone, Change.amend(:add_race)), 780) fails Refusal.past_midnight
+  expect guns(late.after(:set_wind(:light), 780)) == [780, 1395, 1400, 1450]
+}
+
+test "an earlier version is restored, unless a gun has gone since" {
+  var day = small_day().after(:postpone, 780)
+  day.restore(small_day())
+  expect day == small_day()
+
+  day.apply(:mark_gone(20, 785), 785)
+  expect day.restore(small_day()) fails Refusal.gun_since
+}
