@@ -19,9 +19,8 @@ pub type Amendment =
   | remove_race(number: Int)
 
 pub table usual_laps(fleet: Fleet) -> Laps {
-  :skiffs or :fireballs             => 3
-  :lasers or :wayfarers or :toppers => 2
-  :optimists                        => 1
+  :skiffs or :fireballs or :lasers => 2
+  :toppers or :optimists           => 1
 }
 
 pub fn amend(edit order: Order, amendment: Amendment) {

@@ -23,8 +23,8 @@ test "a gap runs from nothing to half an hour" {
 }
 
 test "branches are added and removed" {
-  expect after(:add_fleet(2, :skiffs)) == "1: S3 L2+T1 O1 | 2: L4 S3 | 3:"
-  expect after(:add_race) == "1: S3 L2+T1 O1 | 2: L4 | 3: | 4: S3 F3 L2 W2 T2 O1"
+  expect after(:add_fleet(2, :skiffs)) == "1: S3 L2+T1 O1 | 2: L4 S2 | 3:"
+  expect after(:add_race) == "1: S3 L2+T1 O1 | 2: L4 | 3: | 4: S2 F2 L2 T1 O1"
   expect after(:remove_fleet(21)) == "1: S3 T1 O1 | 2: L4 | 3:"
   expect after(:remove_fleet(31)) == "1: S3 L2+T1 | 2: L4 | 3:"
   expect after(:remove_start(20)) == "1: S3 O1 | 2: L4 | 3:"

@@ -9,7 +9,6 @@ pub table Fleet | label: Str  | light: Speed | medium: Speed | fresh: Speed {
   skiffs        | "Skiffs"    | 45           | 72            | 96
   fireballs     | "Fireballs" | 40           | 60            | 76
   lasers        | "Lasers"    | 36           | 48            | 58
-  wayfarers     | "Wayfarers" | 32           | 45            | 54
   toppers       | "Toppers"   | 27           | 36            | 45
   optimists     | "Optimists" | 22           | 30            | 36
 }
