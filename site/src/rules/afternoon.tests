@@ -1,7 +1,6 @@
 // Whole afternoons of changes, chosen at random, with every rule checked after each one.
 import ./day { Change }
 import ./rearranging { Way }
-import ./refusal { Refusal }
 import ./samples { sketch }
 import ./wind { Wind }
 

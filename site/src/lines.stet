@@ -1,0 +1,104 @@
+// The day as the outline shows it, with a line for each race, start, fleet and lap.
+import ./rules/day { Day }
+import ./rules/fleets { Fleet }
+import ./rules/outline { Entry, Race }
+import ./rules/timetable { Slot, resting_fleet }
+import ./rules/wind { Winds }
+
+pub type Branch = race(number: Int) | start(id: Int) | fleet(entry: Int) | lap(entry: Int, lap: Int)
+
+pub fn Branch.id(self) -> Text {
+  match self {
+    :race(number) => "race-{number}"
+    :start(id) => "start-{id}"
+    :fleet(entry) => "fleet-{entry}"
+    :lap(entry, lap) => "lap-{entry}-{lap}"
+  }
+}
+
+// `span` has the minutes of the branch's start and finish, which an empty race lacks.
+pub data Line {
+  branch: Branch,
+  parent: Branch? = none,
+  title: Text,
+  note: Text = "",
+  span: (Int, Int)?,
+  fleet: Fleet? = none,
+  is_gone: Bool = false,
+}
+
+pub fn lines_of(day: Day) -> List<Line> {
+  slots = day.slots()
+  var lines = List<Line>()
+  for race in day.order.races {
+    lines.push(race_line(race, slots.filter(slot => slot.race == race.number), day.winds))
+    var number = 0
+    for at, slot in slots {
+      if slot.race != race.number { continue }
+      number += 1
+      lines.push(start_line(slot, number, reason_for_wait(slots, at, day.winds), day.winds))
+      for entry in slot.start.entries { lines.append(fleet_lines(slot, entry, day.winds)) }
+    }
+  }
+
+  lines
+}
+
+fn race_line(race: Race, slots: [Slot], winds: Winds) -> Line {
+  finish = slots.map(slot => slot.finish(winds)).max()
+  Line {
+    branch: :race(race.number),
+    title: "Race {race.number}",
+    note: if slots.is_empty() { "no starts" } else { slots.size.with_noun("start", "starts") },
+    span: finish.map(it => (slots[0].gun, it)),
+  }
+}
+
+fn start_line(slot: Slot, number: Int, note: Str, winds: Winds) -> Line {
+  Line {
+    branch: :start(slot.start.id),
+    parent: :race(slot.race),
+    title: "Start {number}",
+    note,
+    span: (slot.gun, slot.finish(winds)),
+    is_gone: slot.is_gone,
+  }
+}
+
+fn reason_for_wait(slots: [Slot], at: Size, winds: Winds) -> Text {
+  slot = slots[at]
+  if slot.is_gone or at == 0 { return "" }
+
+  var reasons = List<Text>()
+  if resting_fleet(slots, at, winds) is some(fleet) { reasons.push("after the {fleet.label} rest") }
+  if slot.start.gap > 0 { reasons.push("waits {slot.start.gap} min extra") }
+
+  reasons.join(", ")
+}
+
+// A lap runs from when the leaders begin it until the last boat ends it, so laps overlap a little.
+fn fleet_lines(slot: Slot, entry: Entry, winds: Winds) -> List<Line> {
+  var lines: List<Line> = [
+    Line {
+      branch: :fleet(entry.id),
+      parent: :start(slot.start.id),
+      title: entry.fleet.label,
+      note: entry.laps.with_noun("lap", "laps"),
+      span: (slot.gun, slot.finish_of(entry, winds)),
+      fleet: entry.fleet,
+    },
+  ]
+
+  passage = slot.passage(entry)
+  for lap in 1..=entry.laps {
+    span = (passage.lap_end(:leaders, lap - 1, winds), passage.lap_end(:tail, lap, winds))
+    lines.push(Line {
+      branch: :lap(entry.id, lap),
+      parent: :fleet(entry.id),
+      title: "Lap {lap}",
+      span,
+    })
+  }
+
+  lines
+}

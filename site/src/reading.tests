@@ -1,0 +1,14 @@
+// Ways for page tests to read and work the outline.
+import test_tabs { BrowserTab, css }
+
+pub fn line(tab: BrowserTab, branch: Str) -> Text {
+  tab.texts(css("[data-branch={branch}] > span")).join(" ")
+}
+
+pub fn outline(tab: BrowserTab) -> List<Text> {
+  tab.texts(css(".line > span")).chunks(2).map(parts => parts.join(" "))
+}
+
+pub fn sentences(tab: BrowserTab) -> List<Text> { tab.texts(css(".meeting")) }
+
+pub fn choose(tab: BrowserTab, branch: Str) { tab.click(css("[data-branch={branch}]")) }

@@ -1,0 +1,57 @@
+// The outline of races, starts, fleets and laps.
+import icons { Icon }
+import extra/tree_view
+import extra/viewers/trees
+import ./desk
+import ./lines { Line }
+import ./rules/clock { time_text }
+import ./rules/fleets { Fleet }
+import ./wording { warning_text }
+
+fn item_of(line: Line) -> trees.Item {
+  trees.Item { id: line.branch.id(), label: line.title, starts_open: line.fleet is none }
+}
+
+pub view RunningOrder() {
+  live by_id = Map.of(desk.lines, line => (line.branch.id(), line))
+  live outline = trees.from_records(desk.lines, item_of, line => line.parent?.id())
+  live tree = tree_view.tree(
+    @outline,
+    selected: desk.selected?.id(),
+    selects_branches: true,
+    on.select: desk.select(@by_id.get(value)?.branch),
+  )
+
+  <tree_view.Rows tree={@tree} label="Running order" class="outline">
+    view row(it) {
+      <tree_view.TreeRow tree={@tree} row={it} class="branch depth-{it.depth}">
+        if @by_id.get(it.id) is some(line) { <BranchLine line={line}/> }
+      </tree_view.TreeRow>
+    }
+  </tree_view.Rows>
+}
+
+view BranchLine(line: Line) {
+  <div class="line" data-branch={line.branch.id()}>
+    <span class="name">
+      if line.fleet is some(fleet) { <Flag fleet={fleet}/> }
+      <b>{line.title}</b>
+      if line.is_gone {
+        " " <span class="gone"><Icon name={icons.lock}/>"Gone"</span>
+      }
+      if not line.note.is_empty() { " " <small>{line.note}</small> }
+    </span>
+    if line.span is some((from, until)) {
+      <span class="times"><b>{time_text(from)}</b>" – {time_text(until)}"</span>
+    }
+    for at, warning in desk.warnings key at {
+      if line.branch == :fleet(warning.first.arriving.entry) {
+        <p class="meeting">{warning_text(warning)}</p>
+      }
+    }
+  </div>
+}
+
+pub view Flag(fleet: Fleet) {
+  <span class="flag {fleet.name}" aria-hidden="true"></span>
+}

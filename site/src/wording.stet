@@ -1,0 +1,23 @@
+// The page's sentences.
+import ./rules/clock { time_text }
+import ./rules/meetings { Meeting, Warning }
+
+pub fn list_text(items: [Text]) -> Text {
+  if items.size < 2 { return items.join("") }
+  "{items[..items.size - 1].join(", ")} and {items[items.size - 1]}"
+}
+
+pub fn meeting_time(meeting: Meeting) -> Text { time_text(meeting.second() / 60) }
+
+pub fn warning_text(warning: Warning) -> Text {
+  (arriving, amid) = (warning.first.arriving, warning.first.amid)
+  first = "The {arriving.fleet.label} are likely to reach the {arriving.mark.name} mark amid "
+    + "the {amid.fleet.label} at {meeting_time(warning.first)}."
+  if warning.later.is_empty() { return first }
+
+  again = warning.later.map(it => "the {it.amid.mark.name} ({meeting_time(it)})")
+  "{first} They meet again at {list_text(again)}."
+}
+
+expect list_text(["Skiffs"]) == "Skiffs"
+expect list_text(["Skiffs", "Lasers", "Toppers"]) == "Skiffs, Lasers and Toppers"
