@@ -1,0 +1,87 @@
+// Puts a change into words, to offer it beforehand or to report it afterward.
+import ./rules/amending { Amendment, gap_step }
+import ./rules/clock { time_text }
+import ./rules/day { Change }
+import ./rules/outline { Start }
+import ./rules/rearranging { Move }
+import ./rules/timetable { Slot }
+
+table Verb | offer: Str | report: Str {
+  add      | "Add"      | "Added"
+  bring    | "Bring"    | "Brought"
+  give     | "Give"     | "Gave"
+  mark     | "Mark"     | "Marked"
+  move     | "Move"     | "Moved"
+  postpone | "Postpone" | "Postponed"
+  remove   | "Remove"   | "Removed"
+  set      | "Set"      | "Set"
+  shift    | "Shift"    | "Shifted"
+  swap     | "Swap"     | "Swapped"
+}
+
+// Here and below, `slots` is the timetable from before the change.
+pub fn offer_text(change: Change, slots: [Slot]) -> Text {
+  (verb, rest) = phrase(change, slots)
+  "{verb.offer} {rest}"
+}
+
+pub fn report_text(change: Change, slots: [Slot]) -> Text {
+  (verb, rest) = phrase(change, slots)
+  "{verb.report} {rest}."
+}
+
+pub fn fleets_text(start: Start) -> Text {
+  start.entries.map(entry => "{entry.fleet.label}").join(" + ")
+}
+
+fn phrase(change: Change, slots: [Slot]) -> (Verb, Text) {
+  match change {
+    :move(move) => move_phrase(move, slots)
+    :amend(amendment) => amendment_phrase(amendment, slots)
+    :set_wind(wind) => (:set, "the wind to {wind.name} from now on")
+    :postpone => (:postpone, "the next start")
+    :bring_forward => (:bring, "the next start forward")
+    :shorten(entry) => (:remove, "the last lap from {fleet_name(entry, slots)}")
+    :mark_gone(start, gun) => (:mark, "{start_name(start, slots)} as gone at {time_text(gun)}")
+  }
+}
+
+fn move_phrase(move: Move, slots: [Slot]) -> (Verb, Text) {
+  match move {
+    :race(number, way) => (:move, "Race {number} {way.name}")
+    :start(id, way) => (:move, "{start_name(id, slots)} {way.name}")
+    :swap(id, other) => (:swap, "{start_name(id, slots)} with {start_name(other, slots)}")
+    :fleet(entry, way) => (:shift, "{fleet_name(entry, slots)} one start {way.name}")
+    :join(entry, start) => (:shift, "{fleet_name(entry, slots)} to {start_name(start, slots)}")
+    :split(entry) => (:give, "{fleet_name(entry, slots)} a start of their own")
+  }
+}
+
+fn amendment_phrase(amendment: Amendment, slots: [Slot]) -> (Verb, Text) {
+  match amendment {
+    :add_lap(entry) => (:give, "{fleet_name(entry, slots)} another lap")
+    :remove_lap(entry) => (:remove, "a lap from {fleet_name(entry, slots)}")
+    :widen_gap(id) => (:add, "{gap_step} minutes' wait before {start_name(id, slots)}")
+    :narrow_gap(id) => (:remove, "{gap_step} minutes' wait before {start_name(id, slots)}")
+    :add_fleet(race, fleet) => (:add, "the {fleet.label} to Race {race}")
+    :add_race => (:add, "a race to the end of the afternoon")
+    :remove_fleet(entry) => (:remove, fleet_name(entry, slots))
+    :remove_start(id) => (:remove, start_name(id, slots))
+    :remove_race(number) => (:remove, "Race {number}")
+  }
+}
+
+fn start_name(id: Int, slots: [Slot]) -> Text {
+  slot = slots.first_where(it => it.start.id == id) else return "a start"
+  "the Race {slot.race} {fleets_text(slot.start)} start"
+}
+
+fn fleet_name(id: Int, slots: [Slot]) -> Text {
+  for slot in slots {
+    if slot.start.entries.first_where(it => it.id == id) is some(entry) {
+      return "the Race {slot.race} {entry.fleet.label}"
+    }
+  }
+
+  "a fleet"
+}
