@@ -102,3 +102,10 @@ fn fleet_lines(slot: Slot, entry: Entry, winds: Winds) -> List<Line> {
 
   lines
 }
+
+// Names a branch by the way down to it, or returns none if it's no longer in the outline.
+pub fn path_to(branch: Branch, lines: [Line]) -> Text? {
+  line = try lines.first_where(it => it.branch == branch)
+  parent = line.parent else return line.title
+  "{try path_to(parent, lines)} › {line.title}"
+}

@@ -12,3 +12,7 @@ pub fn outline(tab: BrowserTab) -> List<Text> {
 pub fn sentences(tab: BrowserTab) -> List<Text> { tab.texts(css(".meeting")) }
 
 pub fn choose(tab: BrowserTab, branch: Str) { tab.click(css("[data-branch={branch}]")) }
+
+pub fn press(tab: BrowserTab, button: Str) { tab.click(css("[data-button={button}]")) }
+
+pub fn status(tab: BrowserTab) -> Text { tab.texts(css(".dock [role=status]")).join("") }

@@ -1,0 +1,60 @@
+// Which move buttons each branch has, and what they do.
+import ./lines { Branch }
+import ./rules/day { Change, Day }
+
+pub table Button | label: Str {
+  earlier        | "Earlier"
+  later          | "Later"
+  earlier_start  | "Start above"
+  later_start    | "Start below"
+  remove_lap     | "Drop a lap"
+  add_lap        | "Add a lap"
+  delay          | "Wait 5 more"
+  hasten         | "Wait 5 less"
+  add_race       | "Add a race"
+  remove         | "Remove"
+}
+
+pub data Control { key button: Button, change: Change }
+
+pub fn controls_for(branch: Branch, day: Day) -> List<Control> {
+  match branch {
+    :race(number) => race_controls(number)
+    :start(id) => start_controls(id, day)
+    :fleet(entry) | :lap(entry, _) => fleet_controls(entry, day)
+  }
+}
+
+fn makes(button: Button, change: Change) -> Control { Control { button, change } }
+
+fn race_controls(number: Int) -> List<Control> {
+  [
+    makes(:earlier, :move(:race(number, :earlier))),
+    makes(:later, :move(:race(number, :later))),
+    makes(:add_race, :amend(:add_race)),
+    makes(:remove, :amend(:remove_race(number))),
+  ]
+}
+
+// To delay the next start is to postpone. Any other waits longer after the start before it.
+fn start_controls(id: Int, day: Day) -> List<Control> {
+  is_next = day.next_slot()?.start.id == id
+  [
+    makes(:earlier, :move(:start(id, :earlier))),
+    makes(:later, :move(:start(id, :later))),
+    makes(:delay, if is_next { :postpone } else { :amend(:widen_gap(id)) }),
+    makes(:hasten, if is_next { :bring_forward } else { :amend(:narrow_gap(id)) }),
+    makes(:remove, :amend(:remove_start(id))),
+  ]
+}
+
+fn fleet_controls(id: Int, day: Day) -> List<Control> {
+  has_gone = day.order.gone.any(it => it.start.entries.any(entry => entry.id == id))
+  [
+    makes(:earlier_start, :move(:fleet(id, :earlier))),
+    makes(:later_start, :move(:fleet(id, :later))),
+    makes(:remove_lap, if has_gone { :shorten(id) } else { :amend(:remove_lap(id)) }),
+    makes(:add_lap, :amend(:add_lap(id))),
+    makes(:remove, :amend(:remove_fleet(id))),
+  ]
+}

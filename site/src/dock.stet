@@ -1,0 +1,67 @@
+// The big move buttons. They stay put while the branch moves, so a finger can press one again.
+import icons { Icon }
+import ./controls { Button, Control, controls_for }
+import ./desk
+import ./effect { Effect }
+import ./lines { path_to }
+import ./rules/advice { preview }
+
+pub view Dock() {
+  live path = if desk.selected is some(branch) { path_to(branch, desk.lines) } else { none }
+
+  <section class="dock" aria-label="Move buttons">
+    <div class="report">
+      <p role="status" class.refused={desk.notice is some(:refused(_))}>
+        match desk.notice {
+          some(:done(text)) => "{text}"
+          some(:refused(refusal)) => { <b>"Not changed. "</b> {refusal.reason()} }
+          none => <b>{@path else "Nothing chosen"}</b>
+        }
+      </p>
+      <button disabled={not desk.can_undo} on.click={desk.undo_last()}>
+        <Icon name={icons.undo_2}/>"Undo"
+      </button>
+    </div>
+    <div class="controls">
+      if desk.selected is some(branch) and @path is not none {
+        for control in controls_for(branch, desk.day) { <MoveButton control={control}/> }
+      } else if desk.lines.is_empty() {
+        <MoveButton control={Control { button: :add_race, change: :amend(:add_race) }}/>
+      } else {
+        <p class="prompt">
+          <Icon name={icons.pointer}/>"Tap a race, a start or a fleet to move it."
+        </p>
+      }
+    </div>
+  </section>
+}
+
+// A move that would be refused can still be pressed, since that's how to learn why.
+view MoveButton(control: Control) {
+  live outcome = preview(desk.day, control.change, desk.now)
+
+  <button
+    class="move"
+    class.blocked={@outcome is :refused(_)}
+    data-button={control.button.name}
+    on.click={desk.make(control.change)}
+  >
+    <ButtonIcon button={control.button}/>
+    <span>{control.button.label}</span>
+    <Effect preview={@outcome}/>
+  </button>
+}
+
+view ButtonIcon(button: Button) {
+  icon = match button {
+    :earlier | :earlier_start => icons.arrow_up
+    :later | :later_start => icons.arrow_down
+    :remove_lap => icons.minus
+    :add_lap | :add_race => icons.plus
+    :delay => icons.clock_arrow_down
+    :hasten => icons.clock_arrow_up
+    :remove => icons.x
+  }
+
+  <Icon name={icon}/>
+}
