@@ -1,5 +1,6 @@
 // Which move buttons each branch has, and what they do.
 import ./lines { Branch }
+import ./menus { Menu }
 import ./rules/day { Change, Day }
 
 pub table Button | label: Str {
@@ -7,6 +8,9 @@ pub table Button | label: Str {
   later          | "Later"
   earlier_start  | "Start above"
   later_start    | "Start below"
+  swap           | "Swap with…"
+  shift          | "Shift to…"
+  add_fleet      | "Add a fleet…"
   remove_lap     | "Drop a lap"
   add_lap        | "Add a lap"
   delay          | "Wait 5 more"
@@ -15,7 +19,8 @@ pub table Button | label: Str {
   remove         | "Remove"
 }
 
-pub data Control { key button: Button, change: Change }
+pub type Press = make(Change) | ask(Menu)
+pub data Control { key button: Button, press: Press }
 
 pub fn controls_for(branch: Branch, day: Day) -> List<Control> {
   match branch {
@@ -25,12 +30,14 @@ pub fn controls_for(branch: Branch, day: Day) -> List<Control> {
   }
 }
 
-fn makes(button: Button, change: Change) -> Control { Control { button, change } }
+fn makes(button: Button, change: Change) -> Control { Control { button, press: :make(change) } }
+fn asks(button: Button, menu: Menu) -> Control { Control { button, press: :ask(menu) } }
 
 fn race_controls(number: Int) -> List<Control> {
   [
     makes(:earlier, :move(:race(number, :earlier))),
     makes(:later, :move(:race(number, :later))),
+    asks(:add_fleet, :add_fleet(number)),
     makes(:add_race, :amend(:add_race)),
     makes(:remove, :amend(:remove_race(number))),
   ]
@@ -42,6 +49,7 @@ fn start_controls(id: Int, day: Day) -> List<Control> {
   [
     makes(:earlier, :move(:start(id, :earlier))),
     makes(:later, :move(:start(id, :later))),
+    asks(:swap, :swap(id)),
     makes(:delay, if is_next { :postpone } else { :amend(:widen_gap(id)) }),
     makes(:hasten, if is_next { :bring_forward } else { :amend(:narrow_gap(id)) }),
     makes(:remove, :amend(:remove_start(id))),
@@ -53,6 +61,7 @@ fn fleet_controls(id: Int, day: Day) -> List<Control> {
   [
     makes(:earlier_start, :move(:fleet(id, :earlier))),
     makes(:later_start, :move(:fleet(id, :later))),
+    asks(:shift, :shift(id)),
     makes(:remove_lap, if has_gone { :shorten(id) } else { :amend(:remove_lap(id)) }),
     makes(:add_lap, :amend(:add_lap(id))),
     makes(:remove, :amend(:remove_fleet(id))),

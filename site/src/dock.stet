@@ -1,5 +1,6 @@
 // The big move buttons. They stay put while the branch moves, so a finger can press one again.
 import icons { Icon }
+import ./chooser { Chooser }
 import ./controls { Button, Control, controls_for }
 import ./desk
 import ./effect { Effect }
@@ -26,7 +27,7 @@ pub view Dock() {
       if desk.selected is some(branch) and @path is not none {
         for control in controls_for(branch, desk.day) { <MoveButton control={control}/> }
       } else if desk.lines.is_empty() {
-        <MoveButton control={Control { button: :add_race, change: :amend(:add_race) }}/>
+        <MoveButton control={Control { button: :add_race, press: :make(:amend(:add_race)) }}/>
       } else {
         <p class="prompt">
           <Icon name={icons.pointer}/>"Tap a race, a start or a fleet to move it."
@@ -38,18 +39,26 @@ pub view Dock() {
 
 // A move that would be refused can still be pressed, since that's how to learn why.
 view MoveButton(control: Control) {
-  live outcome = preview(desk.day, control.change, desk.now)
+  var is_asking = false
+  live outcome = if control.press is :make(change) {
+    preview(desk.day, change, desk.now)
+  } else {
+    none
+  }
 
   <button
     class="move"
-    class.blocked={@outcome is :refused(_)}
+    class.blocked={@outcome is some(:refused(_))}
     data-button={control.button.name}
-    on.click={desk.make(control.change)}
+    on.click={if control.press is :make(change) { desk.make(change) } else { @is_asking = true }}
   >
     <ButtonIcon button={control.button}/>
     <span>{control.button.label}</span>
-    <Effect preview={@outcome}/>
+    if @outcome is some(it) { <Effect preview={it}/> }
   </button>
+  if @is_asking and control.press is :ask(menu) {
+    <Chooser menu={menu} on.close={@is_asking = false}/>
+  }
 }
 
 view ButtonIcon(button: Button) {
@@ -58,6 +67,9 @@ view ButtonIcon(button: Button) {
     :later | :later_start => icons.arrow_down
     :remove_lap => icons.minus
     :add_lap | :add_race => icons.plus
+    :add_fleet => icons.sailboat
+    :swap => icons.arrow_up_down
+    :shift => icons.corner_down_right
     :delay => icons.clock_arrow_down
     :hasten => icons.clock_arrow_up
     :remove => icons.x

@@ -71,12 +71,12 @@ fn amendment_phrase(amendment: Amendment, slots: [Slot]) -> (Verb, Text) {
   }
 }
 
-fn start_name(id: Int, slots: [Slot]) -> Text {
+pub fn start_name(id: Int, slots: [Slot]) -> Text {
   slot = slots.first_where(it => it.start.id == id) else return "a start"
   "the Race {slot.race} {fleets_text(slot.start)} start"
 }
 
-fn fleet_name(id: Int, slots: [Slot]) -> Text {
+pub fn fleet_name(id: Int, slots: [Slot]) -> Text {
   for slot in slots {
     if slot.start.entries.first_where(it => it.id == id) is some(entry) {
       return "the Race {slot.race} {entry.fleet.label}"

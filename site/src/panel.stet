@@ -1,0 +1,13 @@
+import icons { Icon }
+import widgets/dialog
+
+// A dialog with a title, and a close button that's easy to hit.
+pub view Panel(title: Str, children: view(), on.close) {
+  <dialog.Dialog class="panel" aria-label={title} on.close={on.close()}>
+    <header>
+      <h2>{title}</h2>
+      <button aria-label="Close" on.click={on.close()}><Icon name={icons.x}/></button>
+    </header>
+    <div class="contents">children()</div>
+  </dialog.Dialog>
+}
