@@ -1,12 +1,17 @@
+import widgets/dialog
 import ./dock { Dock }
+import ./masthead { Masthead }
+import ./next_gun { NextGun }
 import ./running_order { RunningOrder }
 import ./summary { Summary }
 
 view Page() {
   <div class="app light">
-    <header><h1>"Race Day Running Order"</h1></header>
+    <Masthead/>
+    <NextGun/>
     <Summary/>
     <main><RunningOrder/></main>
     <Dock/>
+    <dialog.ConfirmDialog/>
   </div>
 }

@@ -1,5 +1,4 @@
 // The race officer's desk: the saved day, what follows from it, and the one way to change it.
-import json { Json }
 import storage
 import extra/undo
 import ./lines { Branch, lines_of }
@@ -8,15 +7,17 @@ import ./rules/advice { outlook_of }
 import ./rules/afternoon { sample_day, usual_first_gun }
 import ./rules/clock { Minute }
 import ./rules/day { Change, Day }
+import ./rules/logbook { Logbook }
 import ./rules/meetings { find_warnings }
 import ./rules/refusal { Refusal }
 
-data Saved is Json { day: Day }
-
 pub type Notice = done(Text) | refused(Refusal)
 
-live saved =
-  storage.slot("race-day", Saved { day: sample_day() }, on.outside_change: forget_history())
+live saved = storage.slot(
+  "race-day",
+  Logbook { day: sample_day(), now: usual_first_gun },
+  on.outside_change: forget_history(),
+)
 
 var history = undo.History<Day>.new()
 
@@ -24,7 +25,7 @@ pub var selected: Branch? = none
 pub var notice: Notice? = none
 
 pub live day = @saved.value.day
-pub live now: Minute = usual_first_gun
+pub live now: Minute = @saved.value.now
 pub live slots = @day.slots()
 pub live lines = lines_of(@day)
 pub live warnings = find_warnings(@slots, @day.winds)
@@ -38,15 +39,17 @@ pub fn select(branch: Branch?) {
 }
 
 pub fn make(change: Change) {
-  (before, minute) = (copy @day, @now)
-  @saved.change(it => it.day.apply(change, minute)) catch refusal {
+  before = copy @day
+  @saved.change(it => it.apply(change)) catch refusal {
     @notice = :refused(refusal)
     return
   }
 
   @notice = :done(report_text(change, before.slots()))
-  @history.record(before)
+  if change is :mark_gone(_, _) { @history.clear() } else { @history.record(before) }
 }
+
+pub fn advance_clock(minutes: u8) { @saved.change(it => it.advance(minutes)) }
 
 pub fn undo_last() {
   var earlier = copy @day

@@ -16,3 +16,7 @@ pub fn choose(tab: BrowserTab, branch: Str) { tab.click(css("[data-branch={branc
 pub fn press(tab: BrowserTab, button: Str) { tab.click(css("[data-button={button}]")) }
 
 pub fn status(tab: BrowserTab) -> Text { tab.texts(css(".dock [role=status]")).join("") }
+
+pub fn next_gun(tab: BrowserTab) -> Text { tab.texts(css(".next-gun p > *")).join(": ") }
+
+pub fn clock(tab: BrowserTab) -> Text { tab.texts(css("[role=timer]")).join("") }

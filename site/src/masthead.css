@@ -1,0 +1,17 @@
+.masthead { display: flex; align-items: center; gap: 0.5rem 1.5rem; padding: 0.5rem 0.75rem; background: var(--ink); color: white; }
+
+h1 { flex: 1; display: flex; align-items: center; gap: 0.75rem; margin: 0; color: white; font-size: 1.5rem; line-height: 1.05; white-space: nowrap; }
+h1 img { width: 2.6rem; border: 2px solid white; }
+small { display: block; color: inherit; font-size: 0.8125rem; font-weight: 400; letter-spacing: 0; white-space: nowrap; }
+h1 small { font-size: 1rem; }
+
+button { border-color: #8fa6bd; background: none; box-shadow: none; color: white; }
+
+.clock { display: flex; align-items: center; gap: 0.6rem; }
+.clock p { margin: 0; line-height: 1.05; text-align: center; }
+.clock b { font-size: 2rem; }
+.clock button { padding: 0; }
+
+.winds { display: grid; grid-template-columns: repeat(3, 1fr); gap: 0.35rem; }
+.winds button { flex-direction: column; gap: 0; line-height: 1.2; }
+.winds [aria-pressed="true"] { border-color: white; background: white; color: var(--ink); }

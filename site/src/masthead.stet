@@ -1,0 +1,26 @@
+// The top of the page, with the clock and the choice of wind.
+import ./desk
+import ./rules/clock { time_text }
+import ./rules/wind { Wind }
+
+pub view Masthead() {
+  <header class="masthead">
+    <h1><img src="/flag.svg" alt=""/><span>"Race Day " <small>"Running Order"</small></span></h1>
+    <div class="clock">
+      <p><b role="timer">{time_text(desk.now)}</b> <small>"practice clock"</small></p>
+      <button aria-label="Put the clock on 5 minutes" on.click={desk.advance_clock(5)}>"+5"</button>
+    </div>
+    <div class="winds" role="group" aria-label="Wind">
+      for wind in Wind.all {
+        is_blowing = desk.day.winds.latest() == wind
+        <button
+          aria-label="{wind.label} wind"
+          aria-pressed={is_blowing}
+          on.click={if not is_blowing { desk.make(:set_wind(wind)) }}
+        >
+          {wind.label} <small>{wind.knots}</small>
+        </button>
+      }
+    </div>
+  </header>
+}

@@ -1,0 +1,48 @@
+// The next start, to postpone or to mark as gone.
+import icons { Icon }
+import widgets/dialog
+import ./desk
+import ./phrases { fleets_text }
+import ./rules/clock { length_text, time_text }
+import ./rules/timetable { Slot }
+
+// The start is named by its id, so a yes can't land on another that's become next meanwhile.
+action ask_to_mark_gone(slot: Slot, gun: Int) {
+  skip if running
+
+  question = "{fleets_text(slot.start)} gone at {time_text(gun)}?"
+  detail =
+    "The start's time and fleets will be fixed for the rest of the day. This can't be undone."
+  if await dialog.confirm(question, detail: detail, accept: "Yes, gone", decline: "Not yet") {
+    desk.make(:mark_gone(slot.start.id, gun))
+  }
+}
+
+fn countdown_text(minutes: Int) -> Text {
+  if minutes == 0 { return "due now" }
+  if minutes > 0 { "in {length_text(minutes)}" } else { "{length_text(-minutes)} overdue" }
+}
+
+pub view NextGun() {
+  live next = desk.day.next_slot()
+  live is_overdue = @next is some(slot) and slot.gun < desk.now
+
+  <section class="next-gun" class.overdue={@is_overdue} aria-label="Next start">
+    if @next is some(slot) {
+      <p>
+        <span>"Next gun {countdown_text(slot.gun - desk.now)}"</span>
+        <b>"{time_text(slot.gun)} {fleets_text(slot.start)}"</b>
+      </p>
+      <button on.click={desk.make(:postpone)}><span class="pennant"></span>"Postpone"</button>
+      <button class="primary" on.click={ask_to_mark_gone(slot, slot.gun)}>
+        <Icon name={icons.megaphone}/>
+        if @is_overdue { "Went on time" } else { "Gone" }
+      </button>
+      if @is_overdue {
+        <button on.click={ask_to_mark_gone(slot, desk.now)}>"Gone now"</button>
+      }
+    } else {
+      <p><b>"No start is waiting"</b></p>
+    }
+  </section>
+}

@@ -1,0 +1,72 @@
+import test_tabs { open_tab }
+import ./reading { choose, clock, line, next_gun, press, sentences, status }
+
+with test_tabs
+
+test "a gone start stays fixed through a postponement, a lull, a move and a reload" {
+  tab = open_tab("/")
+  tab.click("Postpone")
+  expect next_gun(tab) == "Next gun in 10 min: 13:10 Fireballs"
+  tab.click("Gone")
+  tab.click("Yes, gone")
+  expect clock(tab) == "13:10" and tab.is_disabled("Undo")
+
+  tab.click("Postpone")
+  tab.click("Light wind")
+  choose(tab, "start-140")
+  press(tab, "earlier")
+  tab.reload()
+  expect line(tab, "start-120") == "Start 2 Gone 13:10 – 13:50"
+  expect line(tab, "fleet-121") == "Fireballs 2 laps 13:10 – 13:50"
+  expect next_gun(tab) == "Next gun in 10 min: 13:20 Optimists"
+}
+
+test "a start isn't marked without a yes, nor twice from two tabs" {
+  (tab, other) = (open_tab("/"), open_tab("/"))
+  tab.click("Gone")
+  tab.click("Not yet")
+  expect next_gun(tab) == "Next gun in 5 min: 13:05 Fireballs"
+
+  tab.click("Gone")
+  other.click("Gone")
+  other.click("Yes, gone")
+  tab.click("Yes, gone")
+  expect status(tab) == "Not changed. The 13:05 start has gone, so its time and fleets are fixed."
+  expect next_gun(tab) == "Next gun in 5 min: 13:10 Lasers + Toppers"
+}
+
+test "an overdue start went on time, or goes now" {
+  tab = open_tab("/")
+  for _ in 0..3 { tab.click("Put the clock on 5 minutes") }
+  expect next_gun(tab) == "Next gun 10 min overdue: 13:05 Fireballs"
+  tab.click("Went on time")
+  tab.click("Yes, gone")
+  tab.click("Gone now")
+  tab.click("Yes, gone")
+  expect line(tab, "start-120") == "Start 2 Gone 13:05 – 13:32"
+  expect line(tab, "start-130") == "Start 3 Gone 13:15 – 13:49"
+}
+
+test "a light wind stretches the times and changes the warnings" {
+  tab = open_tab("/")
+  tab.click("Light wind")
+  tab.click("Light wind")
+  expect tab.attribute("Light wind", "aria-pressed") == "true"
+  expect line(tab, "race-2") == "Race 2 3 starts 13:55 – 14:50"
+  expect sentences(tab)[0]
+    .starts_with("The Toppers are likely to reach the wing mark amid the Skiffs at 13:25.")
+  expect tab.is_visible("7 warnings")
+  tab.click("Undo")
+  expect tab.is_visible("4 warnings")
+}
+
+test "a fleet that's racing can be shortened, until it's too late" {
+  tab = open_tab("/")
+  choose(tab, "fleet-111")
+  press(tab, "remove_lap")
+  expect line(tab, "fleet-111") == "Skiffs 1 lap 13:00 – 13:12"
+  tab.click("Undo")
+  for _ in 0..2 { tab.click("Put the clock on 5 minutes") }
+  press(tab, "remove_lap")
+  expect status(tab) == "Not changed. The leading Skiffs have begun their last lap by now."
+}
