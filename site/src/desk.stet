@@ -1,13 +1,13 @@
 // The race officer's desk: the saved day, what follows from it, and the one way to change it.
+import locale
 import storage
 import extra/undo
 import ./lines { Branch, lines_of }
 import ./phrases { report_text }
 import ./rules/advice { outlook_of }
 import ./rules/afternoon { sample_day, usual_first_gun }
-import ./rules/clock { Minute }
 import ./rules/day { Change, Day }
-import ./rules/logbook { Logbook }
+import ./rules/logbook { DeviceTime, Logbook, Timepiece }
 import ./rules/meetings { find_warnings }
 import ./rules/refusal { Refusal }
 
@@ -15,22 +15,40 @@ pub type Notice = done(Text) | refused(Refusal)
 
 live saved = storage.slot(
   "race-day",
-  Logbook { day: sample_day(), now: usual_first_gun },
+  Logbook { day: sample_day(), timepiece: :practice(usual_first_gun) },
   on.outside_change: forget_history(),
 )
 
 var history = undo.History<Day>.new()
 
+pub var device = read_device()
 pub var selected: Branch? = none
 pub var notice: Notice? = none
 
 pub live day = @saved.value.day
-pub live now: Minute = @saved.value.now
+pub live now = @saved.value.now(@device)
+pub live is_practice = @saved.value.timepiece is :practice(_)
+pub live is_over = @saved.value.is_over(@device)
+pub live is_unreadable = @saved.is_unreadable
 pub live slots = @day.slots()
 pub live lines = lines_of(@day)
 pub live warnings = find_warnings(@slots, @day.winds)
 pub live outlook = outlook_of(@day)
 pub live can_undo = @history.can_undo()
+
+task follow_device_clock {
+  loop {
+    await sleep(1s)
+    time = read_device()
+    if time != @device { @device = time }
+  }
+}
+
+fn read_device() -> DeviceTime {
+  moment = Clock.now()
+  minutes = (moment + (locale.utc_offset(moment) else 0s)).ms() / 60_000
+  DeviceTime { date: minutes.floor_div(24 * 60), minute: minutes.floor_mod(24 * 60) }
+}
 
 pub fn select(branch: Branch?) {
   // Laps are all alike, so they're added and removed through their fleet.
@@ -39,8 +57,9 @@ pub fn select(branch: Branch?) {
 }
 
 pub fn make(change: Change) {
-  before = copy @day
-  @saved.change(it => it.apply(change)) catch refusal {
+  (before, time) = (copy @day, read_device())
+  @device = time
+  @saved.change(it => it.apply(change, time)) catch refusal {
     @notice = :refused(refusal)
     return
   }
@@ -49,7 +68,23 @@ pub fn make(change: Change) {
   if change is :mark_gone(_, _) { @history.clear() } else { @history.record(before) }
 }
 
-pub fn advance_clock(minutes: u8) { @saved.change(it => it.advance(minutes)) }
+pub fn advance_clock(minutes: u8) {
+  time = @device
+  @saved.change(it => it.advance(minutes, time))
+}
+
+// A practice afternoon begins ten minutes before its first gun.
+pub fn begin(fresh: Day, is_real: Bool) {
+  timepiece = if is_real {
+    Timepiece.real(@device.date)
+  } else {
+    :practice(max(fresh.hold - 10, 0))
+  }
+
+  @saved.set(Logbook { day: fresh, timepiece })
+  @selected = none
+  forget_history()
+}
 
 pub fn undo_last() {
   var earlier = copy @day

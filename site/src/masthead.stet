@@ -1,14 +1,26 @@
 // The top of the page, with the clock and the choice of wind.
+import icons { Icon }
 import ./desk
+import ./new_afternoon { NewAfternoon }
 import ./rules/clock { time_text }
 import ./rules/wind { Wind }
 
 pub view Masthead() {
+  var is_beginning = false
+
   <header class="masthead">
     <h1><img src="/flag.svg" alt=""/><span>"Race Day " <small>"Running Order"</small></span></h1>
     <div class="clock">
-      <p><b role="timer">{time_text(desk.now)}</b> <small>"practice clock"</small></p>
-      <button aria-label="Put the clock on 5 minutes" on.click={desk.advance_clock(5)}>"+5"</button>
+      <p>
+        <b role="timer">{time_text(desk.now)}</b> <small>
+          if desk.is_practice { "practice clock" } else { "real time" }
+        </small>
+      </p>
+      if desk.is_practice {
+        <button aria-label="Put the clock on 5 minutes" on.click={desk.advance_clock(5)}>
+          "+5"
+        </button>
+      }
     </div>
     <div class="winds" role="group" aria-label="Wind">
       for wind in Wind.all {
@@ -22,5 +34,9 @@ pub view Masthead() {
         </button>
       }
     </div>
+    <button class="new" aria-label="New afternoon" on.click={@is_beginning = true}>
+      <Icon name={icons.sunrise}/>"New"
+    </button>
   </header>
+  if @is_beginning { <NewAfternoon on.close={@is_beginning = false}/> }
 }

@@ -28,7 +28,9 @@ pub view NextGun() {
   live is_overdue = @next is some(slot) and slot.gun < desk.now
 
   <section class="next-gun" class.overdue={@is_overdue} aria-label="Next start">
-    if @next is some(slot) {
+    if desk.is_over {
+      <p><b>"This afternoon is over"</b><span>"Press New to begin today's."</span></p>
+    } else if @next is some(slot) {
       <p>
         <span>"Next gun {countdown_text(slot.gun - desk.now)}"</span>
         <b>"{time_text(slot.gun)} {fleets_text(slot.start)}"</b>

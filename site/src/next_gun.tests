@@ -1,5 +1,5 @@
 import test_tabs { open_tab }
-import ./reading { choose, clock, line, next_gun, press, sentences, status }
+import ./reading { choose, clock_face, line, next_gun, press, sentences, status }
 
 with test_tabs
 
@@ -9,7 +9,7 @@ test "a gone start stays fixed through a postponement, a lull, a move and a relo
   expect next_gun(tab) == "Next gun in 10 min: 13:10 Fireballs"
   tab.click("Gone")
   tab.click("Yes, gone")
-  expect clock(tab) == "13:10" and tab.is_disabled("Undo")
+  expect clock_face(tab) == "13:10" and tab.is_disabled("Undo")
 
   tab.click("Postpone")
   tab.click("Light wind")

@@ -19,4 +19,4 @@ pub fn status(tab: BrowserTab) -> Text { tab.texts(css(".dock [role=status]")).j
 
 pub fn next_gun(tab: BrowserTab) -> Text { tab.texts(css(".next-gun p > *")).join(": ") }
 
-pub fn clock(tab: BrowserTab) -> Text { tab.texts(css("[role=timer]")).join("") }
+pub fn clock_face(tab: BrowserTab) -> Text { tab.texts(css("[role=timer]")).join("") }

@@ -2,17 +2,48 @@
 import json { Json }
 import ./clock { Minute, last_minute }
 import ./day { Change, Day, keeps_gone }
+import ./refusal { Refusal }
 
-pub data Logbook is Json { day: Day, now: Minute }
+// What the device's clock says, with the local date as a count of days.
+pub data DeviceTime { date: Int, minute: Minute }
 
 // The practice clock stands still until it's put on, or a start is marked as gone.
-pub fn Logbook.apply(edit self, change: Change) {
+pub type Timepiece = practice(Minute) | real(date: Int)
+
+pub Timepiece is Json
+
+pub data Logbook is Json { day: Day, timepiece: Timepiece }
+
+// It's never earlier than the last gun, even if the device's clock is put back.
+pub fn Logbook.now(self, device: DeviceTime) -> Minute {
+  reading: Minute = match @timepiece {
+    :practice(minute) => minute
+    :real(date) if device.date < date => 0
+    :real(date) if device.date > date => last_minute
+    :real(_) => device.minute
+  }
+
+  max(reading, @day.order.gone.last()?.gun else 0)
+}
+
+pub fn Logbook.is_over(self, device: DeviceTime) -> Bool {
+  @timepiece is :real(date) and device.date > date
+}
+
+pub fn Logbook.apply(edit self, change: Change, device: DeviceTime) {
   claim if fails { identical(self, old self) }
   claim keeps_gone(old @day.order.gone, @day.order.gone)
 
-  now = if change is :mark_gone(_, gun) { gun.clamp(@now, last_minute) } else { @now }
-  @day.apply(change, now)
-  @now = now
+  now = @now(device)
+  if @timepiece is :practice(_) and change is :mark_gone(_, gun) {
+    @day.apply(change, max(now, Minute.of(gun) else fail Refusal.past_midnight))
+  } else {
+    @day.apply(change, now)
+  }
 }
 
-pub fn Logbook.advance(edit self, minutes: u8) { @now = min(@now + minutes, last_minute) }
+pub fn Logbook.advance(edit self, minutes: u8, device: DeviceTime) {
+  if @timepiece is :practice(_) {
+    @timepiece = :practice(min(@now(device) + minutes, last_minute))
+  }
+}

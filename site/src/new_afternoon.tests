@@ -1,0 +1,67 @@
+import test_tabs { BrowserTab, css, open_blank_tab, open_tab, wait }
+import ./reading { choose, clock_face, line, next_gun, outline, press, status }
+import ./rules/clock { time_text }
+
+with test_tabs
+
+test "a new afternoon keeps the order or goes back to the usual one" {
+  tab = open_tab("/")
+  choose(tab, "race-3")
+  press(tab, "remove")
+  tab.click("New afternoon")
+  tab.type("First gun", "10:30")
+  tab.click("Keep my running order, not the club's usual one")
+  tab.click("Begin the afternoon")
+  expect clock_face(tab) == "10:20" and tab.is_disabled("Undo")
+  expect line(tab, "start-110") == "Start 1 10:30 – 10:53"
+  expect line(tab, "race-3") == ""
+
+  tab.click("New afternoon")
+  tab.click("Begin the afternoon")
+  expect line(tab, "race-3") == "Race 3 2 starts 14:38 – 15:12"
+}
+
+test "a form that's left half filled changes nothing" {
+  tab = open_tab("/")
+  before = outline(tab)
+  tab.click("New afternoon")
+  tab.type("First gun", "")
+  expect tab.is_disabled("Begin the afternoon")
+  tab.click("Close")
+  expect outline(tab) == before
+}
+
+test "by the real clock, a start can't go early, and the afternoon ends at midnight" {
+  tab = open_blank_tab()
+  tab.set_time_zone("Asia/Tokyo")
+  tab.visit("/")
+  now = (Clock.now().ms() / 60_000 + 9 * 60) % 1440
+  gun = time_text(now + 2)
+
+  tab.click("New afternoon")
+  tab.click("Race by this device's clock, not the practice one")
+  tab.type("First gun", time_text(now - 1))
+  expect tab.is_disabled("Begin the afternoon")
+  tab.type("First gun", gun)
+  tab.click("Begin the afternoon")
+  expect clock_face(tab) == time_text(now)
+
+  tab.click("Gone")
+  tab.click("Yes, gone")
+  expect status(tab) == "Not changed. That start isn't due until {gun}."
+  wait(2m)
+  expect next_gun(tab) == "Next gun due now: {gun} Skiffs"
+  tab.click("Gone")
+  tab.click("Yes, gone")
+  expect status(tab) == "Marked the Race 1 Skiffs start as gone at {gun}."
+
+  tab.close()
+  wait(48h)
+  expect open_tab("/").is_visible("This afternoon is over")
+}
+
+test "a damaged save is reported" {
+  tab = open_tab("/")
+  tab.store(:local, "race-day", "\{")
+  expect tab.is_visible("The saved afternoon couldn't be read, so this is the sample one.")
+}

@@ -1,0 +1,9 @@
+import ./afternoon { sample_day }
+
+test "the real clock stops at midnight, and never goes back past a gun" {
+  logbook = Logbook { day: sample_day(), timepiece: :real(100) }
+  expect logbook.now(DeviceTime { date: 100, minute: 800 }) == 800
+  expect logbook.now(DeviceTime { date: 100, minute: 700 }) == 780
+  expect logbook.now(DeviceTime { date: 99, minute: 800 }) == 780
+  expect logbook.now(DeviceTime { date: 101, minute: 5 }) == 1439
+}
