@@ -14,6 +14,7 @@
   --signal: #ffd23f;
   --signal-wash: #fff3c4;
   --caution: #8a3a00;
+  --warning-font: italic 1.0625rem/1.25 Georgia, "Liberation Serif", serif;
   --finger: 56px;
 }
 

@@ -1,2 +1,21 @@
-.app { display: flex; flex-direction: column; height: 100dvh; }
-main { flex: 1; min-height: 0; }
+/* On a phone everything scrolls but the dock. */
+.app { display: grid; grid-template: minmax(0, 1fr) auto / minmax(0, 1fr); height: 100dvh; color: var(--ink); }
+main { overflow: auto; }
+.lookout { display: none; }
+
+@media (min-width: 60rem) and (min-height: 36rem) {
+  .app {
+    grid-template:
+      "top top" auto
+      "summary gun" auto
+      "order lookout" minmax(0, 1fr)
+      "moves lookout" auto / minmax(0, 13fr) minmax(0, 11fr);
+  }
+
+  main { display: contents; }
+  .top { grid-area: top; }
+  .gun { grid-area: gun; display: grid; border-left: 2px solid var(--ink); }
+  .order { grid-area: order; display: grid; grid-template-rows: minmax(0, 1fr); border-top: 2px solid var(--ink); }
+  .moves { grid-area: moves; }
+  .lookout { grid-area: lookout; display: block; overflow: auto; border: solid var(--ink); border-width: 2px 0 0 2px; }
+}

@@ -1,7 +1,7 @@
-.outline { height: 100%; overflow: auto; padding: 0; border: 0; border-radius: 0; background: white; }
+.outline { overflow: auto; padding: 0; border: 0; border-radius: 0; background: white; }
 
 .branch { height: auto; min-height: 48px; border-radius: 0; color: var(--ink); white-space: normal; font-size: 1.0625rem; }
-.depth-0 { background: var(--sea); border-top: 2px solid var(--ink); font-size: 1.25rem; }
+.depth-0 { background: var(--sea); border-top: 1px solid var(--ink); font-size: 1.25rem; }
 .depth-1 { border-top: 1px solid var(--rule); }
 .branch[aria-selected="true"] { background: var(--signal); }
 
@@ -14,6 +14,6 @@
 
 .gone { display: inline-flex; align-items: center; gap: 0.3rem; padding: 0.1rem 0.6rem; border-radius: 1rem; background: var(--ink); color: white; font-size: 0.875rem; font-weight: 700; }
 
-.meeting { grid-column: 1 / -1; margin: 0.1rem 0 0.2rem; color: var(--caution); font: italic 1.0625rem/1.25 Georgia, "Liberation Serif", serif; }
+.meeting { grid-column: 1 / -1; margin: 0.1rem 0 0.2rem; color: var(--caution); font: var(--warning-font); }
 
 .flag { display: inline-block; flex: none; width: 1.6rem; height: 1.1rem; background: var(--fleet); clip-path: polygon(0 0, 100% 0, 72% 50%, 100% 100%, 0 100%); }

@@ -16,6 +16,10 @@ pub data Warning { first: Meeting, later: List<Meeting> }
 
 pub fn Meeting.second(self) -> Int { @arriving.from }
 
+pub fn Meeting.is_during(self, minute: Int) -> Bool {
+  @second() / 60 <= minute <= min(@arriving.until, @amid.until) / 60
+}
+
 pub fn Warning.meetings(self) -> List<Meeting> { [@first] + @later }
 
 pub fn Warning.involves(self, entry: Int) -> Bool {

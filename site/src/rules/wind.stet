@@ -17,6 +17,10 @@ pub data Winds is Json { first: Wind, shifts: List<Shift> = [] }
 
 pub fn Winds.latest(self) -> Wind { @shifts.last()?.wind else @first }
 
+pub fn Winds.at(self, minute: Int) -> Wind {
+  @shifts.last_where(shift => shift.at <= minute)?.wind else @first
+}
+
 // A device's clock can be put back, so a shift is never dated before the one that it follows.
 pub fn Winds.shift(edit self, wind: Wind, now: Minute) {
   at = max(now, @shifts.last()?.at else 0)

@@ -1,0 +1,49 @@
+import test_tabs { BrowserTab, css, open_tab, wait }
+import ../reading { choose }
+
+with test_tabs
+
+fn shown_time(tab: BrowserTab) -> Text {
+  tab.texts(css(".legend h2")).join("").replace("Expected at ", "")
+}
+
+test "the map opens on the next meeting, with each fleet in its place" {
+  tab = open_tab("/")
+  expect shown_time(tab) == "13:27"
+  expect tab.texts(css(".crowded")) == ["leeward"]
+  expect tab.texts(css(".crowding")) == ["Fireballs amid Toppers at the leeward mark"]
+  expect tab.texts(css(".legend li")) == [
+    "Skiffs resting",
+    "Fireballs lap 2, to the line",
+    "Lasers lap 2, to windward",
+    "Toppers lap 1, to the line",
+    "Optimists lap 1, to wing",
+  ]
+  expect tab.count(css(".boats.skiffs g")) == 0
+  expect tab.attribute(css(".crowded"), "transform") == "translate(250 290)"
+  expect tab.attribute(css(".boats.fireballs g:last-child"), "transform")
+    == "translate(250.0 290.0) rotate(45)"
+}
+
+test "the map steps through the meetings, and follows the chosen fleet" {
+  tab = open_tab("/")
+  for time in ["13:59", "14:02", "14:15", "14:59", "15:02", "15:05", "13:27"] {
+    tab.click("Next meeting")
+    expect shown_time(tab) == time
+  }
+
+  choose(tab, "fleet-222")
+  expect shown_time(tab) == "14:15"
+}
+
+test "playing shows two minutes of racing each second, until it's paused" {
+  tab = open_tab("/")
+  tab.set_frame_rate(10)
+  tab.click("Now")
+  expect shown_time(tab) == "13:00" and tab.count(css(".crowded")) == 0
+  tab.click("Play")
+  wait(2300ms)
+  tab.click("Pause")
+  wait(2s)
+  expect shown_time(tab) == "13:04"
+}
