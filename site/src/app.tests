@@ -55,3 +55,10 @@ test "a sentence stands under each fleet that reaches a mark amid another" {
     expect tab.count(css("[data-branch=fleet-{entry}] .meeting")) == 1
   }
 }
+
+test "choosing a start lights up all that it would carry" {
+  tab = open_tab("/")
+  choose(tab, "start-130")
+  expect tab.texts(css(".carried .name b")) == ["Start 3", "Lasers", "Toppers"]
+  expect tab.count(css(".bar.chosen")) == 2
+}

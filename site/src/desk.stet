@@ -2,7 +2,7 @@
 import locale
 import storage
 import extra/undo
-import ./lines { Branch, lines_of }
+import ./lines { Branch, branches_within, lines_of }
 import ./phrases { report_text }
 import ./rules/advice { outlook_of }
 import ./rules/afternoon { sample_day, usual_first_gun }
@@ -32,6 +32,7 @@ pub live is_over = @saved.value.is_over(@device)
 pub live is_unreadable = @saved.is_unreadable
 pub live slots = @day.slots()
 pub live lines = lines_of(@day)
+pub live carried = @selected.map(branch => branches_within(branch, @lines)) else []
 pub live warnings = find_warnings(@slots, @day.winds)
 pub live outlook = outlook_of(@day)
 pub live can_undo = @history.can_undo()

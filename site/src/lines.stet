@@ -109,3 +109,13 @@ pub fn path_to(branch: Branch, lines: [Line]) -> Text? {
   parent = line.parent else return line.title
   "{try path_to(parent, lines)} › {line.title}"
 }
+
+// A branch and all that's beneath it. This relies on each line's coming after its parent.
+pub fn branches_within(branch: Branch, lines: [Line]) -> List<Branch> {
+  var within: List<Branch> = [branch]
+  for line in lines {
+    if line.parent is some(parent) and within.has(parent) { within.push(line.branch) }
+  }
+
+  within
+}

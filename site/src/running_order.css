@@ -3,6 +3,7 @@
 .branch { height: auto; min-height: 48px; border-radius: 0; color: var(--ink); white-space: normal; font-size: 1.0625rem; }
 .depth-0 { background: var(--sea); border-top: 1px solid var(--ink); font-size: 1.25rem; }
 .depth-1 { border-top: 1px solid var(--rule); }
+.carried { background: var(--signal-wash); }
 .branch[aria-selected="true"] { background: var(--signal); }
 
 .line { flex: 1; display: grid; grid-template-columns: 1fr auto; align-items: center; gap: 0 0.75rem; padding: 0.3rem 0.5rem 0.3rem 0; white-space: normal; }

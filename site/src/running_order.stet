@@ -24,8 +24,14 @@ pub view RunningOrder() {
 
   <tree_view.Rows tree={@tree} label="Running order" class="outline">
     view row(it) {
-      <tree_view.TreeRow tree={@tree} row={it} class="branch depth-{it.depth}">
-        if @by_id.get(it.id) is some(line) { <BranchLine line={line}/> }
+      line = @by_id.get(it.id) else return
+      <tree_view.TreeRow
+        tree={@tree}
+        row={it}
+        class="branch depth-{it.depth}"
+        class.carried={desk.carried.has(line.branch)}
+      >
+        <BranchLine line={line}/>
       </tree_view.TreeRow>
     }
   </tree_view.Rows>

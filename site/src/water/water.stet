@@ -7,6 +7,7 @@ import ../rules/meetings { Meeting }
 import ../running_order { Flag }
 import ./course_map { CourseMap }
 import ./positions { whereabouts }
+import ./timeline { Timeline }
 
 // Playing shows this many seconds of racing in each millisecond.
 const play_speed = 0.12
@@ -87,6 +88,7 @@ pub view Water() {
         <p class="crowding">{@current.map(meeting_text).join(". ")}</p>
       </div>
     </div>
+    <Timeline minute={@second / 60} meetings={@meetings} on.scrub={look_at(value * 60)}/>
     <div class="transport">
       <button on.click={@is_playing = not @is_playing}>
         if @is_playing {

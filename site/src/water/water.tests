@@ -47,3 +47,19 @@ test "playing shows two minutes of racing each second, until it's paused" {
   wait(2s)
   expect shown_time(tab) == "13:04"
 }
+
+test "the timeline draws each race and meeting to scale, and sets the map's time" {
+  // It spans the 142 minutes from 13:00 to the end of the last rest.
+  tab = open_tab("/")
+  expect tab.texts(css(".tick")) == ["13:00", "13:30", "14:00", "14:30", "15:00"]
+  expect tab.count(css(".lane.lasers .bar")) == 3 and tab.count(css(".lane.toppers .bar")) == 2
+  expect tab.attribute(css(".lane.toppers .bar:last-child"), "style")
+    == "left: 41.54%; width: 16.19%;"
+  expect tab.attribute(css(".lane.toppers .rest:first-child"), "style")
+    == "left: 23.23%; width: 7.04%;"
+  expect tab.count(css(".tie")) == 7
+  expect tab.attribute(css(".lane + .tie"), "style") == "left: 19.01%; top: 30%; height: 40%;"
+
+  tab.type("Time shown on the course", "842")
+  expect shown_time(tab) == "14:02" and tab.texts(css(".crowded")) == ["wing"]
+}
