@@ -1,11 +1,13 @@
 // The top of the page, with the clock and the choice of wind.
 import icons { Icon }
+import ./briefing { Briefing }
 import ./desk
 import ./new_afternoon { NewAfternoon }
 import ./rules/clock { time_text }
 import ./rules/wind { Wind }
 
 pub view Masthead() {
+  var is_briefing = false
   var is_beginning = false
 
   <header class="masthead">
@@ -34,9 +36,13 @@ pub view Masthead() {
         </button>
       }
     </div>
-    <button class="new" aria-label="New afternoon" on.click={@is_beginning = true}>
-      <Icon name={icons.sunrise}/>"New"
-    </button>
+    <div class="tools">
+      <button aria-label="Briefing" on.click={@is_briefing = true}>
+        <Icon name={icons.info}/><span>"Briefing"</span>
+      </button>
+      <button aria-label="New afternoon" on.click={@is_beginning = true}>"New"</button>
+    </div>
   </header>
+  if @is_briefing { <Briefing on.close={@is_briefing = false}/> }
   if @is_beginning { <NewAfternoon on.close={@is_beginning = false}/> }
 }

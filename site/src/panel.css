@@ -2,3 +2,4 @@
 header { display: flex; align-items: center; justify-content: space-between; gap: 1rem; margin: 0; }
 h2 { margin: 0; font-size: 1.25rem; }
 .contents { display: grid; grid-template-columns: minmax(0, 1fr); gap: 0.75rem; }
+.contents > :global(p) { margin: 0; }
