@@ -13,7 +13,7 @@
   --sea: #dcedf5;
   --signal: #ffd23f;
   --signal-wash: #fff3c4;
-  --caution: #8a3a00;
+  --caution: #7a2f00;
   --warning-font: italic 1.0625rem/1.25 Georgia, "Liberation Serif", serif;
   --finger: 56px;
 }
@@ -33,3 +33,5 @@ button:active { background: var(--signal-wash); box-shadow: none; translate: 0 2
 button:disabled { box-shadow: none; }
 button:focus-visible { outline: 3px solid #1d7ff0; outline-offset: 2px; }
 button.primary { background: var(--signal); }
+
+dialog.confirm p { color: var(--ink); }

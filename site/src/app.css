@@ -19,3 +19,9 @@ main { overflow: auto; }
   .moves { grid-area: moves; }
   .lookout { grid-area: lookout; display: block; overflow: auto; border: solid var(--ink); border-width: 2px 0 0 2px; }
 }
+
+/* A phone on its side has no height to spare, so the dock goes beside the outline. */
+@media (min-width: 40rem) and (height < 36rem) {
+  .app { grid-template: minmax(0, 1fr) / minmax(0, 1fr) 23rem; }
+  .moves { display: grid; align-content: end; border-left: 2px solid var(--ink); background: var(--sand); }
+}

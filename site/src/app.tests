@@ -1,6 +1,6 @@
 // The times and meetings in the page tests were worked out apart from the page's own code.
-import test_tabs { css, open_tab }
-import ./reading { choose, line, outline, sentences }
+import test_tabs { css, open_tab, wait }
+import ./reading { choose, line, next_gun, outline, press, sentences }
 
 with test_tabs
 
@@ -68,4 +68,54 @@ test "the briefing gives each fleet's speed and lap time" {
   tab.click("Briefing")
   expect tab.texts(css("tbody td"))[8..12]
     == ["Lasers", "3.6 kn, 20 min", "4.8 kn, 15 min", "5.8 kn, 13 min"]
+}
+
+test "on a phone, the buttons are big, and they stay put while the branch stays in sight" {
+  tab = open_tab("/")
+  tab.resize(360, 640)
+  expect not tab.overflows_horizontally(css("main"))
+  choose(tab, "race-2")
+  button = tab.bounding_box(css("[data-button=later]"))
+  expect button.width >= 56.0 and button.height >= 56.0
+
+  press(tab, "later")
+  wait(1s)
+  expect tab.bounding_box(css("[data-button=later]")) == button
+  row = tab.bounding_box(css("[data-branch=race-2]"))
+  expect row.y >= 0.0 and row.y + row.height <= tab.bounding_box(css(".dock")).y
+
+  tab.click("Course")
+  expect tab.texts(css("dialog .crowded")) == ["leeward"]
+}
+
+test "an order with nothing in it can be built up again" {
+  tab = open_tab("/")
+  tab.click("New afternoon")
+  tab.click("Begin the afternoon")
+  for race in 1..=3 {
+    choose(tab, "race-{race}")
+    press(tab, "remove")
+  }
+
+  expect tab.is_visible("No starts are planned") and next_gun(tab) == "No start is waiting"
+  press(tab, "add_race")
+  expect line(tab, "race-1") == "Race 1 5 starts 13:00 – 13:47"
+  expect outline(tab).size == 11
+}
+
+test "an afternoon runs to its last gun" {
+  set_time_limit(120s)
+  tab = open_tab("/")
+  for _ in 0..8 {
+    tab.click("Gone")
+    tab.click("Yes, gone")
+  }
+
+  expect next_gun(tab) == "No start is waiting"
+  expect line(tab, "start-320") == "Start 2 Gone 14:43 – 15:10"
+}
+
+test "pressing things at random breaks nothing" {
+  set_time_limit(120s)
+  open_tab("/").run_random_steps(80)
 }

@@ -16,7 +16,7 @@ pub view Dock() {
         match desk.notice {
           some(:done(text)) => "{text}"
           some(:refused(refusal)) => { <b>"Not changed. "</b> {refusal.reason()} }
-          none => <b>{@path else "Nothing chosen"}</b>
+          none => <b>{@path else "Keep the fleets apart at the marks."}</b>
         }
       </p>
       <button disabled={not desk.can_undo} on.click={desk.undo_last()}>

@@ -4,7 +4,7 @@ import ./rules/advice { Preview }
 
 pub view Effect(preview: Preview) {
   match preview {
-    :refused(_) => <small class="effect">"can't: ask why"</small>
+    :refused(_) => <small class="effect">"not allowed"</small>
     :allowed(outlook) => {
       more = outlook.warnings - desk.outlook.warnings
       <small class="effect" class.better={more < 0} class.worse={more > 0}>

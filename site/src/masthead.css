@@ -15,3 +15,14 @@ button { border-color: #8fa6bd; background: none; box-shadow: none; color: white
 .winds { display: grid; grid-template-columns: repeat(3, 1fr); gap: 0.35rem; }
 .winds button { flex-direction: column; gap: 0; line-height: 1.2; }
 .winds [aria-pressed="true"] { border-color: white; background: white; color: var(--ink); }
+
+.tools { display: flex; gap: 0.35rem; }
+
+@media (width < 60rem) {
+  .masthead { display: grid; grid-template-columns: auto 1fr auto; gap: 0.5rem 0.75rem; }
+  h1 { grid-area: 1 / 1 / 2 / 3; }
+  .tools { grid-area: 1 / 3; }
+  .winds { grid-column: 2 / 4; }
+  .winds button, .tools button { padding-inline: 0.2rem; font-size: 0.9375rem; }
+  .tools span { display: none; }
+}

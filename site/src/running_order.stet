@@ -22,6 +22,22 @@ pub view RunningOrder() {
     on.select: desk.select(@by_id.get(value)?.branch),
   )
 
+  live position = if desk.selected is some(branch) {
+    trees.find(@outline, branch.id())
+  } else {
+    none
+  }
+
+  // A branch that's moved stays in sight.
+  task follow_selection {
+    restart on @position
+
+    at = @position else return
+    await next_draw()
+    @tree.go_to(at)
+    Window.scroll_into_view(@tree.row_id(at))
+  }
+
   <tree_view.Rows tree={@tree} label="Running order" class="outline">
     view row(it) {
       line = @by_id.get(it.id) else return

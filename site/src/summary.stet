@@ -2,10 +2,13 @@
 import icons { Icon }
 import ./chooser { Chooser }
 import ./desk
+import ./panel { Panel }
 import ./rules/clock { time_text }
+import ./water/water { Water }
 
 pub view Summary() {
   var is_suggesting = false
+  var is_showing_course = false
   live count = desk.outlook.warnings
 
   <div class="summary">
@@ -24,10 +27,16 @@ pub view Summary() {
         <span>"Last boat in at {time_text(desk.outlook.finish)}"</span>
       </p>
     }
+    <button class="show-course" on.click={@is_showing_course = true}>
+      <Icon name={icons.sailboat}/>"Course"
+    </button>
     <button disabled={@count == 0} on.click={@is_suggesting = true}>
       <Icon name={icons.lightbulb}/>"Suggest"
     </button>
   </div>
+  if @is_showing_course {
+    <Panel title="On the water" on.close={@is_showing_course = false}><Water/></Panel>
+  }
   if @is_suggesting {
     <Chooser menu={:suggestions} on.close={@is_suggesting = false}/>
   }

@@ -81,7 +81,9 @@ pub view Water() {
           for fleet in Fleet.all {
             <li>
               <Flag fleet={fleet}/><b>{fleet.label}</b>
-              " {whereabouts(fleet, desk.slots, @second, desk.day.winds)}"
+              <span class="doing">
+                " {whereabouts(fleet, desk.slots, @second, desk.day.winds)}"
+              </span>
             </li>
           }
         </ul>
