@@ -56,3 +56,17 @@ test "three suggestions clear the afternoon" {
 
   expect tab.is_visible("Clear at every mark") and tab.is_disabled("Suggest")
 }
+
+test "a race that was emptied shows the fleet that's added to it" {
+  tab = open_tab("/")
+  for start in [310, 320] {
+    choose(tab, "start-{start}")
+    press(tab, "remove")
+  }
+
+  expect line(tab, "race-3") == "Race 3 no starts"
+  choose(tab, "race-3")
+  press(tab, "add_fleet")
+  pick(tab, "Toppers")
+  expect outline(tab).last() == "Toppers 1 lap 14:32 – 14:55"
+}
