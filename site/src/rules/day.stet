@@ -30,6 +30,8 @@ pub fn Day.new(take order: Order, first_gun: Minute, wind: Wind) -> Day {
 }
 
 pub fn Day.slots(self) -> List<Slot> {
+  claim result.map(slot => slot.start)
+    == @order.gone.map(it => it.start) + @order.races.flat_map(race => race.starts)
   claim every at in 0..@order.gone.size { result[at].gun == @order.gone[at].gun }
   claim every at in @order.gone.size..result.size { is_well_timed(result, at, @hold, @winds) }
 

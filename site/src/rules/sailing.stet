@@ -15,8 +15,15 @@ fn Passage.steps_per_second(self, boats: Boats, wind: Wind) -> Int {
 
 // Returns the first second of the day by which these boats have sailed that far.
 pub fn Passage.arrival(self, boats: Boats, cables: Int, winds: Winds) -> Int {
+  // However the wind shifts, no boat is expected sooner than a fresh wind could bring it.
+  spec fastest = @steps_per_second(boats, :fresh)
+  claim if cables > 0 { (result - @gun * 60) * fastest >= cables * steps_per_cable }
+
   var second = @gun * 60, steps_left = cables * steps_per_cable, wind = winds.first
   for shift in winds.shifts {
+    invariant if cables > 0 { steps_left > 0 }
+    invariant (second - @gun * 60) * fastest >= cables * steps_per_cable - steps_left
+
     seconds = max(shift.at * 60 - second, 0)
     steps = seconds * @steps_per_second(boats, wind)
     if steps >= steps_left { break }

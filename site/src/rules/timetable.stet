@@ -15,6 +15,8 @@ pub fn Slot.passage(self, entry: Entry) -> Passage { Passage { fleet: entry.flee
 
 // A fleet has finished when its last boat has.
 pub fn Slot.finish_of(self, entry: Entry, winds: Winds) -> Int {
+  claim result > @gun
+
   @passage(entry).lap_end(:tail, entry.laps, winds)
 }
 
