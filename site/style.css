@@ -28,7 +28,19 @@ body { color: var(--ink); font-variant-numeric: tabular-nums; }
 .optimists { --fleet: #b35a00; }
 
 /* Every button is big enough for a wet finger, and a quick second press doesn't zoom the page. */
-button { min-height: var(--finger); min-width: var(--finger); padding-inline: 1rem; border: 2px solid var(--ink); background: white; box-shadow: 0 2px 0 var(--ink); color: var(--ink); font-size: 1.0625rem; font-weight: 700; touch-action: manipulation; }
+button {
+  min-height: var(--finger);
+  min-width: var(--finger);
+  padding-inline: 1rem;
+  border: 2px solid var(--ink);
+  background: white;
+  box-shadow: 0 2px 0 var(--ink);
+  color: var(--ink);
+  font-size: 1.0625rem;
+  font-weight: 700;
+  touch-action: manipulation;
+}
+
 button:active { background: var(--signal-wash); box-shadow: none; translate: 0 2px; }
 button:disabled { box-shadow: none; }
 button:focus-visible { outline: 3px solid #1d7ff0; outline-offset: 2px; }

@@ -1,5 +1,11 @@
 /* On a phone everything scrolls but the dock. */
-.app { display: grid; grid-template: minmax(0, 1fr) auto / minmax(0, 1fr); height: 100dvh; color: var(--ink); }
+.app {
+  display: grid;
+  grid-template: minmax(0, 1fr) auto / minmax(0, 1fr);
+  height: 100dvh;
+  color: var(--ink);
+}
+
 main { overflow: auto; }
 .lookout { display: none; }
 
@@ -15,13 +21,33 @@ main { overflow: auto; }
   main { display: contents; }
   .top { grid-area: top; }
   .gun { grid-area: gun; display: grid; border-left: 2px solid var(--ink); }
-  .order { grid-area: order; display: grid; grid-template-rows: minmax(0, 1fr); border-top: 2px solid var(--ink); }
+
+  .order {
+    grid-area: order;
+    display: grid;
+    grid-template-rows: minmax(0, 1fr);
+    border-top: 2px solid var(--ink);
+  }
+
   .moves { grid-area: moves; }
-  .lookout { grid-area: lookout; display: block; overflow: auto; border: solid var(--ink); border-width: 2px 0 0 2px; }
+
+  .lookout {
+    grid-area: lookout;
+    display: block;
+    overflow: auto;
+    border: solid var(--ink);
+    border-width: 2px 0 0 2px;
+  }
 }
 
 /* A phone on its side has no height to spare, so the dock goes beside the outline. */
 @media (min-width: 40rem) and (height < 36rem) {
   .app { grid-template: minmax(0, 1fr) / minmax(0, 1fr) 23rem; }
-  .moves { display: grid; align-content: end; border-left: 2px solid var(--ink); background: var(--sand); }
+
+  .moves {
+    display: grid;
+    align-content: end;
+    border-left: 2px solid var(--ink);
+    background: var(--sand);
+  }
 }

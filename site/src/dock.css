@@ -1,19 +1,73 @@
-.dock { container-type: inline-size; display: grid; gap: 0.5rem; padding: 0.5rem 0.75rem 0.75rem; border-top: 2px solid var(--ink); background: var(--sand); }
+.dock {
+  container-type: inline-size;
+  display: grid;
+  gap: 0.5rem;
+  padding: 0.5rem 0.75rem 0.75rem;
+  border-top: 2px solid var(--ink);
+  background: var(--sand);
+}
 
 .report { display: flex; gap: 0.5rem; }
-.report p { flex: 1; align-content: center; margin: 0; padding: 0.2rem 0.5rem; border-radius: var(--radius); line-height: 1.25; }
+
+.report p {
+  flex: 1;
+  align-content: center;
+  margin: 0;
+  padding: 0.2rem 0.5rem;
+  border-radius: var(--radius);
+  line-height: 1.25;
+}
+
 .report .refused { background: var(--ink); color: white; padding-inline: 0.75rem; }
 .refused b { color: var(--signal); }
 
-.controls { display: grid; grid-auto-flow: column; grid-auto-columns: minmax(0, 1fr); gap: 0.5rem; min-height: 5.5rem; }
-.move { flex-direction: column; justify-content: start; gap: 0.1rem; height: auto; padding: 0.3rem 0; font-size: 1rem; }
-.move :global(svg) { width: 1.9rem; height: 1.9rem; stroke-width: 2.5; }
-.blocked { border-style: dashed; border-color: var(--soft-ink); background: none; box-shadow: none; color: var(--soft-ink); }
+.controls {
+  display: grid;
+  grid-auto-flow: column;
+  grid-auto-columns: minmax(0, 1fr);
+  gap: 0.5rem;
+  min-height: 5.5rem;
+}
 
-.prompt { grid-column: 1 / -1; display: flex; align-items: center; justify-content: center; gap: 0.6rem; margin: 0; padding: 0.5rem; border: 2px dashed var(--soft-ink); border-radius: var(--radius); font-size: 1.125rem; }
+.move {
+  flex-direction: column;
+  justify-content: start;
+  gap: 0.1rem;
+  height: auto;
+  padding: 0.3rem 0;
+  font-size: 1rem;
+}
+
+.move :global(svg) { width: 1.9rem; height: 1.9rem; stroke-width: 2.5; }
+
+.blocked {
+  border-style: dashed;
+  border-color: var(--soft-ink);
+  background: none;
+  box-shadow: none;
+  color: var(--soft-ink);
+}
+
+.prompt {
+  grid-column: 1 / -1;
+  display: flex;
+  align-items: center;
+  justify-content: center;
+  gap: 0.6rem;
+  margin: 0;
+  padding: 0.5rem;
+  border: 2px dashed var(--soft-ink);
+  border-radius: var(--radius);
+  font-size: 1.125rem;
+}
 
 @container (width < 40rem) {
-  .controls { grid-auto-flow: row; grid-template-columns: repeat(3, minmax(0, 1fr)); min-height: 7.5rem; }
+  .controls {
+    grid-auto-flow: row;
+    grid-template-columns: repeat(3, minmax(0, 1fr));
+    min-height: 7.5rem;
+  }
+
   .move { flex-flow: row wrap; place-content: center; gap: 0.15rem 0.2rem; font-size: 0.9375rem; }
   .move :global(svg) { width: 1.15rem; height: 1.15rem; }
   .move :global(.effect) { min-width: 75%; }

@@ -1,8 +1,35 @@
-.masthead { display: flex; align-items: center; gap: 0.5rem 1.5rem; padding: 0.5rem 0.75rem; background: var(--ink); color: white; }
+.masthead {
+  display: flex;
+  align-items: center;
+  gap: 0.5rem 1.5rem;
+  padding: 0.5rem 0.75rem;
+  background: var(--ink);
+  color: white;
+}
 
-h1 { flex: 1; display: flex; align-items: center; gap: 0.75rem; margin: 0; color: white; font-size: 1.5rem; line-height: 1.05; white-space: nowrap; }
+h1 {
+  flex: 1;
+  display: flex;
+  align-items: center;
+  gap: 0.75rem;
+  margin: 0;
+  color: white;
+  font-size: 1.5rem;
+  line-height: 1.05;
+  white-space: nowrap;
+}
+
 h1 img { width: 2.6rem; border: 2px solid white; }
-small { display: block; color: inherit; font-size: 0.8125rem; font-weight: 400; letter-spacing: 0; white-space: nowrap; }
+
+small {
+  display: block;
+  color: inherit;
+  font-size: 0.8125rem;
+  font-weight: 400;
+  letter-spacing: 0;
+  white-space: nowrap;
+}
+
 h1 small { font-size: 1rem; }
 
 button { border-color: #8fa6bd; background: none; box-shadow: none; color: white; }

@@ -1,11 +1,26 @@
-.next-gun { container-type: inline-size; display: flex; flex-wrap: wrap; align-items: center; gap: 0.5rem; min-height: 4.6rem; padding: 0.5rem 0.75rem; background: var(--sand); }
+.next-gun {
+  container-type: inline-size;
+  display: flex;
+  flex-wrap: wrap;
+  align-items: center;
+  gap: 0.5rem;
+  min-height: 4.6rem;
+  padding: 0.5rem 0.75rem;
+  background: var(--sand);
+}
+
 p { flex: 1; margin: 0; line-height: 1.2; }
 b { display: block; font-size: 1.25rem; }
 .overdue { background: #ffe2d1; }
 .overdue p span { color: var(--caution); font-weight: 700; }
 
 /* This is the answering pennant, which a committee boat flies to postpone. */
-.pennant { width: 2rem; height: 1.1rem; background: repeating-linear-gradient(90deg, #cf2233 0 20%, #d9dee3 20% 40%); clip-path: polygon(0 0, 100% 32%, 100% 68%, 0 100%); }
+.pennant {
+  width: 2rem;
+  height: 1.1rem;
+  background: repeating-linear-gradient(90deg, #cf2233 0 20%, #d9dee3 20% 40%);
+  clip-path: polygon(0 0, 100% 32%, 100% 68%, 0 100%);
+}
 
 @container (width < 38rem) {
   .overdue p { flex-basis: 100%; }
@@ -13,5 +28,11 @@ b { display: block; font-size: 1.25rem; }
 }
 
 @container (width < 28rem) {
-  button { flex-direction: column; gap: 0.1rem; min-width: 5rem; padding-inline: 0.6rem; font-size: 0.9375rem; }
+  button {
+    flex-direction: column;
+    gap: 0.1rem;
+    min-width: 5rem;
+    padding-inline: 0.6rem;
+    font-size: 0.9375rem;
+  }
 }
