@@ -18,12 +18,12 @@ test "dropping a lap does what its button foretold, and brings the next race for
   tab = open_tab("/")
   choose(tab, "fleet-121")
   choose(tab, "lap-121-2")
-  expect tab.texts(css("[data-button=remove_lap] .effect")) == ["−2 warnings"]
+  expect tab.texts(css("[data-button=remove_lap] .better")) == ["−2 warnings"]
   press(tab, "remove_lap")
   expect sentences(tab).size == 2
   expect line(tab, "fleet-121") == "Fireballs 1 lap 13:05 – 13:19"
   expect line(tab, "start-210") == "Start 1 after the Skiffs rest 13:33 – 14:00"
-  expect tab.texts(css("[data-button=add_lap] .effect")) == ["+2 warnings"]
+  expect tab.texts(css("[data-button=add_lap] .worse")) == ["+2 warnings"]
   press(tab, "add_lap")
   expect line(tab, "fleet-121") == "Fireballs 2 laps 13:05 – 13:32"
 }
@@ -50,6 +50,17 @@ test "a start waits five minutes more, and then less" {
   expect line(tab, "start-230") == "Start 3 waits 5 min extra 14:04 – 14:27"
   press(tab, "hasten")
   expect line(tab, "start-230") == "Start 3 13:59 – 14:22"
+}
+
+test "for the next start, a longer wait is a postponement, which can be taken back" {
+  tab = open_tab("/")
+  choose(tab, "start-120")
+  press(tab, "delay")
+  expect line(tab, "start-120") == "Start 2 13:10 – 13:37"
+  press(tab, "hasten")
+  expect line(tab, "start-120") == "Start 2 13:05 – 13:32"
+  press(tab, "hasten")
+  expect status(tab) == "Not changed. The next start needs its five minutes of warning."
 }
 
 test "a refused move explains itself and disturbs nothing" {

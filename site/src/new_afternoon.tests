@@ -21,6 +21,14 @@ test "a new afternoon keeps the order or goes back to the usual one" {
   expect line(tab, "race-3") == "Race 3 2 starts 14:38 – 15:12"
 }
 
+test "a new afternoon has the wind that was last chosen" {
+  tab = open_tab("/")
+  tab.click("Light wind")
+  tab.click("New afternoon")
+  tab.click("Begin the afternoon")
+  expect line(tab, "start-110") == "Start 1 13:00 – 13:36"
+}
+
 test "a form that's left half filled changes nothing" {
   tab = open_tab("/")
   before = outline(tab)

@@ -36,6 +36,17 @@ test "the map steps through the meetings, and follows the chosen fleet" {
   expect shown_time(tab) == "14:15"
 }
 
+test "the map shows the wind that blew at its time" {
+  tab = open_tab("/")
+  tab.click("Put the clock on 5 minutes")
+  tab.click("Light wind")
+  expect tab.attribute(css(".past"), "style") != "width: 0%;"
+  for (minute, wind) in [("784", "Medium wind"), ("785", "Light wind")] {
+    tab.type("Time shown on the course", minute)
+    expect tab.texts(css(".breeze")) == [wind]
+  }
+}
+
 test "playing shows two minutes of racing each second, until it's paused" {
   tab = open_tab("/")
   tab.set_frame_rate(10)
@@ -57,6 +68,8 @@ test "the timeline draws each race and meeting to scale, and sets the map's time
     == "left: 41.54%; width: 16.19%;"
   expect tab.attribute(css(".lane.toppers .rest:first-child"), "style")
     == "left: 23.23%; width: 7.04%;"
+  expect tab.texts(css(".lane.lasers .bar")) == ["R1", "R2", "R3"]
+  expect tab.attribute(css(".cursor"), "style") == "left: 19.01%;"
   expect tab.count(css(".tie")) == 7
   expect tab.attribute(css(".lane + .tie"), "style") == "left: 19.01%; top: 30%; height: 40%;"
 
