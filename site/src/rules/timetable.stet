@@ -75,8 +75,6 @@ pub fn schedule(gone: [Gone], races: [Race], hold: Minute, winds: Winds) -> List
   for done, race in races {
     spec starts_before = gone.map(it => it.start) + races[..done].flat_map(it => it.starts)
 
-    invariant slots.map(slot => slot.start) == starts_before
-
     for placed, start in race.starts {
       invariant slots.map(slot => slot.start) == starts_before + race.starts[..placed]
 
