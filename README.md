@@ -40,7 +40,8 @@ Stet, whose pages are experimental, and has only been tried in Chromium.
 
 ## The rules, and how they're checked
 
-The rules are in site/src/rules, which has no vars or views. Every edit goes through `Day.apply`.
+The rules are in site/src/rules, which has no vars or views. Every edit goes through `Day.apply`,
+and Undo through `Day.restore`.
 
 | Rule | Proved | Only tested |
 |-|-|-|

@@ -22,9 +22,7 @@ pub view Chooser(menu: Menu, on.close) {
       />
     }
     if @choices.is_empty() and menu == :suggestions {
-      <p>
-        "No single move within a race clears a warning. Try a longer wait, or two moves together."
-      </p>
+      <p>"None of the usual single moves helps. Try a longer wait, or two moves together."</p>
     } else if @choices.is_empty() {
       <p>"No other start is waiting."</p>
     }
