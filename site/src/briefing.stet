@@ -12,7 +12,7 @@ data SpeedRow { fleet: Text, light: Text, medium: Text, fresh: Text }
 SpeedRow is fields.Fields
 
 fn pace_text(fleet: Fleet, wind: Wind) -> Text {
-  minutes = Passage { fleet, gun: 0 }.lap_end(:leaders, 1, Winds { first: wind })
+  minutes = Passage { fleet, gun: 0 }.lap_end(:leaders, 1, Winds(wind))
   "{(F64(fleet.speed(wind)) / 10.0).to_fixed(1)} kn, {minutes} min"
 }
 

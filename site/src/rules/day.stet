@@ -26,7 +26,7 @@ pub type Change =
   | mark_gone(start: Int, gun: Int)
 
 pub fn Day.new(take order: Order, first_gun: Minute, wind: Wind) -> Day {
-  Day { order, hold: first_gun, winds: Winds { first: wind } }
+  Day { order, hold: first_gun, winds: Winds(wind) }
 }
 
 pub fn Day.slots(self) -> List<Slot> {

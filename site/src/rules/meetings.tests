@@ -6,7 +6,7 @@ fn slot_of(fleet: Fleet, laps: Laps, gun: Int) -> Slot {
   Slot { race: 1, start, gun, is_gone: false }
 }
 
-fn in_medium(slots: [Slot]) -> List<Warning> { find_warnings(slots, Winds { first: :medium }) }
+fn in_medium(slots: [Slot]) -> List<Warning> { find_warnings(slots, Winds(:medium)) }
 
 test "Lasers catch the Optimists who started five minutes ahead" {
   // The Optimists are at the leeward mark from 20:00 to 22:14, which the Lasers have left by 18:54.
@@ -51,7 +51,7 @@ test "the meetings are those that a watcher at each mark would see" (
   shift: (Wind, Delay),
 ) {
   set_time_limit(120s)
-  var winds = Winds { first: wind }
+  var winds = Winds(wind)
   winds.shift(shift.0, shift.1)
   (a, b) = (slot_of(first.0, first.1, 0), slot_of(second.0, second.1, delay))
 

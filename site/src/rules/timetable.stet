@@ -2,7 +2,7 @@
 import ./clock { Minute }
 import ./fleets { Fleet }
 import ./outline { Entry, Gone, Race, Start }
-import ./sailing { Passage }
+import ./sailing { Passage, sailed, sails_onward }
 import ./wind { Winds }
 
 pub const interval_minutes = 5
@@ -13,9 +13,17 @@ pub data Slot { race: Int, start: Start, gun: Int, is_gone: Bool }
 
 pub fn Slot.passage(self, entry: Entry) -> Passage { Passage { fleet: entry.fleet, gun: @gun } }
 
-// A fleet has finished when its last boat has.
+// A fleet has finished when its last boat has sailed every lap, of 12 cables each.
+pub spec fn has_finished(entry: Entry, gun: Int, minute: Int, winds: Winds) -> Bool {
+  sailed(entry.fleet, :tail, gun, minute * 60, winds) >= entry.laps * 12 * 36_000
+}
+
+// Returns the first minute by which the fleet has finished.
 pub fn Slot.finish_of(self, entry: Entry, winds: Winds) -> Int {
   claim result > @gun
+  claim every minute: Int {
+    has_finished(entry, @gun, minute, winds) == (minute >= result)
+  }
 
   @passage(entry).lap_end(:tail, entry.laps, winds)
 }
@@ -26,7 +34,10 @@ pub fn Slot.finish(self, winds: Winds) -> Int {
 
 // Returns the minute by which a fleet has finished, and rested from, all of these starts.
 pub fn rested_at(slots: [Slot], fleet: Fleet, winds: Winds) -> Int {
-  claim every slot in slots { is_rested(fleet, result, slot, winds) }
+  claim every minute: Int {
+    (minute >= result)
+      == (minute >= 0 and every slot in slots { is_rested(fleet, minute, slot, winds) })
+  }
 
   var rested = 0
   for slot in slots {
@@ -43,7 +54,7 @@ pub fn rested_at(slots: [Slot], fleet: Fleet, winds: Winds) -> Int {
 // Whether a fleet has had ten minutes, by this minute, since it finished what it began in `slot`.
 pub spec fn is_rested(fleet: Fleet, minute: Int, slot: Slot, winds: Winds) -> Bool {
   every entry in slot.start.entries {
-    entry.fleet != fleet or minute >= slot.finish_of(entry, winds) + 10
+    entry.fleet != fleet or has_finished(entry, slot.gun, minute - 10, winds)
   }
 }
 
@@ -59,7 +70,18 @@ fn earliest_gun(start: Start, before: [Slot], hold: Minute, winds: Winds) -> Int
 
   previous = before.last() else return hold
   var ready = previous.gun + interval_minutes
-  for entry in start.entries { ready = max(ready, rested_at(before, entry.fleet, winds)) }
+  for done, entry in start.entries {
+    invariant ready >= previous.gun + 5
+    invariant every minute: Int {
+      if minute >= ready {
+        every it in start.entries[..done], slot in before {
+          is_rested(it.fleet, minute, slot, winds)
+        }
+      }
+    }
+
+    ready = max(ready, rested_at(before, entry.fleet, winds))
+  }
 
   max(ready + start.gap, hold)
 }

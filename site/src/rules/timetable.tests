@@ -1,6 +1,6 @@
 import ./outline { Gap, Laps }
 
-const medium = Winds { first: :medium }
+const medium = Winds(:medium)
 
 fn start_of(fleet: Fleet, laps: Laps, gap: Gap = 0) -> Start {
   Start { id: 0, entries: [Entry { id: 0, fleet, laps }], gap }

@@ -13,23 +13,48 @@ pub Wind is Json
 pub data Shift is Json { at: Minute, wind: Wind }
 
 // Earlier winds are remembered, so that a lull doesn't slow the laps that are already sailed.
-pub data Winds is Json { first: Wind, shifts: List<Shift> = [] }
+pub type Winds { pub readonly first: Wind, pub readonly shifts: List<Shift> = [] }
+  // allow(slow-guard): a day has a handful of shifts, and at most one a minute.
+  claim every later in 0..@shifts.size {
+    every earlier in 0..later { @shifts[earlier].at < @shifts[later].at }
+  }
+
+pub Winds is Json
+
+pub fn Winds.new(first: Wind) -> Winds { Winds { first } }
 
 pub fn Winds.latest(self) -> Wind { @shifts.last()?.wind else @first }
 
 pub fn Winds.at(self, minute: Int) -> Wind {
+  claim result == @during(minute * 60)
+
   @shifts.last_where(shift => shift.at <= minute)?.wind else @first
+}
+
+// The wind that blows during this second of the day.
+pub spec fn Winds.during(self, second: Int) -> Wind {
+  @shifts.last_where(shift => shift.at * 60 <= second)?.wind else @first
 }
 
 // A device's clock can be put back, so a shift is never dated before the one that it follows.
 pub fn Winds.shift(edit self, wind: Wind, now: Minute) {
+  claim is_shifted(old self, self, wind, now)
+
   at = max(now, @shifts.last()?.at else 0)
   @shifts.retain(shift => shift.at < at)
   @shifts.push(Shift { at, wind })
 }
 
+// Whether the new wind blows from now on, and all that blew earlier is as it was.
+pub spec fn is_shifted(before: Winds, after: Winds, wind: Wind, now: Int) -> Bool {
+  from = max(now, before.shifts.last()?.at else 0) * 60
+  every second: Int {
+    after.during(second) == if second < from { before.during(second) } else { wind }
+  }
+}
+
 test "a second choice in the same minute, or an earlier one, replaces the first" {
-  var winds = Winds { first: :medium }
+  var winds = Winds(:medium)
   winds.shift(:light, 800)
   winds.shift(:fresh, each(790, 800))
   expect winds.shifts == [Shift { at: 800, wind: :fresh }]
