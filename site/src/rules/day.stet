@@ -8,7 +8,9 @@ import ./outline { Gone, Laps }
 import ./rearranging { Move, carries_everything, rearrange }
 import ./refusal { Refusal }
 import ./sailing { Passage }
-import ./timetable { Slot, interval_minutes, is_well_timed, resting_fleet, schedule }
+import ./timetable {
+  Slot, interval_minutes, is_soonest, is_well_timed, lists_every_start, resting_fleet, schedule,
+}
 import ./wind { Wind, Winds }
 
 // No waiting start goes before `hold`, which is how a postponement is remembered.
@@ -30,10 +32,11 @@ pub fn Day.new(take order: Order, first_gun: Minute, wind: Wind) -> Day {
 }
 
 pub fn Day.slots(self) -> List<Slot> {
-  claim result.map(slot => slot.start)
-    == @order.gone.map(it => it.start) + @order.races.flat_map(race => race.starts)
-  claim every at in 0..@order.gone.size { result[at].gun == @order.gone[at].gun }
+  claim lists_every_start(result, @order.gone, @order.races)
   claim every at in @order.gone.size..result.size { is_well_timed(result, at, @hold, @winds) }
+  claim every at in @order.gone.size..result.size {
+    is_soonest(result[at].start, result[at].gun, result[..at], @hold, @winds)
+  }
 
   schedule(@order.gone, @order.races, @hold, @winds)
 }

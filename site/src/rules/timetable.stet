@@ -63,10 +63,20 @@ pub spec fn leaves_room(start: Start, gun: Int, earlier: Slot, winds: Winds) -> 
   every entry in start.entries { is_rested(entry.fleet, gun, earlier, winds) }
 }
 
+// Whether a start may go at this minute, after those that are before it. Its extra wait comes on
+// top of the five minutes between starts, and of its fleets' rest.
+pub spec fn may_go(start: Start, minute: Int, before: [Slot], hold: Int, winds: Winds) -> Bool {
+  ready = minute - start.gap
+  minute >= hold
+    and (before.is_empty() or ready >= before[before.size - 1].gun + 5)
+    and every slot in before { leaves_room(start, ready, slot, winds) }
+}
+
 fn earliest_gun(start: Start, before: [Slot], hold: Minute, winds: Winds) -> Int {
   claim result >= hold
   claim if before.last() is some(previous) { result >= previous.gun + 5 }
   claim every slot in before { leaves_room(start, result, slot, winds) }
+  claim if before.all(slot => slot.gun >= 0) { is_soonest(start, result, before, hold, winds) }
 
   previous = before.last() else return hold
   var ready = previous.gun + interval_minutes
@@ -80,25 +90,39 @@ fn earliest_gun(start: Start, before: [Slot], hold: Minute, winds: Winds) -> Int
       }
     }
 
+    invariant previous.gun < 0
+      or ready == previous.gun + 5
+      or not every slot in before { leaves_room(start, ready - 1, slot, winds) }
+
     ready = max(ready, rested_at(before, entry.fleet, winds))
   }
 
   max(ready + start.gap, hold)
 }
 
+pub spec fn is_soonest(start: Start, gun: Int, before: [Slot], hold: Int, winds: Winds) -> Bool {
+  opaque
+  may_go(start, gun, before, hold, winds) and not may_go(start, gun - 1, before, hold, winds)
+}
+
 // Lists every start in the order of its gun. No waiting start goes before `hold`.
 pub fn schedule(gone: [Gone], races: [Race], hold: Minute, winds: Winds) -> List<Slot> {
-  claim result.map(slot => slot.start)
-    == gone.map(it => it.start) + races.flat_map(race => race.starts)
-  claim every at in 0..gone.size { result[at].gun == gone[at].gun and result[at].is_gone }
+  claim lists_every_start(result, gone, races)
   claim every at in gone.size..result.size { is_well_timed(result, at, hold, winds) }
+  claim every at in gone.size..result.size {
+    is_soonest(result[at].start, result[at].gun, result[..at], hold, winds)
+  }
 
   var slots = gone.map(it => Slot { race: it.race, start: it.start, gun: it.gun, is_gone: true })
   for done, race in races {
-    spec starts_before = gone.map(it => it.start) + races[..done].flat_map(it => it.starts)
+    invariant slots.map(slot => (slot.race, slot.start))
+      == gone.map(it => (it.race, it.start)) + races[..done].flat_map(numbered_starts)
+
+    spec listed = slots.map(slot => (slot.race, slot.start))
 
     for placed, start in race.starts {
-      invariant slots.map(slot => slot.start) == starts_before + race.starts[..placed]
+      invariant slots.map(slot => (slot.race, slot.start))
+        == listed + numbered_starts(race)[..placed]
 
       gun = earliest_gun(start, slots, hold, winds)
       slots.push(Slot { race: race.number, start, gun, is_gone: false })
@@ -106,6 +130,19 @@ pub fn schedule(gone: [Gone], races: [Race], hold: Minute, winds: Winds) -> List
   }
 
   slots
+}
+
+pub spec fn numbered_starts(race: Race) -> List<(Int, Start)> {
+  race.starts.map(start => (race.number, start))
+}
+
+// Whether each start has one slot, with its race. The gone ones come first, at their recorded
+// times.
+pub spec fn lists_every_start(slots: [Slot], gone: [Gone], races: [Race]) -> Bool {
+  slots.map(slot => (slot.race, slot.start))
+      == gone.map(it => (it.race, it.start)) + races.flat_map(numbered_starts)
+    and (every at, slot in slots { slot.is_gone == (at < gone.size) })
+    and every at, it in gone { slots[at].gun == it.gun }
 }
 
 pub spec fn is_well_timed(slots: [Slot], at: Int, hold: Int, winds: Winds) -> Bool {
