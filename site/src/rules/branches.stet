@@ -1,6 +1,7 @@
 // Picks up a branch and puts it down elsewhere, whole. Whether it may go there is decided by
 // rearranging.stet.
 import ./outline { Entry, Place, Race, Start }
+import ./promises/moves { are_starts_swapped, is_entry_moved, is_split_off, is_start_moved }
 
 // How often this very start, with all of its fleets and laps, is in the order.
 pub spec fn start_count(races: [Race], start: Start) -> Int {
@@ -20,6 +21,7 @@ pub fn swap_starts(edit races: List<Race>, a: Place, b: Place) {
   claim every start: Start { start_count(races, start) == start_count(old races, start) }
   claim races[a.race].starts[a.start] == old races[b.race].starts[b.start]
   claim races[b.race].starts[b.start] == old races[a.race].starts[a.start]
+  claim are_starts_swapped(old races, races, a, b)
 
   first = races[a.race].starts[a.start]
   second = races[b.race].starts[b.start]
@@ -30,6 +32,7 @@ pub fn swap_starts(edit races: List<Race>, a: Place, b: Place) {
 pub fn move_start(edit races: List<Race>, from: Place, to: Place) {
   claim every start: Start { start_count(races, start) == start_count(old races, start) }
   claim races[to.race].starts[to.start] == old races[from.race].starts[from.start]
+  claim is_start_moved(old races, races, from, to)
 
   moved = races[from.race].starts.remove(from.start)
   races[to.race].starts.insert(to.start, moved)
@@ -37,15 +40,22 @@ pub fn move_start(edit races: List<Race>, from: Place, to: Place) {
 
 // A start that's left with no fleet is closed up.
 pub fn move_entry(edit races: List<Race>, from: Place, at: Size, to: Place) {
+  claim if from != to { is_entry_moved(old races, races, from, at, to) }
   claim every entry: Entry { entry_count(races, entry) == entry_count(old races, entry) }
 
   moved = races[from.race].starts[from.start].entries.remove(at)
+  prove every entry: Entry {
+    entry_count(races, entry) == entry_count(old races, entry) - if entry == moved { 1 } else { 0 }
+  }
+
   races[to.race].starts[to.start].entries.push(moved)
+  prove every entry: Entry { entry_count(races, entry) == entry_count(old races, entry) }
   close_if_empty(edit races, from)
 }
 
 // Gives an entry a new start of its own, straight after the one that it leaves.
 pub fn split_off(edit races: List<Race>, from: Place, at: Size, new_id: Int) {
+  claim is_split_off(old races, races, from, at)
   claim every entry: Entry { entry_count(races, entry) == entry_count(old races, entry) }
 
   moved = races[from.race].starts[from.start].entries.remove(at)
@@ -53,6 +63,8 @@ pub fn split_off(edit races: List<Race>, from: Place, at: Size, new_id: Int) {
 }
 
 pub fn close_if_empty(edit races: List<Race>, place: Place) {
+  claim every entry: Entry { entry_count(races, entry) == entry_count(old races, entry) }
+
   if races[place.race].starts[place.start].entries.is_empty() {
     _ = races[place.race].starts.remove(place.start)
   }

@@ -1,7 +1,7 @@
 // A whole running order, and the ways to find things in it.
 import json { Json }
 import ./fleets { Fleet }
-import ./outline { Gone, Place, Race, Start, find_entry, find_start }
+import ./outline { Gone, Place, Race, Start, find_entry, find_start, has_place }
 import ./refusal { Refusal }
 
 pub data Order is Json { gone: List<Gone> = [], races: List<Race> }
@@ -30,12 +30,33 @@ pub fn Order.start_at(self, place: Place) -> Start { @races[place.race].starts[p
 
 // The places of the waiting starts, in the order that they'll go.
 pub fn Order.places(self) -> List<Place> {
+  claim every place: Place { result.has(place) == has_place(@races, place) }
+  claim are_in_order(result)
+
   var places = List<Place>()
   for race, it in @races {
-    for start in 0..it.starts.size { places.push(Place { race, start }) }
+    invariant every place: Place {
+      places.has(place) == (has_place(@races, place) and place.race < race)
+    }
+
+    invariant are_in_order(places)
+
+    for start in 0..it.starts.size {
+      invariant every place: Place {
+        places.has(place) == (has_place(@races, place) and place.is_before(Place { race, start }))
+      }
+
+      invariant are_in_order(places)
+
+      places.push(Place { race, start })
+    }
   }
 
   places
+}
+
+spec fn are_in_order(places: [Place]) -> Bool {
+  every later in 0..places.size, earlier in 0..later { places[earlier].is_before(places[later]) }
 }
 
 pub fn Order.has_begun(self, race: Int) -> Bool { @gone.any(it => it.race == race) }

@@ -24,9 +24,25 @@ pub data Gone is Json { race: Int, gun: Minute, start: Start }
 // The position of a race in the order, and of a start in that race.
 pub data Place { race: Size, start: Size }
 
+pub spec fn Place.is_at(self, race: Int, start: Int) -> Bool { @race == race and @start == start }
+
+pub spec fn Place.is_before(self, other: Place) -> Bool {
+  @race < other.race or (@race == other.race and @start < other.start)
+}
+
+pub spec fn has_place(races: [Race], place: Place) -> Bool {
+  place.race < races.size and place.start < races[place.race].starts.size
+}
+
 pub fn Start.fleets(self) -> List<Fleet> { @entries.map(entry => entry.fleet) }
 
 pub fn find_start(races: [Race], id: Int) -> Place? {
+  claim never panics
+  claim match result {
+    some(place) => has_place(races, place) and races[place.race].starts[place.start].id == id
+    none => every race in races, start in race.starts { start.id != id }
+  }
+
   for race, it in races {
     if it.starts.find_where(start => start.id == id) is some(start) { return Place { race, start } }
   }
@@ -36,6 +52,13 @@ pub fn find_start(races: [Race], id: Int) -> Place? {
 
 // Returns the place of the entry's start, and the entry's position in that start.
 pub fn find_entry(races: [Race], id: Int) -> (Place, Size)? {
+  claim never panics
+  claim match result {
+    some((place, at)) =>
+      has_place(races, place) and races[place.race].starts[place.start].entries.get(at)?.id == id
+    none => every race in races, start in race.starts, entry in start.entries { entry.id != id }
+  }
+
   for race, it in races {
     for start, holder in it.starts {
       if holder.entries.find_where(entry => entry.id == id) is some(at) {

@@ -1,7 +1,8 @@
 // The moves that reorder what's waiting. None of them adds or removes a fleet or a lap.
 import ./branches { entry_count, start_count }
 import ./order { Order }
-import ./outline { Entry, Place, Start }
+import ./outline { Entry, Place, Start, has_place }
+import ./promises/moves { can_move, is_moved, is_neighbor, lies_beyond }
 import ./refusal { Refusal }
 
 pub table Way | step: Int {
@@ -19,6 +20,8 @@ pub type Move =
   | split(entry: Int)
 
 pub fn rearrange(edit order: Order, move: Move) {
+  claim succeeds == can_move(move, old order)
+  claim if succeeds { is_moved(move, old order.races, order.races) }
   claim identical(order.gone, old order.gone)
   claim carries_everything(move, old order, order)
 
@@ -94,6 +97,13 @@ fn shift_fleet(edit order: Order, entry: Int, way: Way) {
 }
 
 fn neighbor_of(order: Order, place: Place, way: Way) -> Place {
+  claim if succeeds { is_neighbor(order.races, place, result, way) }
+  claim if fails and has_place(order.races, place) {
+    every other: Place {
+      not (has_place(order.races, other) and lies_beyond(place, other, way))
+    }
+  }
+
   places = order.places()
   to = (places.find(place) else fail Refusal.missing) + way.step
   if to < 0 and order.gone.last() is some(latest) { fail Refusal.start_has_gone(latest.gun) }
