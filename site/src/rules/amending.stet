@@ -3,6 +3,7 @@ import ./branches
 import ./fleets { Fleet }
 import ./order { Order }
 import ./outline { Entry, Gap, Laps, Race, Start }
+import ./promises/amendments { can_amend, is_amended, is_new_start }
 import ./refusal { Refusal }
 
 pub const gap_step = 5
@@ -24,6 +25,8 @@ pub table usual_laps(fleet: Fleet) -> Laps {
 }
 
 pub fn amend(edit order: Order, amendment: Amendment) {
+  claim succeeds == can_amend(amendment, old order)
+  claim if succeeds { is_amended(amendment, old order.races, order.races) }
   claim identical(order.gone, old order.gone)
 
   match amendment {
@@ -67,7 +70,15 @@ fn add_fleet(edit order: Order, number: Int, fleet: Fleet) {
 fn add_race(edit order: Order) {
   number = (order.races.map(race => race.number).max() else 0) + 1
   order.races.push(Race { number, starts: [] })
-  for fleet in Fleet.all { add_fleet(edit order, number, fleet) }
+  for done, fleet in Fleet.all {
+    spec last = old order.races.size
+
+    invariant order.races.size == last + 1 and order.races[..last] == old order.races
+    invariant order.races[last].number == number and order.races[last].starts.size == done
+    invariant every at, start in order.races[last].starts { is_new_start(start, Fleet.all[at]) }
+
+    add_fleet(edit order, number, fleet)
+  }
 }
 
 fn remove_fleet(edit order: Order, id: Int) {
