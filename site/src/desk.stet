@@ -91,8 +91,16 @@ pub fn undo_last() {
   var earlier = copy @day
   if not @history.undo(edit earlier) { return }
 
+  time = read_device()
+  @device = time
+  @saved.change(it => it.restore(earlier, time)) catch refusal {
+    // A refusal leaves the history as it was, too.
+    @history.redo(edit earlier)
+    @notice = :refused(refusal)
+    return
+  }
+
   @notice = :done("Undid the last change.")
-  @saved.change(it => it.day.restore(earlier)) catch refusal { @notice = :refused(refusal) }
 }
 
 fn forget_history() {

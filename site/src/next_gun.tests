@@ -70,3 +70,15 @@ test "a fleet that's racing can be shortened, until it's too late" {
   press(tab, "remove_lap")
   expect status(tab) == "Not changed. The leading Skiffs have begun their last lap by now."
 }
+
+test "Undo doesn't send a fleet round again once its leaders have finished" {
+  tab = open_tab("/")
+  choose(tab, "fleet-111")
+  press(tab, "remove_lap")
+  for _ in 0..2 { tab.click("Put the clock on 5 minutes") }
+  tab.click("Undo")
+  expect line(tab, "fleet-111") == "Skiffs 1 lap 13:00 – 13:12"
+  expect status(tab)
+    == "Not changed. The leading Skiffs have finished by now, so they can't have their lap back."
+  expect tab.is_enabled("Undo")
+}

@@ -2,9 +2,9 @@
 import json { Json }
 import ./amending { Amendment, amend }
 import ./clock { Minute, last_minute }
-import ./course { lap_cables }
 import ./order { Order }
 import ./outline { Gone, Laps }
+import ./promises/record { changes_laps_in_time, gains_no_lap, keeps_gone }
 import ./rearranging { Move, carries_everything, rearrange }
 import ./refusal { Refusal }
 import ./sailing { Passage }
@@ -46,6 +46,8 @@ pub fn Day.next_slot(self) -> Slot? { @slots().get(@order.gone.size) }
 pub fn Day.apply(edit self, change: Change, now: Minute) {
   claim if fails { identical(self, old self) }
   claim keeps_gone(old @order.gone, @order.gone)
+  claim gains_no_lap(old @order.gone, @order.gone)
+  claim changes_laps_in_time(old @order.gone, @order.gone, now, old @winds)
   claim if succeeds and change is :move(move) { carries_everything(move, old @order, @order) }
 
   self = @after(change, now)
@@ -54,6 +56,11 @@ pub fn Day.apply(edit self, change: Change, now: Minute) {
 // Returns the day as the change would leave it, or fails with a Refusal.
 pub fn Day.after(self, change: Change, now: Minute) -> Day {
   claim if succeeds { keeps_gone(@order.gone, result.order.gone) }
+  claim if succeeds { gains_no_lap(@order.gone, result.order.gone) }
+  claim if succeeds {
+    changes_laps_in_time(@order.gone, result.order.gone, now, @winds)
+  }
+
   claim if succeeds and change is :move(move) { carries_everything(move, @order, result.order) }
 
   // The change is made to a copy, so that a refusal partway through disturbs nothing.
@@ -73,17 +80,6 @@ pub fn Day.after(self, change: Change, now: Minute) -> Day {
   if change is :amend(_) | :postpone { draft.refuse_overrun(@last_gun()) }
 
   draft
-}
-
-// Whether each start that had gone still has, in the same race, at its time and with its fleets.
-pub fn keeps_gone(before: [Gone], after: [Gone]) -> Bool {
-  before.size <= after.size and every at in 0..before.size { is_same_gun(before[at], after[at]) }
-}
-
-fn is_same_gun(a: Gone, b: Gone) -> Bool {
-  (ours, theirs) = (a.start.entries[..], b.start.entries[..])
-  (a.race, a.gun, a.start.id, ours.size) == (b.race, b.gun, b.start.id, theirs.size)
-    and every at in 0..ours.size { ours[at].fleet == theirs[at].fleet }
 }
 
 // A change never gives a fleet less than five minutes' warning, unless it already had less.
@@ -135,7 +131,7 @@ fn Day.mark_gone(edit self, id: Int, gun: Int, now: Minute) {
 
 // A fleet that's racing can lose its last lap, until its leaders have begun that.
 fn shorten(edit gone: List<Gone>, id: Int, winds: Winds, now: Minute) {
-  claim keeps_gone(old gone, gone)
+  claim gains_no_lap(old gone, gone), changes_laps_in_time(old gone, gone, now, winds)
 
   holder =
     gone.find_where(it => it.start.entries.any(entry => entry.id == id)) else fail Refusal.missing
@@ -144,16 +140,48 @@ fn shorten(edit gone: List<Gone>, id: Int, winds: Winds, now: Minute) {
   edit entry = gone[holder].start.entries[at]
 
   laps = Laps.of(entry.laps - 1) else fail Refusal.only_lap(entry.fleet)
-  new_finish = Passage { fleet: entry.fleet, gun }.arrival(:leaders, laps * lap_cables, winds)
-  if new_finish <= now * 60 { fail Refusal.too_late_to_shorten(entry.fleet) }
+  if have_leaders_sailed(Passage { fleet: entry.fleet, gun }, laps, now, winds) {
+    fail Refusal.too_late_to_shorten(entry.fleet)
+  }
+
   entry.laps = laps
 }
 
-// Goes back to an earlier version of the day, for Undo, but never to before a gun.
-pub fn Day.restore(edit self, earlier: Day) {
-  claim if fails { identical(self, old self) }
-  claim keeps_gone(old @order.gone, @order.gone)
+fn have_leaders_sailed(passage: Passage, laps: Laps, now: Minute, winds: Winds) -> Bool {
+  passage.lap_end(:leaders, laps, winds) <= now
+}
 
-  if not keeps_gone(@order.gone, earlier.order.gone) { fail Refusal.gun_since }
+// Goes back to an earlier version of the day, for Undo, but never to before a gun. A fleet that's
+// racing gets a lap back only while it could still lose one.
+pub fn Day.restore(edit self, earlier: Day, now: Minute) {
+  spec gone = old @order.gone
+  claim succeeds
+    == (earlier.order.gone.size == gone.size
+      and changes_laps_in_time(gone, earlier.order.gone, now, old @winds))
+  claim if succeeds { identical(self, earlier) } else { identical(self, old self) }
+  claim keeps_gone(gone, @order.gone)
+
+  if earlier.order.gone.size != @order.gone.size { fail Refusal.gun_since }
+  for at, fired in @order.gone { refuse_rewriting(fired, earlier.order.gone[at], now, @winds) }
+
   self = earlier
+}
+
+fn refuse_rewriting(fired: Gone, wanted: Gone, now: Minute, winds: Winds) {
+  if (fired.race, fired.gun, fired.start.id) != (wanted.race, wanted.gun, wanted.start.id) {
+    fail Refusal.gun_since
+  }
+
+  if fired.start.entries.size != wanted.start.entries.size { fail Refusal.gun_since }
+
+  for at, entry in fired.start.entries {
+    other = wanted.start.entries[at]
+    if (entry.id, entry.fleet) != (other.id, other.fleet) { fail Refusal.gun_since }
+
+    passage = Passage { fleet: entry.fleet, gun: fired.gun }
+    if entry.laps != other.laps
+        and have_leaders_sailed(passage, min(entry.laps, other.laps), now, winds) {
+      fail Refusal.too_late_to_lengthen(entry.fleet)
+    }
+  }
 }

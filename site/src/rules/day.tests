@@ -68,9 +68,21 @@ test "nothing is added or postponed past midnight, but the wind can always chang
 
 test "an earlier version is restored, unless a gun has gone since" {
   var day = small_day().after(:postpone, 780)
-  day.restore(small_day())
+  day.restore(small_day(), 780)
   expect day == small_day()
 
   day.apply(:mark_gone(20, 785), 785)
-  expect day.restore(small_day()) fails Refusal.gun_since
+  expect day.restore(small_day(), 785) fails Refusal.gun_since
+}
+
+test "Undo can't record a gun that hasn't been fired" {
+  var day = small_day()
+  expect day.restore(small_day().after(:mark_gone(20, 785), 785), 785) fails Refusal.gun_since
+}
+
+test "a racing fleet gets its lap back, until its leaders finish the shortened course" {
+  var day = small_day().after(:shorten(11), 790)
+  expect day.restore(small_day(), 800) fails Refusal.too_late_to_lengthen(:skiffs)
+  day.restore(small_day(), 799)
+  expect day == small_day()
 }

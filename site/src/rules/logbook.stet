@@ -1,7 +1,8 @@
 // All that the page saves: a day, and the clock that it runs by.
 import json { Json }
 import ./clock { Minute, last_minute }
-import ./day { Change, Day, keeps_gone }
+import ./day { Change, Day }
+import ./promises/record { keeps_gone }
 import ./refusal { Refusal }
 
 // What the device's clock says, with the local date as a count of days.
@@ -40,6 +41,12 @@ pub fn Logbook.apply(edit self, change: Change, device: DeviceTime) {
   } else {
     @day.apply(change, now)
   }
+}
+
+pub fn Logbook.restore(edit self, earlier: Day, device: DeviceTime) {
+  claim if fails { identical(self, old self) }
+
+  @day.restore(earlier, @now(device))
 }
 
 pub fn Logbook.advance(edit self, minutes: u8, device: DeviceTime) {

@@ -18,6 +18,7 @@ pub type Refusal =
   | no_gap
   | gap_too_long
   | too_late_to_shorten(Fleet)
+  | too_late_to_lengthen(Fleet)
   | nothing_waiting
   | needs_warning
   | resting(fleet: Fleet, until: Int)
@@ -42,6 +43,8 @@ pub fn Refusal.reason(self) -> Text {
     :no_gap => "That start has no extra wait, so it already goes as soon as it can."
     :gap_too_long => "A start can wait at most {longest_gap} extra minutes."
     :too_late_to_shorten(fleet) => "The leading {fleet.label} have begun their last lap by now."
+    :too_late_to_lengthen(fleet) =>
+      "The leading {fleet.label} have finished by now, so they can't have their lap back."
     :nothing_waiting => "No start is waiting."
     :needs_warning => "The next start needs its five minutes of warning."
     :resting(fleet, until) => "The {fleet.label} won't have rested until {time_text(until)}."

@@ -1,0 +1,38 @@
+// What may happen to the record of starts that have gone. Only claims use this file.
+import ../outline { Entry, Gone }
+import ../sailing { sailed }
+import ../wind { Winds }
+
+// Whether each start that had gone still has, in the same race, at its time and with its fleets.
+pub spec fn keeps_gone(before: [Gone], after: [Gone]) -> Bool {
+  before.size <= after.size and every at, it in before { is_same_gun(it, after[at]) }
+}
+
+spec fn is_same_gun(a: Gone, b: Gone) -> Bool {
+  (ours, theirs) = (a.start.entries, b.start.entries)
+  (a.race, a.gun, a.start.id, ours.size) == (b.race, b.gun, b.start.id, theirs.size)
+    and every at, entry in ours {
+      entry.id == theirs[at].id and entry.fleet == theirs[at].fleet
+    }
+}
+
+pub spec fn gains_no_lap(before: [Gone], after: [Gone]) -> Bool {
+  keeps_gone(before, after) and every turn, it in before {
+    every at, entry in it.start.entries { after[turn].start.entries[at].laps <= entry.laps }
+  }
+}
+
+// Whether a fleet's laps differ only if its leaders have yet to finish the shorter course.
+pub spec fn changes_laps_in_time(before: [Gone], after: [Gone], now: Int, winds: Winds) -> Bool {
+  keeps_gone(before, after) and every turn, it in before {
+    every at, entry in it.start.entries {
+      laps = after[turn].start.entries[at].laps
+      laps == entry.laps or is_short_of(entry, it.gun, min(laps, entry.laps), now, winds)
+    }
+  }
+}
+
+// Whether a fleet's leaders have sailed less than this many laps by now.
+pub spec fn is_short_of(entry: Entry, gun: Int, laps: Int, now: Int, winds: Winds) -> Bool {
+  sailed(entry.fleet, :leaders, gun, now * 60, winds) < laps * 12 * 36_000
+}
