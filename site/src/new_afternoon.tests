@@ -1,4 +1,4 @@
-import test_tabs { BrowserTab, css, open_blank_tab, open_tab, wait }
+import test_tabs { open_blank_tab, open_tab, wait }
 import ./reading { choose, clock_face, line, next_gun, outline, press, status }
 import ./rules/clock { time_text }
 

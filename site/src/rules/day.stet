@@ -3,7 +3,10 @@ import json { Json }
 import ./amending { Amendment, amend }
 import ./clock { Minute, last_minute }
 import ./order { Order }
-import ./outline { Gone, Laps }
+import ./outline { Gone, Laps, Place, Race, has_place }
+import ./promises/changes {
+  is_changed, is_due, is_fired, is_retimed, is_shortened, next_race, next_start,
+}
 import ./promises/record { changes_laps_in_time, gains_no_lap, keeps_gone }
 import ./rearranging { Move, carries_everything, rearrange }
 import ./refusal { Refusal }
@@ -41,10 +44,36 @@ pub fn Day.slots(self) -> List<Slot> {
   schedule(@order.gone, @order.races, @hold, @winds)
 }
 
-pub fn Day.next_slot(self) -> Slot? { @slots().get(@order.gone.size) }
+pub fn Day.next_slot(self) -> Slot? {
+  claim result?.start == next_start(self)
+  claim if result is some(slot) and next_race(self) is some(position) {
+    slot.race == @order.races[position].number
+  }
+
+  claim if result is some(slot) {
+    every minute: Int { is_due(self, minute) == (minute >= slot.gun) }
+  }
+
+  slots = @slots()
+  proof first_start_is_first(@order.races)
+  prove slots[..@order.gone.size] == timetable.gone_slots(@order.gone)
+  slots.get(@order.gone.size)
+}
+
+proof fn first_start_is_first(races: [Race]) {
+  claim races.flat_map(timetable.numbered_starts).first()
+    == match races.find_where(race => race.starts.size > 0) {
+      some(position) => some((races[position].number, races[position].starts[0]))
+      none => none
+    }
+
+  if races.size > 0 { first_start_is_first(races[..races.size - 1]) }
+}
 
 pub fn Day.apply(edit self, change: Change, now: Minute) {
   claim if fails { identical(self, old self) }
+  claim if succeeds { is_changed(change, old self, self, now) }
+  claim if succeeds { is_retimed(change, old self, self, now) }
   claim keeps_gone(old @order.gone, @order.gone)
   claim gains_no_lap(old @order.gone, @order.gone)
   claim changes_laps_in_time(old @order.gone, @order.gone, now, old @winds)
@@ -55,6 +84,8 @@ pub fn Day.apply(edit self, change: Change, now: Minute) {
 
 // Returns the day as the change would leave it, or fails with a Refusal.
 pub fn Day.after(self, change: Change, now: Minute) -> Day {
+  claim if succeeds { is_changed(change, self, result, now) }
+  claim if succeeds { is_retimed(change, self, result, now) }
   claim if succeeds { keeps_gone(@order.gone, result.order.gone) }
   claim if succeeds { gains_no_lap(@order.gone, result.order.gone) }
   claim if succeeds {
@@ -84,6 +115,11 @@ pub fn Day.after(self, change: Change, now: Minute) -> Day {
 
 // A change never gives a fleet less than five minutes' warning, unless it already had less.
 fn Day.allow_for_warning(edit self, was_next: Slot?, now: Minute) {
+  claim @order == old @order, @winds == old @winds, old @hold <= @hold <= max(old @hold, now + 5)
+  claim every minute: Int {
+    is_due(self, minute) == (is_due(old self, minute) and minute >= @hold)
+  }
+
   var soonest = now + interval_minutes
   if was_next is some(before) and @next_slot() is some(next) {
     warned = before.start.fleets()
@@ -106,6 +142,10 @@ fn Day.postpone(edit self, now: Minute) {
 }
 
 fn Day.bring_forward(edit self, now: Minute) {
+  claim if succeeds { is_changed(:bring_forward, old self, self, now) }
+  claim if succeeds { is_retimed(:bring_forward, old self, self, now) }
+  claim if succeeds { not is_due(old self, now + 5) }
+
   next = @next_slot() else fail Refusal.nothing_waiting
   wanted = max(next.gun - interval_minutes, now + interval_minutes)
   if wanted >= next.gun { fail Refusal.needs_warning }
@@ -120,17 +160,25 @@ fn Day.bring_forward(edit self, now: Minute) {
 
 // A gun can be late, but an early one could cut into a fleet's rest.
 fn Day.mark_gone(edit self, id: Int, gun: Int, now: Minute) {
+  claim if succeeds {
+    is_fired(old self, self, id, gun) and is_due(old self, gun) and gun <= now
+  }
+
   place = @order.waiting_start(id)
   next = @next_slot() else fail Refusal.nothing_waiting
   if next.start.id != id { fail Refusal.not_next }
   if gun < next.gun or gun > now { fail Refusal.not_due(next.gun) }
 
+  prove next_race(self) is some(position)
+    and has_place(@order.races, Place { race: position, start: 0 })
+  prove next_race(self) == place.race and place.start == 0
   start = @order.races[place.race].starts.remove(place.start)
   @order.gone.push(Gone { race: next.race, gun, start })
 }
 
 // A fleet that's racing can lose its last lap, until its leaders have begun that.
 fn shorten(edit gone: List<Gone>, id: Int, winds: Winds, now: Minute) {
+  claim if succeeds { is_shortened(old gone, gone, id) }
   claim gains_no_lap(old gone, gone), changes_laps_in_time(old gone, gone, now, winds)
 
   holder =

@@ -43,6 +43,14 @@ pub fn find_start(races: [Race], id: Int) -> Place? {
     none => every race in races, start in race.starts { start.id != id }
   }
 
+  claim if result is some(found) {
+    every place: Place {
+      if has_place(races, place) and place.is_before(found) {
+        races[place.race].starts[place.start].id != id
+      }
+    }
+  }
+
   for race, it in races {
     if it.starts.find_where(start => start.id == id) is some(start) { return Place { race, start } }
   }

@@ -2,7 +2,7 @@
 import ./clock { Minute }
 import ./fleets { Fleet }
 import ./outline { Entry, Gone, Race, Start }
-import ./sailing { Passage, sailed, sails_onward }
+import ./sailing { Passage, sailed }
 import ./wind { Winds }
 
 pub const interval_minutes = 5
@@ -102,7 +102,9 @@ fn earliest_gun(start: Start, before: [Slot], hold: Minute, winds: Winds) -> Int
 
 pub spec fn is_soonest(start: Start, gun: Int, before: [Slot], hold: Int, winds: Winds) -> Bool {
   opaque
-  may_go(start, gun, before, hold, winds) and not may_go(start, gun - 1, before, hold, winds)
+  every minute: Int {
+    may_go(start, minute, before, hold, winds) == (minute >= gun)
+  }
 }
 
 // Lists every start in the order of its gun. No waiting start goes before `hold`.
@@ -130,6 +132,10 @@ pub fn schedule(gone: [Gone], races: [Race], hold: Minute, winds: Winds) -> List
   }
 
   slots
+}
+
+pub spec fn gone_slots(gone: [Gone]) -> [Slot] {
+  gone.map(it => Slot { race: it.race, start: it.start, gun: it.gun, is_gone: true })
 }
 
 pub spec fn numbered_starts(race: Race) -> List<(Int, Start)> {
