@@ -5,7 +5,7 @@ import ./clock { Minute, last_minute }
 import ./order { Order }
 import ./outline { Gone, Laps, Place, Race, has_place }
 import ./promises/changes {
-  is_changed, is_due, is_fired, is_retimed, is_shortened, next_race, next_start,
+  gives_warning, is_changed, is_due, is_fired, is_retimed, is_shortened, next_race, next_start,
 }
 import ./promises/record { changes_laps_in_time, gains_no_lap, keeps_gone }
 import ./rearranging { Move, carries_everything, rearrange }
@@ -86,6 +86,7 @@ pub fn Day.apply(edit self, change: Change, now: Minute) {
 pub fn Day.after(self, change: Change, now: Minute) -> Day {
   claim if succeeds { is_changed(change, self, result, now) }
   claim if succeeds { is_retimed(change, self, result, now) }
+  claim if succeeds and change is not :mark_gone(_, _) { gives_warning(self, result, now) }
   claim if succeeds { keeps_gone(@order.gone, result.order.gone) }
   claim if succeeds { gains_no_lap(@order.gone, result.order.gone) }
   claim if succeeds {
@@ -107,23 +108,29 @@ pub fn Day.after(self, change: Change, now: Minute) -> Day {
   }
 
   draft.order.refuse_repeated_fleet()
-  if change is not :mark_gone(_, _) { draft.allow_for_warning(@next_slot(), now) }
+  if change is not :mark_gone(_, _) { draft.allow_for_warning(self, now) }
   if change is :amend(_) | :postpone { draft.refuse_overrun(@last_gun()) }
 
   draft
 }
 
 // A change never gives a fleet less than five minutes' warning, unless it already had less.
-fn Day.allow_for_warning(edit self, was_next: Slot?, now: Minute) {
+fn Day.allow_for_warning(edit self, before: Day, now: Minute) {
+  claim if succeeds { gives_warning(before, self, now) }
+  claim if fails { fails Refusal.past_midnight and now + 5 > last_minute }
   claim @order == old @order, @winds == old @winds, old @hold <= @hold <= max(old @hold, now + 5)
   claim every minute: Int {
     is_due(self, minute) == (is_due(old self, minute) and minute >= @hold)
   }
 
   var soonest = now + interval_minutes
-  if was_next is some(before) and @next_slot() is some(next) {
-    warned = before.start.fleets()
-    if next.start.fleets().all(fleet => warned.has(fleet)) { soonest = min(soonest, before.gun) }
+  if @next_slot() is some(next) {
+    if before.next_slot() is some(was)
+        and next.start.entries.all(entry => was.start.entries.any(it => it.fleet == entry.fleet)) {
+      soonest = min(soonest, was.gun)
+    } else if soonest > last_minute {
+      fail Refusal.past_midnight
+    }
   }
 
   @hold = min(max(@hold, soonest), last_minute)

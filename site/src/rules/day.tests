@@ -35,6 +35,12 @@ test "a fleet that's moved up to the next gun gets five minutes' warning" {
   expect guns(small_day().after(:move(:fleet(22, :later)), 783))[1] == 785
 }
 
+test "a fleet isn't moved up if midnight would cut its warning short" {
+  late = Day(small_order(), 1435, :medium)
+  expect guns(late.after(:move(:start(30, :earlier)), 1434))[1] == 1439
+  expect late.after(:move(:start(30, :earlier)), 1435) fails Refusal.past_midnight
+}
+
 test "only the next start can go, once, and not before its time" {
   day = small_day()
   expect day.after(:mark_gone(30, 790), 790) fails Refusal.not_next

@@ -1,4 +1,5 @@
 // When each change to a day is allowed, and all that it does. Only claims use this file.
+import ../clock { last_minute }
 import ./amendments { has_more_laps, is_amended }
 import ../wind { is_shifted }
 import ../day { Change, Day }
@@ -43,6 +44,19 @@ pub spec fn is_retimed(change: Change, before: Day, after: Day, now: Int) -> Boo
     }
     :mark_gone(_, _) => after.hold == before.hold
     else => before.hold <= after.hold <= max(before.hold, now + 5)
+  }
+}
+
+// Whether each fleet at the next gun has five minutes' warning, or all that it had before.
+pub spec fn gives_warning(before: Day, after: Day, now: Int) -> Bool {
+  opaque
+  next = next_start(after) else return true
+  every entry in next.entries, minute: Int {
+    if is_due(after, minute) and minute < now + 5 {
+      next_start(before) is some(was)
+        and was.entries.any(it => it.fleet == entry.fleet)
+        and (is_due(before, minute) or minute >= last_minute)
+    }
   }
 }
 
