@@ -73,3 +73,16 @@ test "a damaged save is reported" {
   tab.store(:local, "race-day", "\{")
   expect tab.is_visible("The saved afternoon couldn't be read, so this is the sample one.")
 }
+
+test "a save that reads as JSON but uses an id twice is reported, and is kept aside" {
+  tab = open_tab("/")
+  tab.click("Postpone")
+  damaged = (try tab.stored(:local, "race-day")).replace(`"id":121`, `"id":131`)
+  tab.store(:local, "race-day", damaged)
+  tab.reload()
+  expect tab.is_visible("The saved afternoon couldn't be read, so this is the sample one.")
+  expect next_gun(tab) == "Next gun in 5 min: 13:05 Fireballs"
+
+  tab.click("Postpone")
+  expect tab.stored(:local, "race-day.unread") == damaged
+}

@@ -1,4 +1,7 @@
 // The club's usual running order, and the afternoon that a first visit opens on.
+import ./promises/soundness {
+  entries_in_race, has_unique_ids, id_count, is_well_formed, sails_each_race_once, uses_in_races,
+}
 import ./amending { usual_laps }
 import ./day { Day }
 import ./fleets { Fleet }
@@ -8,6 +11,10 @@ import ./outline { Entry, Race, Start }
 pub const usual_first_gun = 13 * 60
 
 pub fn usual_order() -> Order {
+  claim is_well_formed(result),
+    has_unique_ids(result),
+    sails_each_race_once(result.gone, result.races)
+
   Order {
     races: [
       race_of(1, [[:skiffs], [:fireballs], [:lasers, :toppers], [:optimists]]),
@@ -43,5 +50,38 @@ pub fn sample_day() -> Day {
 
 // The same races, with every start waiting again.
 pub fn rewound(order: Order) -> Order {
-  Order { races: order.races.map(race => Race { ..race, starts: order.starts_of(race) }) }
+  claim if is_well_formed(order) { is_well_formed(result) }
+  claim if is_well_formed(order) and has_unique_ids(order) { has_unique_ids(result) }
+  claim if sails_each_race_once(order.gone, order.races) {
+    sails_each_race_once(result.gone, result.races)
+  }
+
+  var races = List<Race>()
+  for done, race in order.races {
+    invariant races.size == done
+    invariant every at, it in races { it.number == order.races[at].number }
+    invariant if is_well_formed(order) {
+      every it in races, start in it.starts { start.entries.size > 0 }
+    }
+
+    invariant every at in 0..done, fleet: Fleet {
+      entries_in_race(fleet, races[at], []) == entries_in_race(fleet, order.races[at], order.gone)
+    }
+
+    invariant every id: Int {
+      uses_in_races(races, id)
+        == uses_in_races(order.races[..done], id)
+          + soundness.uses_in_record(order.gone, order.races[..done], id)
+    }
+
+    races.push(Race { ..race, starts: order.starts_of(race) })
+  }
+
+  prove every id: Int {
+    if is_well_formed(order) { uses_in_races(races, id) <= id_count(order, id) }
+  } by {
+    soundness.each_gone_has_one_race(order.gone, order.races, id)
+  }
+
+  Order { races }
 }

@@ -1,4 +1,6 @@
 // The changes that add to what's waiting, or take from it.
+import ./ids { unused_id }
+import ./promises/soundness { is_well_formed, repeats_no_id }
 import ./branches
 import ./fleets { Fleet }
 import ./order { Order }
@@ -27,6 +29,9 @@ pub table usual_laps(fleet: Fleet) -> Laps {
 pub fn amend(edit order: Order, amendment: Amendment) {
   claim succeeds == can_amend(amendment, old order)
   claim if succeeds { is_amended(amendment, old order.races, order.races) }
+  claim if succeeds and is_well_formed(old order) { is_well_formed(order) }
+  claim repeats_no_id(old order, order)
+  claim if fails { identical(order, old order) }
   claim identical(order.gone, old order.gone)
 
   match amendment {
@@ -58,21 +63,29 @@ fn change_gap(edit order: Order, id: Int, more: Int) {
 
 // The fleet gets a start of its own, at the end of the race.
 fn add_fleet(edit order: Order, number: Int, fleet: Fleet) {
+  claim repeats_no_id(old order, order)
+
   position = order.race_position(number)
   order.refuse_closed_race(position)
 
-  id = order.unused_id()
+  id = unused_id(order)
   entry = Entry { id: id + 1, fleet, laps: usual_laps(fleet) }
   order.races[position].starts.push(Start { id, entries: [entry] })
 }
 
 // A new race has every fleet, with the fastest first.
 fn add_race(edit order: Order) {
+  claim succeeds,
+    is_amended(:add_race, old order.races, order.races),
+    identical(order.gone, old order.gone)
+  claim repeats_no_id(old order, order)
+
   number = (order.races.map(race => race.number).max() else 0) + 1
   order.races.push(Race { number, starts: [] })
   for done, fleet in Fleet.all {
     spec last = old order.races.size
 
+    invariant repeats_no_id(old order, order)
     invariant order.races.size == last + 1 and order.races[..last] == old order.races
     invariant order.races[last].number == number and order.races[last].starts.size == done
     invariant every at, start in order.races[last].starts { is_new_start(start, Fleet.all[at]) }

@@ -1,5 +1,6 @@
 // Picks up a branch and puts it down elsewhere, whole. Whether it may go there is decided by
 // rearranging.stet.
+import ./promises/soundness { uses_in_races }
 import ./outline { Entry, Place, Race, Start }
 import ./promises/moves { are_starts_swapped, is_entry_moved, is_split_off, is_start_moved }
 
@@ -18,6 +19,7 @@ pub spec fn entry_count(races: [Race], entry: Entry) -> Int {
 }
 
 pub fn swap_starts(edit races: List<Race>, a: Place, b: Place) {
+  claim every id: Int { uses_in_races(races, id) <= uses_in_races(old races, id) }
   claim every start: Start { start_count(races, start) == start_count(old races, start) }
   claim races[a.race].starts[a.start] == old races[b.race].starts[b.start]
   claim races[b.race].starts[b.start] == old races[a.race].starts[a.start]
@@ -30,6 +32,7 @@ pub fn swap_starts(edit races: List<Race>, a: Place, b: Place) {
 }
 
 pub fn move_start(edit races: List<Race>, from: Place, to: Place) {
+  claim every id: Int { uses_in_races(races, id) <= uses_in_races(old races, id) }
   claim every start: Start { start_count(races, start) == start_count(old races, start) }
   claim races[to.race].starts[to.start] == old races[from.race].starts[from.start]
   claim is_start_moved(old races, races, from, to)
@@ -40,6 +43,7 @@ pub fn move_start(edit races: List<Race>, from: Place, to: Place) {
 
 // A start that's left with no fleet is closed up.
 pub fn move_entry(edit races: List<Race>, from: Place, at: Size, to: Place) {
+  claim every id: Int { uses_in_races(races, id) <= uses_in_races(old races, id) }
   claim if from != to { is_entry_moved(old races, races, from, at, to) }
   claim every entry: Entry { entry_count(races, entry) == entry_count(old races, entry) }
 
@@ -55,6 +59,10 @@ pub fn move_entry(edit races: List<Race>, from: Place, at: Size, to: Place) {
 
 // Gives an entry a new start of its own, straight after the one that it leaves.
 pub fn split_off(edit races: List<Race>, from: Place, at: Size, new_id: Int) {
+  claim every id: Int {
+    uses_in_races(races, id) <= uses_in_races(old races, id) + Int(id == new_id)
+  }
+
   claim is_split_off(old races, races, from, at)
   claim every entry: Entry { entry_count(races, entry) == entry_count(old races, entry) }
 
@@ -63,6 +71,7 @@ pub fn split_off(edit races: List<Race>, from: Place, at: Size, new_id: Int) {
 }
 
 pub fn close_if_empty(edit races: List<Race>, place: Place) {
+  claim every id: Int { uses_in_races(races, id) <= uses_in_races(old races, id) }
   claim every entry: Entry { entry_count(races, entry) == entry_count(old races, entry) }
 
   if races[place.race].starts[place.start].entries.is_empty() {

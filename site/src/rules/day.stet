@@ -1,5 +1,7 @@
 // An afternoon's racing. Other files can only read a Day, so every change comes through here.
 import json { Json }
+import ./ids { repeats_an_id }
+import ./promises/soundness { has_unique_ids, is_well_formed, sails_each_race_once }
 import ./amending { Amendment, amend }
 import ./clock { Minute, last_minute }
 import ./order { Order }
@@ -17,7 +19,13 @@ import ./timetable {
 import ./wind { Wind, Winds }
 
 // No waiting start goes before `hold`, which is how a postponement is remembered.
+// A saved day that breaks one of these claims can't be read.
 pub type Day { pub readonly order: Order, pub readonly hold: Minute, pub readonly winds: Winds }
+  // allow(slow-guard): a day has tens of starts.
+  claim is_well_formed(@order)
+  claim not repeats_an_id(@order)
+  // allow(slow-guard): as above.
+  claim sails_each_race_once(@order.gone, @order.races)
 
 pub Day is Json
 
@@ -31,6 +39,10 @@ pub type Change =
   | mark_gone(start: Int, gun: Int)
 
 pub fn Day.new(take order: Order, first_gun: Minute, wind: Wind) -> Day {
+  proved require is_well_formed(order),
+    has_unique_ids(order),
+    sails_each_race_once(order.gone, order.races)
+
   Day { order, hold: first_gun, winds: Winds(wind) }
 }
 
@@ -107,6 +119,7 @@ pub fn Day.after(self, change: Change, now: Minute) -> Day {
     :mark_gone(start, gun) => draft.mark_gone(start, gun, now)
   }
 
+  prove soundness.repeats_no_id(@order, draft.order)
   draft.order.refuse_repeated_fleet()
   if change is not :mark_gone(_, _) { draft.allow_for_warning(self, now) }
   if change is :amend(_) | :postpone { draft.refuse_overrun(@last_gun()) }
@@ -186,6 +199,11 @@ fn Day.mark_gone(edit self, id: Int, gun: Int, now: Minute) {
 // A fleet that's racing can lose its last lap, until its leaders have begun that.
 fn shorten(edit gone: List<Gone>, id: Int, winds: Winds, now: Minute) {
   claim if succeeds { is_shortened(old gone, gone, id) }
+  claim every other: Int {
+    gone.sum(it => soundness.uses_in_start(it.start, other))
+      == old gone.sum(it => soundness.uses_in_start(it.start, other))
+  }
+
   claim gains_no_lap(old gone, gone), changes_laps_in_time(old gone, gone, now, winds)
 
   holder =

@@ -92,3 +92,40 @@ test "a racing fleet gets its lap back, until its leaders finish the shortened c
   day.restore(small_day(), 799)
   expect day == small_day()
 }
+
+// Reads the small day back, after these edits to its saved text.
+fn loaded(edits: [(Str, Str)]) -> Day? {
+  var text = json.encode(small_day())
+  for (was, now) in edits {
+    expect text.contains(was)
+    text = text.replace(was, now)
+  }
+
+  json.try_decode<Day>(text)
+}
+
+expect loaded([]) == small_day()
+expect loaded([(`"id":41`, `"id":42`), (`"number":3`, `"number":7`)]) is not none
+
+test "a saved day isn't read if it uses an id twice" {
+  id = each(10, 11, 20, 21, 40)
+  expect loaded([(`"id":41`, `"id":` + "{id}")]) is none
+  expect loaded([(`"id":30`, `"id":` + "{id}")]) is none
+}
+
+test "a saved day isn't read if its outline breaks a rule" {
+  (_, was, now) = each(
+    ("two races have one number", `"number":3`, `"number":2`),
+    ("a gone start's race is missing", `"race":1`, `"race":9`),
+    ("a start is waiting above a gone one", `"race":1`, `"race":2`),
+    ("a start has no fleet", `{"id":31,"fleet":"optimists","laps":1}`, ""),
+    ("a fleet sails a race twice", "optimists", "skiffs"),
+    ("a fleet has five laps", `"laps":4`, `"laps":5`),
+    (
+      "the winds are out of order",
+      `"shifts":[]`,
+      `"shifts":[{"at":9,"wind":"light"},{"at":8,"wind":"fresh"}]`,
+    ),
+  )
+  expect loaded([(was, now)]) is none
+}

@@ -1,5 +1,8 @@
 // A whole running order, and the ways to find things in it.
 import json { Json }
+import ./promises/soundness {
+  entries_in_race, entries_in_start, sails_each_race_once, uses_in_gone, uses_in_starts,
+}
 import ./fleets { Fleet }
 import ./outline { Gone, Place, Race, Start, find_entry, find_start, has_place }
 import ./refusal { Refusal }
@@ -63,11 +66,35 @@ pub fn Order.has_begun(self, race: Int) -> Bool { @gone.any(it => it.race == rac
 
 // All of a race's starts, whether they've gone or not.
 pub fn Order.starts_of(self, race: Race) -> List<Start> {
+  claim every id: Int {
+    uses_in_starts(result, id)
+      == uses_in_gone(@gone, race.number, id) + uses_in_starts(race.starts, id)
+  }
+
+  claim every fleet: Fleet {
+    result.sum(start => entries_in_start(fleet, start)) == entries_in_race(fleet, race, @gone)
+  }
+
   @gone.filter(it => it.race == race.number).map(it => it.start) + race.starts
 }
 
 pub fn Order.fleets_of(self, race: Race) -> List<Fleet> {
-  @starts_of(race).flat_map(start => start.fleets())
+  claim every fleet: Fleet {
+    result.count(it => it == fleet) == entries_in_race(fleet, race, @gone)
+  }
+
+  starts = @starts_of(race)
+  proof fleets_add_up(starts)
+  starts.flat_map(start => start.entries.map(entry => entry.fleet))
+}
+
+proof fn fleets_add_up(starts: [Start]) {
+  spec fleets = starts.flat_map(start => start.entries.map(entry => entry.fleet))
+  claim every fleet: Fleet {
+    fleets.count(it => it == fleet) == starts.sum(start => entries_in_start(fleet, start))
+  }
+
+  if starts.size > 0 { fleets_add_up(starts[..starts.size - 1]) }
 }
 
 // A race takes no more starts once a later one has begun.
@@ -79,17 +106,14 @@ pub fn Order.refuse_closed_race(self, position: Size) {
 }
 
 pub fn Order.refuse_repeated_fleet(self) {
+  claim succeeds == sails_each_race_once(@gone, @races)
+
   for race in @races {
     fleets = @fleets_of(race)
     for at, fleet in fleets {
+      invariant every each: Fleet { fleets[..at].count(it => it == each) <= 1 }
+
       if fleets[..at].has(fleet) { fail Refusal.twice_in_race(fleet, race.number) }
     }
   }
-}
-
-// This id, and every one above it, is free for a new start or entry.
-pub fn Order.unused_id(self) -> Int {
-  starts = @races.flat_map(race => @starts_of(race))
-  ids = starts.flat_map(start => start.entries.map(entry => entry.id) + [start.id])
-  (ids.max() else 0) + 1
 }

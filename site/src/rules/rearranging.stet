@@ -1,4 +1,6 @@
 // The moves that reorder what's waiting. None of them adds or removes a fleet or a lap.
+import ./ids { unused_id }
+import ./promises/soundness { is_well_formed, repeats_no_id }
 import ./branches { entry_count, start_count }
 import ./order { Order }
 import ./outline { Entry, Place, Start, has_place }
@@ -22,6 +24,9 @@ pub type Move =
 pub fn rearrange(edit order: Order, move: Move) {
   claim succeeds == can_move(move, old order)
   claim if succeeds { is_moved(move, old order.races, order.races) }
+  claim if succeeds and is_well_formed(old order) { is_well_formed(order) }
+  claim repeats_no_id(old order, order)
+  claim if fails { identical(order, old order) }
   claim identical(order.gone, old order.gone)
   claim carries_everything(move, old order, order)
 
@@ -120,6 +125,6 @@ fn join_start(edit order: Order, entry: Int, start: Int) {
 fn split_off(edit order: Order, entry: Int) {
   (from, at) = order.waiting_entry(entry)
   if order.start_at(from).entries is [only] { fail Refusal.already_alone(only.fleet) }
-  id = order.unused_id()
+  id = unused_id(order)
   branches.split_off(edit order.races, from, at, id)
 }
