@@ -1,5 +1,6 @@
 // An afternoon's racing. Other files can only read a Day, so every change comes through here.
 import json { Json }
+import ./rests { a_new_wind_keeps_rests, fewer_laps_keep_rests, were_rested }
 import ./ids { repeats_an_id }
 import ./promises/soundness { has_unique_ids, is_well_formed, sails_each_race_once }
 import ./amending { Amendment, amend }
@@ -9,7 +10,7 @@ import ./outline { Gone, Laps, Place, Race, has_place }
 import ./promises/changes {
   gives_warning, is_changed, is_due, is_fired, is_retimed, is_shortened, next_race, next_start,
 }
-import ./promises/record { changes_laps_in_time, gains_no_lap, keeps_gone }
+import ./promises/record { changes_laps_in_time, gains_no_lap, had_rests, keeps_gone }
 import ./rearranging { Move, carries_everything, rearrange }
 import ./refusal { Refusal }
 import ./sailing { Passage }
@@ -24,6 +25,7 @@ pub type Day { pub readonly order: Order, pub readonly hold: Minute, pub readonl
   // allow(slow-guard): a day has tens of starts.
   claim is_well_formed(@order)
   claim not repeats_an_id(@order)
+  claim were_rested(@order.gone, @winds)
   // allow(slow-guard): as above.
   claim sails_each_race_once(@order.gone, @order.races)
 
@@ -39,9 +41,8 @@ pub type Change =
   | mark_gone(start: Int, gun: Int)
 
 pub fn Day.new(take order: Order, first_gun: Minute, wind: Wind) -> Day {
-  proved require is_well_formed(order),
-    has_unique_ids(order),
-    sails_each_race_once(order.gone, order.races)
+  proved require is_well_formed(order), has_unique_ids(order)
+  proved require sails_each_race_once(order.gone, order.races), had_rests(order.gone, Winds(wind))
 
   Day { order, hold: first_gun, winds: Winds(wind) }
 }
@@ -112,7 +113,7 @@ pub fn Day.after(self, change: Change, now: Minute) -> Day {
   match change {
     :move(move) => rearrange(edit draft.order, move)
     :amend(amendment) => amend(edit draft.order, amendment)
-    :set_wind(wind) => draft.winds.shift(wind, now)
+    :set_wind(wind) => draft.set_wind(wind, now)
     :postpone => draft.postpone(now)
     :bring_forward => draft.bring_forward(now)
     :shorten(entry) => shorten(edit draft.order.gone, entry, @winds, now)
@@ -153,6 +154,15 @@ fn Day.last_gun(self) -> Int { @slots().last()?.gun else 0 }
 
 fn Day.refuse_overrun(self, last_gun_before: Int) {
   if @last_gun() > max(last_gun_before, last_minute) { fail Refusal.past_midnight }
+}
+
+// A lull from before the last gun could take away a rest that a fleet has already had.
+fn Day.set_wind(edit self, wind: Wind, now: Minute) {
+  claim is_changed(:set_wind(wind), old self, self, now), @hold == old @hold
+
+  from = max(now, @order.gone.last()?.gun else 0)
+  @winds.shift(wind, from)
+  proof a_new_wind_keeps_rests(@order.gone, old @winds, @winds, wind, from)
 }
 
 // A start that's overdue is postponed from now, since its own time is no use to anyone.
@@ -204,6 +214,7 @@ fn shorten(edit gone: List<Gone>, id: Int, winds: Winds, now: Minute) {
       == old gone.sum(it => soundness.uses_in_start(it.start, other))
   }
 
+  claim if had_rests(old gone, winds) { had_rests(gone, winds) }
   claim gains_no_lap(old gone, gone), changes_laps_in_time(old gone, gone, now, winds)
 
   holder =
@@ -218,6 +229,7 @@ fn shorten(edit gone: List<Gone>, id: Int, winds: Winds, now: Minute) {
   }
 
   entry.laps = laps
+  proof if had_rests(old gone, winds) { fewer_laps_keep_rests(old gone, gone, winds) }
 }
 
 fn have_leaders_sailed(passage: Passage, laps: Laps, now: Minute, winds: Winds) -> Bool {

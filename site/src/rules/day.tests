@@ -129,3 +129,24 @@ test "a saved day isn't read if its outline breaks a rule" {
   )
   expect loaded([(was, now)]) is none
 }
+
+// The Lasers' second start has gone at 13:49, just as they'd rested.
+fn all_gone() -> Day {
+  small_day()
+    .after(:mark_gone(20, 785), 785)
+    .after(:mark_gone(30, 790), 790)
+    .after(:mark_gone(40, 829), 829)
+}
+
+test "a saved day isn't read if a gun came too soon" {
+  text = json.encode(all_gone())
+  expect json.try_decode<Day>(text) == all_gone()
+  expect json.try_decode<Day>(text.replace(`"gun":790`, `"gun":789`)) is none
+  expect json.try_decode<Day>(text.replace(`"gun":829`, `"gun":828`)) is none
+  expect json.try_decode<Day>(text.replace("medium", "light")) is none
+}
+
+test "a lull is never dated before the last gun" {
+  winds = all_gone().after(:set_wind(:light), 790).winds
+  expect (winds.at(828), winds.at(829)) == (Wind.medium, Wind.light)
+}

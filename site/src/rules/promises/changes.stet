@@ -16,7 +16,8 @@ pub spec fn is_changed(change: Change, before: Day, after: Day, now: Int) -> Boo
     and match change {
       :move(move) => is_moved(move, was.races, order.races)
       :amend(amendment) => is_amended(amendment, was.races, order.races)
-      :set_wind(wind) => order == was and is_shifted(before.winds, after.winds, wind, now)
+      :set_wind(wind) => order == was
+        and is_shifted(before.winds, after.winds, wind, max(now, was.gone.last()?.gun else 0))
       :postpone => order == was
       :bring_forward => next_start(before) is some(next)
         and if next.gap == 0 {

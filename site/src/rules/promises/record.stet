@@ -1,4 +1,5 @@
 // What may happen to the record of starts that have gone. Only claims use this file.
+import ../timetable { has_finished }
 import ../outline { Entry, Gone }
 import ../sailing { sailed }
 import ../wind { Winds }
@@ -35,4 +36,17 @@ pub spec fn changes_laps_in_time(before: [Gone], after: [Gone], now: Int, winds:
 // Whether a fleet's leaders have sailed less than this many laps by now.
 pub spec fn is_short_of(entry: Entry, gun: Int, laps: Int, now: Int, winds: Winds) -> Bool {
   sailed(entry.fleet, :leaders, gun, now * 60, winds) < laps * 12 * 36_000
+}
+
+// Whether each gun was five minutes or more after those before it, and left its fleets their rest.
+pub spec fn had_rests(gone: [Gone], winds: Winds) -> Bool {
+  opaque
+  every later in 0..gone.size, earlier in 0..later { had_room(gone[earlier], gone[later], winds) }
+}
+
+pub spec fn had_room(earlier: Gone, later: Gone, winds: Winds) -> Bool {
+  later.gun >= earlier.gun + 5
+    and every entry in earlier.start.entries, again in later.start.entries {
+      entry.fleet != again.fleet or has_finished(entry, earlier.gun, later.gun - 10, winds)
+    }
 }
