@@ -1,22 +1,27 @@
 // An afternoon's racing. Other files can only read a Day, so every change comes through here.
 import json { Json }
-import ./rests { a_new_wind_keeps_rests, fewer_laps_keep_rests, were_rested }
+import ./promises/next {
+  due_when_ready, first_start_is_first, is_due, next_is_waiting, next_race, next_start, stays_ready,
+}
+import ./fleets { Fleet }
+import ./rests { a_due_gun_keeps_rests, a_new_wind_keeps_rests, fewer_laps_keep_rests, were_rested }
 import ./ids { repeats_an_id }
-import ./promises/soundness { has_unique_ids, is_well_formed, sails_each_race_once }
+import ./promises/soundness {
+  entries_in_race, has_unique_ids, is_well_formed, sails_each_race_once,
+}
 import ./amending { Amendment, amend }
 import ./clock { Minute, last_minute }
 import ./order { Order }
-import ./outline { Gone, Laps, Place, Race, has_place }
+import ./outline { Gone, Laps, Race }
 import ./promises/changes {
-  gives_warning, is_changed, is_due, is_fired, is_retimed, is_shortened, next_race, next_start,
+  can_change, can_shorten, ends_after_midnight, gives_warning, is_changed, is_fired, is_retimed,
+  is_shortened, is_timetable, may_refuse, waiting_less_keeps_ready,
 }
 import ./promises/record { changes_laps_in_time, gains_no_lap, had_rests, keeps_gone }
 import ./rearranging { Move, carries_everything, rearrange }
 import ./refusal { Refusal }
 import ./sailing { Passage }
-import ./timetable {
-  Slot, interval_minutes, is_soonest, is_well_timed, lists_every_start, resting_fleet, schedule,
-}
+import ./timetable { Slot, interval_minutes, is_well_timed, resting_fleet, schedule }
 import ./wind { Wind, Winds }
 
 // No waiting start goes before `hold`, which is how a postponement is remembered.
@@ -48,11 +53,8 @@ pub fn Day.new(take order: Order, first_gun: Minute, wind: Wind) -> Day {
 }
 
 pub fn Day.slots(self) -> List<Slot> {
-  claim lists_every_start(result, @order.gone, @order.races)
+  claim is_timetable(result, self)
   claim every at in @order.gone.size..result.size { is_well_timed(result, at, @hold, @winds) }
-  claim every at in @order.gone.size..result.size {
-    is_soonest(result[at].start, result[at].gun, result[..at], @hold, @winds)
-  }
 
   schedule(@order.gone, @order.races, @hold, @winds)
 }
@@ -73,18 +75,9 @@ pub fn Day.next_slot(self) -> Slot? {
   slots.get(@order.gone.size)
 }
 
-proof fn first_start_is_first(races: [Race]) {
-  claim races.flat_map(timetable.numbered_starts).first()
-    == match races.find_where(race => race.starts.size > 0) {
-      some(position) => some((races[position].number, races[position].starts[0]))
-      none => none
-    }
-
-  if races.size > 0 { first_start_is_first(races[..races.size - 1]) }
-}
-
 pub fn Day.apply(edit self, change: Change, now: Minute) {
   claim if fails { identical(self, old self) }
+  claim if succeeds { can_change(change, old self, now) } else { may_refuse(change, old self, now) }
   claim if succeeds { is_changed(change, old self, self, now) }
   claim if succeeds { is_retimed(change, old self, self, now) }
   claim keeps_gone(old @order.gone, @order.gone)
@@ -97,6 +90,7 @@ pub fn Day.apply(edit self, change: Change, now: Minute) {
 
 // Returns the day as the change would leave it, or fails with a Refusal.
 pub fn Day.after(self, change: Change, now: Minute) -> Day {
+  claim if succeeds { can_change(change, self, now) } else { may_refuse(change, self, now) }
   claim if succeeds { is_changed(change, self, result, now) }
   claim if succeeds { is_retimed(change, self, result, now) }
   claim if succeeds and change is not :mark_gone(_, _) { gives_warning(self, result, now) }
@@ -121,7 +115,7 @@ pub fn Day.after(self, change: Change, now: Minute) -> Day {
   }
 
   prove soundness.repeats_no_id(@order, draft.order)
-  draft.order.refuse_repeated_fleet()
+  if change is :move(_) | :amend(_) { draft.order.refuse_repeated_fleet() }
   if change is not :mark_gone(_, _) { draft.allow_for_warning(self, now) }
   if change is :amend(_) | :postpone { draft.refuse_overrun(@last_gun()) }
 
@@ -132,6 +126,7 @@ pub fn Day.after(self, change: Change, now: Minute) -> Day {
 fn Day.allow_for_warning(edit self, before: Day, now: Minute) {
   claim if succeeds { gives_warning(before, self, now) }
   claim if fails { fails Refusal.past_midnight and now + 5 > last_minute }
+  claim if next_start(old self)?.entries == next_start(before)?.entries { succeeds }
   claim @order == old @order, @winds == old @winds, old @hold <= @hold <= max(old @hold, now + 5)
   claim every minute: Int {
     is_due(self, minute) == (is_due(old self, minute) and minute >= @hold)
@@ -153,6 +148,8 @@ fn Day.allow_for_warning(edit self, before: Day, now: Minute) {
 fn Day.last_gun(self) -> Int { @slots().last()?.gun else 0 }
 
 fn Day.refuse_overrun(self, last_gun_before: Int) {
+  claim if fails { ends_after_midnight(self) }
+
   if @last_gun() > max(last_gun_before, last_minute) { fail Refusal.past_midnight }
 }
 
@@ -172,6 +169,7 @@ fn Day.postpone(edit self, now: Minute) {
 }
 
 fn Day.bring_forward(edit self, now: Minute) {
+  claim succeeds == can_change(:bring_forward, old self, now)
   claim if succeeds { is_changed(:bring_forward, old self, self, now) }
   claim if succeeds { is_retimed(:bring_forward, old self, self, now) }
   claim if succeeds { not is_due(old self, now + 5) }
@@ -180,8 +178,21 @@ fn Day.bring_forward(edit self, now: Minute) {
   wanted = max(next.gun - interval_minutes, now + interval_minutes)
   if wanted >= next.gun { fail Refusal.needs_warning }
 
+  proof {
+    next_is_waiting(self)
+    due_when_ready(self)
+  }
+
+  prove is_due(self, next.gun), not is_due(self, next.gun - 1), not is_due(self, now + 5)
   @hold = min(@hold, wanted)
   if next.start.gap > 0 { amend(edit @order, :narrow_gap(next.start.id)) }
+  proof {
+    waiting_less_keeps_ready(old self, self, now)
+    due_when_ready(self)
+  }
+
+  proof stays_ready(self, next.gun - next.start.gap, next.gun - next.start.gap + 4)
+  prove is_due(self, next.gun - 1) == can_change(:bring_forward, old self, now)
   if @next_slot()?.gun != next.gun { return }
 
   fleet = resting_fleet(@slots(), @order.gone.size, @winds) else fail Refusal.needs_warning
@@ -190,24 +201,30 @@ fn Day.bring_forward(edit self, now: Minute) {
 
 // A gun can be late, but an early one could cut into a fleet's rest.
 fn Day.mark_gone(edit self, id: Int, gun: Int, now: Minute) {
+  claim succeeds == can_change(:mark_gone(id, gun), old self, now)
   claim if succeeds {
     is_fired(old self, self, id, gun) and is_due(old self, gun) and gun <= now
   }
 
+  proof next_is_waiting(self)
   place = @order.waiting_start(id)
   next = @next_slot() else fail Refusal.nothing_waiting
   if next.start.id != id { fail Refusal.not_next }
   if gun < next.gun or gun > now { fail Refusal.not_due(next.gun) }
 
-  prove next_race(self) is some(position)
-    and has_place(@order.races, Place { race: position, start: 0 })
-  prove next_race(self) == place.race and place.start == 0
+  prove is_due(self, gun + next.start.gap)
   start = @order.races[place.race].starts.remove(place.start)
   @order.gone.push(Gone { race: next.race, gun, start })
+  proof a_due_gun_keeps_rests(old @order.gone, @order.gone, @hold, @winds)
 }
 
 // A fleet that's racing can lose its last lap, until its leaders have begun that.
 fn shorten(edit gone: List<Gone>, id: Int, winds: Winds, now: Minute) {
+  claim succeeds == can_shorten(old gone, id, now, winds)
+  claim every race: Race, fleet: Fleet {
+    entries_in_race(fleet, race, gone) == entries_in_race(fleet, race, old gone)
+  }
+
   claim if succeeds { is_shortened(old gone, gone, id) }
   claim every other: Int {
     gone.sum(it => soundness.uses_in_start(it.start, other))

@@ -5,6 +5,7 @@ import ./promises/soundness {
 }
 import ./fleets { Fleet }
 import ./outline { Gone, Place, Race, Start, find_entry, find_start, has_place }
+import ./promises/moves
 import ./refusal { Refusal }
 
 pub data Order is Json { gone: List<Gone> = [], races: List<Race> }
@@ -14,6 +15,12 @@ pub fn Order.race_position(self, number: Int) -> Size {
 }
 
 pub fn Order.waiting_start(self, id: Int) -> Place {
+  claim if succeeds {
+    moves.waiting_start(self, id) == result
+  } else {
+    moves.waiting_start(self, id) is none
+  }
+
   if @gone.first_where(it => it.start.id == id) is some(fired) {
     fail Refusal.start_has_gone(fired.gun)
   }

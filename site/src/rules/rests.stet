@@ -1,5 +1,5 @@
 // A start that has gone had its rest, and nothing that happens afterward can take that away.
-import ./timetable { interval_minutes, rest_minutes }
+import ./timetable { gone_slots, interval_minutes, leaves_room, may_go, rest_minutes }
 import ./outline { Gone }
 import ./promises/record { gains_no_lap, had_rests, had_room }
 import ./sailing { Passage, sailed }
@@ -75,4 +75,19 @@ proof fn a_new_wind_keeps_what_was_sailed(
 pub proof fn fewer_laps_keep_rests(before: [Gone], after: [Gone], winds: Winds) {
   require had_rests(before, winds), gains_no_lap(before, after), after.size == before.size
   claim had_rests(after, winds)
+}
+
+pub proof fn a_due_gun_keeps_rests(before: [Gone], after: [Gone], hold: Int, winds: Winds) {
+  require had_rests(before, winds), after.size == before.size + 1, after[..before.size] == before
+
+  spec fired = after[before.size]
+
+  require may_go(fired.start, fired.gun + fired.start.gap, gone_slots(before), hold, winds)
+
+  claim had_rests(after, winds)
+
+  prove every at, it in before {
+    it.gun <= before[before.size - 1].gun
+      and leaves_room(fired.start, fired.gun, gone_slots(before)[at], winds)
+  }
 }

@@ -1,11 +1,94 @@
 // When each change to a day is allowed, and all that it does. Only claims use this file.
+import ./next { is_due, is_ready, next_is_waiting, next_race, next_start }
+import ../sailing
+import ../order { Order }
+import ./soundness { sails_each_race_once }
+import ./record { is_short_of }
 import ../clock { last_minute }
-import ./amendments { has_more_laps, is_amended }
-import ../wind { is_shifted }
+import ./amendments { can_amend, has_more_laps, is_amended }
+import ../wind { Winds, is_shifted }
 import ../day { Change, Day }
-import ../outline { Gone, Start }
-import ../timetable { gone_slots, may_go }
-import ./moves { are_same_races, is_moved }
+import ../outline { Gone }
+import ../timetable { Slot, is_soonest, lists_every_start }
+import ./moves { are_same_races, can_move, is_moved }
+
+// These are the only grounds for refusing a change.
+pub spec fn may_refuse(change: Change, day: Day, now: Int) -> Bool {
+  not can_change(change, day, now)
+    or would_repeat_a_fleet(change, day)
+    or would_pass_midnight(change, day, now)
+}
+
+pub spec fn can_change(change: Change, day: Day, now: Int) -> Bool {
+  opaque
+  match change {
+    :move(move) => can_move(move, day.order)
+    :amend(amendment) => can_amend(amendment, day.order)
+    :set_wind(_) => true
+    :postpone => next_start(day) is not none
+    :bring_forward => can_bring_forward(day, now)
+    :shorten(entry) => can_shorten(day.order.gone, entry, now, day.winds)
+    :mark_gone(start, gun) => next_start(day)?.id == start and is_due(day, gun) and gun <= now
+  }
+}
+
+// Whether the next start is over five minutes off, and only a hold or an extra wait keeps it there.
+spec fn can_bring_forward(day: Day, now: Int) -> Bool {
+  next = next_start(day) else return false
+  not is_due(day, now + 5) and (next.gap >= 5 or (next.gap == 0 and is_ready(day, day.hold - 1)))
+}
+
+pub spec fn can_shorten(gone: [Gone], id: Int, now: Int, winds: Winds) -> Bool {
+  turn = gone.find_where(it => it.start.entries.any(entry => entry.id == id)) else return false
+  entry = gone[turn].start.entries.first_where(it => it.id == id) else return false
+  entry.laps > 1 and is_short_of(entry, gone[turn].gun, entry.laps - 1, now, winds)
+}
+
+pub spec fn would_repeat_a_fleet(change: Change, day: Day) -> Bool {
+  opaque
+  any order: Order {
+    not sails_each_race_once(day.order.gone, order.races) and match change {
+      :move(move) => is_moved(move, day.order.races, order.races)
+      :amend(amendment) => is_amended(amendment, day.order.races, order.races)
+      else => false
+    }
+  }
+}
+
+// Whether too little of the day is left for a warning, or a start would be pushed past its end.
+pub spec fn would_pass_midnight(change: Change, day: Day, now: Int) -> Bool {
+  opaque
+  match change {
+    :move(_) => now + 5 > last_minute
+    :amend(_) => now + 5 > last_minute or would_overrun(change, day, now)
+    :postpone =>
+      now + 5 > last_minute or not is_due(day, last_minute - 5) or would_overrun(change, day, now)
+    else => false
+  }
+}
+
+spec fn would_overrun(change: Change, day: Day, now: Int) -> Bool {
+  any after: Day {
+    is_changed(change, day, after, now)
+      and is_retimed(change, day, after, now)
+      and ends_after_midnight(after)
+  }
+}
+
+pub spec fn ends_after_midnight(day: Day) -> Bool {
+  opaque
+  any slots: List<Slot> {
+    is_timetable(slots, day) and slots.last() is some(last) and last.gun > last_minute
+  }
+}
+
+// Whether these are the day's starts, with each waiting one as early as the rules allow.
+pub spec fn is_timetable(slots: [Slot], day: Day) -> Bool {
+  lists_every_start(slots, day.order.gone, day.order.races)
+    and every at in day.order.gone.size..slots.size {
+      is_soonest(slots[at].start, slots[at].gun, slots[..at], day.hold, day.winds)
+    }
+}
 
 // Whether the order and the wind have changed as asked, and in no other way.
 pub spec fn is_changed(change: Change, before: Day, after: Day, now: Int) -> Bool {
@@ -71,20 +154,6 @@ pub spec fn is_shortened(before: [Gone], after: [Gone], id: Int) -> Bool {
   }
 }
 
-// The position of the race that has the next start.
-pub spec fn next_race(day: Day) -> Size? {
-  day.order.races.find_where(race => race.starts.size > 0)
-}
-
-pub spec fn next_start(day: Day) -> Start? { day.order.races[try next_race(day)].starts[0] }
-
-// Whether the next start's time has come by this minute.
-pub spec fn is_due(day: Day, minute: Int) -> Bool {
-  opaque
-  next_start(day) is some(start)
-    and may_go(start, minute, gone_slots(day.order.gone), day.hold, day.winds)
-}
-
 // Whether the next start has left its race for the record, whole, with that race and this time.
 pub spec fn is_fired(before: Day, after: Day, id: Int, gun: Int) -> Bool {
   opaque
@@ -98,4 +167,16 @@ pub spec fn is_fired(before: Day, after: Day, id: Int, gun: Int) -> Bool {
     and every at, it in before.order.races {
       after.order.races[at].starts == it.starts[if at == position { 1 } else { 0 }..]
     }
+}
+
+pub proof fn waiting_less_keeps_ready(before: Day, after: Day, now: Int) {
+  require is_changed(:bring_forward, before, after, now)
+  claim next_start(before) is some(was)
+    and next_start(after) is some(next)
+    and next.entries == was.entries
+    and next.gap == if was.gap == 0 { 0 } else { was.gap - 5 }
+  claim every minute: Int { is_ready(after, minute) == is_ready(before, minute) }
+
+  next_is_waiting(before)
+  prove next_race(after) == next_race(before)
 }
