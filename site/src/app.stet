@@ -2,10 +2,21 @@ import widgets/dialog
 import ./desk
 import ./dock { Dock }
 import ./masthead { Masthead }
+import ./new_afternoon
 import ./next_gun { NextGun }
 import ./running_order { RunningOrder }
 import ./summary { Summary }
 import ./water/water { Water }
+
+// Only New can lose a gone start. Any other handler has to go through `desk.save`, which calls a
+// method of the saved Logbook, and every one of those keeps them.
+claim never uses Storage.set except [desk.save, desk.begin]
+claim never uses desk.begin except [new_afternoon.NewAfternoon]
+
+// Gone can't be undone, so the page asks first.
+claim before desk.save(step) {
+  step is not :change(:mark_gone(_, _)) or dialog.confirm returned true
+}
 
 view Page() {
   <div class="app light">

@@ -2,12 +2,13 @@
 import locale
 import storage
 import extra/undo
+import ./rules/promises/record
 import ./lines { Branch, branches_within, lines_of }
 import ./phrases { report_text }
 import ./rules/advice { outlook_of }
 import ./rules/afternoon { sample_day, usual_first_gun }
 import ./rules/day { Change, Day }
-import ./rules/logbook { DeviceTime, Logbook, Timepiece }
+import ./rules/logbook { DeviceTime, Logbook, Step, Timepiece }
 import ./rules/meetings { find_warnings }
 import ./rules/refusal { Refusal }
 
@@ -15,7 +16,7 @@ pub type Notice = done(Text) | refused(Refusal)
 
 live saved = storage.slot(
   "race-day",
-  Logbook { day: sample_day(), timepiece: :practice(usual_first_gun) },
+  Logbook(sample_day(), :practice(usual_first_gun)),
   on.outside_change: forget_history(),
 )
 
@@ -57,10 +58,25 @@ pub fn select(branch: Branch?) {
   @notice = none
 }
 
-pub fn make(change: Change) {
-  (before, time) = (copy @day, read_device())
+// Apart from `begin`, only this may write to storage, as app.stet claims.
+fn save(step: Step) {
+  time = read_device()
   @device = time
-  @saved.change(it => it.apply(change, time)) catch refusal {
+  @saved.change(it => it.enter(step, time))
+}
+
+pub fn make(change: Change) {
+  require change is not :mark_gone(_, _)
+
+  make_and_report(change)
+}
+
+pub fn mark_gone(start: Int, gun: Int) { make_and_report(:mark_gone(start, gun)) }
+
+fn make_and_report(change: Change) {
+  @saved.read_again()
+  before = copy @day
+  save(:change(change)) catch refusal {
     @notice = :refused(refusal)
     return
   }
@@ -70,8 +86,7 @@ pub fn make(change: Change) {
 }
 
 pub fn advance_clock(minutes: u8) {
-  time = @device
-  @saved.change(it => it.advance(minutes, time))
+  save(:advance(minutes)) catch refusal { @notice = :refused(refusal) }
 }
 
 // A practice afternoon begins ten minutes before its first gun.
@@ -82,18 +97,18 @@ pub fn begin(fresh: Day, is_real: Bool) {
     :practice(max(fresh.hold - 10, 0))
   }
 
-  @saved.set(Logbook { day: fresh, timepiece })
+  @saved.set(Logbook(fresh, timepiece))
   @selected = none
   forget_history()
 }
 
 pub fn undo_last() {
+  // Word of another tab's save may not have come yet, and Undo mustn't erase that.
+  @saved.read_again()
   var earlier = copy @day
   if not @history.undo(edit earlier) { return }
 
-  time = read_device()
-  @device = time
-  @saved.change(it => it.restore(earlier, time)) catch refusal {
+  save(:undo(earlier)) catch refusal {
     // A refusal leaves the history as it was, too.
     @history.redo(edit earlier)
     @notice = :refused(refusal)

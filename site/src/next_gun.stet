@@ -14,7 +14,7 @@ action ask_to_mark_gone(slot: Slot, gun: Int) {
   detail =
     "The start's time and fleets will be fixed for the rest of the day. This can't be undone."
   if await dialog.confirm(question, detail: detail, accept: "Yes, gone", decline: "Not yet") {
-    desk.make(:mark_gone(slot.start.id, gun))
+    desk.mark_gone(slot.start.id, gun)
   }
 }
 

@@ -82,3 +82,29 @@ test "Undo doesn't send a fleet round again once its leaders have finished" {
     == "Not changed. The leading Skiffs have finished by now, so they can't have their lap back."
   expect tab.is_enabled("Undo")
 }
+
+test "a tab that hasn't heard of another's gun can't lose it" {
+  other = open_tab("/", browser: "other")
+  other.click("Gone")
+  other.click("Yes, gone")
+
+  tab = open_tab("/")
+  tab.click("Postpone")
+  tab.store(:local, "race-day", other.stored(:local, "race-day"), is_heard: false)
+  tab.click(each("Undo", "Postpone", "Put the clock on 5 minutes"))
+  tab.reload()
+  expect line(tab, "start-120") == "Start 2 Gone 13:05 – 13:32"
+}
+
+test "Undo doesn't erase work that this tab hadn't heard of" {
+  other = open_tab("/", browser: "other")
+  other.click("Light wind")
+
+  tab = open_tab("/")
+  is_postponed_first = each(true, false)
+  if is_postponed_first { tab.click("Postpone") }
+  tab.store(:local, "race-day", other.stored(:local, "race-day"), is_heard: false)
+  if not is_postponed_first { tab.click("Postpone") }
+  tab.click("Undo")
+  expect tab.attribute("Light wind", "aria-pressed") == "true"
+}

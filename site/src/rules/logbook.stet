@@ -13,7 +13,12 @@ pub type Timepiece = practice(Minute) | real(date: Int)
 
 pub Timepiece is Json
 
-pub data Logbook is Json { day: Day, timepiece: Timepiece }
+pub type Logbook { pub readonly day: Day, pub readonly timepiece: Timepiece }
+  claim every method { keeps_gone(old @day.order.gone, @day.order.gone) }
+
+pub Logbook is Json
+
+pub fn Logbook.new(take day: Day, timepiece: Timepiece) -> Logbook { Logbook { day, timepiece } }
 
 // It's never earlier than the last gun, even if the device's clock is put back.
 pub fn Logbook.now(self, device: DeviceTime) -> Minute {
@@ -31,9 +36,20 @@ pub fn Logbook.is_over(self, device: DeviceTime) -> Bool {
   @timepiece is :real(date) and device.date > date
 }
 
-pub fn Logbook.apply(edit self, change: Change, device: DeviceTime) {
+pub type Step = change(Change) | undo(earlier: Day) | advance(minutes: u8)
+
+pub fn Logbook.enter(edit self, step: Step, device: DeviceTime) {
   claim if fails { identical(self, old self) }
-  claim keeps_gone(old @day.order.gone, @day.order.gone)
+
+  match step {
+    :change(change) => @apply(change, device)
+    :undo(earlier) => @day.restore(earlier, @now(device))
+    :advance(minutes) => @advance(minutes, device)
+  }
+}
+
+fn Logbook.apply(edit self, change: Change, device: DeviceTime) {
+  claim if fails { identical(self, old self) }
 
   now = @now(device)
   if @timepiece is :practice(_) and change is :mark_gone(_, gun) {
@@ -43,13 +59,7 @@ pub fn Logbook.apply(edit self, change: Change, device: DeviceTime) {
   }
 }
 
-pub fn Logbook.restore(edit self, earlier: Day, device: DeviceTime) {
-  claim if fails { identical(self, old self) }
-
-  @day.restore(earlier, @now(device))
-}
-
-pub fn Logbook.advance(edit self, minutes: u8, device: DeviceTime) {
+fn Logbook.advance(edit self, minutes: u8, device: DeviceTime) {
   if @timepiece is :practice(_) {
     @timepiece = :practice(min(@now(device) + minutes, last_minute))
   }
