@@ -80,6 +80,7 @@ pub fn Day.apply(edit self, change: Change, now: Minute) {
   claim if succeeds { can_change(change, old self, now) } else { may_refuse(change, old self, now) }
   claim if succeeds { is_changed(change, old self, self, now) }
   claim if succeeds { is_retimed(change, old self, self, now) }
+  claim if succeeds and change is not :mark_gone(_, _) { gives_warning(old self, self, now) }
   claim keeps_gone(old @order.gone, @order.gone)
   claim gains_no_lap(old @order.gone, @order.gone)
   claim changes_laps_in_time(old @order.gone, @order.gone, now, old @winds)

@@ -1,5 +1,6 @@
 // All that the page saves: a day, and the clock that it runs by.
 import json { Json }
+import ./promises/changes { can_change, gives_warning, is_changed, is_retimed, may_refuse }
 import ./clock { Minute, last_minute }
 import ./day { Change, Day }
 import ./promises/record { keeps_gone }
@@ -22,6 +23,11 @@ pub fn Logbook.new(take day: Day, timepiece: Timepiece) -> Logbook { Logbook { d
 
 // It's never earlier than the last gun, even if the device's clock is put back.
 pub fn Logbook.now(self, device: DeviceTime) -> Minute {
+  claim every it in @day.order.gone { result >= it.gun }
+  claim if @timepiece == :real(device.date) {
+    result == max(device.minute, @day.order.gone.last()?.gun else 0)
+  }
+
   reading: Minute = match @timepiece {
     :practice(minute) => minute
     :real(date) if device.date < date => 0
@@ -39,6 +45,21 @@ pub fn Logbook.is_over(self, device: DeviceTime) -> Bool {
 pub type Step = change(Change) | undo(earlier: Day) | advance(minutes: u8)
 
 pub fn Logbook.enter(edit self, step: Step, device: DeviceTime) {
+  claim if step is :change(change) {
+    if succeeds {
+      is_made(change, old self, self, device)
+    } else {
+      is_refusable(change, old self, device)
+    }
+  }
+
+  claim if succeeds and step is :undo(earlier) { @day == earlier }
+  claim if step is :advance(_) {
+    succeeds and @day == old @day
+  } else {
+    @timepiece == old @timepiece
+  }
+
   claim if fails { identical(self, old self) }
 
   match step {
@@ -48,8 +69,43 @@ pub fn Logbook.enter(edit self, step: Step, device: DeviceTime) {
   }
 }
 
+spec fn is_made(change: Change, before: Logbook, after: Logbook, device: DeviceTime) -> Bool {
+  now = time_of(change, before, device)
+  can_change(change, before.day, now)
+    and is_changed(change, before.day, after.day, now)
+    and is_retimed(change, before.day, after.day, now)
+    and if change is :mark_gone(_, _) {
+      not before.is_over(device)
+    } else {
+      gives_warning(before.day, after.day, now)
+    }
+}
+
+spec fn is_refusable(change: Change, logbook: Logbook, device: DeviceTime) -> Bool {
+  may_refuse(change, logbook.day, time_of(change, logbook, device))
+    or (change is :mark_gone(_, gun) and (logbook.is_over(device) or not (0 <= gun <= last_minute)))
+}
+
+spec fn time_of(change: Change, logbook: Logbook, device: DeviceTime) -> Int {
+  now = logbook.now(device)
+  if logbook.timepiece is :practice(_) and change is :mark_gone(_, gun) {
+    max(now, gun)
+  } else {
+    now
+  }
+}
+
 fn Logbook.apply(edit self, change: Change, device: DeviceTime) {
-  claim if fails { identical(self, old self) }
+  claim if succeeds {
+    is_made(change, old self, self, device)
+  } else {
+    is_refusable(change, old self, device)
+  }
+
+  claim if fails { identical(self, old self) } else { @timepiece == old @timepiece }
+
+  // The page hides Gone at midnight, but its question may still be open.
+  if change is :mark_gone(_, _) and @is_over(device) { fail Refusal.afternoon_over }
 
   now = @now(device)
   if @timepiece is :practice(_) and change is :mark_gone(_, gun) {

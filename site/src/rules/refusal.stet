@@ -25,6 +25,7 @@ pub type Refusal =
   | not_next
   | not_due(gun: Int)
   | past_midnight
+  | afternoon_over
   | gun_since
 
 pub fn Refusal.reason(self) -> Text {
@@ -51,6 +52,7 @@ pub fn Refusal.reason(self) -> Text {
     :not_next => "Another start is due to go first."
     :not_due(gun) => "That start isn't due until {time_text(gun)}."
     :past_midnight => "That would put a start after midnight."
+    :afternoon_over => "This afternoon ended at midnight."
     :gun_since => "A start has gone since then."
   }
 }
