@@ -1,8 +1,13 @@
 // Finds where one fleet is likely to reach a mark amid another.
+import ./promises/warnings {
+  are_meetings_of, covers, describes, is_arrival, is_at, is_on_lap, is_rounding, is_rounding_of,
+  meet, outings_of, warns_of_every_meeting,
+}
+import ./sailing { Passage, sails_onward, tail_is_behind }
 import ./course { Mark, cables_to }
 import ./fleets { Fleet }
 import ./outline { Entry }
-import ./timetable { Slot }
+import ./timetable { Slot, has_finished }
 import ./wind { Winds }
 
 // A fleet is at a mark from the second that its leaders get there until its last boat does.
@@ -36,38 +41,223 @@ fn meeting_of(a: Rounding, b: Rounding) -> Meeting? {
   if arriving.from <= amid.until { Meeting { arriving, amid } } else { none }
 }
 
-// One fleet's way round the course, with the minutes of its gun and its finish.
-data Track { gun: Int, finish: Int, roundings: List<Rounding> }
+// One fleet's race, with the minute of its gun.
+pub data Outing { entry: Entry, gun: Int }
 
-fn track_of(slot: Slot, entry: Entry, winds: Winds) -> Track {
-  passage = slot.passage(entry)
+fn Outing.passage(self) -> Passage { Passage { fleet: @entry.fleet, gun: @gun } }
+
+// One fleet's way round the course, with the minute of its finish.
+data Track { outing: Outing, finish: Int, roundings: List<Rounding> }
+
+// Whether the track has each of the fleet's roundings, all between its gun and its finish.
+spec fn is_complete(track: Track, winds: Winds) -> Bool {
+  opaque
+  (every it in track.roundings {
+    is_rounding_of(it, track.outing, winds)
+      and track.outing.gun * 60 < it.from
+      and it.until <= track.finish * 60
+  })
+    and every mark: Mark, second: Int {
+      if is_at(track.outing, mark, second, winds) {
+        any it in track.roundings { covers(it, mark, second) }
+      }
+    }
+}
+
+fn rounding_of(outing: Outing, mark: Mark, lap: Int, winds: Winds) -> Rounding {
+  proved require 1 <= lap <= outing.entry.laps
+  claim result.mark == mark,
+    is_on_lap(result, outing, lap, winds),
+    is_rounding_of(result, outing, winds)
+  claim result.from > outing.gun * 60
+  claim every minute: Int {
+    if has_finished(outing.entry, outing.gun, minute, winds) { result.until <= minute * 60 }
+  }
+
+  fleet = outing.entry.fleet
+  from = outing.passage().arrival(:leaders, cables_to(mark, lap), winds)
+  until = outing.passage().arrival(:tail, cables_to(mark, lap), winds)
+  prove every second: Int {
+    is_rounding(outing, mark, lap, second, winds) == (from <= second <= until)
+  } by {
+    sails_onward(fleet, :leaders, outing.gun, from, second, winds)
+    sails_onward(fleet, :leaders, outing.gun, second, from - 1, winds)
+    sails_onward(fleet, :tail, outing.gun, until, second - 1, winds)
+    sails_onward(fleet, :tail, outing.gun, second - 1, until - 1, winds)
+  }
+
+  prove from <= until by {
+    tail_is_behind(fleet, outing.gun, until, winds)
+    sails_onward(fleet, :leaders, outing.gun, until, from - 1, winds)
+  }
+
+  prove every minute: Int {
+    if has_finished(outing.entry, outing.gun, minute, winds) { until <= minute * 60 }
+  } by {
+    sails_onward(fleet, :tail, outing.gun, minute * 60, until - 1, winds)
+  }
+
+  Rounding { entry: outing.entry.id, fleet, mark, from, until }
+}
+
+fn track_of(outing: Outing, winds: Winds) -> Track {
+  claim result.outing == outing, is_complete(result, winds)
+
+  finish = outing.passage().lap_end(:tail, outing.entry.laps, winds)
+  prove has_finished(outing.entry, outing.gun, finish, winds)
   var roundings = List<Rounding>()
-  for lap in 1..=entry.laps {
-    for mark in Mark.all {
-      from = passage.arrival(:leaders, cables_to(mark, lap), winds)
-      until = passage.arrival(:tail, cables_to(mark, lap), winds)
-      roundings.push(Rounding { entry: entry.id, fleet: entry.fleet, mark, from, until })
+  for lap in 1..outing.entry.laps + 1 {
+    invariant every it in roundings {
+      is_rounding_of(it, outing, winds) and outing.gun * 60 < it.from and it.until <= finish * 60
+    }
+
+    invariant every done in 1..lap, mark: Mark {
+      has_rounding(roundings, outing, mark, done, winds)
+    }
+
+    for at, mark in Mark.all {
+      invariant every it in roundings {
+        is_rounding_of(it, outing, winds) and outing.gun * 60 < it.from and it.until <= finish * 60
+      }
+
+      invariant every done in 1..lap, each: Mark {
+        has_rounding(roundings, outing, each, done, winds)
+      }
+
+      invariant every each in Mark.all[..at] { has_rounding(roundings, outing, each, lap, winds) }
+
+      roundings.push(rounding_of(outing, mark, lap, winds))
     }
   }
 
-  Track { gun: slot.gun, finish: slot.finish_of(entry, winds), roundings }
+  Track { outing, finish, roundings }
+}
+
+spec fn has_rounding(
+  roundings: [Rounding],
+  outing: Outing,
+  mark: Mark,
+  lap: Int,
+  winds: Winds,
+) -> Bool {
+  any it in roundings { it.mark == mark and is_on_lap(it, outing, lap, winds) }
+}
+
+spec fn lists_overlaps(meetings: [Meeting], ours: [Rounding], theirs: [Rounding]) -> Bool {
+  (every a in ours, b in theirs {
+    if meeting_of(a, b) is some(it) { meetings.has(it) }
+  })
+    and (every it in meetings {
+      any a in ours, b in theirs { meeting_of(a, b) == it }
+    })
+    and every it in meetings { meetings[0].second() <= it.second() }
+}
+
+fn meetings_of(ours: [Rounding], theirs: [Rounding]) -> List<Meeting> {
+  claim lists_overlaps(result, ours, theirs)
+
+  var meetings = ours.flat_map(a => theirs.filter_map(b => meeting_of(a, b)))
+  meetings.sort_by(meeting => meeting.second())
+  meetings
 }
 
 fn warning_between(earlier: Track, later: Track) -> Warning? {
-  if earlier.finish < later.gun { return none }
+  claim every winds: Winds {
+    if is_complete(earlier, winds) and is_complete(later, winds) {
+      (result is not none) == meet(earlier.outing, later.outing, winds)
+        and if result is some(warning) { describes(warning, earlier.outing, later.outing, winds) }
+    }
+  }
 
-  var meetings = earlier.roundings.flat_map(a => later.roundings.filter_map(b => meeting_of(a, b)))
-  meetings.sort_by(meeting => meeting.second())
+  if earlier.finish < later.outing.gun { return none }
+
+  meetings = meetings_of(earlier.roundings, later.roundings)
+  prove every winds: Winds {
+    if is_complete(earlier, winds) and is_complete(later, winds) {
+      are_meetings_of(meetings, earlier.outing, later.outing, winds)
+        and meetings.is_empty() != meet(earlier.outing, later.outing, winds)
+    }
+  } by {
+    overlaps_are_meetings(meetings, earlier, later, winds)
+  }
+
+  prove meetings.is_empty() or meetings == [meetings[0]] + meetings[1..]
   Warning { first: try meetings.first(), later: meetings[1..] }
 }
 
 // Returns the day's warnings, soonest first.
 pub fn find_warnings(slots: [Slot], winds: Winds) -> List<Warning> {
-  tracks = slots.flat_map(slot => slot.start.entries.map(entry => track_of(slot, entry, winds)))
+  claim warns_of_every_meeting(result, outings_of(slots), winds)
+
+  outings = slots.flat_map(slot => slot.start.entries.map(entry => Outing { entry, gun: slot.gun }))
+  tracks = outings.map(outing => track_of(outing, winds))
+  prove every at, track in tracks { track.outing == outings[at] and is_complete(track, winds) }
   var warnings = List<Warning>()
   for at, later in tracks {
-    warnings.append(tracks[..at].filter_map(earlier => warning_between(earlier, later)))
+    invariant warns_of_every_meeting(warnings, outings[..at], winds)
+
+    warnings.append(warnings_for(later, tracks[..at], outings[..at], winds))
   }
 
   warnings.sorted_by(warning => warning.first.second())
+}
+
+fn warnings_for(later: Track, tracks: [Track], outings: [Outing], winds: Winds) -> List<Warning> {
+  proved require is_complete(later, winds), tracks.size == outings.size
+  proved require every at, track in tracks {
+    track.outing == outings[at] and is_complete(track, winds)
+  }
+
+  claim result.size == outings.count(it => meet(it, later.outing, winds))
+  claim every it in outings {
+    if meet(it, later.outing, winds) {
+      any warning in result { describes(warning, it, later.outing, winds) }
+    }
+  }
+
+  claim every warning in result {
+    any it in outings { describes(warning, it, later.outing, winds) }
+  }
+
+  var warnings = List<Warning>()
+  for at, earlier in tracks {
+    invariant warnings.size == outings[..at].count(it => meet(it, later.outing, winds))
+    invariant every it in outings[..at] {
+      if meet(it, later.outing, winds) {
+        any warning in warnings { describes(warning, it, later.outing, winds) }
+      }
+    }
+
+    invariant every warning in warnings {
+      any it in outings { describes(warning, it, later.outing, winds) }
+    }
+
+    if warning_between(earlier, later) is some(warning) { warnings.push(warning) }
+  }
+
+  warnings
+}
+
+proof fn overlaps_are_meetings(meetings: [Meeting], a: Track, b: Track, winds: Winds) {
+  require is_complete(a, winds),
+    is_complete(b, winds),
+    lists_overlaps(meetings, a.roundings, b.roundings)
+  claim are_meetings_of(meetings, a.outing, b.outing, winds)
+  claim meetings.is_empty() != meet(a.outing, b.outing, winds)
+
+  prove every ours in a.roundings, theirs in b.roundings, mark: Mark, second: Int {
+    if covers(ours, mark, second) and covers(theirs, mark, second) {
+      meeting_of(ours, theirs) is some(it)
+        and meetings.has(it)
+        and covers(it.arriving, mark, second)
+        and covers(it.amid, mark, second)
+    }
+  }
+
+  if meetings.first() is some(first) {
+    prove is_arrival(first, a.outing, b.outing, winds)
+      or is_arrival(first, b.outing, a.outing, winds)
+    prove is_at(a.outing, first.amid.mark, first.arriving.from, winds)
+    prove is_at(b.outing, first.amid.mark, first.arriving.from, winds)
+  }
 }

@@ -154,3 +154,10 @@ pub proof fn sails_onward(
 
   if from < until { sails_onward(fleet, boats, gun, from, until - 1, winds) }
 }
+
+pub proof fn tail_is_behind(fleet: Fleet, gun: Int, until: Int, winds: Winds) {
+  decreases until - gun * 60
+  claim sailed(fleet, :tail, gun, until, winds) <= sailed(fleet, :leaders, gun, until, winds)
+
+  if until > gun * 60 { tail_is_behind(fleet, gun, until - 1, winds) }
+}

@@ -1,0 +1,95 @@
+// What it is for two fleets to meet, and to be warned of it. Only claims use this file.
+import ../course { Mark }
+import ../meetings { Meeting, Outing, Rounding, Warning }
+import ../sailing { sailed }
+import ../timetable { Slot }
+import ../wind { Winds }
+
+// Whether each two fleets that meet have one warning, and there's no other.
+pub spec fn warns_of_every_meeting(warnings: [Warning], outings: [Outing], winds: Winds) -> Bool {
+  (every later in 0..outings.size, earlier in 0..later {
+    if meet(outings[earlier], outings[later], winds) {
+      any warning in warnings { describes(warning, outings[earlier], outings[later], winds) }
+    }
+  })
+    and (every warning in warnings { is_warranted(warning, outings, winds) })
+    and warnings.size == pairs_that_meet(outings, winds)
+}
+
+pub spec fn outings_of(slots: [Slot]) -> [Outing] {
+  slots.flat_map(slot => slot.start.entries.map(entry => Outing { entry, gun: slot.gun }))
+}
+
+pub spec fn is_warranted(warning: Warning, outings: [Outing], winds: Winds) -> Bool {
+  any later in 0..outings.size, earlier in 0..later {
+    describes(warning, outings[earlier], outings[later], winds)
+  }
+}
+
+pub spec fn pairs_that_meet(outings: [Outing], winds: Winds) -> Int {
+  last = outings.last() else return 0
+  rest = outings[..outings.size - 1]
+  pairs_that_meet(rest, winds) + rest.count(it => meet(it, last, winds))
+}
+
+pub spec fn meet(a: Outing, b: Outing, winds: Winds) -> Bool {
+  opaque
+  any mark: Mark, second: Int {
+    is_at(a, mark, second, winds) and is_at(b, mark, second, winds)
+  }
+}
+
+// Whether, on some lap, the leaders have reached the mark and the last boat hadn't a second ago.
+pub spec fn is_at(outing: Outing, mark: Mark, second: Int, winds: Winds) -> Bool {
+  opaque
+  any lap in 1..=outing.entry.laps { is_rounding(outing, mark, lap, second, winds) }
+}
+
+pub spec fn is_rounding(outing: Outing, mark: Mark, lap: Int, second: Int, winds: Winds) -> Bool {
+  opaque
+  steps = ((lap - 1) * 12 + mark.cables_from_line) * 36_000
+  sailed(outing.entry.fleet, :tail, outing.gun, second - 1, winds) < steps
+    and steps <= sailed(outing.entry.fleet, :leaders, outing.gun, second, winds)
+}
+
+// Whether the warning has all the meetings of these two and no others, and begins with the first.
+pub spec fn describes(warning: Warning, a: Outing, b: Outing, winds: Winds) -> Bool {
+  opaque
+  are_meetings_of([warning.first] + warning.later, a, b, winds)
+    and every it in warning.later { warning.first.arriving.from <= it.arriving.from }
+}
+
+pub spec fn are_meetings_of(meetings: [Meeting], a: Outing, b: Outing, winds: Winds) -> Bool {
+  (every it in meetings { is_arrival(it, a, b, winds) or is_arrival(it, b, a, winds) })
+    and every mark: Mark, second: Int {
+      if is_at(a, mark, second, winds) and is_at(b, mark, second, winds) {
+        any it in meetings {
+          covers(it.arriving, mark, second) and covers(it.amid, mark, second)
+        }
+      }
+    }
+}
+
+// Whether the leaders of `arriving` do reach that mark then, while `amid` is going round it.
+pub spec fn is_arrival(meeting: Meeting, arriving: Outing, amid: Outing, winds: Winds) -> Bool {
+  is_rounding_of(meeting.arriving, arriving, winds)
+    and is_rounding_of(meeting.amid, amid, winds)
+    and covers(meeting.amid, meeting.arriving.mark, meeting.arriving.from)
+}
+
+pub spec fn is_rounding_of(rounding: Rounding, outing: Outing, winds: Winds) -> Bool {
+  (rounding.entry, rounding.fleet) == (outing.entry.id, outing.entry.fleet)
+    and rounding.from <= rounding.until
+    and any lap in 1..=outing.entry.laps { is_on_lap(rounding, outing, lap, winds) }
+}
+
+pub spec fn is_on_lap(rounding: Rounding, outing: Outing, lap: Int, winds: Winds) -> Bool {
+  every second: Int {
+    is_rounding(outing, rounding.mark, lap, second, winds)
+      == (rounding.from <= second <= rounding.until)
+  }
+}
+
+pub spec fn covers(rounding: Rounding, mark: Mark, second: Int) -> Bool {
+  rounding.mark == mark and rounding.from <= second <= rounding.until
+}
