@@ -1,5 +1,11 @@
 // The times and meetings in the page tests were worked out apart from the page's own code.
+import json
 import test_tabs { css, open_tab, wait }
+import ./rules/logbook { Logbook }
+import ./wording { warning_text }
+import ./rules/clock { time_text }
+import ./rules/meetings { find_warnings }
+import ./rules/afternoon { Step, afternoon_after, sample_day }
 import ./reading { choose, line, next_gun, outline, press, sentences }
 
 with test_tabs
@@ -54,6 +60,60 @@ test "a sentence stands under each fleet that reaches a mark amid another" {
   for entry in [121, 221, 231, 321] {
     expect tab.count(css("[data-branch=fleet-{entry}] .meeting")) == 1
   }
+}
+
+// The timetable and the warnings are proved, so this takes them as right, and checks what's drawn.
+test "any afternoon is drawn with all of its fleets, and all of its sentences" (steps: [Step; 20]) {
+  set_time_limit(600s)
+  logbook = afternoon_after(steps)
+  tab = open_tab("/")
+
+  // A long outline draws only the rows near the screen, so this screen holds a whole day.
+  tab.resize(1280, 16_000)
+  tab.store(:local, "race-day", json.encode(logbook))
+  wait(100ms)
+
+  (slots, winds) = (logbook.day.slots(), logbook.day.winds)
+  warnings = find_warnings(slots, winds)
+  var expected = List<Text>()
+  for slot in slots {
+    for entry in slot.start.entries {
+      expected.push("{entry.fleet.label} {entry.laps.with_noun("lap", "laps")}")
+      expected.push("{time_text(slot.gun)} – {time_text(slot.finish_of(entry, winds))}")
+      for warning in warnings {
+        if warning.first.arriving.entry == entry.id { expected.push(warning_text(warning)) }
+      }
+    }
+  }
+
+  expect tab.texts(css("[data-branch^=fleet-] > *")) == expected
+}
+
+test "on the longest of days, scrolling brings every sentence into sight" {
+  set_time_limit(120s)
+  var day = sample_day()
+  loop {
+    day = day.after(:amend(:add_race), 780) catch _ { break }
+  }
+
+  tab = open_tab("/")
+  tab.resize(390, 800)
+  tab.store(:local, "race-day", json.encode(Logbook(day, :practice(780))))
+  var unseen = Set.of(find_warnings(day.slots(), day.winds).map(warning_text))
+  expect unseen.size > 50
+
+  screen = tab.bounding_box(css("main"))
+  for _ in 0..50 {
+    boxes = tab.bounding_boxes(css(".meeting"))
+    for at, sentence in sentences(tab) {
+      if boxes[at].overlaps(screen) { _ = unseen.swap_remove(sentence) }
+    }
+
+    tab.scroll_by(css("main"), 0.0, 400.0)
+    wait(100ms)
+  }
+
+  expect unseen.size == 0
 }
 
 test "choosing a start lights up all that it would carry" {

@@ -1,4 +1,6 @@
 // Whole afternoons of changes, chosen at random, with every rule checked after each one.
+import json
+import ./logbook { DeviceTime, Logbook, Timepiece }
 import ./day { Change }
 import ./rearranging { Way }
 import ./samples { sketch }
@@ -7,7 +9,7 @@ import ./wind { Wind }
 expect sketch(usual_order()) == "1: S2 F2 L2+T1 O1 | 2: S2+F2 L2+O1 T1 | 3: S2+L2 F2"
 expect rewound(sample_day().order) == usual_order()
 
-data Step { kind: u8, first: u8, second: u8, way: Way, minutes: u8 }
+pub data Step { kind: u8, first: u8, second: u8, way: Way, minutes: u8 }
 
 fn change_for(step: Step, day: Day, now: Int) -> Change {
   starts = day.slots().map(slot => slot.start)
@@ -85,4 +87,105 @@ test "any afternoon keeps the rules" (steps: [Step; 40]) {
     expect_rested(day)
     expect_well_formed(day)
   }
+}
+
+// The sample afternoon after these steps, leaving out any that are refused.
+pub fn afternoon_after(steps: [Step]) -> Logbook {
+  var day = sample_day(), now = 780
+  for step in steps {
+    now += step.minutes % 8
+    day = day.after(change_for(step, day, now), now) catch _ { continue }
+  }
+
+  Logbook(day, :practice(now))
+}
+
+// The device's clock mostly runs on, but it's sometimes put back, or to the wrong day.
+fn tick(device: DeviceTime, draw: u8) -> DeviceTime {
+  match draw % 16 {
+    13 => DeviceTime { date: 100, minute: max(device.minute - 60, 0) }
+    14 => DeviceTime { ..device, date: 99 }
+    15 => DeviceTime { ..device, date: 101 }
+    else => DeviceTime { date: 100, minute: min(device.minute + draw % 16 + 3, 1439) }
+  }
+}
+
+fn laps_at_sea(day: Day) -> List<Int> {
+  day.order.gone.flat_map(it => it.start.entries.map(entry => Int(entry.laps)))
+}
+
+// Whatever the clock says, a fleet sailed what it did before the latest gun.
+fn expect_same_past(before: Day, after: Day) {
+  second = (before.order.gone.last()?.gun else return) * 60
+  for slot in before.slots() {
+    for entry in slot.start.entries {
+      passage = slot.passage(entry)
+      expect passage.steps_sailed(:tail, second, after.winds)
+        == passage.steps_sailed(:tail, second, before.winds)
+    }
+  }
+}
+
+test "any afternoon keeps the rules through Undo, reloads and a clock that's put back" (
+  steps: [Step; 60],
+  is_real: Bool,
+) {
+  set_time_limit(120s)
+  var logbook = Logbook(sample_day(), if is_real { Timepiece.real(100) } else { :practice(780) })
+  var device = DeviceTime { date: 100, minute: 780 }, history = List<Day>()
+  for step in steps {
+    device = tick(device, step.minutes)
+    logbook.enter(:advance(step.minutes % 8), device)
+    before = copy logbook.day
+    if step.second % 4 == 3 and history.last() is some(earlier) {
+      undo(edit logbook, earlier, device)
+      if logbook.day == earlier { _ = history.pop() }
+    } else if make(edit logbook, step, device) {
+      expect every at, laps in laps_at_sea(before) { laps_at_sea(logbook.day)[at] <= laps }
+
+      // The page forgets its history at a gun. This doesn't, so that Undo tries to cross one.
+      history.push(before)
+    }
+
+    day = logbook.day
+    expect gone_starts(day)[..before.order.gone.size] == gone_starts(before)
+    expect_same_past(before, day)
+    expect_rested(day)
+    expect_well_formed(day)
+    expect json.try_decode<Logbook>(json.encode(logbook)) == logbook
+  }
+}
+
+// Returns false if the change is refused. Half of the guns are recorded as having gone on time.
+fn make(edit logbook: Logbook, step: Step, device: DeviceTime) -> Bool {
+  before = copy logbook
+  var change = change_for(step, logbook.day, logbook.now(device))
+  if change is :mark_gone(id, _)
+      and step.way == :earlier
+      and logbook.day.next_slot() is some(next) {
+    change = :mark_gone(id, next.gun)
+  }
+
+  logbook.enter(:change(change), device) catch _ {
+    expect logbook == before
+    return false
+  }
+
+  true
+}
+
+fn undo(edit logbook: Logbook, earlier: Day, device: DeviceTime) {
+  before = copy logbook
+  logbook.enter(:undo(earlier), device) catch refusal {
+    expect logbook == before
+    if gone_starts(earlier) == gone_starts(before.day) {
+      expect refusal is :too_late_to_lengthen(_) and laps_at_sea(earlier) != laps_at_sea(before.day)
+    } else {
+      expect refusal == :gun_since
+    }
+
+    return
+  }
+
+  expect logbook.day == earlier
 }

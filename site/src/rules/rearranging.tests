@@ -48,3 +48,15 @@ test "a move with nowhere to go is refused" {
   expect after(:join(31, 30)) fails Refusal.already_there
   expect after(:start(99, :later)) fails Refusal.missing
 }
+
+test "before the first gun, nothing goes earlier than the top of the order" {
+  var order = Order { races: small_order().races }
+  move = each(Move.race(1, :earlier), Move.start(20, :earlier), Move.fleet(21, :earlier))
+  expect rearrange(edit order, move) fails Refusal.already_first
+}
+
+test "a race or a fleet that has been removed is said to be missing" {
+  expect after(
+    each(Move.race(9, :later), Move.fleet(99, :later), Move.join(21, 99))
+  ) fails Refusal.missing
+}
