@@ -1,12 +1,12 @@
 // The times and meetings in the page tests were worked out apart from the page's own code.
 import json
 import test_tabs { css, open_tab, wait }
-import ./rules/logbook { Logbook }
-import ./wording { warning_text }
-import ./rules/clock { time_text }
-import ./rules/meetings { find_warnings }
-import ./rules/afternoon { Step, afternoon_after, sample_day }
 import ./reading { choose, line, next_gun, outline, press, sentences }
+import ./rules/afternoon { Step, afternoon_after, sample_day }
+import ./rules/clock { time_text }
+import ./rules/logbook { Logbook }
+import ./rules/meetings { find_warnings }
+import ./wording { warning_text }
 
 with test_tabs
 

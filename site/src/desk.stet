@@ -2,7 +2,6 @@
 import locale
 import storage
 import extra/undo
-import ./rules/promises/record
 import ./lines { Branch, branches_within, lines_of }
 import ./phrases { report_text }
 import ./rules/advice { outlook_of }
@@ -10,6 +9,7 @@ import ./rules/afternoon { sample_day, usual_first_gun }
 import ./rules/day { Change, Day }
 import ./rules/logbook { DeviceTime, Logbook, Step, Timepiece }
 import ./rules/meetings { find_warnings }
+import ./rules/promises/record
 import ./rules/refusal { Refusal }
 
 pub type Notice = done(Text) | refused(Refusal)

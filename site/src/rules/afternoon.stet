@@ -1,12 +1,12 @@
 // The club's usual running order, and the afternoon that a first visit opens on.
-import ./promises/soundness {
-  entries_in_race, has_unique_ids, id_count, is_well_formed, sails_each_race_once, uses_in_races,
-}
 import ./amending { usual_laps }
 import ./day { Day }
 import ./fleets { Fleet }
 import ./order { Order }
 import ./outline { Entry, Race, Start }
+import ./promises/soundness {
+  has_unique_ids, id_count, is_well_formed, sails_each_race_once, uses_in_races,
+}
 
 pub const usual_first_gun = 13 * 60
 
@@ -62,10 +62,6 @@ pub fn rewound(order: Order) -> Order {
     invariant every at, it in races { it.number == order.races[at].number }
     invariant if is_well_formed(order) {
       every it in races, start in it.starts { start.entries.size > 0 }
-    }
-
-    invariant every at in 0..done, fleet: Fleet {
-      entries_in_race(fleet, races[at], []) == entries_in_race(fleet, order.races[at], order.gone)
     }
 
     invariant every id: Int {

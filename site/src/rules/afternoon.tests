@@ -1,7 +1,7 @@
 // Whole afternoons of changes, chosen at random, with every rule checked after each one.
 import json
-import ./logbook { DeviceTime, Logbook, Timepiece }
 import ./day { Change }
+import ./logbook { DeviceTime, Logbook, Timepiece }
 import ./rearranging { Way }
 import ./samples { sketch }
 import ./wind { Wind }

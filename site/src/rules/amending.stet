@@ -1,11 +1,11 @@
 // The changes that add to what's waiting, or take from it.
-import ./ids { unused_id }
-import ./promises/soundness { is_well_formed, repeats_no_id }
 import ./branches
 import ./fleets { Fleet }
+import ./ids { unused_id }
 import ./order { Order }
 import ./outline { Entry, Gap, Laps, Race, Start }
 import ./promises/amendments { can_amend, is_amended, is_new_start }
+import ./promises/soundness { is_well_formed, repeats_no_id }
 import ./refusal { Refusal }
 
 pub const gap_step = 5
@@ -85,7 +85,6 @@ fn add_race(edit order: Order) {
   for done, fleet in Fleet.all {
     spec last = old order.races.size
 
-    invariant repeats_no_id(old order, order)
     invariant order.races.size == last + 1 and order.races[..last] == old order.races
     invariant order.races[last].number == number and order.races[last].starts.size == done
     invariant every at, start in order.races[last].starts { is_new_start(start, Fleet.all[at]) }

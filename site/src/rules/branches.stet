@@ -1,8 +1,8 @@
 // Picks up a branch and puts it down elsewhere, whole. Whether it may go there is decided by
 // rearranging.stet.
-import ./promises/soundness { uses_in_races }
 import ./outline { Entry, Place, Race, Start }
 import ./promises/moves { are_starts_swapped, is_entry_moved, is_split_off, is_start_moved }
+import ./promises/soundness { uses_in_races }
 
 // How often this very start, with all of its fleets and laps, is in the order.
 pub spec fn start_count(races: [Race], start: Start) -> Int {

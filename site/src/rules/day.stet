@@ -1,27 +1,27 @@
 // An afternoon's racing. Other files can only read a Day, so every change comes through here.
 import json { Json }
-import ./promises/next {
-  due_when_ready, first_start_is_first, is_due, next_is_waiting, next_race, next_start, stays_ready,
-}
-import ./fleets { Fleet }
-import ./rests { a_due_gun_keeps_rests, a_new_wind_keeps_rests, fewer_laps_keep_rests, were_rested }
-import ./ids { repeats_an_id }
-import ./promises/soundness {
-  entries_in_race, has_unique_ids, is_well_formed, sails_each_race_once,
-}
 import ./amending { Amendment, amend }
 import ./clock { Minute, last_minute }
+import ./fleets { Fleet }
+import ./ids { repeats_an_id }
 import ./order { Order }
 import ./outline { Gone, Laps, Race }
 import ./promises/changes {
   can_change, can_shorten, ends_after_midnight, gives_warning, is_changed, is_fired, is_retimed,
   is_shortened, is_timetable, may_refuse, waiting_less_keeps_ready,
 }
+import ./promises/next {
+  due_when_ready, first_start_is_first, is_due, next_is_waiting, next_race, next_start, stays_ready,
+}
 import ./promises/record { changes_laps_in_time, gains_no_lap, had_rests, keeps_gone }
+import ./promises/soundness {
+  entries_in_race, has_unique_ids, is_well_formed, sails_each_race_once, uses_in_start,
+}
 import ./rearranging { Move, carries_everything, rearrange }
 import ./refusal { Refusal }
+import ./rests { a_due_gun_keeps_rests, a_new_wind_keeps_rests, were_rested }
 import ./sailing { Passage }
-import ./timetable { Slot, interval_minutes, is_well_timed, resting_fleet, schedule }
+import ./timetable { Slot, gone_slots, interval_minutes, is_well_timed, resting_fleet, schedule }
 import ./wind { Wind, Winds }
 
 // No waiting start goes before `hold`, which is how a postponement is remembered.
@@ -71,7 +71,7 @@ pub fn Day.next_slot(self) -> Slot? {
 
   slots = @slots()
   proof first_start_is_first(@order.races)
-  prove slots[..@order.gone.size] == timetable.gone_slots(@order.gone)
+  prove slots[..@order.gone.size] == gone_slots(@order.gone)
   slots.get(@order.gone.size)
 }
 
@@ -115,7 +115,6 @@ pub fn Day.after(self, change: Change, now: Minute) -> Day {
     :mark_gone(start, gun) => draft.mark_gone(start, gun, now)
   }
 
-  prove soundness.repeats_no_id(@order, draft.order)
   if change is :move(_) | :amend(_) { draft.order.refuse_repeated_fleet() }
   if change is not :mark_gone(_, _) { draft.allow_for_warning(self, now) }
   if change is :amend(_) | :postpone { draft.refuse_overrun(@last_gun()) }
@@ -228,8 +227,8 @@ fn shorten(edit gone: List<Gone>, id: Int, winds: Winds, now: Minute) {
 
   claim if succeeds { is_shortened(old gone, gone, id) }
   claim every other: Int {
-    gone.sum(it => soundness.uses_in_start(it.start, other))
-      == old gone.sum(it => soundness.uses_in_start(it.start, other))
+    gone.sum(it => uses_in_start(it.start, other))
+      == old gone.sum(it => uses_in_start(it.start, other))
   }
 
   claim if had_rests(old gone, winds) { had_rests(gone, winds) }
@@ -247,7 +246,6 @@ fn shorten(edit gone: List<Gone>, id: Int, winds: Winds, now: Minute) {
   }
 
   entry.laps = laps
-  proof if had_rests(old gone, winds) { fewer_laps_keep_rests(old gone, gone, winds) }
 }
 
 fn have_leaders_sailed(passage: Passage, laps: Laps, now: Minute, winds: Winds) -> Bool {

@@ -1,8 +1,8 @@
 // All that the page saves: a day, and the clock that it runs by.
 import json { Json }
-import ./promises/changes { can_change, gives_warning, is_changed, is_retimed, may_refuse }
 import ./clock { Minute, last_minute }
 import ./day { Change, Day }
+import ./promises/changes { can_change, gives_warning, is_changed, is_retimed, may_refuse }
 import ./promises/record { keeps_gone }
 import ./refusal { Refusal }
 

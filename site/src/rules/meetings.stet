@@ -1,14 +1,16 @@
 // Finds where one fleet is likely to reach a mark amid another.
+import ./course { Mark, cables_to }
+import ./fleets { Fleet }
+import ./outline { Entry }
 import ./promises/warnings {
   are_meetings_of, covers, describes, is_arrival, is_at, is_on_lap, is_rounding, is_rounding_of,
   meet, outings_of, warns_of_every_meeting,
 }
 import ./sailing { Passage, sails_onward, tail_is_behind }
-import ./course { Mark, cables_to }
-import ./fleets { Fleet }
-import ./outline { Entry }
 import ./timetable { Slot, has_finished }
 import ./wind { Winds }
+
+part proofs/meetings
 
 // A fleet is at a mark from the second that its leaders get there until its last boat does.
 pub data Rounding { entry: Int, fleet: Fleet, mark: Mark, from: Int, until: Int }
@@ -49,21 +51,6 @@ fn Outing.passage(self) -> Passage { Passage { fleet: @entry.fleet, gun: @gun } 
 // One fleet's way round the course, with the minute of its finish.
 data Track { outing: Outing, finish: Int, roundings: List<Rounding> }
 
-// Whether the track has each of the fleet's roundings, all between its gun and its finish.
-spec fn is_complete(track: Track, winds: Winds) -> Bool {
-  opaque
-  (every it in track.roundings {
-    is_rounding_of(it, track.outing, winds)
-      and track.outing.gun * 60 < it.from
-      and it.until <= track.finish * 60
-  })
-    and every mark: Mark, second: Int {
-      if is_at(track.outing, mark, second, winds) {
-        any it in track.roundings { covers(it, mark, second) }
-      }
-    }
-}
-
 fn rounding_of(outing: Outing, mark: Mark, lap: Int, winds: Winds) -> Rounding {
   proved require 1 <= lap <= outing.entry.laps
   claim result.mark == mark,
@@ -83,13 +70,9 @@ fn rounding_of(outing: Outing, mark: Mark, lap: Int, winds: Winds) -> Rounding {
     sails_onward(fleet, :leaders, outing.gun, from, second, winds)
     sails_onward(fleet, :leaders, outing.gun, second, from - 1, winds)
     sails_onward(fleet, :tail, outing.gun, until, second - 1, winds)
-    sails_onward(fleet, :tail, outing.gun, second - 1, until - 1, winds)
   }
 
-  prove from <= until by {
-    tail_is_behind(fleet, outing.gun, until, winds)
-    sails_onward(fleet, :leaders, outing.gun, until, from - 1, winds)
-  }
+  prove from <= until by { tail_is_behind(fleet, outing.gun, until, winds) }
 
   prove every minute: Int {
     if has_finished(outing.entry, outing.gun, minute, winds) { until <= minute * 60 }
@@ -111,15 +94,7 @@ fn track_of(outing: Outing, winds: Winds) -> Track {
       is_rounding_of(it, outing, winds) and outing.gun * 60 < it.from and it.until <= finish * 60
     }
 
-    invariant every done in 1..lap, mark: Mark {
-      has_rounding(roundings, outing, mark, done, winds)
-    }
-
     for at, mark in Mark.all {
-      invariant every it in roundings {
-        is_rounding_of(it, outing, winds) and outing.gun * 60 < it.from and it.until <= finish * 60
-      }
-
       invariant every done in 1..lap, each: Mark {
         has_rounding(roundings, outing, each, done, winds)
       }
@@ -131,26 +106,6 @@ fn track_of(outing: Outing, winds: Winds) -> Track {
   }
 
   Track { outing, finish, roundings }
-}
-
-spec fn has_rounding(
-  roundings: [Rounding],
-  outing: Outing,
-  mark: Mark,
-  lap: Int,
-  winds: Winds,
-) -> Bool {
-  any it in roundings { it.mark == mark and is_on_lap(it, outing, lap, winds) }
-}
-
-spec fn lists_overlaps(meetings: [Meeting], ours: [Rounding], theirs: [Rounding]) -> Bool {
-  (every a in ours, b in theirs {
-    if meeting_of(a, b) is some(it) { meetings.has(it) }
-  })
-    and (every it in meetings {
-      any a in ours, b in theirs { meeting_of(a, b) == it }
-    })
-    and every it in meetings { meetings[0].second() <= it.second() }
 }
 
 fn meetings_of(ours: [Rounding], theirs: [Rounding]) -> List<Meeting> {
@@ -181,7 +136,6 @@ fn warning_between(earlier: Track, later: Track) -> Warning? {
     overlaps_are_meetings(meetings, earlier, later, winds)
   }
 
-  prove meetings.is_empty() or meetings == [meetings[0]] + meetings[1..]
   Warning { first: try meetings.first(), later: meetings[1..] }
 }
 
@@ -196,18 +150,16 @@ pub fn find_warnings(slots: [Slot], winds: Winds) -> List<Warning> {
   for at, later in tracks {
     invariant warns_of_every_meeting(warnings, outings[..at], winds)
 
-    warnings.append(warnings_for(later, tracks[..at], outings[..at], winds))
+    prove tracks[..at].map(track => track.outing) == outings[..at]
+    warnings.append(warnings_for(later, tracks[..at], winds))
   }
 
   warnings.sorted_by(warning => warning.first.second())
 }
 
-fn warnings_for(later: Track, tracks: [Track], outings: [Outing], winds: Winds) -> List<Warning> {
-  proved require is_complete(later, winds), tracks.size == outings.size
-  proved require every at, track in tracks {
-    track.outing == outings[at] and is_complete(track, winds)
-  }
-
+fn warnings_for(later: Track, tracks: [Track], winds: Winds) -> List<Warning> {
+  proved require is_complete(later, winds), every track in tracks { is_complete(track, winds) }
+  spec outings = tracks.map(track => track.outing)
   claim result.size == outings.count(it => meet(it, later.outing, winds))
   claim every it in outings {
     if meet(it, later.outing, winds) {
@@ -220,44 +172,9 @@ fn warnings_for(later: Track, tracks: [Track], outings: [Outing], winds: Winds) 
   }
 
   var warnings = List<Warning>()
-  for at, earlier in tracks {
-    invariant warnings.size == outings[..at].count(it => meet(it, later.outing, winds))
-    invariant every it in outings[..at] {
-      if meet(it, later.outing, winds) {
-        any warning in warnings { describes(warning, it, later.outing, winds) }
-      }
-    }
-
-    invariant every warning in warnings {
-      any it in outings { describes(warning, it, later.outing, winds) }
-    }
-
+  for earlier in tracks {
     if warning_between(earlier, later) is some(warning) { warnings.push(warning) }
   }
 
   warnings
-}
-
-proof fn overlaps_are_meetings(meetings: [Meeting], a: Track, b: Track, winds: Winds) {
-  require is_complete(a, winds),
-    is_complete(b, winds),
-    lists_overlaps(meetings, a.roundings, b.roundings)
-  claim are_meetings_of(meetings, a.outing, b.outing, winds)
-  claim meetings.is_empty() != meet(a.outing, b.outing, winds)
-
-  prove every ours in a.roundings, theirs in b.roundings, mark: Mark, second: Int {
-    if covers(ours, mark, second) and covers(theirs, mark, second) {
-      meeting_of(ours, theirs) is some(it)
-        and meetings.has(it)
-        and covers(it.arriving, mark, second)
-        and covers(it.amid, mark, second)
-    }
-  }
-
-  if meetings.first() is some(first) {
-    prove is_arrival(first, a.outing, b.outing, winds)
-      or is_arrival(first, b.outing, a.outing, winds)
-    prove is_at(a.outing, first.amid.mark, first.arriving.from, winds)
-    prove is_at(b.outing, first.amid.mark, first.arriving.from, winds)
-  }
 }

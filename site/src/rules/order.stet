@@ -1,11 +1,11 @@
 // A whole running order, and the ways to find things in it.
 import json { Json }
-import ./promises/soundness {
-  entries_in_race, entries_in_start, sails_each_race_once, uses_in_gone, uses_in_starts,
-}
 import ./fleets { Fleet }
 import ./outline { Gone, Place, Race, Start, find_entry, find_start, has_place }
 import ./promises/moves
+import ./promises/soundness {
+  entries_in_race, entries_in_start, sails_each_race_once, uses_in_gone, uses_in_starts,
+}
 import ./refusal { Refusal }
 
 pub data Order is Json { gone: List<Gone> = [], races: List<Race> }
@@ -45,18 +45,10 @@ pub fn Order.places(self) -> List<Place> {
 
   var places = List<Place>()
   for race, it in @races {
-    invariant every place: Place {
-      places.has(place) == (has_place(@races, place) and place.race < race)
-    }
-
-    invariant are_in_order(places)
-
     for start in 0..it.starts.size {
       invariant every place: Place {
         places.has(place) == (has_place(@races, place) and place.is_before(Place { race, start }))
       }
-
-      invariant are_in_order(places)
 
       places.push(Place { race, start })
     }

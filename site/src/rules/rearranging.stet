@@ -1,10 +1,10 @@
 // The moves that reorder what's waiting. None of them adds or removes a fleet or a lap.
-import ./ids { unused_id }
-import ./promises/soundness { is_well_formed, repeats_no_id }
 import ./branches { entry_count, start_count }
+import ./ids { unused_id }
 import ./order { Order }
 import ./outline { Entry, Place, Start, has_place }
 import ./promises/moves { can_move, is_moved, is_neighbor, lies_beyond }
+import ./promises/soundness { is_well_formed, repeats_no_id }
 import ./refusal { Refusal }
 
 pub table Way | step: Int {

@@ -134,7 +134,6 @@ proof fn sails_steadily(
 
   if seconds > 0 {
     sails_steadily(passage, boats, from, seconds - 1, passed, winds)
-    prove winds.during(from + seconds - 1) == wind
   }
 }
 

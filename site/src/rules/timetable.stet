@@ -81,7 +81,6 @@ fn earliest_gun(start: Start, before: [Slot], hold: Minute, winds: Winds) -> Int
   previous = before.last() else return hold
   var ready = previous.gun + interval_minutes
   for done, entry in start.entries {
-    invariant ready >= previous.gun + 5
     invariant every minute: Int {
       if minute >= ready {
         every it in start.entries[..done], slot in before {
@@ -89,10 +88,6 @@ fn earliest_gun(start: Start, before: [Slot], hold: Minute, winds: Winds) -> Int
         }
       }
     }
-
-    invariant previous.gun < 0
-      or ready == previous.gun + 5
-      or not every slot in before { leaves_room(start, ready - 1, slot, winds) }
 
     ready = max(ready, rested_at(before, entry.fleet, winds))
   }
@@ -116,10 +111,7 @@ pub fn schedule(gone: [Gone], races: [Race], hold: Minute, winds: Winds) -> List
   }
 
   var slots = gone.map(it => Slot { race: it.race, start: it.start, gun: it.gun, is_gone: true })
-  for done, race in races {
-    invariant slots.map(slot => (slot.race, slot.start))
-      == gone.map(it => (it.race, it.start)) + races[..done].flat_map(numbered_starts)
-
+  for race in races {
     spec listed = slots.map(slot => (slot.race, slot.start))
 
     for placed, start in race.starts {

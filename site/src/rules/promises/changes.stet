@@ -1,16 +1,15 @@
 // When each change to a day is allowed, and all that it does. Only claims use this file.
-import ./next { is_due, is_ready, next_is_waiting, next_race, next_start }
-import ../sailing
-import ../order { Order }
-import ./soundness { sails_each_race_once }
-import ./record { is_short_of }
 import ../clock { last_minute }
-import ./amendments { can_amend, has_more_laps, is_amended }
-import ../wind { Winds, is_shifted }
 import ../day { Change, Day }
+import ../order { Order }
 import ../outline { Gone }
 import ../timetable { Slot, is_soonest, lists_every_start }
+import ../wind { Winds, is_shifted }
+import ./amendments { can_amend, has_more_laps, is_amended }
 import ./moves { are_same_races, can_move, is_moved }
+import ./next { is_due, is_ready, next_is_waiting, next_race, next_start }
+import ./record { is_short_of }
+import ./soundness { sails_each_race_once }
 
 // These are the only grounds for refusing a change.
 pub spec fn may_refuse(change: Change, day: Day, now: Int) -> Bool {

@@ -1,13 +1,9 @@
 // Which start is next, and when it's due. Only claims use this file.
-import ../sailing { sails_onward }
-import ../order
-import ./soundness { id_count, uses_in_races }
-import ./record
-import ./amendments
 import ../day { Day }
 import ../outline { Place, Race, Start, has_place }
 import ../timetable { gone_slots, has_finished, may_go, numbered_starts }
 import ./moves { waiting_start }
+import ./soundness { id_count, uses_in_races }
 
 // The position of the race that has the next start.
 pub spec fn next_race(day: Day) -> Size? {
@@ -42,7 +38,6 @@ pub proof fn next_is_waiting(day: Day) {
   if next_race(day) is some(race) and next_start(day) is some(next) {
     prove has_place(day.order.races, Place { race, start: 0 })
     prove id_count(day.order, next.id) <= 1 <= uses_in_races(day.order.races, next.id)
-    prove every it in day.order.gone { it.start.id != next.id }
   }
 }
 
@@ -69,7 +64,5 @@ pub proof fn stays_ready(day: Day, from: Int, until: Int) {
     if has_finished(entry, slot.gun, from - 10, day.winds) {
       has_finished(entry, slot.gun, until - 10, day.winds)
     }
-  } by {
-    sails_onward(entry.fleet, :tail, slot.gun, (from - 10) * 60, (until - 10) * 60, day.winds)
   }
 }

@@ -1,7 +1,7 @@
 // What may happen to the record of starts that have gone. Only claims use this file.
-import ../timetable { has_finished }
 import ../outline { Entry, Gone }
 import ../sailing { sailed }
+import ../timetable { has_finished }
 import ../wind { Winds }
 
 // Whether each start that had gone still has, in the same race, at its time and with its fleets.

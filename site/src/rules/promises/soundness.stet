@@ -1,7 +1,7 @@
 // What's true of every day. Each change is proved to keep it, and a saved day is tested against it.
 import ../fleets { Fleet }
-import ../outline { Gone, Race, Start }
 import ../order { Order }
+import ../outline { Gone, Race, Start }
 
 pub spec fn is_well_formed(order: Order) -> Bool {
   has_unique_numbers(order) and has_no_empty_start(order) and has_gone_in_turn(order)

@@ -1,0 +1,50 @@
+// Steps on the way to the claim of `find_warnings`.
+part of meetings
+
+// Whether the track has each of the fleet's roundings, all between its gun and its finish.
+spec fn is_complete(track: Track, winds: Winds) -> Bool {
+  opaque
+  (every it in track.roundings {
+    is_rounding_of(it, track.outing, winds)
+      and track.outing.gun * 60 < it.from
+      and it.until <= track.finish * 60
+  })
+    and every mark: Mark, second: Int {
+      if is_at(track.outing, mark, second, winds) {
+        any it in track.roundings { covers(it, mark, second) }
+      }
+    }
+}
+
+spec fn has_rounding(
+  roundings: [Rounding],
+  outing: Outing,
+  mark: Mark,
+  lap: Int,
+  winds: Winds,
+) -> Bool {
+  any it in roundings { it.mark == mark and is_on_lap(it, outing, lap, winds) }
+}
+
+spec fn lists_overlaps(meetings: [Meeting], ours: [Rounding], theirs: [Rounding]) -> Bool {
+  (every a in ours, b in theirs {
+    if meeting_of(a, b) is some(it) { meetings.has(it) }
+  })
+    and (every it in meetings {
+      any a in ours, b in theirs { meeting_of(a, b) == it }
+    })
+    and every it in meetings { meetings[0].second() <= it.second() }
+}
+
+proof fn overlaps_are_meetings(meetings: [Meeting], a: Track, b: Track, winds: Winds) {
+  require is_complete(a, winds),
+    is_complete(b, winds),
+    lists_overlaps(meetings, a.roundings, b.roundings)
+  claim are_meetings_of(meetings, a.outing, b.outing, winds)
+  claim meetings.is_empty() != meet(a.outing, b.outing, winds)
+
+  if meetings.first() is some(first) {
+    prove is_arrival(first, a.outing, b.outing, winds)
+      or is_arrival(first, b.outing, a.outing, winds)
+  }
+}
