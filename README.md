@@ -28,34 +28,49 @@ Stet, whose pages are experimental, and has only been tried in Chromium.
   a mark while the other is going round it, whichever is faster, and even if they shared a start.
   Passing between marks, or at the line, gets no warning. A pair of fleets gets one sentence for
   all of its meetings in those races.
-- A new wind applies from now on, and doesn't change what has been sailed.
+- A new wind applies from now on, and doesn't change what has been sailed. If the device's clock has
+  been put back, it applies from the last gun or the last change of wind, if that's later.
 - A gone start's time and fleets are fixed, but its expected finish still follows the wind. Its
-  fleets can lose a last lap that their leaders haven't begun, and can't gain one.
+  fleets can lose a last lap that their leaders haven't begun, and can't gain one. Undo can take
+  back such a cut, but only until the leaders finish the shortened course.
 - Only the next start can be marked as gone, at its time or later. That can't be undone, so the
   page asks first. Only New wipes the record.
 - A fleet sails each race once, over 1 to 4 laps. A start closes up when its last fleet leaves.
-- A fleet that's moved up to the next gun gets five minutes' warning, which may delay that gun. Undo
-  brings back the old time exactly.
+- A fleet that's moved up to the next gun gets five minutes' warning, which may delay that gun. The
+  move is refused if midnight leaves less. Undo brings back the old time exactly.
 - An afternoon ends at midnight, and no start can be marked as gone after that.
+- A saved afternoon that can't be read, or isn't a sound day, is reported, and the sample takes its
+  place. At the next save its text is set aside, under the key `race-day.unread`.
 
 ## The rules, and how they're checked
 
 The rules are in site/src/rules, which has no vars or views. Every edit goes through `Day.apply`,
-and Undo through `Day.restore`.
+and Undo through `Day.restore`. Most of the words that their claims use are defined in
+rules/promises. Distance is defined by `sailed`, which adds up a fleet's speed a second at a time.
 
 | Rule | Proved | Only tested |
 |-|-|-|
-| A gone start stays fixed | No change, and no Undo, alters its race, time or fleets, and the timetable gives it that time (day.stet) | That Gone records the right start and time |
-| No fleet starts again before its finish and rest | The timetable lists every start in order. Each waiting one is at least 5 minutes after the one before, and 10 after every earlier expected finish of its fleets (timetable.stet). A finish comes after its gun, and no boat is expected anywhere sooner than a fresh wind could bring it (sailing.stet) | The expected finish itself, against a model that sails a second at a time. That a start waits no longer than it must, and that a gone start had its rest |
-| Moving a branch carries everything beneath it | After a race moves, every race is as it was. After a start moves, every start has the same fleets and laps. After a fleet moves, every fleet has the same laps. None is lost or doubled (rearranging.stet) | That each button sends its branch to the right place |
-| A refused move explains itself and disturbs nothing | A refused change leaves the day exactly as it was (day.stet) | Which changes are refused, and the reasons given |
+| A gone start stays fixed | Gone records the start that was asked for, whole, with its race and the time that was asked for. That has to be the next start, and due. No change, and no Undo, alters its race, time or fleets, and the timetable gives it that race and time. No change gives its fleets a lap, and Undo only does while the leaders have yet to finish (day.stet, logbook.stet). The page records a gun only after a yes (app.stet) | That the buttons ask about the right start and time. That Undo is given the day from before the last change |
+| No fleet starts again before its finish and rest | A fleet's finish is the first minute by which its last boat has sailed every lap. The timetable lists every start in order, with its race. Each one, waiting or gone, is at least 5 minutes after the one before, and 10 after every earlier finish of its fleets. A waiting one goes as soon as that, its extra wait and any postponement or warning allow (timetable.stet, day.stet) | The times shown for a whole race, a lap, or a start's finish. Which fleet a start is said to wait for |
+| Moving a branch carries everything beneath it | The race, start or fleet arrives whole, just where it was sent. Every other branch keeps its order, fleets, laps and extra wait, except that an emptied start closes up (promises/moves.stet) | That each button asks for the right move |
+| Dropping a lap touches nothing else | That fleet loses one lap, whether it's waiting or racing, and the rest of the outline is as it was. Likewise for adding a lap, changing a wait, and adding or removing a branch (promises/amendments.stet, changes.stet) | That New can keep the running order |
+| A refused move explains itself and disturbs nothing | A refused change or Undo leaves the day exactly as it was. A change is made only if `can_change` allows it, and is then refused only if a fleet would sail a race twice, or midnight is in the way (promises/changes.stet) | The reasons given. That nothing is added or postponed past midnight |
+| A sentence appears wherever two fleets meet | Two fleets that are at a mark in the same second, on any laps, get one warning for those races, and no others do. It has all of their meetings, beginning with the first, and says rightly which arrives amid which, where and when (promises/warnings.stet) | Its wording, and that it's drawn under the arriving fleet. Closing a race or a start hides its sentences |
+| Guns, wind and the clock | Postpone puts the next gun 5 minutes after its time, or after now if it's overdue. A fleet that a change other than Gone brings to the next gun gets five minutes' warning. A new wind leaves the earlier ones alone. Now is never before a gun, and by the real clock no gun is recorded on a later date (day.stet, logbook.stet) | Reading the device's clock |
+| Every day is sound | No id or race number is used twice, no start is empty, no fleet sails a race twice, the gone starts fit the outline and had their rest, and the winds are in order. Every day that the page can make is like that (the claims of `Day` and `Winds`) | That a day reads back as it was saved |
 
-For warnings, it's proved that two roundings count as a meeting just when they're at the same mark
-and overlap in time. Finding all of them is only tested, against a model that watches each mark
-every second. That no fleet sails a race twice is checked on every change.
+- **The compiler checks** that only `desk.save` and `desk.begin` write the save, and that only New's
+  form calls `begin`. `save` is one call of a method of `Logbook`, and all of those are proved to
+  keep the gone starts. That it stays just that one call is only tested.
+- **Checked at run time:** a saved day is tested for soundness each time that it's read.
+- **Where the proofs stop.** They cover calls that return, so that nothing panics is only tested.
+  They take the tables of speeds, marks and usual laps as given. They say nothing of suggestions, the
+  map, the timeline or anything else that's drawn. A browser can still lose a save, as when it's
+  killed, or when two tabs save within a few milliseconds.
 
-All that the page draws, saves or reads from the clock is only tested. The page tests read back the
-times, sentences, map and timeline, and another test runs whole afternoons of random changes.
+Random afternoons of changes check the rules after each step, through Undo, reloads and a clock
+that's put back. The page tests read back the times, sentences, map and timeline, and the outlines
+of random afternoons. Finishes and meetings are also compared with second-by-second models.
 
 ## Stet's parts
 
