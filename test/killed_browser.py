@@ -1,0 +1,109 @@
+#!/usr/bin/env python3
+"""A gone start outlasts a browser that's killed, as a phone kills one that's out of sight.
+
+A page test can't kill its browser, so this drives Chromium through its debugging pipe.
+"""
+import functools
+import http.server
+import json
+import os
+import shutil
+import signal
+import subprocess
+import tempfile
+import threading
+import time
+
+CHROMIUM = os.environ.get("CHROME_PATH") or shutil.which("chromium")
+
+# A read waits for the writes before it, so a slow disk can't fail the test.
+FINISH_DATABASE_WRITES = """(async () => {
+  const result = request => new Promise(done => request.onsuccess = () => done(request.result))
+  for (const { name } of await indexedDB.databases()) {
+    const database = await result(indexedDB.open(name))
+    for (const store of database.objectStoreNames) {
+      await result(database.transaction(store).objectStore(store).count())
+    }
+  }
+})()"""
+
+
+class Browser:
+    """Opens the page in a `with` block, and is killed at the end of it."""
+
+    def __init__(self, profile, address):
+        self.address = address
+        self.calls = 0
+        self.session = {}
+        flags = ["--headless", "--no-sandbox", "--disable-background-networking"]
+        self.process = subprocess.Popen(
+            ["sh", "-c", 'exec "$@" 3<&0 4>&1 </dev/null >/dev/null 2>&1', "sh", CHROMIUM, *flags,
+             "--remote-debugging-pipe", f"--user-data-dir={profile}"],
+            stdin=subprocess.PIPE, stdout=subprocess.PIPE, start_new_session=True)
+
+    def __enter__(self):
+        target = self.call("Target.createTarget", url=self.address)
+        self.session = self.call("Target.attachToTarget", flatten=True, **target)
+        return self
+
+    def __exit__(self, *_):
+        os.killpg(self.process.pid, signal.SIGKILL)
+        self.process.communicate()
+
+    def read_message(self):
+        message = b""
+        while (byte := self.process.stdout.read(1)) != b"\0":
+            assert byte, "Chromium has stopped"
+            message += byte
+        return json.loads(message)
+
+    def call(self, method, **params):
+        self.calls += 1
+        request = {"id": self.calls, "method": method, "params": params, **self.session}
+        self.process.stdin.write(json.dumps(request).encode() + b"\0")
+        self.process.stdin.flush()
+        while (reply := self.read_message()).get("id") != self.calls:
+            pass
+        return reply.get("result", {})
+
+    def evaluate(self, code):
+        reply = self.call("Runtime.evaluate", expression=code, awaitPromise=True)
+        return reply.get("result", {}).get("value")
+
+    def wait_for(self, condition):
+        deadline = time.monotonic() + 20
+        while not self.evaluate(f"Boolean({condition})"):
+            assert time.monotonic() < deadline, f"this never became true: {condition}"
+            time.sleep(0.1)
+
+    def click(self, label):
+        button = f"[...document.querySelectorAll('button')].find(it => it.innerText.trim() == {label!r})"
+        self.wait_for(button)
+        self.evaluate(f"{button}.click()")
+
+
+def main():
+    if not CHROMIUM:
+        with open(os.environ["SKIP_FILE"], "w") as file:
+            file.write("Chromium wasn't found.")
+        return
+
+    handler = functools.partial(http.server.SimpleHTTPRequestHandler, directory=os.environ["SITE"])
+    server = http.server.ThreadingHTTPServer(("127.0.0.1", 0), handler)
+    threading.Thread(target=server.serve_forever, daemon=True).start()
+    address = f"http://127.0.0.1:{server.server_port}/"
+    fireballs_have_gone = "document.querySelector('[data-branch=start-120] .gone')"
+
+    with tempfile.TemporaryDirectory(ignore_cleanup_errors=True) as profile:
+        with Browser(profile, address) as browser:
+            browser.click("Gone")
+            browser.click("Yes, gone")
+            browser.wait_for(fireballs_have_gone)
+            time.sleep(1)
+            browser.evaluate(FINISH_DATABASE_WRITES)
+
+        with Browser(profile, address) as browser:
+            browser.wait_for(fireballs_have_gone)
+
+
+main()
