@@ -5,9 +5,9 @@ fleets and laps, gives each its start and finish, and puts a quiet sentence wher
 likely to reach a mark amid another. It has no server, and saves in the browser. It's written in
 Stet, whose pages are experimental, and has only been tried in Chromium.
 
-    stet run --watch    # serves the page, and prints its address
-    stet prove          # proves the claims
-    stet test           # runs the tests, which need Chromium
+    stet run --watch       # serves the page, and prints its address
+    stet prove             # proves the claims
+    stet test --scripts    # runs the tests, which need Chromium and Python
 
 ## Using it
 
@@ -65,8 +65,8 @@ rules/promises. Distance is defined by `sailed`, which adds up a fleet's speed a
 - **Checked at run time:** a saved day is tested for soundness each time that it's read.
 - **Where the proofs stop.** They cover calls that return, so that nothing panics is only tested.
   They take the tables of speeds, marks and usual laps as given. They say nothing of suggestions, the
-  map, the timeline or anything else that's drawn. A browser can still lose a save, as when it's
-  killed, or when two tabs save within a few milliseconds.
+  map, the timeline or anything else that's drawn. That a save outlasts a killed browser is only
+  tested. One can still be lost if two tabs save within a few milliseconds.
 
 Random afternoons of changes check the rules after each step, through Undo, reloads and a clock
 that's put back. The page tests read back the times, sentences, map and timeline, and the outlines

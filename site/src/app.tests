@@ -70,7 +70,7 @@ test "any afternoon is drawn with all of its fleets, and all of its sentences" (
 
   // A long outline draws only the rows near the screen, so this screen holds a whole day.
   tab.resize(1280, 16_000)
-  tab.store(:local, "race-day", json.encode(logbook))
+  tab.store(:unsent, "race-day", json.encode(logbook))
   wait(100ms)
 
   (slots, winds) = (logbook.day.slots(), logbook.day.winds)
@@ -98,7 +98,7 @@ test "on the longest of days, scrolling brings every sentence into sight" {
 
   tab = open_tab("/")
   tab.resize(390, 800)
-  tab.store(:local, "race-day", json.encode(Logbook(day, :practice(780))))
+  tab.store(:unsent, "race-day", json.encode(Logbook(day, :practice(780))))
   var unseen = Set.of(find_warnings(day.slots(), day.winds).map(warning_text))
   expect unseen.size > 50
 

@@ -14,9 +14,18 @@ import ./rules/refusal { Refusal }
 
 pub type Notice = done(Text) | refused(Refusal)
 
+const save_key = "race-day"
+const sample = Logbook(sample_day(), :practice(usual_first_gun))
+
+// Older builds saved in :local. What they left there is only read, and only until the next save.
+live older_save = storage.slot(save_key, sample)
+var opened_unsaved = Storage.get(:unsent, save_key) is none
+
+// Only the area :unsent outlasts a browser that's killed.
 live saved = storage.slot(
-  "race-day",
-  Logbook(sample_day(), :practice(usual_first_gun)),
+  save_key,
+  if @opened_unsaved { @older_save.value } else { sample },
+  area: :unsent,
   on.outside_change: forget_history(),
 )
 
@@ -30,7 +39,10 @@ pub live day = @saved.value.day
 pub live now = @saved.value.now(@device)
 pub live is_practice = @saved.value.timepiece is :practice(_)
 pub live is_over = @saved.value.is_over(@device)
-pub live is_unreadable = @saved.is_unreadable
+
+pub live is_unreadable =
+  @saved.is_unreadable or (@saved.found is none and @older_save.is_unreadable)
+
 pub live slots = @day.slots()
 pub live lines = lines_of(@day)
 pub live carried = @selected.map(branch => branches_within(branch, @lines)) else []

@@ -90,7 +90,7 @@ test "a tab that hasn't heard of another's gun can't lose it" {
 
   tab = open_tab("/")
   tab.click("Postpone")
-  tab.store(:local, "race-day", other.stored(:local, "race-day"), is_heard: false)
+  tab.store(:unsent, "race-day", other.stored(:unsent, "race-day"), is_heard: false)
   tab.click(each("Undo", "Postpone", "Put the clock on 5 minutes"))
   tab.reload()
   expect line(tab, "start-120") == "Start 2 Gone 13:05 – 13:32"
@@ -103,7 +103,7 @@ test "Undo doesn't erase work that this tab hadn't heard of" {
   tab = open_tab("/")
   is_postponed_first = each(true, false)
   if is_postponed_first { tab.click("Postpone") }
-  tab.store(:local, "race-day", other.stored(:local, "race-day"), is_heard: false)
+  tab.store(:unsent, "race-day", other.stored(:unsent, "race-day"), is_heard: false)
   if not is_postponed_first { tab.click("Postpone") }
   tab.click("Undo")
   expect tab.attribute("Light wind", "aria-pressed") == "true"
