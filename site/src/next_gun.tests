@@ -108,3 +108,15 @@ test "Undo doesn't erase work that this tab hadn't heard of" {
   tab.click("Undo")
   expect tab.attribute("Light wind", "aria-pressed") == "true"
 }
+
+test "a yes doesn't fix fleets that the question didn't name" {
+  (tab, other) = (open_tab("/"), open_tab("/"))
+  tab.click("Gone")
+  choose(other, "fleet-132")
+  press(other, "earlier_start")
+  expect tab.is_visible("Fireballs gone at 13:05?")
+
+  tab.click("Yes, gone")
+  expect status(tab) == "Not changed. That start was altered while the question was open."
+  expect next_gun(tab) == "Next gun in 5 min: 13:05 Fireballs + Toppers"
+}
