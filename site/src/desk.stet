@@ -11,6 +11,7 @@ import ./rules/logbook { DeviceTime, Logbook, Step, Timepiece }
 import ./rules/meetings { find_warnings }
 import ./rules/promises/record
 import ./rules/refusal { Refusal }
+import ./rules/timetable { Slot }
 
 pub type Notice = done(Text) | refused(Refusal)
 
@@ -83,7 +84,7 @@ pub fn make(change: Change) {
   make_and_report(change)
 }
 
-pub fn mark_gone(start: Int, gun: Int) { make_and_report(:mark_gone(start, gun)) }
+pub fn mark_gone(asked: Slot, gun: Int) { make_and_report(:mark_gone(asked, gun)) }
 
 fn make_and_report(change: Change) {
   @saved.read_again()

@@ -6,7 +6,6 @@ import ./phrases { fleets_text }
 import ./rules/clock { length_text, time_text }
 import ./rules/timetable { Slot }
 
-// The start is named by its id, so a yes can't land on another that's become next meanwhile.
 action ask_to_mark_gone(slot: Slot, gun: Int) {
   skip if running
 
@@ -14,7 +13,7 @@ action ask_to_mark_gone(slot: Slot, gun: Int) {
   detail =
     "The start's time and fleets will be fixed for the rest of the day. This can't be undone."
   if await dialog.confirm(question, detail: detail, accept: "Yes, gone", decline: "Not yet") {
-    desk.mark_gone(slot.start.id, gun)
+    desk.mark_gone(slot, gun)
   }
 }
 

@@ -42,7 +42,8 @@ fn phrase(change: Change, slots: [Slot]) -> (Verb, Text) {
     :postpone => (:postpone, "the next start")
     :bring_forward => (:bring, "the next start forward")
     :shorten(entry) => (:remove, "the last lap from {fleet_name(entry, slots)}")
-    :mark_gone(start, gun) => (:mark, "{start_name(start, slots)} as gone at {time_text(gun)}")
+    :mark_gone(asked, gun) =>
+      (:mark, "{start_name(asked.start.id, slots)} as gone at {time_text(gun)}")
   }
 }
 

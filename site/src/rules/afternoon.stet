@@ -43,7 +43,8 @@ fn race_of(number: Int, fleets_by_start: List<List<Fleet>>) -> Race {
 // The usual order, just after its first gun.
 pub fn sample_day() -> Day {
   day = Day(usual_order(), usual_first_gun, :medium)
-  day.after(:mark_gone(110, usual_first_gun), usual_first_gun) catch _ {
+  first = day.next_slot() else panic("the usual order has starts")
+  day.after(:mark_gone(first, usual_first_gun), usual_first_gun) catch _ {
     panic("the first start is due")
   }
 }

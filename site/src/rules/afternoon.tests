@@ -18,7 +18,7 @@ fn change_for(step: Step, day: Day, now: Int) -> Change {
   start = starts[step.first % starts.size].id
   other = starts[step.second % starts.size].id
   entry = entries[step.first % entries.size].id
-  next = Change.mark_gone(day.next_slot()?.start.id else start, now)
+  next = Change.mark_gone(day.next_slot() else day.slots()[step.first % starts.size], now)
   changes: List<Change> = [
     :move(:race(race, step.way)),
     :move(:start(start, step.way)),
@@ -160,10 +160,10 @@ test "any afternoon keeps the rules through Undo, reloads and a clock that's put
 fn make(edit logbook: Logbook, step: Step, device: DeviceTime) -> Bool {
   before = copy logbook
   var change = change_for(step, logbook.day, logbook.now(device))
-  if change is :mark_gone(id, _)
+  if change is :mark_gone(asked, _)
       and step.way == :earlier
       and logbook.day.next_slot() is some(next) {
-    change = :mark_gone(id, next.gun)
+    change = :mark_gone(asked, next.gun)
   }
 
   logbook.enter(:change(change), device) catch _ {

@@ -36,6 +36,7 @@ pub type Day { pub readonly order: Order, pub readonly hold: Minute, pub readonl
 
 pub Day is Json
 
+// Gone can't be undone, so it carries the whole slot that she was asked about, and not just an id.
 pub type Change =
   | move(Move)
   | amend(Amendment)
@@ -43,7 +44,7 @@ pub type Change =
   | postpone
   | bring_forward
   | shorten(entry: Int)
-  | mark_gone(start: Int, gun: Int)
+  | mark_gone(asked: Slot, gun: Int)
 
 pub fn Day.new(take order: Order, first_gun: Minute, wind: Wind) -> Day {
   proved require is_well_formed(order), has_unique_ids(order)
@@ -112,7 +113,7 @@ pub fn Day.after(self, change: Change, now: Minute) -> Day {
     :postpone => draft.postpone(now)
     :bring_forward => draft.bring_forward(now)
     :shorten(entry) => shorten(edit draft.order.gone, entry, @winds, now)
-    :mark_gone(start, gun) => draft.mark_gone(start, gun, now)
+    :mark_gone(asked, gun) => draft.mark_gone(asked, gun, now)
   }
 
   if change is :move(_) | :amend(_) { draft.order.refuse_repeated_fleet() }
@@ -200,16 +201,16 @@ fn Day.bring_forward(edit self, now: Minute) {
 }
 
 // A gun can be late, but an early one could cut into a fleet's rest.
-fn Day.mark_gone(edit self, id: Int, gun: Int, now: Minute) {
-  claim succeeds == can_change(:mark_gone(id, gun), old self, now)
+fn Day.mark_gone(edit self, asked: Slot, gun: Int, now: Minute) {
+  claim succeeds == can_change(:mark_gone(asked, gun), old self, now)
   claim if succeeds {
-    is_fired(old self, self, id, gun) and is_due(old self, gun) and gun <= now
+    is_fired(old self, self, asked, gun) and is_due(old self, gun) and gun <= now
   }
 
   proof next_is_waiting(self)
-  place = @order.waiting_start(id)
+  place = @order.waiting_start(asked.start.id)
   next = @next_slot() else fail Refusal.nothing_waiting
-  if next.start.id != id { fail Refusal.not_next }
+  if next.start.id != asked.start.id { fail Refusal.not_next }
   if gun < next.gun or gun > now { fail Refusal.not_due(next.gun) }
 
   prove is_due(self, gun + next.start.gap)

@@ -5,6 +5,11 @@ fn small_day() -> Day { Day(small_order(), 780, :medium) }
 
 fn guns(day: Day) -> List<Int> { day.slots().map(slot => slot.gun) }
 
+fn gone_at(id: Int, gun: Int) -> Change {
+  slot = small_day().slots().first_where(it => it.start.id == id) else panic("no such start")
+  :mark_gone(slot, gun)
+}
+
 expect guns(small_day()) == [780, 785, 790, 829]
 
 test "a postponement moves all that's waiting, and can be taken back" {
@@ -20,7 +25,7 @@ test "an overdue start is postponed from now" {
 }
 
 test "a start isn't brought forward into a fleet's rest" {
-  day = small_day().after(:mark_gone(20, 785), 785).after(:mark_gone(30, 790), 790)
+  day = small_day().after(gone_at(20, 785), 785).after(gone_at(30, 790), 790)
   expect day.after(:bring_forward, 790) fails Refusal.resting(:lasers, 829)
 }
 
@@ -43,13 +48,13 @@ test "a fleet isn't moved up if midnight would cut its warning short" {
 
 test "only the next start can go, once, and not before its time" {
   day = small_day()
-  expect day.after(:mark_gone(30, 790), 790) fails Refusal.not_next
-  expect day.after(:mark_gone(20, 785), 784) fails Refusal.not_due(785)
-  expect day.after(:mark_gone(20, 784), 790) fails Refusal.not_due(785)
+  expect day.after(gone_at(30, 790), 790) fails Refusal.not_next
+  expect day.after(gone_at(20, 785), 784) fails Refusal.not_due(785)
+  expect day.after(gone_at(20, 784), 790) fails Refusal.not_due(785)
 
-  late = day.after(:mark_gone(20, 787), 787)
+  late = day.after(gone_at(20, 787), 787)
   expect guns(late) == [780, 787, 792, 831]
-  expect late.after(:mark_gone(20, 792), 792) fails Refusal.start_has_gone(787)
+  expect late.after(gone_at(20, 792), 792) fails Refusal.start_has_gone(787)
 }
 
 test "a fleet that's racing is shortened until its leaders begin their last lap" {
@@ -77,13 +82,13 @@ test "an earlier version is restored, unless a gun has gone since" {
   day.restore(small_day(), 780)
   expect day == small_day()
 
-  day.apply(:mark_gone(20, 785), 785)
+  day.apply(gone_at(20, 785), 785)
   expect day.restore(small_day(), 785) fails Refusal.gun_since
 }
 
 test "Undo can't record a gun that hasn't been fired" {
   var day = small_day()
-  expect day.restore(small_day().after(:mark_gone(20, 785), 785), 785) fails Refusal.gun_since
+  expect day.restore(small_day().after(gone_at(20, 785), 785), 785) fails Refusal.gun_since
 }
 
 test "a racing fleet gets its lap back, until its leaders finish the shortened course" {
@@ -132,10 +137,7 @@ test "a saved day isn't read if its outline breaks a rule" {
 
 // The Lasers' second start has gone at 13:49, just as they'd rested.
 fn all_gone() -> Day {
-  small_day()
-    .after(:mark_gone(20, 785), 785)
-    .after(:mark_gone(30, 790), 790)
-    .after(:mark_gone(40, 829), 829)
+  small_day().after(gone_at(20, 785), 785).after(gone_at(30, 790), 790).after(gone_at(40, 829), 829)
 }
 
 test "a saved day isn't read if a gun came too soon" {

@@ -10,7 +10,7 @@ test "the real clock stops at midnight, and never goes back past a gun" {
 
 test "no start is marked as gone after midnight" {
   var logbook = Logbook(sample_day(), :real(100))
-  gone = Step.change(:mark_gone(120, 785))
+  gone = Step.change(:mark_gone(try logbook.day.next_slot(), 785))
   expect logbook.enter(gone, DeviceTime { date: 101, minute: 0 }) fails Refusal.afternoon_over
   expect logbook.enter(gone, DeviceTime { date: 100, minute: 1439 }) succeeds
 }

@@ -7,7 +7,7 @@ import ../timetable { Slot, is_soonest, lists_every_start }
 import ../wind { Winds, is_shifted }
 import ./amendments { can_amend, has_more_laps, is_amended }
 import ./moves { are_same_races, can_move, is_moved }
-import ./next { is_due, is_ready, next_is_waiting, next_race, next_start }
+import ./next { is_due, is_next, is_ready, next_is_waiting, next_race, next_start }
 import ./record { is_short_of }
 import ./soundness { sails_each_race_once }
 
@@ -27,7 +27,7 @@ pub spec fn can_change(change: Change, day: Day, now: Int) -> Bool {
     :postpone => next_start(day) is not none
     :bring_forward => can_bring_forward(day, now)
     :shorten(entry) => can_shorten(day.order.gone, entry, now, day.winds)
-    :mark_gone(start, gun) => next_start(day)?.id == start and is_due(day, gun) and gun <= now
+    :mark_gone(asked, gun) => is_next(day, asked) and is_due(day, gun) and gun <= now
   }
 }
 
@@ -108,7 +108,7 @@ pub spec fn is_changed(change: Change, before: Day, after: Day, now: Int) -> Boo
           is_amended(:narrow_gap(next.id), was.races, order.races)
         }
       :shorten(entry) => order.races == was.races and is_shortened(was.gone, order.gone, entry)
-      :mark_gone(start, gun) => is_fired(before, after, start, gun)
+      :mark_gone(asked, gun) => is_fired(before, after, asked, gun)
     }
 }
 
@@ -153,13 +153,14 @@ pub spec fn is_shortened(before: [Gone], after: [Gone], id: Int) -> Bool {
   }
 }
 
-// Whether the next start has left its race for the record, whole, with that race and this time.
-pub spec fn is_fired(before: Day, after: Day, id: Int, gun: Int) -> Bool {
+// Whether the next start has left its race for the record, just as she was asked about it.
+pub spec fn is_fired(before: Day, after: Day, asked: Slot, gun: Int) -> Bool {
   opaque
   position = next_race(before) else return false
   fired = after.order.gone.last() else return false
   race = before.order.races[position]
-  (fired.race, fired.start, fired.start.id) == (race.number, race.starts[0], id)
+  (fired.race, fired.start) == (race.number, race.starts[0])
+    and (fired.race, fired.start) == (asked.race, asked.start)
     and fired.gun == gun
     and after.order.gone == before.order.gone + [fired]
     and are_same_races(before.order.races, after.order.races)

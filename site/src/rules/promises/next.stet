@@ -1,7 +1,7 @@
 // Which start is next, and when it's due. Only claims use this file.
 import ../day { Day }
 import ../outline { Place, Race, Start, has_place }
-import ../timetable { gone_slots, has_finished, may_go, numbered_starts }
+import ../timetable { Slot, gone_slots, has_finished, may_go, numbered_starts }
 import ./moves { waiting_start }
 import ./soundness { id_count, uses_in_races }
 
@@ -11,6 +11,11 @@ pub spec fn next_race(day: Day) -> Size? {
 }
 
 pub spec fn next_start(day: Day) -> Start? { day.order.races[try next_race(day)].starts[0] }
+
+pub spec fn is_next(day: Day, slot: Slot) -> Bool {
+  position = next_race(day) else return false
+  day.order.races[position].number == slot.race and next_start(day) == slot.start
+}
 
 // Whether the next start's time has come by this minute.
 pub spec fn is_due(day: Day, minute: Int) -> Bool {
