@@ -34,7 +34,8 @@ Stet, whose pages are experimental, and has only been tried in Chromium.
   fleets can lose a last lap that their leaders haven't begun, and can't gain one. Undo can take
   back such a cut, but only until the leaders finish the shortened course.
 - Only the next start can be marked as gone, at its time or later. That can't be undone, so the
-  page asks first. Only New wipes the record.
+  page asks first, and refuses a yes if another tab has altered the start meanwhile.
+  Only New wipes the record.
 - A fleet sails each race once, over 1 to 4 laps. A start closes up when its last fleet leaves.
 - A fleet that's moved up to the next gun gets five minutes' warning, which may delay that gun. The
   move is refused if midnight leaves less. Undo brings back the old time exactly.
@@ -50,7 +51,7 @@ rules/promises. Distance is defined by `sailed`, which adds up a fleet's speed a
 
 | Rule | Proved | Only tested |
 |-|-|-|
-| A gone start stays fixed | Gone records the start that was asked for, whole, with its race and the time that was asked for. That has to be the next start, and due. No change, and no Undo, alters its race, time or fleets, and the timetable gives it that race and time. No change gives its fleets a lap, and Undo only does while the leaders have yet to finish (day.stet, logbook.stet). The page records a gun only after a yes (app.stet) | That the buttons ask about the right start and time. That Undo is given the day from before the last change |
+| A gone start stays fixed | Gone records just the race, fleets, laps and time that were asked about. That has to be the next start, and due. No change, and no Undo, alters its race, time or fleets, and the timetable gives it that race and time. No change gives its fleets a lap, and Undo only does while the leaders have yet to finish (day.stet, logbook.stet). The page records a gun only after a yes (app.stet) | That the buttons ask about the right start and time. That Undo is given the day from before the last change |
 | No fleet starts again before its finish and rest | A fleet's finish is the first minute by which its last boat has sailed every lap. The timetable lists every start in order, with its race. Each one, waiting or gone, is at least 5 minutes after the one before, and 10 after every earlier finish of its fleets. A waiting one goes as soon as that, its extra wait and any postponement or warning allow (timetable.stet, day.stet) | The times shown for a whole race, a lap, or a start's finish. Which fleet a start is said to wait for |
 | Moving a branch carries everything beneath it | The race, start or fleet arrives whole, just where it was sent. Every other branch keeps its order, fleets, laps and extra wait, except that an emptied start closes up (promises/moves.stet) | That each button asks for the right move |
 | Dropping a lap touches nothing else | That fleet loses one lap, whether it's waiting or racing, and the rest of the outline is as it was. Likewise for adding a lap, changing a wait, and adding or removing a branch (promises/amendments.stet, changes.stet) | That New can keep the running order |

@@ -211,6 +211,7 @@ fn Day.mark_gone(edit self, asked: Slot, gun: Int, now: Minute) {
   place = @order.waiting_start(asked.start.id)
   next = @next_slot() else fail Refusal.nothing_waiting
   if next.start.id != asked.start.id { fail Refusal.not_next }
+  if next.race != asked.race or next.start != asked.start { fail Refusal.altered }
   if gun < next.gun or gun > now { fail Refusal.not_due(next.gun) }
 
   prove is_due(self, gun + next.start.gap)

@@ -23,6 +23,7 @@ pub type Refusal =
   | needs_warning
   | resting(fleet: Fleet, until: Int)
   | not_next
+  | altered
   | not_due(gun: Int)
   | past_midnight
   | afternoon_over
@@ -50,6 +51,7 @@ pub fn Refusal.reason(self) -> Text {
     :needs_warning => "The next start needs its five minutes of warning."
     :resting(fleet, until) => "The {fleet.label} won't have rested until {time_text(until)}."
     :not_next => "Another start is due to go first."
+    :altered => "That start was altered while the question was open."
     :not_due(gun) => "That start isn't due until {time_text(gun)}."
     :past_midnight => "That would put a start after midnight."
     :afternoon_over => "This afternoon ended at midnight."
