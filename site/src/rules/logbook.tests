@@ -14,3 +14,12 @@ test "no start is marked as gone after midnight" {
   expect logbook.enter(gone, DeviceTime { date: 101, minute: 0 }) fails Refusal.afternoon_over
   expect logbook.enter(gone, DeviceTime { date: 100, minute: 1439 }) succeeds
 }
+
+test "a lull counts at once, though the last wind was chosen while the clock was an hour fast" {
+  var logbook = Logbook(sample_day(), :real(100))
+  logbook.enter(:change(:set_wind(:fresh)), DeviceTime { date: 100, minute: 845 })
+  logbook.enter(:change(:set_wind(:light)), DeviceTime { date: 100, minute: 785 })
+
+  // In light air the last Fireball takes from 13:05 until 13:45, and rests before Race 2.
+  expect logbook.day.slots().first_where(slot => slot.race == 2)?.gun == 835
+}
