@@ -47,9 +47,8 @@ pub fn Winds.shift(edit self, wind: Wind, now: Minute) {
 
 // Whether the new wind blows from now on, and all that blew earlier is as it was.
 pub spec fn is_shifted(before: Winds, after: Winds, wind: Wind, now: Int) -> Bool {
-  from = max(now, before.shifts.last()?.at else 0) * 60
   every second: Int {
-    after.during(second) == if second < from { before.during(second) } else { wind }
+    after.during(second) == if second < now * 60 { before.during(second) } else { wind }
   }
 }
 
