@@ -36,13 +36,12 @@ pub spec fn Winds.during(self, second: Int) -> Wind {
   @shifts.last_where(shift => shift.at * 60 <= second)?.wind else @first
 }
 
-// A device's clock can be put back, so a shift is never dated before the one that it follows.
+// A device's clock can be put back, which leaves shifts in the future. This one replaces them.
 pub fn Winds.shift(edit self, wind: Wind, now: Minute) {
   claim is_shifted(old self, self, wind, now)
 
-  at = max(now, @shifts.last()?.at else 0)
-  @shifts.retain(shift => shift.at < at)
-  @shifts.push(Shift { at, wind })
+  @shifts.retain(shift => shift.at < now)
+  @shifts.push(Shift { at: now, wind })
 }
 
 // Whether the new wind blows from now on, and all that blew earlier is as it was.
@@ -55,7 +54,8 @@ pub spec fn is_shifted(before: Winds, after: Winds, wind: Wind, now: Int) -> Boo
 test "a second choice in the same minute, or an earlier one, replaces the first" {
   var winds = Winds(:medium)
   winds.shift(:light, 800)
-  winds.shift(:fresh, each(790, 800))
-  expect winds.shifts == [Shift { at: 800, wind: :fresh }]
+  at = each(790, 800)
+  winds.shift(:fresh, at)
+  expect winds.shifts == [Shift { at, wind: :fresh }]
   expect winds.latest() == :fresh
 }
