@@ -20,6 +20,14 @@ test "a postponement moves all that's waiting, and can be taken back" {
   expect later.after(:bring_forward, 785) fails Refusal.needs_warning
 }
 
+test "taking back a postponement leaves the start its extra wait" {
+  waiting = small_day().after(:amend(:widen_gap(20)), 780)
+  taken_back = waiting.after(:postpone, 780).after(:bring_forward, 780)
+  expect guns(taken_back) == [780, 790, 795, 834]
+  expect taken_back.next_slot()?.start.gap == 5
+  expect guns(taken_back.after(:bring_forward, 780)) == [780, 785, 790, 829]
+}
+
 test "an overdue start is postponed from now" {
   expect guns(small_day().after(:postpone, 800)) == [780, 805, 810, 849]
 }
