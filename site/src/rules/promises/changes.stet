@@ -34,7 +34,18 @@ pub spec fn can_change(change: Change, day: Day, now: Int) -> Bool {
 // Whether the next start is over five minutes off, and only a hold or an extra wait keeps it there.
 spec fn can_bring_forward(day: Day, now: Int) -> Bool {
   next = next_start(day) else return false
-  not is_due(day, now + 5) and (next.gap >= 5 or (next.gap == 0 and is_ready(day, day.hold - 1)))
+  not is_due(day, now + 5)
+    and if is_wait_in_the_way(day, now) {
+      next.gap >= 5
+    } else {
+      is_ready(day, day.hold - 1 - next.gap)
+    }
+}
+
+// Whether the next start has an extra wait that would keep it back, even if it were held for less.
+pub spec fn is_wait_in_the_way(day: Day, now: Int) -> Bool {
+  next = next_start(day) else return false
+  next.gap > 0 and not is_ready(day, max(day.hold - 5, now + 5) - next.gap)
 }
 
 pub spec fn can_shorten(gone: [Gone], id: Int, now: Int, winds: Winds) -> Bool {
@@ -102,10 +113,10 @@ pub spec fn is_changed(change: Change, before: Day, after: Day, now: Int) -> Boo
         and is_shifted(before.winds, after.winds, wind, max(now, was.gone.last()?.gun else 0))
       :postpone => order == was
       :bring_forward => next_start(before) is some(next)
-        and if next.gap == 0 {
-          order == was
-        } else {
+        and if is_wait_in_the_way(before, now) {
           is_amended(:narrow_gap(next.id), was.races, order.races)
+        } else {
+          order == was
         }
       :shorten(entry) => order.races == was.races and is_shortened(was.gone, order.gone, entry)
       :mark_gone(asked, gun) => is_fired(before, after, asked, gun)
@@ -174,7 +185,7 @@ pub proof fn waiting_less_keeps_ready(before: Day, after: Day, now: Int) {
   claim next_start(before) is some(was)
     and next_start(after) is some(next)
     and next.entries == was.entries
-    and next.gap == if was.gap == 0 { 0 } else { was.gap - 5 }
+    and next.gap == if is_wait_in_the_way(before, now) { was.gap - 5 } else { was.gap }
   claim every minute: Int { is_ready(after, minute) == is_ready(before, minute) }
 
   next_is_waiting(before)
