@@ -36,6 +36,8 @@ Stet, whose pages are experimental, and has only been tried in Chromium.
 - Only the next start can be marked as gone, at its time or later. That can't be undone, so the
   page asks first, and refuses a yes if another tab has altered the start meanwhile.
   Only New wipes the record.
+- For the next start, Wait 5 more is Postpone. Wait 5 less takes back a postponement first, and cuts
+  the start's extra wait only if that's in the way.
 - A fleet sails each race once, over 1 to 4 laps. A start closes up when its last fleet leaves.
 - A fleet that's moved up to the next gun gets five minutes' warning, which may delay that gun. The
   move is refused if midnight leaves less. Undo brings back the old time exactly.

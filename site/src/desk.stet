@@ -16,16 +16,17 @@ import ./rules/timetable { Slot }
 pub type Notice = done(Text) | refused(Refusal)
 
 const save_key = "race-day"
-const sample = Logbook(sample_day(), :practice(usual_first_gun))
+
+fn sample_logbook() -> Logbook { Logbook(sample_day(), :practice(usual_first_gun)) }
 
 // Older builds saved in :local. What they left there is only read, and only until the next save.
-live older_save = storage.slot(save_key, sample)
+live older_save = storage.slot(save_key, sample_logbook())
 var opened_unsaved = Storage.get(:unsent, save_key) is none
 
 // Only the area :unsent outlasts a browser that's killed.
 live saved = storage.slot(
   save_key,
-  if @opened_unsaved { @older_save.value } else { sample },
+  if @opened_unsaved { @older_save.value } else { sample_logbook() },
   area: :unsent,
   on.outside_change: forget_history(),
 )

@@ -8,10 +8,11 @@ import ./order { Order }
 import ./outline { Gone, Laps, Race }
 import ./promises/changes {
   can_change, can_shorten, ends_after_midnight, gives_warning, is_changed, is_fired, is_retimed,
-  is_shortened, is_timetable, may_refuse, waiting_less_keeps_ready,
+  is_shortened, is_timetable, is_wait_in_the_way, may_refuse, waiting_less_keeps_ready,
 }
 import ./promises/next {
-  due_when_ready, first_start_is_first, is_due, next_is_waiting, next_race, next_start, stays_ready,
+  due_when_ready, first_start_is_first, is_due, is_ready, next_is_waiting, next_race, next_start,
+  stays_ready,
 }
 import ./promises/record { changes_laps_in_time, gains_no_lap, had_rests, keeps_gone }
 import ./promises/soundness {
@@ -185,8 +186,10 @@ fn Day.bring_forward(edit self, now: Minute) {
   }
 
   prove is_due(self, next.gun), not is_due(self, next.gun - 1), not is_due(self, now + 5)
+  cuts_wait = next.start.gap > 0 and not @could_go_at(wanted)
+  prove cuts_wait == is_wait_in_the_way(self, now)
   @hold = min(@hold, wanted)
-  if next.start.gap > 0 { amend(edit @order, :narrow_gap(next.start.id)) }
+  if cuts_wait { amend(edit @order, :narrow_gap(next.start.id)) }
   proof {
     waiting_less_keeps_ready(old self, self, now)
     due_when_ready(self)
@@ -198,6 +201,16 @@ fn Day.bring_forward(edit self, now: Minute) {
 
   fleet = resting_fleet(@slots(), @order.gone.size, @winds) else fail Refusal.needs_warning
   fail Refusal.resting(fleet, next.gun)
+}
+
+// Whether the next start would be due at this minute, if it weren't held.
+fn Day.could_go_at(self, minute: Int) -> Bool {
+  proved require minute >= 0
+  claim if next_start(self) is some(next) { result == is_ready(self, minute - next.gap) }
+
+  unheld = Day { ..self, hold: 0 }
+  proof due_when_ready(unheld)
+  unheld.next_slot() is some(slot) and slot.gun <= minute
 }
 
 // A gun can be late, but an early one could cut into a fleet's rest.
