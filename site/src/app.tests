@@ -1,7 +1,7 @@
 // The times and meetings in the page tests were worked out apart from the page's own code.
 import json
 import test_tabs { css, open_tab, wait }
-import ./reading { choose, line, next_gun, outline, press, sentences }
+import ./reading { choose, close, line, next_gun, outline, press, sentences }
 import ./rules/afternoon { Step, afternoon_after, sample_day }
 import ./rules/clock { time_text }
 import ./rules/logbook { Logbook }
@@ -60,6 +60,13 @@ test "a sentence stands under each fleet that reaches a mark amid another" {
   for entry in [121, 221, 231, 321] {
     expect tab.count(css("[data-branch=fleet-{entry}] .meeting")) == 1
   }
+}
+
+test "a race that's closed still says where its fleets meet" {
+  tab = open_tab("/")
+  close(tab, "race-1")
+  expect tab.texts(css("[data-branch=race-1] .meeting"))
+    == ["The Fireballs are likely to reach the leeward mark amid the Toppers at 13:27."]
 }
 
 // The timetable and the warnings are proved, so this takes them as right, and checks what's drawn.

@@ -20,3 +20,7 @@ pub fn status(tab: BrowserTab) -> Text { tab.texts(css(".dock [role=status]")).j
 pub fn next_gun(tab: BrowserTab) -> Text { tab.texts(css(".next-gun p > *")).join(": ") }
 
 pub fn clock_face(tab: BrowserTab) -> Text { tab.texts(css("[role=timer]")).join("") }
+
+pub fn close(tab: BrowserTab, branch: Str) {
+  tab.click(css(".branch[aria-expanded=true]:has([data-branch={branch}]) .tree-arrow"))
+}
