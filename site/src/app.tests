@@ -1,6 +1,7 @@
 // The times and meetings in the page tests were worked out apart from the page's own code.
 import json
 import test_tabs { css, open_tab, wait }
+import ./lines { lines_of }
 import ./reading { choose, close, line, next_gun, outline, press, sentences }
 import ./rules/afternoon { Step, afternoon_after, sample_day }
 import ./rules/clock { time_text }
@@ -67,6 +68,21 @@ test "a race that's closed still says where its fleets meet" {
   close(tab, "race-1")
   expect tab.texts(css("[data-branch=race-1] .meeting"))
     == ["The Fireballs are likely to reach the leeward mark amid the Toppers at 13:27."]
+}
+
+test "each sentence is drawn once, however many starts and races are closed" {
+  set_time_limit(120s)
+  tab = open_tab("/")
+  tab.click(each("Light wind", "Medium wind", "Fresh wind"))
+  when_open = sentences(tab).sorted()
+  expect not when_open.is_empty()
+
+  for it in lines_of(sample_day()).reversed() {
+    if it.branch is :race(_) | :start(_) {
+      close(tab, it.branch.id())
+      expect sentences(tab).sorted() == when_open
+    }
+  }
 }
 
 // The timetable and the warnings are proved, so this takes them as right, and checks what's drawn.
