@@ -58,7 +58,7 @@ rules/promises. Distance is defined by `sailed`, which adds up a fleet's speed a
 | Moving a branch carries everything beneath it | The race, start or fleet arrives whole, just where it was sent. Every other branch keeps its order, fleets, laps and extra wait, except that an emptied start closes up (promises/moves.stet) | That each button asks for the right move |
 | Dropping a lap touches nothing else | That fleet loses one lap, whether it's waiting or racing, and the rest of the outline is as it was. Likewise for adding a lap, changing a wait, and adding or removing a branch (promises/amendments.stet, changes.stet) | That New can keep the running order |
 | A refused move explains itself and disturbs nothing | A refused change or Undo leaves the day exactly as it was. A change is made only if `can_change` allows it, and is then refused only if a fleet would sail a race twice, or midnight is in the way (promises/changes.stet) | The reasons given. That nothing is added or postponed past midnight |
-| A sentence appears wherever two fleets meet | Two fleets that are at a mark in the same second, on any laps, get one warning for those races, and no others do. It has all of their meetings, beginning with the first, and says rightly which arrives amid which, where and when (promises/warnings.stet) | Its wording, and that it's drawn under the arriving fleet. Closing a race or a start hides its sentences |
+| A sentence appears wherever two fleets meet | Two fleets that are at a mark in the same second, on any laps, get one warning for those races, and no others do. It has all of their meetings, beginning with the first, and says rightly which arrives amid which, where and when (promises/warnings.stet) | Its wording, and that it's drawn under the arriving fleet, or under the closed race or start that holds it |
 | Guns, wind and the clock | Postpone puts the next gun 5 minutes after its time, or after now if it's overdue. A fleet that a change other than Gone brings to the next gun gets five minutes' warning. A new wind blows from now on, and leaves what blew earlier alone. Now is never before a gun, and by the real clock no gun is recorded on a later date (day.stet, logbook.stet) | Reading the device's clock |
 | Every day is sound | No id or race number is used twice, no start is empty, no fleet sails a race twice, the gone starts fit the outline and had their rest, and the winds are in order. Every day that the page can make is like that (the claims of `Day` and `Winds`) | That a day reads back as it was saved |
 

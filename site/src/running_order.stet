@@ -3,7 +3,7 @@ import icons { Icon }
 import extra/tree_view
 import extra/viewers/trees
 import ./desk
-import ./lines { Line }
+import ./lines { Line, branches_within }
 import ./rules/clock { time_text }
 import ./rules/fleets { Fleet }
 import ./wording { warning_text }
@@ -47,13 +47,16 @@ pub view RunningOrder() {
         class="branch depth-{it.depth}"
         class.carried={desk.carried.has(line.branch)}
       >
-        <BranchLine line={line}/>
+        <BranchLine line={line} is_closed={it.is_open == false}/>
       </tree_view.TreeRow>
     }
   </tree_view.Rows>
 }
 
-view BranchLine(line: Line) {
+view BranchLine(line: Line, is_closed: Bool) {
+  // A closed branch shows the sentences of all that it hides.
+  live speaks_for = if is_closed { branches_within(line.branch, desk.lines) } else { [line.branch] }
+
   <div class="line" data-branch={line.branch.id()}>
     <span class="name">
       if line.fleet is some(fleet) { <Flag fleet={fleet}/> }
@@ -67,7 +70,7 @@ view BranchLine(line: Line) {
       <span class="times"><b>{time_text(from)}</b>" – {time_text(until)}"</span>
     }
     for at, warning in desk.warnings key at {
-      if line.branch == :fleet(warning.first.arriving.entry) {
+      if @speaks_for.has(:fleet(warning.first.arriving.entry)) {
         <p class="meeting">{warning_text(warning)}</p>
       }
     }
