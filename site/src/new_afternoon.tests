@@ -125,3 +125,16 @@ test "an older build's damaged save is reported until the next save, and is left
   expect not tab.is_visible("The saved afternoon couldn't be read, so this is the sample one.")
   expect tab.stored(:local, "race-day") == "\{"
 }
+
+test "the order that's kept is the latest, even if this tab hadn't heard of it" {
+  other = open_tab("/", browser: "other")
+  choose(other, "race-3")
+  press(other, "add_race")
+
+  tab = open_tab("/")
+  tab.store(:unsent, "race-day", other.stored(:unsent, "race-day"), is_heard: false)
+  tab.click("New afternoon")
+  tab.click("Keep my running order, not the club's usual one")
+  tab.click("Begin the afternoon")
+  expect line(tab, "race-4").starts_with("Race 4 5 starts")
+}
