@@ -5,13 +5,15 @@ import extra/undo
 import ./lines { Branch, branches_within, lines_of }
 import ./phrases { report_text }
 import ./rules/advice { outlook_of }
-import ./rules/afternoon { sample_day, usual_first_gun }
+import ./rules/afternoon { rewound, sample_day, usual_first_gun, usual_order }
+import ./rules/clock { Minute }
 import ./rules/day { Change, Day }
 import ./rules/logbook { DeviceTime, Logbook, Step, Timepiece }
 import ./rules/meetings { find_warnings }
 import ./rules/promises/record
 import ./rules/refusal { Refusal }
 import ./rules/timetable { Slot }
+import ./rules/wind { Wind }
 
 pub type Notice = done(Text) | refused(Refusal)
 
@@ -23,7 +25,8 @@ fn sample_logbook() -> Logbook { Logbook(sample_day(), :practice(usual_first_gun
 live older_save = storage.slot(save_key, sample_logbook())
 var opened_unsaved = Storage.get(:unsent, save_key) is none
 
-// Only the area :unsent outlasts a browser that's killed.
+// Only the area :unsent outlasts a browser that's killed. Word of another tab's save may come late,
+// so whatever acts on the day reads it again first.
 live saved = storage.slot(
   save_key,
   if @opened_unsaved { @older_save.value } else { sample_logbook() },
@@ -87,6 +90,11 @@ pub fn make(change: Change) {
 
 pub fn mark_gone(asked: Slot, gun: Int) { make_and_report(:mark_gone(asked, gun)) }
 
+pub fn choose_wind(wind: Wind) {
+  @saved.read_again()
+  if @day.winds.latest() != wind { make(:set_wind(wind)) }
+}
+
 fn make_and_report(change: Change) {
   @saved.read_again()
   before = copy @day
@@ -104,20 +112,17 @@ pub fn advance_clock(minutes: u8) {
 }
 
 // A practice afternoon begins ten minutes before its first gun.
-pub fn begin(fresh: Day, is_real: Bool) {
-  timepiece = if is_real {
-    Timepiece.real(@device.date)
-  } else {
-    :practice(max(fresh.hold - 10, 0))
-  }
+pub fn begin(first_gun: Minute, keeps_order: Bool, is_real: Bool) {
+  @saved.read_again()
+  order = if keeps_order { rewound(@day.order) } else { usual_order() }
+  timepiece = if is_real { Timepiece.real(@device.date) } else { :practice(max(first_gun - 10, 0)) }
 
-  @saved.set(Logbook(fresh, timepiece))
+  @saved.set(Logbook(Day(order, first_gun, @day.winds.latest()), timepiece))
   @selected = none
   forget_history()
 }
 
 pub fn undo_last() {
-  // Word of another tab's save may not have come yet, and Undo mustn't erase that.
   @saved.read_again()
   var earlier = copy @day
   if not @history.undo(edit earlier) { return }

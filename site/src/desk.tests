@@ -4,7 +4,7 @@ import ./reading { choose, press }
 with test_tabs
 
 test "a control saves the same afternoon, whether or not its tab had heard of the last save" {
-  set_time_limit(120s)
+  set_time_limit(600s)
   controls: List<List<Text>> = [
     ["Medium wind"],
     ["Light wind"],

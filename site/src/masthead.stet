@@ -26,11 +26,10 @@ pub view Masthead() {
     </div>
     <div class="winds" role="group" aria-label="Wind">
       for wind in Wind.all {
-        is_blowing = desk.day.winds.latest() == wind
         <button
           aria-label="{wind.label} wind"
-          aria-pressed={is_blowing}
-          on.click={if not is_blowing { desk.make(:set_wind(wind)) }}
+          aria-pressed={desk.day.winds.latest() == wind}
+          on.click={desk.choose_wind(wind)}
         >
           {wind.label} <small>{wind.knots}</small>
         </button>

@@ -2,9 +2,7 @@
 import time
 import ./desk
 import ./panel { Panel }
-import ./rules/afternoon { rewound, usual_order }
 import ./rules/clock { Minute, time_text }
-import ./rules/day { Day }
 
 pub view NewAfternoon(on.close) {
   var is_real = false
@@ -21,8 +19,7 @@ pub view NewAfternoon(on.close) {
 
   fn begin() {
     gun = @first_gun else return
-    order = if @keeps_order { rewound(desk.day.order) } else { usual_order() }
-    desk.begin(Day(order, gun, desk.day.winds.latest()), @is_real)
+    desk.begin(gun, keeps_order: @keeps_order, is_real: @is_real)
     on.close()
   }
 

@@ -11,6 +11,7 @@ import ./promises/soundness {
 pub const usual_first_gun = 13 * 60
 
 pub fn usual_order() -> Order {
+  claim result.gone.is_empty()
   claim is_well_formed(result),
     has_unique_ids(result),
     sails_each_race_once(result.gone, result.races)
@@ -51,6 +52,7 @@ pub fn sample_day() -> Day {
 
 // The same races, with every start waiting again.
 pub fn rewound(order: Order) -> Order {
+  claim result.gone.is_empty()
   claim if is_well_formed(order) { is_well_formed(result) }
   claim if is_well_formed(order) and has_unique_ids(order) { has_unique_ids(result) }
   claim if sails_each_race_once(order.gone, order.races) {
