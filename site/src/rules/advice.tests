@@ -15,3 +15,10 @@ test "taking the best suggestion each time clears the sample afternoon, in any w
 
   expect outlook_of(day).warnings == 0
 }
+
+test "shortening a fleet that's racing is suggested, if that keeps it clear of another" {
+  // The Fireballs and the Toppers have both gone, and would meet on the Fireballs' second lap.
+  var day = sample_day()
+  for gun in [785, 790] { day.apply(:mark_gone(try day.next_slot(), gun), gun) }
+  expect suggestions(day, 790).has(:shorten(121))
+}
