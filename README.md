@@ -13,7 +13,8 @@ Stet, whose pages are experimental, and has only been tried in Chromium.
 
 - **Tap a race, a start or a fleet,** and use the big buttons to move it, swap it or change its
   laps. Each says beforehand how many warnings it would add or clear. One that's not allowed can
-  still be pressed, to learn why. **Suggest** lists single moves that help, and **Undo** goes back.
+  still be pressed, to learn why. **Undo** goes back. **Suggest** lists the best single changes: a
+  move within a race, a dropped lap or a longer wait.
 - **Choose the wind** as it changes, and **Postpone** the next start or mark it as **Gone**.
 - **The course** shows where the fleets should be at the next meeting. Drag along the timeline, or
   press Play, to see any other time. On a phone it's behind the Course button.

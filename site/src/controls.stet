@@ -1,6 +1,7 @@
 // Which move buttons each branch has, and what they do.
 import ./lines { Branch }
 import ./menus { Menu }
+import ./rules/advice { longer_wait }
 import ./rules/day { Change, Day }
 
 pub table Button | label: Str {
@@ -43,14 +44,13 @@ fn race_controls(number: Int) -> List<Control> {
   ]
 }
 
-// To delay the next start is to postpone. Any other waits longer after the start before it.
 fn start_controls(id: Int, day: Day) -> List<Control> {
   is_next = day.next_slot()?.start.id == id
   [
     makes(:earlier, :move(:start(id, :earlier))),
     makes(:later, :move(:start(id, :later))),
     asks(:swap, :swap(id)),
-    makes(:delay, if is_next { :postpone } else { :amend(:widen_gap(id)) }),
+    makes(:delay, longer_wait(id, day)),
     makes(:hasten, if is_next { :bring_forward } else { :amend(:narrow_gap(id)) }),
     makes(:remove, :amend(:remove_start(id))),
   ]

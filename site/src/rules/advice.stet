@@ -23,22 +23,35 @@ pub fn preview(day: Day, change: Change, now: Minute) -> Preview {
   :allowed(outlook_of(changed))
 }
 
+// To delay the next start is to postpone. Any other waits longer after the start before it.
+pub fn longer_wait(start: Int, day: Day) -> Change {
+  if day.next_slot()?.start.id == start { :postpone } else { :amend(:widen_gap(start)) }
+}
+
 // Returns single changes that leave fewer warnings. Those that clear most come first, and among
 // those, the ones that cost nobody a lap, and then the ones that get everyone in soonest.
 pub fn suggestions(day: Day, now: Minute) -> List<Change> {
   current = outlook_of(day)
   var helpful = List<(Change, Outlook)>()
-  for change in day.order.races.flat_map(changes_within) {
+  for change in changes_to_try(day) {
     if preview(day, change, now) is :allowed(outlook) and outlook.warnings < current.warnings {
       helpful.push((change, outlook))
     }
   }
 
-  helpful.sort_by(((change, it)) => (it.warnings, change is :amend(:remove_lap(_)), it.finish))
+  helpful.sort_by(((change, it)) => (it.warnings, costs_a_lap(change), it.finish))
   helpful.map(((change, _)) => change)
 }
 
-fn changes_within(race: Race) -> List<Change> {
+fn costs_a_lap(change: Change) -> Bool { change is :amend(:remove_lap(_)) | :shorten(_) }
+
+fn changes_to_try(day: Day) -> List<Change> {
+  racing = day.order.gone.flat_map(it => it.start.entries)
+  racing.map(entry => Change.shorten(entry.id))
+    + day.order.races.flat_map(race => changes_within(race, day))
+}
+
+fn changes_within(race: Race, day: Day) -> List<Change> {
   var changes = List<Change>()
   for at, start in race.starts {
     for other in race.starts[at + 1..] { changes.push(:move(:swap(start.id, other.id))) }
@@ -49,7 +62,7 @@ fn changes_within(race: Race) -> List<Change> {
       changes.push(:amend(:remove_lap(entry.id)))
     }
 
-    changes.push(:amend(:widen_gap(start.id)))
+    changes.push(longer_wait(start.id, day))
   }
 
   changes
