@@ -57,7 +57,7 @@ rules/promises. Distance is defined by `sailed`, which adds up a fleet's speed a
 | A gone start stays fixed | Gone records just the race, fleets, laps and time that were asked about. That has to be the next start, and due. No change, and no Undo, alters its race, time or fleets, and the timetable gives it that race and time. No change gives its fleets a lap, and Undo only does while the leaders have yet to finish (day.stet, logbook.stet). The page records a gun only after a yes (app.stet) | That the buttons ask about the right start and time. That Undo is given the day from before the last change |
 | No fleet starts again before its finish and rest | A fleet's finish is the first minute by which its last boat has sailed every lap. The timetable lists every start in order, with its race. Each one, waiting or gone, is at least 5 minutes after the one before, and 10 after every earlier finish of its fleets. A waiting one goes as soon as that, its extra wait and any postponement or warning allow (timetable.stet, day.stet) | The times shown for a whole race, a lap, or a start's finish. Which fleet a start is said to wait for |
 | Moving a branch carries everything beneath it | The race, start or fleet arrives whole, just where it was sent. Every other branch keeps its order, fleets, laps and extra wait, except that an emptied start closes up (promises/moves.stet) | That each button asks for the right move |
-| Dropping a lap touches nothing else | That fleet loses one lap, whether it's waiting or racing, and the rest of the outline is as it was. Likewise for adding a lap, changing a wait, and adding or removing a branch (promises/amendments.stet, changes.stet) | That New can keep the running order |
+| Dropping a lap touches nothing else | That fleet loses one lap, whether it's waiting or racing, and the rest of the outline is as it was. Likewise for adding a lap, changing a wait, and adding or removing a branch (promises/amendments.stet, changes.stet). An order that's kept for a new afternoon has every start, in its race and turn, with none gone (afternoon.stet) | That New's form passes on what she chose |
 | A refused move explains itself and disturbs nothing | A refused change or Undo leaves the day exactly as it was. A change is made only if `can_change` allows it, and is then refused only if a fleet would sail a race twice, or midnight is in the way (promises/changes.stet) | The reasons given. That nothing is added or postponed past midnight |
 | A sentence appears wherever two fleets meet | Two fleets that are at a mark in the same second, on any laps, get one warning for those races, and no others do. It has all of their meetings, beginning with the first, and says rightly which arrives amid which, where and when (promises/warnings.stet) | Its wording, and that it's drawn under the arriving fleet, or under the closed race or start that holds it |
 | Guns, wind and the clock | Postpone puts the next gun 5 minutes after its time, or after now if it's overdue. A fleet that a change other than Gone brings to the next gun gets five minutes' warning. A new wind blows from now on, and leaves what blew earlier alone. Now is never before a gun, and by the real clock no gun is recorded on a later date (day.stet, logbook.stet) | Reading the device's clock |

@@ -53,6 +53,12 @@ pub fn sample_day() -> Day {
 // The same races, with every start waiting again.
 pub fn rewound(order: Order) -> Order {
   claim result.gone.is_empty()
+  claim result.races.size == order.races.size and every at, race in order.races {
+    result.races[at].number == race.number
+      and result.races[at].starts
+        == order.gone.filter(it => it.race == race.number).map(it => it.start) + race.starts
+  }
+
   claim if is_well_formed(order) { is_well_formed(result) }
   claim if is_well_formed(order) and has_unique_ids(order) { has_unique_ids(result) }
   claim if sails_each_race_once(order.gone, order.races) {

@@ -50,6 +50,8 @@ pub type Change =
 pub fn Day.new(take order: Order, first_gun: Minute, wind: Wind) -> Day {
   proved require is_well_formed(order), has_unique_ids(order)
   proved require sails_each_race_once(order.gone, order.races), had_rests(order.gone, Winds(wind))
+  claim result.order == old order, result.hold == first_gun
+  claim every second: Int { result.winds.during(second) == wind }
 
   Day { order, hold: first_gun, winds: Winds(wind) }
 }

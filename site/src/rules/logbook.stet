@@ -3,7 +3,7 @@ import json { Json }
 import ./clock { Minute, last_minute }
 import ./day { Change, Day }
 import ./promises/changes { can_change, gives_warning, is_changed, is_retimed, may_refuse }
-import ./promises/record { keeps_gone }
+import ./promises/record { changes_laps_in_time, keeps_gone }
 import ./refusal { Refusal }
 
 // What the device's clock says, with the local date as a count of days.
@@ -26,6 +26,10 @@ pub fn Logbook.now(self, device: DeviceTime) -> Minute {
   claim every it in @day.order.gone { result >= it.gun }
   claim if @timepiece == :real(device.date) {
     result == max(device.minute, @day.order.gone.last()?.gun else 0)
+  }
+
+  claim if @timepiece is :practice(minute) {
+    result == max(minute, @day.order.gone.last()?.gun else 0)
   }
 
   reading: Minute = match @timepiece {
@@ -53,6 +57,7 @@ pub fn Logbook.enter(edit self, step: Step, device: DeviceTime) {
     }
   }
 
+  claim if step is :undo(earlier) { succeeds == can_undo(old self, earlier, device) }
   claim if succeeds and step is :undo(earlier) { @day == earlier }
   claim if step is :advance(_) {
     succeeds and @day == old @day
@@ -75,7 +80,7 @@ spec fn is_made(change: Change, before: Logbook, after: Logbook, device: DeviceT
     and is_changed(change, before.day, after.day, now)
     and is_retimed(change, before.day, after.day, now)
     and if change is :mark_gone(_, _) {
-      not before.is_over(device)
+      not is_later_date(before, device)
     } else {
       gives_warning(before.day, after.day, now)
     }
@@ -83,7 +88,19 @@ spec fn is_made(change: Change, before: Logbook, after: Logbook, device: DeviceT
 
 spec fn is_refusable(change: Change, logbook: Logbook, device: DeviceTime) -> Bool {
   may_refuse(change, logbook.day, time_of(change, logbook, device))
-    or (change is :mark_gone(_, gun) and (logbook.is_over(device) or not (0 <= gun <= last_minute)))
+    or (change is :mark_gone(_, gun)
+      and (is_later_date(logbook, device) or not (0 <= gun <= last_minute)))
+}
+
+spec fn is_later_date(logbook: Logbook, device: DeviceTime) -> Bool {
+  logbook.timepiece is :real(date) and date < device.date
+}
+
+// Undo can't cross a gun, or give back a lap that it's now too late to sail.
+spec fn can_undo(logbook: Logbook, earlier: Day, device: DeviceTime) -> Bool {
+  (gone, wanted) = (logbook.day.order.gone, earlier.order.gone)
+  wanted.size == gone.size
+    and changes_laps_in_time(gone, wanted, logbook.now(device), logbook.day.winds)
 }
 
 spec fn time_of(change: Change, logbook: Logbook, device: DeviceTime) -> Int {
