@@ -1,5 +1,12 @@
 import ./afternoon { sample_day }
 
+const first_build_save: [u8] = embed "golden/first_build.json"
+
+test "an afternoon that the page's first build saved is read with nothing lost" {
+  text = (try first_build_save.utf8()).trim()
+  expect json.encode(json.decode<Logbook>(text)) == text
+}
+
 test "the real clock stops at midnight, and never goes back past a gun" {
   logbook = Logbook { day: sample_day(), timepiece: :real(100) }
   expect logbook.now(DeviceTime { date: 100, minute: 800 }) == 800
