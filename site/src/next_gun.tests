@@ -1,5 +1,8 @@
+import json
 import test_tabs { open_tab }
 import ./reading { choose, clock_face, line, next_gun, press, sentences, status }
+import ./rules/afternoon { sample_day }
+import ./rules/logbook { Logbook }
 
 with test_tabs
 
@@ -119,4 +122,17 @@ test "a yes doesn't fix fleets that the question didn't name" {
   tab.click("Yes, gone")
   expect status(tab) == "Not changed. That start was altered while the question was open."
   expect next_gun(tab) == "Next gun in 5 min: 13:05 Fireballs + Toppers"
+}
+
+test "the wind that's blowing is lit, and any press replaces one that's dated ahead" {
+  // She chose Light at what the clock said was 14:05, and it's now been put back an hour.
+  logbook = Logbook(sample_day().after(:set_wind(:light), 845), :practice(785))
+  tab = open_tab("/")
+  tab.store(:unsent, "race-day", json.encode(logbook))
+  expect tab.attribute("Medium wind", "aria-pressed") == "true"
+
+  (wind, times) = each(("Light wind", "15:00 – 15:45"), ("Medium wind", "14:38 – 15:12"))
+  tab.click(wind)
+  expect tab.attribute(wind, "aria-pressed") == "true"
+  expect line(tab, "race-3") == "Race 3 2 starts {times}"
 }
