@@ -42,6 +42,7 @@ pub var notice: Notice? = none
 
 pub live day = @saved.value.day
 pub live now = @saved.value.now(@device)
+pub live wind = @day.winds.at(@now)
 pub live is_practice = @saved.value.timepiece is :practice(_)
 pub live is_over = @saved.value.is_over(@device)
 
@@ -90,9 +91,10 @@ pub fn make(change: Change) {
 
 pub fn mark_gone(asked: Slot, gun: Int) { make_and_report(:mark_gone(asked, gun)) }
 
-pub fn choose_wind(wind: Wind) {
+pub fn choose_wind(chosen: Wind) {
   @saved.read_again()
-  if @day.winds.latest() != wind { make(:set_wind(wind)) }
+  has_shift_ahead = @day.winds.shifts.any(shift => shift.at > @now)
+  if chosen != @wind or has_shift_ahead { make(:set_wind(chosen)) }
 }
 
 fn make_and_report(change: Change) {
@@ -117,7 +119,7 @@ pub fn begin(first_gun: Minute, keeps_order: Bool, is_real: Bool) {
   order = if keeps_order { rewound(@day.order) } else { usual_order() }
   timepiece = if is_real { Timepiece.real(@device.date) } else { :practice(max(first_gun - 10, 0)) }
 
-  @saved.set(Logbook(Day(order, first_gun, @day.winds.latest()), timepiece))
+  @saved.set(Logbook(Day(order, first_gun, @wind), timepiece))
   @selected = none
   forget_history()
 }

@@ -28,7 +28,7 @@ pub view Masthead() {
       for wind in Wind.all {
         <button
           aria-label="{wind.label} wind"
-          aria-pressed={desk.day.winds.latest() == wind}
+          aria-pressed={desk.wind == wind}
           on.click={desk.choose_wind(wind)}
         >
           {wind.label} <small>{wind.knots}</small>

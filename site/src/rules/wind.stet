@@ -23,8 +23,6 @@ pub Winds is Json
 
 pub fn Winds.new(first: Wind) -> Winds { Winds { first } }
 
-pub fn Winds.latest(self) -> Wind { @shifts.last()?.wind else @first }
-
 pub fn Winds.at(self, minute: Int) -> Wind {
   claim result == @during(minute * 60)
 
@@ -57,5 +55,5 @@ test "a second choice in the same minute, or an earlier one, replaces the first"
   at = each(790, 800)
   winds.shift(:fresh, at)
   expect winds.shifts == [Shift { at, wind: :fresh }]
-  expect winds.latest() == :fresh
+  expect winds.at(800) == :fresh
 }
