@@ -9,6 +9,30 @@ Stet, whose pages are experimental, and has only been tried in Chromium.
     stet prove             # proves the claims
     stet test --scripts    # runs the tests, which need Chromium and Python
 
+## Questions for the owner
+
+The claims allow each of these, and the brief doesn't settle them. The first three can cost a fleet
+its rest or its warning, so they need an answer before the page is used on the water.
+
+1. **Should Undo take back a wind that has been blowing for a while?** It does, as if that wind had
+   never blown, which mends a wrong tap. But a stray Undo can't be mended. Choose Light at 13:15, and
+   at 13:35 press Undo and then Light: Race 2 moves from 13:50 to 13:42. Undo could ask first, or
+   there could be a Redo.
+2. **Should she be able to enter a gun's real time?** Gone offers only the planned time or now. A gun
+   that's fired early can't be recorded as it was, and nor can one that's fired late and marked later
+   still, so finishes and rests are reckoned from the wrong minute.
+3. **Should every fleet get five minutes' warning?** Undo can put one back at a gun that's due now. So
+   can moving one into second place behind an overdue start, which is then marked "Went on time".
+   Both could hold the gun, but then a gun that really went on time couldn't be recorded so.
+4. **Should a meeting that's past still count?** At 14:43 the page still says that two fleets "are
+   likely" to meet at 13:27, so it can never say "Clear at every mark" again. It could drop those.
+5. **Should a near miss get a sentence?** Fleets that miss each other by a second get none, though
+   the speeds are rough. Nor do fleets that pass between marks or at the line.
+6. **Should a move be refused if it puts a start after midnight?** Adding and postponing are, but
+   a move, a lull and New aren't. Such a start can't be marked as gone.
+7. **Should Undo give a racing fleet its dropped lap back?** It does until the leaders finish, since
+   wet fingers slip, though the shortened course may already have been signalled.
+
 ## Using it
 
 - **Tap a race, a start or a fleet,** and use the big buttons to move it, swap it or change its
@@ -60,7 +84,7 @@ rules/promises. Distance is defined by `sailed`, which adds up a fleet's speed a
 | Dropping a lap touches nothing else | That fleet loses one lap, whether it's waiting or racing, and the rest of the outline is as it was. Likewise for adding a lap, changing a wait, and adding or removing a branch (promises/amendments.stet, changes.stet). An order that's kept for a new afternoon has every start, in its race and turn, with none gone (afternoon.stet) | That New's form passes on what she chose |
 | A refused move explains itself and disturbs nothing | A refused change or Undo leaves the day exactly as it was. A change is made only if `can_change` allows it, and is then refused only if a fleet would sail a race twice, or midnight is in the way (promises/changes.stet) | The reasons given. That nothing is added or postponed past midnight |
 | A sentence appears wherever two fleets meet | Two fleets that are at a mark in the same second, on any laps, get one warning for those races, and no others do. It has all of their meetings, beginning with the first, and says rightly which arrives amid which, where and when (promises/warnings.stet) | Its wording, and that it's drawn under the arriving fleet, or under the closed race or start that holds it |
-| Guns, wind and the clock | Postpone puts the next gun 5 minutes after its time, or after now if it's overdue. A fleet that a change other than Gone brings to the next gun gets five minutes' warning. A new wind blows from now on, and leaves what blew earlier alone. Now is never before a gun, and by the real clock no gun is recorded on a later date (day.stet, logbook.stet) | Reading the device's clock |
+| Guns, wind and the clock | Postpone puts the next gun 5 minutes after its time, or after now if it's overdue. A fleet that's brought to the next gun, other than by Gone or Undo, gets five minutes' warning. A new wind blows from now on, and leaves what blew earlier alone. Now is never before a gun, and by the real clock no gun is recorded on a later date (day.stet, logbook.stet) | Reading the device's clock |
 | Every day is sound | No id or race number is used twice, no start is empty, no fleet sails a race twice, the gone starts fit the outline and had their rest, and the winds are in order. Every day that the page can make is like that (the claims of `Day` and `Winds`) | That a day reads back as it was saved |
 
 - **The compiler checks** that only `desk.save` and `desk.begin` write the save, and that only New's
@@ -74,7 +98,8 @@ rules/promises. Distance is defined by `sailed`, which adds up a fleet's speed a
 
 Random afternoons of changes check the rules after each step, through Undo, reloads and a clock
 that's put back. The page tests read back the times, sentences, map and timeline, and the outlines
-of random afternoons. Finishes and meetings are also compared with second-by-second models.
+of random afternoons. Finishes and meetings are also compared with second-by-second models,
+suggestions with the buttons, and a tab that missed a save with one that didn't.
 
 ## Stet's parts
 
