@@ -9,37 +9,14 @@ Stet, whose pages are experimental, and has only been tried in Chromium.
     stet prove             # proves the claims
     stet test --scripts    # runs the tests, which need Chromium and Python
 
-## Questions for the owner
-
-The claims allow each of these, and the brief doesn't settle them. The first three can cost a fleet
-its rest or its warning, so they need an answer before the page is used on the water.
-
-1. **Should Undo take back a wind that has been blowing for a while?** It does, as if that wind had
-   never blown, which mends a wrong tap. But a stray Undo can't be mended. Choose Light at 13:15, and
-   at 13:35 press Undo and then Light: Race 2 moves from 13:50 to 13:42. Undo could ask first, or
-   there could be a Redo.
-2. **Should she be able to enter a gun's real time?** Gone offers only the planned time or now. A gun
-   that's fired early can't be recorded as it was, and nor can one that's fired late and marked later
-   still, so finishes and rests are reckoned from the wrong minute.
-3. **Should every fleet get five minutes' warning?** Undo can put one back at a gun that's due now. So
-   can moving one into second place behind an overdue start, which is then marked "Went on time".
-   Both could hold the gun, but then a gun that really went on time couldn't be recorded so.
-4. **Should a meeting that's past still count?** At 14:43 the page still says that two fleets "are
-   likely" to meet at 13:27, so it can never say "Clear at every mark" again. It could drop those.
-5. **Should a near miss get a sentence?** Fleets that miss each other by a second get none, though
-   the speeds are rough. Nor do fleets that pass between marks or at the line.
-6. **Should a move be refused if it puts a start after midnight?** Adding and postponing are, but
-   a move, a lull and New aren't. Such a start can't be marked as gone.
-7. **Should Undo give a racing fleet its dropped lap back?** It does until the leaders finish, since
-   wet fingers slip, though the shortened course may already have been signalled.
-
 ## Using it
 
 - **Tap a race, a start or a fleet,** and use the big buttons to move it, swap it or change its
   laps. Each says beforehand how many warnings it would add or clear. One that's not allowed can
   still be pressed, to learn why. **Undo** goes back. **Suggest** lists the best single changes: a
   move within a race, a dropped lap or a longer wait.
-- **Choose the wind** as it changes, and **Postpone** the next start or mark it as **Gone**.
+- **Choose the wind** as it changes, and **Postpone** the next start or mark it as **Gone**. If
+  its gun is overdue, Gone's question has buttons that set the time, a minute a press.
 - **The course** shows where the fleets should be at the next meeting. Drag along the timeline, or
   press Play, to see any other time. On a phone it's behind the Course button.
 - A first visit opens on a sample afternoon, whose practice clock only moves when you put it on or
@@ -51,8 +28,15 @@ its rest or its warning, so they need an answer before the page is used on the w
   least 5 minutes apart, and a fleet rests for 10 after its last boat finishes.
 - A fleet's last boats are a tenth slower than its leaders. Two fleets meet if one's leaders reach
   a mark while the other is going round it, whichever is faster, and even if they shared a start.
-  Passing between marks, or at the line, gets no warning. A pair of fleets gets one sentence for
-  all of its meetings in those races.
+  Passing between marks, or at the line, gets no sentence.
+- A meeting is *past* once both fleets' starts have gone and the page's clock reads later than its
+  minute. The sentences, the counts of warnings and Suggest ignore it, though the timeline and the
+  course still show it. A pair of fleets gets one sentence for all the meetings that it has left in
+  those races, under the fleet that arrives in the first.
+- It's a *near miss* when one fleet's leaders reach a mark 1 to 60 seconds after another's last boat
+  has rounded it, and it becomes past as a meeting does. A pair with one left, and no meeting left,
+  gets a milder sentence for the first, after any warnings on that row. The counts and Suggest
+  ignore it.
 - A new wind applies from the time on the page's clock, and doesn't change what was sailed before
   then. If the device's clock is put back, the page's goes back no further than the last gun.
 - A gone start's time and fleets are fixed, but its expected finish still follows the wind. Its
@@ -61,12 +45,26 @@ its rest or its warning, so they need an answer before the page is used on the w
 - Only the next start can be marked as gone, at its time or later. That can't be undone, so the
   page asks first, and refuses a yes if another tab has altered the start meanwhile.
   Only New wipes the record.
+- An overdue gun can be set anywhere from its planned time to now. The question opens at the time
+  that she pressed for, and always shows the time that a yes will record. **A gun that was fired
+  before its planned time can't be recorded.**
 - For the next start, Wait 5 more is Postpone. Wait 5 less takes back a postponement first, and cuts
   the start's extra wait only if that's in the way.
 - A fleet sails each race once, over 1 to 4 laps. A start closes up when its last fleet leaves.
 - A fleet that's moved up to the next gun gets five minutes' warning, which may delay that gun. The
-  move is refused if midnight leaves less. Undo brings back the old time exactly.
-- An afternoon ends at midnight, and no start can be marked as gone after that.
+  move is refused if midnight leaves less. **Only the next gun is held like this.** A start behind
+  an overdue one can still be marked "Went on time", however lately it was put there, since that's
+  how she catches up with the record.
+- An Undo is *late* once the page's clock reads two minutes or more past the change that it takes
+  back. Any other Undo brings back the old times exactly, and doesn't ask.
+- A late Undo gives five minutes' warning to a fleet that it brings to the next gun, and never pulls
+  that gun forward to less than five minutes from now. The page says when it holds a gun for this,
+  and refuses the Undo if it would have to hold one past midnight.
+- A late Undo of a wind asks first, since times are then reckoned as if that wind had never blown.
+  Any answer but "Yes, undo" changes nothing, and leaves that Undo on offer. A yes is refused if
+  another tab has saved meanwhile.
+- An afternoon ends at midnight, and no start can be marked as gone after that. Adding or postponing
+  can't put a start after midnight, but a move, a lull or New may.
 - A saved afternoon that can't be read, or isn't a sound day, is reported, and the sample takes its
   place. At the next save its text is set aside, under the key `race-day.unread`.
 
