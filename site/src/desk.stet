@@ -3,12 +3,12 @@ import locale
 import storage
 import extra/undo
 import ./lines { Branch, branches_within, lines_of }
-import ./phrases { report_text }
+import ./phrases { report_text, undo_text }
 import ./rules/advice { outlook_of }
 import ./rules/afternoon { rewound, sample_day, usual_first_gun, usual_order }
 import ./rules/clock { Minute }
 import ./rules/day { Change, Day }
-import ./rules/logbook { DeviceTime, Logbook, Step, Timepiece }
+import ./rules/logbook { DeviceTime, Logbook, Step, Timepiece, Undoable }
 import ./rules/meetings { find_warnings }
 import ./rules/promises/record
 import ./rules/refusal { Refusal }
@@ -34,7 +34,8 @@ live saved = storage.slot(
   on.outside_change: forget_history(),
 )
 
-var history = undo.History<Day>.new()
+// A History swaps each step for the present value. The present is in the save, so here it's none.
+var history = undo.History<Undoable?>.new()
 
 pub var device = read_device()
 pub var selected: Branch? = none
@@ -106,7 +107,7 @@ fn make_and_report(change: Change) {
   }
 
   @notice = :done(report_text(change, before.slots()))
-  if change is :mark_gone(_, _) { @history.clear() } else { @history.record(before) }
+  if change is :mark_gone(_, _) { @history.clear() } else { @history.record(Undoable { earlier: before, at: @now }) }
 }
 
 pub fn advance_clock(minutes: u8) {
@@ -126,17 +127,18 @@ pub fn begin(first_gun: Minute, keeps_order: Bool, is_real: Bool) {
 
 pub fn undo_last() {
   @saved.read_again()
-  var earlier = copy @day
-  if not @history.undo(edit earlier) { return }
+  var taken: Undoable? = none
+  @history.undo(edit taken)
+  last = taken else return
 
-  save(:undo(earlier)) catch refusal {
+  save(:undo(last)) catch refusal {
     // A refusal leaves the history as it was, too.
-    @history.redo(edit earlier)
+    @history.redo(edit taken)
     @notice = :refused(refusal)
     return
   }
 
-  @notice = :done("Undid the last change.")
+  @notice = :done(undo_text(last.earlier, @day))
 }
 
 fn forget_history() {

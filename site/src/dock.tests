@@ -1,5 +1,5 @@
 import test_tabs { css, open_tab }
-import ./reading { choose, line, outline, press, sentences, status }
+import ./reading { choose, line, next_gun, outline, press, put_clock_on, sentences, status }
 
 with test_tabs
 
@@ -103,4 +103,48 @@ test "changes outlast a reload, and Undo can't erase another tab's work" {
   expect tab.is_disabled("Undo")
   tab.reload()
   expect outline(tab).last() == "Optimists 1 lap 13:54 – 14:21"
+}
+
+const held_fireballs =
+  "Undid the last change, but held the Fireballs' gun at 13:10 to keep their warning."
+
+test "a late Undo gives five minutes to the fleet that it brings to the next gun" {
+  tab = open_tab("/")
+  choose(tab, "fleet-321")
+  press(tab, "remove_lap")
+  choose(tab, "start-130")
+  press(tab, "earlier")
+  put_clock_on(tab, 5)
+  expect next_gun(tab) == "Next gun due now: 13:05 Lasers + Toppers"
+
+  tab.click("Undo")
+  expect next_gun(tab) == "Next gun in 5 min: 13:10 Fireballs"
+  expect status(tab) == held_fireballs
+  expect line(tab, "race-2") == "Race 2 3 starts 13:47 – 14:33"
+
+  tab.click("Undo")
+  expect line(tab, "fleet-321") == "Fireballs 2 laps 14:48 – 15:15"
+  expect next_gun(tab) == "Next gun in 5 min: 13:10 Fireballs"
+}
+
+test "a prompt Undo brings back the old time exactly, even one that's due" {
+  (minutes, countdown) = each((0, "in 5 min"), (5, "due now"))
+  tab = open_tab("/")
+  put_clock_on(tab, minutes)
+  choose(tab, "start-130")
+  press(tab, "earlier")
+  tab.click("Undo")
+  expect next_gun(tab) == "Next gun {countdown}: 13:05 Fireballs"
+  expect status(tab) == "Undid the last change."
+}
+
+test "a late Undo of a postponement holds the gun, but only if it would come too soon" {
+  tab = open_tab("/")
+  for _ in 0..2 { tab.click("Postpone") }
+  put_clock_on(tab, 5)
+  for report in ["Undid the last change.", held_fireballs] {
+    tab.click("Undo")
+    expect next_gun(tab) == "Next gun in 5 min: 13:10 Fireballs"
+    expect status(tab) == report
+  }
 }

@@ -1,7 +1,7 @@
 // Puts a change into words, to offer it beforehand or to report it afterward.
 import ./rules/amending { Amendment, gap_step }
 import ./rules/clock { time_text }
-import ./rules/day { Change }
+import ./rules/day { Change, Day }
 import ./rules/outline { Start }
 import ./rules/rearranging { Move }
 import ./rules/timetable { Slot }
@@ -28,6 +28,16 @@ pub fn offer_text(change: Change, slots: [Slot]) -> Text {
 pub fn report_text(change: Change, slots: [Slot]) -> Text {
   (verb, rest) = phrase(change, slots)
   "{verb.report} {rest}."
+}
+
+// Undo went back to `earlier`, and left `day`, whose next gun it may have held.
+pub fn undo_text(earlier: Day, day: Day) -> Text {
+  if day.next_slot() is some(next) and next.gun != earlier.next_slot()?.gun {
+    "Undid the last change, but held the {fleets_text(next.start)}' gun at {time_text(next.gun)} "
+      + "to keep their warning."
+  } else {
+    "Undid the last change."
+  }
 }
 
 pub fn fleets_text(start: Start) -> Text {

@@ -24,3 +24,7 @@ pub fn clock_face(tab: BrowserTab) -> Text { tab.texts(css("[role=timer]")).join
 pub fn close(tab: BrowserTab, branch: Str) {
   tab.click(css(".branch[aria-expanded=true]:has([data-branch={branch}]) .tree-arrow"))
 }
+
+pub fn put_clock_on(tab: BrowserTab, minutes: Int) {
+  for _ in 0..minutes by 5 { tab.click("Put the clock on 5 minutes") }
+}

@@ -1,7 +1,7 @@
 // Whole afternoons of changes, chosen at random, with every rule checked after each one.
 import json
 import ./day { Change }
-import ./logbook { DeviceTime, Logbook, Timepiece }
+import ./logbook { DeviceTime, Logbook, Timepiece, Undoable }
 import ./rearranging { Way }
 import ./samples { sketch }
 import ./wind { Wind }
@@ -132,19 +132,18 @@ test "any afternoon keeps the rules through Undo, reloads and a clock that's put
 ) {
   set_time_limit(120s)
   var logbook = Logbook(sample_day(), if is_real { Timepiece.real(100) } else { :practice(780) })
-  var device = DeviceTime { date: 100, minute: 780 }, history = List<Day>()
+  var device = DeviceTime { date: 100, minute: 780 }, history = List<Undoable>()
   for step in steps {
     device = tick(device, step.minutes)
     logbook.enter(:advance(step.minutes % 8), device)
     before = copy logbook.day
-    if step.second % 4 == 3 and history.last() is some(earlier) {
-      undo(edit logbook, earlier, device)
-      if logbook.day == earlier { _ = history.pop() }
+    if step.second % 4 == 3 and history.last() is some(last) {
+      if undo(edit logbook, last, device) { _ = history.pop() }
     } else if make(edit logbook, step, device) {
       expect every at, laps in laps_at_sea(before) { laps_at_sea(logbook.day)[at] <= laps }
 
       // The page forgets its history at a gun. This doesn't, so that Undo tries to cross one.
-      history.push(before)
+      history.push(Undoable { earlier: before, at: logbook.now(device) })
     }
 
     day = logbook.day
@@ -174,18 +173,45 @@ fn make(edit logbook: Logbook, step: Step, device: DeviceTime) -> Bool {
   true
 }
 
-fn undo(edit logbook: Logbook, earlier: Day, device: DeviceTime) {
+// Returns false if the Undo is refused.
+fn undo(edit logbook: Logbook, last: Undoable, device: DeviceTime) -> Bool {
   before = copy logbook
-  logbook.enter(:undo(earlier), device) catch refusal {
+  (earlier, now) = (last.earlier, logbook.now(device))
+  is_late = now >= last.at + 2
+  logbook.enter(:undo(last), device) catch refusal {
     expect logbook == before
-    if gone_starts(earlier) == gone_starts(before.day) {
+    if refusal == :past_midnight {
+      expect is_late and now >= 1435 and gone_starts(earlier) == gone_starts(before.day)
+    } else if gone_starts(earlier) == gone_starts(before.day) {
       expect refusal is :too_late_to_lengthen(_) and laps_at_sea(earlier) != laps_at_sea(before.day)
     } else {
       expect refusal == :gun_since
     }
 
-    return
+    return false
   }
 
-  expect logbook.day == earlier
+  if is_late {
+    expect_held(before.day, earlier, logbook.day, now)
+  } else {
+    expect logbook.day == earlier
+  }
+
+  true
+}
+
+fn expect_held(before: Day, earlier: Day, after: Day, now: Int) {
+  expect after.order == earlier.order and after.winds == earlier.winds
+
+  wanted = earlier.next_slot() else return
+  var gun = wanted.gun
+  for fleet in wanted.start.fleets() {
+    if before.next_slot() is some(was) and was.start.fleets().has(fleet) and was.gun < now + 5 {
+      gun = max(gun, was.gun)
+    } else {
+      gun = max(gun, now + 5)
+    }
+  }
+
+  expect after.next_slot()?.gun == gun
 }

@@ -8,7 +8,8 @@ import ./order { Order }
 import ./outline { Gone, Laps, Race }
 import ./promises/changes {
   can_change, can_shorten, ends_after_midnight, gives_warning, is_changed, is_fired, is_retimed,
-  is_shortened, is_timetable, is_wait_in_the_way, may_refuse, waiting_less_keeps_ready,
+  is_held_for_warning, is_shortened, is_timetable, is_wait_in_the_way, cuts_no_warning, may_refuse,
+  waiting_less_keeps_ready,
 }
 import ./promises/next {
   due_when_ready, first_start_is_first, is_due, is_ready, next_is_waiting, next_race, next_start,
@@ -283,6 +284,28 @@ pub fn Day.restore(edit self, earlier: Day, now: Minute) {
   for at, fired in @order.gone { refuse_rewriting(fired, earlier.order.gone[at], now, @winds) }
 
   self = earlier
+}
+
+// Goes back as `restore` does, but holds the next gun if its fleets would lose their warning.
+pub fn Day.restore_late(edit self, earlier: Day, now: Minute) {
+  spec gone = old @order.gone
+  spec can_restore = earlier.order.gone.size == gone.size
+    and changes_laps_in_time(gone, earlier.order.gone, now, old @winds)
+  claim if succeeds { can_restore } else { not can_restore or now + 5 > last_minute }
+  claim if succeeds { is_held_for_warning(old self, earlier, self, now) }
+  claim if succeeds { cuts_no_warning(old self, self, now) } else { identical(self, old self) }
+  claim keeps_gone(gone, @order.gone)
+
+  var draft = copy self
+  draft.restore(earlier, now)
+  draft.allow_for_warning(self, now)
+
+  // A hold ends at midnight, so it can't always keep back a gun that was planned for after that.
+  if draft.next_slot() is some(next) and @next_slot() is some(was) {
+    if next.gun < min(was.gun, now + interval_minutes) { fail Refusal.past_midnight }
+  }
+
+  self = draft
 }
 
 fn refuse_rewriting(fired: Gone, wanted: Gone, now: Minute, winds: Winds) {

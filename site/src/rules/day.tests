@@ -106,6 +106,25 @@ test "a racing fleet gets its lap back, until its leaders finish the shortened c
   expect day == small_day()
 }
 
+test "a late Undo is refused if midnight would cut a fleet's warning short" {
+  late = Day(small_order(), 1430, :medium)
+  var day = late.after(:move(:start(30, :earlier)), 1420)
+  expect day.restore_late(late, 1435) fails Refusal.past_midnight
+  day.restore_late(late, 1434)
+  expect guns(day)[1] == 1439
+}
+
+test "a late Undo doesn't pull a gun from after midnight to less than five minutes off" {
+  // The Skiffs went at 23:50, and the next start waits ten minutes extra, until 00:05.
+  var order = small_order()
+  order.gone[0].gun = 1430
+  earlier = Day(order, 1430, :medium)
+  order.races[0].starts[0].gap = 10
+  var day = Day(order, 1430, :medium)
+  expect guns(day)[1] == 1445
+  expect day.restore_late(earlier, 1437) fails Refusal.past_midnight
+}
+
 // Reads the small day back, after these edits to its saved text.
 fn loaded(edits: [(Str, Str)]) -> Day? {
   var text = json.encode(small_day())

@@ -2,7 +2,10 @@
 import json { Json }
 import ./clock { Minute, last_minute }
 import ./day { Change, Day }
-import ./promises/changes { can_change, gives_warning, is_changed, is_retimed, may_refuse }
+import ./promises/changes {
+  can_change, cuts_no_warning, gives_warning, is_changed, is_held_for_warning, is_retimed,
+  may_refuse,
+}
 import ./promises/record { changes_laps_in_time, keeps_gone }
 import ./refusal { Refusal }
 
@@ -46,7 +49,12 @@ pub fn Logbook.is_over(self, device: DeviceTime) -> Bool {
   @timepiece is :real(date) and device.date > date
 }
 
-pub type Step = change(Change) | undo(earlier: Day) | advance(minutes: u8)
+// What Undo needs of a change: the day from before it, and the page's clock when it was made.
+pub data Undoable { earlier: Day, at: Minute }
+
+const late_undo_minutes = 2
+
+pub type Step = change(Change) | undo(Undoable) | advance(minutes: u8)
 
 pub fn Logbook.enter(edit self, step: Step, device: DeviceTime) {
   claim if step is :change(change) {
@@ -57,8 +65,14 @@ pub fn Logbook.enter(edit self, step: Step, device: DeviceTime) {
     }
   }
 
-  claim if step is :undo(earlier) { succeeds == can_undo(old self, earlier, device) }
-  claim if succeeds and step is :undo(earlier) { @day == earlier }
+  claim if step is :undo(last) {
+    if succeeds {
+      is_undone(last, old self, self, device)
+    } else {
+      may_refuse_undo(last, old self, device)
+    }
+  }
+
   claim if step is :advance(_) {
     succeeds and @day == old @day
   } else {
@@ -69,7 +83,7 @@ pub fn Logbook.enter(edit self, step: Step, device: DeviceTime) {
 
   match step {
     :change(change) => @apply(change, device)
-    :undo(earlier) => @day.restore(earlier, @now(device))
+    :undo(last) => @undo(last, device)
     :advance(minutes) => @advance(minutes, device)
   }
 }
@@ -103,6 +117,24 @@ spec fn can_undo(logbook: Logbook, earlier: Day, device: DeviceTime) -> Bool {
     and changes_laps_in_time(gone, wanted, logbook.now(device), logbook.day.winds)
 }
 
+spec fn is_late(last: Undoable, now: Int) -> Bool { now - last.at >= 2 }
+
+spec fn is_undone(last: Undoable, before: Logbook, after: Logbook, device: DeviceTime) -> Bool {
+  now = before.now(device)
+  can_undo(before, last.earlier, device)
+    and if is_late(last, now) {
+      is_held_for_warning(before.day, last.earlier, after.day, now)
+        and cuts_no_warning(before.day, after.day, now)
+    } else {
+      after.day == last.earlier
+    }
+}
+
+spec fn may_refuse_undo(last: Undoable, logbook: Logbook, device: DeviceTime) -> Bool {
+  now = logbook.now(device)
+  not can_undo(logbook, last.earlier, device) or (is_late(last, now) and now + 5 > last_minute)
+}
+
 spec fn time_of(change: Change, logbook: Logbook, device: DeviceTime) -> Int {
   now = logbook.now(device)
   if logbook.timepiece is :practice(_) and change is :mark_gone(_, gun) {
@@ -129,6 +161,15 @@ fn Logbook.apply(edit self, change: Change, device: DeviceTime) {
     @day.apply(change, max(now, Minute.of(gun) else fail Refusal.past_midnight))
   } else {
     @day.apply(change, now)
+  }
+}
+
+fn Logbook.undo(edit self, last: Undoable, device: DeviceTime) {
+  now = @now(device)
+  if now < last.at + late_undo_minutes {
+    @day.restore(last.earlier, now)
+  } else {
+    @day.restore_late(last.earlier, now)
   }
 }
 

@@ -1,6 +1,7 @@
 // When each change to a day is allowed, and all that it does. Only claims use this file.
 import ../clock { last_minute }
 import ../day { Change, Day }
+import ../fleets { Fleet }
 import ../order { Order }
 import ../outline { Gone }
 import ../timetable { Slot, is_soonest, lists_every_start }
@@ -152,6 +153,34 @@ pub spec fn gives_warning(before: Day, after: Day, now: Int) -> Bool {
         and (is_due(before, minute) or minute >= last_minute)
     }
   }
+}
+
+// Whether no fleet can now be started within five minutes, unless it already could at that minute.
+pub spec fn cuts_no_warning(before: Day, after: Day, now: Int) -> Bool {
+  opaque
+  next = next_start(after) else return true
+  every entry in next.entries, minute: Int {
+    if is_due(after, minute) and minute < now + 5 { was_expecting(entry.fleet, minute, before) }
+  }
+}
+
+spec fn was_expecting(fleet: Fleet, minute: Int, day: Day) -> Bool {
+  next_start(day) is some(next) and next.entries.any(it => it.fleet == fleet) and is_due(day, minute)
+}
+
+// Whether the day is the earlier one again, with its next gun held just as long as a warning needs.
+pub spec fn is_held_for_warning(before: Day, earlier: Day, after: Day, now: Int) -> Bool {
+  opaque
+  after.order == earlier.order
+    and after.winds == earlier.winds
+    and earlier.hold <= after.hold <= max(earlier.hold, now + 5)
+    and if next_start(earlier) is some(next) {
+      every minute: Int {
+        is_warned = minute >= now + 5
+          or every entry in next.entries { was_expecting(entry.fleet, minute, before) }
+        is_due(after, minute) == (is_due(earlier, minute) and is_warned)
+      }
+    }
 }
 
 // Whether that fleet has lost one lap, and the rest of the record is as it was.
