@@ -18,6 +18,9 @@ claim before desk.save(step) {
   step is not :change(:mark_gone(_, _)) or dialog.confirm returned true
 }
 
+// The Logbook won't erase a wind by a late Undo unless it's told of a yes, so there has to be one.
+claim before desk.save(step) { step is not :undo(_, true) or dialog.confirm returned true }
+
 view Page() {
   <div class="app light">
     <main>

@@ -13,7 +13,7 @@ import ./rules/meetings { find_warnings }
 import ./rules/promises/record
 import ./rules/refusal { Refusal }
 import ./rules/timetable { Slot }
-import ./rules/wind { Wind }
+import ./rules/wind { Shift, Wind }
 
 pub type Notice = done(Text) | refused(Refusal)
 
@@ -125,20 +125,26 @@ pub fn begin(first_gun: Minute, keeps_order: Bool, is_real: Bool) {
   forget_history()
 }
 
-pub fn undo_last() {
+// If Undo needs a yes, this changes nothing, and returns the wind to ask about.
+pub fn undo_last(has_yes: Bool = false) -> Shift? {
   @saved.read_again()
   var taken: Undoable? = none
   @history.undo(edit taken)
-  last = taken else return
+  last = taken else {
+    if has_yes { @notice = :refused(:overtaken) }
+    return none
+  }
 
-  save(:undo(last)) catch refusal {
+  save(:undo(last, has_yes)) catch refusal {
     // A refusal leaves the history as it was, too.
     @history.redo(edit taken)
+    if refusal is :needs_yes(shift) { return shift }
     @notice = :refused(refusal)
-    return
+    return none
   }
 
   @notice = :done(undo_text(last.earlier, @day))
+  none
 }
 
 fn forget_history() {

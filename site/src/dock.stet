@@ -1,11 +1,24 @@
 // The big move buttons. They stay put while the branch moves, so a finger can press one again.
 import icons { Icon }
+import widgets/dialog
 import ./chooser { Chooser }
 import ./controls { Button, Control, controls_for }
 import ./desk
 import ./effect { Effect }
 import ./lines { path_to }
 import ./rules/advice { preview }
+import ./rules/clock { time_text }
+
+action undo_or_ask() {
+  skip if running
+
+  shift = desk.undo_last() else return
+  question = "Undo the {shift.wind.label} wind?"
+  detail = "It has blown since {time_text(shift.at)}. Times will be reckoned as if it never had."
+  if await dialog.confirm(question, detail: detail, accept: "Yes, undo", decline: "Keep it") {
+    _ = desk.undo_last(has_yes: true)
+  }
+}
 
 pub view Dock() {
   live path = if desk.selected is some(branch) { path_to(branch, desk.lines) } else { none }
@@ -19,7 +32,7 @@ pub view Dock() {
           none => <b>{@path else "Keep the fleets apart at the marks."}</b>
         }
       </p>
-      <button disabled={not desk.can_undo} on.click={desk.undo_last()}>
+      <button disabled={not desk.can_undo} on.click={undo_or_ask()}>
         <Icon name={icons.undo_2}/>"Undo"
       </button>
     </div>

@@ -1,5 +1,7 @@
 import test_tabs { css, open_tab }
-import ./reading { choose, line, next_gun, outline, press, put_clock_on, sentences, status }
+import ./reading {
+  choose, fire_guns, line, lit_wind, next_gun, outline, press, put_clock_on, sentences, status,
+}
 
 with test_tabs
 
@@ -147,4 +149,48 @@ test "a late Undo of a postponement holds the gun, but only if it would come too
     expect next_gun(tab) == "Next gun in 5 min: 13:10 Fireballs"
     expect status(tab) == report
   }
+}
+
+test "a late Undo of a wind asks first, and stays on offer until she says yes" {
+  tab = open_tab("/")
+  fire_guns(tab, 3)
+  tab.click("Light wind")
+  put_clock_on(tab, 20)
+  before = (tab.stored(:unsent, "race-day"), status(tab))
+
+  tab.click("Undo")
+  expect tab.is_visible("Undo the Light wind?")
+  expect tab.is_visible("It has blown since 13:15. Times will be reckoned as if it never had.")
+  if each(true, false) { tab.click("Keep it") } else { tab.press("escape") }
+  expect lit_wind(tab) == "Light wind" and line(tab, "race-2").starts_with("Race 2 3 starts 13:50")
+  expect (tab.stored(:unsent, "race-day"), status(tab)) == before
+
+  tab.click("Undo")
+  tab.click("Yes, undo")
+  expect lit_wind(tab) == "Medium wind" and line(tab, "race-2") == "Race 2 3 starts 13:42 – 14:28"
+  expect tab.is_disabled("Undo")
+}
+
+test "a prompt Undo of a wind doesn't ask" {
+  tab = open_tab("/")
+  fire_guns(tab, 3)
+  tab.click("Light wind")
+  tab.click("Undo")
+  expect lit_wind(tab) == "Medium wind" and tab.count(css("dialog")) == 0
+}
+
+test "a yes to Undo doesn't erase what another tab saved while the question was open" {
+  set_time_limit(120s)
+  other = open_tab("/", browser: "other")
+  other.click("Fresh wind")
+
+  tab = open_tab("/")
+  tab.click("Light wind")
+  put_clock_on(tab, 5)
+  tab.click("Undo")
+  tab.store(:unsent, "race-day", other.stored(:unsent, "race-day"), is_heard: each(true, false))
+  tab.click("Yes, undo")
+  expect lit_wind(tab) == "Fresh wind"
+  expect status(tab)
+    == "Not changed. Another tab altered the afternoon while the question was open."
 }

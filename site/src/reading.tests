@@ -28,3 +28,15 @@ pub fn close(tab: BrowserTab, branch: Str) {
 pub fn put_clock_on(tab: BrowserTab, minutes: Int) {
   for _ in 0..minutes by 5 { tab.click("Put the clock on 5 minutes") }
 }
+
+// Marks this many starts as gone on time.
+pub fn fire_guns(tab: BrowserTab, count: Int) {
+  for _ in 0..count {
+    tab.click("Gone")
+    tab.click("Yes, gone")
+  }
+}
+
+pub fn lit_wind(tab: BrowserTab) -> Text? {
+  tab.attribute(css(".winds [aria-pressed=true]"), "aria-label")
+}

@@ -138,7 +138,7 @@ test "any afternoon keeps the rules through Undo, reloads and a clock that's put
     logbook.enter(:advance(step.minutes % 8), device)
     before = copy logbook.day
     if step.second % 4 == 3 and history.last() is some(last) {
-      if undo(edit logbook, last, device) { _ = history.pop() }
+      if undo(edit logbook, last, step.way == :earlier, device) { _ = history.pop() }
     } else if make(edit logbook, step, device) {
       expect every at, laps in laps_at_sea(before) { laps_at_sea(logbook.day)[at] <= laps }
 
@@ -174,13 +174,16 @@ fn make(edit logbook: Logbook, step: Step, device: DeviceTime) -> Bool {
 }
 
 // Returns false if the Undo is refused.
-fn undo(edit logbook: Logbook, last: Undoable, device: DeviceTime) -> Bool {
+fn undo(edit logbook: Logbook, last: Undoable, has_yes: Bool, device: DeviceTime) -> Bool {
   before = copy logbook
   (earlier, now) = (last.earlier, logbook.now(device))
   is_late = now >= last.at + 2
-  logbook.enter(:undo(last), device) catch refusal {
+  must_ask = is_late and earlier.winds != before.day.winds and not has_yes
+  logbook.enter(:undo(last, has_yes), device) catch refusal {
     expect logbook == before
-    if refusal == :past_midnight {
+    if must_ask {
+      expect refusal is :needs_yes(shift) and before.day.winds.shifts.last() == shift
+    } else if refusal == :past_midnight {
       expect is_late and now >= 1435 and gone_starts(earlier) == gone_starts(before.day)
     } else if gone_starts(earlier) == gone_starts(before.day) {
       expect refusal is :too_late_to_lengthen(_) and laps_at_sea(earlier) != laps_at_sea(before.day)
@@ -191,6 +194,7 @@ fn undo(edit logbook: Logbook, last: Undoable, device: DeviceTime) -> Bool {
     return false
   }
 
+  expect not must_ask
   if is_late {
     expect_held(before.day, earlier, logbook.day, now)
   } else {

@@ -8,6 +8,7 @@ import ./promises/changes {
 }
 import ./promises/record { changes_laps_in_time, keeps_gone }
 import ./refusal { Refusal }
+import ./wind { Shift }
 
 // What the device's clock says, with the local date as a count of days.
 pub data DeviceTime { date: Int, minute: Minute }
@@ -54,7 +55,7 @@ pub data Undoable { earlier: Day, at: Minute }
 
 const late_undo_minutes = 2
 
-pub type Step = change(Change) | undo(Undoable) | advance(minutes: u8)
+pub type Step = change(Change) | undo(last: Undoable, has_yes: Bool) | advance(minutes: u8)
 
 pub fn Logbook.enter(edit self, step: Step, device: DeviceTime) {
   claim if step is :change(change) {
@@ -65,12 +66,17 @@ pub fn Logbook.enter(edit self, step: Step, device: DeviceTime) {
     }
   }
 
-  claim if step is :undo(last) {
+  claim if step is :undo(last, has_yes) {
     if succeeds {
       is_undone(last, old self, self, device)
     } else {
-      may_refuse_undo(last, old self, device)
+      may_refuse_undo(last, has_yes, old self, device)
     }
+  }
+
+  // No late Undo erases a wind without a yes.
+  claim if step is :undo(last, false) and is_late(last, old @now(device)) {
+    @day.winds == old @day.winds
   }
 
   claim if step is :advance(_) {
@@ -83,7 +89,7 @@ pub fn Logbook.enter(edit self, step: Step, device: DeviceTime) {
 
   match step {
     :change(change) => @apply(change, device)
-    :undo(last) => @undo(last, device)
+    :undo(last, has_yes) => @undo(last, has_yes, device)
     :advance(minutes) => @advance(minutes, device)
   }
 }
@@ -130,9 +136,16 @@ spec fn is_undone(last: Undoable, before: Logbook, after: Logbook, device: Devic
     }
 }
 
-spec fn may_refuse_undo(last: Undoable, logbook: Logbook, device: DeviceTime) -> Bool {
+spec fn may_refuse_undo(
+  last: Undoable,
+  has_yes: Bool,
+  logbook: Logbook,
+  device: DeviceTime,
+) -> Bool {
   now = logbook.now(device)
-  not can_undo(logbook, last.earlier, device) or (is_late(last, now) and now + 5 > last_minute)
+  lacks_yes = last.earlier.winds != logbook.day.winds and not has_yes
+  not can_undo(logbook, last.earlier, device)
+    or (is_late(last, now) and (lacks_yes or now + 5 > last_minute))
 }
 
 spec fn time_of(change: Change, logbook: Logbook, device: DeviceTime) -> Int {
@@ -164,10 +177,12 @@ fn Logbook.apply(edit self, change: Change, device: DeviceTime) {
   }
 }
 
-fn Logbook.undo(edit self, last: Undoable, device: DeviceTime) {
+fn Logbook.undo(edit self, last: Undoable, has_yes: Bool, device: DeviceTime) {
   now = @now(device)
   if now < last.at + late_undo_minutes {
     @day.restore(last.earlier, now)
+  } else if last.earlier.winds != @day.winds and not has_yes {
+    fail Refusal.needs_yes(Shift { at: last.at, wind: @day.winds.at(last.at) })
   } else {
     @day.restore_late(last.earlier, now)
   }

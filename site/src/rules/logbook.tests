@@ -34,7 +34,7 @@ test "a lull counts at once, though the last wind was chosen while the clock was
 test "an Undo is late from two minutes after its change, and not if the clock is put back" {
   var logbook = Logbook(sample_day().after(:postpone, 782), :real(100))
   (minute, gun) = each((781, 785), (782, 785), (783, 785), (784, 789), (786, 790), (800, 790))
-  logbook.enter(:undo(Undoable { earlier: sample_day(), at: 782 }), DeviceTime {
+  logbook.enter(:undo(Undoable { earlier: sample_day(), at: 782 }, false), DeviceTime {
     date: 100,
     minute,
   })

@@ -2,6 +2,7 @@
 import ./clock { time_text }
 import ./fleets { Fleet }
 import ./outline { longest_gap, most_laps }
+import ./wind { Shift }
 
 pub type Refusal =
   | missing
@@ -28,6 +29,8 @@ pub type Refusal =
   | past_midnight
   | afternoon_over
   | gun_since
+  | needs_yes(Shift)
+  | overtaken
 
 pub fn Refusal.reason(self) -> Text {
   match self {
@@ -56,5 +59,7 @@ pub fn Refusal.reason(self) -> Text {
     :past_midnight => "That would put a start after midnight."
     :afternoon_over => "This afternoon ended at midnight."
     :gun_since => "A start has gone since then."
+    :needs_yes(shift) => "The {shift.wind.label} wind has blown since {time_text(shift.at)}."
+    :overtaken => "Another tab altered the afternoon while the question was open."
   }
 }
