@@ -47,3 +47,8 @@ button:focus-visible { outline: 3px solid #1d7ff0; outline-offset: 2px; }
 button.primary { background: var(--signal); }
 
 dialog.confirm p { color: var(--ink); }
+
+/* In the middle of a small phone, Undo's yes would lie over Undo, where a double tap could hit it. */
+@media (orientation: portrait) and (height < 45rem) {
+  dialog.confirm:not(.gun-question) { margin-top: 4rem; }
+}

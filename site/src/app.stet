@@ -1,6 +1,7 @@
 import widgets/dialog
 import ./desk
 import ./dock { Dock }
+import ./gun_question { GunQuestion, ask_when_gone }
 import ./masthead { Masthead }
 import ./new_afternoon
 import ./next_gun { NextGun }
@@ -13,9 +14,11 @@ import ./water/water { Water }
 claim never uses Storage.set except [desk.save, desk.begin]
 claim never uses desk.begin except [new_afternoon.NewAfternoon]
 
-// Gone can't be undone, so the page asks first.
+// Gone can't be undone, so the page asks first, and records just the time that she said yes to.
 claim before desk.save(step) {
-  step is not :change(:mark_gone(_, _)) or dialog.confirm returned true
+  if step is :change(:mark_gone(slot, gun)) {
+    any ask_when_gone(asked) returned agreed { asked == slot and agreed == gun }
+  }
 }
 
 // The Logbook won't erase a wind by a late Undo unless it's told of a yes, so there has to be one.
@@ -38,6 +41,7 @@ view Page() {
       <div class="lookout"><Water/></div>
     </main>
     <div class="moves"><Dock/></div>
+    <GunQuestion/>
     <dialog.ConfirmDialog/>
   </div>
 }

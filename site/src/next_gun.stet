@@ -1,7 +1,7 @@
 // The next start, to postpone or to mark as gone.
 import icons { Icon }
-import widgets/dialog
 import ./desk
+import ./gun_question { ask_when_gone }
 import ./phrases { fleets_text }
 import ./rules/clock { length_text, time_text }
 import ./rules/timetable { Slot }
@@ -9,12 +9,8 @@ import ./rules/timetable { Slot }
 action ask_to_mark_gone(slot: Slot, gun: Int) {
   skip if running
 
-  question = "{fleets_text(slot.start)} gone at {time_text(gun)}?"
-  detail =
-    "The start's time and fleets will be fixed for the rest of the day. This can't be undone."
-  if await dialog.confirm(question, detail: detail, accept: "Yes, gone", decline: "Not yet") {
-    desk.mark_gone(slot, gun)
-  }
+  agreed = await ask_when_gone(slot, gun) else return
+  desk.mark_gone(slot, agreed)
 }
 
 fn countdown_text(minutes: Int) -> Text {
