@@ -5,8 +5,8 @@ import ./lines { lines_of }
 import ./reading { choose, close, line, next_gun, outline, press, sentences }
 import ./rules/afternoon { Step, afternoon_after, sample_day }
 import ./rules/clock { time_text }
-import ./rules/logbook { Logbook }
-import ./rules/meetings { find_warnings }
+import ./rules/logbook { DeviceTime, Logbook }
+import ./rules/meetings { find_warnings, warnings_left }
 import ./wording { warning_text }
 
 with test_tabs
@@ -97,7 +97,8 @@ test "any afternoon is drawn with all of its fleets, and all of its sentences" (
   wait(100ms)
 
   (slots, winds) = (logbook.day.slots(), logbook.day.winds)
-  warnings = find_warnings(slots, winds)
+  now = logbook.now(DeviceTime { date: 0, minute: 0 })
+  warnings = warnings_left(find_warnings(slots, winds), now)
   var expected = List<Text>()
   for slot in slots {
     for entry in slot.start.entries {

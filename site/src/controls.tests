@@ -9,7 +9,7 @@ test "Suggest has just those dropped laps and longer waits whose buttons would h
   set_time_limit(120s)
   logbook = afternoon_after(steps)
   (day, now) = (logbook.day, logbook.now(DeviceTime { date: 0, minute: 0 }))
-  warnings = outlook_of(day).warnings
+  warnings = outlook_of(day, now).warnings
 
   var helpful = Set<Change>()
   for control in lines_of(day).flat_map(line => controls_for(line.branch, day)) {

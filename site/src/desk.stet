@@ -9,7 +9,7 @@ import ./rules/afternoon { rewound, sample_day, usual_first_gun, usual_order }
 import ./rules/clock { Minute }
 import ./rules/day { Change, Day }
 import ./rules/logbook { DeviceTime, Logbook, Step, Timepiece, Undoable }
-import ./rules/meetings { find_warnings }
+import ./rules/meetings { find_warnings, warnings_left }
 import ./rules/promises/record
 import ./rules/refusal { Refusal }
 import ./rules/timetable { Slot }
@@ -53,8 +53,10 @@ pub live is_unreadable =
 pub live slots = @day.slots()
 pub live lines = lines_of(@day)
 pub live carried = @selected.map(branch => branches_within(branch, @lines)) else []
-pub live warnings = find_warnings(@slots, @day.winds)
-pub live outlook = outlook_of(@day)
+live all_warnings = find_warnings(@slots, @day.winds)
+pub live all_meetings = @all_warnings.flat_map(it => it.meetings())
+pub live warnings = warnings_left(@all_warnings, @now)
+pub live outlook = outlook_of(@day, @now)
 pub live can_undo = @history.can_undo()
 
 task follow_device_clock {

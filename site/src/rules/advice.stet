@@ -1,7 +1,7 @@
 // Tries changes ahead of time, so that the page can say what each would do.
 import ./clock { Minute }
 import ./day { Change, Day }
-import ./meetings { find_warnings }
+import ./meetings { find_warnings, warnings_left }
 import ./outline { Race }
 import ./refusal { Refusal }
 
@@ -10,17 +10,17 @@ pub data Outlook { warnings: Int, finish: Int }
 
 pub type Preview = allowed(Outlook) | refused(Refusal)
 
-pub fn outlook_of(day: Day) -> Outlook {
+pub fn outlook_of(day: Day, now: Minute) -> Outlook {
   slots = day.slots()
   Outlook {
-    warnings: find_warnings(slots, day.winds).size,
+    warnings: warnings_left(find_warnings(slots, day.winds), now).size,
     finish: slots.map(slot => slot.finish(day.winds)).max() else 0,
   }
 }
 
 pub fn preview(day: Day, change: Change, now: Minute) -> Preview {
   changed = day.after(change, now) catch refusal { return :refused(refusal) }
-  :allowed(outlook_of(changed))
+  :allowed(outlook_of(changed, now))
 }
 
 // To delay the next start is to postpone. Any other waits longer after the start before it.
@@ -31,7 +31,7 @@ pub fn longer_wait(start: Int, day: Day) -> Change {
 // Returns single changes that leave fewer warnings. Those that clear most come first, and among
 // those, the ones that cost nobody a lap, and then the ones that get everyone in soonest.
 pub fn suggestions(day: Day, now: Minute) -> List<Change> {
-  current = outlook_of(day)
+  current = outlook_of(day, now)
   var helpful = List<(Change, Outlook)>()
   for change in changes_to_try(day) {
     if preview(day, change, now) is :allowed(outlook) and outlook.warnings < current.warnings {

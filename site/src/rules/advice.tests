@@ -1,19 +1,19 @@
 import ./afternoon { sample_day }
 import ./wind { Wind }
 
-expect outlook_of(sample_day()) == Outlook { warnings: 4, finish: 15 * 60 + 12 }
+expect outlook_of(sample_day(), 780) == Outlook { warnings: 4, finish: 15 * 60 + 12 }
 expect preview(sample_day(), :move(:start(110, :later)), 780) == :refused(:start_has_gone(780))
 
 test "taking the best suggestion each time clears the sample afternoon, in any wind" {
   var day = sample_day().after(:set_wind(each(Wind.light, Wind.medium, Wind.fresh)), 780)
   loop {
     changes = suggestions(day, 780)
-    before = outlook_of(day).warnings
-    expect changes.all(change => outlook_of(day.after(change, 780)).warnings < before)
+    before = outlook_of(day, 780).warnings
+    expect changes.all(change => outlook_of(day.after(change, 780), 780).warnings < before)
     day.apply(changes.first() else break, 780)
   }
 
-  expect outlook_of(day).warnings == 0
+  expect outlook_of(day, 780).warnings == 0
 }
 
 test "shortening a fleet that's racing is suggested, if that keeps it clear of another" {
@@ -21,4 +21,17 @@ test "shortening a fleet that's racing is suggested, if that keeps it clear of a
   var day = sample_day()
   for gun in [785, 790] { day.apply(:mark_gone(try day.next_slot(), gun), gun) }
   expect suggestions(day, 790).has(:shorten(121))
+}
+
+test "a meeting counts through its own minute, and after that until both fleets have gone" {
+  // The Fireballs, who start second, meet the Toppers, who start third, at 13:27.
+  var day = sample_day()
+  day.apply(:mark_gone(try day.next_slot(), 785), 785)
+  expect outlook_of(day, 808).warnings == 4
+
+  day.apply(:mark_gone(try day.next_slot(), 790), 790)
+  expect (outlook_of(day, 807).warnings, outlook_of(day, 808).warnings) == (4, 3)
+  expect preview(day, :amend(:remove_lap(311)), 808) is :allowed(outlook) and outlook.warnings == 3
+  expect not suggestions(day, 808).has(:amend(:remove_lap(311)))
+  expect suggestions(day, 808).has(:amend(:remove_lap(321)))
 }

@@ -3,8 +3,8 @@ import ./course { Mark, cables_to }
 import ./fleets { Fleet }
 import ./outline { Entry }
 import ./promises/warnings {
-  are_meetings_of, covers, describes, is_arrival, is_at, is_on_lap, is_rounding, is_rounding_of,
-  meet, outings_of, warns_of_every_meeting,
+  are_meetings_of, covers, describes, is_arrival, is_at, is_in_order, is_on_lap, is_past,
+  is_rest_of, listed, is_rounding, is_rounding_of, meet, outings_of, warns_of_every_meeting,
 }
 import ./sailing { Passage, sails_onward, tail_is_behind }
 import ./timetable { Slot, has_finished }
@@ -13,13 +13,21 @@ import ./wind { Winds }
 part proofs/meetings
 
 // A fleet is at a mark from the second that its leaders get there until its last boat does.
-pub data Rounding { entry: Int, fleet: Fleet, mark: Mark, from: Int, until: Int }
+// `is_gone` says whether its start has gone.
+pub data Rounding { entry: Int, fleet: Fleet, is_gone: Bool, mark: Mark, from: Int, until: Int }
 
 // The leaders of `arriving` reach the mark while `amid` is still going round it.
 pub data Meeting { arriving: Rounding, amid: Rounding }
 
 // All the meetings of one fleet's race with another's, which together get one sentence.
 pub data Warning { first: Meeting, later: List<Meeting> }
+
+// Until both starts have gone, the times can still change, whatever the clock reads.
+pub fn has_passed(arriving: Rounding, other: Rounding, now: Int) -> Bool {
+  claim result == is_past(arriving, other, now)
+
+  arriving.is_gone and other.is_gone and arriving.from < now * 60
+}
 
 pub fn Meeting.second(self) -> Int { @arriving.from }
 
@@ -33,6 +41,35 @@ pub fn Warning.involves(self, entry: Int) -> Bool {
   @first.arriving.entry == entry or @first.amid.entry == entry
 }
 
+// The same warning without its past meetings, or none if they're all past.
+pub fn Warning.left_at(self, now: Int) -> Warning? {
+  claim match result {
+    some(rest) => is_rest_of(rest, self, now)
+    none => every it in listed(self) { is_past(it.arriving, it.amid, now) }
+  }
+
+  left = @meetings().filter(it => not has_passed(it.arriving, it.amid, now))
+  Warning { first: try left.first(), later: left[1..] }
+}
+
+// Returns the warnings that still get a sentence, and are counted, soonest first.
+pub fn warnings_left(warnings: [Warning], now: Int) -> List<Warning> {
+  claim result.size
+    == warnings.count(warning => listed(warning).any(it => not is_past(it.arriving, it.amid, now)))
+  claim every rest in result {
+    any warning in warnings { is_rest_of(rest, warning, now) }
+  }
+
+  // Every meeting that isn't past is in a sentence, and no past one is.
+  claim every warning in warnings, it in listed(warning) {
+    is_past(it.arriving, it.amid, now) or any rest in result { listed(rest).has(it) }
+  }
+
+  claim every rest in result, it in listed(rest) { not is_past(it.arriving, it.amid, now) }
+
+  warnings.filter_map(warning => warning.left_at(now)).sorted_by(warning => warning.first.second())
+}
+
 fn meeting_of(a: Rounding, b: Rounding) -> Meeting? {
   claim if a.from <= a.until and b.from <= b.until {
     (result is not none) == (a.mark == b.mark and max(a.from, b.from) <= min(a.until, b.until))
@@ -44,7 +81,7 @@ fn meeting_of(a: Rounding, b: Rounding) -> Meeting? {
 }
 
 // One fleet's race, with the minute of its gun.
-pub data Outing { entry: Entry, gun: Int }
+pub data Outing { entry: Entry, gun: Int, is_gone: Bool }
 
 fn Outing.passage(self) -> Passage { Passage { fleet: @entry.fleet, gun: @gun } }
 
@@ -80,7 +117,7 @@ fn rounding_of(outing: Outing, mark: Mark, lap: Int, winds: Winds) -> Rounding {
     sails_onward(fleet, :tail, outing.gun, minute * 60, until - 1, winds)
   }
 
-  Rounding { entry: outing.entry.id, fleet, mark, from, until }
+  Rounding { entry: outing.entry.id, fleet, is_gone: outing.is_gone, mark, from, until }
 }
 
 fn track_of(outing: Outing, winds: Winds) -> Track {
@@ -139,11 +176,16 @@ fn warning_between(earlier: Track, later: Track) -> Warning? {
   Warning { first: try meetings.first(), later: meetings[1..] }
 }
 
-// Returns the day's warnings, soonest first.
+// Returns the whole day's warnings, with any meetings that are past, soonest first.
 pub fn find_warnings(slots: [Slot], winds: Winds) -> List<Warning> {
   claim warns_of_every_meeting(result, outings_of(slots), winds)
 
-  outings = slots.flat_map(slot => slot.start.entries.map(entry => Outing { entry, gun: slot.gun }))
+  outings = slots.flat_map(slot => slot.start.entries.map(entry => Outing {
+    entry,
+    gun: slot.gun,
+    is_gone: slot.is_gone,
+  }))
+
   tracks = outings.map(outing => track_of(outing, winds))
   prove every at, track in tracks { track.outing == outings[at] and is_complete(track, winds) }
   var warnings = List<Warning>()

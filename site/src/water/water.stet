@@ -22,7 +22,7 @@ pub view Water() {
   var asked: Int? = none
   var is_playing = false
 
-  live meetings = desk.warnings.flat_map(it => it.meetings()).sorted_by(it => it.second())
+  live meetings = desk.all_meetings.sorted_by(it => it.second())
   live of_selected = match desk.selected {
     some(:fleet(entry)) => desk.warnings.first_where(it => it.involves(entry))?.first
     else => none

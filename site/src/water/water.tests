@@ -1,5 +1,5 @@
 import test_tabs { BrowserTab, css, open_tab, wait }
-import ../reading { choose }
+import ../reading { choose, fire_guns, put_clock_on }
 
 with test_tabs
 
@@ -75,4 +75,13 @@ test "the timeline draws each race and meeting to scale, and sets the map's time
 
   tab.type("Time shown on the course", "842")
   expect shown_time(tab) == "14:02" and tab.texts(css(".crowded")) == ["wing"]
+}
+
+test "the timeline keeps past meetings, and the map shows a chosen fleet's first that's left" {
+  set_time_limit(120s)
+  tab = open_tab("/")
+  fire_guns(tab, 8)
+  put_clock_on(tab, 20)
+  choose(tab, "fleet-321")
+  expect tab.count(css(".tie")) == 7 and shown_time(tab) == "15:05"
 }

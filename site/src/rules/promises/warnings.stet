@@ -17,7 +17,7 @@ pub spec fn warns_of_every_meeting(warnings: [Warning], outings: [Outing], winds
 }
 
 pub spec fn outings_of(slots: [Slot]) -> [Outing] {
-  slots.flat_map(slot => slot.start.entries.map(entry => Outing { entry, gun: slot.gun }))
+  slots.flat_map(slot => slot.start.entries.map(entry => Outing { entry, gun: slot.gun, is_gone: slot.is_gone }))
 }
 
 pub spec fn is_warranted(warning: Warning, outings: [Outing], winds: Winds) -> Bool {
@@ -52,11 +52,28 @@ pub spec fn is_rounding(outing: Outing, mark: Mark, lap: Int, second: Int, winds
     and steps <= sailed(outing.entry.fleet, :leaders, outing.gun, second, winds)
 }
 
-// Whether the warning has all the meetings of these two and no others, and begins with the first.
+// Whether the warning has all the meetings of these two and no others, in order of time.
 pub spec fn describes(warning: Warning, a: Outing, b: Outing, winds: Winds) -> Bool {
   opaque
-  are_meetings_of([warning.first] + warning.later, a, b, winds)
-    and every it in warning.later { warning.first.arriving.from <= it.arriving.from }
+  are_meetings_of(listed(warning), a, b, winds) and is_in_order(listed(warning))
+}
+
+pub spec fn listed(warning: Warning) -> [Meeting] { [warning.first] + warning.later }
+
+pub spec fn is_in_order(meetings: [Meeting]) -> Bool {
+  every later in 0..meetings.size, earlier in 0..later {
+    meetings[earlier].arriving.from <= meetings[later].arriving.from
+  }
+}
+
+// Whether both fleets' starts have gone, and the clock reads later than the minute of arrival.
+pub spec fn is_past(arriving: Rounding, other: Rounding, now: Int) -> Bool {
+  arriving.is_gone and other.is_gone and now > arriving.from.floor_div(60)
+}
+
+// Whether `rest` has just those of the warning's meetings that aren't past, in the same order.
+pub spec fn is_rest_of(rest: Warning, warning: Warning, now: Int) -> Bool {
+  listed(rest) == listed(warning).filter(it => not is_past(it.arriving, it.amid, now))
 }
 
 pub spec fn are_meetings_of(meetings: [Meeting], a: Outing, b: Outing, winds: Winds) -> Bool {
@@ -79,6 +96,7 @@ pub spec fn is_arrival(meeting: Meeting, arriving: Outing, amid: Outing, winds: 
 
 pub spec fn is_rounding_of(rounding: Rounding, outing: Outing, winds: Winds) -> Bool {
   (rounding.entry, rounding.fleet) == (outing.entry.id, outing.entry.fleet)
+    and rounding.is_gone == outing.is_gone
     and rounding.from <= rounding.until
     and any lap in 1..=outing.entry.laps { is_on_lap(rounding, outing, lap, winds) }
 }

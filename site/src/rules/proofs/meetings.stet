@@ -33,7 +33,7 @@ spec fn lists_overlaps(meetings: [Meeting], ours: [Rounding], theirs: [Rounding]
     and (every it in meetings {
       any a in ours, b in theirs { meeting_of(a, b) == it }
     })
-    and every it in meetings { meetings[0].second() <= it.second() }
+    and is_in_order(meetings)
 }
 
 proof fn overlaps_are_meetings(meetings: [Meeting], a: Track, b: Track, winds: Winds) {
