@@ -7,7 +7,8 @@ import ./rules/afternoon { Step, afternoon_after, sample_day }
 import ./rules/clock { time_text }
 import ./rules/logbook { DeviceTime, Logbook }
 import ./rules/meetings { find_warnings, warnings_left }
-import ./wording { warning_text }
+import ./rules/near_misses { find_near_misses }
+import ./wording { near_miss_text, warning_text }
 
 with test_tabs
 
@@ -74,13 +75,13 @@ test "each sentence is drawn once, however many starts and races are closed" {
   set_time_limit(120s)
   tab = open_tab("/")
   tab.click(each("Light wind", "Medium wind", "Fresh wind"))
-  when_open = sentences(tab).sorted()
-  expect not when_open.is_empty()
+  when_open = tab.texts(css(".line > p")).sorted()
+  expect not sentences(tab).is_empty()
 
   for it in lines_of(sample_day()).reversed() {
     if it.branch is :race(_) | :start(_) {
       close(tab, it.branch.id())
-      expect sentences(tab).sorted() == when_open
+      expect tab.texts(css(".line > p")).sorted() == when_open
     }
   }
 }
@@ -99,6 +100,7 @@ test "any afternoon is drawn with all of its fleets, and all of its sentences" (
   (slots, winds) = (logbook.day.slots(), logbook.day.winds)
   now = logbook.now(DeviceTime { date: 0, minute: 0 })
   warnings = warnings_left(find_warnings(slots, winds), now)
+  misses = find_near_misses(slots, winds, now)
   var expected = List<Text>()
   for slot in slots {
     for entry in slot.start.entries {
@@ -107,6 +109,8 @@ test "any afternoon is drawn with all of its fleets, and all of its sentences" (
       for warning in warnings {
         if warning.first.arriving.entry == entry.id { expected.push(warning_text(warning)) }
       }
+
+      expected.append(misses.filter(it => it.arriving.entry == entry.id).map(near_miss_text))
     }
   }
 

@@ -43,7 +43,8 @@ pub view Briefing(on.close) {
     <data_table.Table table={@speeds} label="Speeds and lap times"/>
     <p>
       "The last boats are a tenth slower. A warning means that one fleet's leaders reach a mark "
-      "while another fleet is still going round it. These are rough figures, so keep a lookout."
+      "while another fleet is still going round it. These are rough figures, so a miss by a minute "
+      "or less gets a milder sentence, which isn't counted. Keep a lookout."
     </p>
   </Panel>
 }

@@ -10,6 +10,7 @@ import ./rules/clock { Minute }
 import ./rules/day { Change, Day }
 import ./rules/logbook { DeviceTime, Logbook, Step, Timepiece, Undoable }
 import ./rules/meetings { find_warnings, warnings_left }
+import ./rules/near_misses { find_near_misses }
 import ./rules/promises/record
 import ./rules/refusal { Refusal }
 import ./rules/timetable { Slot }
@@ -56,6 +57,7 @@ pub live carried = @selected.map(branch => branches_within(branch, @lines)) else
 live all_warnings = find_warnings(@slots, @day.winds)
 pub live all_meetings = @all_warnings.flat_map(it => it.meetings())
 pub live warnings = warnings_left(@all_warnings, @now)
+pub live near_misses = find_near_misses(@slots, @day.winds, @now)
 pub live outlook = outlook_of(@day, @now)
 pub live can_undo = @history.can_undo()
 

@@ -54,12 +54,11 @@
   font-weight: 700;
 }
 
-.meeting {
-  grid-column: 1 / -1;
-  margin: 0.1rem 0 0.2rem;
-  color: var(--caution);
-  font: var(--warning-font);
-}
+.meeting, .near-miss { grid-column: 1 / -1; margin: 0.1rem 0 0.2rem; font: var(--warning-font); }
+.meeting { color: var(--caution); }
+
+/* This is milder for lacking a warning's color. It's no paler, or the sun would wash it out. */
+.near-miss { color: #33475c; font-size: 1rem; }
 
 .flag {
   display: inline-block;

@@ -6,7 +6,7 @@ import ./desk
 import ./lines { Line, branches_within }
 import ./rules/clock { time_text }
 import ./rules/fleets { Fleet }
-import ./wording { warning_text }
+import ./wording { near_miss_text, warning_text }
 
 fn item_of(line: Line) -> trees.Item {
   trees.Item { id: line.branch.id(), label: line.title, starts_open: line.fleet is none }
@@ -72,6 +72,11 @@ view BranchLine(line: Line, is_closed: Bool) {
     for at, warning in desk.warnings key at {
       if @speaks_for.has(:fleet(warning.first.arriving.entry)) {
         <p class="meeting">{warning_text(warning)}</p>
+      }
+    }
+    for at, miss in desk.near_misses key at {
+      if @speaks_for.has(:fleet(miss.arriving.entry)) {
+        <p class="near-miss">{near_miss_text(miss)}</p>
       }
     }
   </div>

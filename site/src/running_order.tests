@@ -1,5 +1,5 @@
 import test_tabs { BrowserTab, css, open_tab }
-import ./reading { choose, clock_face, fire_guns, put_clock_on, sentences }
+import ./reading { choose, clock_face, close, fire_guns, put_clock_on, sentences }
 
 with test_tabs
 
@@ -44,4 +44,43 @@ test "a sentence begins with the first meeting that's left, under the fleet that
   put_clock_on(tab, 5)
   expect tab.count(css(".line > p")) == 0
   expect tab.is_visible("Clear at every mark") and tab.is_disabled("Suggest")
+}
+
+const sample_misses: List<Text> = [
+  "The Lasers may reach the windward mark just behind the Skiffs at 13:15.",
+  "The Lasers may reach the leeward mark just behind the Optimists at 13:37.",
+  "The Optimists may reach the windward mark just behind the Fireballs at 13:23.",
+  "The Fireballs may reach the windward mark just behind the Skiffs at 13:46.",
+]
+
+test "a near miss gets a sentence under the fleet that arrives, and isn't counted" {
+  tab = open_tab("/")
+  expect tab.texts(css(".near-miss")) == sample_misses and tab.is_visible("4 warnings")
+  expect under(tab, "fleet-131") == sample_misses[..2]
+  expect under(tab, "fleet-141") == [sample_misses[2]]
+  expect under(tab, "fleet-212") == [sample_misses[3]]
+}
+
+test "a closed race has its near misses on its row, in order of time, after its warnings" {
+  tab = open_tab("/")
+  close(tab, "race-1")
+  expect under(tab, "race-1")
+    == [first_warning, sample_misses[0], sample_misses[2], sample_misses[1]]
+}
+
+test "a pair's near miss gets a sentence once their meetings are past" {
+  set_time_limit(120s)
+  tab = open_tab("/")
+  fire_guns(tab, 5)
+  put_clock_on(tab, 5)
+  expect clock_face(tab) == "13:59"
+  expect under(tab, "fleet-221") == [
+    "The Lasers are likely to reach the windward mark amid the Fireballs at 13:59. "
+      + "They meet again at the wing (14:02).",
+  ]
+
+  put_clock_on(tab, 5)
+  expect under(tab, "fleet-221")
+    == ["The Lasers may reach the leeward mark just behind the Fireballs at 14:06."]
+  expect tab.is_visible("2 warnings")
 }

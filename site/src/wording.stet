@@ -1,6 +1,7 @@
 // The page's sentences.
 import ./rules/clock { time_text }
 import ./rules/meetings { Meeting, Warning }
+import ./rules/near_misses { NearMiss }
 
 pub fn list_text(items: [Text]) -> Text {
   if items.size < 2 { return items.join("") }
@@ -17,6 +18,11 @@ pub fn warning_text(warning: Warning) -> Text {
 
   again = warning.later.map(it => "the {it.amid.mark.name} ({meeting_time(it)})")
   "{first} They meet again at {list_text(again)}."
+}
+
+pub fn near_miss_text(miss: NearMiss) -> Text {
+  "The {miss.arriving.fleet.label} may reach the {miss.arriving.mark.name} mark just behind "
+    + "the {miss.ahead.fleet.label} at {time_text(miss.second() / 60)}."
 }
 
 expect list_text(["Skiffs"]) == "Skiffs"

@@ -86,7 +86,7 @@ pub data Outing { entry: Entry, gun: Int, is_gone: Bool }
 fn Outing.passage(self) -> Passage { Passage { fleet: @entry.fleet, gun: @gun } }
 
 // One fleet's way round the course, with the minute of its finish.
-data Track { outing: Outing, finish: Int, roundings: List<Rounding> }
+pub data Track { outing: Outing, finish: Int, roundings: List<Rounding> }
 
 fn rounding_of(outing: Outing, mark: Mark, lap: Int, winds: Winds) -> Rounding {
   proved require 1 <= lap <= outing.entry.laps
@@ -145,6 +145,19 @@ fn track_of(outing: Outing, winds: Winds) -> Track {
   Track { outing, finish, roundings }
 }
 
+pub fn tracks_of(slots: [Slot], winds: Winds) -> List<Track> {
+  claim result.map(track => track.outing) == outings_of(slots)
+  claim every track in result { is_complete(track, winds) }
+
+  outings = slots.flat_map(slot => slot.start.entries.map(entry => Outing {
+    entry,
+    gun: slot.gun,
+    is_gone: slot.is_gone,
+  }))
+
+  outings.map(outing => track_of(outing, winds))
+}
+
 fn meetings_of(ours: [Rounding], theirs: [Rounding]) -> List<Meeting> {
   claim lists_overlaps(result, ours, theirs)
 
@@ -153,7 +166,7 @@ fn meetings_of(ours: [Rounding], theirs: [Rounding]) -> List<Meeting> {
   meetings
 }
 
-fn warning_between(earlier: Track, later: Track) -> Warning? {
+pub fn warning_between(earlier: Track, later: Track) -> Warning? {
   claim every winds: Winds {
     if is_complete(earlier, winds) and is_complete(later, winds) {
       (result is not none) == meet(earlier.outing, later.outing, winds)
@@ -180,14 +193,8 @@ fn warning_between(earlier: Track, later: Track) -> Warning? {
 pub fn find_warnings(slots: [Slot], winds: Winds) -> List<Warning> {
   claim warns_of_every_meeting(result, outings_of(slots), winds)
 
-  outings = slots.flat_map(slot => slot.start.entries.map(entry => Outing {
-    entry,
-    gun: slot.gun,
-    is_gone: slot.is_gone,
-  }))
-
-  tracks = outings.map(outing => track_of(outing, winds))
-  prove every at, track in tracks { track.outing == outings[at] and is_complete(track, winds) }
+  tracks = tracks_of(slots, winds)
+  spec outings = outings_of(slots)
   var warnings = List<Warning>()
   for at, later in tracks {
     invariant warns_of_every_meeting(warnings, outings[..at], winds)

@@ -2,7 +2,7 @@
 part of meetings
 
 // Whether the track has each of the fleet's roundings, all between its gun and its finish.
-spec fn is_complete(track: Track, winds: Winds) -> Bool {
+pub spec fn is_complete(track: Track, winds: Winds) -> Bool {
   opaque
   (every it in track.roundings {
     is_rounding_of(it, track.outing, winds)

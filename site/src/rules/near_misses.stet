@@ -1,0 +1,47 @@
+// Finds where one fleet may reach a mark just behind another, since the speeds are rough.
+import ./meetings { Rounding, Track, has_passed, is_complete, tracks_of, warning_between }
+import ./promises/near_misses { is_first_miss, only_just_miss, tells_of_every_miss }
+import ./promises/warnings { outings_of }
+import ./timetable { Slot }
+import ./wind { Winds }
+
+const near_seconds = 60
+
+// The leaders of `arriving` reach the mark just after the last boat of `ahead` has rounded it.
+pub data NearMiss { arriving: Rounding, ahead: Rounding }
+
+pub fn NearMiss.second(self) -> Int { @arriving.from }
+
+fn miss_left(a: Rounding, b: Rounding, now: Int) -> NearMiss? {
+  (ahead, arriving) = if a.from <= b.from { (a, b) } else { (b, a) }
+  is_near = a.mark == b.mark and 1 <= arriving.from - ahead.until <= near_seconds
+  if is_near and not has_passed(arriving, ahead, now) { NearMiss { arriving, ahead } } else { none }
+}
+
+fn miss_between(earlier: Track, later: Track, now: Int) -> NearMiss? {
+  claim every winds: Winds {
+    if is_complete(earlier, winds) and is_complete(later, winds) {
+      (result is not none) == only_just_miss(earlier.outing, later.outing, now, winds)
+        and if result is some(it) { is_first_miss(it, earlier.outing, later.outing, now, winds) }
+    }
+  }
+
+  if earlier.finish < later.outing.gun { return none }
+  if warning_between(earlier, later)?.left_at(now) is not none { return none }
+
+  misses = earlier.roundings.flat_map(a => later.roundings.filter_map(b => miss_left(a, b, now)))
+  misses.min_by(miss => miss.second())
+}
+
+// Returns the near misses that get a sentence, soonest first.
+pub fn find_near_misses(slots: [Slot], winds: Winds, now: Int) -> List<NearMiss> {
+  claim tells_of_every_miss(result, outings_of(slots), now, winds)
+
+  tracks = tracks_of(slots, winds)
+  var misses = List<NearMiss>()
+  for at, later in tracks {
+    misses.append(tracks[..at].filter_map(earlier => miss_between(earlier, later, now)))
+  }
+
+  misses.sorted_by(miss => miss.second())
+}
