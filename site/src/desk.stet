@@ -111,7 +111,11 @@ fn make_and_report(change: Change) {
   }
 
   @notice = :done(report_text(change, before.slots()))
-  if change is :mark_gone(_, _) { @history.clear() } else { @history.record(Undoable { earlier: before, at: @now }) }
+  if change is :mark_gone(_, _) {
+    @history.clear()
+  } else {
+    @history.record(Undoable { earlier: before, at: @now })
+  }
 }
 
 pub fn advance_clock(minutes: u8) {

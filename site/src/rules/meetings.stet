@@ -142,6 +142,12 @@ fn track_of(outing: Outing, winds: Winds) -> Track {
     }
   }
 
+  prove every it: Rounding {
+    if is_rounding_of(it, outing, winds) { roundings.has(it) }
+  } by {
+    rounding_is_listed(roundings, it, outing, winds)
+  }
+
   Track { outing, finish, roundings }
 }
 

@@ -38,9 +38,29 @@ pub fn find_near_misses(slots: [Slot], winds: Winds, now: Int) -> List<NearMiss>
   claim tells_of_every_miss(result, outings_of(slots), now, winds)
 
   tracks = tracks_of(slots, winds)
+  spec outings = outings_of(slots)
   var misses = List<NearMiss>()
   for at, later in tracks {
-    misses.append(tracks[..at].filter_map(earlier => miss_between(earlier, later, now)))
+    invariant tells_of_every_miss(misses, outings[..at], now, winds)
+
+    prove tracks[..at].map(track => track.outing) == outings[..at]
+    found = tracks[..at].filter_map(earlier => miss_between(earlier, later, now))
+    prove found.size == outings[..at].count(it => only_just_miss(it, outings[at], now, winds))
+    prove every earlier in 0..at {
+      if only_just_miss(outings[earlier], outings[at], now, winds) {
+        any miss in found {
+          is_first_miss(miss, outings[earlier], outings[at], now, winds)
+        }
+      }
+    }
+
+    prove every miss in found {
+      any earlier in 0..at {
+        is_first_miss(miss, outings[earlier], outings[at], now, winds)
+      }
+    }
+
+    misses.append(found)
   }
 
   misses.sorted_by(miss => miss.second())

@@ -165,7 +165,9 @@ pub spec fn cuts_no_warning(before: Day, after: Day, now: Int) -> Bool {
 }
 
 spec fn was_expecting(fleet: Fleet, minute: Int, day: Day) -> Bool {
-  next_start(day) is some(next) and next.entries.any(it => it.fleet == fleet) and is_due(day, minute)
+  next_start(day) is some(next)
+    and next.entries.any(it => it.fleet == fleet)
+    and is_due(day, minute)
 }
 
 // Whether the day is the earlier one again, with its next gun held just as long as a warning needs.

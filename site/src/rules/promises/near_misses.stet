@@ -5,10 +5,17 @@ import ../wind { Winds }
 import ./warnings { is_arrival, is_past, is_rounding_of }
 
 // Whether each two fleets that only just miss have their first miss listed, and there's no other.
-pub spec fn tells_of_every_miss(misses: [NearMiss], outings: [Outing], now: Int, winds: Winds) -> Bool {
+pub spec fn tells_of_every_miss(
+  misses: [NearMiss],
+  outings: [Outing],
+  now: Int,
+  winds: Winds,
+) -> Bool {
   (every later in 0..outings.size, earlier in 0..later {
     if only_just_miss(outings[earlier], outings[later], now, winds) {
-      any miss in misses { is_first_miss(miss, outings[earlier], outings[later], now, winds) }
+      any miss in misses {
+        is_first_miss(miss, outings[earlier], outings[later], now, winds)
+      }
     }
   })
     and (every miss in misses {

@@ -17,7 +17,11 @@ pub spec fn warns_of_every_meeting(warnings: [Warning], outings: [Outing], winds
 }
 
 pub spec fn outings_of(slots: [Slot]) -> [Outing] {
-  slots.flat_map(slot => slot.start.entries.map(entry => Outing { entry, gun: slot.gun, is_gone: slot.is_gone }))
+  slots.flat_map(slot => slot.start.entries.map(entry => Outing {
+    entry,
+    gun: slot.gun,
+    is_gone: slot.is_gone,
+  }))
 }
 
 pub spec fn is_warranted(warning: Warning, outings: [Outing], winds: Winds) -> Bool {
@@ -78,6 +82,13 @@ pub spec fn is_rest_of(rest: Warning, warning: Warning, now: Int) -> Bool {
 
 pub spec fn are_meetings_of(meetings: [Meeting], a: Outing, b: Outing, winds: Winds) -> Bool {
   (every it in meetings { is_arrival(it, a, b, winds) or is_arrival(it, b, a, winds) })
+    and (every meeting: Meeting {
+      if is_arrival(meeting, a, b, winds) or is_arrival(meeting, b, a, winds) {
+        any it in meetings {
+          it.arriving.mark == meeting.arriving.mark and it.arriving.from == meeting.arriving.from
+        }
+      }
+    })
     and every mark: Mark, second: Int {
       if is_at(a, mark, second, winds) and is_at(b, mark, second, winds) {
         any it in meetings {

@@ -9,6 +9,9 @@ pub spec fn is_complete(track: Track, winds: Winds) -> Bool {
       and track.outing.gun * 60 < it.from
       and it.until <= track.finish * 60
   })
+    and (every it: Rounding {
+      if is_rounding_of(it, track.outing, winds) { track.roundings.has(it) }
+    })
     and every mark: Mark, second: Int {
       if is_at(track.outing, mark, second, winds) {
         any it in track.roundings { covers(it, mark, second) }
@@ -24,6 +27,27 @@ spec fn has_rounding(
   winds: Winds,
 ) -> Bool {
   any it in roundings { it.mark == mark and is_on_lap(it, outing, lap, winds) }
+}
+
+// A fleet rounds a mark once on each lap.
+proof fn rounding_is_listed(roundings: [Rounding], it: Rounding, outing: Outing, winds: Winds) {
+  require every each in roundings { is_rounding_of(each, outing, winds) }
+  require every lap in 1..=outing.entry.laps {
+    has_rounding(roundings, outing, it.mark, lap, winds)
+  }
+
+  claim if is_rounding_of(it, outing, winds) { roundings.has(it) }
+
+  prove every other in roundings, lap in 1..=outing.entry.laps {
+    if is_rounding_of(it, outing, winds)
+        and other.mark == it.mark
+        and is_on_lap(it, outing, lap, winds)
+        and is_on_lap(other, outing, lap, winds) {
+      is_rounding(outing, it.mark, lap, min(it.from, other.from), winds)
+        and is_rounding(outing, it.mark, lap, max(it.until, other.until), winds)
+        and other == it
+    }
+  }
 }
 
 spec fn lists_overlaps(meetings: [Meeting], ours: [Rounding], theirs: [Rounding]) -> Bool {
