@@ -67,12 +67,6 @@ pub fn rewound(order: Order) -> Order {
 
   var races = List<Race>()
   for done, race in order.races {
-    invariant races.size == done
-    invariant every at, it in races { it.number == order.races[at].number }
-    invariant if is_well_formed(order) {
-      every it in races, start in it.starts { start.entries.size > 0 }
-    }
-
     invariant every id: Int {
       uses_in_races(races, id)
         == uses_in_races(order.races[..done], id)

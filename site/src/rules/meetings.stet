@@ -109,8 +109,10 @@ fn rounding_of(outing: Outing, mark: Mark, lap: Int, winds: Winds) -> Rounding {
     sails_onward(fleet, :tail, outing.gun, until, second - 1, winds)
   }
 
+  // The last boat is never ahead of the leaders.
   prove from <= until by { tail_is_behind(fleet, outing.gun, until, winds) }
 
+  // It rounds every mark before it finishes.
   prove every minute: Int {
     if has_finished(outing.entry, outing.gun, minute, winds) { until <= minute * 60 }
   } by {
@@ -203,6 +205,7 @@ pub fn find_warnings(slots: [Slot], winds: Winds) -> List<Warning> {
   spec outings = outings_of(slots)
   var warnings = List<Warning>()
   for at, later in tracks {
+    // Every pair among the fleets so far has been dealt with.
     invariant warns_of_every_meeting(warnings, outings[..at], winds)
 
     prove tracks[..at].map(track => track.outing) == outings[..at]
