@@ -129,11 +129,12 @@ test "on the longest of days, scrolling brings every sentence into sight" {
   tab.store(:unsent, "race-day", json.encode(Logbook(day, :practice(780))))
   var unseen = Set.of(find_warnings(day.slots(), day.winds).map(warning_text))
   expect unseen.size > 50
+  for miss in find_near_misses(day.slots(), day.winds, 780) { unseen.add(near_miss_text(miss)) }
 
   screen = tab.bounding_box(css("main"))
   for _ in 0..50 {
-    boxes = tab.bounding_boxes(css(".meeting"))
-    for at, sentence in sentences(tab) {
+    boxes = tab.bounding_boxes(css(".line > p"))
+    for at, sentence in tab.texts(css(".line > p")) {
       if boxes[at].overlaps(screen) { _ = unseen.swap_remove(sentence) }
     }
 

@@ -142,12 +142,13 @@ test "a prompt Undo brings back the old time exactly, even one that's due" {
 
 test "a late Undo of a postponement holds the gun, but only if it would come too soon" {
   tab = open_tab("/")
-  for _ in 0..2 { tab.click("Postpone") }
+  postponements = each(1, 2)
+  for _ in 0..postponements { tab.click("Postpone") }
   put_clock_on(tab, 5)
-  for report in ["Undid the last change.", held_fireballs] {
+  for left in reverse 0..postponements {
     tab.click("Undo")
     expect next_gun(tab) == "Next gun in 5 min: 13:10 Fireballs"
-    expect status(tab) == report
+    expect status(tab) == if left == 0 { held_fireballs } else { "Undid the last change." }
   }
 }
 
