@@ -59,7 +59,7 @@ Stet, whose pages are experimental, and has only been tried in Chromium.
   back. Any other Undo brings back the old times exactly, and doesn't ask.
 - A late Undo gives five minutes' warning to a fleet that it brings to the next gun, and never pulls
   that gun forward to less than five minutes from now. The page says when it holds a gun for this,
-  and refuses the Undo if it would have to hold one past midnight.
+  and refuses the Undo if midnight leaves less than that.
 - A late Undo of a wind asks first, since times are then reckoned as if that wind had never blown.
   Any answer but "Yes, undo" changes nothing, and leaves that Undo on offer. A yes is refused if
   another tab has saved meanwhile.
@@ -71,18 +71,21 @@ Stet, whose pages are experimental, and has only been tried in Chromium.
 ## The rules, and how they're checked
 
 The rules are in site/src/rules, which has no vars or views. Every edit goes through `Day.apply`,
-and Undo through `Day.restore`. Most of the words that their claims use are defined in
-rules/promises. Distance is defined by `sailed`, which adds up a fleet's speed a second at a time.
+and Undo through `Day.restore`, or `Day.restore_late` if it's late. Most of the words that their
+claims use are defined in rules/promises. Distance is defined by `sailed`, which adds up a fleet's
+speed a second at a time.
 
 | Rule | Proved | Only tested |
 |-|-|-|
-| A gone start stays fixed | Gone records just the race, fleets, laps and time that were asked about. That has to be the next start, and due. No change, and no Undo, alters its race, time or fleets, and the timetable gives it that race and time. No change gives its fleets a lap, and Undo only does while the leaders have yet to finish (day.stet, logbook.stet). The page records a gun only after a yes (app.stet) | That the buttons ask about the right start and time. That Undo is given the day from before the last change |
+| A gone start stays fixed | Gone records just the race, fleets, laps and time that were asked about. That has to be the next start, and due. No change, and no Undo, alters its race, time or fleets, and the timetable gives it that race and time. No change gives its fleets a lap, and Undo only does while the leaders have yet to finish (day.stet, logbook.stet). The page records a gun only after Gone's question, for that start and at the time that it answered with (app.stet) | That the buttons ask about the right start and time. That the question answers only on a yes, with the time that it shows, and that its buttons stop at the planned time and at now. That Undo is given the day from before the last change |
 | No fleet starts again before its finish and rest | A fleet's finish is the first minute by which its last boat has sailed every lap. The timetable lists every start in order, with its race. Each one, waiting or gone, is at least 5 minutes after the one before, and 10 after every earlier finish of its fleets. A waiting one goes as soon as that, its extra wait and any postponement or warning allow (timetable.stet, day.stet) | The times shown for a whole race, a lap, or a start's finish. Which fleet a start is said to wait for |
 | Moving a branch carries everything beneath it | The race, start or fleet arrives whole, just where it was sent. Every other branch keeps its order, fleets, laps and extra wait, except that an emptied start closes up (promises/moves.stet) | That each button asks for the right move |
 | Dropping a lap touches nothing else | That fleet loses one lap, whether it's waiting or racing, and the rest of the outline is as it was. Likewise for adding a lap, changing a wait, and adding or removing a branch (promises/amendments.stet, changes.stet). An order that's kept for a new afternoon has every start, in its race and turn, with none gone (afternoon.stet) | That New's form passes on what she chose |
 | A refused move explains itself and disturbs nothing | A refused change or Undo leaves the day exactly as it was. A change is made only if `can_change` allows it, and is then refused only if a fleet would sail a race twice, or midnight is in the way (promises/changes.stet) | The reasons given. That nothing is added or postponed past midnight |
-| A sentence appears wherever two fleets meet | Two fleets that are at a mark in the same second, on any laps, get one warning for those races, and no others do. It has all of their meetings, beginning with the first, and says rightly which arrives amid which, where and when (promises/warnings.stet) | Its wording, and that it's drawn under the arriving fleet, or under the closed race or start that holds it |
-| Guns, wind and the clock | Postpone puts the next gun 5 minutes after its time, or after now if it's overdue. A fleet that's brought to the next gun, other than by Gone or Undo, gets five minutes' warning. A new wind blows from now on, and leaves what blew earlier alone. Now is never before a gun, and by the real clock no gun is recorded on a later date (day.stet, logbook.stet) | Reading the device's clock |
+| Every meeting that isn't past is in a sentence, and no past one is | Two fleets that are at a mark in the same second, on any laps, get one warning for those races, and no others do. It has all of their meetings, in order, and says rightly which arrives amid which, where and when (promises/warnings.stet). At any minute, just those with a meeting that isn't past are left, each with just those meetings (meetings.stet) | The wording, and that it's drawn under the arriving fleet, or under the closed race or start that holds it. That the sentences, the counts and Suggest go by the warnings that are left at the page's time |
+| A near miss gets a milder sentence | A pair with a near miss left, and no meeting left, has its first such miss listed once, with the right fleets, mark and time. No other is listed (promises/near_misses.stet) | Its wording and place, and that it isn't counted |
+| No late Undo cuts a warning short, or erases a wind without a yes | After a late Undo, no fleet at the next gun can be started within five minutes, unless it already could at that minute. The order and winds are the earlier ones, and the gun is held no longer than that needs. It alters the winds only after a yes. It's refused only where any Undo would be, for want of that yes, or in the day's last five minutes. Any other Undo brings back the earlier day exactly (logbook.stet, app.stet) | That each change is dated by the page's clock. The wind and time that the question names, and the report of a held gun |
+| Guns, wind and the clock | Postpone puts the next gun 5 minutes after its time, or after now if it's overdue. A fleet that's brought to the next gun, other than by Gone or an Undo that isn't late, gets five minutes' warning. A new wind blows from now on, and leaves what blew earlier alone. Now is never before a gun, and by the real clock no gun is recorded on a later date (day.stet, logbook.stet) | Reading the device's clock |
 | Every day is sound | No id or race number is used twice, no start is empty, no fleet sails a race twice, the gone starts fit the outline and had their rest, and the winds are in order. Every day that the page can make is like that (the claims of `Day` and `Winds`) | That a day reads back as it was saved |
 
 - **The compiler checks** that only `desk.save` and `desk.begin` write the save, and that only New's
@@ -96,8 +99,8 @@ rules/promises. Distance is defined by `sailed`, which adds up a fleet's speed a
 
 Random afternoons of changes check the rules after each step, through Undo, reloads and a clock
 that's put back. The page tests read back the times, sentences, map and timeline, and the outlines
-of random afternoons. Finishes and meetings are also compared with second-by-second models,
-suggestions with the buttons, and a tab that missed a save with one that didn't.
+of random afternoons. Finishes, meetings and near misses are also compared with second-by-second
+models, suggestions with the buttons, and a tab that missed a save with one that didn't.
 
 ## Stet's parts
 
@@ -106,6 +109,8 @@ extra/data_table for the speeds, and extra/undo. It leaves out these:
 
 - extra/sortable and tree_view's `movable`, since the brief asks for buttons, and wet fingers drag
   badly. extra/panes and extra/zoomable need dragging too, and the whole course fits on the screen.
+- `dialog.confirm` for Gone, since it has no room for the buttons that set the time. That question
+  is a `dialog.AlertDialog`.
 - Toasts, since a refusal should stay beside the buttons until it's been read.
 - Menus and tooltips, since each choice needs a big row with its effect in plain sight.
 - Tabs and shortcuts, since there's one screen, and no keyboard on a committee boat.
