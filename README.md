@@ -17,6 +17,8 @@ Stet, whose pages are experimental, and has only been tried in Chromium.
   move within a race, a dropped lap or a longer wait.
 - **Choose the wind** as it changes, and **Postpone** the next start or mark it as **Gone**. If
   its gun is overdue, Gone's question has buttons that set the time, a minute a press.
+- **Once a fleet's start has gone,** tap the fleet to record how its race went. **Finished** and
+  **Abandon** ask for the time, as Gone does. **Still racing** is for a fleet that's late.
 - **The course** shows where the fleets should be at the next meeting. Drag along the timeline, or
   press Play, to see any other time. On a phone it's behind the Course button.
 - A first visit opens on a sample afternoon, whose practice clock only moves when you put it on or
@@ -48,6 +50,24 @@ Stet, whose pages are experimental, and has only been tried in Chromium.
 - An overdue gun can be set anywhere from its planned time to now. The question opens at the time
   that she pressed for, and always shows the time that a yes will record. **A gun that was fired
   before its planned time can't be recorded.**
+- A finish can be set from the minute after the gun up to now, and an abandonment from the gun's own
+  minute. That time is then the fleet's finish everywhere, and its rest runs from there. It stays
+  until she corrects it, undoes it or begins a new afternoon. Waiting starts move to suit, even past
+  midnight, but the next gun is never pulled forward to less than five minutes from now.
+- A sailing that's finished or abandoned has *ended*. All of its meetings and near misses are past,
+  the timeline and the course show none after its end, and its laps show no times. The only change
+  that it takes is a corrected finish.
+- Still racing makes the expected finish five minutes from now, unless it's that late already. A
+  lull may make it later, but no wind or dropped lap brings it earlier. **The fleet's times at the
+  marks stay as reckoned, so the sentences don't allow for its being late.**
+- An abandoned sailing stays in its start, but isn't the fleet's one in that race. "Abandon and
+  resail" also adds a start at the end of that race, with the laps that the fleet had. If that start
+  can't be added, nothing is abandoned.
+- Finished, Still racing and Abandon are refused, without a question, once that fleet has gone in a
+  later start or the afternoon is over. A yes is refused if another tab has altered that sailing.
+- An order that's kept by New has none of these records, and has each fleet only at its first place
+  in each race.
+- On a phone, upright or on its side, the next gun, Postpone and Gone stay in sight.
 - For the next start, Wait 5 more is Postpone. Wait 5 less takes back a postponement first, and cuts
   the start's extra wait only if that's in the way.
 - A fleet sails each race once, over 1 to 4 laps. A start closes up when its last fleet leaves.
