@@ -5,6 +5,9 @@ pub const last_minute = 24 * 60 - 1
 // Minutes since midnight.
 pub type Minute = Int where 0 <= it <= last_minute
 
+// Five minutes from now, which may be just after midnight, or any minute before that.
+pub type Soon = Int where 0 <= it <= last_minute + 5
+
 // An expected finish can fall after midnight, so this takes any count of minutes.
 pub fn time_text(minute: Int) -> Text {
   "{(minute / 60 % 24).zero_pad(2)}:{(minute % 60).zero_pad(2)}"

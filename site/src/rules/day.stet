@@ -1,7 +1,7 @@
 // An afternoon's racing. Other files can only read a Day, so every change comes through here.
 import json { Json }
 import ./amending { Amendment, amend }
-import ./clock { Minute, last_minute }
+import ./clock { Minute, Soon, last_minute }
 import ./fleets { Fleet }
 import ./ids { repeats_an_id }
 import ./order { Order }
@@ -28,7 +28,7 @@ import ./wind { Wind, Winds }
 
 // No waiting start goes before `hold`, which is how a postponement is remembered.
 // A saved day that breaks one of these claims can't be read.
-pub type Day { pub readonly order: Order, pub readonly hold: Minute, pub readonly winds: Winds }
+pub type Day { pub readonly order: Order, pub readonly hold: Soon, pub readonly winds: Winds }
   // allow(slow-guard): a day has tens of starts.
   claim is_well_formed(@order)
   claim not repeats_an_id(@order)
@@ -147,7 +147,7 @@ fn Day.allow_for_warning(edit self, before: Day, now: Minute) {
     }
   }
 
-  @hold = min(max(@hold, soonest), last_minute)
+  @hold = max(@hold, min(soonest, last_minute))
 }
 
 fn Day.last_gun(self) -> Int { @slots().last()?.gun else 0 }

@@ -162,6 +162,30 @@ test "a saved day isn't read if its outline breaks a rule" {
   expect loaded([(was, now)]) is none
 }
 
+test "a saved outcome is read only if its start has gone, and it doesn't come before the gun" {
+  (entry, outcome, is_sound) = each(
+    (`"id":11`, `{"finished":781}`, true),
+    (`"id":11`, `{"finished":780}`, false),
+    (`"id":11`, `{"abandoned":780}`, true),
+    (`"id":11`, `{"abandoned":779}`, false),
+    (`"id":11`, `{"still_racing":810}`, true),
+    (`"id":21`, `{"still_racing":810}`, false),
+    (`"id":21`, `{"finished":810}`, false),
+  )
+  with_outcome = entry + `,"outcome":` + outcome
+  expect (loaded([(entry, with_outcome)]) is not none) == is_sound
+}
+
+test "a fleet can be added to a race again if its sailing was abandoned, but not if it finished" {
+  var order = small_order()
+  order.gone[0].start.entries[0].outcome = :finished(790)
+  again = Change.amend(:add_fleet(1, :skiffs))
+  expect Day(order, 780, :medium).after(again, 790) fails Refusal.twice_in_race(:skiffs, 1)
+
+  order.gone[0].start.entries[0].outcome = :abandoned(790)
+  expect guns(Day(order, 780, :medium).after(again, 790)) == [780, 785, 790, 800, 829]
+}
+
 // The Lasers' second start has gone at 13:49, just as they'd rested.
 fn all_gone() -> Day {
   small_day().after(gone_at(20, 785), 785).after(gone_at(30, 790), 790).after(gone_at(40, 829), 829)

@@ -77,6 +77,7 @@ pub fn Order.starts_of(self, race: Race) -> List<Start> {
   @gone.filter(it => it.race == race.number).map(it => it.start) + race.starts
 }
 
+// The fleets that sail a race, leaving out any sailing that was abandoned.
 pub fn Order.fleets_of(self, race: Race) -> List<Fleet> {
   claim every fleet: Fleet {
     result.count(it => it == fleet) == entries_in_race(fleet, race, @gone)
@@ -84,11 +85,19 @@ pub fn Order.fleets_of(self, race: Race) -> List<Fleet> {
 
   starts = @starts_of(race)
   proof fleets_add_up(starts)
-  starts.flat_map(start => start.entries.map(entry => entry.fleet))
+  starts.flat_map(counted_fleets)
+}
+
+fn counted_fleets(start: Start) -> List<Fleet> {
+  claim every fleet: Fleet {
+    result.count(it => it == fleet) == entries_in_start(fleet, start)
+  }
+
+  start.entries.filter(entry => not entry.is_abandoned()).map(entry => entry.fleet)
 }
 
 proof fn fleets_add_up(starts: [Start]) {
-  spec fleets = starts.flat_map(start => start.entries.map(entry => entry.fleet))
+  spec fleets = starts.flat_map(counted_fleets)
   claim every fleet: Fleet {
     fleets.count(it => it == fleet) == starts.sum(start => entries_in_start(fleet, start))
   }

@@ -1,6 +1,6 @@
 // The branches of a running order: races hold starts, which hold fleets, which sail laps.
 import json { Json }
-import ./clock { Minute }
+import ./clock { Minute, Soon }
 import ./fleets { Fleet }
 
 pub const most_laps = 4
@@ -9,8 +9,13 @@ pub const longest_gap = 30
 pub type Laps = Int where 1 <= it <= most_laps
 pub type Gap = Int where 0 <= it <= longest_gap
 
-// One fleet's part in one race.
-pub data Entry is Json { key id: Int, fleet: Fleet, laps: Laps }
+// What the race officer saw of a fleet's race, which outranks the reckoning.
+pub type Outcome = still_racing(until: Soon) | finished(at: Minute) | abandoned(at: Minute)
+
+pub Outcome is Json
+
+// One fleet's part in one race. It can have an outcome only once its start has gone.
+pub data Entry is Json { key id: Int, fleet: Fleet, laps: Laps, outcome: Outcome? = none }
 
 // `gap` is how many minutes longer than it has to that the start waits.
 pub data Start is Json { key id: Int, entries: List<Entry>, gap: Gap = 0 }
@@ -33,6 +38,16 @@ pub spec fn Place.is_before(self, other: Place) -> Bool {
 pub spec fn has_place(races: [Race], place: Place) -> Bool {
   place.race < races.size and place.start < races[place.race].starts.size
 }
+
+// The minute of a recorded finish or abandonment.
+pub fn Entry.ended_at(self) -> Minute? {
+  match @outcome {
+    some(:finished(at)) | some(:abandoned(at)) => at
+    some(:still_racing(_)) | none => none
+  }
+}
+
+pub fn Entry.is_abandoned(self) -> Bool { @outcome is some(:abandoned(_)) }
 
 pub fn Start.fleets(self) -> List<Fleet> { @entries.map(entry => entry.fleet) }
 

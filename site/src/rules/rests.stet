@@ -1,8 +1,7 @@
 // A start that has gone had its rest, and nothing that happens afterward can take that away.
 import ./outline { Gone }
 import ./promises/record { had_rests, had_room }
-import ./sailing { Passage }
-import ./timetable { gone_slots, interval_minutes, may_go, rest_minutes }
+import ./timetable { finish_after, gone_slots, interval_minutes, may_go, rest_minutes }
 import ./wind { Wind, Winds, is_shifted }
 
 pub fn were_rested(gone: [Gone], winds: Winds) -> Bool {
@@ -20,8 +19,7 @@ fn left_room(earlier: Gone, later: Gone, winds: Winds) -> Bool {
 
   for entry in earlier.start.entries {
     if not later.start.entries.any(again => again.fleet == entry.fleet) { continue }
-    finish = Passage { fleet: entry.fleet, gun: earlier.gun }.lap_end(:tail, entry.laps, winds)
-    if finish > later.gun - rest_minutes { return false }
+    if finish_after(entry, earlier.gun, winds) > later.gun - rest_minutes { return false }
   }
 
   later.gun >= earlier.gun + interval_minutes

@@ -1,5 +1,5 @@
 // Gives each start its gun. Waiting starts store no times, so theirs can never be out of date.
-import ./clock { Minute }
+import ./clock { Soon }
 import ./fleets { Fleet }
 import ./outline { Entry, Gone, Race, Start }
 import ./sailing { Passage, sailed }
@@ -13,20 +13,30 @@ pub data Slot { race: Int, start: Start, gun: Int, is_gone: Bool }
 
 pub fn Slot.passage(self, entry: Entry) -> Passage { Passage { fleet: entry.fleet, gun: @gun } }
 
-// A fleet has finished when its last boat has sailed every lap, of 12 cables each.
+// A fleet has finished at the time that was recorded. Without one, that's when its last boat has
+// sailed every lap, of 12 cables each, and any time that Still racing gave it is up.
 pub spec fn has_finished(entry: Entry, gun: Int, minute: Int, winds: Winds) -> Bool {
-  sailed(entry.fleet, :tail, gun, minute * 60, winds) >= entry.laps * 12 * 36_000
+  is_round = sailed(entry.fleet, :tail, gun, minute * 60, winds) >= entry.laps * 12 * 36_000
+  match entry.outcome {
+    some(:finished(at)) | some(:abandoned(at)) => minute >= at
+    some(:still_racing(until)) => is_round and minute >= until
+    none => is_round
+  }
 }
 
 // Returns the first minute by which the fleet has finished.
-pub fn Slot.finish_of(self, entry: Entry, winds: Winds) -> Int {
-  claim result > @gun
+pub fn finish_after(entry: Entry, gun: Int, winds: Winds) -> Int {
+  claim if entry.ended_at() is some(at) { result == at } else { result > gun }
   claim every minute: Int {
-    has_finished(entry, @gun, minute, winds) == (minute >= result)
+    has_finished(entry, gun, minute, winds) == (minute >= result)
   }
 
-  @passage(entry).lap_end(:tail, entry.laps, winds)
+  if entry.ended_at() is some(at) { return at }
+  reckoned = Passage { fleet: entry.fleet, gun }.lap_end(:tail, entry.laps, winds)
+  if entry.outcome is some(:still_racing(until)) { max(reckoned, until) } else { reckoned }
 }
+
+pub fn Slot.finish_of(self, entry: Entry, winds: Winds) -> Int { finish_after(entry, @gun, winds) }
 
 pub fn Slot.finish(self, winds: Winds) -> Int {
   @start.entries.map(entry => @finish_of(entry, winds)).max() else @gun
@@ -72,7 +82,7 @@ pub spec fn may_go(start: Start, minute: Int, before: [Slot], hold: Int, winds: 
     and every slot in before { leaves_room(start, ready, slot, winds) }
 }
 
-fn earliest_gun(start: Start, before: [Slot], hold: Minute, winds: Winds) -> Int {
+fn earliest_gun(start: Start, before: [Slot], hold: Soon, winds: Winds) -> Int {
   claim result >= hold
   claim if before.last() is some(previous) { result >= previous.gun + 5 }
   claim every slot in before { leaves_room(start, result, slot, winds) }
@@ -103,7 +113,7 @@ pub spec fn is_soonest(start: Start, gun: Int, before: [Slot], hold: Int, winds:
 }
 
 // Lists every start in the order of its gun. No waiting start goes before `hold`.
-pub fn schedule(gone: [Gone], races: [Race], hold: Minute, winds: Winds) -> List<Slot> {
+pub fn schedule(gone: [Gone], races: [Race], hold: Soon, winds: Winds) -> List<Slot> {
   claim lists_every_start(result, gone, races)
   claim every at in gone.size..result.size { is_well_timed(result, at, hold, winds) }
   claim every at in gone.size..result.size {

@@ -1,4 +1,4 @@
-import ./outline { Gap, Laps }
+import ./outline { Gap, Laps, Outcome }
 
 const medium = Winds(:medium)
 
@@ -6,7 +6,7 @@ fn start_of(fleet: Fleet, laps: Laps, gap: Gap = 0) -> Start {
   Start { id: 0, entries: [Entry { id: 0, fleet, laps }], gap }
 }
 
-fn guns(gone: [Gone], starts: List<Start>, hold: Minute) -> List<Int> {
+fn guns(gone: [Gone], starts: List<Start>, hold: Soon) -> List<Int> {
   schedule(gone, [Race { number: 1, starts }], hold, medium).map(slot => slot.gun)
 }
 
@@ -27,6 +27,21 @@ test "a fleet waits for its last boat, and then ten minutes" {
 test "a hold delays the waiting starts and not the gone ones" {
   gone = [Gone { race: 1, gun: 780, start: start_of(:lasers, 2) }]
   expect guns(gone, [start_of(:skiffs, 2), start_of(:lasers, 1)], 800) == [780, 800, 824]
+}
+
+test "a rest runs from a recorded end, early or late, and Still racing can only lengthen it" {
+  // The last Laser is reckoned to be in by 13:34.
+  (outcome, gun) = each(
+    (Outcome.finished(800), 810),
+    (Outcome.finished(822), 832),
+    (Outcome.abandoned(780), 790),
+    (Outcome.abandoned(822), 832),
+    (Outcome.still_racing(800), 824),
+    (Outcome.still_racing(822), 832),
+  )
+  var start = start_of(:lasers, 2)
+  start.entries[0].outcome = outcome
+  expect guns([Gone { race: 1, gun: 780, start }], [start_of(:lasers, 1)], 780) == [780, gun]
 }
 
 expect guns([], [], 780).is_empty()

@@ -1,10 +1,13 @@
 // What's true of every day. Each change is proved to keep it, and a saved day is tested against it.
 import ../fleets { Fleet }
 import ../order { Order }
-import ../outline { Gone, Race, Start }
+import ../outline { Entry, Gone, Race, Start }
 
 pub spec fn is_well_formed(order: Order) -> Bool {
-  has_unique_numbers(order) and has_no_empty_start(order) and has_gone_in_turn(order)
+  has_unique_numbers(order)
+    and has_no_empty_start(order)
+    and has_gone_in_turn(order)
+    and has_sound_outcomes(order)
 }
 
 // Whether no two starts or entries share an id.
@@ -43,8 +46,9 @@ pub spec fn entries_in_race(fleet: Fleet, race: Race, gone: [Gone]) -> Int {
     + race.starts.sum(start => entries_in_start(fleet, start))
 }
 
+// A sailing that was abandoned doesn't count.
 pub spec fn entries_in_start(fleet: Fleet, start: Start) -> Int {
-  start.entries.count(entry => entry.fleet == fleet)
+  start.entries.count(entry => entry.fleet == fleet and entry.outcome is not some(:abandoned(_)))
 }
 
 pub spec fn has_unique_numbers(order: Order) -> Bool {
@@ -55,6 +59,22 @@ pub spec fn has_unique_numbers(order: Order) -> Bool {
 pub spec fn has_no_empty_start(order: Order) -> Bool {
   (every it in order.gone { it.start.entries.size > 0 })
     and every race in order.races, start in race.starts { start.entries.size > 0 }
+}
+
+// Whether only fleets that have gone have outcomes, and none has ended before it began.
+pub spec fn has_sound_outcomes(order: Order) -> Bool {
+  (every it in order.gone, entry in it.start.entries { ends_after_gun(entry, it.gun) })
+    and every race in order.races, start in race.starts, entry in start.entries {
+      entry.outcome is none
+    }
+}
+
+pub spec fn ends_after_gun(entry: Entry, gun: Int) -> Bool {
+  match entry.outcome {
+    some(:finished(at)) => at > gun
+    some(:abandoned(at)) => at >= gun
+    some(:still_racing(_)) | none => true
+  }
 }
 
 // Whether each gone start's race is in the outline, and no race above it had a start still to go.
