@@ -4,6 +4,7 @@ import ./day { Day }
 import ./fleets { Fleet }
 import ./order { Order }
 import ./outline { Entry, Race, Start }
+import ./promises/keeping { is_kept, newcomers }
 import ./promises/soundness {
   has_unique_ids, id_count, is_well_formed, sails_each_race_once, uses_in_races,
 }
@@ -50,30 +51,30 @@ pub fn sample_day() -> Day {
   }
 }
 
-// The same races, with every start waiting again.
+// The same races, with every start waiting again, and each fleet only at its first place in each.
 pub fn rewound(order: Order) -> Order {
   claim result.gone.is_empty()
   claim result.races.size == order.races.size and every at, race in order.races {
     result.races[at].number == race.number
-      and result.races[at].starts
-        == order.gone.filter(it => it.race == race.number).map(it => it.start) + race.starts
+      and is_kept(
+        order.gone.filter(it => it.race == race.number).map(it => it.start) + race.starts,
+        result.races[at].starts,
+      )
   }
 
   claim if is_well_formed(order) { is_well_formed(result) }
   claim if is_well_formed(order) and has_unique_ids(order) { has_unique_ids(result) }
-  claim if sails_each_race_once(order.gone, order.races) {
-    sails_each_race_once(result.gone, result.races)
-  }
+  claim sails_each_race_once(result.gone, result.races)
 
   var races = List<Race>()
   for done, race in order.races {
     invariant every id: Int {
       uses_in_races(races, id)
-        == uses_in_races(order.races[..done], id)
+        <= uses_in_races(order.races[..done], id)
           + soundness.uses_in_record(order.gone, order.races[..done], id)
     }
 
-    races.push(Race { ..race, starts: order.starts_of(race) })
+    races.push(Race { ..race, starts: first_places(order.starts_of(race)) })
   }
 
   prove every id: Int {
@@ -83,4 +84,29 @@ pub fn rewound(order: Order) -> Order {
   }
 
   Order { races }
+}
+
+fn first_places(starts: [Start]) -> List<Start> {
+  claim is_kept(starts, result)
+
+  var kept = List<Start>()
+  for at, start in starts {
+    entries = first_entries(start.entries, starts[..at])
+    if not entries.is_empty() { kept.push(Start { ..start, entries }) }
+  }
+
+  kept
+}
+
+fn first_entries(entries: [Entry], above: [Start]) -> List<Entry> {
+  claim result == newcomers(entries, above)
+
+  var kept = List<Entry>()
+  for at, entry in entries {
+    if above.any(start => start.fleets().has(entry.fleet)) { continue }
+    if entries[..at].any(it => it.fleet == entry.fleet) { continue }
+    kept.push(Entry { ..entry, outcome: none })
+  }
+
+  kept
 }

@@ -9,6 +9,19 @@ import ./wind { Wind }
 expect sketch(usual_order()) == "1: S2 F2 L2+T1 O1 | 2: S2+F2 L2+O1 T1 | 3: S2+L2 F2"
 expect rewound(sample_day().order) == usual_order()
 
+test "a kept order has no outcomes, and each fleet only at its first place in a race" {
+  var order = sample_day().order
+  order.gone[0].start.entries[0].outcome = :abandoned(780)
+  again = Entry { id: 901, fleet: :skiffs, laps: 4 }
+  if each(true, false) {
+    order.races[0].starts[1].entries.insert(1, again)
+  } else {
+    order.races[0].starts.insert(1, Start { id: 900, entries: [again], gap: 5 })
+  }
+
+  expect rewound(order) == usual_order()
+}
+
 pub data Step { kind: u8, first: u8, second: u8, way: Way, minutes: u8 }
 
 fn change_for(step: Step, day: Day, now: Int) -> Change {
