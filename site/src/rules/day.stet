@@ -5,16 +5,18 @@ import ./clock { Minute, Soon, last_minute }
 import ./fleets { Fleet }
 import ./ids { repeats_an_id }
 import ./order { Order }
-import ./outline { Gone, Laps, Race }
+import ./outcomes { Ending, record_end, refuse_if_ended }
+import ./outline { Gone, Laps, Race, Sailing }
 import ./promises/changes {
   can_change, can_shorten, ends_after_midnight, gives_warning, is_changed, is_fired, is_retimed,
   is_held_for_warning, is_shortened, is_timetable, is_wait_in_the_way, cuts_no_warning, may_refuse,
-  waiting_less_keeps_ready,
+  corrected_by, waiting_less_keeps_ready,
 }
 import ./promises/next {
   due_when_ready, first_start_is_first, is_due, is_ready, next_is_waiting, next_race, next_start,
   stays_ready,
 }
+import ./promises/ends { keeps_ends }
 import ./promises/record { changes_laps_in_time, gains_no_lap, had_rests, keeps_gone }
 import ./promises/soundness {
   entries_in_race, has_unique_ids, is_well_formed, sails_each_race_once, uses_in_start,
@@ -39,6 +41,7 @@ pub type Day { pub readonly order: Order, pub readonly hold: Soon, pub readonly 
 pub Day is Json
 
 // Gone can't be undone, so it carries the whole slot that she was asked about, and not just an id.
+// An end carries its sailing likewise, since another tab may have altered that.
 pub type Change =
   | move(Move)
   | amend(Amendment)
@@ -47,6 +50,7 @@ pub type Change =
   | bring_forward
   | shorten(entry: Int)
   | mark_gone(asked: Slot, gun: Int)
+  | mark_ended(asked: Sailing, ending: Ending, minute: Int)
 
 pub fn Day.new(take order: Order, first_gun: Minute, wind: Wind) -> Day {
   proved require is_well_formed(order), has_unique_ids(order)
@@ -91,6 +95,10 @@ pub fn Day.apply(edit self, change: Change, now: Minute) {
   claim changes_laps_in_time(old @order.gone, @order.gone, now, old @winds)
   claim if succeeds and change is :move(move) { carries_everything(move, old @order, @order) }
 
+  // Only her own correction alters a recorded end, and recording one cuts no fleet's warning short.
+  claim keeps_ends(old @order.gone, @order.gone, corrected_by(change))
+  claim if succeeds and change is :mark_ended(_, _, _) { cuts_no_warning(old self, self, now) }
+
   self = @after(change, now)
 }
 
@@ -107,6 +115,11 @@ pub fn Day.after(self, change: Change, now: Minute) -> Day {
   }
 
   claim if succeeds and change is :move(move) { carries_everything(move, @order, result.order) }
+  claim if succeeds {
+    keeps_ends(@order.gone, result.order.gone, corrected_by(change))
+  }
+
+  claim if succeeds and change is :mark_ended(_, _, _) { cuts_no_warning(self, result, now) }
 
   // The change is made to a copy, so that a refusal partway through disturbs nothing.
   var draft = copy self
@@ -118,6 +131,7 @@ pub fn Day.after(self, change: Change, now: Minute) -> Day {
     :bring_forward => draft.bring_forward(now)
     :shorten(entry) => shorten(edit draft.order.gone, entry, @winds, now)
     :mark_gone(asked, gun) => draft.mark_gone(asked, gun, now)
+    :mark_ended(asked, ending, minute) => draft.mark_ended(asked, ending, minute, now)
   }
 
   if change is :move(_) | :amend(_) { draft.order.refuse_repeated_fleet() }
@@ -236,6 +250,12 @@ fn Day.mark_gone(edit self, asked: Slot, gun: Int, now: Minute) {
   proof a_due_gun_keeps_rests(old @order.gone, @order.gone, @hold, @winds)
 }
 
+// An end is a fact, so midnight can't refuse it. The next gun is held past midnight if need be.
+fn Day.mark_ended(edit self, asked: Sailing, ending: Ending, minute: Int, now: Minute) {
+  if @next_slot() is some(next) { @hold = max(@hold, min(next.gun, now + interval_minutes)) }
+  record_end(edit @order.gone, asked, ending, minute, now)
+}
+
 // A fleet that's racing can lose its last lap, until its leaders have begun that.
 fn shorten(edit gone: List<Gone>, id: Int, winds: Winds, now: Minute) {
   claim succeeds == can_shorten(old gone, id, now, winds)
@@ -258,6 +278,7 @@ fn shorten(edit gone: List<Gone>, id: Int, winds: Winds, now: Minute) {
   gun = gone[holder].gun
   edit entry = gone[holder].start.entries[at]
 
+  refuse_if_ended(entry)
   laps = Laps.of(entry.laps - 1) else fail Refusal.only_lap(entry.fleet)
   if have_leaders_sailed(Passage { fleet: entry.fleet, gun }, laps, now, winds) {
     fail Refusal.too_late_to_shorten(entry.fleet)

@@ -50,6 +50,11 @@ pub fn Logbook.is_over(self, device: DeviceTime) -> Bool {
   @timepiece is :real(date) and device.date > date
 }
 
+// Once the afternoon is over, nothing more can be recorded of it.
+pub fn Logbook.is_too_late_for(self, change: Change, device: DeviceTime) -> Bool {
+  @is_over(device) and change is :mark_gone(_, _) | :mark_ended(_, _, _)
+}
+
 // What Undo needs of a change: the day from before it, and the page's clock when it was made.
 pub data Undoable { earlier: Day, at: Minute }
 
@@ -99,17 +104,18 @@ spec fn is_made(change: Change, before: Logbook, after: Logbook, device: DeviceT
   can_change(change, before.day, now)
     and is_changed(change, before.day, after.day, now)
     and is_retimed(change, before.day, after.day, now)
-    and if change is :mark_gone(_, _) {
-      not is_later_date(before, device)
-    } else {
-      gives_warning(before.day, after.day, now)
-    }
+    and (change is :mark_gone(_, _) or gives_warning(before.day, after.day, now))
+    and (change is not :mark_ended(_, _, _) or cuts_no_warning(before.day, after.day, now))
+    and not (is_sighting(change) and is_later_date(before, device))
 }
+
+// Whether the change tells of something that happened on the water.
+spec fn is_sighting(change: Change) -> Bool { change is :mark_gone(_, _) | :mark_ended(_, _, _) }
 
 spec fn is_refusable(change: Change, logbook: Logbook, device: DeviceTime) -> Bool {
   may_refuse(change, logbook.day, time_of(change, logbook, device))
-    or (change is :mark_gone(_, gun)
-      and (is_later_date(logbook, device) or not (0 <= gun <= last_minute)))
+    or (is_sighting(change) and is_later_date(logbook, device))
+    or (change is :mark_gone(_, gun) and not (0 <= gun <= last_minute))
 }
 
 spec fn is_later_date(logbook: Logbook, device: DeviceTime) -> Bool {
@@ -167,7 +173,7 @@ fn Logbook.apply(edit self, change: Change, device: DeviceTime) {
   claim if fails { identical(self, old self) } else { @timepiece == old @timepiece }
 
   // The page hides Gone at midnight, but its question may still be open.
-  if change is :mark_gone(_, _) and @is_over(device) { fail Refusal.afternoon_over }
+  if @is_too_late_for(change, device) { fail Refusal.afternoon_over }
 
   now = @now(device)
   if @timepiece is :practice(_) and change is :mark_gone(_, gun) {

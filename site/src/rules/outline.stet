@@ -26,6 +26,9 @@ pub data Race is Json { key number: Int, starts: List<Start> }
 // A start that has gone is kept apart from its race, where no move can reach it.
 pub data Gone is Json { race: Int, gun: Minute, start: Start }
 
+// One fleet's part in a start that has gone.
+pub data Sailing { race: Int, gun: Minute, entry: Entry }
+
 // The position of a race in the order, and of a start in that race.
 pub data Place { race: Size, start: Size }
 

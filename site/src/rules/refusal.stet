@@ -31,6 +31,12 @@ pub type Refusal =
   | gun_since
   | needs_yes(Shift)
   | overtaken
+  | has_finished(fleet: Fleet, at: Int)
+  | was_abandoned(fleet: Fleet, at: Int)
+  | started_again(fleet: Fleet, gun: Int)
+  | sailing_altered(Fleet)
+  | ends_too_soon(fleet: Fleet, gun: Int)
+  | not_yet(minute: Int)
 
 pub fn Refusal.reason(self) -> Text {
   match self {
@@ -61,5 +67,12 @@ pub fn Refusal.reason(self) -> Text {
     :gun_since => "A start has gone since then."
     :needs_yes(shift) => "The {shift.wind.label} wind has blown since {time_text(shift.at)}."
     :overtaken => "Another tab altered the afternoon while the question was open."
+    :has_finished(fleet, at) => "The {fleet.label} finished at {time_text(at)}."
+    :was_abandoned(fleet, at) => "The {fleet.label}' race was abandoned at {time_text(at)}."
+    :started_again(fleet, gun) => "The {fleet.label} have started again, at {time_text(gun)}."
+    :sailing_altered(fleet) =>
+      "Another tab altered the {fleet.label}' race while the question was open."
+    :ends_too_soon(fleet, gun) => "The {fleet.label} only started at {time_text(gun)}."
+    :not_yet(minute) => "It isn't {time_text(minute)} yet."
   }
 }

@@ -79,6 +79,7 @@ pub spec fn has_more_laps(before: Start, after: Start, at: Int, more: Int) -> Bo
       entry = after.entries[position]
       entry.id == was.id
         and entry.fleet == was.fleet
+        and entry.outcome == was.outcome
         and entry.laps == was.laps + if position == at { more } else { 0 }
     }
 }

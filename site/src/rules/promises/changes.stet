@@ -9,6 +9,7 @@ import ../wind { Winds, is_shifted }
 import ./amendments { can_amend, has_more_laps, is_amended }
 import ./moves { are_same_races, can_move, is_moved }
 import ./next { is_due, is_next, is_ready, next_is_waiting, next_race, next_start }
+import ./ends { can_end, has_ended, is_ended }
 import ./record { is_short_of }
 import ./soundness { sails_each_race_once }
 
@@ -29,7 +30,13 @@ pub spec fn can_change(change: Change, day: Day, now: Int) -> Bool {
     :bring_forward => can_bring_forward(day, now)
     :shorten(entry) => can_shorten(day.order.gone, entry, now, day.winds)
     :mark_gone(asked, gun) => is_next(day, asked) and is_due(day, gun) and gun <= now
+    :mark_ended(asked, ending, minute) => can_end(day.order.gone, asked, ending, minute, now)
   }
+}
+
+// The entry whose recorded finish this change may correct.
+pub spec fn corrected_by(change: Change) -> Int? {
+  if change is :mark_ended(asked, :finished, _) { asked.entry.id } else { none }
 }
 
 // Whether the next start is over five minutes off, and only a hold or an extra wait keeps it there.
@@ -52,7 +59,9 @@ pub spec fn is_wait_in_the_way(day: Day, now: Int) -> Bool {
 pub spec fn can_shorten(gone: [Gone], id: Int, now: Int, winds: Winds) -> Bool {
   turn = gone.find_where(it => it.start.entries.any(entry => entry.id == id)) else return false
   entry = gone[turn].start.entries.first_where(it => it.id == id) else return false
-  entry.laps > 1 and is_short_of(entry, gone[turn].gun, entry.laps - 1, now, winds)
+  not has_ended(entry)
+    and entry.laps > 1
+    and is_short_of(entry, gone[turn].gun, entry.laps - 1, now, winds)
 }
 
 pub spec fn would_repeat_a_fleet(change: Change, day: Day) -> Bool {
@@ -106,7 +115,7 @@ pub spec fn is_changed(change: Change, before: Day, after: Day, now: Int) -> Boo
   opaque
   (was, order) = (before.order, after.order)
   (change is :set_wind(_) or after.winds == before.winds)
-    and (change is :shorten(_) | :mark_gone(_, _) or order.gone == was.gone)
+    and (change is :shorten(_) | :mark_gone(_, _) | :mark_ended(_, _, _) or order.gone == was.gone)
     and match change {
       :move(move) => is_moved(move, was.races, order.races)
       :amend(amendment) => is_amended(amendment, was.races, order.races)
@@ -121,6 +130,8 @@ pub spec fn is_changed(change: Change, before: Day, after: Day, now: Int) -> Boo
         }
       :shorten(entry) => order.races == was.races and is_shortened(was.gone, order.gone, entry)
       :mark_gone(asked, gun) => is_fired(before, after, asked, gun)
+      :mark_ended(asked, ending, minute) =>
+        order.races == was.races and is_ended(was.gone, order.gone, asked.entry.id, ending, minute)
     }
 }
 
@@ -138,6 +149,11 @@ pub spec fn is_retimed(change: Change, before: Day, after: Day, now: Int) -> Boo
         and (if is_due(after, minute) { is_due(before, minute + 5) })
     }
     :mark_gone(_, _) => after.hold == before.hold
+    // The next gun is held until its old time or five minutes from now, whichever comes first.
+    :mark_ended(_, _, _) => before.hold <= after.hold <= max(before.hold, now + 5)
+      and every minute: Int {
+        if is_due(before, minute) { minute >= after.hold }
+      }
     else => before.hold <= after.hold <= max(before.hold, now + 5)
   }
 }

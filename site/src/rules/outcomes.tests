@@ -1,0 +1,105 @@
+import ./afternoon { sample_day, usual_order }
+import ./day { Change, Day }
+import ./logbook { DeviceTime, Logbook }
+import ./timetable { finish_after }
+import ./wind { Wind }
+
+const fireballs = 121
+const lasers = 131
+
+fn after_guns(take day: Day, count: Int) -> Day {
+  for _ in 0..count {
+    next = day.next_slot() else panic("no start is waiting")
+    day.apply(:mark_gone(next, next.gun), next.gun)
+  }
+
+  day
+}
+
+// Race 1 has gone on time. Race 2 is at 13:42, after the Fireballs' 13:05 – 13:32 and their rest.
+pub fn racing_day() -> Day { after_guns(sample_day(), 3) }
+
+pub fn end_of(day: Day, id: Int, ending: Ending, minute: Int) -> Change {
+  :mark_ended(find_sailing(day.order.gone, id) else panic("it hasn't gone"), ending, minute)
+}
+
+pub fn ended(day: Day, id: Int, ending: Ending, minute: Int, now: Minute) -> Day {
+  day.after(end_of(day, id, ending, minute), now)
+}
+
+fn finish(day: Day, id: Int) -> Int {
+  sailing = find_sailing(day.order.gone, id) else panic("it hasn't gone")
+  finish_after(sailing.entry, sailing.gun, day.winds)
+}
+
+test "a finish runs from the minute after the gun to now, and an abandonment from the gun's own" {
+  day = racing_day()
+  (ending, earliest) = each((Ending.finished, 786), (Ending.abandoned, 785))
+  for minute in [earliest, 820] {
+    expect finish(ended(day, fireballs, ending, minute, 820), fireballs) == minute
+  }
+
+  too_soon = end_of(day, fireballs, ending, earliest - 1)
+  expect day.after(too_soon, 820) fails Refusal.ends_too_soon(:fireballs, 785)
+  expect ended(day, fireballs, ending, 821, 820) fails Refusal.not_yet(821)
+}
+
+test "an end stays put in any wind, even one that's dated before it" {
+  day = ended(racing_day(), fireballs, each(Ending.finished, Ending.abandoned), 818, 820)
+  expect finish(day.after(:set_wind(each(Wind.light, Wind.fresh)), 795), fireballs) == 818
+}
+
+test "an end pulls the next gun forward to five minutes from now, and doesn't put a near one back" {
+  (now, gun) = each((808, 818), (815, 820), (819, 822), (830, 822))
+  expect ended(racing_day(), fireballs, :finished, 808, now).next_slot()?.gun == gun
+}
+
+// Race 1 went from this minute. Race 2 is 42 minutes after it, or 33 but for the Fireballs.
+fn late_day(first_gun: Minute) -> Day { after_guns(Day(usual_order(), first_gun, :medium), 4) }
+
+test "midnight neither refuses an end, nor cuts the next gun's warning short" {
+  ending = each(Ending.finished, Ending.abandoned)
+  expect ended(late_day(1390), fireballs, ending, 1435, 1435).next_slot()?.gun == 1445
+
+  held = ended(late_day(1405), fireballs, ending, 1420, 1438)
+  expect held.next_slot()?.gun == 1443
+  expect held.after(:set_wind(:fresh), 1439).next_slot()?.gun == 1443
+}
+
+test "a finish can be corrected, and that's all that can be done to a sailing that has ended" {
+  finished = ended(racing_day(), lasers, :finished, 799, 800)
+  expect finish(ended(finished, lasers, :finished, 798, 800), lasers) == 798
+  expect finished.after(:shorten(lasers), 800) fails Refusal.has_finished(:lasers, 799)
+  expect ended(finished, lasers, :abandoned, 800, 800) fails Refusal.has_finished(:lasers, 799)
+
+  abandoned = ended(racing_day(), lasers, :abandoned, 799, 800)
+  expect abandoned.after(:shorten(lasers), 800) fails Refusal.was_abandoned(:lasers, 799)
+  for ending in Ending.all {
+    expect ended(abandoned, lasers, ending, 800, 800) fails Refusal.was_abandoned(:lasers, 799)
+  }
+}
+
+test "an end is refused if the sailing has changed, or the fleet has started again" {
+  day = racing_day()
+  asked = end_of(day, fireballs, Ending.all[each(0..Ending.all.size)], 795)
+  others = [
+    day.after(:shorten(fireballs), 795),
+    ended(day, fireballs, :finished, 794, 795),
+    sample_day(),
+  ]
+  for altered in others {
+    expect altered.after(asked, 795) fails Refusal.sailing_altered(:fireballs)
+  }
+
+  expect day.after(:shorten(lasers), 795).after(:set_wind(:light), 795).after(asked, 795) succeeds
+  expect after_guns(day, 1).after(asked, 822) fails Refusal.started_again(:fireballs, 822)
+}
+
+test "nothing is recorded once the afternoon is over" {
+  var logbook = Logbook(racing_day(), :real(100))
+  changes = Ending.all.map(ending => end_of(racing_day(), lasers, ending, 820))
+  change = changes[each(0..changes.size)]
+  tomorrow = DeviceTime { date: 101, minute: 0 }
+  expect logbook.enter(:change(change), tomorrow) fails Refusal.afternoon_over
+  expect logbook.enter(:change(change), DeviceTime { date: 100, minute: 830 }) succeeds
+}
