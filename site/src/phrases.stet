@@ -56,6 +56,7 @@ fn phrase(change: Change, slots: [Slot]) -> (Verb, Text) {
       (:mark, "{start_name(asked.start.id, slots)} as gone at {time_text(gun)}")
     :mark_ended(asked, ending, minute) =>
       (:mark, "{fleet_name(asked.entry.id, slots)} as {ending.name} at {time_text(minute)}")
+    :still_racing(entry) => (:mark, "{fleet_name(entry, slots)} as still racing")
   }
 }
 

@@ -5,7 +5,7 @@ import ./clock { Minute, Soon, last_minute }
 import ./fleets { Fleet }
 import ./ids { repeats_an_id }
 import ./order { Order }
-import ./outcomes { Ending, record_end, refuse_if_ended }
+import ./outcomes { Ending, record_end, record_still_racing, refuse_if_ended }
 import ./outline { Gone, Laps, Race, Sailing }
 import ./promises/changes {
   can_change, can_shorten, ends_after_midnight, gives_warning, is_changed, is_fired, is_retimed,
@@ -51,6 +51,7 @@ pub type Change =
   | shorten(entry: Int)
   | mark_gone(asked: Slot, gun: Int)
   | mark_ended(asked: Sailing, ending: Ending, minute: Int)
+  | still_racing(entry: Int)
 
 pub fn Day.new(take order: Order, first_gun: Minute, wind: Wind) -> Day {
   proved require is_well_formed(order), has_unique_ids(order)
@@ -132,6 +133,7 @@ pub fn Day.after(self, change: Change, now: Minute) -> Day {
     :shorten(entry) => shorten(edit draft.order.gone, entry, @winds, now)
     :mark_gone(asked, gun) => draft.mark_gone(asked, gun, now)
     :mark_ended(asked, ending, minute) => draft.mark_ended(asked, ending, minute, now)
+    :still_racing(entry) => record_still_racing(edit draft.order.gone, entry, @winds, now)
   }
 
   if change is :move(_) | :amend(_) { draft.order.refuse_repeated_fleet() }

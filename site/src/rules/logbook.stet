@@ -52,7 +52,7 @@ pub fn Logbook.is_over(self, device: DeviceTime) -> Bool {
 
 // Once the afternoon is over, nothing more can be recorded of it.
 pub fn Logbook.is_too_late_for(self, change: Change, device: DeviceTime) -> Bool {
-  @is_over(device) and change is :mark_gone(_, _) | :mark_ended(_, _, _)
+  @is_over(device) and change is :mark_gone(_, _) | :mark_ended(_, _, _) | :still_racing(_)
 }
 
 // What Undo needs of a change: the day from before it, and the page's clock when it was made.
@@ -110,7 +110,9 @@ spec fn is_made(change: Change, before: Logbook, after: Logbook, device: DeviceT
 }
 
 // Whether the change tells of something that happened on the water.
-spec fn is_sighting(change: Change) -> Bool { change is :mark_gone(_, _) | :mark_ended(_, _, _) }
+spec fn is_sighting(change: Change) -> Bool {
+  change is :mark_gone(_, _) | :mark_ended(_, _, _) | :still_racing(_)
+}
 
 spec fn is_refusable(change: Change, logbook: Logbook, device: DeviceTime) -> Bool {
   may_refuse(change, logbook.day, time_of(change, logbook, device))

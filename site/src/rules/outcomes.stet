@@ -2,8 +2,12 @@
 import ./clock { Minute }
 import ./fleets { Fleet }
 import ./outline { Entry, Gone, Sailing }
-import ./promises/ends { can_end, is_ended }
+import ./promises/ends { can_end, can_extend, is_ended, is_extended }
 import ./refusal { Refusal }
+import ./timetable { finish_after }
+import ./wind { Winds }
+
+const still_racing_minutes = 5
 
 pub type Ending = finished | abandoned
 
@@ -41,6 +45,20 @@ pub fn record_end(edit gone: List<Gone>, asked: Sailing, ending: Ending, minute:
 
 pub fn earliest_end(sailing: Sailing, ending: Ending) -> Int {
   if ending == :finished { sailing.gun + 1 } else { sailing.gun }
+}
+
+pub fn record_still_racing(edit gone: List<Gone>, id: Int, winds: Winds, now: Minute) {
+  claim succeeds == can_extend(old gone, id, now, winds)
+  claim if succeeds { is_extended(old gone, gone, id, now) }
+
+  (turn, at) = find_gone(gone, id) else fail Refusal.missing
+  entry = gone[turn].start.entries[at]
+  refuse_if_started_again(gone, turn, entry.fleet)
+  refuse_if_ended(entry)
+
+  (expected, until) = (finish_after(entry, gone[turn].gun, winds), now + still_racing_minutes)
+  if expected >= until { fail Refusal.not_late(entry.fleet, expected) }
+  gone[turn].start.entries[at].outcome = :still_racing(until)
 }
 
 // A later gun relied on this finish for the fleet's rest.

@@ -1,7 +1,6 @@
 import ./afternoon { sample_day, usual_order }
 import ./day { Change, Day }
 import ./logbook { DeviceTime, Logbook }
-import ./timetable { finish_after }
 import ./wind { Wind }
 
 const fireballs = 121
@@ -98,8 +97,37 @@ test "an end is refused if the sailing has changed, or the fleet has started aga
 test "nothing is recorded once the afternoon is over" {
   var logbook = Logbook(racing_day(), :real(100))
   changes = Ending.all.map(ending => end_of(racing_day(), lasers, ending, 820))
+    + [Change.still_racing(lasers)]
   change = changes[each(0..changes.size)]
   tomorrow = DeviceTime { date: 101, minute: 0 }
   expect logbook.enter(:change(change), tomorrow) fails Refusal.afternoon_over
   expect logbook.enter(:change(change), DeviceTime { date: 100, minute: 830 }) succeeds
+}
+
+test "Still racing gives five minutes from now, unless the fleet is expected that late already" {
+  expect racing_day().after(:still_racing(fireballs), 807) fails Refusal.not_late(:fireballs, 812)
+
+  now = each(808, 815, 1439)
+  day = racing_day().after(:still_racing(fireballs), now)
+  expect finish(day, fireballs) == now + 5 and day.next_slot()?.gun == now + 15
+  expect day.after(:still_racing(fireballs), now) fails Refusal.not_late(:fireballs, now + 5)
+}
+
+test "a lull can put a late fleet's finish back, but no wind or dropped lap brings it forward" {
+  day = racing_day().after(:still_racing(fireballs), 808)
+
+  // The clock has been put back, so it isn't too late to drop a lap.
+  expect finish(day.after(each(Change.set_wind(:fresh), Change.shorten(fireballs)), 795), fireballs)
+    == 813
+  expect finish(day.after(:set_wind(:light), 808), fireballs) == 814
+}
+
+test "Still racing is refused for a fleet that has ended, or started again" {
+  (day, late) = (racing_day(), Change.still_racing(fireballs))
+  finished = ended(day, fireballs, :finished, 810, 810)
+  expect finished.after(late, 822) fails Refusal.has_finished(:fireballs, 810)
+
+  abandoned = ended(day, fireballs, :abandoned, 810, 810)
+  expect abandoned.after(late, 822) fails Refusal.was_abandoned(:fireballs, 810)
+  expect after_guns(day, 1).after(late, 822) fails Refusal.started_again(:fireballs, 822)
 }

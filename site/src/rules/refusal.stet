@@ -37,6 +37,7 @@ pub type Refusal =
   | sailing_altered(Fleet)
   | ends_too_soon(fleet: Fleet, gun: Int)
   | not_yet(minute: Int)
+  | not_late(fleet: Fleet, expected: Int)
 
 pub fn Refusal.reason(self) -> Text {
   match self {
@@ -74,5 +75,6 @@ pub fn Refusal.reason(self) -> Text {
       "Another tab altered the {fleet.label}' race while the question was open."
     :ends_too_soon(fleet, gun) => "The {fleet.label} only started at {time_text(gun)}."
     :not_yet(minute) => "It isn't {time_text(minute)} yet."
+    :not_late(fleet, expected) => "The {fleet.label} aren't expected until {time_text(expected)}."
   }
 }

@@ -9,7 +9,7 @@ import ../wind { Winds, is_shifted }
 import ./amendments { can_amend, has_more_laps, is_amended }
 import ./moves { are_same_races, can_move, is_moved }
 import ./next { is_due, is_next, is_ready, next_is_waiting, next_race, next_start }
-import ./ends { can_end, has_ended, is_ended }
+import ./ends { can_end, can_extend, has_ended, is_ended, is_extended }
 import ./record { is_short_of }
 import ./soundness { sails_each_race_once }
 
@@ -31,6 +31,7 @@ pub spec fn can_change(change: Change, day: Day, now: Int) -> Bool {
     :shorten(entry) => can_shorten(day.order.gone, entry, now, day.winds)
     :mark_gone(asked, gun) => is_next(day, asked) and is_due(day, gun) and gun <= now
     :mark_ended(asked, ending, minute) => can_end(day.order.gone, asked, ending, minute, now)
+    :still_racing(entry) => can_extend(day.order.gone, entry, now, day.winds)
   }
 }
 
@@ -115,7 +116,8 @@ pub spec fn is_changed(change: Change, before: Day, after: Day, now: Int) -> Boo
   opaque
   (was, order) = (before.order, after.order)
   (change is :set_wind(_) or after.winds == before.winds)
-    and (change is :shorten(_) | :mark_gone(_, _) | :mark_ended(_, _, _) or order.gone == was.gone)
+    and (change is :shorten(_) | :mark_gone(_, _) | :mark_ended(_, _, _) | :still_racing(_)
+      or order.gone == was.gone)
     and match change {
       :move(move) => is_moved(move, was.races, order.races)
       :amend(amendment) => is_amended(amendment, was.races, order.races)
@@ -132,6 +134,8 @@ pub spec fn is_changed(change: Change, before: Day, after: Day, now: Int) -> Boo
       :mark_gone(asked, gun) => is_fired(before, after, asked, gun)
       :mark_ended(asked, ending, minute) =>
         order.races == was.races and is_ended(was.gone, order.gone, asked.entry.id, ending, minute)
+      :still_racing(entry) =>
+        order.races == was.races and is_extended(was.gone, order.gone, entry, now)
     }
 }
 

@@ -1,6 +1,8 @@
 // When an outcome can be recorded, and what becomes of it. Only claims use this file.
 import ../outcomes { Ending }
 import ../outline { Entry, Gone, Outcome, Sailing }
+import ../timetable { has_finished }
+import ../wind { Winds }
 import ./record { keeps_gone }
 
 spec fn gone_place(gone: [Gone], id: Int) -> (Size, Size)? {
@@ -36,6 +38,20 @@ pub spec fn is_ended(before: [Gone], after: [Gone], id: Int, ending: Ending, min
   if not (0 <= minute < 1440) { return false }
   outcome: Outcome = if ending == :finished { :finished(minute) } else { :abandoned(minute) }
   has_new_outcome(before, after, id, outcome)
+}
+
+// Whether the fleet is on its latest race, and is expected in less than five minutes from now.
+pub spec fn can_extend(gone: [Gone], id: Int, now: Int, winds: Winds) -> Bool {
+  (turn, at) = gone_place(gone, id) else return false
+  entry = gone[turn].start.entries[at]
+  not has_ended(entry)
+    and not has_gone_again(gone, turn, entry)
+    and has_finished(entry, gone[turn].gun, now + 4, winds)
+}
+
+// Whether that fleet is still racing for five minutes, and the rest of the record is as it was.
+pub spec fn is_extended(before: [Gone], after: [Gone], id: Int, now: Int) -> Bool {
+  0 <= now < 1440 and has_new_outcome(before, after, id, :still_racing(now + 5))
 }
 
 pub spec fn has_new_outcome(before: [Gone], after: [Gone], id: Int, outcome: Outcome) -> Bool {
