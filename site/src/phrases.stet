@@ -54,6 +54,8 @@ fn phrase(change: Change, slots: [Slot]) -> (Verb, Text) {
     :shorten(entry) => (:remove, "the last lap from {fleet_name(entry, slots)}")
     :mark_gone(asked, gun) =>
       (:mark, "{start_name(asked.start.id, slots)} as gone at {time_text(gun)}")
+    :mark_ended(asked, :resailed, minute) =>
+      (:mark, "{fleet_name(asked.entry.id, slots)} as abandoned at {time_text(minute)}, to resail")
     :mark_ended(asked, ending, minute) =>
       (:mark, "{fleet_name(asked.entry.id, slots)} as {ending.name} at {time_text(minute)}")
     :still_racing(entry) => (:mark, "{fleet_name(entry, slots)} as still racing")

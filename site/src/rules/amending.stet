@@ -39,7 +39,7 @@ pub fn amend(edit order: Order, amendment: Amendment) {
     :remove_lap(entry) => change_laps(edit order, entry, -1)
     :widen_gap(start) => change_gap(edit order, start, gap_step)
     :narrow_gap(start) => change_gap(edit order, start, -gap_step)
-    :add_fleet(race, fleet) => add_fleet(edit order, race, fleet)
+    :add_fleet(race, fleet) => add_fleet(edit order, race, fleet, usual_laps(fleet))
     :add_race => add_race(edit order)
     :remove_fleet(entry) => remove_fleet(edit order, entry)
     :remove_start(id) => remove_start(edit order, id)
@@ -62,14 +62,14 @@ fn change_gap(edit order: Order, id: Int, more: Int) {
 }
 
 // The fleet gets a start of its own, at the end of the race.
-fn add_fleet(edit order: Order, number: Int, fleet: Fleet) {
+pub fn add_fleet(edit order: Order, number: Int, fleet: Fleet, laps: Laps) {
   claim repeats_no_id(old order, order)
 
   position = order.race_position(number)
   order.refuse_closed_race(position)
 
   id = unused_id(order)
-  entry = Entry { id: id + 1, fleet, laps: usual_laps(fleet) }
+  entry = Entry { id: id + 1, fleet, laps }
   order.races[position].starts.push(Start { id, entries: [entry] })
 }
 
@@ -89,7 +89,7 @@ fn add_race(edit order: Order) {
     invariant order.races[last].number == number and order.races[last].starts.size == done
     invariant every at, start in order.races[last].starts { is_new_start(start, Fleet.all[at]) }
 
-    add_fleet(edit order, number, fleet)
+    add_fleet(edit order, number, fleet, usual_laps(fleet))
   }
 }
 

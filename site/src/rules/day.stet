@@ -1,6 +1,6 @@
 // An afternoon's racing. Other files can only read a Day, so every change comes through here.
 import json { Json }
-import ./amending { Amendment, amend }
+import ./amending { Amendment, add_fleet, amend }
 import ./clock { Minute, Soon, last_minute }
 import ./fleets { Fleet }
 import ./ids { repeats_an_id }
@@ -139,6 +139,7 @@ pub fn Day.after(self, change: Change, now: Minute) -> Day {
   if change is :move(_) | :amend(_) { draft.order.refuse_repeated_fleet() }
   if change is not :mark_gone(_, _) { draft.allow_for_warning(self, now) }
   if change is :amend(_) | :postpone { draft.refuse_overrun(@last_gun()) }
+  if change is :mark_ended(asked, :resailed, _) { draft.resail(asked, now) }
 
   draft
 }
@@ -256,6 +257,14 @@ fn Day.mark_gone(edit self, asked: Slot, gun: Int, now: Minute) {
 fn Day.mark_ended(edit self, asked: Sailing, ending: Ending, minute: Int, now: Minute) {
   if @next_slot() is some(next) { @hold = max(@hold, min(next.gun, now + interval_minutes)) }
   record_end(edit @order.gone, asked, ending, minute, now)
+}
+
+// Adds the fleet to its race again, just as "Add a fleet…" would, but with the laps that it had.
+fn Day.resail(edit self, sailing: Sailing, now: Minute) {
+  before = copy self
+  add_fleet(edit @order, sailing.race, sailing.entry.fleet, sailing.entry.laps)
+  @allow_for_warning(before, now)
+  @refuse_overrun(before.last_gun())
 }
 
 // A fleet that's racing can lose its last lap, until its leaders have begun that.

@@ -9,7 +9,8 @@ import ./wind { Winds }
 
 const still_racing_minutes = 5
 
-pub type Ending = finished | abandoned
+// A sailing that's resailed is abandoned, and its fleet gets another start.
+pub type Ending = finished | abandoned | resailed
 
 // Returns the turn of the entry's start, and the entry's position in that start.
 fn find_gone(gone: [Gone], id: Int) -> (Size, Size)? {

@@ -1,6 +1,8 @@
+import ./advice { preview }
 import ./afternoon { sample_day, usual_order }
 import ./day { Change, Day }
 import ./logbook { DeviceTime, Logbook }
+import ./samples { sketch }
 import ./wind { Wind }
 
 const fireballs = 121
@@ -130,4 +132,31 @@ test "Still racing is refused for a fleet that has ended, or started again" {
   abandoned = ended(day, fireballs, :abandoned, 810, 810)
   expect abandoned.after(late, 822) fails Refusal.was_abandoned(:fireballs, 810)
   expect after_guns(day, 1).after(late, 822) fails Refusal.started_again(:fireballs, 822)
+}
+
+test "a resail is a start of the fleet's own at the end of its race, with the laps that it had" {
+  shortened = sample_day().after(:shorten(111), 780)
+  expect sketch(ended(shortened, 111, :resailed, 780, 780).order)
+    == "1: S1 F2 L2+T1 O1 S1 | 2: S2+F2 L2+O1 T1 | 3: S2+L2 F2"
+}
+
+test "a resail gets its rest and its five minutes' warning, and can be resailed in its turn" {
+  (now, gun) = each((800, 810), (808, 813))
+  day = ended(racing_day(), lasers, :resailed, 800, now)
+  next = try day.next_slot()
+  expect next.gun == gun and next.start.fleets() == [:lasers]
+
+  again = ended(after_guns(day, 1), next.start.entries[0].id, :resailed, 815, 815)
+  expect sketch(again.order).starts_with("1: S2 F2 L2+T1 O1 L2 L2 |")
+  expect again.next_slot()?.gun == 825
+}
+
+test "a resail is refused if its start can't be added, though the race can still be abandoned" {
+  (day, now, refusal) = each(
+    (after_guns(racing_day(), 1), 822, Refusal.ahead_of_gone(822)),
+    (late_day(1330), 1350, Refusal.past_midnight),
+    (late_day(1405), 1438, Refusal.past_midnight),
+  )
+  expect preview(day, end_of(day, lasers, :resailed, now), now) == :refused(refusal)
+  expect ended(day, lasers, :abandoned, now, now) succeeds
 }

@@ -12,17 +12,20 @@ pub spec fn can_amend(amendment: Amendment, order: Order) -> Bool {
     :remove_lap(entry) => waiting_laps(order, entry) is some(laps) and laps > 1
     :widen_gap(start) => waiting_gap(order, start) is some(gap) and gap + 5 <= 30
     :narrow_gap(start) => waiting_gap(order, start) is some(gap) and gap >= 5
-    :add_fleet(number, _) => {
-      position = order.races.find_where(race => race.number == number) else return false
-      latest = order.gone.last() else return true
-      every later in order.races[position + 1..] { later.number != latest.race }
-    }
+    :add_fleet(number, _) => takes_starts(order, number)
     :add_race => true
     :remove_fleet(entry) => waiting_entry(order, entry) is not none
     :remove_start(id) => waiting_start(order, id) is not none
     :remove_race(number) => (any race in order.races { race.number == number })
       and every it in order.gone { it.race != number }
   }
+}
+
+// Whether the race is in the order, and no later one has begun.
+pub spec fn takes_starts(order: Order, number: Int) -> Bool {
+  position = order.races.find_where(race => race.number == number) else return false
+  latest = order.gone.last() else return true
+  every later in order.races[position + 1..] { later.number != latest.race }
 }
 
 spec fn waiting_laps(order: Order, entry: Int) -> Int? {
@@ -43,7 +46,7 @@ pub spec fn is_amended(amendment: Amendment, before: [Race], after: [Race]) -> B
     :remove_lap(entry) => are_laps_changed(before, after, entry, -1)
     :widen_gap(start) => is_gap_changed(before, after, start, 5)
     :narrow_gap(start) => is_gap_changed(before, after, start, -5)
-    :add_fleet(number, fleet) => is_fleet_added(before, after, number, fleet)
+    :add_fleet(number, fleet) => is_fleet_added(before, after, number, fleet, usual_laps(fleet))
     :add_race => is_race_added(before, after)
     :remove_fleet(entry) => {
       (from, at) = find_entry(before, entry) else return false
@@ -99,13 +102,19 @@ spec fn is_only_change(before: [Race], after: [Race], place: Place) -> Bool {
   }
 }
 
-pub spec fn is_fleet_added(before: [Race], after: [Race], number: Int, fleet: Fleet) -> Bool {
+pub spec fn is_fleet_added(
+  before: [Race],
+  after: [Race],
+  number: Int,
+  fleet: Fleet,
+  laps: Int,
+) -> Bool {
   position = before.find_where(race => race.number == number) else return false
   if not are_same_races(before, after) { return false }
   (was, starts) = (before[position].starts, after[position].starts)
   starts.size == was.size + 1
     and starts[..was.size] == was
-    and is_new_start(starts[was.size], fleet)
+    and is_own_start(starts[was.size], fleet, laps)
     and every at, race in before { at == position or after[at] == race }
 }
 
@@ -118,8 +127,13 @@ spec fn is_race_added(before: [Race], after: [Race]) -> Bool {
 }
 
 pub spec fn is_new_start(start: Start, fleet: Fleet) -> Bool {
+  is_own_start(start, fleet, usual_laps(fleet))
+}
+
+spec fn is_own_start(start: Start, fleet: Fleet, laps: Int) -> Bool {
   start.gap == 0
     and start.entries is [only]
     and only.fleet == fleet
-    and only.laps == usual_laps(fleet)
+    and only.laps == laps
+    and only.outcome is none
 }

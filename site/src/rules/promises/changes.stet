@@ -6,7 +6,7 @@ import ../order { Order }
 import ../outline { Gone }
 import ../timetable { Slot, is_soonest, lists_every_start }
 import ../wind { Winds, is_shifted }
-import ./amendments { can_amend, has_more_laps, is_amended }
+import ./amendments { can_amend, has_more_laps, is_amended, is_fleet_added, takes_starts }
 import ./moves { are_same_races, can_move, is_moved }
 import ./next { is_due, is_next, is_ready, next_is_waiting, next_race, next_start }
 import ./ends { can_end, can_extend, has_ended, is_ended, is_extended }
@@ -31,6 +31,7 @@ pub spec fn can_change(change: Change, day: Day, now: Int) -> Bool {
     :shorten(entry) => can_shorten(day.order.gone, entry, now, day.winds)
     :mark_gone(asked, gun) => is_next(day, asked) and is_due(day, gun) and gun <= now
     :mark_ended(asked, ending, minute) => can_end(day.order.gone, asked, ending, minute, now)
+      and (ending != :resailed or takes_starts(day.order, asked.race))
     :still_racing(entry) => can_extend(day.order.gone, entry, now, day.winds)
   }
 }
@@ -81,7 +82,8 @@ pub spec fn would_pass_midnight(change: Change, day: Day, now: Int) -> Bool {
   opaque
   match change {
     :move(_) => now + 5 > last_minute
-    :amend(_) => now + 5 > last_minute or would_overrun(change, day, now)
+    :amend(_) | :mark_ended(_, :resailed, _) =>
+      now + 5 > last_minute or would_overrun(change, day, now)
     :postpone =>
       now + 5 > last_minute or not is_due(day, last_minute - 5) or would_overrun(change, day, now)
     else => false
@@ -132,8 +134,14 @@ pub spec fn is_changed(change: Change, before: Day, after: Day, now: Int) -> Boo
         }
       :shorten(entry) => order.races == was.races and is_shortened(was.gone, order.gone, entry)
       :mark_gone(asked, gun) => is_fired(before, after, asked, gun)
-      :mark_ended(asked, ending, minute) =>
-        order.races == was.races and is_ended(was.gone, order.gone, asked.entry.id, ending, minute)
+      :mark_ended(asked, ending, minute) => is_ended(
+        was.gone, order.gone, asked.entry.id, ending, minute,
+      )
+        and if ending == :resailed {
+          is_fleet_added(was.races, order.races, asked.race, asked.entry.fleet, asked.entry.laps)
+        } else {
+          order.races == was.races
+        }
       :still_racing(entry) =>
         order.races == was.races and is_extended(was.gone, order.gone, entry, now)
     }
@@ -154,7 +162,9 @@ pub spec fn is_retimed(change: Change, before: Day, after: Day, now: Int) -> Boo
     }
     :mark_gone(_, _) => after.hold == before.hold
     // The next gun is held until its old time or five minutes from now, whichever comes first.
-    :mark_ended(_, _, _) => before.hold <= after.hold <= max(before.hold, now + 5)
+    :mark_ended(_, :finished | :abandoned, _) => before.hold
+        <= after.hold
+        <= max(before.hold, now + 5)
       and every minute: Int {
         if is_due(before, minute) { minute >= after.hold }
       }
