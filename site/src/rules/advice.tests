@@ -1,4 +1,5 @@
 import ./afternoon { sample_day }
+import ./outcomes { ended, racing_day }
 import ./wind { Wind }
 
 expect outlook_of(sample_day(), 780) == Outlook { warnings: 4, finish: 15 * 60 + 12 }
@@ -34,4 +35,16 @@ test "a meeting counts through its own minute, and after that until both fleets 
   expect preview(day, :amend(:remove_lap(311)), 808) is :allowed(outlook) and outlook.warnings == 3
   expect not suggestions(day, 808).has(:amend(:remove_lap(311)))
   expect suggestions(day, 808).has(:amend(:remove_lap(321)))
+}
+
+test "a sailing that has ended has no meeting left, even with a fleet that's waiting" {
+  var day = sample_day()
+  day.apply(:mark_gone(try day.next_slot(), 785), 785)
+  expect outlook_of(day, 786).warnings == 4
+  expect outlook_of(ended(day, 121, :abandoned, 786, 786), 786).warnings == 2
+}
+
+test "nothing is suggested for a sailing that has ended" {
+  expect suggestions(racing_day(), 795).has(:shorten(121))
+  expect not suggestions(ended(racing_day(), 121, :finished, 795, 795), 795).has(:shorten(121))
 }

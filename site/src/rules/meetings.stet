@@ -1,4 +1,5 @@
 // Finds where one fleet is likely to reach a mark amid another.
+import ./clock { Minute }
 import ./course { Mark, cables_to }
 import ./fleets { Fleet }
 import ./outline { Entry }
@@ -7,14 +8,22 @@ import ./promises/warnings {
   is_rest_of, listed, is_rounding, is_rounding_of, meet, outings_of, warns_of_every_meeting,
 }
 import ./sailing { Passage, sails_onward, tail_is_behind }
-import ./timetable { Slot, has_finished }
+import ./timetable { Slot, is_round }
 import ./wind { Winds }
 
 part proofs/meetings
 
 // A fleet is at a mark from the second that its leaders get there until its last boat does.
-// `is_gone` says whether its start has gone.
-pub data Rounding { entry: Int, fleet: Fleet, is_gone: Bool, mark: Mark, from: Int, until: Int }
+// `is_gone` says whether its start has gone, and `ended_at` is any recorded end of its race.
+pub data Rounding {
+  entry: Int,
+  fleet: Fleet,
+  is_gone: Bool,
+  ended_at: Minute? = none,
+  mark: Mark,
+  from: Int,
+  until: Int,
+}
 
 // The leaders of `arriving` reach the mark while `amid` is still going round it.
 pub data Meeting { arriving: Rounding, amid: Rounding }
@@ -22,10 +31,12 @@ pub data Meeting { arriving: Rounding, amid: Rounding }
 // All the meetings of one fleet's race with another's, which together get one sentence.
 pub data Warning { first: Meeting, later: List<Meeting> }
 
-// Until both starts have gone, the times can still change, whatever the clock reads.
+// Until both starts have gone, the times can still change, whatever the clock reads. But nothing
+// is still to come for a sailing that has ended.
 pub fn has_passed(arriving: Rounding, other: Rounding, now: Int) -> Bool {
   claim result == is_past(arriving, other, now)
 
+  if arriving.ended_at is not none or other.ended_at is not none { return true }
   arriving.is_gone and other.is_gone and arriving.from < now * 60
 }
 
@@ -33,6 +44,11 @@ pub fn Meeting.second(self) -> Int { @arriving.from }
 
 pub fn Meeting.is_during(self, minute: Int) -> Bool {
   @second() / 60 <= minute <= min(@arriving.until, @amid.until) / 60
+}
+
+// Whether either fleet's race has a recorded end before this second.
+pub fn Meeting.is_cut_off(self, second: Int) -> Bool {
+  [@arriving, @amid].any(it => it.ended_at is some(minute) and minute * 60 < second)
 }
 
 pub fn Warning.meetings(self) -> List<Meeting> { [@first] + @later }
@@ -85,7 +101,7 @@ pub data Outing { entry: Entry, gun: Int, is_gone: Bool }
 
 fn Outing.passage(self) -> Passage { Passage { fleet: @entry.fleet, gun: @gun } }
 
-// One fleet's way round the course, with the minute of its finish.
+// One fleet's way round the course, with the minute of its reckoned finish.
 pub data Track { outing: Outing, finish: Int, roundings: List<Rounding> }
 
 fn rounding_of(outing: Outing, mark: Mark, lap: Int, winds: Winds) -> Rounding {
@@ -95,7 +111,7 @@ fn rounding_of(outing: Outing, mark: Mark, lap: Int, winds: Winds) -> Rounding {
     is_rounding_of(result, outing, winds)
   claim result.from > outing.gun * 60
   claim every minute: Int {
-    if has_finished(outing.entry, outing.gun, minute, winds) { result.until <= minute * 60 }
+    if is_round(outing.entry, outing.gun, minute, winds) { result.until <= minute * 60 }
   }
 
   fleet = outing.entry.fleet
@@ -114,19 +130,27 @@ fn rounding_of(outing: Outing, mark: Mark, lap: Int, winds: Winds) -> Rounding {
 
   // It rounds every mark before it finishes.
   prove every minute: Int {
-    if has_finished(outing.entry, outing.gun, minute, winds) { until <= minute * 60 }
+    if is_round(outing.entry, outing.gun, minute, winds) { until <= minute * 60 }
   } by {
     sails_onward(fleet, :tail, outing.gun, minute * 60, until - 1, winds)
   }
 
-  Rounding { entry: outing.entry.id, fleet, is_gone: outing.is_gone, mark, from, until }
+  Rounding {
+    entry: outing.entry.id,
+    fleet,
+    is_gone: outing.is_gone,
+    ended_at: outing.entry.ended_at(),
+    mark,
+    from,
+    until,
+  }
 }
 
 fn track_of(outing: Outing, winds: Winds) -> Track {
   claim result.outing == outing, is_complete(result, winds)
 
   finish = outing.passage().lap_end(:tail, outing.entry.laps, winds)
-  prove has_finished(outing.entry, outing.gun, finish, winds)
+  prove is_round(outing.entry, outing.gun, finish, winds)
   var roundings = List<Rounding>()
   for lap in 1..outing.entry.laps + 1 {
     invariant every it in roundings {

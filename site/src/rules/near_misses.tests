@@ -1,7 +1,7 @@
 import ./course { Mark }
 import ./fleets { Boats, Fleet }
 import ./meetings { find_warnings, warnings_left }
-import ./outline { Entry, Laps, Start }
+import ./outline { Entry, Laps, Outcome, Start }
 import ./wind { Wind }
 
 test "a miss is near from 1 second to 60, and is past after its own minute" {
@@ -15,11 +15,16 @@ test "a miss is near from 1 second to 60, and is past after its own minute" {
 
 type Delay = Int where 0 <= it <= 20
 
-data Trip { fleet: Fleet, laps: Laps, is_gone: Bool }
+data Trip { fleet: Fleet, laps: Laps, is_gone: Bool, outcome: Outcome? }
 
 fn Trip.slot(self, id: Int, gun: Int) -> Slot {
-  start = Start { id: 0, entries: [Entry { id, fleet: @fleet, laps: @laps }] }
+  outcome = if @is_gone { @outcome } else { none }
+  start = Start { id: 0, entries: [Entry { id, fleet: @fleet, laps: @laps, outcome }] }
   Slot { race: 1, start, gun, is_gone: @is_gone }
+}
+
+fn Trip.has_ended(self) -> Bool {
+  @is_gone and @outcome is some(:finished(_)) | some(:abandoned(_))
 }
 
 // Sails a second at a time, and notes when these boats come to the mark on each lap.
@@ -65,7 +70,12 @@ test "at each minute, the sentences are about what the watchers have yet to see"
   var winds = Winds(wind)
   winds.shift(shift.0, shift.1)
   slots = [first.slot(1, 0), second.slot(2, delay)]
-  (meetings, misses) = sightings(slots[0], slots[1], winds)
+  (meetings, misses) = if first.has_ended() or second.has_ended() {
+    (List<Int>(), List<Int>())
+  } else {
+    sightings(slots[0], slots[1], winds)
+  }
+
   warnings = find_warnings(slots, winds)
 
   for now in 0..=slots[0].finish(winds) {

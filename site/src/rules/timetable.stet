@@ -13,14 +13,18 @@ pub data Slot { race: Int, start: Start, gun: Int, is_gone: Bool }
 
 pub fn Slot.passage(self, entry: Entry) -> Passage { Passage { fleet: entry.fleet, gun: @gun } }
 
-// A fleet has finished at the time that was recorded. Without one, that's when its last boat has
-// sailed every lap, of 12 cables each, and any time that Still racing gave it is up.
+// Whether the fleet's last boat is reckoned to have sailed every lap, of 12 cables each.
+pub spec fn is_round(entry: Entry, gun: Int, minute: Int, winds: Winds) -> Bool {
+  sailed(entry.fleet, :tail, gun, minute * 60, winds) >= entry.laps * 12 * 36_000
+}
+
+// A fleet has finished at the time that was recorded. Without one, that's when its last boat is
+// round, and any time that Still racing gave it is up.
 pub spec fn has_finished(entry: Entry, gun: Int, minute: Int, winds: Winds) -> Bool {
-  is_round = sailed(entry.fleet, :tail, gun, minute * 60, winds) >= entry.laps * 12 * 36_000
   match entry.outcome {
     some(:finished(at)) | some(:abandoned(at)) => minute >= at
-    some(:still_racing(until)) => is_round and minute >= until
-    none => is_round
+    some(:still_racing(until)) => is_round(entry, gun, minute, winds) and minute >= until
+    none => is_round(entry, gun, minute, winds)
   }
 }
 

@@ -70,9 +70,12 @@ pub spec fn is_in_order(meetings: [Meeting]) -> Bool {
   }
 }
 
-// Whether both fleets' starts have gone, and the clock reads later than the minute of arrival.
+// Whether either sailing has ended, or else both fleets' starts have gone and the clock reads later
+// than the minute of arrival.
 pub spec fn is_past(arriving: Rounding, other: Rounding, now: Int) -> Bool {
-  arriving.is_gone and other.is_gone and now > arriving.from.floor_div(60)
+  arriving.ended_at is not none
+    or other.ended_at is not none
+    or (arriving.is_gone and other.is_gone and now > arriving.from.floor_div(60))
 }
 
 // Whether `rest` has just those of the warning's meetings that aren't past, in the same order.
@@ -108,6 +111,7 @@ pub spec fn is_arrival(meeting: Meeting, arriving: Outing, amid: Outing, winds: 
 pub spec fn is_rounding_of(rounding: Rounding, outing: Outing, winds: Winds) -> Bool {
   (rounding.entry, rounding.fleet) == (outing.entry.id, outing.entry.fleet)
     and rounding.is_gone == outing.is_gone
+    and rounding.ended_at == outing.entry.ended_at()
     and rounding.from <= rounding.until
     and any lap in 1..=outing.entry.laps { is_on_lap(rounding, outing, lap, winds) }
 }
