@@ -1,10 +1,10 @@
 // Gone's question. It's a dialog of its own, since `dialog.confirm` has no room to set a time.
-import icons { Icon }
 import widgets/dialog
 import ./desk
 import ./phrases { fleets_text }
 import ./rules/clock { time_text }
 import ./rules/timetable { Slot }
+import ./time_setter { TimeSetter }
 
 type State = asking(slot: Slot, gun: Int) | agreed(gun: Int) | declined
 
@@ -28,23 +28,12 @@ pub view GunQuestion() {
   >
     <h2>{question}</h2>
     if slot.gun < desk.now {
-      <div class="gun-time" role="group" aria-label="The gun's time">
-        <button
-          aria-label="1 min earlier"
-          disabled={gun <= slot.gun}
-          on.click={@state = :asking(slot, gun - 1)}
-        >
-          <Icon name={icons.minus}/>"1 min"
-        </button>
-        <output>{time_text(gun)}</output>
-        <button
-          aria-label="1 min later"
-          disabled={gun >= desk.now}
-          on.click={@state = :asking(slot, gun + 1)}
-        >
-          <Icon name={icons.plus}/>"1 min"
-        </button>
-      </div>
+      <TimeSetter
+        label="The gun's time"
+        minute={gun}
+        earliest={slot.gun}
+        on.set={@state = :asking(slot, value)}
+      />
     }
     <p>
       "The start's time and fleets will be fixed for the rest of the day. This can't be undone."
