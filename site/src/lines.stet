@@ -1,7 +1,7 @@
 // The day as the outline shows it, with a line for each race, start, fleet and lap.
 import ./rules/day { Day }
 import ./rules/fleets { Fleet }
-import ./rules/outline { Entry, Race }
+import ./rules/outline { Entry, Outcome, Race }
 import ./rules/timetable { Slot, resting_fleet }
 import ./rules/wind { Winds }
 
@@ -16,7 +16,8 @@ pub fn Branch.id(self) -> Text {
   }
 }
 
-// `span` has the minutes of the branch's start and finish, which an empty race lacks.
+// `span` has the minutes of the branch's start and finish, which an empty race lacks, as do the
+// laps of a sailing that has ended.
 pub data Line {
   branch: Branch,
   parent: Branch? = none,
@@ -25,6 +26,7 @@ pub data Line {
   span: (Int, Int)?,
   fleet: Fleet? = none,
   is_gone: Bool = false,
+  outcome: Outcome? = none,
 }
 
 pub fn lines_of(day: Day) -> List<Line> {
@@ -76,7 +78,6 @@ fn reason_for_wait(slots: [Slot], at: Size, winds: Winds) -> Text {
   reasons.join(", ")
 }
 
-// A lap runs from when the leaders begin it until the last boat ends it, so laps overlap a little.
 fn fleet_lines(slot: Slot, entry: Entry, winds: Winds) -> List<Line> {
   var lines: List<Line> = [
     Line {
@@ -86,21 +87,29 @@ fn fleet_lines(slot: Slot, entry: Entry, winds: Winds) -> List<Line> {
       note: entry.laps.with_noun("lap", "laps"),
       span: (slot.gun, slot.finish_of(entry, winds)),
       fleet: entry.fleet,
+      outcome: entry.outcome,
     },
   ]
 
-  passage = slot.passage(entry)
   for lap in 1..=entry.laps {
-    span = (passage.lap_end(:leaders, lap - 1, winds), passage.lap_end(:tail, lap, winds))
     lines.push(Line {
       branch: :lap(entry.id, lap),
       parent: :fleet(entry.id),
       title: "Lap {lap}",
-      span,
+      span: lap_span(slot, entry, lap, winds),
     })
   }
 
   lines
+}
+
+// A lap runs from when the leaders begin it until the last boat ends it, so laps overlap a little.
+fn lap_span(slot: Slot, entry: Entry, lap: Int, winds: Winds) -> (Int, Int)? {
+  if entry.ended_at() is not none { return none }
+
+  passage = slot.passage(entry)
+  until = if lap == entry.laps { slot.finish_of(entry, winds) } else { passage.lap_end(:tail, lap, winds) }
+  (passage.lap_end(:leaders, lap - 1, winds), until)
 }
 
 // Names a branch by the way down to it, or returns none if it's no longer in the outline.

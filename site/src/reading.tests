@@ -1,5 +1,14 @@
 // Ways for page tests to read and work the outline.
+import json
 import test_tabs { BrowserTab, css }
+import ./rules/clock { Minute }
+import ./rules/day { Day }
+import ./rules/logbook { Logbook }
+
+pub fn load(tab: BrowserTab, day: Day, now: Minute) {
+  tab.store(:unsent, "race-day", json.encode(Logbook(day, :practice(now))))
+  tab.reload()
+}
 
 pub fn line(tab: BrowserTab, branch: Str) -> Text {
   tab.texts(css("[data-branch={branch}] > span")).join(" ")

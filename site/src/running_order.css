@@ -42,7 +42,7 @@
 .depth-2 .times b, .depth-3 b { font-weight: 400; }
 .depth-3 { color: var(--soft-ink); font-size: 1rem; }
 
-.gone {
+.gone, .ended {
   display: inline-flex;
   align-items: center;
   gap: 0.3rem;
@@ -53,6 +53,9 @@
   font-size: 0.875rem;
   font-weight: 700;
 }
+
+.ended { background: #0b6b42; }
+.abandoned { background: var(--caution); }
 
 .meeting, .near-miss { grid-column: 1 / -1; margin: 0.1rem 0 0.2rem; font: var(--warning-font); }
 .meeting { color: var(--caution); }

@@ -64,6 +64,10 @@ view BranchLine(line: Line, is_closed: Bool) {
       if line.is_gone {
         " " <span class="gone"><Icon name={icons.lock}/>"Gone"</span>
       }
+      if line.outcome is some(:finished(_)) { " " <span class="ended">"Finished"</span> }
+      if line.outcome is some(:abandoned(_)) {
+        " " <span class="ended abandoned">"Abandoned"</span>
+      }
       if not line.note.is_empty() { " " <small>{line.note}</small> }
     </span>
     if line.span is some((from, until)) {

@@ -1,5 +1,6 @@
 import test_tabs { BrowserTab, css, open_tab }
-import ./reading { choose, clock_face, close, fire_guns, put_clock_on, sentences }
+import ./reading { choose, clock_face, close, fire_guns, line, load, put_clock_on, sentences }
+import ./rules/outcomes { Ending, ended, racing_day }
 
 with test_tabs
 
@@ -83,4 +84,25 @@ test "a pair's near miss gets a sentence once their meetings are past" {
   expect under(tab, "fleet-221")
     == ["The Lasers may reach the leeward mark just behind the Fireballs at 14:06."]
   expect tab.is_visible("2 warnings")
+}
+
+test "a sailing that has ended says how, its start and race follow it, and its laps have no times" {
+  (ending, word) = each((Ending.finished, "Finished"), (Ending.abandoned, "Abandoned"))
+  tab = open_tab("/")
+  load(tab, ended(racing_day(), 131, ending, 832, 835), 835)
+  choose(tab, "fleet-131")
+  expect line(tab, "fleet-131") == "Lasers {word} 2 laps 13:10 – 13:52"
+  expect line(tab, "lap-131-1") == "Lap 1" and line(tab, "lap-131-2") == "Lap 2"
+  expect line(tab, "start-130") == "Start 3 Gone 13:10 – 13:52"
+  expect line(tab, "race-1") == "Race 1 4 starts 13:00 – 13:52"
+  expect line(tab, "start-220") == "Start 2 after the Lasers rest 14:02 – 14:36"
+}
+
+test "the last lap of a fleet that's still racing ends when the fleet is expected" {
+  tab = open_tab("/")
+  load(tab, racing_day().after(:still_racing(131), 825), 825)
+  choose(tab, "fleet-131")
+  expect line(tab, "fleet-131") == "Lasers 2 laps 13:10 – 13:50"
+  expect line(tab, "lap-131-1") == "Lap 1 13:10 – 13:27"
+  expect line(tab, "lap-131-2") == "Lap 2 13:25 – 13:50"
 }

@@ -44,6 +44,14 @@ data Progress { slot: Slot, entry: Entry, leaders: F64, tail: F64 }
 
 fn Progress.length(self) -> F64 { F64(@entry.laps * lap_cables) }
 
+fn Progress.is_over(self, second: Int, winds: Winds) -> Bool {
+  if @entry.outcome is none {
+    @tail >= @length()
+  } else {
+    second >= @slot.finish_of(@entry, winds) * 60
+  }
+}
+
 fn progress_of(fleet: Fleet, slots: [Slot], second: Int, winds: Winds) -> Progress? {
   slot = try slots.last_where(it => it.gun * 60 <= second and it.start.fleets().has(fleet))
   entry = try slot.start.entries.first_where(it => it.fleet == fleet)
@@ -56,6 +64,11 @@ fn progress_of(fleet: Fleet, slots: [Slot], second: Int, winds: Winds) -> Progre
 // A few boats stand for the fleet, evenly spread from its tail to its leaders.
 pub fn boats_of(fleet: Fleet, slots: [Slot], second: Int, winds: Winds) -> List<Boat> {
   progress = progress_of(fleet, slots, second, winds) else return []
+  if progress.is_over(second, winds) { return [] }
+
+  // A fleet that's later than reckoned has a last boat still to cross the line.
+  if progress.tail >= progress.length() { return [boat_at(progress.length() - 0.25)] }
+
   spacing = (progress.leaders - progress.tail) / F64(boats_per_fleet - 1)
   distances = List.filled_by(boats_per_fleet, at => progress.tail + spacing * F64(at))
   distances.filter(cables => cables < progress.length()).map(boat_at)
@@ -64,7 +77,7 @@ pub fn boats_of(fleet: Fleet, slots: [Slot], second: Int, winds: Winds) -> List<
 // Says what a fleet is doing, going by its leaders.
 pub fn whereabouts(fleet: Fleet, slots: [Slot], second: Int, winds: Winds) -> Text {
   progress = progress_of(fleet, slots, second, winds) else return "not started"
-  if progress.tail >= progress.length() {
+  if progress.is_over(second, winds) {
     rested = progress.slot.finish_of(progress.entry, winds) + rest_minutes
     return if second < rested * 60 { "resting" } else { "rested" }
   }

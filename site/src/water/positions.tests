@@ -1,4 +1,5 @@
 import ../rules/afternoon { sample_day }
+import ../rules/outcomes { ended }
 
 test "the Skiffs wait, race, finish and rest" {
   day = sample_day()
@@ -9,6 +10,20 @@ test "the Skiffs wait, race, finish and rest" {
   ]
   counts = minutes.map(minute => boats_of(:skiffs, day.slots(), minute * 60, day.winds).size)
   expect counts == [0, 5, 5, 5, 5, 3, 0, 0]
+}
+
+test "the Skiffs are on the course until the end that she recorded, early or late" {
+  (day, end, doing, boats) = each(
+    (ended(sample_day(), 111, :abandoned, 785, 820), 785, "lap 1, to wing", 5),
+    (ended(sample_day(), 111, :finished, 795, 820), 795, "lap 2, to wing", 5),
+    (ended(sample_day(), 111, :finished, 810, 820), 810, "finishing", 1),
+    (sample_day().after(:still_racing(111), 805), 810, "finishing", 1),
+  )
+  seconds = [end * 60 - 1, end * 60, end * 60 + 599, end * 60 + 600]
+  expect seconds.map(second => whereabouts(:skiffs, day.slots(), second, day.winds))
+    == [doing, "resting", "resting", "rested"]
+  expect seconds.map(second => boats_of(:skiffs, day.slots(), second, day.winds).size)
+    == [boats, 0, 0, 0]
 }
 
 test "halfway down the first reach is halfway between its marks, on any lap" {

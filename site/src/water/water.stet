@@ -35,7 +35,7 @@ pub view Water() {
   }
 
   live second = @asked else @featured?.second() else (desk.now * 60)
-  live current = @meetings.filter(it => it.is_during(@second / 60))
+  live current = @meetings.filter(it => it.is_during(@second / 60) and not it.is_cut_off(@second))
 
   fn look_at(wanted: Int) {
     @asked = wanted

@@ -1,5 +1,6 @@
 import test_tabs { BrowserTab, css, open_tab, wait }
-import ../reading { choose, fire_guns, put_clock_on }
+import ../reading { choose, fire_guns, load, put_clock_on }
+import ../rules/outcomes { Ending, ended, racing_day }
 
 with test_tabs
 
@@ -84,4 +85,26 @@ test "the timeline keeps past meetings, and the map shows a chosen fleet's first
   put_clock_on(tab, 20)
   choose(tab, "fleet-321")
   expect tab.count(css(".tie")) == 7 and shown_time(tab) == "15:05"
+}
+
+test "the timeline ends a race when she said, and has none of its meetings after that" {
+  tab = open_tab("/")
+  load(tab, ended(racing_day(), 132, each(Ending.finished, Ending.abandoned), 806, 806), 806)
+  expect tab.attribute(css(".lane.toppers .bar:nth-child(2)"), "style")
+    == "left: 7.04%; width: 11.26%;"
+  expect tab.attribute(css(".lane.toppers .rest:first-child"), "style")
+    == "left: 18.3%; width: 7.04%;"
+  expect tab.count(css(".tie")) == 6 and shown_time(tab) == "13:59"
+
+  tab.type("Time shown on the course", "807")
+  expect tab.count(css(".crowded")) == 0 and tab.count(css(".boats.toppers g")) == 0
+}
+
+test "a meeting from before the end stays on the timeline, and is on the course only until then" {
+  // The Fireballs are amid the Toppers from 13:27 into 13:28.
+  (end, crowded) = each((807, 0), (809, 1))
+  tab = open_tab("/")
+  load(tab, ended(racing_day(), 132, :abandoned, end, 810), 810)
+  tab.type("Time shown on the course", "808")
+  expect tab.count(css(".tie")) == 7 and tab.count(css(".crowded")) == crowded
 }
