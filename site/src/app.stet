@@ -1,6 +1,7 @@
 import widgets/dialog
 import ./desk
 import ./dock { Dock }
+import ./end_question { EndQuestion, ask_when_ended }
 import ./gun_question { GunQuestion, ask_when_gone }
 import ./masthead { Masthead }
 import ./new_afternoon
@@ -18,6 +19,13 @@ claim never uses desk.begin except [new_afternoon.NewAfternoon]
 claim before desk.save(step) {
   if step is :change(:mark_gone(slot, gun)) {
     any ask_when_gone(asked) returned agreed { asked == slot and agreed == gun }
+  }
+}
+
+// Likewise, an end is recorded only for the sailing that she was asked about, and as she answered.
+claim before desk.save(step) {
+  if step is :change(:mark_ended(sailing, ending, minute)) {
+    any ask_when_ended(asked) returned agreed { asked == sailing and agreed == some((ending, minute)) }
   }
 }
 
@@ -42,6 +50,7 @@ view Page() {
     </main>
     <div class="moves"><Dock/></div>
     <GunQuestion/>
+    <EndQuestion/>
     <dialog.ConfirmDialog/>
   </div>
 }

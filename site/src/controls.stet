@@ -3,6 +3,8 @@ import ./lines { Branch }
 import ./menus { Menu }
 import ./rules/advice { longer_wait }
 import ./rules/day { Change, Day }
+import ./rules/outcomes { Ending, find_sailing }
+import ./rules/outline { Sailing }
 
 pub table Button | label: Str {
   earlier        | "Earlier"
@@ -18,9 +20,12 @@ pub table Button | label: Str {
   hasten         | "Wait 5 less"
   add_race       | "Add a race"
   remove         | "Remove"
+  finished       | "Finished"
+  still_racing   | "Still racing"
+  abandon        | "Abandon"
 }
 
-pub type Press = make(Change) | ask(Menu)
+pub type Press = make(Change) | ask(Menu) | end(Sailing, Ending)
 pub data Control { key button: Button, press: Press }
 
 pub fn controls_for(branch: Branch, day: Day) -> List<Control> {
@@ -57,13 +62,26 @@ fn start_controls(id: Int, day: Day) -> List<Control> {
 }
 
 fn fleet_controls(id: Int, day: Day) -> List<Control> {
-  has_gone = day.order.gone.any(it => it.start.entries.any(entry => entry.id == id))
+  if find_sailing(day.order.gone, id) is some(sailing) { return sailing_controls(sailing) }
+
   [
     makes(:earlier_start, :move(:fleet(id, :earlier))),
     makes(:later_start, :move(:fleet(id, :later))),
     asks(:shift, :shift(id)),
-    makes(:remove_lap, if has_gone { :shorten(id) } else { :amend(:remove_lap(id)) }),
+    makes(:remove_lap, :amend(:remove_lap(id))),
     makes(:add_lap, :amend(:add_lap(id))),
     makes(:remove, :amend(:remove_fleet(id))),
+  ]
+}
+
+fn sailing_controls(sailing: Sailing) -> List<Control> {
+  id = sailing.entry.id
+  [
+    makes(:earlier_start, :move(:fleet(id, :earlier))),
+    makes(:later_start, :move(:fleet(id, :later))),
+    Control { button: :finished, press: :end(sailing, :finished) },
+    makes(:remove_lap, :shorten(id)),
+    makes(:still_racing, :still_racing(id)),
+    Control { button: :abandon, press: :end(sailing, :abandoned) },
   ]
 }

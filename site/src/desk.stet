@@ -4,13 +4,15 @@ import storage
 import extra/undo
 import ./lines { Branch, branches_within, lines_of }
 import ./phrases { report_text, undo_text }
-import ./rules/advice { outlook_of }
+import ./rules/advice { Preview, likely_end, outlook_of, preview }
 import ./rules/afternoon { rewound, sample_day, usual_first_gun, usual_order }
 import ./rules/clock { Minute }
 import ./rules/day { Change, Day }
 import ./rules/logbook { DeviceTime, Logbook, Step, Timepiece, Undoable }
 import ./rules/meetings { find_warnings, warnings_left }
 import ./rules/near_misses { find_near_misses }
+import ./rules/outcomes { Ending, find_sailing }
+import ./rules/outline { Sailing }
 import ./rules/promises/record
 import ./rules/refusal { Refusal }
 import ./rules/timetable { Slot }
@@ -89,12 +91,35 @@ fn save(step: Step) {
 }
 
 pub fn make(change: Change) {
-  require change is not :mark_gone(_, _)
+  require change is not :mark_gone(_, _) | :mark_ended(_, _, _)
 
   make_and_report(change)
 }
 
 pub fn mark_gone(asked: Slot, gun: Int) { make_and_report(:mark_gone(asked, gun)) }
+
+pub fn mark_ended(asked: Sailing, ending: Ending, minute: Int) {
+  make_and_report(:mark_ended(asked, ending, minute))
+}
+
+pub fn foresee(change: Change) -> Preview {
+  if @saved.value.is_too_late_for(change, @device) { return :refused(:afternoon_over) }
+  preview(@day, change, @now)
+}
+
+// Returns the sailing to ask about. If no time would do for it, this says why, and returns none.
+pub fn sailing_to_end(entry: Int, ending: Ending) -> Sailing? {
+  @saved.read_again()
+  @device = read_device()
+  sailing = find_sailing(@day.order.gone, entry) else {
+    @notice = :refused(:missing)
+    return none
+  }
+
+  :refused(refusal) = foresee(likely_end(sailing, ending, @now)) else return sailing
+  @notice = :refused(refusal)
+  none
+}
 
 pub fn choose_wind(chosen: Wind) {
   @saved.read_again()

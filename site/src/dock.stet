@@ -5,9 +5,11 @@ import ./chooser { Chooser }
 import ./controls { Button, Control, controls_for }
 import ./desk
 import ./effect { Effect }
+import ./end_question { ask_when_ended }
 import ./lines { path_to }
-import ./rules/advice { preview }
+import ./rules/advice { likely_end }
 import ./rules/clock { time_text }
+import ./rules/outcomes { Ending }
 
 action undo_or_ask() {
   skip if running
@@ -18,6 +20,14 @@ action undo_or_ask() {
   if await dialog.confirm(question, detail: detail, accept: "Yes, undo", decline: "Keep it") {
     _ = desk.undo_last(has_yes: true)
   }
+}
+
+action ask_to_mark_ended(entry: Int, ending: Ending) {
+  skip if running
+
+  sailing = desk.sailing_to_end(entry, ending) else return
+  (agreed, minute) = await ask_when_ended(sailing, ending) else return
+  desk.mark_ended(sailing, agreed, minute)
 }
 
 pub view Dock() {
@@ -53,17 +63,25 @@ pub view Dock() {
 // A move that would be refused can still be pressed, since that's how to learn why.
 view MoveButton(control: Control) {
   var is_asking = false
-  live outcome = if control.press is :make(change) {
-    preview(desk.day, change, desk.now)
-  } else {
-    none
+  live outcome = match control.press {
+    :make(change) => some(desk.foresee(change))
+    :end(sailing, ending) => some(desk.foresee(likely_end(sailing, ending, desk.now)))
+    :ask(_) => none
+  }
+
+  fn press() {
+    match control.press {
+      :make(change) => desk.make(change)
+      :end(sailing, ending) => ask_to_mark_ended(sailing.entry.id, ending)
+      :ask(_) => @is_asking = true
+    }
   }
 
   <button
     class="move"
     class.blocked={@outcome is some(:refused(_))}
     data-button={control.button.name}
-    on.click={if control.press is :make(change) { desk.make(change) } else { @is_asking = true }}
+    on.click={press()}
   >
     <ButtonIcon button={control.button}/>
     <span>{control.button.label}</span>
@@ -86,6 +104,9 @@ view ButtonIcon(button: Button) {
     :delay => icons.clock_arrow_down
     :hasten => icons.clock_arrow_up
     :remove => icons.x
+    :finished => icons.flag
+    :still_racing => icons.hourglass
+    :abandon => icons.flag_off
   }
 
   <Icon name={icon}/>

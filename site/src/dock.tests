@@ -68,9 +68,11 @@ test "for the next start, a longer wait is a postponement, which can be taken ba
 test "a refused move explains itself and disturbs nothing" {
   attempts = [
     ("start-110", "later", "The 13:00 start has gone, so its time and fleets are fixed."),
-    ("fleet-111", "remove", "The 13:00 start has gone, so its time and fleets are fixed."),
+    ("fleet-111", "later_start", "The 13:00 start has gone, so its time and fleets are fixed."),
     ("fleet-121", "earlier_start", "The 13:00 start has gone, so its time and fleets are fixed."),
     ("start-120", "earlier", "Nothing can go ahead of the 13:00 start, which has gone."),
+    ("fleet-111", "finished", "The Skiffs only started at 13:00."),
+    ("fleet-111", "still_racing", "The Skiffs aren't expected until 13:23."),
     ("race-2", "earlier", "Race 1 has begun, so it keeps its place."),
     ("start-140", "later", "The Optimists would sail Race 2 twice."),
     ("fleet-141", "remove_lap", "The Optimists have only one lap, and a race needs at least that."),

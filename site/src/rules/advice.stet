@@ -2,7 +2,8 @@
 import ./clock { Minute }
 import ./day { Change, Day }
 import ./meetings { find_warnings, warnings_left }
-import ./outline { Race }
+import ./outcomes { Ending }
+import ./outline { Race, Sailing }
 import ./refusal { Refusal }
 
 // What matters about a day at a glance. `finish` is when its last boat is in.
@@ -26,6 +27,11 @@ pub fn preview(day: Day, change: Change, now: Minute) -> Preview {
 // To delay the next start is to postpone. Any other waits longer after the start before it.
 pub fn longer_wait(start: Int, day: Day) -> Change {
   if day.next_slot()?.start.id == start { :postpone } else { :amend(:widen_gap(start)) }
+}
+
+// The end that a button foretells. A recorded finish can be ahead of a clock that was put back.
+pub fn likely_end(sailing: Sailing, ending: Ending, now: Minute) -> Change {
+  :mark_ended(sailing, ending, min(sailing.entry.ended_at() else now, now))
 }
 
 // Returns single changes that leave fewer warnings. Those that clear most come first, and among

@@ -1,0 +1,209 @@
+import test_tabs { BrowserTab, css, open_tab }
+import ./reading {
+  choose, fire_guns, line, next_gun, outline, press, put_clock_on, sentences, status,
+}
+
+with test_tabs
+
+// Race 1 has gone on time, and the clock has been put on from 13:15 to this many minutes past.
+fn racing_tab(minutes_past: Int, branch: Str) -> BrowserTab {
+  tab = open_tab("/")
+  fire_guns(tab, 3)
+  put_clock_on(tab, minutes_past - 15)
+  choose(tab, branch)
+  tab
+}
+
+fn shown(tab: BrowserTab) -> List<Text> { tab.texts(css("dialog h2, dialog output")) }
+
+fn set_back(tab: BrowserTab, minutes: Int) {
+  for _ in 0..minutes { tab.click("1 min earlier") }
+}
+
+fn finish(tab: BrowserTab, minutes_ago: Int) {
+  press(tab, "finished")
+  set_back(tab, minutes_ago)
+  tab.click("Yes, finished")
+}
+
+fn gun_of(tab: BrowserTab, branch: Str) -> Text {
+  tab.texts(css("[data-branch={branch}] .times b")).join("")
+}
+
+fn expect_refused(tab: BrowserTab, button: Str, reason: Str) {
+  before = tab.stored(:unsent, "race-day")
+  expect tab.count(css("[data-button={button}].blocked")) == 1
+  press(tab, button)
+  expect status(tab) == "Not changed. {reason}" and tab.count(css("dialog")) == 0
+  expect tab.stored(:unsent, "race-day") == before
+}
+
+test "a fleet that has gone has three other buttons" {
+  tab = open_tab("/")
+  choose(tab, "fleet-121")
+  expect tab.texts(css(".move > span"))
+    == ["Start above", "Start below", "Shift to…", "Drop a lap", "Add a lap", "Remove"]
+  fire_guns(tab, 1)
+  expect tab.texts(css(".move > span"))
+    == ["Start above", "Start below", "Finished", "Drop a lap", "Still racing", "Abandon"]
+}
+
+test "a late finish puts the next race back, can be corrected, and outlasts a wind and a reload" {
+  set_time_limit(120s)
+  tab = racing_tab(40, "fleet-121")
+  press(tab, "finished")
+  expect shown(tab) == ["Fireballs finished at 13:40?", "13:40"] and tab.is_disabled("1 min later")
+  set_back(tab, 34)
+  expect shown(tab)[1] == "13:06" and tab.is_disabled("1 min earlier")
+  tab.click("Not yet")
+  expect line(tab, "fleet-121") == "Fireballs 2 laps 13:05 – 13:32" and tab.is_disabled("Undo")
+
+  finish(tab, 2)
+  expect status(tab) == "Marked the Race 1 Fireballs as finished at 13:38."
+  expect line(tab, "fleet-121") == "Fireballs Finished 2 laps 13:05 – 13:38"
+  expect gun_of(tab, "race-2") == "13:48" and tab.is_visible("6 warnings")
+
+  press(tab, "finished")
+  expect shown(tab) == ["Fireballs finished at 13:38?", "13:38"]
+  set_back(tab, 2)
+  tab.click("Yes, finished")
+  expect gun_of(tab, "race-2") == "13:46"
+
+  tab.click("Light wind")
+  tab.reload()
+  expect line(tab, "fleet-121") == "Fireballs Finished 2 laps 13:05 – 13:36"
+  expect gun_of(tab, "race-2") == "13:46"
+}
+
+test "an early finish brings the next race forward and clears its meeting, until it's undone" {
+  set_time_limit(120s)
+  meeting = "The Fireballs are likely to reach the leeward mark amid the Toppers at 13:27."
+  tab = racing_tab(25, "fleet-121")
+  expect tab.texts(css("[data-button=finished] .effect")) == ["−2 warnings"]
+  finish(tab, 0)
+  expect gun_of(tab, "race-2") == "13:35"
+  expect tab.is_visible("2 warnings") and not sentences(tab).has(meeting)
+
+  tab.click("Undo")
+  expect line(tab, "fleet-121") == "Fireballs 2 laps 13:05 – 13:32"
+  expect gun_of(tab, "race-2") == "13:42"
+  expect tab.is_visible("4 warnings") and sentences(tab).has(meeting)
+}
+
+test "a finish doesn't pull the next gun to less than five minutes from now" {
+  set_time_limit(120s)
+  tab = racing_tab(35, "fleet-121")
+  finish(tab, 7)
+  expect next_gun(tab) == "Next gun in 5 min: 13:40 Skiffs + Fireballs"
+}
+
+test "a fleet that's still racing is expected in five minutes, until its finish is recorded" {
+  set_time_limit(120s)
+  tab = racing_tab(35, "fleet-121")
+  press(tab, "still_racing")
+  tab.click("Undo")
+  expect line(tab, "fleet-121") == "Fireballs 2 laps 13:05 – 13:32"
+
+  press(tab, "still_racing")
+  expect status(tab) == "Marked the Race 1 Fireballs as still racing."
+  expect line(tab, "fleet-121") == "Fireballs 2 laps 13:05 – 13:40"
+  expect gun_of(tab, "race-2") == "13:50"
+  expect_refused(tab, "still_racing", "The Fireballs aren't expected until 13:40.")
+  choose(tab, "fleet-131")
+  expect_refused(tab, "still_racing", "The Lasers aren't expected until 13:44.")
+
+  tab.click("Fresh wind")
+  expect line(tab, "fleet-121") == "Fireballs 2 laps 13:05 – 13:40"
+  put_clock_on(tab, 5)
+  choose(tab, "fleet-121")
+  finish(tab, 3)
+  expect gun_of(tab, "race-2") == "13:47"
+}
+
+fn expect_lasers_resail(tab: BrowserTab) {
+  expect line(tab, "start-130") == "Start 3 Gone 13:10 – 13:33"
+  expect line(tab, "fleet-131") == "Lasers Abandoned 2 laps 13:10 – 13:20"
+  expect line(tab, "fleet-132") == "Toppers 1 lap 13:10 – 13:33"
+  expect line(tab, "race-1") == "Race 1 5 starts 13:00 – 14:04"
+  expect line(tab, "start-322") == "Start 5 after the Lasers rest 13:30 – 14:04"
+  expect line(tab, "fleet-323") == "Lasers 2 laps 13:30 – 14:04"
+  expect gun_of(tab, "fleet-221") == "14:14" and tab.is_visible("Last boat in at 15:32")
+}
+
+test "a resail is one change, which Undo takes back, and which a kept order leaves out" {
+  set_time_limit(120s)
+  tab = racing_tab(20, "fleet-131")
+  before = outline(tab)
+  press(tab, "abandon")
+  expect shown(tab) == ["Lasers abandoned at 13:20?", "13:20"]
+  tab.click("Abandon and resail")
+  expect status(tab) == "Marked the Race 1 Lasers as abandoned at 13:20, to resail."
+  expect_lasers_resail(tab)
+
+  choose(tab, "race-1")
+  press(tab, "add_fleet")
+  expect tab.is_visible("The Lasers would sail Race 1 twice.")
+  tab.click("Close")
+
+  if each(true, false) {
+    tab.click("Undo")
+    expect outline(tab) == before and tab.is_disabled("Undo")
+  } else {
+    tab.click("New afternoon")
+    tab.click("Keep my running order, not the club's usual one")
+    tab.click("Begin the afternoon")
+    expect line(tab, "race-1") == "Race 1 4 starts 13:00 – 13:44"
+    expect line(tab, "start-130") == "Start 3 13:10 – 13:44"
+    expect line(tab, "fleet-131") == "Lasers 2 laps 13:10 – 13:44"
+  }
+}
+
+test "an abandoned fleet takes no more changes, but can be added to its race again" {
+  set_time_limit(120s)
+  miss = "The Lasers may reach the leeward mark just behind the Optimists at 13:37."
+  tab = racing_tab(20, "fleet-131")
+  expect tab.is_visible(miss)
+  press(tab, "abandon")
+  tab.click("Yes, abandon")
+  expect not tab.is_visible(miss) and gun_of(tab, "fleet-221") == "13:52"
+  for button in ["finished", "still_racing", "abandon", "remove_lap"] {
+    expect_refused(tab, button, "The Lasers' race was abandoned at 13:20.")
+  }
+
+  choose(tab, "race-1")
+  press(tab, "add_fleet")
+  tab.click(css(".choice .label", text: "Lasers"))
+  expect_lasers_resail(tab)
+}
+
+test "once the next race has begun, a fleet can be abandoned, but can't resail" {
+  set_time_limit(120s)
+  tab = racing_tab(15, "fleet-121")
+  fire_guns(tab, 1)
+  for button in ["finished", "still_racing", "abandon"] {
+    expect_refused(tab, button, "The Fireballs have started again, at 13:42.")
+  }
+
+  choose(tab, "fleet-131")
+  press(tab, "abandon")
+  tab.click("Abandon and resail")
+  expect status(tab) == "Not changed. Nothing can go ahead of the 13:42 start, which has gone."
+  expect line(tab, "fleet-131") == "Lasers 2 laps 13:10 – 13:44"
+
+  press(tab, "abandon")
+  tab.click("Yes, abandon")
+  expect line(tab, "fleet-131") == "Lasers Abandoned 2 laps 13:10 – 13:42"
+  expect gun_of(tab, "fleet-221") == "13:52"
+}
+
+test "in its gun's own minute, a fleet can be abandoned, but can't have finished" {
+  tab = open_tab("/")
+  choose(tab, "fleet-111")
+  expect_refused(tab, "finished", "The Skiffs only started at 13:00.")
+  press(tab, "abandon")
+  expect tab.is_disabled("1 min earlier") and tab.is_disabled("1 min later")
+  tab.click("Abandon and resail")
+  expect line(tab, "fleet-111") == "Skiffs Abandoned 2 laps 13:00 – 13:00"
+  expect line(tab, "start-322") == "Start 5 13:20 – 13:43"
+  expect next_gun(tab) == "Next gun in 5 min: 13:05 Fireballs" and gun_of(tab, "race-2") == "13:53"
+}
