@@ -104,7 +104,13 @@ test "any afternoon is drawn with all of its fleets, and all of its sentences" (
   var expected = List<Text>()
   for slot in slots {
     for entry in slot.start.entries {
-      expected.push("{entry.fleet.label} {entry.laps.with_noun("lap", "laps")}")
+      word = match entry.outcome {
+        some(:finished(_)) => " Finished"
+        some(:abandoned(_)) => " Abandoned"
+        else => ""
+      }
+
+      expected.push("{entry.fleet.label}{word} {entry.laps.with_noun("lap", "laps")}")
       expected.push("{time_text(slot.gun)} – {time_text(slot.finish_of(entry, winds))}")
       for warning in warnings {
         if warning.first.arriving.entry == entry.id { expected.push(warning_text(warning)) }

@@ -1,7 +1,11 @@
-import test_tabs { BrowserTab, css, open_tab }
+import json
+import test_tabs { BrowserTab, css, open_blank_tab, open_tab, wait }
 import ./reading {
-  choose, fire_guns, line, next_gun, outline, press, put_clock_on, sentences, status,
+  choose, fire_guns, line, load, next_gun, outline, press, put_clock_on, sentences, status,
 }
+import ./rules/afternoon { sample_day }
+import ./rules/logbook { Logbook }
+import ./rules/outcomes { ended, racing_day }
 
 with test_tabs
 
@@ -206,4 +210,76 @@ test "in its gun's own minute, a fleet can be abandoned, but can't have finished
   expect line(tab, "fleet-111") == "Skiffs Abandoned 2 laps 13:00 – 13:00"
   expect line(tab, "start-322") == "Start 5 13:20 – 13:43"
   expect next_gun(tab) == "Next gun in 5 min: 13:05 Fireballs" and gun_of(tab, "race-2") == "13:53"
+}
+
+test "a yes is refused if another tab has altered that sailing, whether or not this one has heard" {
+  set_time_limit(120s)
+  (button, yes, altered) = each(
+    ("finished", "Yes, finished", ended(racing_day(), 131, :finished, 799, 800)),
+    ("finished", "Yes, finished", sample_day()),
+    ("abandon", "Yes, abandon", racing_day().after(:still_racing(131), 825)),
+    ("abandon", "Abandon and resail", racing_day().after(:shorten(131), 800)),
+  )
+  tab = open_tab("/")
+  load(tab, racing_day(), 800)
+  choose(tab, "fleet-131")
+  press(tab, button)
+  save = json.encode(Logbook(altered, :practice(825)))
+  tab.store(:unsent, "race-day", save, is_heard: each(true, false))
+  tab.click(yes)
+  expect status(tab)
+    == "Not changed. Another tab altered the Lasers' race while the question was open."
+  expect tab.stored(:unsent, "race-day") == save
+}
+
+test "two tabs can have questions open about two fleets, and neither's Undo erases the other's" {
+  set_time_limit(120s)
+  (tab, other) = (racing_tab(30, "fleet-131"), open_tab("/"))
+  choose(other, "fleet-132")
+  press(tab, "abandon")
+  press(other, "finished")
+  tab.click("Yes, abandon")
+  other.click("Yes, finished")
+  expect tab.is_disabled("Undo")
+  expect line(tab, "fleet-131") == "Lasers Abandoned 2 laps 13:10 – 13:30"
+  expect line(tab, "fleet-132") == "Toppers Finished 1 lap 13:10 – 13:30"
+}
+
+test "a tab that missed a save asks about the sailing as it now stands" {
+  tab = racing_tab(20, "fleet-131")
+  logbook = Logbook(ended(racing_day(), 131, :finished, 798, 800), :practice(800))
+  tab.store(:unsent, "race-day", json.encode(logbook), is_heard: false)
+  finish(tab, 1)
+  expect line(tab, "fleet-131") == "Lasers Finished 2 laps 13:10 – 13:17"
+}
+
+test "a finish stays when the clock is put back behind it, and can be corrected from now" {
+  tab = open_tab("/")
+  load(tab, ended(racing_day(), 121, :finished, 878, 880), 820)
+  choose(tab, "fleet-121")
+  finish(tab, 0)
+  expect status(tab) == "Not changed. It isn't 14:38 yet."
+  expect line(tab, "fleet-121") == "Fireballs Finished 2 laps 13:05 – 14:38"
+  finish(tab, 3)
+  expect line(tab, "fleet-121") == "Fireballs Finished 2 laps 13:05 – 13:38"
+}
+
+test "midnight refuses a question that's open, and then all three buttons" {
+  set_time_limit(120s)
+  tab = open_blank_tab()
+  tab.set_time_zone("UTC")
+  wait(Duration.from_ms(86_400_000 - Clock.now().ms() % 86_400_000) - 1m)
+  tab.visit("/")
+  today = Clock.now().ms() / 86_400_000
+  tab.store(:unsent, "race-day", json.encode(Logbook(racing_day(), :real(today))))
+  choose(tab, "fleet-131")
+  press(tab, "finished")
+  expect shown(tab)[1] == "23:59"
+
+  wait(2m)
+  tab.click("Yes, finished")
+  expect status(tab) == "Not changed. This afternoon ended at midnight."
+  for button in ["finished", "still_racing", "abandon"] {
+    expect_refused(tab, button, "This afternoon ended at midnight.")
+  }
 }

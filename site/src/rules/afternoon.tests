@@ -2,6 +2,7 @@
 import json
 import ./day { Change }
 import ./logbook { DeviceTime, Logbook, Timepiece, Undoable }
+import ./outcomes { Ending, find_sailing }
 import ./rearranging { Way }
 import ./samples { sketch }
 import ./wind { Wind }
@@ -32,6 +33,8 @@ fn change_for(step: Step, day: Day, now: Int) -> Change {
   other = starts[step.second % starts.size].id
   entry = entries[step.first % entries.size].id
   next = Change.mark_gone(day.next_slot() else day.slots()[step.first % starts.size], now)
+  gone = day.order.gone.flat_map(it => it.start.entries)
+  sailing = find_sailing(day.order.gone, gone[step.first % gone.size].id) else panic("it has gone")
   changes: List<Change> = [
     :move(:race(race, step.way)),
     :move(:start(start, step.way)),
@@ -52,8 +55,10 @@ fn change_for(step: Step, day: Day, now: Int) -> Change {
     :postpone,
     :bring_forward,
     :shorten(entry),
+    :still_racing(sailing.entry.id),
   ]
-  changes.get(step.kind % 25) else next
+  ends = Ending.all.map(ending => Change.mark_ended(sailing, ending, now + 1 - step.second % 16))
+  (changes + ends).get(step.kind % 30) else next
 }
 
 // This checks the gone starts too, since a later lull mustn't take away a rest that they had.
@@ -64,7 +69,15 @@ fn expect_rested(day: Day) {
     previous_gun = slot.gun
     for entry in slot.start.entries {
       expect slot.gun >= (rested.get(entry.fleet) else 0)
-      rested[entry.fleet] = slot.finish_of(entry, day.winds) + 10
+      reckoned = slot.passage(entry).lap_end(:tail, entry.laps, day.winds)
+      finish: Int = match entry.outcome {
+        some(:finished(at)) | some(:abandoned(at)) => at
+        some(:still_racing(until)) => max(reckoned, until)
+        none => reckoned
+      }
+
+      expect slot.finish_of(entry, day.winds) == finish
+      rested[entry.fleet] = finish + 10
     }
   }
 }
@@ -79,6 +92,16 @@ fn expect_well_formed(day: Day) {
   for race in day.order.races {
     fleets = day.order.fleets_of(race)
     expect Set.of(fleets).size == fleets.size
+  }
+}
+
+// Only Finished alters a sailing that has ended, and only the one that it was pressed for.
+fn expect_same_ends(before: Day, after: Day, change: Change) {
+  for entry in before.order.gone.flat_map(it => it.start.entries) {
+    is_corrected = change is :mark_ended(asked, :finished, _) and asked.entry.id == entry.id
+    if entry.is_abandoned() or (entry.ended_at() is not none and not is_corrected) {
+      expect find_sailing(after.order.gone, entry.id)?.entry == entry
+    }
   }
 }
 
@@ -99,6 +122,27 @@ test "any afternoon keeps the rules" (steps: [Step; 40]) {
     expect gone_starts(day)[..before.order.gone.size] == gone_starts(before)
     expect_rested(day)
     expect_well_formed(day)
+  }
+}
+
+test "any afternoon's order can be kept, with each race's fleets in their first turn" (
+  steps: [Step; 60],
+) {
+  set_time_limit(120s)
+  order = afternoon_after(steps).day.order
+  kept = Day(rewound(order), 780, :medium)
+  expect json.try_decode<Day>(json.encode(kept)) == kept
+  for at, race in order.races {
+    var firsts = Map<Fleet, (Int, Int, Int)>()
+    for start in order.starts_of(race) {
+      for it in start.entries {
+        _ = firsts.get_or_insert(it.fleet, (start.id, it.id, Int(it.laps)))
+      }
+    }
+
+    starts = kept.order.races[at].starts
+    expect starts.flat_map(start => start.entries.map(it => (start.id, it.id, Int(it.laps))))
+      == firsts.values()
   }
 }
 
@@ -183,6 +227,7 @@ fn make(edit logbook: Logbook, step: Step, device: DeviceTime) -> Bool {
     return false
   }
 
+  expect_same_ends(before.day, logbook.day, change)
   true
 }
 
