@@ -10,6 +10,7 @@ import os
 import shutil
 import signal
 import subprocess
+import sys
 import tempfile
 import threading
 import time
@@ -67,7 +68,7 @@ class Browser:
         return reply.get("result", {})
 
     def evaluate(self, code):
-        reply = self.call("Runtime.evaluate", expression=code, awaitPromise=True)
+        reply = self.call("Runtime.evaluate", expression=code, awaitPromise=True, returnByValue=True)
         return reply.get("result", {}).get("value")
 
     def wait_for(self, condition):
@@ -82,16 +83,21 @@ class Browser:
         self.evaluate(f"{button}.click()")
 
 
-def main():
+def serve_site():
+    """Returns the built page's address, or skips the test if there's no Chromium to open it."""
     if not CHROMIUM:
         with open(os.environ["SKIP_FILE"], "w") as file:
             file.write("Chromium wasn't found.")
-        return
+        sys.exit()
 
     handler = functools.partial(http.server.SimpleHTTPRequestHandler, directory=os.environ["SITE"])
     server = http.server.ThreadingHTTPServer(("127.0.0.1", 0), handler)
     threading.Thread(target=server.serve_forever, daemon=True).start()
-    address = f"http://127.0.0.1:{server.server_port}/"
+    return f"http://127.0.0.1:{server.server_port}/"
+
+
+def main():
+    address = serve_site()
     fireballs_have_gone = "document.querySelector('[data-branch=start-120] .gone')"
 
     with tempfile.TemporaryDirectory(ignore_cleanup_errors=True) as profile:
@@ -106,4 +112,5 @@ def main():
             browser.wait_for(fireballs_have_gone)
 
 
-main()
+if __name__ == "__main__":
+    main()

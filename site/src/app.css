@@ -1,12 +1,13 @@
-/* On a phone everything scrolls but the dock. */
+/* On a phone everything scrolls but the next gun and the dock. */
 .app {
   display: grid;
-  grid-template: minmax(0, 1fr) auto / minmax(0, 1fr);
+  grid-template: auto minmax(0, 1fr) auto / minmax(0, 1fr);
   height: 100dvh;
   color: var(--ink);
 }
 
 main { overflow: auto; }
+.gun { border-bottom: 2px solid var(--ink); }
 .lookout { display: none; }
 
 @media (min-width: 60rem) and (min-height: 36rem) {
@@ -20,7 +21,7 @@ main { overflow: auto; }
 
   main { display: contents; }
   .top { grid-area: top; }
-  .gun { grid-area: gun; display: grid; border-left: 2px solid var(--ink); }
+  .gun { grid-area: gun; display: grid; border-bottom: 0; border-left: 2px solid var(--ink); }
 
   .order {
     grid-area: order;
@@ -41,12 +42,14 @@ main { overflow: auto; }
 }
 
 /* A phone on its side has no height to spare, so the dock goes beside the outline. */
-@media (min-width: 40rem) and (height < 36rem) {
-  .app { grid-template: minmax(0, 1fr) / minmax(0, 1fr) 23rem; }
+@media (min-width: 35rem) and (height < 36rem) {
+  .app { grid-template: auto minmax(0, 1fr) / minmax(0, 1fr) clamp(21rem, 50%, 23rem); }
+  .gun { grid-column: 1 / -1; }
 
   .moves {
     display: grid;
-    align-content: end;
+    align-content: safe end;
+    overflow: auto;
     border-left: 2px solid var(--ink);
     background: var(--sand);
   }

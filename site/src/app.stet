@@ -25,7 +25,9 @@ claim before desk.save(step) {
 // Likewise, an end is recorded only for the sailing that she was asked about, and as she answered.
 claim before desk.save(step) {
   if step is :change(:mark_ended(sailing, ending, minute)) {
-    any ask_when_ended(asked) returned agreed { asked == sailing and agreed == some((ending, minute)) }
+    any ask_when_ended(asked) returned agreed {
+      asked == sailing and agreed == some((ending, minute))
+    }
   }
 }
 
@@ -34,6 +36,7 @@ claim before desk.save(step) { step is not :undo(_, true) or dialog.confirm retu
 
 view Page() {
   <div class="app light">
+    <div class="gun"><NextGun/></div>
     <main>
       <div class="top">
         <Masthead/>
@@ -43,7 +46,6 @@ view Page() {
           </p>
         }
       </div>
-      <div class="gun"><NextGun/></div>
       <Summary/>
       <div class="order"><RunningOrder/></div>
       <div class="lookout"><Water/></div>

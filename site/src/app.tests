@@ -1,8 +1,8 @@
 // The times and meetings in the page tests were worked out apart from the page's own code.
 import json
-import test_tabs { css, open_tab, wait }
+import test_tabs { BoundingBox, css, open_tab, wait }
 import ./lines { lines_of }
-import ./reading { choose, close, line, next_gun, outline, press, sentences }
+import ./reading { choose, close, line, next_gun, outline, press, put_clock_on, sentences }
 import ./rules/afternoon { Step, afternoon_after, sample_day }
 import ./rules/clock { time_text }
 import ./rules/logbook { DeviceTime, Logbook }
@@ -181,6 +181,36 @@ test "on a phone, the buttons are big, and they stay put while the branch stays 
 
   tab.click("Course")
   expect tab.texts(css("dialog .crowded")) == ["leeward"]
+}
+
+fn is_within(box: BoundingBox, frame: BoundingBox) -> Bool {
+  frame.x <= box.x
+    and box.x + box.width <= frame.x + frame.width
+    and frame.y <= box.y
+    and box.y + box.height <= frame.y + frame.height
+}
+
+test "on a phone, the next gun and its buttons stay in sight down to the foot of the outline" {
+  set_time_limit(120s)
+  (width, height) = each((360, 640), (800, 380), (640, 360), (568, 320))
+  (minutes, gun_parts) = each((0, 3), (10, 4))
+  tab = open_tab("/")
+  put_clock_on(tab, minutes)
+  tab.resize(width, height)
+  tab.scroll_by(css("main"), 0.0, 5000.0)
+  wait(1s)
+  choose(tab, "fleet-321")
+  wait(1s)
+
+  (screen, scroller) = (
+    BoundingBox { x: 0.0, y: 0.0, width: F64(width), height: F64(height) },
+    tab.bounding_box(css("main")),
+  )
+  fixed = tab.bounding_boxes(css(".next-gun > *, .move"))
+  expect fixed.size == gun_parts + 6
+  expect fixed.all(box => is_within(box, screen) and not box.overlaps(scroller))
+  expect is_within(tab.bounding_box(css("[data-branch=fleet-321]")), scroller)
+  expect is_within(scroller, screen) and not tab.overflows_horizontally(css("main"))
 }
 
 test "an order with nothing in it can be built up again" {

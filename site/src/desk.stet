@@ -57,7 +57,10 @@ pub live slots = @day.slots()
 pub live lines = lines_of(@day)
 pub live carried = @selected.map(branch => branches_within(branch, @lines)) else []
 live all_warnings = find_warnings(@slots, @day.winds)
-pub live all_meetings = @all_warnings.flat_map(it => it.meetings()).filter(it => not it.is_cut_off(it.second()))
+
+pub live all_meetings =
+  @all_warnings.flat_map(it => it.meetings()).filter(it => not it.is_cut_off(it.second()))
+
 pub live warnings = warnings_left(@all_warnings, @now)
 pub live near_misses = find_near_misses(@slots, @day.winds, @now)
 pub live outlook = outlook_of(@day, @now)

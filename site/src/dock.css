@@ -2,7 +2,7 @@
   container-type: inline-size;
   display: grid;
   gap: 0.5rem;
-  padding: 0.5rem 0.75rem 0.75rem;
+  padding: 0.5rem 0.5rem 0.75rem;
   border-top: 2px solid var(--ink);
   background: var(--sand);
 }
@@ -25,7 +25,7 @@
   display: grid;
   grid-auto-flow: column;
   grid-auto-columns: minmax(0, 1fr);
-  gap: 0.5rem;
+  gap: 0.4rem;
   min-height: 5.5rem;
 }
 
@@ -61,15 +61,24 @@
   font-size: 1.125rem;
 }
 
-@container (width < 40rem) {
+@container (width < 44rem) {
+  .move { font-size: 0.9375rem; letter-spacing: -0.015em; }
+  .move :global(.effect) { padding-inline: 0.3rem; }
+}
+
+@container (width < 41rem) {
   .controls {
     grid-auto-flow: row;
     grid-template-columns: repeat(3, minmax(0, 1fr));
-    min-height: 7.5rem;
+    grid-auto-rows: 1fr;
+    min-height: 9rem;
   }
 
-  .move { flex-flow: row wrap; place-content: center; gap: 0.15rem 0.2rem; font-size: 0.9375rem; }
+  .move { gap: 0; line-height: 1.2; }
   .move :global(svg) { width: 1.15rem; height: 1.15rem; }
-  .move :global(.effect) { min-width: 75%; }
   .report p { font-size: 0.9375rem; line-height: 1.1; }
+}
+
+@media (min-width: 35rem) and (height < 36rem) {
+  .dock { gap: 0.4rem; padding: 0.25rem 0.3rem 0.4rem; border-top: 0; }
 }

@@ -1,5 +1,5 @@
 import test_tabs { BrowserTab, css, open_blank_tab, open_tab, wait }
-import ./reading { line, next_gun, put_clock_on, status }
+import ./reading { choose, line, next_gun, put_clock_on, status }
 
 with test_tabs
 
@@ -88,14 +88,18 @@ test "on a phone, the buttons that set the time are big, and stay put" {
 }
 
 test "the second tap of a double tap can't land on a yes" {
-  set_time_limit(120s)
+  set_time_limit(300s)
   tab = open_tab("/")
   tab.click("Light wind")
   put_clock_on(tab, 10)
-  questions = [
+  choose(tab, "fleet-111")
+  questions: List<(Text, Text)> = [
     ("Went on time", "Yes, gone"),
     ("Gone now", "Yes, gone"),
     ("Undo", "Yes, undo"),
+    (css("[data-button=finished]"), "Yes, finished"),
+    (css("[data-button=abandon]"), "Yes, abandon"),
+    (css("[data-button=abandon]"), "Abandon and resail"),
   ]
   screens = [
     (320, 480), (320, 568), (360, 640), (375, 553), (390, 800), (568, 320), (640, 360), (667, 375),

@@ -108,7 +108,12 @@ fn lap_span(slot: Slot, entry: Entry, lap: Int, winds: Winds) -> (Int, Int)? {
   if entry.ended_at() is not none { return none }
 
   passage = slot.passage(entry)
-  until = if lap == entry.laps { slot.finish_of(entry, winds) } else { passage.lap_end(:tail, lap, winds) }
+  until = if lap == entry.laps {
+    slot.finish_of(entry, winds)
+  } else {
+    passage.lap_end(:tail, lap, winds)
+  }
+
   (passage.lap_end(:leaders, lap - 1, winds), until)
 }
 

@@ -1,5 +1,7 @@
 .masthead {
+  container-type: inline-size;
   display: flex;
+  flex-wrap: wrap;
   align-items: center;
   gap: 0.5rem 1.5rem;
   padding: 0.5rem 0.75rem;
@@ -39,17 +41,32 @@ button { border-color: #8fa6bd; background: none; box-shadow: none; color: white
 .clock b { font-size: 2rem; }
 .clock button { padding: 0; }
 
-.winds { display: grid; grid-template-columns: repeat(3, 1fr); gap: 0.35rem; }
+.winds { display: grid; grid-template-columns: repeat(3, minmax(max-content, 1fr)); gap: 0.35rem; }
 .winds button { flex-direction: column; gap: 0; line-height: 1.2; }
 .winds [aria-pressed="true"] { border-color: white; background: white; color: var(--ink); }
 
 .tools { display: flex; gap: 0.35rem; }
 
 @media (width < 60rem) {
-  .masthead { display: grid; grid-template-columns: auto 1fr auto; gap: 0.5rem 0.75rem; }
-  h1 { grid-area: 1 / 1 / 2 / 3; }
-  .tools { grid-area: 1 / 3; }
-  .winds { grid-column: 2 / 4; }
-  .winds button, .tools button { padding-inline: 0.2rem; font-size: 0.9375rem; }
+  .masthead { column-gap: 0.75rem; }
+}
+
+@container (width < 54rem) {
+  .winds button, .tools button { padding-inline: 0.4rem; font-size: 0.9375rem; }
   .tools span { display: none; }
+}
+
+@container (width < 46rem) {
+  h1 { flex-basis: calc(100% - 9rem); }
+  .clock, .winds { order: 1; }
+  .winds { flex: 1; }
+}
+
+/* The winds have no room beside the clock, so they get a row of their own. */
+@container (width < 24rem) {
+  h1 { flex-basis: 100%; font-size: 1.25rem; white-space: normal; }
+  h1 img { width: 1.5rem; }
+  h1 small { display: inline; }
+  .clock { order: 0; flex: 1; }
+  .winds { flex-basis: 100%; }
 }

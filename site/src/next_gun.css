@@ -24,7 +24,7 @@ b { display: block; font-size: 1.25rem; }
 
 @container (width < 38rem) {
   .overdue p { flex-basis: 100%; }
-  .overdue button { flex: 1; }
+  .overdue button { flex: auto; }
 }
 
 @container (width < 28rem) {
@@ -34,5 +34,21 @@ b { display: block; font-size: 1.25rem; }
     min-width: 5rem;
     padding-inline: 0.6rem;
     font-size: 0.9375rem;
+  }
+}
+
+/* On a phone on its side, even an overdue gun keeps to one row. */
+@media (min-width: 35rem) and (height < 36rem) {
+  .next-gun { min-height: 0; padding-block: 0.25rem 0.4rem; }
+  .overdue p { flex-basis: 0; }
+
+  @container (width < 42rem) {
+    .overdue button {
+      flex: none;
+      flex-direction: column;
+      gap: 0.1rem;
+      padding-inline: 0.5rem;
+      font-size: 0.9375rem;
+    }
   }
 }

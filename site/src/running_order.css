@@ -1,4 +1,4 @@
-.outline { overflow: auto; padding: 0; border: 0; border-radius: 0; background: white; }
+.outline { container-type: inline-size; overflow: auto; padding: 0; border: 0; border-radius: 0; background: white; }
 
 .branch {
   height: auto;
@@ -70,4 +70,10 @@
   height: 1.1rem;
   background: var(--fleet);
   clip-path: polygon(0 0, 100% 0, 72% 50%, 100% 100%, 0 100%);
+}
+
+/* Beside the dock on a small phone, the times go below the name. */
+@container (width < 19.5rem) {
+  .branch { padding-inline-start: calc(var(--depth) * 0.5rem); }
+  .line { grid-template-columns: 1fr; }
 }

@@ -1,12 +1,13 @@
 .summary {
   container-type: inline-size;
   display: flex;
+  flex-wrap: wrap;
   align-items: center;
   gap: 0.5rem;
   padding: 0.5rem 0.75rem;
 }
 
-p { flex: 1; margin: 0; line-height: 1.25; }
+p { flex: 1 1 7rem; margin: 0; line-height: 1.25; }
 b { display: block; font-size: 1.25rem; }
 .clear { color: #0b6b42; }
 
