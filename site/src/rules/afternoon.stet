@@ -4,9 +4,10 @@ import ./day { Day }
 import ./fleets { Fleet }
 import ./order { Order }
 import ./outline { Entry, Race, Start }
-import ./promises/keeping { is_kept, newcomers }
+import ./promises/keeping { all_starts, is_kept, is_placed, newcomers }
 import ./promises/soundness {
-  has_unique_ids, id_count, is_well_formed, sails_each_race_once, uses_in_races,
+  entries_in_start, has_unique_ids, id_count, is_well_formed, sails_each_race_once, uses_in_races,
+  uses_in_starts,
 }
 
 pub const usual_first_gun = 13 * 60
@@ -56,10 +57,7 @@ pub fn rewound(order: Order) -> Order {
   claim result.gone.is_empty()
   claim result.races.size == order.races.size and every at, race in order.races {
     result.races[at].number == race.number
-      and is_kept(
-        order.gone.filter(it => it.race == race.number).map(it => it.start) + race.starts,
-        result.races[at].starts,
-      )
+      and is_kept(all_starts(order, race), result.races[at].starts)
   }
 
   claim if is_well_formed(order) { is_well_formed(result) }
@@ -72,6 +70,14 @@ pub fn rewound(order: Order) -> Order {
       uses_in_races(races, id)
         <= uses_in_races(order.races[..done], id)
           + soundness.uses_in_record(order.gone, order.races[..done], id)
+    }
+
+    invariant races.size == done and every at, it in races {
+      it.number == order.races[at].number and is_kept(all_starts(order, order.races[at]), it.starts)
+    }
+
+    invariant every it in races, start in it.starts, entry in start.entries {
+      entry.outcome is none
     }
 
     races.push(Race { ..race, starts: first_places(order.starts_of(race)) })
@@ -88,9 +94,20 @@ pub fn rewound(order: Order) -> Order {
 
 fn first_places(starts: [Start]) -> List<Start> {
   claim is_kept(starts, result)
+  claim every id: Int { uses_in_starts(result, id) <= uses_in_starts(starts, id) }
+  claim every fleet: Fleet { result.sum(start => entries_in_start(fleet, start)) <= 1 }
+  claim every start in result {
+    start.entries.size > 0 and start.entries.all(it => it.outcome is none)
+  }
 
   var kept = List<Start>()
   for at, start in starts {
+    invariant is_kept(starts[..at], kept)
+    invariant every id: Int { uses_in_starts(kept, id) <= uses_in_starts(starts[..at], id) }
+    invariant every fleet: Fleet {
+      kept.sum(it => entries_in_start(fleet, it)) <= Int(is_placed(fleet, starts[..at]))
+    }
+
     entries = first_entries(start.entries, starts[..at])
     if not entries.is_empty() { kept.push(Start { ..start, entries }) }
   }
@@ -99,10 +116,23 @@ fn first_places(starts: [Start]) -> List<Start> {
 }
 
 fn first_entries(entries: [Entry], above: [Start]) -> List<Entry> {
-  claim result == newcomers(entries, above)
+  claim result == newcomers(entries, above), result.all(it => it.outcome is none)
+  claim every id: Int {
+    result.count(it => it.id == id) <= entries.count(it => it.id == id)
+  }
+
+  claim every fleet: Fleet {
+    result.count(it => it.fleet == fleet)
+      == Int(entries.any(it => it.fleet == fleet) and not is_placed(fleet, above))
+  }
 
   var kept = List<Entry>()
   for at, entry in entries {
+    invariant every fleet: Fleet {
+      kept.count(it => it.fleet == fleet)
+        == Int(entries[..at].any(it => it.fleet == fleet) and not is_placed(fleet, above))
+    }
+
     if above.any(start => start.fleets().has(entry.fleet)) { continue }
     if entries[..at].any(it => it.fleet == entry.fleet) { continue }
     kept.push(Entry { ..entry, outcome: none })

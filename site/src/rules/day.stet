@@ -16,7 +16,7 @@ import ./promises/next {
   due_when_ready, first_start_is_first, is_due, is_ready, next_is_waiting, next_race, next_start,
   stays_ready,
 }
-import ./promises/ends { keeps_ends }
+import ./promises/ends { abandoning_frees_a_place, can_end, is_ended, keeps_ends }
 import ./promises/record { changes_laps_in_time, gains_no_lap, had_rests, keeps_gone }
 import ./promises/soundness {
   entries_in_race, has_unique_ids, is_well_formed, sails_each_race_once, uses_in_start,
@@ -132,14 +132,14 @@ pub fn Day.after(self, change: Change, now: Minute) -> Day {
     :bring_forward => draft.bring_forward(now)
     :shorten(entry) => shorten(edit draft.order.gone, entry, @winds, now)
     :mark_gone(asked, gun) => draft.mark_gone(asked, gun, now)
+    :mark_ended(asked, :resailed, minute) => draft.resail(asked, minute, now)
     :mark_ended(asked, ending, minute) => draft.mark_ended(asked, ending, minute, now)
     :still_racing(entry) => record_still_racing(edit draft.order.gone, entry, @winds, now)
   }
 
   if change is :move(_) | :amend(_) { draft.order.refuse_repeated_fleet() }
-  if change is not :mark_gone(_, _) { draft.allow_for_warning(self, now) }
+  if change is not :mark_gone(_, _) | :mark_ended(_, _, _) { draft.allow_for_warning(self, now) }
   if change is :amend(_) | :postpone { draft.refuse_overrun(@last_gun()) }
-  if change is :mark_ended(asked, :resailed, _) { draft.resail(asked, now) }
 
   draft
 }
@@ -255,16 +255,49 @@ fn Day.mark_gone(edit self, asked: Slot, gun: Int, now: Minute) {
 
 // An end is a fact, so midnight can't refuse it. The next gun is held past midnight if need be.
 fn Day.mark_ended(edit self, asked: Sailing, ending: Ending, minute: Int, now: Minute) {
+  claim succeeds == can_end(old @order.gone, asked, ending, minute, now)
+  claim if succeeds {
+    is_ended(old @order.gone, @order.gone, asked.entry.id, ending, minute)
+  }
+
+  claim if succeeds { cuts_no_warning(old self, self, now) }
+  claim @order.races == old @order.races, @winds == old @winds
+  claim old @hold <= @hold <= max(old @hold, now + 5)
+
+  // The next gun is held until its old time or five minutes from now, whichever comes first.
+  claim every due: Int {
+    if is_due(old self, due) {
+      due >= @hold
+    } else {
+      next_start(self) is none or due < @hold or due >= now + 5
+    }
+  }
+
   if @next_slot() is some(next) { @hold = max(@hold, min(next.gun, now + interval_minutes)) }
   record_end(edit @order.gone, asked, ending, minute, now)
 }
 
-// Adds the fleet to its race again, just as "Add a fleet…" would, but with the laps that it had.
-fn Day.resail(edit self, sailing: Sailing, now: Minute) {
-  before = copy self
-  add_fleet(edit @order, sailing.race, sailing.entry.fleet, sailing.entry.laps)
-  @allow_for_warning(before, now)
-  @refuse_overrun(before.last_gun())
+// Abandons the sailing, and adds its fleet again as "Add a fleet…" would, with the laps that it
+// had.
+fn Day.resail(edit self, asked: Sailing, minute: Int, now: Minute) {
+  spec change = Change.mark_ended(asked, :resailed, minute)
+  claim if succeeds { can_change(change, old self, now) } else { may_refuse(change, old self, now) }
+  claim if succeeds { is_changed(change, old self, self, now) }
+  claim if succeeds { is_retimed(change, old self, self, now) }
+  claim if succeeds { cuts_no_warning(old self, self, now) }
+
+  @mark_ended(asked, :abandoned, minute, now)
+  proof abandoning_frees_a_place(old @order, @order.gone, asked, minute, now)
+  abandoned = copy self
+  add_fleet(edit @order, asked.race, asked.entry.fleet, asked.entry.laps)
+  @allow_for_warning(abandoned, now)
+  prove is_changed(change, old self, self, now), is_retimed(change, old self, self, now)
+  prove next_start(abandoned) == next_start(old self)
+  prove every due: Int {
+    if is_due(self, due) { due >= abandoned.hold }
+  }
+
+  @refuse_overrun(abandoned.last_gun())
 }
 
 // A fleet that's racing can lose its last lap, until its leaders have begun that.

@@ -1,6 +1,8 @@
 // Finds where one fleet may reach a mark just behind another, since the speeds are rough.
 import ./meetings { Rounding, Track, has_passed, is_complete, tracks_of, warning_between }
-import ./promises/near_misses { is_first_miss, only_just_miss, tells_of_every_miss }
+import ./promises/near_misses {
+  has_meeting_left, is_first_miss, is_miss_left, only_just_miss, tells_of_every_miss,
+}
 import ./promises/warnings { outings_of }
 import ./timetable { Slot }
 import ./wind { Winds }
@@ -27,10 +29,29 @@ fn miss_between(earlier: Track, later: Track, now: Int) -> NearMiss? {
   }
 
   if earlier.finish < later.outing.gun { return none }
-  if warning_between(earlier, later)?.left_at(now) is not none { return none }
+  if will_meet(earlier, later, now) { return none }
 
-  misses = earlier.roundings.flat_map(a => later.roundings.filter_map(b => miss_left(a, b, now)))
-  misses.min_by(miss => miss.second())
+  misses_left(earlier, later, now).min_by(miss => miss.second())
+}
+
+fn will_meet(earlier: Track, later: Track, now: Int) -> Bool {
+  claim every winds: Winds {
+    if is_complete(earlier, winds) and is_complete(later, winds) {
+      result == has_meeting_left(earlier.outing, later.outing, now, winds)
+    }
+  }
+
+  warning_between(earlier, later)?.left_at(now) is not none
+}
+
+fn misses_left(earlier: Track, later: Track, now: Int) -> List<NearMiss> {
+  claim every winds: Winds, miss: NearMiss {
+    if is_complete(earlier, winds) and is_complete(later, winds) {
+      result.has(miss) == is_miss_left(miss, earlier.outing, later.outing, now, winds)
+    }
+  }
+
+  earlier.roundings.flat_map(a => later.roundings.filter_map(b => miss_left(a, b, now)))
 }
 
 // Returns the near misses that get a sentence, soonest first.

@@ -161,7 +161,7 @@ pub spec fn is_retimed(change: Change, before: Day, after: Day, now: Int) -> Boo
         and (if is_due(after, minute) { is_due(before, minute + 5) })
     }
     :mark_gone(_, _) => after.hold == before.hold
-    // The next gun is held until its old time or five minutes from now, whichever comes first.
+    // The next gun isn't held past its old time.
     :mark_ended(_, :finished | :abandoned, _) => before.hold
         <= after.hold
         <= max(before.hold, now + 5)

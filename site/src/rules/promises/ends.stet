@@ -1,9 +1,11 @@
 // When an outcome can be recorded, and what becomes of it. Only claims use this file.
+import ../order { Order }
 import ../outcomes { Ending }
 import ../outline { Entry, Gone, Outcome, Sailing }
 import ../timetable { has_finished }
 import ../wind { Winds }
 import ./record { keeps_gone }
+import ./soundness { entries_in_race, entries_in_start, sails_each_race_once }
 
 spec fn gone_place(gone: [Gone], id: Int) -> (Size, Size)? {
   turn = try gone.find_where(it => it.start.entries.any(entry => entry.id == id))
@@ -77,5 +79,33 @@ pub spec fn keeps_ends(before: [Gone], after: [Gone], corrected: Int?) -> Bool {
         or after[turn].start.entries[at] == entry
         or (entry.id == corrected and entry.outcome is some(:finished(_)))
     }
+  }
+}
+
+// The abandoned sailing was the fleet's only one in its race, so a resail can't be a second.
+pub proof fn abandoning_frees_a_place(
+  before: Order,
+  after: [Gone],
+  asked: Sailing,
+  minute: Int,
+  now: Int,
+) {
+  require sails_each_race_once(before.gone, before.races)
+  require can_end(before.gone, asked, :abandoned, minute, now)
+  require is_ended(before.gone, after, asked.entry.id, :abandoned, minute)
+  claim every race in before.races {
+    race.number != asked.race or entries_in_race(asked.entry.fleet, race, after) == 0
+  }
+
+  (turn, at) = gone_place(before.gone, asked.entry.id) else return
+  fleet = asked.entry.fleet
+  (was, entries) = (before.gone[turn].start.entries, after[turn].start.entries)
+  prove entries[..at] == was[..at], entries[at + 1..] == was[at + 1..]
+  prove entries_in_start(fleet, after[turn].start)
+    == entries_in_start(fleet, before.gone[turn].start) - 1
+  prove after[..turn] == before.gone[..turn], after[turn + 1..] == before.gone[turn + 1..]
+  prove every race in before.races {
+    race.number != asked.race
+      or entries_in_race(fleet, race, after) == entries_in_race(fleet, race, before.gone) - 1
   }
 }

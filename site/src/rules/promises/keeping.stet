@@ -1,6 +1,11 @@
 // What New keeps of a race. Only claims use this file.
 import ../fleets { Fleet }
-import ../outline { Entry, Start }
+import ../order { Order }
+import ../outline { Entry, Race, Start }
+
+pub spec fn all_starts(order: Order, race: Race) -> [Start] {
+  order.gone.filter(it => it.race == race.number).map(it => it.start) + race.starts
+}
 
 // Whether `kept` is these starts in turn, with each fleet only at its first place, and no outcomes.
 // A start that's left with no fleet closes up.
