@@ -102,7 +102,6 @@ fn first_places(starts: [Start]) -> List<Start> {
 
   var kept = List<Start>()
   for at, start in starts {
-    invariant is_kept(starts[..at], kept)
     invariant every id: Int { uses_in_starts(kept, id) <= uses_in_starts(starts[..at], id) }
     invariant every fleet: Fleet {
       kept.sum(it => entries_in_start(fleet, it)) <= Int(is_placed(fleet, starts[..at]))

@@ -99,8 +99,6 @@ pub proof fn abandoning_frees_a_place(
 
   (turn, at) = gone_place(before.gone, asked.entry.id) else return
   fleet = asked.entry.fleet
-  (was, entries) = (before.gone[turn].start.entries, after[turn].start.entries)
-  prove entries[..at] == was[..at], entries[at + 1..] == was[at + 1..]
   prove entries_in_start(fleet, after[turn].start)
     == entries_in_start(fleet, before.gone[turn].start) - 1
   prove after[..turn] == before.gone[..turn], after[turn + 1..] == before.gone[turn + 1..]
