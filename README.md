@@ -32,9 +32,10 @@ Stet, whose pages are experimental, and has only been tried in Chromium.
   a mark while the other is going round it, whichever is faster, and even if they shared a start.
   Passing between marks, or at the line, gets no sentence.
 - A meeting is *past* once both fleets' starts have gone and the page's clock reads later than its
-  minute. The sentences, the counts of warnings and Suggest ignore it, though the timeline and the
-  course still show it. A pair of fleets gets one sentence for all the meetings that it has left in
-  those races, under the fleet that arrives in the first.
+  minute, or once either fleet is recorded as finished or abandoned. The sentences, the counts of
+  warnings and Suggest ignore it, though the timeline and the course still show it, up to any such
+  end. A pair of fleets gets one sentence for all the meetings that it has left in those races,
+  under the fleet that arrives in the first.
 - It's a *near miss* when one fleet's leaders reach a mark 1 to 60 seconds after another's last boat
   has rounded it, and it becomes past as a meeting does. A pair with one left, and no meeting left,
   gets a milder sentence for the first, after any warnings on that row. The counts and Suggest
@@ -56,10 +57,12 @@ Stet, whose pages are experimental, and has only been tried in Chromium.
   midnight, but the next gun is never pulled forward to less than five minutes from now.
 - A sailing that's finished or abandoned has *ended*. All of its meetings and near misses are past,
   the timeline and the course show none after its end, and its laps show no times. The only change
-  that it takes is a corrected finish.
+  that it takes is a corrected finish. If the clock is put back behind a finish, that stays, and its
+  question still opens at it. A yes is then refused until "1 min earlier" has brought it to now.
 - Still racing makes the expected finish five minutes from now, unless it's that late already. A
   lull may make it later, but no wind or dropped lap brings it earlier. **The fleet's times at the
-  marks stay as reckoned, so the sentences don't allow for its being late.**
+  marks stay as reckoned, so the sentences don't allow for its being late.** Nor does Drop a lap.
+  Its last lap ends at the new finish, and the course keeps its last boat just short of the line.
 - An abandoned sailing stays in its start, but isn't the fleet's one in that race. "Abandon and
   resail" also adds a start at the end of that race, with the laps that the fleet had. If that start
   can't be added, nothing is abandoned.
@@ -70,7 +73,8 @@ Stet, whose pages are experimental, and has only been tried in Chromium.
 - On a phone, upright or on its side, the next gun, Postpone and Gone stay in sight.
 - For the next start, Wait 5 more is Postpone. Wait 5 less takes back a postponement first, and cuts
   the start's extra wait only if that's in the way.
-- A fleet sails each race once, over 1 to 4 laps. A start closes up when its last fleet leaves.
+- A fleet sails each race once, unless it's abandoned, over 1 to 4 laps. A start closes up when its
+  last fleet leaves.
 - A fleet that's moved up to the next gun gets five minutes' warning, which may delay that gun. The
   move is refused if midnight leaves less. **Only the next gun is held like this.** A start behind
   an overdue one can still be marked "Went on time", however lately it was put there, since that's
@@ -84,7 +88,7 @@ Stet, whose pages are experimental, and has only been tried in Chromium.
   Any answer but "Yes, undo" changes nothing, and leaves that Undo on offer. A yes is refused if
   another tab has saved meanwhile.
 - An afternoon ends at midnight, and no start can be marked as gone after that. Adding or postponing
-  can't put a start after midnight, but a move, a lull or New may.
+  can't put a start after midnight, but a move, a lull, a late fleet or New may.
 - A saved afternoon that can't be read, or isn't a sound day, is reported, and the sample takes its
   place. At the next save its text is set aside, under the key `race-day.unread`.
 
@@ -97,10 +101,11 @@ speed a second at a time.
 
 | Rule | Proved | Only tested |
 |-|-|-|
-| A gone start stays fixed | Gone records just the race, fleets, laps and time that were asked about. That has to be the next start, and due. No change, and no Undo, alters its race, time or fleets, and the timetable gives it that race and time. No change gives its fleets a lap, and Undo only does while the leaders have yet to finish (day.stet, logbook.stet). The page records a gun only after Gone's question, for that start and at the time that it answered with (app.stet) | That the buttons ask about the right start and time. That the question answers only on a yes, with the time that it shows, and that its buttons stop at the planned time and at now. That Undo is given the day from before the last change |
-| No fleet starts again before its finish and rest | A fleet's finish is the first minute by which its last boat has sailed every lap. The timetable lists every start in order, with its race. Each one, waiting or gone, is at least 5 minutes after the one before, and 10 after every earlier finish of its fleets. A waiting one goes as soon as that, its extra wait and any postponement or warning allow (timetable.stet, day.stet) | The times shown for a whole race, a lap, or a start's finish. Which fleet a start is said to wait for |
+| A gone start stays fixed | Gone records just the race, fleets, laps and time that were asked about. That has to be the next start, and due. No change, not even an abandonment, and no Undo, alters its race, time or fleets, and the timetable gives it that race and time. No change gives its fleets a lap, and Undo only does while the leaders have yet to finish (day.stet, logbook.stet). The page records a gun only after Gone's question, for that start and at the time that it answered with (app.stet) | That the buttons ask about the right start and time. That the question answers only on a yes, with the time that it shows, and that its buttons stop at the planned time and at now. That Undo is given the day from before the last change |
+| A finish or an abandonment stays at the time that she said yes to | The page records one only after its question, for that sailing, and as the question answered (app.stet). It's recorded at just that minute, if and only if the sailing is unaltered, the fleet hasn't gone again, the time is in range, the afternoon isn't over, and any earlier end is a finish that it corrects. No other change alters that sailing. The next gun isn't pulled to less than five minutes off, even at midnight. A resail also adds one start, last in its race, with the same laps, or else is refused whole, which it is only if a later race has begun or midnight is in the way (promises/ends.stet, day.stet, logbook.stet) | That the buttons ask about the right sailing, and ask nothing if they're refused. That the question opens at the right time, and answers with the yes that was pressed and the time that it shows. That an end outlasts a reload, and that Undo erases one only as the last change |
+| No fleet starts again before its finish and rest | A fleet's finish is the recorded one, if it has ended. If not, it's the first minute by which its last boat has sailed every lap, and any five minutes from Still racing are up. Still racing is taken only if it makes that later. The timetable lists every start in order, with its race. Each one, waiting or gone, is at least 5 minutes after the one before, and 10 after every earlier finish of its fleets. A waiting one goes as soon as that, its extra wait and any postponement or warning allow (timetable.stet, day.stet) | The times shown for a whole race, a lap, or a start's finish. Which fleet a start is said to wait for |
 | Moving a branch carries everything beneath it | The race, start or fleet arrives whole, just where it was sent. Every other branch keeps its order, fleets, laps and extra wait, except that an emptied start closes up (promises/moves.stet) | That each button asks for the right move |
-| Dropping a lap touches nothing else | That fleet loses one lap, whether it's waiting or racing, and the rest of the outline is as it was. Likewise for adding a lap, changing a wait, and adding or removing a branch (promises/amendments.stet, changes.stet). An order that's kept for a new afternoon has every start, in its race and turn, with none gone (afternoon.stet) | That New's form passes on what she chose |
+| Dropping a lap touches nothing else | That fleet loses one lap, whether it's waiting or racing, and the rest of the outline is as it was. Likewise for adding a lap, changing a wait, and adding or removing a branch (promises/amendments.stet, changes.stet). An order that's kept for a new afternoon has each fleet at its first place in each race, with its laps, and nothing gone or recorded (afternoon.stet) | That New's form passes on what she chose |
 | A refused move explains itself and disturbs nothing | A refused change or Undo leaves the day exactly as it was. A change is made only if `can_change` allows it, and is then refused only if a fleet would sail a race twice, or midnight is in the way (promises/changes.stet) | The reasons given. That nothing is added or postponed past midnight |
 | Every meeting that isn't past is in a sentence, and no past one is | Two fleets that are at a mark in the same second, on any laps, get one warning for those races, and no others do. It has all of their meetings, in order, and says rightly which arrives amid which, where and when (promises/warnings.stet). At any minute, just those with a meeting that isn't past are left, each with just those meetings (meetings.stet) | The wording, and that it's drawn under the arriving fleet, or under the closed race or start that holds it. That the sentences, the counts and Suggest go by the warnings that are left at the page's time |
 | A near miss gets a milder sentence | A pair with a near miss left, and no meeting left, has its first such miss listed once, with the right fleets, mark and time. No other is listed (promises/near_misses.stet) | Its wording and place, and that it isn't counted |
@@ -117,6 +122,7 @@ speed a second at a time.
   map, the timeline or anything else that's drawn. That a save outlasts a killed browser is only
   tested. One can still be lost if two tabs save within a few milliseconds.
 
+A script measures the room around the buttons' words and icons, on screens from 360 pixels wide.
 Random afternoons of changes check the rules after each step, through Undo, reloads and a clock
 that's put back. The page tests read back the times, sentences, map and timeline, and the outlines
 of random afternoons. Finishes, meetings and near misses are also compared with second-by-second
@@ -129,8 +135,8 @@ extra/data_table for the speeds, and extra/undo. It leaves out these:
 
 - extra/sortable and tree_view's `movable`, since the brief asks for buttons, and wet fingers drag
   badly. extra/panes and extra/zoomable need dragging too, and the whole course fits on the screen.
-- `dialog.confirm` for Gone, since it has no room for the buttons that set the time. That question
-  is a `dialog.AlertDialog`.
+- `dialog.confirm` for Gone, Finished and Abandon, since it has no room for the buttons that set the
+  time. Each of those questions is a `dialog.AlertDialog`.
 - Toasts, since a refusal should stay beside the buttons until it's been read.
 - Menus and tooltips, since each choice needs a big row with its effect in plain sight.
 - Tabs and shortcuts, since there's one screen, and no keyboard on a committee boat.
