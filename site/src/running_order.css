@@ -1,4 +1,11 @@
-.outline { container-type: inline-size; overflow: auto; padding: 0; border: 0; border-radius: 0; background: white; }
+.outline {
+  container-type: inline-size;
+  overflow: auto;
+  padding: 0;
+  border: 0;
+  border-radius: 0;
+  background: white;
+}
 
 .branch {
   height: auto;

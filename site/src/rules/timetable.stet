@@ -40,7 +40,14 @@ pub fn finish_after(entry: Entry, gun: Int, winds: Winds) -> Int {
   if entry.outcome is some(:still_racing(until)) { max(reckoned, until) } else { reckoned }
 }
 
-pub fn Slot.finish_of(self, entry: Entry, winds: Winds) -> Int { finish_after(entry, @gun, winds) }
+pub fn Slot.finish_of(self, entry: Entry, winds: Winds) -> Int {
+  claim if entry.ended_at() is some(at) { result == at } else { result > @gun }
+  claim every minute: Int {
+    has_finished(entry, @gun, minute, winds) == (minute >= result)
+  }
+
+  finish_after(entry, @gun, winds)
+}
 
 pub fn Slot.finish(self, winds: Winds) -> Int {
   @start.entries.map(entry => @finish_of(entry, winds)).max() else @gun

@@ -134,14 +134,15 @@ pub spec fn is_changed(change: Change, before: Day, after: Day, now: Int) -> Boo
         }
       :shorten(entry) => order.races == was.races and is_shortened(was.gone, order.gone, entry)
       :mark_gone(asked, gun) => is_fired(before, after, asked, gun)
-      :mark_ended(asked, ending, minute) => is_ended(
-        was.gone, order.gone, asked.entry.id, ending, minute,
-      )
-        and if ending == :resailed {
-          is_fleet_added(was.races, order.races, asked.race, asked.entry.fleet, asked.entry.laps)
-        } else {
-          order.races == was.races
-        }
+      :mark_ended(asked, ending, minute) => {
+        entry = asked.entry
+        is_ended(was.gone, order.gone, entry.id, ending, minute)
+          and if ending == :resailed {
+            is_fleet_added(was.races, order.races, asked.race, entry.fleet, entry.laps)
+          } else {
+            order.races == was.races
+          }
+      }
       :still_racing(entry) =>
         order.races == was.races and is_extended(was.gone, order.gone, entry, now)
     }
@@ -162,12 +163,11 @@ pub spec fn is_retimed(change: Change, before: Day, after: Day, now: Int) -> Boo
     }
     :mark_gone(_, _) => after.hold == before.hold
     // The next gun isn't held past its old time.
-    :mark_ended(_, :finished | :abandoned, _) => before.hold
-        <= after.hold
-        <= max(before.hold, now + 5)
-      and every minute: Int {
+    :mark_ended(_, :finished | :abandoned, _) => {
+      before.hold <= after.hold <= max(before.hold, now + 5) and every minute: Int {
         if is_due(before, minute) { minute >= after.hold }
       }
+    }
     else => before.hold <= after.hold <= max(before.hold, now + 5)
   }
 }
