@@ -7,7 +7,7 @@
   padding: 0.5rem 0.75rem;
 }
 
-p { flex: 1 1 7rem; margin: 0; line-height: 1.25; }
+p { flex: 1; margin: 0; line-height: 1.25; }
 b { display: block; font-size: 1.25rem; }
 .clear { color: #0b6b42; }
 
@@ -18,4 +18,9 @@ b { display: block; font-size: 1.25rem; }
 
 @container (width < 28rem) {
   button { flex-direction: column; gap: 0.1rem; padding-inline: 0.6rem; font-size: 0.9375rem; }
+}
+
+@container (width < 18rem) {
+  p { flex-basis: 100%; }
+  button { flex: 1; }
 }
