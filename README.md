@@ -17,6 +17,7 @@ Stet, whose pages are experimental, and has only been tried in Chromium.
   move within a race, a dropped lap or a longer wait.
 - **Choose the wind** as it changes, and **Postpone** the next start or mark it as **Gone**. If
   its gun is overdue, Gone's question has buttons that set the time, a minute a press.
+- **Rest** shows how long the fleets rest between races, and offers 5, 10, 15, 20 or 30 minutes.
 - **Once a fleet's start has gone,** tap the fleet to record how its race went. **Finished** and
   **Abandon** ask for the time, as Gone does. **Still racing** is for a fleet that's late.
 - **The course** shows where the fleets should be at the next meeting. Drag along the timeline, or
@@ -27,7 +28,16 @@ Stet, whose pages are experimental, and has only been tried in Chromium.
 ## What the brief left open
 
 - The club has five fleets and one triangular course. **Briefing** gives their speeds. Starts are at
-  least 5 minutes apart, and a fleet rests for 10 after its last boat finishes.
+  least 5 minutes apart, and a fleet's rest begins when its last boat finishes.
+- There's one length of rest for every fleet. The sample has 10 minutes, as do saves from before
+  there was a choice, and New keeps the length in use. Every waiting start is timed by it, even for
+  a fleet that's already resting. Extra waits come on top, and a postponement stays.
+- A choice of rest is never refused. A shorter one never pulls the next gun forward to less than
+  five minutes from now, even at midnight, and leaves one that's nearer or overdue where it is.
+  Undo takes it back as it does a move, and choosing the length in use leaves nothing to undo.
+- **A start that has gone keeps its time, even if its fleets had less than the rest that's now
+  chosen.** Earlier lengths aren't remembered, so the timeline and the course show every rest at the
+  chosen one.
 - A fleet's last boats are a tenth slower than its leaders. Two fleets meet if one's leaders reach
   a mark while the other is going round it, whichever is faster, and even if they shared a start.
   Passing between marks, or at the line, gets no sentence.
@@ -88,7 +98,7 @@ Stet, whose pages are experimental, and has only been tried in Chromium.
   Any answer but "Yes, undo" changes nothing, and leaves that Undo on offer. A yes is refused if
   another tab has saved meanwhile.
 - An afternoon ends at midnight, and no start can be marked as gone after that. Adding or postponing
-  can't put a start after midnight, but a move, a lull, a late fleet or New may.
+  can't put a start after midnight, but a move, a lull, a longer rest, a late fleet or New may.
 - A saved afternoon that can't be read, or isn't a sound day, is reported, and the sample takes its
   place. At the next save its text is set aside, under the key `race-day.unread`.
 
