@@ -1,10 +1,11 @@
 // What the times rest on: the fleets' speeds, the course and the club's intervals.
 import fields
 import extra/data_table
+import ./desk
 import ./panel { Panel }
 import ./rules/fleets { Fleet }
 import ./rules/sailing { Passage }
-import ./rules/timetable { interval_minutes, rest_minutes }
+import ./rules/timetable { interval_minutes }
 import ./rules/wind { Wind, Winds }
 
 data SpeedRow { fleet: Text, light: Text, medium: Text, fresh: Text }
@@ -37,7 +38,7 @@ pub view Briefing(on.close) {
     </p>
     <p>
       "A lap is a triangle of 1.2 miles. Starts are at least {interval_minutes} minutes apart, and "
-      "a fleet rests for {rest_minutes} minutes after its last boat finishes. These are the "
+      "a fleet rests for {desk.day.rest} minutes after its last boat finishes. These are the "
       "leaders' speeds, and their times for a lap:"
     </p>
     <data_table.Table table={@speeds} label="Speeds and lap times"/>

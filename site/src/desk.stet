@@ -156,7 +156,7 @@ pub fn begin(first_gun: Minute, keeps_order: Bool, is_real: Bool) {
   order = if keeps_order { rewound(@day.order) } else { usual_order() }
   timepiece = if is_real { Timepiece.real(@device.date) } else { :practice(max(first_gun - 10, 0)) }
 
-  @saved.set(Logbook(Day(order, first_gun, @wind), timepiece))
+  @saved.set(Logbook(Day(order, first_gun, @wind, rest: @day.rest), timepiece))
   @selected = none
   forget_history()
 }

@@ -38,7 +38,7 @@ pub fn lines_of(day: Day) -> List<Line> {
     for at, slot in slots {
       if slot.race != race.number { continue }
       number += 1
-      lines.push(start_line(slot, number, reason_for_wait(slots, at, day.winds), day.winds))
+      lines.push(start_line(slot, number, reason_for_wait(slots, at, day), day.winds))
       for entry in slot.start.entries { lines.append(fleet_lines(slot, entry, day.winds)) }
     }
   }
@@ -67,12 +67,15 @@ fn start_line(slot: Slot, number: Int, note: Str, winds: Winds) -> Line {
   }
 }
 
-fn reason_for_wait(slots: [Slot], at: Size, winds: Winds) -> Text {
+fn reason_for_wait(slots: [Slot], at: Size, day: Day) -> Text {
   slot = slots[at]
   if slot.is_gone or at == 0 { return "" }
 
   var reasons = List<Text>()
-  if resting_fleet(slots, at, winds) is some(fleet) { reasons.push("after the {fleet.label} rest") }
+  if resting_fleet(slots, at, day.winds, day.rest) is some(fleet) {
+    reasons.push("after the {fleet.label} rest")
+  }
+
   if slot.start.gap > 0 { reasons.push("waits {slot.start.gap} min extra") }
 
   reasons.join(", ")

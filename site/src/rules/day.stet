@@ -25,12 +25,19 @@ import ./rearranging { Move, carries_everything, rearrange }
 import ./refusal { Refusal }
 import ./rests { a_due_gun_keeps_rests, a_new_wind_keeps_rests, were_rested }
 import ./sailing { Passage }
-import ./timetable { Slot, gone_slots, interval_minutes, is_well_timed, resting_fleet, schedule }
+import ./timetable {
+  Rest, Slot, gone_slots, interval_minutes, is_well_timed, resting_fleet, schedule, usual_rest,
+}
 import ./wind { Wind, Winds }
 
 // No waiting start goes before `hold`, which is how a postponement is remembered.
 // A saved day that breaks one of these claims can't be read.
-pub type Day { pub readonly order: Order, pub readonly hold: Soon, pub readonly winds: Winds }
+pub type Day {
+  pub readonly order: Order,
+  pub readonly hold: Soon,
+  pub readonly winds: Winds,
+  pub readonly rest: Rest = usual_rest,
+}
   // allow(slow-guard): a day has tens of starts.
   claim is_well_formed(@order)
   claim not repeats_an_id(@order)
@@ -53,20 +60,22 @@ pub type Change =
   | mark_ended(asked: Sailing, ending: Ending, minute: Int)
   | still_racing(entry: Int)
 
-pub fn Day.new(take order: Order, first_gun: Minute, wind: Wind) -> Day {
+pub fn Day.new(take order: Order, first_gun: Minute, wind: Wind, rest: Rest = usual_rest) -> Day {
   proved require is_well_formed(order), has_unique_ids(order)
   proved require sails_each_race_once(order.gone, order.races), had_rests(order.gone, Winds(wind))
-  claim result.order == old order, result.hold == first_gun
+  claim result.order == old order, result.hold == first_gun, result.rest == rest
   claim every second: Int { result.winds.during(second) == wind }
 
-  Day { order, hold: first_gun, winds: Winds(wind) }
+  Day { order, hold: first_gun, winds: Winds(wind), rest }
 }
 
 pub fn Day.slots(self) -> List<Slot> {
   claim is_timetable(result, self)
-  claim every at in @order.gone.size..result.size { is_well_timed(result, at, @hold, @winds) }
+  claim every at in @order.gone.size..result.size {
+    is_well_timed(result, at, @hold, @winds, @rest)
+  }
 
-  schedule(@order.gone, @order.races, @hold, @winds)
+  schedule(@order.gone, @order.races, @hold, @winds, @rest)
 }
 
 pub fn Day.next_slot(self) -> Slot? {
@@ -149,7 +158,8 @@ fn Day.allow_for_warning(edit self, before: Day, now: Minute) {
   claim if succeeds { gives_warning(before, self, now) }
   claim if fails { fails Refusal.past_midnight and now + 5 > last_minute }
   claim if next_start(old self)?.entries == next_start(before)?.entries { succeeds }
-  claim @order == old @order, @winds == old @winds, old @hold <= @hold <= max(old @hold, now + 5)
+  claim @order == old @order, @winds == old @winds, @rest == old @rest
+  claim old @hold <= @hold <= max(old @hold, now + 5)
   claim every minute: Int {
     is_due(self, minute) == (is_due(old self, minute) and minute >= @hold)
   }
@@ -219,7 +229,7 @@ fn Day.bring_forward(edit self, now: Minute) {
   prove is_due(self, next.gun - 1) == can_change(:bring_forward, old self, now)
   if @next_slot()?.gun != next.gun { return }
 
-  fleet = resting_fleet(@slots(), @order.gone.size, @winds) else fail Refusal.needs_warning
+  fleet = resting_fleet(@slots(), @order.gone.size, @winds, @rest) else fail Refusal.needs_warning
   fail Refusal.resting(fleet, next.gun)
 }
 
@@ -250,7 +260,7 @@ fn Day.mark_gone(edit self, asked: Slot, gun: Int, now: Minute) {
   prove is_due(self, gun + next.start.gap)
   start = @order.races[place.race].starts.remove(place.start)
   @order.gone.push(Gone { race: next.race, gun, start })
-  proof a_due_gun_keeps_rests(old @order.gone, @order.gone, @hold, @winds)
+  proof a_due_gun_keeps_rests(old @order.gone, @order.gone, @hold, @winds, @rest)
 }
 
 // An end is a fact, so midnight can't refuse it. The next gun is held past midnight if need be.
@@ -261,7 +271,7 @@ fn Day.mark_ended(edit self, asked: Sailing, ending: Ending, minute: Int, now: M
   }
 
   claim if succeeds { cuts_no_warning(old self, self, now) }
-  claim @order.races == old @order.races, @winds == old @winds
+  claim @order.races == old @order.races, @winds == old @winds, @rest == old @rest
   claim old @hold <= @hold <= max(old @hold, now + 5)
 
   // The next gun is held until its old time or five minutes from now, whichever comes first.

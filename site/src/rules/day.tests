@@ -162,6 +162,12 @@ test "a saved day isn't read if its outline breaks a rule" {
   expect loaded([(was, now)]) is none
 }
 
+test "a saved rest is read only if it's one of the five lengths" {
+  rest = each(0..=40)
+  expect (loaded([(`"rest":10`, `"rest":` + "{rest}")]) is not none)
+    == [5, 10, 15, 20, 30].has(rest)
+}
+
 test "a saved outcome is read only if its start has gone, and it doesn't come before the gun" {
   (entry, outcome, is_sound) = each(
     (`"id":11`, `{"finished":781}`, true),
@@ -195,7 +201,10 @@ test "a saved day isn't read if a gun came too soon" {
   text = json.encode(all_gone())
   expect json.try_decode<Day>(text) == all_gone()
   expect json.try_decode<Day>(text.replace(`"gun":790`, `"gun":789`)) is none
-  expect json.try_decode<Day>(text.replace(`"gun":829`, `"gun":828`)) is none
+
+  // The Lasers were in at 13:39, and the rest may have been five minutes then.
+  expect json.try_decode<Day>(text.replace(`"gun":829`, `"gun":824`)) is not none
+  expect json.try_decode<Day>(text.replace(`"gun":829`, `"gun":823`)) is none
   expect json.try_decode<Day>(text.replace("medium", "light")) is none
 }
 

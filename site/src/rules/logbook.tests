@@ -2,9 +2,10 @@ import ./afternoon { sample_day }
 
 const first_build_save: [u8] = embed "golden/first_build.json"
 
-test "an afternoon that the page's first build saved is read with nothing lost" {
+test "an afternoon that the page's first build saved is read with nothing lost, and a rest of 10" {
   text = (try first_build_save.utf8()).trim()
-  expect json.encode(json.decode<Logbook>(text)) == text
+  expect json.encode(json.decode<Logbook>(text))
+    == text.replace(`},"timepiece"`, `,"rest":10},"timepiece"`)
 }
 
 test "the real clock stops at midnight, and never goes back past a gun" {

@@ -1,7 +1,8 @@
-// A start that has gone had its rest, and nothing that happens afterward can take that away.
+// A start that has gone had its rest, and nothing that happens afterward can take that away. The
+// length may have changed since its gun, so a saved day is held only to the shortest.
 import ./outline { Gone }
 import ./promises/record { had_rests, had_room }
-import ./timetable { finish_after, gone_slots, interval_minutes, may_go, rest_minutes }
+import ./timetable { Rest, finish_after, gone_slots, interval_minutes, may_go, shortest_rest }
 import ./wind { Wind, Winds, is_shifted }
 
 pub fn were_rested(gone: [Gone], winds: Winds) -> Bool {
@@ -19,7 +20,7 @@ fn left_room(earlier: Gone, later: Gone, winds: Winds) -> Bool {
 
   for entry in earlier.start.entries {
     if not later.start.entries.any(again => again.fleet == entry.fleet) { continue }
-    if finish_after(entry, earlier.gun, winds) > later.gun - rest_minutes { return false }
+    if finish_after(entry, earlier.gun, winds) > later.gun - shortest_rest { return false }
   }
 
   later.gun >= earlier.gun + interval_minutes
@@ -37,12 +38,18 @@ pub proof fn a_new_wind_keeps_rests(
   claim had_rests(gone, after)
 }
 
-pub proof fn a_due_gun_keeps_rests(before: [Gone], after: [Gone], hold: Int, winds: Winds) {
+pub proof fn a_due_gun_keeps_rests(
+  before: [Gone],
+  after: [Gone],
+  hold: Int,
+  winds: Winds,
+  rest: Rest,
+) {
   require had_rests(before, winds), after.size == before.size + 1, after[..before.size] == before
 
   spec fired = after[before.size]
 
-  require may_go(fired.start, fired.gun + fired.start.gap, gone_slots(before), hold, winds)
+  require may_go(fired.start, fired.gun + fired.start.gap, gone_slots(before), hold, winds, rest)
 
   claim had_rests(after, winds)
 }

@@ -7,7 +7,7 @@ fn start_of(fleet: Fleet, laps: Laps, gap: Gap = 0) -> Start {
 }
 
 fn guns(gone: [Gone], starts: List<Start>, hold: Soon) -> List<Int> {
-  schedule(gone, [Race { number: 1, starts }], hold, medium).map(slot => slot.gun)
+  schedule(gone, [Race { number: 1, starts }], hold, medium, 10).map(slot => slot.gun)
 }
 
 test "starts go five minutes apart, plus any gap" {
@@ -15,13 +15,14 @@ test "starts go five minutes apart, plus any gap" {
   expect guns([], starts, 780) == [780, 785, 800]
 }
 
-test "a fleet waits for its last boat, and then ten minutes" {
-  // Two laps take the last Laser 33:20, so it's in by 13:34 and rested by 13:44.
+test "a fleet waits for its last boat, and then its rest" {
+  // Two laps take the last Laser 33:20, so it's in by 13:34.
+  (rest, gun) = each((5, 819), (10, 824), (15, 829), (20, 834), (30, 844))
   starts: List<Start> = [start_of(:lasers, 2), start_of(:skiffs, 1), start_of(:lasers, 1)]
-  slots = schedule([], [Race { number: 1, starts }], 780, medium)
-  expect slots.map(slot => slot.gun) == [780, 785, 824]
-  expect resting_fleet(slots, 1, medium) is none
-  expect resting_fleet(slots, 2, medium) == :lasers
+  slots = schedule([], [Race { number: 1, starts }], 780, medium, rest)
+  expect slots.map(slot => slot.gun) == [780, 785, gun]
+  expect resting_fleet(slots, 1, medium, rest) is none
+  expect resting_fleet(slots, 2, medium, rest) == :lasers
 }
 
 test "a hold delays the waiting starts and not the gone ones" {

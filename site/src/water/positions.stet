@@ -3,7 +3,7 @@ import ../rules/course { Mark, lap_cables }
 import ../rules/fleets { Fleet }
 import ../rules/outline { Entry }
 import ../rules/sailing { steps_per_cable }
-import ../rules/timetable { Slot, rest_minutes }
+import ../rules/timetable { Rest, Slot }
 import ../rules/wind { Winds }
 
 const boats_per_fleet = 5
@@ -75,10 +75,10 @@ pub fn boats_of(fleet: Fleet, slots: [Slot], second: Int, winds: Winds) -> List<
 }
 
 // Says what a fleet is doing, going by its leaders.
-pub fn whereabouts(fleet: Fleet, slots: [Slot], second: Int, winds: Winds) -> Text {
+pub fn whereabouts(fleet: Fleet, slots: [Slot], second: Int, winds: Winds, rest: Rest) -> Text {
   progress = progress_of(fleet, slots, second, winds) else return "not started"
   if progress.is_over(second, winds) {
-    rested = progress.slot.finish_of(progress.entry, winds) + rest_minutes
+    rested = progress.slot.finish_of(progress.entry, winds) + rest
     return if second < rested * 60 { "resting" } else { "rested" }
   }
 

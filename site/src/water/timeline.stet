@@ -3,7 +3,6 @@ import ../desk
 import ../rules/clock { time_text }
 import ../rules/fleets { Fleet }
 import ../rules/meetings { Meeting }
-import ../rules/timetable { rest_minutes }
 
 const most_ticks = 6
 
@@ -23,7 +22,7 @@ fn Scale.ticks(self) -> List<Int> {
 
 pub view Timeline(minute: Int, meetings: [Meeting], on.scrub: Int) {
   first = desk.slots.first()?.gun else return
-  scale = Scale { first, last: desk.outlook.finish + rest_minutes }
+  scale = Scale { first, last: desk.outlook.finish + desk.day.rest }
 
   <div class="timeline">
     <div class="names">
@@ -60,7 +59,7 @@ view Lane(fleet: Fleet, scale: Scale) {
       <div
         class="rest"
         style.left="{scale.left(finish)}%"
-        style.width="{scale.width(rest_minutes)}%"
+        style.width="{scale.width(desk.day.rest)}%"
       ></div>
       <div
         class="bar"

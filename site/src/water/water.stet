@@ -82,7 +82,7 @@ pub view Water() {
             <li>
               <Flag fleet={fleet}/><b>{fleet.label}</b>
               <span class="doing">
-                " {whereabouts(fleet, desk.slots, @second, desk.day.winds)}"
+                " {whereabouts(fleet, desk.slots, @second, desk.day.winds, desk.day.rest)}"
               </span>
             </li>
           }

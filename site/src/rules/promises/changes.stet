@@ -109,15 +109,16 @@ pub spec fn ends_after_midnight(day: Day) -> Bool {
 pub spec fn is_timetable(slots: [Slot], day: Day) -> Bool {
   lists_every_start(slots, day.order.gone, day.order.races)
     and every at in day.order.gone.size..slots.size {
-      is_soonest(slots[at].start, slots[at].gun, slots[..at], day.hold, day.winds)
+      is_soonest(slots[at].start, slots[at].gun, slots[..at], day.hold, day.winds, day.rest)
     }
 }
 
-// Whether the order and the wind have changed as asked, and in no other way.
+// Whether the order, the wind and the rest have changed as asked, and in no other way.
 pub spec fn is_changed(change: Change, before: Day, after: Day, now: Int) -> Bool {
   opaque
   (was, order) = (before.order, after.order)
   (change is :set_wind(_) or after.winds == before.winds)
+    and after.rest == before.rest
     and (change is :shorten(_) | :mark_gone(_, _) | :mark_ended(_, _, _) | :still_racing(_)
       or order.gone == was.gone)
     and match change {
@@ -205,6 +206,7 @@ pub spec fn is_held_for_warning(before: Day, earlier: Day, after: Day, now: Int)
   opaque
   after.order == earlier.order
     and after.winds == earlier.winds
+    and after.rest == earlier.rest
     and earlier.hold <= after.hold <= max(earlier.hold, now + 5)
     and if next_start(earlier) is some(next) {
       every minute: Int {

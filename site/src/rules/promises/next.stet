@@ -21,7 +21,7 @@ pub spec fn is_next(day: Day, slot: Slot) -> Bool {
 pub spec fn is_due(day: Day, minute: Int) -> Bool {
   opaque
   next_start(day) is some(start)
-    and may_go(start, minute, gone_slots(day.order.gone), day.hold, day.winds)
+    and may_go(start, minute, gone_slots(day.order.gone), day.hold, day.winds, day.rest)
 }
 
 pub proof fn first_start_is_first(races: [Race]) {
@@ -50,7 +50,7 @@ pub proof fn next_is_waiting(day: Day) {
 pub spec fn is_ready(day: Day, minute: Int) -> Bool {
   opaque
   next_start(day) is some(next)
-    and may_go(next, minute + next.gap, gone_slots(day.order.gone), minute, day.winds)
+    and may_go(next, minute + next.gap, gone_slots(day.order.gone), minute, day.winds, day.rest)
 }
 
 pub proof fn due_when_ready(day: Day) {
@@ -66,8 +66,8 @@ pub proof fn stays_ready(day: Day, from: Int, until: Int) {
   claim if is_ready(day, from) { is_ready(day, until) }
 
   prove every slot in gone_slots(day.order.gone), entry in slot.start.entries {
-    if has_finished(entry, slot.gun, from - 10, day.winds) {
-      has_finished(entry, slot.gun, until - 10, day.winds)
+    if has_finished(entry, slot.gun, from - day.rest, day.winds) {
+      has_finished(entry, slot.gun, until - day.rest, day.winds)
     }
   }
 }

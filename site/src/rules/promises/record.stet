@@ -38,7 +38,8 @@ pub spec fn is_short_of(entry: Entry, gun: Int, laps: Int, now: Int, winds: Wind
   sailed(entry.fleet, :leaders, gun, now * 60, winds) < laps * 12 * 36_000
 }
 
-// Whether each gun was five minutes or more after those before it, and left its fleets their rest.
+// Whether each gun was five minutes or more after those before it, and left its fleets at least
+// the shortest rest.
 pub spec fn had_rests(gone: [Gone], winds: Winds) -> Bool {
   opaque
   every later in 0..gone.size, earlier in 0..later { had_room(gone[earlier], gone[later], winds) }
@@ -47,6 +48,6 @@ pub spec fn had_rests(gone: [Gone], winds: Winds) -> Bool {
 pub spec fn had_room(earlier: Gone, later: Gone, winds: Winds) -> Bool {
   later.gun >= earlier.gun + 5
     and every entry in earlier.start.entries, again in later.start.entries {
-      entry.fleet != again.fleet or has_finished(entry, earlier.gun, later.gun - 10, winds)
+      entry.fleet != again.fleet or has_finished(entry, earlier.gun, later.gun - 5, winds)
     }
 }
