@@ -49,6 +49,7 @@ fn phrase(change: Change, slots: [Slot]) -> (Verb, Text) {
     :move(move) => move_phrase(move, slots)
     :amend(amendment) => amendment_phrase(amendment, slots)
     :set_wind(wind) => (:set, "the wind to {wind.name} from now on")
+    :set_rest(rest) => (:set, "the rest to {rest} minutes")
     :postpone => (:postpone, "the next start")
     :bring_forward => (:bring, "the next start forward")
     :shorten(entry) => (:remove, "the last lap from {fleet_name(entry, slots)}")

@@ -5,6 +5,7 @@ import ./logbook { DeviceTime, Logbook, Timepiece, Undoable }
 import ./outcomes { Ending, find_sailing }
 import ./rearranging { Way }
 import ./samples { sketch }
+import ./timetable { rest_lengths }
 import ./wind { Wind }
 
 expect sketch(usual_order()) == "1: S2 F2 L2+T1 O1 | 2: S2+F2 L2+O1 T1 | 3: S2+L2 F2"
@@ -52,23 +53,28 @@ fn change_for(step: Step, day: Day, now: Int) -> Change {
     :amend(:remove_start(start)),
     :amend(:remove_race(race)),
     :set_wind(Wind.all[step.second % 3]),
+    :set_rest(rest_lengths[step.second % 5]),
     :postpone,
     :bring_forward,
     :shorten(entry),
     :still_racing(sailing.entry.id),
   ]
   ends = Ending.all.map(ending => Change.mark_ended(sailing, ending, now + 1 - step.second % 16))
-  (changes + ends).get(step.kind % 30) else next
+  (changes + ends).get(step.kind % 31) else next
 }
 
 // This checks the gone starts too, since a later lull mustn't take away a rest that they had.
-fn expect_rested(day: Day) {
-  var rested = Map<Fleet, Int>(), previous_gun = 0
-  for slot in day.slots() {
+// `rests` gathers the length that was in use at each of their guns.
+fn expect_rested(day: Day, edit rests: List<Int>) {
+  if rests.size < day.order.gone.size { rests.push(day.rest) }
+
+  var finishes = Map<Fleet, Int>(), previous_gun = 0
+  for turn, slot in day.slots() {
+    rest: Int = if slot.is_gone { rests[turn] } else { day.rest }
     expect slot.gun >= previous_gun + 5
     previous_gun = slot.gun
     for entry in slot.start.entries {
-      expect slot.gun >= (rested.get(entry.fleet) else 0)
+      if finishes.get(entry.fleet) is some(earlier) { expect slot.gun >= earlier + rest }
       reckoned = slot.passage(entry).lap_end(:tail, entry.laps, day.winds)
       finish: Int = match entry.outcome {
         some(:finished(at)) | some(:abandoned(at)) => at
@@ -77,7 +83,7 @@ fn expect_rested(day: Day) {
       }
 
       expect slot.finish_of(entry, day.winds) == finish
-      rested[entry.fleet] = finish + 10
+      finishes[entry.fleet] = finish
     }
   }
 }
@@ -111,7 +117,7 @@ fn gone_starts(day: Day) -> List<(Int, Int, List<Fleet>)> {
 
 test "any afternoon keeps the rules" (steps: [Step; 40]) {
   set_time_limit(120s)
-  var day = sample_day(), now = 780
+  var day = sample_day(), now = 780, rests: List<Int> = [10]
   for step in steps {
     now += step.minutes % 8
     before = copy day
@@ -120,7 +126,7 @@ test "any afternoon keeps the rules" (steps: [Step; 40]) {
     }
 
     expect gone_starts(day)[..before.order.gone.size] == gone_starts(before)
-    expect_rested(day)
+    expect_rested(day, edit rests)
     expect_well_formed(day)
   }
 }
@@ -190,6 +196,7 @@ test "any afternoon keeps the rules through Undo, reloads and a clock that's put
   set_time_limit(120s)
   var logbook = Logbook(sample_day(), if is_real { Timepiece.real(100) } else { :practice(780) })
   var device = DeviceTime { date: 100, minute: 780 }, history = List<Undoable>()
+  var rests: List<Int> = [10]
   for step in steps {
     device = tick(device, step.minutes)
     logbook.enter(:advance(step.minutes % 8), device)
@@ -206,7 +213,7 @@ test "any afternoon keeps the rules through Undo, reloads and a clock that's put
     day = logbook.day
     expect gone_starts(day)[..before.order.gone.size] == gone_starts(before)
     expect_same_past(before, day)
-    expect_rested(day)
+    expect_rested(day, edit rests)
     expect_well_formed(day)
     expect json.try_decode<Logbook>(json.encode(logbook)) == logbook
   }
@@ -228,6 +235,7 @@ fn make(edit logbook: Logbook, step: Step, device: DeviceTime) -> Bool {
   }
 
   expect_same_ends(before.day, logbook.day, change)
+  expect logbook.day.rest == if change is :set_rest(rest) { rest } else { before.day.rest }
   true
 }
 
@@ -263,7 +271,9 @@ fn undo(edit logbook: Logbook, last: Undoable, has_yes: Bool, device: DeviceTime
 }
 
 fn expect_held(before: Day, earlier: Day, after: Day, now: Int) {
-  expect after.order == earlier.order and after.winds == earlier.winds
+  expect after.order == earlier.order
+    and after.winds == earlier.winds
+    and after.rest == earlier.rest
 
   wanted = earlier.next_slot() else return
   var gun = wanted.gun

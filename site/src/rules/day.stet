@@ -53,6 +53,7 @@ pub type Change =
   | move(Move)
   | amend(Amendment)
   | set_wind(Wind)
+  | set_rest(Rest)
   | postpone
   | bring_forward
   | shorten(entry: Int)
@@ -109,6 +110,9 @@ pub fn Day.apply(edit self, change: Change, now: Minute) {
   claim keeps_ends(old @order.gone, @order.gone, corrected_by(change))
   claim if succeeds and change is :mark_ended(_, _, _) { cuts_no_warning(old self, self, now) }
 
+  // A rest can be chosen at any time, and it cuts no fleet's warning short either.
+  claim if change is :set_rest(_) { succeeds and cuts_no_warning(old self, self, now) }
+
   self = @after(change, now)
 }
 
@@ -130,6 +134,7 @@ pub fn Day.after(self, change: Change, now: Minute) -> Day {
   }
 
   claim if succeeds and change is :mark_ended(_, _, _) { cuts_no_warning(self, result, now) }
+  claim if change is :set_rest(_) { succeeds and cuts_no_warning(self, result, now) }
 
   // The change is made to a copy, so that a refusal partway through disturbs nothing.
   var draft = copy self
@@ -137,6 +142,7 @@ pub fn Day.after(self, change: Change, now: Minute) -> Day {
     :move(move) => rearrange(edit draft.order, move)
     :amend(amendment) => amend(edit draft.order, amendment)
     :set_wind(wind) => draft.set_wind(wind, now)
+    :set_rest(rest) => draft.set_rest(rest, now)
     :postpone => draft.postpone(now)
     :bring_forward => draft.bring_forward(now)
     :shorten(entry) => shorten(edit draft.order.gone, entry, @winds, now)
@@ -147,7 +153,10 @@ pub fn Day.after(self, change: Change, now: Minute) -> Day {
   }
 
   if change is :move(_) | :amend(_) { draft.order.refuse_repeated_fleet() }
-  if change is not :mark_gone(_, _) | :mark_ended(_, _, _) { draft.allow_for_warning(self, now) }
+  if change is not :mark_gone(_, _) | :mark_ended(_, _, _) | :set_rest(_) {
+    draft.allow_for_warning(self, now)
+  }
+
   if change is :amend(_) | :postpone { draft.refuse_overrun(@last_gun()) }
 
   draft
@@ -192,6 +201,21 @@ fn Day.set_wind(edit self, wind: Wind, now: Minute) {
   from = max(now, @order.gone.last()?.gun else 0)
   @winds.shift(wind, from)
   proof a_new_wind_keeps_rests(@order.gone, old @winds, @winds, wind, from)
+}
+
+fn Day.set_rest(edit self, rest: Rest, now: Minute) {
+  claim is_changed(:set_rest(rest), old self, self, now)
+  claim is_retimed(:set_rest(rest), old self, self, now)
+  claim cuts_no_warning(old self, self, now)
+
+  if rest < @rest { @hold_next_gun(now) }
+  @rest = rest
+}
+
+// Holds the next gun until its present time or five minutes from now, whichever comes first, and
+// past midnight if need be.
+fn Day.hold_next_gun(edit self, now: Minute) {
+  if @next_slot() is some(next) { @hold = max(@hold, min(next.gun, now + interval_minutes)) }
 }
 
 // A start that's overdue is postponed from now, since its own time is no use to anyone.
@@ -283,7 +307,7 @@ fn Day.mark_ended(edit self, asked: Sailing, ending: Ending, minute: Int, now: M
     }
   }
 
-  if @next_slot() is some(next) { @hold = max(@hold, min(next.gun, now + interval_minutes)) }
+  @hold_next_gun(now)
   record_end(edit @order.gone, asked, ending, minute, now)
 }
 

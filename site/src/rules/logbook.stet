@@ -105,7 +105,8 @@ spec fn is_made(change: Change, before: Logbook, after: Logbook, device: DeviceT
     and is_changed(change, before.day, after.day, now)
     and is_retimed(change, before.day, after.day, now)
     and (change is :mark_gone(_, _) or gives_warning(before.day, after.day, now))
-    and (change is not :mark_ended(_, _, _) or cuts_no_warning(before.day, after.day, now))
+    and (change is not :mark_ended(_, _, _) | :set_rest(_)
+      or cuts_no_warning(before.day, after.day, now))
     and not (is_sighting(change) and is_later_date(before, device))
 }
 

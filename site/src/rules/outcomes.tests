@@ -56,7 +56,7 @@ test "an end pulls the next gun forward to five minutes from now, and doesn't pu
 }
 
 // Race 1 went from this minute. Race 2 is 42 minutes after it, or 33 but for the Fireballs.
-fn late_day(first_gun: Minute) -> Day { after_guns(Day(usual_order(), first_gun, :medium), 4) }
+pub fn late_day(first_gun: Minute) -> Day { after_guns(Day(usual_order(), first_gun, :medium), 4) }
 
 test "midnight neither refuses an end, nor cuts the next gun's warning short" {
   ending = each(Ending.finished, Ending.abandoned)

@@ -10,6 +10,7 @@ pub const interval_minutes = 5
 // How many minutes a fleet rests between its finish and its next start.
 pub type Rest = Int where it is 5 | 10 | 15 | 20 | 30
 
+pub const rest_lengths: List<Rest> = [5, 10, 15, 20, 30]
 pub const shortest_rest: Rest = 5
 pub const usual_rest: Rest = 10
 

@@ -25,7 +25,7 @@ pub spec fn can_change(change: Change, day: Day, now: Int) -> Bool {
   match change {
     :move(move) => can_move(move, day.order)
     :amend(amendment) => can_amend(amendment, day.order)
-    :set_wind(_) => true
+    :set_wind(_) | :set_rest(_) => true
     :postpone => next_start(day) is not none
     :bring_forward => can_bring_forward(day, now)
     :shorten(entry) => can_shorten(day.order.gone, entry, now, day.winds)
@@ -118,7 +118,7 @@ pub spec fn is_changed(change: Change, before: Day, after: Day, now: Int) -> Boo
   opaque
   (was, order) = (before.order, after.order)
   (change is :set_wind(_) or after.winds == before.winds)
-    and after.rest == before.rest
+    and (change is :set_rest(_) or after.rest == before.rest)
     and (change is :shorten(_) | :mark_gone(_, _) | :mark_ended(_, _, _) | :still_racing(_)
       or order.gone == was.gone)
     and match change {
@@ -126,6 +126,7 @@ pub spec fn is_changed(change: Change, before: Day, after: Day, now: Int) -> Boo
       :amend(amendment) => is_amended(amendment, was.races, order.races)
       :set_wind(wind) => order == was
         and is_shifted(before.winds, after.winds, wind, max(now, was.gone.last()?.gun else 0))
+      :set_rest(rest) => order == was and after.rest == rest
       :postpone => order == was
       :bring_forward => next_start(before) is some(next)
         and if is_wait_in_the_way(before, now) {
@@ -168,6 +169,14 @@ pub spec fn is_retimed(change: Change, before: Day, after: Day, now: Int) -> Boo
       before.hold <= after.hold <= max(before.hold, now + 5) and every minute: Int {
         if is_due(before, minute) { minute >= after.hold }
       }
+    }
+    // Only a shorter rest holds the next gun, and not past its old time.
+    :set_rest(rest) => {
+      before.hold <= after.hold <= max(before.hold, now + 5)
+        and (rest < before.rest or after.hold == before.hold)
+        and every minute: Int {
+          if is_due(before, minute) { minute >= after.hold }
+        }
     }
     else => before.hold <= after.hold <= max(before.hold, now + 5)
   }
