@@ -63,7 +63,8 @@ def main():
             for _ in range(2):
                 browser.click("+5")
             for opener in ["[data-button=finished]", "[data-button=abandon]", ".overdue .primary",
-                           ".show-course", ".summary button:last-child", ".tools button:last-child"]:
+                           ".show-course", ".summary button:last-child", ".tools button:last-child",
+                           ".choose-rest"]:
                 tap(opener)
                 measure("dialog[open]")
                 tap("dialog [aria-label=Close], dialog footer button")

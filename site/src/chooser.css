@@ -11,4 +11,5 @@
 
 .choice > small { grid-column: 1; color: var(--soft-ink); font-size: 0.9375rem; font-weight: 400; }
 .choice :global(.effect) { grid-area: 1 / 2 / 3; font-size: 0.9375rem; }
+.choice[aria-current="true"] { background: var(--signal-wash); }
 .choice:disabled { border: 2px dashed var(--rule); color: var(--soft-ink); opacity: 1; }

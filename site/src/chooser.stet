@@ -30,7 +30,12 @@ pub view Chooser(menu: Menu, on.close) {
 }
 
 view ChoiceButton(choice: Choice, outcome: Preview, on.pick) {
-  <button class="choice" disabled={outcome is :refused(_)} on.click={on.pick()}>
+  <button
+    class="choice"
+    aria-current={desk.is_in_use(choice.change)}
+    disabled={outcome is :refused(_)}
+    on.click={on.pick()}
+  >
     <span class="label">{choice.label}</span>
     match outcome {
       :refused(refusal) => <small>{refusal.reason()}</small>

@@ -130,8 +130,13 @@ pub fn choose_wind(chosen: Wind) {
   if chosen != @wind or has_shift_ahead { make(:set_wind(chosen)) }
 }
 
+// Choosing the rest that's in use saves nothing, and leaves nothing to undo.
+pub fn is_in_use(change: Change) -> Bool { change == :set_rest(@day.rest) }
+
 fn make_and_report(change: Change) {
   @saved.read_again()
+  if is_in_use(change) { return }
+
   before = copy @day
   save(:change(change)) catch refusal {
     @notice = :refused(refusal)

@@ -1,7 +1,7 @@
 import json
 import test_tabs { BrowserTab, css, open_blank_tab, open_tab, wait }
 import ./reading {
-  choose, fire_guns, line, load, next_gun, outline, press, put_clock_on, sentences, status,
+  choose, fire_guns, gun_of, line, load, next_gun, outline, press, put_clock_on, sentences, status,
 }
 import ./rules/afternoon { sample_day }
 import ./rules/logbook { Logbook }
@@ -28,10 +28,6 @@ fn finish(tab: BrowserTab, minutes_ago: Int) {
   press(tab, "finished")
   set_back(tab, minutes_ago)
   tab.click("Yes, finished")
-}
-
-fn gun_of(tab: BrowserTab, branch: Str) -> Text {
-  tab.texts(css("[data-branch={branch}] .times b")).join("")
 }
 
 fn expect_refused(tab: BrowserTab, button: Str, reason: Str) {

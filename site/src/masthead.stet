@@ -1,12 +1,14 @@
-// The top of the page, with the clock and the choice of wind.
+// The top of the page, with the clock and the choices of wind and rest.
 import icons { Icon }
 import ./briefing { Briefing }
+import ./chooser { Chooser }
 import ./desk
 import ./new_afternoon { NewAfternoon }
 import ./rules/clock { time_text }
 import ./rules/wind { Wind }
 
 pub view Masthead() {
+  var is_choosing_rest = false
   var is_briefing = false
   var is_beginning = false
 
@@ -35,6 +37,13 @@ pub view Masthead() {
         </button>
       }
     </div>
+    <button
+      class="choose-rest"
+      aria-label="Rest {desk.day.rest} minutes"
+      on.click={@is_choosing_rest = true}
+    >
+      "Rest " <small>"{desk.day.rest} min"</small>
+    </button>
     <div class="tools">
       <button aria-label="Briefing" on.click={@is_briefing = true}>
         <Icon name={icons.info}/><span>"Briefing"</span>
@@ -42,6 +51,9 @@ pub view Masthead() {
       <button aria-label="New afternoon" on.click={@is_beginning = true}>"New"</button>
     </div>
   </header>
+  if @is_choosing_rest {
+    <Chooser menu={:rest} on.close={@is_choosing_rest = false}/>
+  }
   if @is_briefing { <Briefing on.close={@is_briefing = false}/> }
   if @is_beginning { <NewAfternoon on.close={@is_beginning = false}/> }
 }

@@ -4,11 +4,11 @@ import ./rules/advice { suggestions }
 import ./rules/clock { Minute, time_text }
 import ./rules/day { Change, Day }
 import ./rules/fleets { Fleet }
-import ./rules/timetable { Slot }
+import ./rules/timetable { Slot, rest_lengths }
 
 const most_suggestions = 4
 
-pub type Menu = swap(start: Int) | shift(entry: Int) | add_fleet(race: Int) | suggestions
+pub type Menu = swap(start: Int) | shift(entry: Int) | add_fleet(race: Int) | suggestions | rest
 
 pub data Choice { label: Text, change: Change }
 
@@ -18,6 +18,7 @@ pub fn Menu.title(self, slots: [Slot]) -> Text {
     :shift(entry) => "Shift {fleet_name(entry, slots)} to"
     :add_fleet(race) => "Add a fleet to Race {race}"
     :suggestions => "Moves that would help"
+    :rest => "Rest between races"
   }
 }
 
@@ -29,6 +30,7 @@ pub fn Menu.choices(self, day: Day, now: Minute) -> List<Choice> {
     :add_fleet(race) =>
       Fleet.all.map(it => Choice { label: it.label, change: :amend(:add_fleet(race, it)) })
     :suggestions => suggested_choices(day, now)
+    :rest => rest_lengths.map(it => Choice { label: "{it} minutes", change: :set_rest(it) })
   }
 }
 

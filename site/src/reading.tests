@@ -46,6 +46,10 @@ pub fn fire_guns(tab: BrowserTab, count: Int) {
   }
 }
 
+pub fn gun_of(tab: BrowserTab, branch: Str) -> Text {
+  tab.texts(css("[data-branch={branch}] .times b")).join("")
+}
+
 pub fn lit_wind(tab: BrowserTab) -> Text? {
   tab.attribute(css(".winds [aria-pressed=true]"), "aria-label")
 }
