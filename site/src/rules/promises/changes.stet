@@ -4,7 +4,7 @@ import ../day { Change, Day }
 import ../fleets { Fleet }
 import ../order { Order }
 import ../outline { Gone }
-import ../timetable { Slot, is_soonest, lists_every_start }
+import ../timetable { Rest, Slot, has_finished, is_soonest, lists_every_start }
 import ../wind { Winds, is_shifted }
 import ./amendments { can_amend, has_more_laps, is_amended, is_fleet_added, takes_starts }
 import ./moves { are_same_races, can_move, is_moved }
@@ -262,4 +262,20 @@ pub proof fn waiting_less_keeps_ready(before: Day, after: Day, now: Int) {
 
   next_is_waiting(before)
   prove next_race(after) == next_race(before)
+}
+
+// A start that has gone keeps whichever length of rest it had, through any later change.
+pub proof fn a_change_keeps_rests(change: Change, before: Day, after: Day, now: Int, rest: Rest) {
+  require 0 <= now <= last_minute
+  require can_change(change, before, now), is_changed(change, before, after, now)
+  claim every later in 0..before.order.gone.size, earlier in 0..later {
+    if had_rest(before, earlier, later, rest) { had_rest(after, earlier, later, rest) }
+  }
+}
+
+spec fn had_rest(day: Day, earlier: Int, later: Int, rest: Rest) -> Bool {
+  (first, second) = (day.order.gone[earlier], day.order.gone[later])
+  every entry in first.start.entries, again in second.start.entries {
+    entry.fleet != again.fleet or has_finished(entry, first.gun, second.gun - rest, day.winds)
+  }
 }
