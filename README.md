@@ -80,7 +80,8 @@ Stet, whose pages are experimental, and has only been tried in Chromium.
   later start or the afternoon is over. A yes is refused if another tab has altered that sailing.
 - An order that's kept by New has none of these records, and has each fleet only at its first place
   in each race.
-- On a phone, upright or on its side, the next gun, Postpone and Gone stay in sight.
+- On a phone, upright or on its side, the next gun, Postpone and Gone stay in sight. On its side
+  and under 640 pixels wide, the title is hidden, so that Rest takes no height from the outline.
 - For the next start, Wait 5 more is Postpone. Wait 5 less takes back a postponement first, and cuts
   the start's extra wait only if that's in the way.
 - A fleet sails each race once, unless it's abandoned, over 1 to 4 laps. A start closes up when its
@@ -113,15 +114,16 @@ speed a second at a time.
 |-|-|-|
 | A gone start stays fixed | Gone records just the race, fleets, laps and time that were asked about. That has to be the next start, and due. No change, not even an abandonment, and no Undo, alters its race, time or fleets, and the timetable gives it that race and time. No change gives its fleets a lap, and Undo only does while the leaders have yet to finish (day.stet, logbook.stet). The page records a gun only after Gone's question, for that start and at the time that it answered with (app.stet) | That the buttons ask about the right start and time. That the question answers only on a yes, with the time that it shows, and that its buttons stop at the planned time and at now. That Undo is given the day from before the last change |
 | A finish or an abandonment stays at the time that she said yes to | The page records one only after its question, for that sailing, and as the question answered (app.stet). It's recorded at just that minute, if and only if the sailing is unaltered, the fleet hasn't gone again, the time is in range, the afternoon isn't over, and any earlier end is a finish that it corrects. No other change alters that sailing. The next gun isn't pulled to less than five minutes off, even at midnight. A resail also adds one start, last in its race, with the same laps, or else is refused whole, which it is only if a later race has begun or midnight is in the way (promises/ends.stet, day.stet, logbook.stet) | That the buttons ask about the right sailing, and ask nothing if they're refused. That the question opens at the right time, and answers with the yes that was pressed and the time that it shows. That an end outlasts a reload, and that Undo erases one only as the last change |
-| No fleet starts again before its finish and rest | A fleet's finish is the recorded one, if it has ended. If not, it's the first minute by which its last boat has sailed every lap, and any five minutes from Still racing are up. Still racing is taken only if it makes that later. The timetable lists every start in order, with its race. Each one, waiting or gone, is at least 5 minutes after the one before, and 10 after every earlier finish of its fleets. A waiting one goes as soon as that, its extra wait and any postponement or warning allow (timetable.stet, day.stet) | The times shown for a whole race, a lap, or a start's finish. Which fleet a start is said to wait for |
+| No fleet starts again before its finish and rest | A fleet's finish is the recorded one, if it has ended. If not, it's the first minute by which its last boat has sailed every lap, and any five minutes from Still racing are up. Still racing is taken only if it makes that later. The timetable lists every start in order, with its race. Each one is at least 5 minutes after the one before. A waiting one comes at least the chosen rest after every earlier finish of its fleets, and as soon as that, its extra wait and any postponement or warning allow. None is marked as gone sooner, and no later change takes away the rest that it had (timetable.stet, day.stet, promises/changes.stet) | The times shown for a whole race, a lap, or a start's finish. Which fleet a start is said to wait for. That Undo leaves a gone start the rest that it had |
+| Choosing a rest touches nothing else | It's never refused, and sets just that length. The order, laps, extra waits, winds and record are as they were, and a postponement stays. The next gun isn't pulled to less than five minutes off, even at midnight. Only a shorter rest holds it, and never past its old time or five minutes from now. No other change alters the length, and Undo brings back the earlier one (promises/changes.stet, day.stet, logbook.stet) | That the menu asks for the right length, and that the one in use leaves nothing to undo. That New and a reload keep it, that older saves have 10, and that Suggest leaves it out. The length that the button, Briefing, the timeline and the course show |
 | Moving a branch carries everything beneath it | The race, start or fleet arrives whole, just where it was sent. Every other branch keeps its order, fleets, laps and extra wait, except that an emptied start closes up (promises/moves.stet) | That each button asks for the right move |
 | Dropping a lap touches nothing else | That fleet loses one lap, whether it's waiting or racing, and the rest of the outline is as it was. Likewise for adding a lap, changing a wait, and adding or removing a branch (promises/amendments.stet, changes.stet). An order that's kept for a new afternoon has each fleet at its first place in each race, with its laps, and nothing gone or recorded (afternoon.stet) | That New's form passes on what she chose |
 | A refused move explains itself and disturbs nothing | A refused change or Undo leaves the day exactly as it was. A change is made only if `can_change` allows it, and is then refused only if a fleet would sail a race twice, or midnight is in the way (promises/changes.stet) | The reasons given. That nothing is added or postponed past midnight |
 | Every meeting that isn't past is in a sentence, and no past one is | Two fleets that are at a mark in the same second, on any laps, get one warning for those races, and no others do. It has all of their meetings, in order, and says rightly which arrives amid which, where and when (promises/warnings.stet). At any minute, just those with a meeting that isn't past are left, each with just those meetings (meetings.stet) | The wording, and that it's drawn under the arriving fleet, or under the closed race or start that holds it. That the sentences, the counts and Suggest go by the warnings that are left at the page's time |
 | A near miss gets a milder sentence | A pair with a near miss left, and no meeting left, has its first such miss listed once, with the right fleets, mark and time. No other is listed (promises/near_misses.stet) | Its wording and place, and that it isn't counted |
-| No late Undo cuts a warning short, or erases a wind without a yes | After a late Undo, no fleet at the next gun can be started within five minutes, unless it already could at that minute. The order and winds are the earlier ones, and the gun is held no longer than that needs. It alters the winds only after a yes. It's refused only where any Undo would be, for want of that yes, or in the day's last five minutes. Any other Undo brings back the earlier day exactly (logbook.stet, app.stet) | That each change is dated by the page's clock. The wind and time that the question names, and the report of a held gun |
+| No late Undo cuts a warning short, or erases a wind without a yes | After a late Undo, no fleet at the next gun can be started within five minutes, unless it already could at that minute. The order, winds and rest are the earlier ones, and the gun is held no longer than that needs. It alters the winds only after a yes. It's refused only where any Undo would be, for want of that yes, or in the day's last five minutes. Any other Undo brings back the earlier day exactly (logbook.stet, app.stet) | That each change is dated by the page's clock. The wind and time that the question names, and the report of a held gun |
 | Guns, wind and the clock | Postpone puts the next gun 5 minutes after its time, or after now if it's overdue. A fleet that's brought to the next gun, other than by Gone or an Undo that isn't late, gets five minutes' warning. A new wind blows from now on, and leaves what blew earlier alone. Now is never before a gun, and by the real clock no gun is recorded on a later date (day.stet, logbook.stet) | Reading the device's clock |
-| Every day is sound | No id or race number is used twice, no start is empty, no fleet sails a race twice, the gone starts fit the outline and had their rest, and the winds are in order. Every day that the page can make is like that (the claims of `Day` and `Winds`) | That a day reads back as it was saved |
+| Every day is sound | No id or race number is used twice, no start is empty, no fleet sails a race twice, the gone starts fit the outline and had at least the shortest rest, and the winds are in order. Every day that the page can make is like that (the claims of `Day` and `Winds`) | That a day reads back as it was saved |
 
 - **The compiler checks** that only `desk.save` and `desk.begin` write the save, and that only New's
   form calls `begin`. `save` is one call of a method of `Logbook`, and all of those are proved to
