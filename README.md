@@ -107,32 +107,130 @@ Stet, whose pages are experimental, and has only been tried in Chromium.
 
 The rules are in site/src/rules, which has no vars or views. Every edit goes through `Day.apply`,
 and Undo through `Day.restore`, or `Day.restore_late` if it's late. Most of the words that their
-claims use are defined in rules/promises. Distance is defined by `sailed`, which adds up a fleet's
-speed a second at a time.
+claims use are defined in rules/promises.
 
-| Rule | Proved | Only tested |
-|-|-|-|
-| A gone start stays fixed | Gone records just the race, fleets, laps and time that were asked about. That has to be the next start, and due. No change, not even an abandonment, and no Undo, alters its race, time or fleets, and the timetable gives it that race and time. No change gives its fleets a lap, and Undo only does while the leaders have yet to finish (day.stet, logbook.stet). The page records a gun only after Gone's question, for that start and at the time that it answered with (app.stet) | That the buttons ask about the right start and time. That the question answers only on a yes, with the time that it shows, and that its buttons stop at the planned time and at now. That Undo is given the day from before the last change |
-| A finish or an abandonment stays at the time that she said yes to | The page records one only after its question, for that sailing, and as the question answered (app.stet). It's recorded at just that minute, if and only if the sailing is unaltered, the fleet hasn't gone again, the time is in range, the afternoon isn't over, and any earlier end is a finish that it corrects. No other change alters that sailing. The next gun isn't pulled to less than five minutes off, even at midnight. A resail also adds one start, last in its race, with the same laps, or else is refused whole, which it is only if a later race has begun or midnight is in the way (promises/ends.stet, day.stet, logbook.stet) | That the buttons ask about the right sailing, and ask nothing if they're refused. That the question opens at the right time, and answers with the yes that was pressed and the time that it shows. That an end outlasts a reload, and that Undo erases one only as the last change |
-| No fleet starts again before its finish and rest | A fleet's finish is the recorded one, if it has ended. If not, it's the first minute by which its last boat has sailed every lap, and any five minutes from Still racing are up. Still racing is taken only if it makes that later. The timetable lists every start in order, with its race. Each one is at least 5 minutes after the one before. A waiting one comes at least the chosen rest after every earlier finish of its fleets, and as soon as that, its extra wait and any postponement or warning allow. None is marked as gone sooner, and no later change takes away the rest that it had (timetable.stet, day.stet, promises/changes.stet) | The times shown for a whole race, a lap, or a start's finish. Which fleet a start is said to wait for. That Undo leaves a gone start the rest that it had |
-| Choosing a rest touches nothing else | It's never refused, and sets just that length. The order, laps, extra waits, winds and record are as they were, and a postponement stays. The next gun isn't pulled to less than five minutes off, even at midnight. Only a shorter rest holds it, and never past its old time or five minutes from now. No other change alters the length, and Undo brings back the earlier one (promises/changes.stet, day.stet, logbook.stet) | That the menu asks for the right length, and that the one in use leaves nothing to undo. That New and a reload keep it, that older saves have 10, and that Suggest leaves it out. The length that the button, Briefing, the timeline and the course show |
-| Moving a branch carries everything beneath it | The race, start or fleet arrives whole, just where it was sent. Every other branch keeps its order, fleets, laps and extra wait, except that an emptied start closes up (promises/moves.stet) | That each button asks for the right move |
-| Dropping a lap touches nothing else | That fleet loses one lap, whether it's waiting or racing, and the rest of the outline is as it was. Likewise for adding a lap, changing a wait, and adding or removing a branch (promises/amendments.stet, changes.stet). An order that's kept for a new afternoon has each fleet at its first place in each race, with its laps, and nothing gone or recorded (afternoon.stet) | That New's form passes on what she chose |
-| A refused move explains itself and disturbs nothing | A refused change or Undo leaves the day exactly as it was. A change is made only if `can_change` allows it, and is then refused only if a fleet would sail a race twice, or midnight is in the way (promises/changes.stet) | The reasons given. That nothing is added or postponed past midnight |
-| Every meeting that isn't past is in a sentence, and no past one is | Two fleets that are at a mark in the same second, on any laps, get one warning for those races, and no others do. It has all of their meetings, in order, and says rightly which arrives amid which, where and when (promises/warnings.stet). At any minute, just those with a meeting that isn't past are left, each with just those meetings (meetings.stet) | The wording, and that it's drawn under the arriving fleet, or under the closed race or start that holds it. That the sentences, the counts and Suggest go by the warnings that are left at the page's time |
-| A near miss gets a milder sentence | A pair with a near miss left, and no meeting left, has its first such miss listed once, with the right fleets, mark and time. No other is listed (promises/near_misses.stet) | Its wording and place, and that it isn't counted |
-| No late Undo cuts a warning short, or erases a wind without a yes | After a late Undo, no fleet at the next gun can be started within five minutes, unless it already could at that minute. The order, winds and rest are the earlier ones, and the gun is held no longer than that needs. It alters the winds only after a yes. It's refused only where any Undo would be, for want of that yes, or in the day's last five minutes. Any other Undo brings back the earlier day exactly (logbook.stet, app.stet) | That each change is dated by the page's clock. The wind and time that the question names, and the report of a held gun |
-| Guns, wind and the clock | Postpone puts the next gun 5 minutes after its time, or after now if it's overdue. A fleet that's brought to the next gun, other than by Gone or an Undo that isn't late, gets five minutes' warning. A new wind blows from now on, and leaves what blew earlier alone. Now is never before a gun, and by the real clock no gun is recorded on a later date (day.stet, logbook.stet) | Reading the device's clock |
-| Every day is sound | No id or race number is used twice, no start is empty, no fleet sails a race twice, the gone starts fit the outline and had at least the shortest rest, and the winds are in order. Every day that the page can make is like that (the claims of `Day` and `Winds`) | That a day reads back as it was saved |
+These limits apply to all of the proofs below:
 
-- **The compiler checks** that only `desk.save` and `desk.begin` write the save, and that only New's
-  form calls `begin`. `save` is one call of a method of `Logbook`, and all of those are proved to
-  keep the gone starts. That it stays just that one call is only tested.
-- **Checked at run time:** a saved day is tested for soundness each time that it's read.
-- **Where the proofs stop.** They cover calls that return, so that nothing panics is only tested.
-  They take the tables of speeds, marks and usual laps as given. They say nothing of suggestions, the
-  map, the timeline or anything else that's drawn. That a save outlasts a killed browser is only
-  tested. One can still be lost if two tabs save within a few milliseconds.
+- **They count whole minutes on the page's clock.** So by the real clock, a proved "five minutes from
+  now" can be as little as four minutes and a second. REVIEWS.md lists this as a bug.
+- **They're about expected times.** Those come from the tables of speeds and marks, which are taken
+  as given. An overdue start is reckoned from its planned time until it's marked or postponed.
+- **They stop short of the page.** It's only tested that each button, menu and form asks for the
+  right change, that the device's clock is read rightly, and that Undo is given the day and time of
+  the last change. The same goes for all wording and drawing, for Suggest, and that nothing panics.
+- **They don't cover storage.** It's only tested that a day reads back as it was saved, even after
+  the browser is killed. A change can be lost if two tabs save within a few milliseconds, or if
+  storage is full, which the page reports.
+
+**A gone start stays fixed** (day.stet, logbook.stet, app.stet)
+
+- Proved: Gone records only the next start, at its planned time or later, with the race, fleets and
+  laps that its question asked about and the time that it answered with. No change or Undo then
+  alters that race, time or fleets. No change gives those fleets a lap, and Undo gives one back only
+  while the leaders have yet to finish.
+- Only tested: the question answers only on a yes, and with the time that it shows.
+- The compiler checks that only New and `desk.save` write the save. That `desk.save` does nothing
+  but call the proved rules is only tested.
+
+**A finish or an abandonment stays at the time that she said yes to** (promises/ends.stet, app.stet)
+
+- Proved: it's recorded only after its question, for that sailing, at the minute that the question
+  answered with. It's refused only if the time is out of range, the sailing was altered meanwhile or
+  has ended, the fleet has gone again, or the afternoon is over. A finish can be corrected, and no
+  other change but Undo alters a sailing that has ended.
+- Proved: a resail also adds one start, last in its race, with the same laps. If a later race has
+  begun or midnight is in the way, it's refused whole.
+- Only tested: the question answers with the yes that was pressed and the time that it shows. Undo
+  erases an end only if that was the last change.
+
+**No fleet starts again before its finish and rest** (timetable.stet, promises/changes.stet)
+
+- Proved: a fleet's finish is the recorded one, if there is one. Otherwise it's the first minute by
+  which its last boat has sailed every lap, and any time from Still racing is up. Still racing is
+  taken only if it makes the finish later.
+- Proved: every start is listed in order, at least 5 minutes after the one before. A waiting start
+  comes at least the chosen rest after each earlier finish of its fleets. It comes as soon as that,
+  its extra wait and any postponement or warning allow. The day's first start ignores an extra wait.
+- Proved: no start is marked as gone sooner, and no later change takes away the rest that it had.
+- Only tested: that Undo leaves a gone start the rest that it had, the times of a whole race, a lap
+  and a start's finish, and which fleet a start is said to wait for.
+
+**Choosing a rest touches nothing else** (promises/changes.stet)
+
+- Proved: it's never refused, and sets just that length. The order, laps, extra waits, winds and
+  record are as they were, and a postponement stays. No other change alters the length, and Undo
+  brings back the earlier one.
+- Only tested: the length in use leaves nothing to undo, New keeps the length, and older saves have
+  10 minutes.
+
+**Moving a branch carries everything beneath it** (promises/moves.stet)
+
+- Proved: the race, start or fleet arrives whole, just where it was sent. Every other branch keeps
+  its order, fleets, laps and extra wait, except that an emptied start closes up.
+
+**Dropping a lap touches nothing else** (promises/amendments.stet, afternoon.stet)
+
+- Proved: that fleet loses one lap, whether it's waiting or racing, and the outline is otherwise the
+  same, apart from its times. Likewise for adding a lap, changing a wait, and adding or removing a
+  branch.
+- Proved: an order that's kept for a new afternoon has each fleet at its first place in each race,
+  with its laps, and nothing gone or recorded.
+
+**A refused move explains itself and disturbs nothing** (promises/changes.stet)
+
+- Proved: a refused change or Undo leaves the day exactly as it was. A change that the rules allow is
+  refused only if a fleet would sail a race twice, or midnight is in the way. Midnight counts if
+  the day's last start would be after it, however early the start that she's changing.
+- Only tested: the reasons given, and that nothing is added or postponed past midnight. REVIEWS.md
+  has a case that breaks this.
+
+**Every meeting that isn't past is in a sentence, and no past one is** (promises/warnings.stet)
+
+- Proved: two fleets that are expected at a mark in the same second, on any laps, get one warning for
+  those races, and no others do. It has their meetings that aren't past, in order, and says rightly
+  which fleet arrives amid which, where and when. Still racing doesn't move a fleet's expected times
+  at the marks, so this says nothing of where a late fleet really is.
+- Only tested: each warning is drawn, under the right row, and is counted.
+
+**A near miss gets a milder sentence** (promises/near_misses.stet)
+
+- Proved: a pair with a near miss left, and no meeting left, has its first such miss listed once,
+  with the right fleets, mark and time. No other is listed.
+- Only tested: it's drawn under the right row, and isn't counted.
+
+**The next gun keeps its five minutes' warning** (promises/changes.stet)
+
+- Proved: a fleet that a change brings to the next gun gets five minutes. A fleet that's already
+  there keeps five minutes, or all that it had, except that a gun from after midnight may come
+  forward to 23:59. A rest, a finish or an abandonment keeps the warning even then.
+- Proved: a shorter rest, a finish or a plain abandonment never holds the gun for a warning past its
+  old time, or past five minutes from now. A longer rest adds no such hold.
+- Not promised: a warning for any later start, or after Gone, New or an Undo that isn't late.
+- Not proved: that other changes, such as a move, hold the gun only when a warning needs it. Their
+  claims would let any of them put it back to five minutes from now.
+
+**No late Undo cuts a warning short, or erases a wind without a yes** (logbook.stet, app.stet)
+
+- Proved: after a late Undo, no fleet at the next gun can start within five minutes, unless it
+  already could at that minute. The order, winds and rest are the earlier ones, and the gun is held
+  no longer than the warning needs. The winds change only after a yes. It's refused only where any
+  Undo would be, for want of that yes, or in the day's last five minutes.
+- Proved: any other Undo brings back the earlier day exactly.
+
+**Postpone, the wind and the clock** (day.stet, logbook.stet)
+
+- Proved: Postpone puts the next gun 5 minutes after its time, or after now if it's overdue. A new
+  wind blows from now on, and leaves what blew earlier alone. The page's clock is never before a gone
+  gun, and by the real clock no gun is recorded on a later date.
+
+**Every day is sound** (the claims of `Day` and `Winds`)
+
+- Proved of every day that the page can make: no id or race number is used twice, and no start is
+  empty. No fleet sails a race twice, unless it was abandoned. The gone starts fit the outline and
+  had at least 5 minutes' rest, and the winds are in order.
+- Checked at run time: a saved day is tested for all of that each time that it's read.
+
+### The tests
 
 A script measures the room around the buttons' words and icons, on screens from 360 pixels wide.
 Random afternoons of changes check the rules after each step, through Undo, reloads and a clock
