@@ -51,3 +51,48 @@ In 1 to 4, Race 1 has gone on time, so Race 2 is due at 13:42.
    remove Race 2's Fireballs, and the Skiffs' gun comes forward from 00:04 to 23:59.
 8. **Two tabs can lose a change.** Gone in one and a wind in the other, forced into the same
    millisecond, lost the wind 10 times in 10. Ordinary timers, 0 to 100 ms apart, lost nothing.
+
+## 2027-01-08, a second look, at d6065ad
+
+The code is as it was above, so those findings stand. This time I made about 2,400 random presses in
+Chromium, on afternoons begun at 00:03, 13:00 and 22:10. The timeline, the course and the menus'
+forecasts always agreed with the outline, and reloads changed none of it. I also tried touches (double
+taps on menus, quick repeats, dragging the timeline), typing the first gun, five fleets in one start
+on small phones, moving a race down a day of 15, Suggest on a slowed processor, Back after another
+tab's save, a frozen tab, a change of time zone, storage that's denied or full, no network, and six
+killed browsers in a row.
+
+### Bugs
+
+1. **With no starts, the Rest menu gives a made-up finish.** This one is small.
+   - Input: begin the usual order at 13:00, remove its three races, and press Rest.
+   - Right: no time, since no boat goes out. The summary says "No starts are planned".
+   - Seen: all five choices say "Last boat in at 00:00".
+
+### For the owner to decide
+
+Each of these is allowed by README.md, or isn't mentioned there, and could hurt. They begin on the
+sample, unless they say otherwise.
+
+1. **A finish given to the wrong fleet becomes permanent at the next gun.** Mark two starts as gone,
+   and at 13:15 record Race 1's Toppers as finished. Their 13:27 meeting with the Fireballs loses its
+   sentence. Mark the Optimists as gone, and Undo is off. Still racing and Abandon are refused, and
+   Finished can only change the time, so the sentence never comes back. Should she be able to clear
+   an end?
+2. **"Clear at every mark" can rest on a gun time that has passed.** Mark Race 1 as gone, and take the
+   first suggestion three times. At 13:45 the 13:33 gun is overdue, and the page still says that it's
+   clear. Gone now then gives two warnings, once the start is fixed. Neither that button nor its
+   question foretells them.
+3. **Once the notice is dismissed, failed saves are silent.** Mark one start as gone, fill the storage,
+   and mark another. The notice covers a row of the dock on a phone, so dismiss it. Three more guns
+   are then reported as marked, with no notice, and a reload loses all four.
+4. **A lull that she enters late can stop her shortening the course.** The wind drops at 13:05, and she
+   presses Light at 13:10. Drop a lap is refused for the Skiffs, as they "have begun their last lap".
+   Had she pressed Light at 13:05, it would be allowed at 13:10. Should a wind take a time, as Gone does?
+5. **A mistaken Gone can't be mended, even by New.** Begin at 13:00 by the real clock, and at 13:06 mark
+   one start too many. New refuses a first gun that has passed, so she can't enter the afternoon
+   again with its real times.
+6. **A reload forgets Undo.** Remove Race 2, which doesn't ask, and reload, as a phone may by itself.
+   The race can only be rebuilt by hand. README.md doesn't say that a reload ends Undo.
+7. **The page doesn't open without a network.** One that's already open works, but a reload gives the
+   browser's error page. Out of signal, her saved afternoon is then out of reach.
