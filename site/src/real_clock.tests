@@ -1,0 +1,134 @@
+// By the real clock, she can press at any second of a minute.
+import json
+import test_tabs { BrowserTab, css, open_blank_tab, wait }
+import ./reading { choose, clock_face, gun_of, line, next_gun, press, status }
+import ./rules/afternoon { usual_order }
+import ./rules/day { Day }
+import ./rules/logbook { Logbook }
+import ./rules/outcomes { racing_day }
+
+with test_tabs
+
+const day_ms = 86_400_000
+
+fn wait_until(hour: Int, minute: Int, second: Int) {
+  wait(Duration.from_ms(((hour * 60 + minute) * 60 + second) * 1000 - Clock.now().ms() % day_ms))
+}
+
+// Opens this day by the real clock, at this time.
+fn tab_at(day: Day, hour: Int, minute: Int, second: Int, late_by: Duration = 0s) -> BrowserTab {
+  tab = open_blank_tab()
+  wait_until(hour, minute, second)
+  wait(late_by)
+  tab.visit("/")
+  tab.store(:unsent, "race-day", json.encode(Logbook(day, :real(Clock.now().ms() / day_ms))))
+  tab
+}
+
+fn usual_day() -> Day { Day(usual_order(), 13 * 60, :medium) }
+
+fn choose_rest_of_5(tab: BrowserTab) {
+  tab.click("Rest 10 minutes")
+  tab.click(css(".choice .label", text: "5 minutes"))
+}
+
+test "a fleet that's moved up to the next gun gets five full minutes" {
+  set_time_limit(120s)
+  (second, countdown, skiffs) = each(
+    (0, "in 5 min: 13:03", "13:08"),
+    (1, "in 6 min: 13:04", "13:09"),
+    (55, "in 6 min: 13:04", "13:09"),
+  )
+  tab = tab_at(usual_day(), 12, 57, 50)
+  choose(tab, "start-120")
+  wait_until(12, 58, second)
+  press(tab, "earlier")
+  expect next_gun(tab) == "Next gun {countdown} Fireballs" and gun_of(tab, "start-110") == skiffs
+  expect clock_face(tab) == "12:58"
+}
+
+test "a fleet that's already at the next gun with less isn't put back" {
+  tab = tab_at(usual_day(), 12, 58, 55)
+  if each(true, false) {
+    tab.click("Fresh wind")
+  } else {
+    choose(tab, "fleet-321")
+    press(tab, "remove_lap")
+  }
+
+  expect tab.is_enabled("Undo") and next_gun(tab) == "Next gun in 2 min: 13:00 Skiffs"
+}
+
+test "Postpone gives at least five full minutes" {
+  set_time_limit(120s)
+  (hour, minute, second, gun) =
+    each((12, 59, 30, "13:05"), (13, 0, 30, "13:06"), (13, 2, 55, "13:08"))
+  tab = tab_at(usual_day(), hour, minute, second)
+  tab.click("Postpone")
+  expect gun_of(tab, "start-110") == gun
+}
+
+test "Wait 5 less leaves five full minutes" {
+  set_time_limit(120s)
+  tab = tab_at(usual_day(), 12, 52, 0)
+  for _ in 0..2 { tab.click("Postpone") }
+  expect gun_of(tab, "start-110") == "13:10"
+
+  choose(tab, "start-110")
+  wait_until(13, 0, 30)
+  press(tab, "hasten")
+  expect gun_of(tab, "start-110") == "13:06" and tab.count(css("[data-button=hasten].blocked")) == 1
+  press(tab, "hasten")
+  expect status(tab) == "Not changed. The next start needs its five minutes of warning."
+}
+
+test "a late Undo leaves five full minutes" {
+  set_time_limit(120s)
+  tab = tab_at(usual_day(), 12, 55, 10)
+  tab.click("Postpone")
+  wait_until(12, 58, 30)
+  tab.click("Undo")
+  expect status(tab)
+    == "Undid the last change, but held the Skiffs' gun at 13:04 to keep their warning."
+}
+
+test "a shorter rest leaves five full minutes, and doesn't put a nearer gun back" {
+  (minute, second, gun) = each((35, 55, "13:41"), (37, 30, "13:42"))
+  tab = tab_at(racing_day(), 13, minute, second)
+  choose_rest_of_5(tab)
+  expect gun_of(tab, "start-210") == gun
+}
+
+test "a finish leaves five full minutes" {
+  tab = tab_at(racing_day(), 13, 35, 20)
+  choose(tab, "fleet-121")
+  press(tab, "finished")
+  expect tab.is_visible("Fireballs finished at 13:35?")
+  for _ in 0..7 { tab.click("1 min earlier") }
+  tab.click("Yes, finished")
+  expect line(tab, "fleet-121") == "Fireballs Finished 2 laps 13:05 – 13:28"
+  expect gun_of(tab, "start-210") == "13:41"
+}
+
+test "Still racing counts from the minute on the clock's face" {
+  tab = tab_at(racing_day(), 13, 35, 55)
+  choose(tab, "fleet-121")
+  press(tab, "still_racing")
+  expect line(tab, "fleet-121") == "Fireballs 2 laps 13:05 – 13:40"
+}
+
+test "a menu that's open foretells the times of a press at this very second" {
+  set_time_limit(120s)
+
+  // The page opens late in a second, so a tick that came each second after that would be late too.
+  tab = tab_at(usual_day(), 12, 57, 50, late_by: 900ms)
+  choose(tab, "start-120")
+  press(tab, "swap")
+
+  (second, finish) = each((0, "15:15"), (1, "15:16"))
+  wait_until(12, 58, second)
+  wait(100ms)
+  expect tab.texts(css(".choice:first-child .label + small")) == ["Last boat in at {finish}"]
+  tab.click(css(".choice .label", text: "13:00 · Race 1 · Skiffs"))
+  expect tab.texts(css(".summary p span")) == ["Last boat in at {finish}"]
+}
