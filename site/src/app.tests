@@ -4,7 +4,7 @@ import test_tabs { BoundingBox, css, open_tab, wait }
 import ./lines { lines_of }
 import ./reading { choose, close, line, next_gun, outline, press, put_clock_on, sentences }
 import ./rules/afternoon { Step, afternoon_after, sample_day }
-import ./rules/clock { time_text }
+import ./rules/clock { sharp, time_text }
 import ./rules/logbook { DeviceTime, Logbook }
 import ./rules/meetings { find_warnings, warnings_left }
 import ./rules/near_misses { find_near_misses }
@@ -98,7 +98,7 @@ test "any afternoon is drawn with all of its fleets, and all of its sentences" (
   wait(100ms)
 
   (slots, winds) = (logbook.day.slots(), logbook.day.winds)
-  now = logbook.now(DeviceTime { date: 0, minute: 0 })
+  now = logbook.now(DeviceTime { date: 0, minute: 0, second: 0 })
   warnings = warnings_left(find_warnings(slots, winds), now)
   misses = find_near_misses(slots, winds, now)
   var expected = List<Text>()
@@ -127,7 +127,7 @@ test "on the longest of days, scrolling brings every sentence into sight" {
   set_time_limit(120s)
   var day = sample_day()
   loop {
-    day = day.after(:amend(:add_race), 780) catch _ { break }
+    day = day.after(:amend(:add_race), sharp(780)) catch _ { break }
   }
 
   tab = open_tab("/")

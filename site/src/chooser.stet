@@ -7,8 +7,8 @@ import ./rules/advice { Preview, preview }
 import ./rules/clock { time_text }
 
 pub view Chooser(menu: Menu, on.close) {
-  live choices = menu.choices(desk.day, desk.now)
-  live previews = @choices.map(choice => (choice, preview(desk.day, choice.change, desk.now)))
+  live choices = menu.choices(desk.day, desk.instant)
+  live previews = @choices.map(choice => (choice, preview(desk.day, choice.change, desk.instant)))
 
   <Panel title={menu.title(desk.slots)} on.close={on.close()}>
     for (choice, outcome) in @previews.sorted_by(it => it.1 is :refused(_)) key choice.label {

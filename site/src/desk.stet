@@ -46,6 +46,7 @@ pub var notice: Notice? = none
 
 pub live day = @saved.value.day
 pub live now = @saved.value.now(@device)
+pub live instant = @saved.value.instant(@device)
 pub live wind = @day.winds.at(@now)
 pub live is_practice = @saved.value.timepiece is :practice(_)
 pub live is_over = @saved.value.is_over(@device)
@@ -76,8 +77,13 @@ task follow_device_clock {
 
 fn read_device() -> DeviceTime {
   moment = Clock.now()
-  minutes = (moment + (locale.utc_offset(moment) else 0s)).ms() / 60_000
-  DeviceTime { date: minutes.floor_div(24 * 60), minute: minutes.floor_mod(24 * 60) }
+  seconds = (moment + (locale.utc_offset(moment) else 0s)).ms().floor_div(1000)
+  minutes = seconds.floor_div(60)
+  DeviceTime {
+    date: minutes.floor_div(24 * 60),
+    minute: minutes.floor_mod(24 * 60),
+    second: seconds.floor_mod(60),
+  }
 }
 
 pub fn select(branch: Branch?) {
@@ -107,7 +113,7 @@ pub fn mark_ended(asked: Sailing, ending: Ending, minute: Int) {
 
 pub fn foresee(change: Change) -> Preview {
   if @saved.value.is_too_late_for(change, @device) { return :refused(:afternoon_over) }
-  preview(@day, change, @now)
+  preview(@day, change, @instant)
 }
 
 // Returns the sailing to ask about. If no time would do for it, this says why, and returns none.

@@ -4,6 +4,7 @@ import ./reading {
   choose, fire_guns, gun_of, line, load, next_gun, outline, press, put_clock_on, sentences, status,
 }
 import ./rules/afternoon { sample_day }
+import ./rules/clock { sharp }
 import ./rules/logbook { Logbook }
 import ./rules/outcomes { ended, racing_day }
 
@@ -213,8 +214,8 @@ test "a yes is refused if another tab has altered that sailing, whether or not t
   (button, yes, altered) = each(
     ("finished", "Yes, finished", ended(racing_day(), 131, :finished, 799, 800)),
     ("finished", "Yes, finished", sample_day()),
-    ("abandon", "Yes, abandon", racing_day().after(:still_racing(131), 825)),
-    ("abandon", "Abandon and resail", racing_day().after(:shorten(131), 800)),
+    ("abandon", "Yes, abandon", racing_day().after(:still_racing(131), sharp(825))),
+    ("abandon", "Abandon and resail", racing_day().after(:shorten(131), sharp(800))),
   )
   tab = open_tab("/")
   load(tab, racing_day(), 800)

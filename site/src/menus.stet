@@ -1,7 +1,7 @@
 // The moves that need a second choice, such as which start to swap with.
 import ./phrases { fleet_name, fleets_text, offer_text, start_name }
 import ./rules/advice { suggestions }
-import ./rules/clock { Minute, time_text }
+import ./rules/clock { Instant, time_text }
 import ./rules/day { Change, Day }
 import ./rules/fleets { Fleet }
 import ./rules/timetable { Slot, rest_lengths }
@@ -22,7 +22,7 @@ pub fn Menu.title(self, slots: [Slot]) -> Text {
   }
 }
 
-pub fn Menu.choices(self, day: Day, now: Minute) -> List<Choice> {
+pub fn Menu.choices(self, day: Day, now: Instant) -> List<Choice> {
   waiting = day.slots().filter(slot => not slot.is_gone)
   match self {
     :swap(start) => swap_choices(start, waiting)
@@ -55,7 +55,7 @@ fn shift_choices(entry: Int, waiting: [Slot]) -> List<Choice> {
   choices
 }
 
-fn suggested_choices(day: Day, now: Minute) -> List<Choice> {
+fn suggested_choices(day: Day, now: Instant) -> List<Choice> {
   var changes = suggestions(day, now)
   changes.truncate(most_suggestions)
   changes.map(change => Choice { label: offer_text(change, day.slots()), change })

@@ -2,6 +2,7 @@ import json
 import test_tabs { open_tab }
 import ./reading { choose, clock_face, line, next_gun, press, sentences, status }
 import ./rules/afternoon { sample_day }
+import ./rules/clock { sharp }
 import ./rules/logbook { Logbook }
 
 with test_tabs
@@ -126,7 +127,7 @@ test "a yes doesn't fix fleets that the question didn't name" {
 
 test "the wind that's blowing is lit, and any press replaces one that's dated ahead" {
   // She chose Light at what the clock said was 14:05, and it's now been put back an hour.
-  logbook = Logbook(sample_day().after(:set_wind(:light), 845), :practice(785))
+  logbook = Logbook(sample_day().after(:set_wind(:light), sharp(845)), :practice(785))
   tab = open_tab("/")
   tab.store(:unsent, "race-day", json.encode(logbook))
   expect tab.attribute("Medium wind", "aria-pressed") == "true"

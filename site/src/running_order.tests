@@ -1,5 +1,6 @@
 import test_tabs { BrowserTab, css, open_tab }
 import ./reading { choose, clock_face, close, fire_guns, line, load, put_clock_on, sentences }
+import ./rules/clock { sharp }
 import ./rules/outcomes { Ending, ended, racing_day }
 
 with test_tabs
@@ -100,7 +101,7 @@ test "a sailing that has ended says how, its start and race follow it, and its l
 
 test "the last lap of a fleet that's still racing ends when the fleet is expected" {
   tab = open_tab("/")
-  load(tab, racing_day().after(:still_racing(131), 825), 825)
+  load(tab, racing_day().after(:still_racing(131), sharp(825)), 825)
   choose(tab, "fleet-131")
   expect line(tab, "fleet-131") == "Lasers 2 laps 13:10 – 13:50"
   expect line(tab, "lap-131-1") == "Lap 1 13:10 – 13:27"

@@ -1,5 +1,5 @@
 // Tries changes ahead of time, so that the page can say what each would do.
-import ./clock { Minute }
+import ./clock { Instant, Minute }
 import ./day { Change, Day }
 import ./meetings { find_warnings, warnings_left }
 import ./outcomes { Ending }
@@ -19,9 +19,9 @@ pub fn outlook_of(day: Day, now: Minute) -> Outlook {
   }
 }
 
-pub fn preview(day: Day, change: Change, now: Minute) -> Preview {
+pub fn preview(day: Day, change: Change, now: Instant) -> Preview {
   changed = day.after(change, now) catch refusal { return :refused(refusal) }
-  :allowed(outlook_of(changed, now))
+  :allowed(outlook_of(changed, now.minute))
 }
 
 // To delay the next start is to postpone. Any other waits longer after the start before it.
@@ -36,8 +36,8 @@ pub fn likely_end(sailing: Sailing, ending: Ending, now: Minute) -> Change {
 
 // Returns single changes that leave fewer warnings. Those that clear most come first, and among
 // those, the ones that cost nobody a lap, and then the ones that get everyone in soonest.
-pub fn suggestions(day: Day, now: Minute) -> List<Change> {
-  current = outlook_of(day, now)
+pub fn suggestions(day: Day, now: Instant) -> List<Change> {
+  current = outlook_of(day, now.minute)
   var helpful = List<(Change, Outlook)>()
   for change in changes_to_try(day) {
     if preview(day, change, now) is :allowed(outlook) and outlook.warnings < current.warnings {

@@ -1,5 +1,6 @@
 // The club's usual running order, and the afternoon that a first visit opens on.
 import ./amending { usual_laps }
+import ./clock { sharp }
 import ./day { Day }
 import ./fleets { Fleet }
 import ./order { Order }
@@ -47,7 +48,7 @@ fn race_of(number: Int, fleets_by_start: List<List<Fleet>>) -> Race {
 pub fn sample_day() -> Day {
   day = Day(usual_order(), usual_first_gun, :medium)
   first = day.next_slot() else panic("the usual order has starts")
-  day.after(:mark_gone(first, usual_first_gun), usual_first_gun) catch _ {
+  day.after(:mark_gone(first, usual_first_gun), sharp(usual_first_gun)) catch _ {
     panic("the first start is due")
   }
 }

@@ -1,5 +1,6 @@
 // Whole afternoons of changes, chosen at random, with every rule checked after each one.
 import json
+import ./clock { Instant }
 import ./day { Change }
 import ./logbook { DeviceTime, Logbook, Timepiece, Undoable }
 import ./outcomes { Ending, find_sailing }
@@ -121,7 +122,7 @@ test "any afternoon keeps the rules" (steps: [Step; 40]) {
   for step in steps {
     now += step.minutes % 8
     before = copy day
-    day.apply(change_for(step, before, now), now) catch refusal {
+    day.apply(change_for(step, before, now), sharp(now)) catch refusal {
       expect day == before and refusal.reason().ends_with(".")
     }
 
@@ -157,7 +158,7 @@ pub fn afternoon_after(steps: [Step]) -> Logbook {
   var day = sample_day(), now = 780
   for step in steps {
     now += step.minutes % 8
-    day = day.after(change_for(step, day, now), now) catch _ { continue }
+    day = day.after(change_for(step, day, now), sharp(now)) catch _ { continue }
   }
 
   Logbook(day, :practice(now))
@@ -165,11 +166,12 @@ pub fn afternoon_after(steps: [Step]) -> Logbook {
 
 // The device's clock mostly runs on, but it's sometimes put back, or to the wrong day.
 fn tick(device: DeviceTime, draw: u8) -> DeviceTime {
+  second = Int(draw / 16) * 59 / 15
   match draw % 16 {
-    13 => DeviceTime { date: 100, minute: max(device.minute - 60, 0) }
+    13 => DeviceTime { date: 100, minute: max(device.minute - 60, 0), second }
     14 => DeviceTime { ..device, date: 99 }
     15 => DeviceTime { ..device, date: 101 }
-    else => DeviceTime { date: 100, minute: min(device.minute + draw % 16 + 3, 1439) }
+    else => DeviceTime { date: 100, minute: min(device.minute + draw % 16 + 3, 1439), second }
   }
 }
 
@@ -195,7 +197,7 @@ test "any afternoon keeps the rules through Undo, reloads and a clock that's put
 ) {
   set_time_limit(120s)
   var logbook = Logbook(sample_day(), if is_real { Timepiece.real(100) } else { :practice(780) })
-  var device = DeviceTime { date: 100, minute: 780 }, history = List<Undoable>()
+  var device = DeviceTime { date: 100, minute: 780, second: 0 }, history = List<Undoable>()
   var rests: List<Int> = [10]
   for step in steps {
     device = tick(device, step.minutes)
@@ -250,7 +252,9 @@ fn undo(edit logbook: Logbook, last: Undoable, has_yes: Bool, device: DeviceTime
     if must_ask {
       expect refusal is :needs_yes(shift) and before.day.winds.shifts.last() == shift
     } else if refusal == :past_midnight {
-      expect is_late and now >= 1435 and gone_starts(earlier) == gone_starts(before.day)
+      expect is_late
+        and five_minutes_on(logbook.instant(device)) > 1439
+        and gone_starts(earlier) == gone_starts(before.day)
     } else if gone_starts(earlier) == gone_starts(before.day) {
       expect refusal is :too_late_to_lengthen(_) and laps_at_sea(earlier) != laps_at_sea(before.day)
     } else {
@@ -262,7 +266,7 @@ fn undo(edit logbook: Logbook, last: Undoable, has_yes: Bool, device: DeviceTime
 
   expect not must_ask
   if is_late {
-    expect_held(before.day, earlier, logbook.day, now)
+    expect_held(before.day, earlier, logbook.day, five_minutes_on(before.instant(device)))
   } else {
     expect logbook.day == earlier
   }
@@ -270,7 +274,11 @@ fn undo(edit logbook: Logbook, last: Undoable, has_yes: Bool, device: DeviceTime
   true
 }
 
-fn expect_held(before: Day, earlier: Day, after: Day, now: Int) {
+fn five_minutes_on(now: Instant) -> Int {
+  now.minute + if now.second == 0 { 5 } else { 6 }
+}
+
+fn expect_held(before: Day, earlier: Day, after: Day, warned: Int) {
   expect after.order == earlier.order
     and after.winds == earlier.winds
     and after.rest == earlier.rest
@@ -278,10 +286,10 @@ fn expect_held(before: Day, earlier: Day, after: Day, now: Int) {
   wanted = earlier.next_slot() else return
   var gun = wanted.gun
   for fleet in wanted.start.fleets() {
-    if before.next_slot() is some(was) and was.start.fleets().has(fleet) and was.gun < now + 5 {
+    if before.next_slot() is some(was) and was.start.fleets().has(fleet) and was.gun < warned {
       gun = max(gun, was.gun)
     } else {
-      gun = max(gun, now + 5)
+      gun = max(gun, warned)
     }
   }
 

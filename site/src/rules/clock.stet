@@ -5,6 +5,18 @@ pub const last_minute = 24 * 60 - 1
 // Minutes since midnight.
 pub type Minute = Int where 0 <= it <= last_minute
 
+pub type Second = Int where 0 <= it < 60
+
+// What a clock reads, to the second. Its face shows just the minute.
+pub data Instant { minute: Minute, second: Second }
+
+pub fn sharp(minute: Minute) -> Instant { Instant { minute, second: 0 } }
+
+// Whether a gun at this minute would come less than five full minutes from now.
+pub spec fn is_too_soon(gun: Int, now: Instant) -> Bool {
+  gun * 60 < now.minute * 60 + now.second + 300
+}
+
 // Five minutes from now, which may be just after midnight, or any minute before that.
 pub type Soon = Int where 0 <= it <= last_minute + 5
 

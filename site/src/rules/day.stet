@@ -1,7 +1,7 @@
 // An afternoon's racing. Other files can only read a Day, so every change comes through here.
 import json { Json }
 import ./amending { Amendment, add_fleet, amend }
-import ./clock { Minute, Soon, last_minute }
+import ./clock { Instant, Minute, Soon, is_too_soon, last_minute }
 import ./fleets { Fleet }
 import ./ids { repeats_an_id }
 import ./order { Order }
@@ -10,7 +10,7 @@ import ./outline { Gone, Laps, Race, Sailing }
 import ./promises/changes {
   can_change, can_shorten, ends_after_midnight, gives_warning, is_changed, is_fired, is_retimed,
   is_held_for_warning, is_shortened, is_timetable, is_wait_in_the_way, cuts_no_warning, may_refuse,
-  corrected_by, waiting_less_keeps_ready,
+  corrected_by, waiting_less_keeps_ready, warning_end,
 }
 import ./promises/next {
   due_when_ready, first_start_is_first, is_due, is_ready, next_is_waiting, next_race, next_start,
@@ -95,7 +95,7 @@ pub fn Day.next_slot(self) -> Slot? {
   slots.get(@order.gone.size)
 }
 
-pub fn Day.apply(edit self, change: Change, now: Minute) {
+pub fn Day.apply(edit self, change: Change, now: Instant) {
   claim if fails { identical(self, old self) }
   claim if succeeds { can_change(change, old self, now) } else { may_refuse(change, old self, now) }
   claim if succeeds { is_changed(change, old self, self, now) }
@@ -103,7 +103,7 @@ pub fn Day.apply(edit self, change: Change, now: Minute) {
   claim if succeeds and change is not :mark_gone(_, _) { gives_warning(old self, self, now) }
   claim keeps_gone(old @order.gone, @order.gone)
   claim gains_no_lap(old @order.gone, @order.gone)
-  claim changes_laps_in_time(old @order.gone, @order.gone, now, old @winds)
+  claim changes_laps_in_time(old @order.gone, @order.gone, now.minute, old @winds)
   claim if succeeds and change is :move(move) { carries_everything(move, old @order, @order) }
 
   // Only her own correction alters a recorded end, and recording one cuts no fleet's warning short.
@@ -117,7 +117,7 @@ pub fn Day.apply(edit self, change: Change, now: Minute) {
 }
 
 // Returns the day as the change would leave it, or fails with a Refusal.
-pub fn Day.after(self, change: Change, now: Minute) -> Day {
+pub fn Day.after(self, change: Change, now: Instant) -> Day {
   claim if succeeds { can_change(change, self, now) } else { may_refuse(change, self, now) }
   claim if succeeds { is_changed(change, self, result, now) }
   claim if succeeds { is_retimed(change, self, result, now) }
@@ -125,7 +125,7 @@ pub fn Day.after(self, change: Change, now: Minute) -> Day {
   claim if succeeds { keeps_gone(@order.gone, result.order.gone) }
   claim if succeeds { gains_no_lap(@order.gone, result.order.gone) }
   claim if succeeds {
-    changes_laps_in_time(@order.gone, result.order.gone, now, @winds)
+    changes_laps_in_time(@order.gone, result.order.gone, now.minute, @winds)
   }
 
   claim if succeeds and change is :move(move) { carries_everything(move, @order, result.order) }
@@ -145,11 +145,11 @@ pub fn Day.after(self, change: Change, now: Minute) -> Day {
     :set_rest(rest) => draft.set_rest(rest, now)
     :postpone => draft.postpone(now)
     :bring_forward => draft.bring_forward(now)
-    :shorten(entry) => shorten(edit draft.order.gone, entry, @winds, now)
+    :shorten(entry) => shorten(edit draft.order.gone, entry, @winds, now.minute)
     :mark_gone(asked, gun) => draft.mark_gone(asked, gun, now)
     :mark_ended(asked, :resailed, minute) => draft.resail(asked, minute, now)
     :mark_ended(asked, ending, minute) => draft.mark_ended(asked, ending, minute, now)
-    :still_racing(entry) => record_still_racing(edit draft.order.gone, entry, @winds, now)
+    :still_racing(entry) => record_still_racing(edit draft.order.gone, entry, @winds, now.minute)
   }
 
   if change is :move(_) | :amend(_) { draft.order.refuse_repeated_fleet() }
@@ -163,17 +163,20 @@ pub fn Day.after(self, change: Change, now: Minute) -> Day {
 }
 
 // A change never gives a fleet less than five minutes' warning, unless it already had less.
-fn Day.allow_for_warning(edit self, before: Day, now: Minute) {
+fn Day.allow_for_warning(edit self, before: Day, now: Instant) {
   claim if succeeds { gives_warning(before, self, now) }
-  claim if fails { fails Refusal.past_midnight and now + 5 > last_minute }
+  claim if fails {
+    fails Refusal.past_midnight and is_too_soon(last_minute, now)
+  }
+
   claim if next_start(old self)?.entries == next_start(before)?.entries { succeeds }
   claim @order == old @order, @winds == old @winds, @rest == old @rest
-  claim old @hold <= @hold <= max(old @hold, now + 5)
+  claim old @hold <= @hold <= max(old @hold, warning_end(now))
   claim every minute: Int {
     is_due(self, minute) == (is_due(old self, minute) and minute >= @hold)
   }
 
-  var soonest = now + interval_minutes
+  var soonest = now.minute + interval_minutes
   if @next_slot() is some(next) {
     if before.next_slot() is some(was)
         and next.start.entries.all(entry => was.start.entries.any(it => it.fleet == entry.fleet)) {
@@ -195,15 +198,15 @@ fn Day.refuse_overrun(self, last_gun_before: Int) {
 }
 
 // A lull from before the last gun could take away a rest that a fleet has already had.
-fn Day.set_wind(edit self, wind: Wind, now: Minute) {
+fn Day.set_wind(edit self, wind: Wind, now: Instant) {
   claim is_changed(:set_wind(wind), old self, self, now), @hold == old @hold
 
-  from = max(now, @order.gone.last()?.gun else 0)
+  from = max(now.minute, @order.gone.last()?.gun else 0)
   @winds.shift(wind, from)
   proof a_new_wind_keeps_rests(@order.gone, old @winds, @winds, wind, from)
 }
 
-fn Day.set_rest(edit self, rest: Rest, now: Minute) {
+fn Day.set_rest(edit self, rest: Rest, now: Instant) {
   claim is_changed(:set_rest(rest), old self, self, now)
   claim is_retimed(:set_rest(rest), old self, self, now)
   claim cuts_no_warning(old self, self, now)
@@ -214,24 +217,26 @@ fn Day.set_rest(edit self, rest: Rest, now: Minute) {
 
 // Holds the next gun until its present time or five minutes from now, whichever comes first, and
 // past midnight if need be.
-fn Day.hold_next_gun(edit self, now: Minute) {
-  if @next_slot() is some(next) { @hold = max(@hold, min(next.gun, now + interval_minutes)) }
+fn Day.hold_next_gun(edit self, now: Instant) {
+  if @next_slot() is some(next) {
+    @hold = max(@hold, min(next.gun, now.minute + interval_minutes))
+  }
 }
 
 // A start that's overdue is postponed from now, since its own time is no use to anyone.
-fn Day.postpone(edit self, now: Minute) {
+fn Day.postpone(edit self, now: Instant) {
   next = @next_slot() else fail Refusal.nothing_waiting
-  @hold = Minute.of(max(next.gun, now) + interval_minutes) else fail Refusal.past_midnight
+  @hold = Minute.of(max(next.gun, now.minute) + interval_minutes) else fail Refusal.past_midnight
 }
 
-fn Day.bring_forward(edit self, now: Minute) {
+fn Day.bring_forward(edit self, now: Instant) {
   claim succeeds == can_change(:bring_forward, old self, now)
   claim if succeeds { is_changed(:bring_forward, old self, self, now) }
   claim if succeeds { is_retimed(:bring_forward, old self, self, now) }
-  claim if succeeds { not is_due(old self, now + 5) }
+  claim if succeeds { not is_due(old self, warning_end(now)) }
 
   next = @next_slot() else fail Refusal.nothing_waiting
-  wanted = max(next.gun - interval_minutes, now + interval_minutes)
+  wanted = max(next.gun - interval_minutes, now.minute + interval_minutes)
   if wanted >= next.gun { fail Refusal.needs_warning }
 
   proof {
@@ -239,7 +244,7 @@ fn Day.bring_forward(edit self, now: Minute) {
     due_when_ready(self)
   }
 
-  prove is_due(self, next.gun), not is_due(self, next.gun - 1), not is_due(self, now + 5)
+  prove is_due(self, next.gun), not is_due(self, next.gun - 1), not is_due(self, warning_end(now))
   cuts_wait = next.start.gap > 0 and not @could_go_at(wanted)
   prove cuts_wait == is_wait_in_the_way(self, now)
   @hold = min(@hold, wanted)
@@ -268,10 +273,10 @@ fn Day.could_go_at(self, minute: Int) -> Bool {
 }
 
 // A gun can be late, but an early one could cut into a fleet's rest.
-fn Day.mark_gone(edit self, asked: Slot, gun: Int, now: Minute) {
+fn Day.mark_gone(edit self, asked: Slot, gun: Int, now: Instant) {
   claim succeeds == can_change(:mark_gone(asked, gun), old self, now)
   claim if succeeds {
-    is_fired(old self, self, asked, gun) and is_due(old self, gun) and gun <= now
+    is_fired(old self, self, asked, gun) and is_due(old self, gun) and gun <= now.minute
   }
 
   proof next_is_waiting(self)
@@ -279,7 +284,7 @@ fn Day.mark_gone(edit self, asked: Slot, gun: Int, now: Minute) {
   next = @next_slot() else fail Refusal.nothing_waiting
   if next.start.id != asked.start.id { fail Refusal.not_next }
   if next.race != asked.race or next.start != asked.start { fail Refusal.altered }
-  if gun < next.gun or gun > now { fail Refusal.not_due(next.gun) }
+  if gun < next.gun or gun > now.minute { fail Refusal.not_due(next.gun) }
 
   prove is_due(self, gun + next.start.gap)
   start = @order.races[place.race].starts.remove(place.start)
@@ -288,32 +293,32 @@ fn Day.mark_gone(edit self, asked: Slot, gun: Int, now: Minute) {
 }
 
 // An end is a fact, so midnight can't refuse it. The next gun is held past midnight if need be.
-fn Day.mark_ended(edit self, asked: Sailing, ending: Ending, minute: Int, now: Minute) {
-  claim succeeds == can_end(old @order.gone, asked, ending, minute, now)
+fn Day.mark_ended(edit self, asked: Sailing, ending: Ending, minute: Int, now: Instant) {
+  claim succeeds == can_end(old @order.gone, asked, ending, minute, now.minute)
   claim if succeeds {
     is_ended(old @order.gone, @order.gone, asked.entry.id, ending, minute)
   }
 
   claim if succeeds { cuts_no_warning(old self, self, now) }
   claim @order.races == old @order.races, @winds == old @winds, @rest == old @rest
-  claim old @hold <= @hold <= max(old @hold, now + 5)
+  claim old @hold <= @hold <= max(old @hold, warning_end(now))
 
   // The next gun is held until its old time or five minutes from now, whichever comes first.
   claim every due: Int {
     if is_due(old self, due) {
       due >= @hold
     } else {
-      next_start(self) is none or due < @hold or due >= now + 5
+      next_start(self) is none or due < @hold or not is_too_soon(due, now)
     }
   }
 
   @hold_next_gun(now)
-  record_end(edit @order.gone, asked, ending, minute, now)
+  record_end(edit @order.gone, asked, ending, minute, now.minute)
 }
 
 // Abandons the sailing, and adds its fleet again as "Add a fleet…" would, with the laps that it
 // had.
-fn Day.resail(edit self, asked: Sailing, minute: Int, now: Minute) {
+fn Day.resail(edit self, asked: Sailing, minute: Int, now: Instant) {
   spec change = Change.mark_ended(asked, :resailed, minute)
   claim if succeeds { can_change(change, old self, now) } else { may_refuse(change, old self, now) }
   claim if succeeds { is_changed(change, old self, self, now) }
@@ -321,7 +326,7 @@ fn Day.resail(edit self, asked: Sailing, minute: Int, now: Minute) {
   claim if succeeds { cuts_no_warning(old self, self, now) }
 
   @mark_ended(asked, :abandoned, minute, now)
-  proof abandoning_frees_a_place(old @order, @order.gone, asked, minute, now)
+  proof abandoning_frees_a_place(old @order, @order.gone, asked, minute, now.minute)
   abandoned = copy self
   add_fleet(edit @order, asked.race, asked.entry.fleet, asked.entry.laps)
   @allow_for_warning(abandoned, now)
@@ -386,22 +391,22 @@ pub fn Day.restore(edit self, earlier: Day, now: Minute) {
 }
 
 // Goes back as `restore` does, but holds the next gun if its fleets would lose their warning.
-pub fn Day.restore_late(edit self, earlier: Day, now: Minute) {
+pub fn Day.restore_late(edit self, earlier: Day, now: Instant) {
   spec gone = old @order.gone
   spec can_restore = earlier.order.gone.size == gone.size
-    and changes_laps_in_time(gone, earlier.order.gone, now, old @winds)
-  claim if succeeds { can_restore } else { not can_restore or now + 5 > last_minute }
+    and changes_laps_in_time(gone, earlier.order.gone, now.minute, old @winds)
+  claim if succeeds { can_restore } else { not can_restore or is_too_soon(last_minute, now) }
   claim if succeeds { is_held_for_warning(old self, earlier, self, now) }
   claim if succeeds { cuts_no_warning(old self, self, now) } else { identical(self, old self) }
   claim keeps_gone(gone, @order.gone)
 
   var draft = copy self
-  draft.restore(earlier, now)
+  draft.restore(earlier, now.minute)
   draft.allow_for_warning(self, now)
 
   // A hold ends at midnight, so it can't always keep back a gun that was planned for after that.
   if draft.next_slot() is some(next) and @next_slot() is some(was) {
-    if next.gun < min(was.gun, now + interval_minutes) { fail Refusal.past_midnight }
+    if next.gun < min(was.gun, now.minute + interval_minutes) { fail Refusal.past_midnight }
   }
 
   self = draft

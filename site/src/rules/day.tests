@@ -1,3 +1,4 @@
+import ./clock { sharp }
 import ./samples { sketch, small_order }
 
 // The Skiffs went at 13:00. The Lasers' two laps from 13:05 end at 13:39, so they rest until 13:49.
@@ -13,67 +14,67 @@ fn gone_at(id: Int, gun: Int) -> Change {
 expect guns(small_day()) == [780, 785, 790, 829]
 
 test "a postponement moves all that's waiting, and can be taken back" {
-  later = small_day().after(:postpone, 780)
+  later = small_day().after(:postpone, sharp(780))
   expect guns(later) == [780, 790, 795, 834]
-  expect guns(later.after(:bring_forward, 780)) == [780, 785, 790, 829]
-  expect guns(later.after(:bring_forward, 783)) == [780, 788, 793, 832]
-  expect later.after(:bring_forward, 785) fails Refusal.needs_warning
+  expect guns(later.after(:bring_forward, sharp(780))) == [780, 785, 790, 829]
+  expect guns(later.after(:bring_forward, sharp(783))) == [780, 788, 793, 832]
+  expect later.after(:bring_forward, sharp(785)) fails Refusal.needs_warning
 }
 
 test "taking back a postponement leaves the start its extra wait" {
-  waiting = small_day().after(:amend(:widen_gap(20)), 780)
-  taken_back = waiting.after(:postpone, 780).after(:bring_forward, 780)
+  waiting = small_day().after(:amend(:widen_gap(20)), sharp(780))
+  taken_back = waiting.after(:postpone, sharp(780)).after(:bring_forward, sharp(780))
   expect guns(taken_back) == [780, 790, 795, 834]
   expect taken_back.next_slot()?.start.gap == 5
-  expect guns(taken_back.after(:bring_forward, 780)) == [780, 785, 790, 829]
+  expect guns(taken_back.after(:bring_forward, sharp(780))) == [780, 785, 790, 829]
 }
 
 test "an overdue start is postponed from now" {
-  expect guns(small_day().after(:postpone, 800)) == [780, 805, 810, 849]
+  expect guns(small_day().after(:postpone, sharp(800))) == [780, 805, 810, 849]
 }
 
 test "a start isn't brought forward into a fleet's rest" {
-  day = small_day().after(gone_at(20, 785), 785).after(gone_at(30, 790), 790)
-  expect day.after(:bring_forward, 790) fails Refusal.resting(:lasers, 829)
+  day = small_day().after(gone_at(20, 785), sharp(785)).after(gone_at(30, 790), sharp(790))
+  expect day.after(:bring_forward, sharp(790)) fails Refusal.resting(:lasers, 829)
 }
 
 test "a lull lengthens the wait for a rest, and leaves an overdue gun alone" {
   // In light air the last Laser needs 44:27 for two laps.
-  expect guns(small_day().after(:set_wind(:light), 780)) == [780, 785, 790, 840]
-  expect guns(small_day().after(:set_wind(:light), 787))[1] == 785
+  expect guns(small_day().after(:set_wind(:light), sharp(780))) == [780, 785, 790, 840]
+  expect guns(small_day().after(:set_wind(:light), sharp(787)))[1] == 785
 }
 
 test "a fleet that's moved up to the next gun gets five minutes' warning" {
-  expect guns(small_day().after(:move(:start(30, :earlier)), 783))[1] == 788
-  expect guns(small_day().after(:move(:fleet(22, :later)), 783))[1] == 785
+  expect guns(small_day().after(:move(:start(30, :earlier)), sharp(783)))[1] == 788
+  expect guns(small_day().after(:move(:fleet(22, :later)), sharp(783)))[1] == 785
 }
 
 test "a fleet isn't moved up if midnight would cut its warning short" {
   late = Day(small_order(), 1435, :medium)
-  expect guns(late.after(:move(:start(30, :earlier)), 1434))[1] == 1439
-  expect late.after(:move(:start(30, :earlier)), 1435) fails Refusal.past_midnight
+  expect guns(late.after(:move(:start(30, :earlier)), sharp(1434)))[1] == 1439
+  expect late.after(:move(:start(30, :earlier)), sharp(1435)) fails Refusal.past_midnight
 }
 
 test "only the next start can go, once, and not before its time" {
   day = small_day()
-  expect day.after(gone_at(30, 790), 790) fails Refusal.not_next
-  expect day.after(gone_at(20, 785), 784) fails Refusal.not_due(785)
-  expect day.after(gone_at(20, 784), 790) fails Refusal.not_due(785)
+  expect day.after(gone_at(30, 790), sharp(790)) fails Refusal.not_next
+  expect day.after(gone_at(20, 785), sharp(784)) fails Refusal.not_due(785)
+  expect day.after(gone_at(20, 784), sharp(790)) fails Refusal.not_due(785)
 
-  late = day.after(gone_at(20, 787), 787)
+  late = day.after(gone_at(20, 787), sharp(787))
   expect guns(late) == [780, 787, 792, 831]
-  expect late.after(gone_at(20, 792), 792) fails Refusal.start_has_gone(787)
+  expect late.after(gone_at(20, 792), sharp(792)) fails Refusal.start_has_gone(787)
 }
 
 test "a fleet that's racing is shortened until its leaders begin their last lap" {
   // The leading Skiff takes ten minutes a lap.
-  expect sketch(small_day().after(:shorten(11), 799).order) == "1: S2 L2+T1 O1 | 2: L4 | 3:"
-  expect small_day().after(:shorten(11), 800) fails Refusal.too_late_to_shorten(:skiffs)
+  expect sketch(small_day().after(:shorten(11), sharp(799)).order) == "1: S2 L2+T1 O1 | 2: L4 | 3:"
+  expect small_day().after(:shorten(11), sharp(800)) fails Refusal.too_late_to_shorten(:skiffs)
 }
 
 test "a fleet sails a race once, counting the starts that have gone" {
-  expect small_day().after(:move(:join(21, 40)), 780) fails Refusal.twice_in_race(:lasers, 2)
-  expect small_day().after(:amend(:add_fleet(1, :skiffs)), 780) fails Refusal.twice_in_race(
+  expect small_day().after(:move(:join(21, 40)), sharp(780)) fails Refusal.twice_in_race(:lasers, 2)
+  expect small_day().after(:amend(:add_fleet(1, :skiffs)), sharp(780)) fails Refusal.twice_in_race(
     :skiffs,
     1,
   )
@@ -81,26 +82,29 @@ test "a fleet sails a race once, counting the starts that have gone" {
 
 test "nothing is added or postponed past midnight, but the wind can always change" {
   late = Day(small_order(), 1395, :medium)
-  expect late.after(each(Change.postpone, Change.amend(:add_race)), 780) fails Refusal.past_midnight
-  expect guns(late.after(:set_wind(:light), 780)) == [780, 1395, 1400, 1450]
+  expect late.after(
+    each(Change.postpone, Change.amend(:add_race)),
+    sharp(780),
+  ) fails Refusal.past_midnight
+  expect guns(late.after(:set_wind(:light), sharp(780))) == [780, 1395, 1400, 1450]
 }
 
 test "an earlier version is restored, unless a gun has gone since" {
-  var day = small_day().after(:postpone, 780)
+  var day = small_day().after(:postpone, sharp(780))
   day.restore(small_day(), 780)
   expect day == small_day()
 
-  day.apply(gone_at(20, 785), 785)
+  day.apply(gone_at(20, 785), sharp(785))
   expect day.restore(small_day(), 785) fails Refusal.gun_since
 }
 
 test "Undo can't record a gun that hasn't been fired" {
   var day = small_day()
-  expect day.restore(small_day().after(gone_at(20, 785), 785), 785) fails Refusal.gun_since
+  expect day.restore(small_day().after(gone_at(20, 785), sharp(785)), 785) fails Refusal.gun_since
 }
 
 test "a racing fleet gets its lap back, until its leaders finish the shortened course" {
-  var day = small_day().after(:shorten(11), 790)
+  var day = small_day().after(:shorten(11), sharp(790))
   expect day.restore(small_day(), 800) fails Refusal.too_late_to_lengthen(:skiffs)
   day.restore(small_day(), 799)
   expect day == small_day()
@@ -108,9 +112,9 @@ test "a racing fleet gets its lap back, until its leaders finish the shortened c
 
 test "a late Undo is refused if midnight would cut a fleet's warning short" {
   late = Day(small_order(), 1430, :medium)
-  var day = late.after(:move(:start(30, :earlier)), 1420)
-  expect day.restore_late(late, 1435) fails Refusal.past_midnight
-  day.restore_late(late, 1434)
+  var day = late.after(:move(:start(30, :earlier)), sharp(1420))
+  expect day.restore_late(late, sharp(1435)) fails Refusal.past_midnight
+  day.restore_late(late, sharp(1434))
   expect guns(day)[1] == 1439
 }
 
@@ -122,7 +126,7 @@ test "a late Undo doesn't pull a gun from after midnight to less than five minut
   order.races[0].starts[0].gap = 10
   var day = Day(order, 1430, :medium)
   expect guns(day)[1] == 1445
-  expect day.restore_late(earlier, 1437) fails Refusal.past_midnight
+  expect day.restore_late(earlier, sharp(1437)) fails Refusal.past_midnight
 }
 
 // Reads the small day back, after these edits to its saved text.
@@ -186,15 +190,18 @@ test "a fleet can be added to a race again if its sailing was abandoned, but not
   var order = small_order()
   order.gone[0].start.entries[0].outcome = :finished(790)
   again = Change.amend(:add_fleet(1, :skiffs))
-  expect Day(order, 780, :medium).after(again, 790) fails Refusal.twice_in_race(:skiffs, 1)
+  expect Day(order, 780, :medium).after(again, sharp(790)) fails Refusal.twice_in_race(:skiffs, 1)
 
   order.gone[0].start.entries[0].outcome = :abandoned(790)
-  expect guns(Day(order, 780, :medium).after(again, 790)) == [780, 785, 790, 800, 829]
+  expect guns(Day(order, 780, :medium).after(again, sharp(790))) == [780, 785, 790, 800, 829]
 }
 
 // The Lasers' second start has gone at 13:49, just as they'd rested.
 fn all_gone() -> Day {
-  small_day().after(gone_at(20, 785), 785).after(gone_at(30, 790), 790).after(gone_at(40, 829), 829)
+  small_day()
+    .after(gone_at(20, 785), sharp(785))
+    .after(gone_at(30, 790), sharp(790))
+    .after(gone_at(40, 829), sharp(829))
 }
 
 test "a saved day isn't read if a gun came too soon" {
@@ -209,6 +216,6 @@ test "a saved day isn't read if a gun came too soon" {
 }
 
 test "a lull is never dated before the last gun" {
-  winds = all_gone().after(:set_wind(:light), 790).winds
+  winds = all_gone().after(:set_wind(:light), sharp(790)).winds
   expect (winds.at(828), winds.at(829)) == (Wind.medium, Wind.light)
 }

@@ -1,6 +1,6 @@
 // All that the page saves: a day, and the clock that it runs by.
 import json { Json }
-import ./clock { Minute, last_minute }
+import ./clock { Instant, Minute, Second, is_too_soon, last_minute, sharp }
 import ./day { Change, Day }
 import ./promises/changes {
   can_change, cuts_no_warning, gives_warning, is_changed, is_held_for_warning, is_retimed,
@@ -11,7 +11,7 @@ import ./refusal { Refusal }
 import ./wind { Shift }
 
 // What the device's clock says, with the local date as a count of days.
-pub data DeviceTime { date: Int, minute: Minute }
+pub data DeviceTime { date: Int, minute: Minute, second: Second }
 
 // The practice clock stands still until it's put on, or a start is marked as gone.
 pub type Timepiece = practice(Minute) | real(date: Int)
@@ -44,6 +44,22 @@ pub fn Logbook.now(self, device: DeviceTime) -> Minute {
   }
 
   max(reading, @day.order.gone.last()?.gun else 0)
+}
+
+// The page's clock, to the second. While it's stopped or held back, it stands on the minute.
+pub fn Logbook.instant(self, device: DeviceTime) -> Instant {
+  claim result.minute == @now(device)
+  claim if @timepiece is :practice(_) { result.second == 0 }
+
+  // A warning that's counted from this is never short by the device's clock.
+  claim if @timepiece == :real(device.date) {
+    result.minute * 60 + result.second
+      == max(device.minute * 60 + device.second, (@day.order.gone.last()?.gun else 0) * 60)
+  }
+
+  minute = @now(device)
+  is_running = @timepiece == :real(device.date) and minute == device.minute
+  if is_running { Instant { minute, second: device.second } } else { sharp(minute) }
 }
 
 pub fn Logbook.is_over(self, device: DeviceTime) -> Bool {
@@ -135,9 +151,9 @@ spec fn can_undo(logbook: Logbook, earlier: Day, device: DeviceTime) -> Bool {
 spec fn is_late(last: Undoable, now: Int) -> Bool { now - last.at >= 2 }
 
 spec fn is_undone(last: Undoable, before: Logbook, after: Logbook, device: DeviceTime) -> Bool {
-  now = before.now(device)
+  now = before.instant(device)
   can_undo(before, last.earlier, device)
-    and if is_late(last, now) {
+    and if is_late(last, now.minute) {
       is_held_for_warning(before.day, last.earlier, after.day, now)
         and cuts_no_warning(before.day, after.day, now)
     } else {
@@ -151,16 +167,18 @@ spec fn may_refuse_undo(
   logbook: Logbook,
   device: DeviceTime,
 ) -> Bool {
-  now = logbook.now(device)
+  now = logbook.instant(device)
   lacks_yes = last.earlier.winds != logbook.day.winds and not has_yes
   not can_undo(logbook, last.earlier, device)
-    or (is_late(last, now) and (lacks_yes or now + 5 > last_minute))
+    or (is_late(last, now.minute) and (lacks_yes or is_too_soon(last_minute, now)))
 }
 
-spec fn time_of(change: Change, logbook: Logbook, device: DeviceTime) -> Int {
-  now = logbook.now(device)
-  if logbook.timepiece is :practice(_) and change is :mark_gone(_, gun) {
-    max(now, gun)
+spec fn time_of(change: Change, logbook: Logbook, device: DeviceTime) -> Instant {
+  now = logbook.instant(device)
+  if logbook.timepiece is :practice(_)
+      and change is :mark_gone(_, gun)
+      and now.minute < gun <= last_minute {
+    sharp(gun)
   } else {
     now
   }
@@ -178,18 +196,18 @@ fn Logbook.apply(edit self, change: Change, device: DeviceTime) {
   // The page hides Gone at midnight, but its question may still be open.
   if @is_too_late_for(change, device) { fail Refusal.afternoon_over }
 
-  now = @now(device)
+  now = @instant(device)
   if @timepiece is :practice(_) and change is :mark_gone(_, gun) {
-    @day.apply(change, max(now, Minute.of(gun) else fail Refusal.past_midnight))
+    @day.apply(change, sharp(max(now.minute, Minute.of(gun) else fail Refusal.past_midnight)))
   } else {
     @day.apply(change, now)
   }
 }
 
 fn Logbook.undo(edit self, last: Undoable, has_yes: Bool, device: DeviceTime) {
-  now = @now(device)
-  if now < last.at + late_undo_minutes {
-    @day.restore(last.earlier, now)
+  now = @instant(device)
+  if now.minute < last.at + late_undo_minutes {
+    @day.restore(last.earlier, now.minute)
   } else if last.earlier.winds != @day.winds and not has_yes {
     fail Refusal.needs_yes(Shift { at: last.at, wind: @day.winds.at(last.at) })
   } else {

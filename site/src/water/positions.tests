@@ -1,4 +1,5 @@
 import ../rules/afternoon { sample_day, usual_order }
+import ../rules/clock { sharp }
 import ../rules/day { Day }
 import ../rules/outcomes { ended }
 
@@ -26,7 +27,7 @@ test "the Skiffs are on the course until the end that she recorded, early or lat
     (ended(sample_day(), 111, :abandoned, 785, 820), 785, "lap 1, to wing", 5),
     (ended(sample_day(), 111, :finished, 795, 820), 795, "lap 2, to wing", 5),
     (ended(sample_day(), 111, :finished, 810, 820), 810, "finishing", 1),
-    (sample_day().after(:still_racing(111), 805), 810, "finishing", 1),
+    (sample_day().after(:still_racing(111), sharp(805)), 810, "finishing", 1),
   )
   seconds = [end * 60 - 1, end * 60, end * 60 + 599, end * 60 + 600]
   expect seconds.map(second => whereabouts(:skiffs, day.slots(), second, day.winds, 10))

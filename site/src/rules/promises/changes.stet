@@ -1,5 +1,5 @@
 // When each change to a day is allowed, and all that it does. Only claims use this file.
-import ../clock { last_minute }
+import ../clock { Instant, is_too_soon, last_minute }
 import ../day { Change, Day }
 import ../fleets { Fleet }
 import ../order { Order }
@@ -13,14 +13,17 @@ import ./ends { can_end, can_extend, has_ended, is_ended, is_extended }
 import ./record { is_short_of }
 import ./soundness { sails_each_race_once }
 
+// Five full minutes from now, taken up to a whole minute.
+pub spec fn warning_end(now: Instant) -> Int { (now.minute * 60 + now.second + 300 + 59) / 60 }
+
 // These are the only grounds for refusing a change.
-pub spec fn may_refuse(change: Change, day: Day, now: Int) -> Bool {
+pub spec fn may_refuse(change: Change, day: Day, now: Instant) -> Bool {
   not can_change(change, day, now)
     or would_repeat_a_fleet(change, day)
     or would_pass_midnight(change, day, now)
 }
 
-pub spec fn can_change(change: Change, day: Day, now: Int) -> Bool {
+pub spec fn can_change(change: Change, day: Day, now: Instant) -> Bool {
   opaque
   match change {
     :move(move) => can_move(move, day.order)
@@ -28,11 +31,11 @@ pub spec fn can_change(change: Change, day: Day, now: Int) -> Bool {
     :set_wind(_) | :set_rest(_) => true
     :postpone => next_start(day) is not none
     :bring_forward => can_bring_forward(day, now)
-    :shorten(entry) => can_shorten(day.order.gone, entry, now, day.winds)
-    :mark_gone(asked, gun) => is_next(day, asked) and is_due(day, gun) and gun <= now
-    :mark_ended(asked, ending, minute) => can_end(day.order.gone, asked, ending, minute, now)
+    :shorten(entry) => can_shorten(day.order.gone, entry, now.minute, day.winds)
+    :mark_gone(asked, gun) => is_next(day, asked) and is_due(day, gun) and gun <= now.minute
+    :mark_ended(asked, ending, minute) => can_end(day.order.gone, asked, ending, minute, now.minute)
       and (ending != :resailed or takes_starts(day.order, asked.race))
-    :still_racing(entry) => can_extend(day.order.gone, entry, now, day.winds)
+    :still_racing(entry) => can_extend(day.order.gone, entry, now.minute, day.winds)
   }
 }
 
@@ -42,9 +45,9 @@ pub spec fn corrected_by(change: Change) -> Int? {
 }
 
 // Whether the next start is over five minutes off, and only a hold or an extra wait keeps it there.
-spec fn can_bring_forward(day: Day, now: Int) -> Bool {
+spec fn can_bring_forward(day: Day, now: Instant) -> Bool {
   next = next_start(day) else return false
-  not is_due(day, now + 5)
+  not is_due(day, warning_end(now))
     and if is_wait_in_the_way(day, now) {
       next.gap >= 5
     } else {
@@ -53,9 +56,9 @@ spec fn can_bring_forward(day: Day, now: Int) -> Bool {
 }
 
 // Whether the next start has an extra wait that would keep it back, even if it were held for less.
-pub spec fn is_wait_in_the_way(day: Day, now: Int) -> Bool {
+pub spec fn is_wait_in_the_way(day: Day, now: Instant) -> Bool {
   next = next_start(day) else return false
-  next.gap > 0 and not is_ready(day, max(day.hold - 5, now + 5) - next.gap)
+  next.gap > 0 and not is_ready(day, max(day.hold - 5, warning_end(now)) - next.gap)
 }
 
 pub spec fn can_shorten(gone: [Gone], id: Int, now: Int, winds: Winds) -> Bool {
@@ -78,19 +81,20 @@ pub spec fn would_repeat_a_fleet(change: Change, day: Day) -> Bool {
 }
 
 // Whether too little of the day is left for a warning, or a start would be pushed past its end.
-pub spec fn would_pass_midnight(change: Change, day: Day, now: Int) -> Bool {
+pub spec fn would_pass_midnight(change: Change, day: Day, now: Instant) -> Bool {
   opaque
   match change {
-    :move(_) => now + 5 > last_minute
+    :move(_) => is_too_soon(last_minute, now)
     :amend(_) | :mark_ended(_, :resailed, _) =>
-      now + 5 > last_minute or would_overrun(change, day, now)
-    :postpone =>
-      now + 5 > last_minute or not is_due(day, last_minute - 5) or would_overrun(change, day, now)
+      is_too_soon(last_minute, now) or would_overrun(change, day, now)
+    :postpone => is_too_soon(last_minute, now)
+      or not is_due(day, last_minute - 5)
+      or would_overrun(change, day, now)
     else => false
   }
 }
 
-spec fn would_overrun(change: Change, day: Day, now: Int) -> Bool {
+spec fn would_overrun(change: Change, day: Day, now: Instant) -> Bool {
   any after: Day {
     is_changed(change, day, after, now)
       and is_retimed(change, day, after, now)
@@ -114,7 +118,7 @@ pub spec fn is_timetable(slots: [Slot], day: Day) -> Bool {
 }
 
 // Whether the order, the wind and the rest have changed as asked, and in no other way.
-pub spec fn is_changed(change: Change, before: Day, after: Day, now: Int) -> Bool {
+pub spec fn is_changed(change: Change, before: Day, after: Day, now: Instant) -> Bool {
   opaque
   (was, order) = (before.order, after.order)
   (change is :set_wind(_) or after.winds == before.winds)
@@ -125,7 +129,12 @@ pub spec fn is_changed(change: Change, before: Day, after: Day, now: Int) -> Boo
       :move(move) => is_moved(move, was.races, order.races)
       :amend(amendment) => is_amended(amendment, was.races, order.races)
       :set_wind(wind) => order == was
-        and is_shifted(before.winds, after.winds, wind, max(now, was.gone.last()?.gun else 0))
+        and is_shifted(
+          before.winds,
+          after.winds,
+          wind,
+          max(now.minute, was.gone.last()?.gun else 0),
+        )
       :set_rest(rest) => order == was and after.rest == rest
       :postpone => order == was
       :bring_forward => next_start(before) is some(next)
@@ -146,17 +155,17 @@ pub spec fn is_changed(change: Change, before: Day, after: Day, now: Int) -> Boo
           }
       }
       :still_racing(entry) =>
-        order.races == was.races and is_extended(was.gone, order.gone, entry, now)
+        order.races == was.races and is_extended(was.gone, order.gone, entry, now.minute)
     }
 }
 
 // Whether the next gun, or the time that it's held until, has changed as asked. Any other change
 // may hold it only for its five minutes' warning.
-pub spec fn is_retimed(change: Change, before: Day, after: Day, now: Int) -> Bool {
+pub spec fn is_retimed(change: Change, before: Day, after: Day, now: Instant) -> Bool {
   opaque
   match change {
     :postpone => every minute: Int {
-      is_due(after, minute) == (minute - 5 >= now and is_due(before, minute - 5))
+      is_due(after, minute) == (not is_too_soon(minute, now) and is_due(before, minute - 5))
     }
     // It comes forward by at least a minute, and at most five.
     :bring_forward => every minute: Size {
@@ -166,28 +175,28 @@ pub spec fn is_retimed(change: Change, before: Day, after: Day, now: Int) -> Boo
     :mark_gone(_, _) => after.hold == before.hold
     // The next gun isn't held past its old time.
     :mark_ended(_, :finished | :abandoned, _) => {
-      before.hold <= after.hold <= max(before.hold, now + 5) and every minute: Int {
+      before.hold <= after.hold <= max(before.hold, warning_end(now)) and every minute: Int {
         if is_due(before, minute) { minute >= after.hold }
       }
     }
     // Only a shorter rest holds the next gun, and not past its old time.
     :set_rest(rest) => {
-      before.hold <= after.hold <= max(before.hold, now + 5)
+      before.hold <= after.hold <= max(before.hold, warning_end(now))
         and (rest < before.rest or after.hold == before.hold)
         and every minute: Int {
           if is_due(before, minute) { minute >= after.hold }
         }
     }
-    else => before.hold <= after.hold <= max(before.hold, now + 5)
+    else => before.hold <= after.hold <= max(before.hold, warning_end(now))
   }
 }
 
 // Whether each fleet at the next gun has five minutes' warning, or all that it had before.
-pub spec fn gives_warning(before: Day, after: Day, now: Int) -> Bool {
+pub spec fn gives_warning(before: Day, after: Day, now: Instant) -> Bool {
   opaque
   next = next_start(after) else return true
   every entry in next.entries, minute: Int {
-    if is_due(after, minute) and minute < now + 5 {
+    if is_due(after, minute) and is_too_soon(minute, now) {
       next_start(before) is some(was)
         and was.entries.any(it => it.fleet == entry.fleet)
         and (is_due(before, minute) or minute >= last_minute)
@@ -196,11 +205,13 @@ pub spec fn gives_warning(before: Day, after: Day, now: Int) -> Bool {
 }
 
 // Whether no fleet can now be started within five minutes, unless it already could at that minute.
-pub spec fn cuts_no_warning(before: Day, after: Day, now: Int) -> Bool {
+pub spec fn cuts_no_warning(before: Day, after: Day, now: Instant) -> Bool {
   opaque
   next = next_start(after) else return true
   every entry in next.entries, minute: Int {
-    if is_due(after, minute) and minute < now + 5 { was_expecting(entry.fleet, minute, before) }
+    if is_due(after, minute) and is_too_soon(minute, now) {
+      was_expecting(entry.fleet, minute, before)
+    }
   }
 }
 
@@ -211,15 +222,15 @@ spec fn was_expecting(fleet: Fleet, minute: Int, day: Day) -> Bool {
 }
 
 // Whether the day is the earlier one again, with its next gun held just as long as a warning needs.
-pub spec fn is_held_for_warning(before: Day, earlier: Day, after: Day, now: Int) -> Bool {
+pub spec fn is_held_for_warning(before: Day, earlier: Day, after: Day, now: Instant) -> Bool {
   opaque
   after.order == earlier.order
     and after.winds == earlier.winds
     and after.rest == earlier.rest
-    and earlier.hold <= after.hold <= max(earlier.hold, now + 5)
+    and earlier.hold <= after.hold <= max(earlier.hold, warning_end(now))
     and if next_start(earlier) is some(next) {
       every minute: Int {
-        is_warned = minute >= now + 5
+        is_warned = not is_too_soon(minute, now)
           or every entry in next.entries { was_expecting(entry.fleet, minute, before) }
         is_due(after, minute) == (is_due(earlier, minute) and is_warned)
       }
@@ -252,7 +263,7 @@ pub spec fn is_fired(before: Day, after: Day, asked: Slot, gun: Int) -> Bool {
     }
 }
 
-pub proof fn waiting_less_keeps_ready(before: Day, after: Day, now: Int) {
+pub proof fn waiting_less_keeps_ready(before: Day, after: Day, now: Instant) {
   require is_changed(:bring_forward, before, after, now)
   claim next_start(before) is some(was)
     and next_start(after) is some(next)
@@ -265,8 +276,13 @@ pub proof fn waiting_less_keeps_ready(before: Day, after: Day, now: Int) {
 }
 
 // A start that has gone keeps whichever length of rest it had, through any later change.
-pub proof fn a_change_keeps_rests(change: Change, before: Day, after: Day, now: Int, rest: Rest) {
-  require 0 <= now <= last_minute
+pub proof fn a_change_keeps_rests(
+  change: Change,
+  before: Day,
+  after: Day,
+  now: Instant,
+  rest: Rest,
+) {
   require can_change(change, before, now), is_changed(change, before, after, now)
   claim every later in 0..before.order.gone.size, earlier in 0..later {
     if had_rest(before, earlier, later, rest) { had_rest(after, earlier, later, rest) }
