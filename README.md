@@ -86,6 +86,10 @@ Stet, whose pages are experimental, and has only been tried in Chromium.
   the start's extra wait only if that's in the way.
 - A fleet sails each race once, unless it's abandoned, over 1 to 4 laps. A start closes up when its
   last fleet leaves.
+- Wherever a gun is kept five minutes from now, that's five full minutes from the second of her
+  press, taken up to a whole minute. Postpone gives at least that, and the buttons and menus foretell
+  the same times. The countdown, Still racing, the questions' times and whether an Undo is late go by
+  the minute on the clock's face. The practice clock is always on the minute.
 - A fleet that's moved up to the next gun gets five minutes' warning, which may delay that gun. The
   move is refused if midnight leaves less. **Only the next gun is held like this.** A start behind
   an overdue one can still be marked "Went on time", however lately it was put there, since that's
@@ -111,8 +115,6 @@ claims use are defined in rules/promises.
 
 These limits apply to all of the proofs below:
 
-- **They count whole minutes on the page's clock.** So by the real clock, a proved "five minutes from
-  now" can be as little as four minutes and a second. REVIEWS.md lists this as a bug.
 - **They're about expected times.** Those come from the tables of speeds and marks, which are taken
   as given. An overdue start is reckoned from its planned time until it's marked or postponed.
 - **They stop short of the page.** It's only tested that each button, menu and form asks for the
@@ -200,11 +202,13 @@ These limits apply to all of the proofs below:
 
 **The next gun keeps its five minutes' warning** (promises/changes.stet)
 
-- Proved: a fleet that a change brings to the next gun gets five minutes. A fleet that's already
-  there keeps five minutes, or all that it had, except that a gun from after midnight may come
-  forward to 23:59. A rest, a finish or an abandonment keeps the warning even then.
+- Proved: a fleet that a change brings to the next gun gets five minutes, which is all 300 seconds
+  from the second that the device's clock gave. A fleet that's already there keeps five minutes, or
+  all that it had, except that a gun from after midnight may come forward to 23:59. A rest, a finish
+  or an abandonment keeps the warning even then.
 - Proved: a shorter rest, a finish or a plain abandonment never holds the gun for a warning past its
   old time, or past five minutes from now. A longer rest adds no such hold.
+- Only tested: the buttons and menus foretell times from the same second.
 - Not promised: a warning for any later start, or after Gone, New or an Undo that isn't late.
 - Not proved: that other changes, such as a move, hold the gun only when a warning needs it. Their
   claims would let any of them put it back to five minutes from now.
@@ -219,9 +223,9 @@ These limits apply to all of the proofs below:
 
 **Postpone, the wind and the clock** (day.stet, logbook.stet)
 
-- Proved: Postpone puts the next gun 5 minutes after its time, or after now if it's overdue. A new
-  wind blows from now on, and leaves what blew earlier alone. The page's clock is never before a gone
-  gun, and by the real clock no gun is recorded on a later date.
+- Proved: Postpone puts the next gun 5 minutes after its time, or five full minutes from now if
+  that's later. A new wind blows from now on, and leaves what blew earlier alone. The page's clock is
+  never before a gone gun, and by the real clock no gun is recorded on a later date.
 
 **Every day is sound** (the claims of `Day` and `Winds`)
 

@@ -67,12 +67,19 @@ pub live near_misses = find_near_misses(@slots, @day.winds, @now)
 pub live outlook = outlook_of(@day, @now)
 pub live can_undo = @history.can_undo()
 
+// This wakes as each second begins, so that a forecast is never behind the press that it foretells.
 task follow_device_clock {
   loop {
-    await sleep(1s)
+    await sleep(Duration.from_ms(1000 - Clock.now().ms().floor_mod(1000)))
     time = read_device()
-    if time != @device { @device = time }
+    if is_news(time, @device) { @device = time }
   }
+}
+
+// Only the minute and the soonest gun alter the page, and its forecasts are too slow to work out
+// again every second.
+fn is_news(time: DeviceTime, known: DeviceTime) -> Bool {
+  (time.date, time.minute, time.second == 0) != (known.date, known.minute, known.second == 0)
 }
 
 fn read_device() -> DeviceTime {

@@ -2,6 +2,8 @@
 
 pub const last_minute = 24 * 60 - 1
 
+const warning_minutes = 5
+
 // Minutes since midnight.
 pub type Minute = Int where 0 <= it <= last_minute
 
@@ -17,8 +19,15 @@ pub spec fn is_too_soon(gun: Int, now: Instant) -> Bool {
   gun * 60 < now.minute * 60 + now.second + 300
 }
 
-// Five minutes from now, which may be just after midnight, or any minute before that.
-pub type Soon = Int where 0 <= it <= last_minute + 5
+// Five full minutes from now, which may be just after midnight, or any minute before that.
+pub type Soon = Int where 0 <= it <= last_minute + 6
+
+// The soonest gun that a fleet can be warned of now.
+pub fn Instant.soonest_gun(self) -> Soon {
+  claim every gun: Int { is_too_soon(gun, self) == (gun < result) }
+
+  @minute + warning_minutes + Int(@second > 0)
+}
 
 // An expected finish can fall after midnight, so this takes any count of minutes.
 pub fn time_text(minute: Int) -> Text {

@@ -176,7 +176,7 @@ fn Day.allow_for_warning(edit self, before: Day, now: Instant) {
     is_due(self, minute) == (is_due(old self, minute) and minute >= @hold)
   }
 
-  var soonest = now.minute + interval_minutes
+  var soonest = now.soonest_gun()
   if @next_slot() is some(next) {
     if before.next_slot() is some(was)
         and next.start.entries.all(entry => was.start.entries.any(it => it.fleet == entry.fleet)) {
@@ -218,15 +218,14 @@ fn Day.set_rest(edit self, rest: Rest, now: Instant) {
 // Holds the next gun until its present time or five minutes from now, whichever comes first, and
 // past midnight if need be.
 fn Day.hold_next_gun(edit self, now: Instant) {
-  if @next_slot() is some(next) {
-    @hold = max(@hold, min(next.gun, now.minute + interval_minutes))
-  }
+  if @next_slot() is some(next) { @hold = max(@hold, min(next.gun, now.soonest_gun())) }
 }
 
 // A start that's overdue is postponed from now, since its own time is no use to anyone.
 fn Day.postpone(edit self, now: Instant) {
   next = @next_slot() else fail Refusal.nothing_waiting
-  @hold = Minute.of(max(next.gun, now.minute) + interval_minutes) else fail Refusal.past_midnight
+  wanted = max(next.gun + interval_minutes, now.soonest_gun())
+  @hold = Minute.of(wanted) else fail Refusal.past_midnight
 }
 
 fn Day.bring_forward(edit self, now: Instant) {
@@ -236,7 +235,7 @@ fn Day.bring_forward(edit self, now: Instant) {
   claim if succeeds { not is_due(old self, warning_end(now)) }
 
   next = @next_slot() else fail Refusal.nothing_waiting
-  wanted = max(next.gun - interval_minutes, now.minute + interval_minutes)
+  wanted = max(next.gun - interval_minutes, now.soonest_gun())
   if wanted >= next.gun { fail Refusal.needs_warning }
 
   proof {
@@ -406,7 +405,7 @@ pub fn Day.restore_late(edit self, earlier: Day, now: Instant) {
 
   // A hold ends at midnight, so it can't always keep back a gun that was planned for after that.
   if draft.next_slot() is some(next) and @next_slot() is some(was) {
-    if next.gun < min(was.gun, now.minute + interval_minutes) { fail Refusal.past_midnight }
+    if next.gun < min(was.gun, now.soonest_gun()) { fail Refusal.past_midnight }
   }
 
   self = draft

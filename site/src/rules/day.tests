@@ -55,6 +55,17 @@ test "a fleet isn't moved up if midnight would cut its warning short" {
   expect late.after(:move(:start(30, :earlier)), sharp(1435)) fails Refusal.past_midnight
 }
 
+test "a move or a postponement is refused if midnight leaves it one second short" {
+  late = Day(small_order(), 1430, :medium)
+  (now, just_after) = (sharp(1434), Instant { minute: 1434, second: 1 })
+  expect guns(late.after(:move(:start(30, :earlier)), now))[1] == 1439
+  expect late.after(:move(:start(30, :earlier)), just_after) fails Refusal.past_midnight
+
+  last = late.after(:amend(:remove_race(2)), now).after(:amend(:remove_start(30)), now)
+  expect guns(last.after(:postpone, now)) == [780, 1439]
+  expect last.after(:postpone, just_after) fails Refusal.past_midnight
+}
+
 test "only the next start can go, once, and not before its time" {
   day = small_day()
   expect day.after(gone_at(30, 790), sharp(790)) fails Refusal.not_next

@@ -1,7 +1,7 @@
 import json
 import ./advice { suggestions }
 import ./afternoon { sample_day }
-import ./clock { sharp }
+import ./clock { Instant, sharp }
 import ./day { Day }
 import ./logbook { DeviceTime, Logbook }
 import ./outcomes { late_day, racing_day }
@@ -21,6 +21,13 @@ test "a longer rest may put the next gun after midnight, and a shorter one still
 
   now = each(1434, 1435, 1439)
   expect day.after(:set_rest(5), sharp(now)).next_slot()?.gun == now + 5
+}
+
+test "a warning that's given in the day's last second runs to 00:05, and reads back" {
+  day = late_day(1395)
+    .after(:set_rest(30), sharp(1430))
+    .after(:set_rest(5), Instant { minute: 1439, second: 59 })
+  expect day.next_slot()?.gun == 1445 and json.try_decode<Day>(json.encode(day)) == day
 }
 
 test "the length in use changes nothing" {
