@@ -73,7 +73,7 @@ class Browser:
 
     def wait_for(self, condition):
         deadline = time.monotonic() + 20
-        while not self.evaluate(f"Boolean({condition})"):
+        while not self.evaluate(f"Promise.resolve({condition}).then(Boolean)"):
             assert time.monotonic() < deadline, f"this never became true: {condition}"
             time.sleep(0.1)
 
@@ -83,15 +83,15 @@ class Browser:
         self.evaluate(f"{button}.click()")
 
 
-def serve_site():
+def serve_site(handler=None):
     """Returns the built page's address, or skips the test if there's no Chromium to open it."""
     if not CHROMIUM:
         with open(os.environ["SKIP_FILE"], "w") as file:
             file.write("Chromium wasn't found.")
         sys.exit()
 
-    handler = functools.partial(http.server.SimpleHTTPRequestHandler, directory=os.environ["SITE"])
-    server = http.server.ThreadingHTTPServer(("127.0.0.1", 0), handler)
+    plain = functools.partial(http.server.SimpleHTTPRequestHandler, directory=os.environ["SITE"])
+    server = http.server.ThreadingHTTPServer(("127.0.0.1", 0), handler or plain)
     threading.Thread(target=server.serve_forever, daemon=True).start()
     return f"http://127.0.0.1:{server.server_port}/"
 
