@@ -25,6 +25,23 @@ Stet, whose pages are experimental, and has only been tried in Chromium.
 - A first visit opens on a sample afternoon, whose practice clock only moves when you put it on or
   mark a start. **New** begins an afternoon of your own, by the real clock if you like.
 
+## Serving it
+
+Once the page has loaded with a network, it opens and saves without one. A service worker keeps a
+copy, which is ready a second or two after that first load. A reload uses the copy if the host is
+out of reach, fails, or hasn't answered in about three seconds. With a network, the next reload or
+visit gets any newer release, with the afternoon intact. An open page is never reloaded for that.
+
+`stet release` writes the site to site/dist. The place that serves it has to:
+
+- **Use HTTPS,** or be localhost. Over plain HTTP a browser keeps no copy, and the page doesn't say
+  so. The same goes for a browser that refuses service workers, or has no room for the copy.
+- Serve all of that folder at the top of its site, including `/sw.js`, as JavaScript and with no
+  redirect.
+- Send `Cache-Control: no-cache` with `/`, `/index.html` and `/sw.js`, or a cache may hold a newer
+  release back.
+- Keep the same address from one release to the next, since the afternoon is saved under it.
+
 ## What the brief left open
 
 - The club has five fleets and one triangular course. **Briefing** gives their speeds. Starts are at
@@ -237,6 +254,7 @@ These limits apply to all of the proofs below:
 ### The tests
 
 A script measures the room around the buttons' words and icons, on screens from 360 pixels wide.
+Another opens the page without a network, and then serves it a newer release. That's only tested.
 Random afternoons of changes check the rules after each step, through Undo, reloads and a clock
 that's put back. The page tests read back the times, sentences, map and timeline, and the outlines
 of random afternoons. Finishes, meetings and near misses are also compared with second-by-second

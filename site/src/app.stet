@@ -1,3 +1,4 @@
+import site
 import widgets/dialog
 import ./desk
 import ./dock { Dock }
@@ -9,6 +10,9 @@ import ./next_gun { NextGun }
 import ./running_order { RunningOrder }
 import ./summary { Summary }
 import ./water/water { Water }
+
+// The browser keeps a copy of the page, so that it opens out of signal.
+const config = site.Config { offline: site.Offline { files: ["flag.svg"] } }
 
 // Only New can lose a gone start. Any other handler has to go through `desk.save`, which calls a
 // method of the saved Logbook, and every one of those keeps them.
