@@ -1,5 +1,5 @@
-import test_tabs { css, open_tab }
-import ./reading { choose, press }
+import test_tabs { BrowserTab, css, open_tab, role }
+import ./reading { choose, fire_guns, next_gun, press }
 
 with test_tabs
 
@@ -30,4 +30,31 @@ test "a control saves the same afternoon, whether or not its tab had heard of th
   }
 
   expect stale.stored(:unsent, "race-day") == heard.stored(:unsent, "race-day")
+}
+
+const unsaved_words = "This afternoon isn't saved. A reload would lose your changes."
+
+// The Fireballs have gone, and there's no room to save any more.
+fn full_tab() -> BrowserTab {
+  tab = open_tab("/")
+  fire_guns(tab, 1)
+  tab.set_storage_full(true)
+  tab
+}
+
+test "the page says that it isn't saved until a save works, and that one holds all she has done" {
+  set_time_limit(120s)
+  tab = full_tab()
+  expect not tab.is_visible(unsaved_words)
+  for _ in 0..4 {
+    fire_guns(tab, 1)
+    expect tab.texts(role(:alert)) == [unsaved_words] and tab.count(css("[role=alert] button")) == 0
+  }
+
+  tab.set_storage_full(false)
+  expect tab.is_visible(unsaved_words)
+  tab.click("Postpone")
+  expect tab.count(role(:alert)) == 0
+  tab.reload()
+  expect next_gun(tab) == "Next gun in 10 min: 14:04 Toppers"
 }
