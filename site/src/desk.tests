@@ -1,5 +1,5 @@
 import test_tabs { BrowserTab, css, open_tab, role }
-import ./reading { choose, fire_guns, next_gun, press }
+import ./reading { choose, fire_guns, next_gun, outline, press }
 
 with test_tabs
 
@@ -57,4 +57,46 @@ test "the page says that it isn't saved until a save works, and that one holds a
   expect tab.count(role(:alert)) == 0
   tab.reload()
   expect next_gun(tab) == "Next gun in 10 min: 14:04 Toppers"
+}
+
+// Each way to write the save, and two presses that write nothing.
+type Press = postpone | gone | wind | clock | undo | begin | refused | same_rest
+
+fn targets_of(it: Press) -> List<Text> {
+  match it {
+    :postpone => ["Postpone"]
+    :gone => [css(".next-gun .primary"), "Yes, gone"]
+    :wind => ["Light wind", "Fresh wind"]
+    :clock => ["Put the clock on 5 minutes"]
+    :undo => ["Postpone", "Undo"]
+    :begin => ["New afternoon", "Begin the afternoon"]
+    :refused => [css("[data-branch=race-1]"), css("[data-button=earlier]")]
+    :same_rest => ["Rest 10 minutes", css(".choice[aria-current=true]")]
+  }
+}
+
+// The twin has the same presses, and always has room, so its save is what she sees.
+test "after any press, what she sees is saved, or else the page says that it isn't" {
+  set_time_limit(600s)
+  tried = Press.all[each(0..Press.all.size)]
+  (tab, twin) = (open_tab("/"), open_tab("/", browser: "twin"))
+
+  // It's tried with and without room, on an afternoon that's saved and on one that isn't.
+  for (it, is_full) in [
+    (tried, false),
+    (tried, true),
+    (Press.postpone, true),
+    (tried, true),
+    (tried, false),
+  ] {
+    tab.set_storage_full(is_full)
+    for target in targets_of(it) {
+      tab.click(target)
+      twin.click(target)
+    }
+
+    expect outline(tab) == outline(twin)
+    is_saved = tab.stored(:unsent, "race-day") == twin.stored(:unsent, "race-day")
+    expect tab.is_visible(unsaved_words) == not is_saved
+  }
 }
