@@ -121,6 +121,11 @@ visit gets any newer release, with the afternoon intact. An open page is never r
   another tab has saved meanwhile.
 - An afternoon ends at midnight, and no start can be marked as gone after that. Adding or postponing
   can't put a start after midnight, but a move, a lull, a longer rest, a late fleet or New may.
+- If storage is full or denied, the page says that the afternoon isn't saved, and that a reload would
+  lose her changes. That can't be dismissed, and covers no button. A panel repeats it, though a
+  yes-or-no question may hide it while it's open. She can go on working, and it goes at the next
+  change that's saved, which holds all that she has done. **If another tab saves meanwhile, this one
+  can't save again until it's reloaded,** and goes on saying so.
 - A saved afternoon that can't be read, or isn't a sound day, is reported, and the sample takes its
   place. At the next save its text is set aside, under the key `race-day.unread`.
 
@@ -138,8 +143,8 @@ These limits apply to all of the proofs below:
   right change, that the device's clock is read rightly, and that Undo is given the day and time of
   the last change. The same goes for all wording and drawing, for Suggest, and that nothing panics.
 - **They don't cover storage.** It's only tested that a day reads back as it was saved, even after
-  the browser is killed. A change can be lost if two tabs save within a few milliseconds, or if
-  storage is full, which the page reports.
+  the browser is killed, and that the page says so for as long as it isn't saved. A change can be
+  lost without a word if two tabs save within a few milliseconds.
 
 **A gone start stays fixed** (day.stet, logbook.stet, app.stet)
 
@@ -270,5 +275,6 @@ extra/data_table for the speeds, and extra/undo. It leaves out these:
 - `dialog.confirm` for Gone, Finished and Abandon, since it has no room for the buttons that set the
   time. Each of those questions is a `dialog.AlertDialog`.
 - Toasts, since a refusal should stay beside the buttons until it's been read.
+- The storage slot's own notice of a failed save, since it covers buttons and can be dismissed.
 - Menus and tooltips, since each choice needs a big row with its effect in plain sight.
 - Tabs and shortcuts, since there's one screen, and no keyboard on a committee boat.

@@ -1,7 +1,8 @@
-/* On a phone everything scrolls but the next gun and the dock. */
+/* On a phone everything scrolls but the next gun, word of a failed save, and the dock. That word
+   takes its room from the outline, so that no button moves when it comes or goes. */
 .app {
   display: grid;
-  grid-template: auto minmax(0, 1fr) auto / minmax(0, 1fr);
+  grid-template: auto minmax(0, 1fr) auto auto / minmax(0, 1fr);
   height: 100dvh;
   color: var(--ink);
 }
@@ -16,6 +17,7 @@ main { overflow: auto; }
       "top top" auto
       "summary gun" auto
       "order lookout" minmax(0, 1fr)
+      "trouble lookout" auto
       "moves lookout" auto / minmax(0, 13fr) minmax(0, 11fr);
   }
 
@@ -30,6 +32,7 @@ main { overflow: auto; }
     border-top: 2px solid var(--ink);
   }
 
+  .trouble { grid-area: trouble; }
   .moves { grid-area: moves; }
 
   .lookout {
@@ -43,10 +46,11 @@ main { overflow: auto; }
 
 /* A phone on its side has no height to spare, so the dock goes beside the outline. */
 @media (min-width: 35rem) and (height < 36rem) {
-  .app { grid-template: auto minmax(0, 1fr) / minmax(0, 1fr) clamp(21rem, 50%, 23rem); }
+  .app { grid-template: auto minmax(0, 1fr) auto / minmax(0, 1fr) clamp(21rem, 50%, 23rem); }
   .gun { grid-column: 1 / -1; }
 
   .moves {
+    grid-area: 2 / 2 / -1;
     display: grid;
     align-content: safe end;
     overflow: auto;

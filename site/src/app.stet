@@ -9,6 +9,7 @@ import ./new_afternoon
 import ./next_gun { NextGun }
 import ./running_order { RunningOrder }
 import ./summary { Summary }
+import ./unsaved { Unsaved }
 import ./water/water { Water }
 
 // The browser keeps a copy of the page, so that it opens out of signal.
@@ -54,6 +55,7 @@ view Page() {
       <div class="order"><RunningOrder/></div>
       <div class="lookout"><Water/></div>
     </main>
+    <div class="trouble"><Unsaved/></div>
     <div class="moves"><Dock/></div>
     <GunQuestion/>
     <EndQuestion/>

@@ -2,7 +2,9 @@
 import json
 import test_tabs { BoundingBox, css, open_tab, wait }
 import ./lines { lines_of }
-import ./reading { choose, close, line, next_gun, outline, press, put_clock_on, sentences }
+import ./reading {
+  choose, close, fire_guns, line, next_gun, outline, press, put_clock_on, sentences,
+}
 import ./rules/afternoon { Step, afternoon_after, sample_day }
 import ./rules/clock { sharp, time_text }
 import ./rules/logbook { DeviceTime, Logbook }
@@ -211,6 +213,33 @@ test "on a phone, the next gun and its buttons stay in sight down to the foot of
   expect fixed.all(box => is_within(box, screen) and not box.overlaps(scroller))
   expect is_within(tab.bounding_box(css("[data-branch=fleet-321]")), scroller)
   expect is_within(scroller, screen) and not tab.overflows_horizontally(css("main"))
+}
+
+test "on a phone, word of a failed save stays in sight, and neither covers nor moves a button" {
+  set_time_limit(120s)
+  (width, height) = each((360, 640), (800, 380), (568, 320))
+  tab = open_tab("/")
+  fire_guns(tab, 1)
+  tab.set_storage_full(true)
+  fire_guns(tab, 4)
+  tab.resize(width, height)
+  tab.scroll_by(css("main"), 0.0, 5000.0)
+  wait(1s)
+  choose(tab, "fleet-321")
+  wait(1s)
+
+  screen = BoundingBox { x: 0.0, y: 0.0, width: F64(width), height: F64(height) }
+  (words, scroller) = (tab.bounding_box(css(".unsaved")), tab.bounding_box(css("main")))
+  buttons = tab.bounding_boxes(css(".next-gun button, .dock button"))
+  expect buttons.size == 9 and is_within(words, screen)
+  expect (buttons + [scroller]).all(box => is_within(box, screen) and not box.overlaps(words))
+  expect is_within(tab.bounding_box(css("[data-branch=fleet-321]")), scroller)
+
+  tab.set_storage_full(false)
+  tab.click("Postpone")
+  tab.hover(css("main"))
+  expect tab.count(css(".unsaved")) == 0
+  expect tab.bounding_boxes(css(".next-gun button, .dock button")) == buttons
 }
 
 test "an order with nothing in it can be built up again" {

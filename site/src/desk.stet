@@ -34,6 +34,7 @@ live saved = storage.slot(
   save_key,
   if @opened_unsaved { @older_save.value } else { sample_logbook() },
   area: :unsent,
+  shows_notice: false,
   on.outside_change: forget_history(),
 )
 
@@ -50,6 +51,9 @@ pub live instant = @saved.value.instant(@device)
 pub live wind = @day.winds.at(@now)
 pub live is_practice = @saved.value.timepiece is :practice(_)
 pub live is_over = @saved.value.is_over(@device)
+
+// A change that couldn't be saved stays on the screen, and goes into the next save that works.
+pub live is_unsaved = @saved.has_failed
 
 pub live is_unreadable =
   @saved.is_unreadable or (@saved.found is none and @older_save.is_unreadable)

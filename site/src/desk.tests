@@ -100,3 +100,22 @@ test "after any press, what she sees is saved, or else the page says that it isn
     expect tab.is_visible(unsaved_words) == not is_saved
   }
 }
+
+test "a tab that isn't saved keeps its afternoon and says so, though another tab saves" {
+  set_time_limit(120s)
+  (tab, other) = (full_tab(), open_tab("/"))
+  fire_guns(tab, 1)
+  tab.set_storage_full(false)
+  other.click("Light wind")
+  tab.click("Postpone")
+  expect next_gun(tab) == "Next gun in 10 min: 13:20 Optimists" and tab.is_visible(unsaved_words)
+  expect not other.is_visible(unsaved_words)
+}
+
+test "a panel, which can fill a phone's screen, also says that the afternoon isn't saved" {
+  tab = full_tab()
+  tab.click("Postpone")
+  tab.resize(360, 640)
+  tab.click("Course")
+  expect tab.texts(css("dialog [role=alert]")) == [unsaved_words]
+}
