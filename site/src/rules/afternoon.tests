@@ -295,3 +295,53 @@ fn expect_held(before: Day, earlier: Day, after: Day, warned: Int) {
 
   expect after.next_slot()?.gun == gun
 }
+
+const half_a_day = 12 * 60
+
+// The usual order, just after a first gun at this minute.
+fn begun_at(first_gun: Int) -> Day {
+  day = Day(usual_order(), first_gun, :medium)
+  first = day.next_slot() else panic("the usual order has starts")
+  day.after(:mark_gone(first, first_gun), sharp(first_gun))
+}
+
+// Whether midnight should refuse a change, judged by what it does to a day twelve hours earlier.
+fn is_past_noon(change: Change, morning: Day, now: Instant) -> Bool {
+  if change is not :amend(_) | :postpone | :mark_ended(_, :resailed, _) { return false }
+  after = (morning.after(change, now) catch _ { return false }).slots()
+  before = match change {
+    :mark_ended(asked, _, minute) =>
+      morning.after(:mark_ended(asked, :abandoned, minute), now).slots()
+    else => morning.slots()
+  }
+
+  (was_late, late) =
+    (before.filter(slot => slot.gun >= half_a_day), after.filter(slot => slot.gun >= half_a_day))
+  is_removal = change is :amend(
+    :remove_lap(_) | :narrow_gap(_) | :remove_fleet(_) | :remove_start(_) | :remove_race(_)
+  )
+  (late.last()?.gun else 0) > (was_late.last()?.gun else 0)
+    or (not is_removal and late.any(slot => was_late.all(was => was.start.id != slot.start.id)))
+}
+
+test "late in any day, midnight refuses just the changes that it should" (
+  steps: [Step; 30],
+  first_gun: u8,
+) {
+  set_time_limit(120s)
+  var now = 22 * 60 + Int(first_gun) % 80
+  var night = begun_at(now), morning = begun_at(now - half_a_day)
+  for step in steps {
+    now = min(now + step.minutes % 4, 1434)
+    early = now - half_a_day
+    change = change_for(step, morning, early)
+    must_refuse = is_past_noon(change, morning, sharp(early))
+    night.apply(change_for(step, night, now), sharp(now)) catch refusal {
+      expect (refusal == :past_midnight) == must_refuse
+      continue
+    }
+
+    expect not must_refuse
+    morning.apply(change, sharp(early))
+  }
+}

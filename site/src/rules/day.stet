@@ -10,7 +10,7 @@ import ./outline { Gone, Laps, Race, Sailing }
 import ./promises/changes {
   can_change, can_shorten, ends_after_midnight, gives_warning, is_changed, is_fired, is_retimed,
   is_held_for_warning, is_shortened, is_timetable, is_wait_in_the_way, cuts_no_warning, may_refuse,
-  corrected_by, waiting_less_keeps_ready, warning_end,
+  corrected_by, keeps_to_midnight, waiting_less_keeps_ready, warning_end,
 }
 import ./promises/next {
   due_when_ready, first_start_is_first, is_due, is_ready, next_is_waiting, next_race, next_start,
@@ -101,6 +101,7 @@ pub fn Day.apply(edit self, change: Change, now: Instant) {
   claim if succeeds { is_changed(change, old self, self, now) }
   claim if succeeds { is_retimed(change, old self, self, now) }
   claim if succeeds and change is not :mark_gone(_, _) { gives_warning(old self, self, now) }
+  claim if succeeds { keeps_to_midnight(change, old self, self, now) }
   claim keeps_gone(old @order.gone, @order.gone)
   claim gains_no_lap(old @order.gone, @order.gone)
   claim changes_laps_in_time(old @order.gone, @order.gone, now.minute, old @winds)
@@ -122,6 +123,7 @@ pub fn Day.after(self, change: Change, now: Instant) -> Day {
   claim if succeeds { is_changed(change, self, result, now) }
   claim if succeeds { is_retimed(change, self, result, now) }
   claim if succeeds and change is not :mark_gone(_, _) { gives_warning(self, result, now) }
+  claim if succeeds { keeps_to_midnight(change, self, result, now) }
   claim if succeeds { keeps_gone(@order.gone, result.order.gone) }
   claim if succeeds { gains_no_lap(@order.gone, result.order.gone) }
   claim if succeeds {
@@ -323,6 +325,7 @@ fn Day.resail(edit self, asked: Sailing, minute: Int, now: Instant) {
   claim if succeeds { is_changed(change, old self, self, now) }
   claim if succeeds { is_retimed(change, old self, self, now) }
   claim if succeeds { cuts_no_warning(old self, self, now) }
+  claim if succeeds { keeps_to_midnight(change, old self, self, now) }
 
   @mark_ended(asked, :abandoned, minute, now)
   proof abandoning_frees_a_place(old @order, @order.gone, asked, minute, now.minute)

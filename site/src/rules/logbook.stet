@@ -4,7 +4,7 @@ import ./clock { Instant, Minute, Second, is_too_soon, last_minute, sharp }
 import ./day { Change, Day }
 import ./promises/changes {
   can_change, cuts_no_warning, gives_warning, is_changed, is_held_for_warning, is_retimed,
-  may_refuse,
+  keeps_to_midnight, may_refuse,
 }
 import ./promises/record { changes_laps_in_time, keeps_gone }
 import ./refusal { Refusal }
@@ -120,6 +120,7 @@ spec fn is_made(change: Change, before: Logbook, after: Logbook, device: DeviceT
   can_change(change, before.day, now)
     and is_changed(change, before.day, after.day, now)
     and is_retimed(change, before.day, after.day, now)
+    and keeps_to_midnight(change, before.day, after.day, now)
     and (change is :mark_gone(_, _) or gives_warning(before.day, after.day, now))
     and (change is not :mark_ended(_, _, _) | :set_rest(_)
       or cuts_no_warning(before.day, after.day, now))

@@ -109,6 +109,32 @@ pub spec fn ends_after_midnight(day: Day) -> Bool {
   }
 }
 
+// Whether whatever she added or postponed has put no start after midnight. A resail answers for its
+// start, and not for what the abandonment would do alone.
+pub spec fn keeps_to_midnight(change: Change, before: Day, after: Day, now: Instant) -> Bool {
+  opaque
+  match change {
+    :amend(:add_fleet(_, _) | :add_race | :add_lap(_) | :widen_gap(_)) | :postpone =>
+      has_no_newly_late_start(before, after)
+    :mark_ended(asked, :resailed, minute) => any abandoned: Day {
+      is_changed(:mark_ended(asked, :abandoned, minute), before, abandoned, now)
+        and is_retimed(:mark_ended(asked, :abandoned, minute), before, abandoned, now)
+        and has_no_newly_late_start(abandoned, after)
+    }
+    else => true
+  }
+}
+
+// Whether each start that's after midnight was after it already.
+pub spec fn has_no_newly_late_start(before: Day, after: Day) -> Bool {
+  opaque
+  every slot in after.slots() {
+    slot.gun <= last_minute or any was in before.slots() {
+      was.start.id == slot.start.id and was.gun > last_minute
+    }
+  }
+}
+
 // Whether these are the day's starts, with each waiting one as early as the rules allow.
 pub spec fn is_timetable(slots: [Slot], day: Day) -> Bool {
   lists_every_start(slots, day.order.gone, day.order.races)
