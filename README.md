@@ -119,8 +119,11 @@ visit gets any newer release, with the afternoon intact. An open page is never r
 - A late Undo of a wind asks first, since times are then reckoned as if that wind had never blown.
   Any answer but "Yes, undo" changes nothing, and leaves that Undo on offer. A yes is refused if
   another tab has saved meanwhile.
-- An afternoon ends at midnight, and no start can be marked as gone after that. Adding or postponing
-  can't put a start after midnight, but a move, a lull, a longer rest, a late fleet or New may.
+- An afternoon ends at midnight, and no start can be marked as gone after that. Adding a fleet, a
+  race, a lap, a wait or a resail's start, or postponing, is refused if it would add a start after
+  midnight or carry one across it. It's also refused if the day's last start is after midnight and
+  would get later. A move, a lull, a longer rest, a late fleet or New may put a start after midnight.
+  A resail is judged against the abandonment alone.
 - If storage is full or denied, the page says that the afternoon isn't saved, and that a reload would
   lose her changes. That can't be dismissed, and covers no button. A panel repeats it, though a
   yes-or-no question may hide it while it's open. She can go on working, and it goes at the next
@@ -205,8 +208,14 @@ These limits apply to all of the proofs below:
 - Proved: a refused change or Undo leaves the day exactly as it was. A change that the rules allow is
   refused only if a fleet would sail a race twice, or midnight is in the way. Midnight counts if
   the day's last start would be after it, however early the start that she's changing.
-- Only tested: the reasons given, and that nothing is added or postponed past midnight. REVIEWS.md
-  has a case that breaks this.
+- Only tested: the reasons given, and that midnight allows a change that takes no start across it
+  and makes the last one no later.
+
+**Nothing that she adds or postpones puts a start after midnight** (promises/changes.stet)
+
+- Proved: after she adds a fleet, a race, a lap or a wait, or postpones, each start that's after
+  midnight was after it already. After a resail, each is one that the abandonment alone could have
+  left there.
 
 **Every meeting that isn't past is in a sentence, and no past one is** (promises/warnings.stet)
 

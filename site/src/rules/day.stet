@@ -10,7 +10,7 @@ import ./outline { Gone, Laps, Race, Sailing }
 import ./promises/changes {
   can_change, can_shorten, ends_after_midnight, gives_warning, is_changed, is_fired, is_retimed,
   is_held_for_warning, is_shortened, is_timetable, is_wait_in_the_way, cuts_no_warning, may_refuse,
-  corrected_by, keeps_to_midnight, waiting_less_keeps_ready, warning_end,
+  corrected_by, has_no_newly_late_start, keeps_to_midnight, waiting_less_keeps_ready, warning_end,
 }
 import ./promises/next {
   due_when_ready, first_start_is_first, is_due, is_ready, next_is_waiting, next_race, next_start,
@@ -160,6 +160,7 @@ pub fn Day.after(self, change: Change, now: Instant) -> Day {
   }
 
   if change is :amend(_) | :postpone { draft.refuse_overrun(@last_gun()) }
+  if adds_or_delays(change) { draft.refuse_newly_late_start(self) }
 
   draft
 }
@@ -197,6 +198,23 @@ fn Day.refuse_overrun(self, last_gun_before: Int) {
   claim if fails { ends_after_midnight(self) }
 
   if @last_gun() > max(last_gun_before, last_minute) { fail Refusal.past_midnight }
+}
+
+fn adds_or_delays(change: Change) -> Bool {
+  change is :amend(:add_fleet(_, _) | :add_race | :add_lap(_) | :widen_gap(_)) | :postpone
+}
+
+// A start can be added after midnight, or carried across it, though the last gun doesn't move.
+fn Day.refuse_newly_late_start(self, before: Day) {
+  claim if succeeds { has_no_newly_late_start(before, self) } else { ends_after_midnight(self) }
+
+  earlier = before.slots()
+  for slot in @slots() {
+    if slot.gun <= last_minute { continue }
+    if not earlier.any(was => was.start.id == slot.start.id and was.gun > last_minute) {
+      fail Refusal.past_midnight
+    }
+  }
 }
 
 // A lull from before the last gun could take away a rest that a fleet has already had.
@@ -339,6 +357,7 @@ fn Day.resail(edit self, asked: Sailing, minute: Int, now: Instant) {
   }
 
   @refuse_overrun(abandoned.last_gun())
+  @refuse_newly_late_start(abandoned)
 }
 
 // A fleet that's racing can lose its last lap, until its leaders have begun that.

@@ -128,9 +128,10 @@ pub spec fn keeps_to_midnight(change: Change, before: Day, after: Day, now: Inst
 // Whether each start that's after midnight was after it already.
 pub spec fn has_no_newly_late_start(before: Day, after: Day) -> Bool {
   opaque
-  every slot in after.slots() {
-    slot.gun <= last_minute or any was in before.slots() {
-      was.start.id == slot.start.id and was.gun > last_minute
+  any earlier: List<Slot>, slots: List<Slot> {
+    is_timetable(earlier, before) and is_timetable(slots, after) and every slot in slots {
+      slot.gun <= last_minute
+        or any was in earlier { was.start.id == slot.start.id and was.gun > last_minute }
     }
   }
 }
