@@ -37,6 +37,27 @@ test "the Rest menu says what each length would do, and the one in use leaves no
   expect tab.stored(:unsent, "race-day") is none
 }
 
+test "with no starts, the Rest menu gives no time, and a length can still be chosen" {
+  set_time_limit(120s)
+  tab = open_tab("/")
+  tab.click("New afternoon")
+  tab.click("Begin the afternoon")
+  for race in 1..=3 {
+    choose(tab, "race-{race}")
+    press(tab, "remove")
+  }
+
+  tab.click("Rest 10 minutes")
+  expect tab.texts(css(".choice:enabled"))
+    == [5, 10, 15, 20, 30].map(it => "{it} minutes ±0 warnings")
+  tab.click(css(".choice .label", text: "20 minutes"))
+  expect shown_rest(tab) == "Rest 20 min"
+
+  press(tab, "add_race")
+  tab.click("Rest 20 minutes")
+  expect tab.texts(css(".choice .label + small")) == List.filled(5, "Last boat in at 13:47")
+}
+
 test "a longer rest times the whole afternoon, and outlasts a reload" {
   tab = open_tab("/")
   before = outline(tab)
