@@ -40,7 +40,7 @@ view ChoiceButton(choice: Choice, outcome: Preview, on.pick) {
     match outcome {
       :refused(refusal) => <small>{refusal.reason()}</small>
       :allowed(outlook) => {
-        <small>"Last boat in at {time_text(outlook.finish)}"</small>
+        if outlook.finish is some(finish) { <small>"Last boat in at {time_text(finish)}"</small> }
         <Effect preview={outcome}/>
       }
     }

@@ -12,9 +12,7 @@ pub view Summary() {
   live count = desk.outlook.warnings
 
   <div class="summary">
-    if desk.slots.is_empty() {
-      <p><b>"No starts are planned"</b></p>
-    } else {
+    if desk.outlook.finish is some(finish) {
       <p>
         <b class.clear={@count == 0}>
           if @count == 0 {
@@ -24,8 +22,10 @@ pub view Summary() {
           }
         </b>
         " "
-        <span>"Last boat in at {time_text(desk.outlook.finish)}"</span>
+        <span>"Last boat in at {time_text(finish)}"</span>
       </p>
+    } else {
+      <p><b>"No starts are planned"</b></p>
     }
     <button class="show-course" on.click={@is_showing_course = true}>
       <Icon name={icons.sailboat}/>"Course"

@@ -6,12 +6,15 @@ import ./outcomes { Ending }
 import ./outline { Race, Sailing }
 import ./refusal { Refusal }
 
-// What matters about a day at a glance. `finish` is when its last boat is in.
-pub data Outlook { warnings: Int, finish: Int }
+// What matters about a day at a glance. `finish` is when its last boat is in, if any goes out.
+pub data Outlook { warnings: Int, finish: Int? }
 
 pub type Preview = allowed(Outlook) | refused(Refusal)
 
 pub fn outlook_of(day: Day, now: Minute) -> Outlook {
+  claim (result.finish is none)
+    == (day.order.gone.is_empty() and every race in day.order.races { race.starts.is_empty() })
+
   slots = day.slots()
   Outlook {
     warnings: warnings_left(find_warnings(slots, day.winds), now).size,
@@ -45,7 +48,10 @@ pub fn suggestions(day: Day, now: Instant) -> List<Change> {
     }
   }
 
-  helpful.sort_by(((change, it)) => (it.warnings, costs_a_lap(change), it.finish))
+  helpful.sort_by(((change, it)) => {
+    (it.warnings, costs_a_lap(change), it.finish else panic("no suggestion removes a fleet"))
+  })
+
   helpful.map(((change, _)) => change)
 }
 

@@ -22,7 +22,8 @@ fn Scale.ticks(self) -> List<Int> {
 
 pub view Timeline(minute: Int, meetings: [Meeting], on.scrub: Int) {
   first = desk.slots.first()?.gun else return
-  scale = Scale { first, last: desk.outlook.finish + desk.day.rest }
+  finish = desk.outlook.finish else return
+  scale = Scale { first, last: finish + desk.day.rest }
 
   <div class="timeline">
     <div class="names">

@@ -57,7 +57,12 @@ pub view Water() {
   task play {
     run while @is_playing
 
-    (first, last) = ((desk.slots.first()?.gun else 0) * 60, desk.outlook.finish * 60)
+    (some(gun), some(finish)) = (desk.slots.first()?.gun, desk.outlook.finish) else {
+      @is_playing = false
+      return
+    }
+
+    (first, last) = (gun * 60, finish * 60)
     var position = F64(if first <= @second < last { @second } else { first })
     var previous = await Window.next_frame()
     while position < F64(last) {
