@@ -49,6 +49,7 @@ visit gets any newer release, with the afternoon intact. An open page is never r
 - There's one length of rest for every fleet. The sample has 10 minutes, as do saves from before
   there was a choice, and New keeps the length in use. Every waiting start is timed by it, even for
   a fleet that's already resting. Extra waits come on top, and a postponement stays.
+- With no starts planned, the Rest menu gives no finishing times, and a length can still be chosen.
 - A choice of rest is never refused. A shorter one never pulls the next gun forward to less than
   five minutes from now, even at midnight, and leaves one that's nearer or overdue where it is.
   Undo takes it back as it does a move, and choosing the length in use leaves nothing to undo.

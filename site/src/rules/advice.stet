@@ -18,7 +18,7 @@ pub fn outlook_of(day: Day, now: Minute) -> Outlook {
   slots = day.slots()
   Outlook {
     warnings: warnings_left(find_warnings(slots, day.winds), now).size,
-    finish: slots.map(slot => slot.finish(day.winds)).max() else 0,
+    finish: slots.map(slot => slot.finish(day.winds)).max(),
   }
 }
 
