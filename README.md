@@ -107,7 +107,9 @@ visit gets any newer release, with the afternoon intact. An open page is never r
 - Wherever a gun is kept five minutes from now, that's five full minutes from the second of her
   press, taken up to a whole minute. Postpone gives at least that, and the buttons and menus foretell
   the same times. The countdown, Still racing, the questions' times and whether an Undo is late go by
-  the minute on the clock's face. The practice clock is always on the minute.
+  the minute on the clock's face. The practice clock is always on the minute. **A next gun that was
+  after midnight can still come forward to 23:59 with less,** unless that's by a rest, a finish, an
+  abandonment or a late Undo.
 - A fleet that's moved up to the next gun gets five minutes' warning, which may delay that gun. The
   move is refused if midnight leaves less. **Only the next gun is held like this.** A start behind
   an overdue one can still be marked "Went on time", however lately it was put there, since that's
@@ -146,9 +148,9 @@ These limits apply to all of the proofs below:
 - **They stop short of the page.** It's only tested that each button, menu and form asks for the
   right change, that the device's clock is read rightly, and that Undo is given the day and time of
   the last change. The same goes for all wording and drawing, for Suggest, and that nothing panics.
-- **They don't cover storage.** It's only tested that a day reads back as it was saved, even after
-  the browser is killed, and that the page says so for as long as it isn't saved. A change can be
-  lost without a word if two tabs save within a few milliseconds.
+- **They don't cover storage or the network.** It's only tested that a day reads back as it was
+  saved, even after the browser is killed or without a network, and that the page says when it isn't
+  saved. A change can be lost without a word if two tabs save within a few milliseconds.
 
 **A gone start stays fixed** (day.stet, logbook.stet, app.stet)
 
@@ -269,7 +271,7 @@ These limits apply to all of the proofs below:
 ### The tests
 
 A script measures the room around the buttons' words and icons, on screens from 360 pixels wide.
-Another opens the page without a network, and then serves it a newer release. That's only tested.
+Others deny the page its storage, open it without a network, and build and serve it a newer release.
 Random afternoons of changes check the rules after each step, through Undo, reloads and a clock
 that's put back. The page tests read back the times, sentences, map and timeline, and the outlines
 of random afternoons. Finishes, meetings and near misses are also compared with second-by-second

@@ -1,5 +1,7 @@
 # Reviews
 
+All three bugs below have since been fixed, and so have gaps 3 and 7 of the second look.
+
 ## 2027-01-08, at d5b9526
 
 I drove the built page in Chromium. After each of 1,680 random presses, I compared the fleets' times,
