@@ -125,8 +125,8 @@ visit gets any newer release, with the afternoon intact. An open page is never r
 - An afternoon ends at midnight, and no start can be marked as gone after that. Adding a fleet, a
   race, a lap, a wait or a resail's start, or postponing, is refused if it would add a start after
   midnight or carry one across it. It's also refused if the day's last start is after midnight and
-  would get later. A move, a lull, a longer rest, a late fleet or New may put a start after midnight.
-  A resail is judged against the abandonment alone.
+  would get later, and a gun that's after midnight can't be postponed. A resail is judged against the
+  abandonment alone. A move, a lull, a longer rest, a late fleet or New may put a start after midnight.
 - If storage is full or denied, the page says that the afternoon isn't saved, and that a reload would
   lose her changes. That can't be dismissed, and covers no button. A panel repeats it, though a
   yes-or-no question may hide it while it's open. She can go on working, and it goes at the next
@@ -211,8 +211,7 @@ These limits apply to all of the proofs below:
 - Proved: a refused change or Undo leaves the day exactly as it was. A change that the rules allow is
   refused only if a fleet would sail a race twice, or midnight is in the way. Midnight counts if
   the day's last start would be after it, however early the start that she's changing.
-- Only tested: the reasons given, and that midnight allows a change that takes no start across it
-  and makes the last one no later.
+- Only tested: the reasons given, and that midnight refuses no more than the rules above say.
 
 **Nothing that she adds or postpones puts a start after midnight** (promises/changes.stet)
 

@@ -308,6 +308,10 @@ fn begun_at(first_gun: Int) -> Day {
 // Whether midnight should refuse a change, judged by what it does to a day twelve hours earlier.
 fn is_past_noon(change: Change, morning: Day, now: Instant) -> Bool {
   if change is not :amend(_) | :postpone | :mark_ended(_, :resailed, _) { return false }
+  if change == :postpone and morning.next_slot() is some(next) and next.gun >= half_a_day {
+    return true
+  }
+
   after = (morning.after(change, now) catch _ { return false }).slots()
   before = match change {
     :mark_ended(asked, _, minute) =>
