@@ -132,6 +132,18 @@ visit gets any newer release, with the afternoon intact. An open page is never r
   yes-or-no question may hide it while it's open. She can go on working, and it goes at the next
   change that's saved, which holds all that she has done. **If another tab saves meanwhile, this one
   can't save again until it's reloaded,** and goes on saying so.
+- **Undo ends at a reload, a Gone or another tab's save,** and at New. Remove doesn't ask, so a race
+  that was removed before then can only be rebuilt by hand.
+- **Once Undo has ended, a finish or an abandonment can't be cleared.** A late Undo erases one without
+  asking, and doesn't say what it undid.
+- An Undo that isn't late can leave the next gun due at once, and the page doesn't say so.
+- **A change that's made before a fired gun is marked can move that gun past its real time,** which
+  then can't be recorded.
+- **By the real clock, New refuses a first gun that has passed,** so it can't mend a mistaken Gone.
+- "Clear at every mark" can rest on the planned time of a gun that's overdue. Neither Gone nor its
+  question foretells the warnings that a later time would bring.
+- A wind can't be backdated. So after a lull that she enters late, Drop a lap may be refused for
+  leaders who haven't really begun their last lap.
 - A saved afternoon that can't be read, or isn't a sound day, is reported, and the sample takes its
   place. At the next save its text is set aside, under the key `race-day.unread`.
 
