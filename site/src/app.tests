@@ -5,11 +5,12 @@ import ./lines { lines_of }
 import ./reading {
   choose, close, fire_guns, line, next_gun, outline, press, put_clock_on, sentences,
 }
-import ./rules/afternoon { Step, afternoon_after, sample_day }
+import ./rules/afternoon { sample_day }
 import ./rules/clock { sharp, time_text }
 import ./rules/logbook { DeviceTime, Logbook }
 import ./rules/meetings { find_warnings, warnings_left }
 import ./rules/near_misses { find_near_misses }
+import ./rules/samples { RandomStep, afternoon_after }
 import ./wording { near_miss_text, warning_text }
 
 with test_tabs
@@ -89,7 +90,9 @@ test "each sentence is drawn once, however many starts and races are closed" {
 }
 
 // The timetable and the warnings are proved, so this takes them as right, and checks what's drawn.
-test "any afternoon is drawn with all of its fleets, and all of its sentences" (steps: [Step; 20]) {
+test "any afternoon is drawn with all of its fleets, and all of its sentences" (
+  steps: [RandomStep; 20],
+) {
   set_time_limit(600s)
   logbook = afternoon_after(steps)
   tab = open_tab("/")

@@ -1,11 +1,11 @@
 import ./lines { lines_of }
 import ./rules/advice { outlook_of, preview, suggestions }
-import ./rules/afternoon { Step, afternoon_after }
 import ./rules/clock { sharp }
 import ./rules/logbook { DeviceTime }
+import ./rules/samples { RandomStep, afternoon_after }
 
 test "Suggest has just those dropped laps and longer waits whose buttons would help" (
-  steps: [Step; 12],
+  steps: [RandomStep; 12],
 ) {
   set_time_limit(120s)
   logbook = afternoon_after(steps)

@@ -6,7 +6,7 @@ import ./reading {
 import ./rules/afternoon { sample_day }
 import ./rules/clock { sharp }
 import ./rules/logbook { Logbook }
-import ./rules/outcomes { ended, racing_day }
+import ./rules/samples { ended, racing_day }
 
 with test_tabs
 

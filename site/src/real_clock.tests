@@ -5,7 +5,7 @@ import ./reading { choose, clock_face, gun_of, line, next_gun, press, status }
 import ./rules/afternoon { usual_order }
 import ./rules/day { Day }
 import ./rules/logbook { Logbook }
-import ./rules/outcomes { racing_day }
+import ./rules/samples { racing_day, usual_day }
 
 with test_tabs
 
@@ -24,8 +24,6 @@ fn tab_at(day: Day, hour: Int, minute: Int, second: Int, late_by: Duration = 0s)
   tab.store(:unsent, "race-day", json.encode(Logbook(day, :real(Clock.now().ms() / day_ms))))
   tab
 }
-
-fn usual_day() -> Day { Day(usual_order(), 13 * 60, :medium) }
 
 fn choose_rest_of_5(tab: BrowserTab) {
   tab.click("Rest 10 minutes")

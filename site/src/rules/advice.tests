@@ -1,6 +1,6 @@
 import ./afternoon { sample_day }
 import ./clock { sharp }
-import ./outcomes { ended, racing_day }
+import ./samples { ended, racing_day }
 import ./wind { Wind }
 
 expect outlook_of(sample_day(), 780) == Outlook { warnings: 4, finish: 15 * 60 + 12 }

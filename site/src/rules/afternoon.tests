@@ -4,10 +4,7 @@ import ./clock { Instant }
 import ./day { Change }
 import ./logbook { DeviceTime, Logbook, Timepiece, Undoable }
 import ./outcomes { Ending, find_sailing }
-import ./rearranging { Way }
-import ./samples { sketch }
-import ./timetable { rest_lengths }
-import ./wind { Wind }
+import ./samples { RandomStep, after_guns, afternoon_after, change_for, sketch, usual_day }
 
 expect sketch(usual_order()) == "1: S2 F2 L2+T1 O1 | 2: S2+F2 L2+O1 T1 | 3: S2+L2 F2"
 expect rewound(sample_day().order) == usual_order()
@@ -23,45 +20,6 @@ test "a kept order has no outcomes, and each fleet only at its first place in a 
   }
 
   expect rewound(order) == usual_order()
-}
-
-pub data Step { kind: u8, first: u8, second: u8, way: Way, minutes: u8 }
-
-fn change_for(step: Step, day: Day, now: Int) -> Change {
-  starts = day.slots().map(slot => slot.start)
-  entries = starts.flat_map(start => start.entries)
-  race = day.order.races[step.first % day.order.races.size].number
-  start = starts[step.first % starts.size].id
-  other = starts[step.second % starts.size].id
-  entry = entries[step.first % entries.size].id
-  next = Change.mark_gone(day.next_slot() else day.slots()[step.first % starts.size], now)
-  gone = day.order.gone.flat_map(it => it.start.entries)
-  sailing = find_sailing(day.order.gone, gone[step.first % gone.size].id) else panic("it has gone")
-  changes: List<Change> = [
-    :move(:race(race, step.way)),
-    :move(:start(start, step.way)),
-    :move(:swap(start, other)),
-    :move(:fleet(entry, step.way)),
-    :move(:join(entry, other)),
-    :move(:split(entry)),
-    :amend(:add_lap(entry)),
-    :amend(:remove_lap(entry)),
-    :amend(:widen_gap(start)),
-    :amend(:narrow_gap(start)),
-    :amend(:add_fleet(race, Fleet.all[step.second % 5])),
-    :amend(:add_race),
-    :amend(:remove_fleet(entry)),
-    :amend(:remove_start(start)),
-    :amend(:remove_race(race)),
-    :set_wind(Wind.all[step.second % 3]),
-    :set_rest(rest_lengths[step.second % 5]),
-    :postpone,
-    :bring_forward,
-    :shorten(entry),
-    :still_racing(sailing.entry.id),
-  ]
-  ends = Ending.all.map(ending => Change.mark_ended(sailing, ending, now + 1 - step.second % 16))
-  (changes + ends).get(step.kind % 31) else next
 }
 
 // This checks the gone starts too, since a later lull mustn't take away a rest that they had.
@@ -116,7 +74,7 @@ fn gone_starts(day: Day) -> List<(Int, Int, List<Fleet>)> {
   day.slots().filter(slot => slot.is_gone).map(slot => (slot.race, slot.gun, slot.start.fleets()))
 }
 
-test "any afternoon keeps the rules" (steps: [Step; 40]) {
+test "any afternoon keeps the rules" (steps: [RandomStep; 40]) {
   set_time_limit(120s)
   var day = sample_day(), now = 780, rests: List<Int> = [10]
   for step in steps {
@@ -133,7 +91,7 @@ test "any afternoon keeps the rules" (steps: [Step; 40]) {
 }
 
 test "any afternoon's order can be kept, with each race's fleets in their first turn" (
-  steps: [Step; 60],
+  steps: [RandomStep; 60],
 ) {
   set_time_limit(120s)
   order = afternoon_after(steps).day.order
@@ -151,17 +109,6 @@ test "any afternoon's order can be kept, with each race's fleets in their first 
     expect starts.flat_map(start => start.entries.map(it => (start.id, it.id, Int(it.laps))))
       == firsts.values()
   }
-}
-
-// The sample afternoon after these steps, leaving out any that are refused.
-pub fn afternoon_after(steps: [Step]) -> Logbook {
-  var day = sample_day(), now = 780
-  for step in steps {
-    now += step.minutes % 8
-    day = day.after(change_for(step, day, now), sharp(now)) catch _ { continue }
-  }
-
-  Logbook(day, :practice(now))
 }
 
 // The device's clock mostly runs on, but it's sometimes put back, or to the wrong day.
@@ -192,7 +139,7 @@ fn expect_same_past(before: Day, after: Day) {
 }
 
 test "any afternoon keeps the rules through Undo, reloads and a clock that's put back" (
-  steps: [Step; 60],
+  steps: [RandomStep; 60],
   is_real: Bool,
 ) {
   set_time_limit(120s)
@@ -222,7 +169,7 @@ test "any afternoon keeps the rules through Undo, reloads and a clock that's put
 }
 
 // Returns false if the change is refused. Half of the guns are recorded as having gone on time.
-fn make(edit logbook: Logbook, step: Step, device: DeviceTime) -> Bool {
+fn make(edit logbook: Logbook, step: RandomStep, device: DeviceTime) -> Bool {
   before = copy logbook
   var change = change_for(step, logbook.day, logbook.now(device))
   if change is :mark_gone(asked, _)
@@ -298,13 +245,6 @@ fn expect_held(before: Day, earlier: Day, after: Day, warned: Int) {
 
 const half_a_day = 12 * 60
 
-// The usual order, just after a first gun at this minute.
-fn begun_at(first_gun: Int) -> Day {
-  day = Day(usual_order(), first_gun, :medium)
-  first = day.next_slot() else panic("the usual order has starts")
-  day.after(:mark_gone(first, first_gun), sharp(first_gun))
-}
-
 // Whether midnight should refuse a change, judged by what it does to a day twelve hours earlier.
 fn is_past_noon(change: Change, morning: Day, now: Instant) -> Bool {
   if change is not :amend(_) | :postpone | :mark_ended(_, :resailed, _) { return false }
@@ -329,12 +269,13 @@ fn is_past_noon(change: Change, morning: Day, now: Instant) -> Bool {
 }
 
 test "late in any day, midnight refuses just the changes that it should" (
-  steps: [Step; 30],
+  steps: [RandomStep; 30],
   first_gun: u8,
 ) {
   set_time_limit(120s)
   var now = 22 * 60 + Int(first_gun) % 80
-  var night = begun_at(now), morning = begun_at(now - half_a_day)
+  var night = after_guns(usual_day(first_gun: now), 1)
+  var morning = after_guns(usual_day(first_gun: now - half_a_day), 1)
   for step in steps {
     now = min(now + step.minutes % 4, 1434)
     early = now - half_a_day

@@ -1,10 +1,5 @@
 import ./clock { sharp }
-import ./samples { sketch, small_order }
-
-// The Skiffs went at 13:00. The Lasers' two laps from 13:05 end at 13:39, so they rest until 13:49.
-fn small_day() -> Day { Day(small_order(), 780, :medium) }
-
-fn guns(day: Day) -> List<Int> { day.slots().map(slot => slot.gun) }
+import ./samples { guns, sketch, small_day, small_order }
 
 fn gone_at(id: Int, gun: Int) -> Change {
   slot = small_day().slots().first_where(it => it.start.id == id) else panic("no such start")

@@ -3,31 +3,11 @@ import ./afternoon { sample_day, usual_order }
 import ./clock { sharp }
 import ./day { Change, Day }
 import ./logbook { DeviceTime, Logbook }
-import ./samples { sketch }
+import ./samples { after_guns, end_of, ended, late_day, racing_day, sketch }
 import ./wind { Wind }
 
 const fireballs = 121
 const lasers = 131
-
-fn after_guns(take day: Day, count: Int) -> Day {
-  for _ in 0..count {
-    next = day.next_slot() else panic("no start is waiting")
-    day.apply(:mark_gone(next, next.gun), sharp(next.gun))
-  }
-
-  day
-}
-
-// Race 1 has gone on time. Race 2 is at 13:42, after the Fireballs' 13:05 – 13:32 and their rest.
-pub fn racing_day() -> Day { after_guns(sample_day(), 3) }
-
-pub fn end_of(day: Day, id: Int, ending: Ending, minute: Int) -> Change {
-  :mark_ended(find_sailing(day.order.gone, id) else panic("it hasn't gone"), ending, minute)
-}
-
-pub fn ended(day: Day, id: Int, ending: Ending, minute: Int, now: Minute) -> Day {
-  day.after(end_of(day, id, ending, minute), sharp(now))
-}
 
 fn finish(day: Day, id: Int) -> Int {
   sailing = find_sailing(day.order.gone, id) else panic("it hasn't gone")
@@ -55,9 +35,6 @@ test "an end pulls the next gun forward to five minutes from now, and doesn't pu
   (now, gun) = each((808, 818), (815, 820), (819, 822), (830, 822))
   expect ended(racing_day(), fireballs, :finished, 808, now).next_slot()?.gun == gun
 }
-
-// Race 1 went from this minute. Race 2 is 42 minutes after it, or 33 but for the Fireballs.
-pub fn late_day(first_gun: Minute) -> Day { after_guns(Day(usual_order(), first_gun, :medium), 4) }
 
 test "midnight neither refuses an end, nor cuts the next gun's warning short" {
   ending = each(Ending.finished, Ending.abandoned)

@@ -4,9 +4,7 @@ import ./afternoon { sample_day }
 import ./clock { Instant, sharp }
 import ./day { Day }
 import ./logbook { DeviceTime, Logbook }
-import ./outcomes { late_day, racing_day }
-
-fn guns(day: Day) -> List<Int> { day.slots().map(slot => slot.gun) }
+import ./samples { guns, late_day, racing_day }
 
 test "a shorter rest pulls the next gun to five minutes from now, and leaves a nearer one alone" {
   // Race 2 was to start at 13:42, and the Fireballs will have had five minutes by 13:37.

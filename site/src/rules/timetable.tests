@@ -6,13 +6,13 @@ fn start_of(fleet: Fleet, laps: Laps, gap: Gap = 0) -> Start {
   Start { id: 0, entries: [Entry { id: 0, fleet, laps }], gap }
 }
 
-fn guns(gone: [Gone], starts: List<Start>, hold: Soon) -> List<Int> {
+fn scheduled_guns(gone: [Gone], starts: List<Start>, hold: Soon) -> List<Int> {
   schedule(gone, [Race { number: 1, starts }], hold, medium, 10).map(slot => slot.gun)
 }
 
 test "starts go five minutes apart, plus any gap" {
   starts: List<Start> = [start_of(:skiffs, 2), start_of(:lasers, 2), start_of(:toppers, 2, gap: 10)]
-  expect guns([], starts, 780) == [780, 785, 800]
+  expect scheduled_guns([], starts, 780) == [780, 785, 800]
 }
 
 test "a fleet waits for its last boat, and then its rest" {
@@ -27,7 +27,7 @@ test "a fleet waits for its last boat, and then its rest" {
 
 test "a hold delays the waiting starts and not the gone ones" {
   gone = [Gone { race: 1, gun: 780, start: start_of(:lasers, 2) }]
-  expect guns(gone, [start_of(:skiffs, 2), start_of(:lasers, 1)], 800) == [780, 800, 824]
+  expect scheduled_guns(gone, [start_of(:skiffs, 2), start_of(:lasers, 1)], 800) == [780, 800, 824]
 }
 
 test "a rest runs from a recorded end, early or late, and Still racing can only lengthen it" {
@@ -42,7 +42,8 @@ test "a rest runs from a recorded end, early or late, and Still racing can only 
   )
   var start = start_of(:lasers, 2)
   start.entries[0].outcome = outcome
-  expect guns([Gone { race: 1, gun: 780, start }], [start_of(:lasers, 1)], 780) == [780, gun]
+  expect scheduled_guns([Gone { race: 1, gun: 780, start }], [start_of(:lasers, 1)], 780)
+    == [780, gun]
 }
 
-expect guns([], [], 780).is_empty()
+expect scheduled_guns([], [], 780).is_empty()

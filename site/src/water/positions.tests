@@ -1,7 +1,7 @@
 import ../rules/afternoon { sample_day, usual_order }
 import ../rules/clock { sharp }
 import ../rules/day { Day }
-import ../rules/outcomes { ended }
+import ../rules/samples { ended }
 
 test "the Skiffs wait, race, finish and rest" {
   day = sample_day()

@@ -1,6 +1,7 @@
 import test_tabs { BrowserTab, css, open_tab, wait }
 import ../reading { choose, fire_guns, load, put_clock_on }
-import ../rules/outcomes { Ending, ended, racing_day }
+import ../rules/outcomes { Ending }
+import ../rules/samples { ended, racing_day }
 
 with test_tabs
 
