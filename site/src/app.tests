@@ -1,10 +1,10 @@
 // The times and meetings in the page tests were worked out apart from the page's own code.
 import json
 import test_tabs { BoundingBox, css, open_tab, wait }
-import ./lines { lines_of }
-import ./reading {
-  choose, close, fire_guns, line, next_gun, outline, press, put_clock_on, sentences,
+import ./helpers {
+  choose, close, empty_tab, fire_guns, line, next_gun, outline, press, put_clock_on, sentences,
 }
+import ./lines { lines_of }
 import ./rules/afternoon { sample_day }
 import ./rules/clock { sharp, time_text }
 import ./rules/logbook { DeviceTime, Logbook }
@@ -246,14 +246,7 @@ test "on a phone, word of a failed save stays in sight, and neither covers nor m
 }
 
 test "an order with nothing in it can be built up again" {
-  tab = open_tab("/")
-  tab.click("New afternoon")
-  tab.click("Begin the afternoon")
-  for race in 1..=3 {
-    choose(tab, "race-{race}")
-    press(tab, "remove")
-  }
-
+  tab = empty_tab()
   expect tab.is_visible("No starts are planned") and next_gun(tab) == "No start is waiting"
   press(tab, "add_race")
   expect line(tab, "race-1") == "Race 1 5 starts 13:00 – 13:47"
@@ -263,11 +256,7 @@ test "an order with nothing in it can be built up again" {
 test "an afternoon runs to its last gun" {
   set_time_limit(120s)
   tab = open_tab("/")
-  for _ in 0..8 {
-    tab.click("Gone")
-    tab.click("Yes, gone")
-  }
-
+  fire_guns(tab, 8)
   expect next_gun(tab) == "No start is waiting"
   expect line(tab, "start-320") == "Start 2 Gone 14:43 – 15:10"
 }

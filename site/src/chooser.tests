@@ -1,9 +1,8 @@
 import test_tabs { BrowserTab, css, open_tab }
-import ./reading { choose, line, outline, press, sentences }
+import ./helpers { choose, line, outline, pick, press, sentences }
 
 with test_tabs
 
-fn pick(tab: BrowserTab, label: Str) { tab.click(css(".choice .label", text: label)) }
 fn summary(tab: BrowserTab) -> Text { tab.texts(css(".summary p > *")).join(". ") }
 
 test "two starts are swapped, and a start that can't be says why" {

@@ -1,5 +1,5 @@
 import test_tabs { BrowserTab, css, open_tab, role }
-import ./reading { choose, fire_guns, next_gun, outline, press }
+import ./helpers { choose, fire_guns, next_gun, outline, press }
 
 with test_tabs
 

@@ -1,6 +1,7 @@
 import test_tabs { css, open_tab }
-import ./reading {
-  choose, fire_guns, line, lit_wind, next_gun, outline, press, put_clock_on, sentences, status,
+import ./helpers {
+  choose, expect_refused, fire_guns, line, lit_wind, next_gun, outline, press, put_clock_on,
+  sentences, status,
 }
 
 with test_tabs
@@ -80,11 +81,9 @@ test "a refused move explains itself and disturbs nothing" {
   tab = open_tab("/")
   for (branch, button, reason) in attempts {
     choose(tab, branch)
-    before = (outline(tab), sentences(tab))
-    expect tab.count(css("[data-button={button}].blocked")) == 1
-    press(tab, button)
-    expect status(tab) == "Not changed. {reason}"
-    expect (outline(tab), sentences(tab)) == before and tab.is_disabled("Undo")
+    before = sentences(tab)
+    expect_refused(tab, button, reason)
+    expect sentences(tab) == before and tab.is_disabled("Undo")
   }
 }
 

@@ -1,7 +1,8 @@
 import json
-import test_tabs { BrowserTab, css, open_blank_tab, open_tab, wait }
-import ./reading {
-  choose, fire_guns, gun_of, line, load, next_gun, outline, press, put_clock_on, sentences, status,
+import test_tabs { BrowserTab, css, open_tab, wait }
+import ./helpers {
+  begin_afternoon, choose, expect_refused, finish, fire_guns, gun_of, line, load, next_gun, outline,
+  pick, press, put_clock_on, racing_tab, sentences, set_back, shown, status, tab_at,
 }
 import ./rules/afternoon { sample_day }
 import ./rules/clock { sharp }
@@ -9,35 +10,6 @@ import ./rules/logbook { Logbook }
 import ./rules/samples { ended, racing_day }
 
 with test_tabs
-
-// Race 1 has gone on time, and the clock has been put on from 13:15 to this many minutes past.
-fn racing_tab(minutes_past: Int, branch: Str) -> BrowserTab {
-  tab = open_tab("/")
-  fire_guns(tab, 3)
-  put_clock_on(tab, minutes_past - 15)
-  choose(tab, branch)
-  tab
-}
-
-fn shown(tab: BrowserTab) -> List<Text> { tab.texts(css("dialog h2, dialog output")) }
-
-fn set_back(tab: BrowserTab, minutes: Int) {
-  for _ in 0..minutes { tab.click("1 min earlier") }
-}
-
-fn finish(tab: BrowserTab, minutes_ago: Int) {
-  press(tab, "finished")
-  set_back(tab, minutes_ago)
-  tab.click("Yes, finished")
-}
-
-fn expect_refused(tab: BrowserTab, button: Str, reason: Str) {
-  before = tab.stored(:unsent, "race-day")
-  expect tab.count(css("[data-button={button}].blocked")) == 1
-  press(tab, button)
-  expect status(tab) == "Not changed. {reason}" and tab.count(css("dialog")) == 0
-  expect tab.stored(:unsent, "race-day") == before
-}
 
 test "a fleet that has gone has three other buttons" {
   tab = open_tab("/")
@@ -51,7 +23,7 @@ test "a fleet that has gone has three other buttons" {
 
 test "a late finish puts the next race back, can be corrected, and outlasts a wind and a reload" {
   set_time_limit(120s)
-  tab = racing_tab(40, "fleet-121")
+  tab = racing_tab(40, chosen: "fleet-121")
   press(tab, "finished")
   expect shown(tab) == ["Fireballs finished at 13:40?", "13:40"] and tab.is_disabled("1 min later")
   set_back(tab, 34)
@@ -79,7 +51,7 @@ test "a late finish puts the next race back, can be corrected, and outlasts a wi
 test "an early finish brings the next race forward and clears its meeting, until it's undone" {
   set_time_limit(120s)
   meeting = "The Fireballs are likely to reach the leeward mark amid the Toppers at 13:27."
-  tab = racing_tab(25, "fleet-121")
+  tab = racing_tab(25, chosen: "fleet-121")
   expect tab.texts(css("[data-button=finished] .effect")) == ["−2 warnings"]
   finish(tab, 0)
   expect gun_of(tab, "race-2") == "13:35"
@@ -93,14 +65,14 @@ test "an early finish brings the next race forward and clears its meeting, until
 
 test "a finish doesn't pull the next gun to less than five minutes from now" {
   set_time_limit(120s)
-  tab = racing_tab(35, "fleet-121")
+  tab = racing_tab(35, chosen: "fleet-121")
   finish(tab, 7)
   expect next_gun(tab) == "Next gun in 5 min: 13:40 Skiffs + Fireballs"
 }
 
 test "a fleet that's still racing is expected in five minutes, until its finish is recorded" {
   set_time_limit(120s)
-  tab = racing_tab(35, "fleet-121")
+  tab = racing_tab(35, chosen: "fleet-121")
   press(tab, "still_racing")
   tab.click("Undo")
   expect line(tab, "fleet-121") == "Fireballs 2 laps 13:05 – 13:32"
@@ -133,7 +105,7 @@ fn expect_lasers_resail(tab: BrowserTab) {
 
 test "a resail is one change, which Undo takes back, and which a kept order leaves out" {
   set_time_limit(120s)
-  tab = racing_tab(20, "fleet-131")
+  tab = racing_tab(20, chosen: "fleet-131")
   before = outline(tab)
   press(tab, "abandon")
   expect shown(tab) == ["Lasers abandoned at 13:20?", "13:20"]
@@ -150,9 +122,7 @@ test "a resail is one change, which Undo takes back, and which a kept order leav
     tab.click("Undo")
     expect outline(tab) == before and tab.is_disabled("Undo")
   } else {
-    tab.click("New afternoon")
-    tab.click("Keep my running order, not the club's usual one")
-    tab.click("Begin the afternoon")
+    begin_afternoon(tab, keeps_order: true)
     expect line(tab, "race-1") == "Race 1 4 starts 13:00 – 13:44"
     expect line(tab, "start-130") == "Start 3 13:10 – 13:44"
     expect line(tab, "fleet-131") == "Lasers 2 laps 13:10 – 13:44"
@@ -162,7 +132,7 @@ test "a resail is one change, which Undo takes back, and which a kept order leav
 test "an abandoned fleet takes no more changes, but can be added to its race again" {
   set_time_limit(120s)
   miss = "The Lasers may reach the leeward mark just behind the Optimists at 13:37."
-  tab = racing_tab(20, "fleet-131")
+  tab = racing_tab(20, chosen: "fleet-131")
   expect tab.is_visible(miss)
   press(tab, "abandon")
   tab.click("Yes, abandon")
@@ -173,13 +143,13 @@ test "an abandoned fleet takes no more changes, but can be added to its race aga
 
   choose(tab, "race-1")
   press(tab, "add_fleet")
-  tab.click(css(".choice .label", text: "Lasers"))
+  pick(tab, "Lasers")
   expect_lasers_resail(tab)
 }
 
 test "once the next race has begun, a fleet can be abandoned, but can't resail" {
   set_time_limit(120s)
-  tab = racing_tab(15, "fleet-121")
+  tab = racing_tab(15, chosen: "fleet-121")
   fire_guns(tab, 1)
   for button in ["finished", "still_racing", "abandon"] {
     expect_refused(tab, button, "The Fireballs have started again, at 13:42.")
@@ -231,7 +201,7 @@ test "a yes is refused if another tab has altered that sailing, whether or not t
 
 test "two tabs can have questions open about two fleets, and neither's Undo erases the other's" {
   set_time_limit(120s)
-  (tab, other) = (racing_tab(30, "fleet-131"), open_tab("/"))
+  (tab, other) = (racing_tab(30, chosen: "fleet-131"), open_tab("/"))
   choose(other, "fleet-132")
   press(tab, "abandon")
   press(other, "finished")
@@ -243,7 +213,7 @@ test "two tabs can have questions open about two fleets, and neither's Undo eras
 }
 
 test "a tab that missed a save asks about the sailing as it now stands" {
-  tab = racing_tab(20, "fleet-131")
+  tab = racing_tab(20, chosen: "fleet-131")
   logbook = Logbook(ended(racing_day(), 131, :finished, 798, 800), :practice(800))
   tab.store(:unsent, "race-day", json.encode(logbook), is_heard: false)
   finish(tab, 1)
@@ -263,12 +233,7 @@ test "a finish stays when the clock is put back behind it, and can be corrected 
 
 test "midnight refuses a question that's open, and then all three buttons" {
   set_time_limit(120s)
-  tab = open_blank_tab()
-  tab.set_time_zone("UTC")
-  wait(Duration.from_ms(86_400_000 - Clock.now().ms() % 86_400_000) - 1m)
-  tab.visit("/")
-  today = Clock.now().ms() / 86_400_000
-  tab.store(:unsent, "race-day", json.encode(Logbook(racing_day(), :real(today))))
+  tab = tab_at(racing_day(), 23, 59, 0)
   choose(tab, "fleet-131")
   press(tab, "finished")
   expect shown(tab)[1] == "23:59"

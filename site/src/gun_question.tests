@@ -1,9 +1,9 @@
-import test_tabs { BrowserTab, css, open_blank_tab, open_tab, wait }
-import ./reading { choose, line, next_gun, put_clock_on, status }
+import test_tabs { BrowserTab, css, open_tab, wait }
+import ./helpers {
+  begin_afternoon, choose, line, next_gun, put_clock_on, sample_tab_at, shown, status,
+}
 
 with test_tabs
-
-fn shown(tab: BrowserTab) -> List<Text> { tab.texts(css("dialog h2, dialog output")) }
 
 // At 13:10, the Fireballs' gun is five minutes overdue.
 fn overdue_tab() -> BrowserTab {
@@ -42,25 +42,19 @@ test "a time that's set without a yes is forgotten, and the next question opens 
 }
 
 test "the real clock moves the latest time on while the question is open, but not the one shown" {
-  tab = open_blank_tab()
-  tab.set_time_zone("UTC")
-  tab.visit("/")
-  gun = Clock.now().ms() / 60_000 % 1440
-  tab.click("New afternoon")
-  tab.click("Race by this device's clock, not the practice one")
-  tab.type("First gun", time_text(gun))
-  tab.click("Begin the afternoon")
+  tab = sample_tab_at(13, 0, 0)
+  begin_afternoon(tab, is_real: true)
 
   tab.click("Gone")
   expect not tab.is_visible("1 min later")
   wait(2m)
-  expect shown(tab) == ["Skiffs gone at {time_text(gun)}?", time_text(gun)]
+  expect shown(tab) == ["Skiffs gone at 13:00?", "13:00"]
   for _ in 0..2 { tab.click("1 min later") }
   expect tab.is_disabled("1 min later")
 
   wait(1m)
   tab.click("Yes, gone")
-  expect status(tab) == "Marked the Race 1 Skiffs start as gone at {time_text(gun + 2)}."
+  expect status(tab) == "Marked the Race 1 Skiffs start as gone at 13:02."
 }
 
 test "if another tab postpones the start meanwhile, a yes is refused, and records no other time" {

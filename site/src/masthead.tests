@@ -1,25 +1,15 @@
 import test_tabs { BrowserTab, css, open_tab }
-import ./reading { choose, fire_guns, gun_of, line, next_gun, outline, press, put_clock_on, status }
+import ./helpers {
+  begin_afternoon, choose, choose_rest, empty_tab, finish, gun_of, line, next_gun, outline, pick,
+  press, put_clock_on, racing_tab, status,
+}
 
 with test_tabs
 
 fn shown_rest(tab: BrowserTab) -> Text { tab.texts(css(".choose-rest")).join("") }
 
-fn choose_rest(tab: BrowserTab, minutes: Int) {
-  tab.click(css(".choose-rest"))
-  tab.click(css(".choice .label", text: "{minutes} minutes"))
-}
-
 fn race_2_guns(tab: BrowserTab) -> List<Text> {
   [210, 220, 230].map(start => gun_of(tab, "start-{start}"))
-}
-
-// Race 1 has gone on time, and the clock has been put on from 13:15 to this many minutes past.
-fn racing_tab(minutes_past: Int) -> BrowserTab {
-  tab = open_tab("/")
-  fire_guns(tab, 3)
-  put_clock_on(tab, minutes_past - 15)
-  tab
 }
 
 test "the Rest menu says what each length would do, and the one in use leaves nothing to undo" {
@@ -39,18 +29,11 @@ test "the Rest menu says what each length would do, and the one in use leaves no
 
 test "with no starts, the Rest menu gives no time, and a length can still be chosen" {
   set_time_limit(120s)
-  tab = open_tab("/")
-  tab.click("New afternoon")
-  tab.click("Begin the afternoon")
-  for race in 1..=3 {
-    choose(tab, "race-{race}")
-    press(tab, "remove")
-  }
-
+  tab = empty_tab()
   tab.click("Rest 10 minutes")
   expect tab.texts(css(".choice:enabled"))
     == [5, 10, 15, 20, 30].map(it => "{it} minutes ±0 warnings")
-  tab.click(css(".choice .label", text: "20 minutes"))
+  pick(tab, "20 minutes")
   expect shown_rest(tab) == "Rest 20 min"
 
   press(tab, "add_race")
@@ -78,9 +61,7 @@ test "New keeps the chosen rest, with either order" {
   choose_rest(tab, 5)
   expect race_2_guns(tab) == ["13:37", "13:49", "13:54"]
 
-  tab.click("New afternoon")
-  if each(false, true) { tab.click("Keep my running order, not the club's usual one") }
-  tab.click("Begin the afternoon")
+  begin_afternoon(tab, keeps_order: each(false, true))
   expect shown_rest(tab) == "Rest 5 min" and gun_of(tab, "race-2") == "13:37"
 }
 
@@ -122,11 +103,8 @@ test "a fleet that had rested is resting again, and a late Undo holds the gun wi
 
 test "the chosen rest runs from a recorded finish" {
   set_time_limit(120s)
-  tab = racing_tab(40)
-  choose(tab, "fleet-121")
-  press(tab, "finished")
-  for _ in 0..2 { tab.click("1 min earlier") }
-  tab.click("Yes, finished")
+  tab = racing_tab(40, chosen: "fleet-121")
+  finish(tab, 2)
   choose_rest(tab, 15)
   expect line(tab, "fleet-121") == "Fireballs Finished 2 laps 13:05 – 13:38"
   expect race_2_guns(tab) == ["13:53", "13:59", "14:04"]
@@ -160,7 +138,7 @@ test "a length adds or clears as many warnings as the menu said" {
   expect tab.is_visible("3 warnings")
   tab.click("Rest 10 minutes")
   expect tab.texts(css(".choice .effect"))[..2] == ["+2 warnings", "±0 warnings"]
-  tab.click(css(".choice .label", text: "5 minutes"))
+  pick(tab, "5 minutes")
   expect tab.is_visible("5 warnings")
 
   tab.click("Rest 5 minutes")
@@ -191,12 +169,7 @@ test "a tab that missed another's choice of rest can still choose the length tha
 test "Rest is big enough for a finger, and the top of the page is no taller for it" {
   set_time_limit(120s)
   tab = open_tab("/")
-  if each(false, true) {
-    tab.click("New afternoon")
-    tab.type("First gun", "23:59")
-    tab.click("Race by this device's clock, not the practice one")
-    tab.click("Begin the afternoon")
-  }
+  if each(false, true) { begin_afternoon(tab, first_gun: "23:59", is_real: true) }
 
   // Each screen has the height that the masthead had without Rest, by the practice and real clocks.
   for (width, height, practice, real) in [

@@ -1,26 +1,10 @@
 // Afternoons whose last race is after midnight already.
-import test_tabs { BrowserTab, css, open_tab }
-import ./reading { choose, gun_of, line, outline, press, status }
+import test_tabs { css }
+import ./helpers { choose, choose_rest, expect_refused, gun_of, line, press, tab_from }
 
 with test_tabs
 
 const midnight = "That would put a start after midnight."
-
-fn tab_from(first_gun: Str) -> BrowserTab {
-  tab = open_tab("/")
-  tab.click("New afternoon")
-  tab.type("First gun", first_gun)
-  tab.click("Begin the afternoon")
-  tab
-}
-
-fn expect_refused(tab: BrowserTab, branch: Str, button: Str) {
-  choose(tab, branch)
-  before = outline(tab)
-  expect tab.count(css("[data-button={button}].blocked")) == 1
-  press(tab, button)
-  expect status(tab) == "Not changed. {midnight}" and outline(tab) == before
-}
 
 test "a fleet isn't added back after midnight" {
   tab = tab_from("23:05")
@@ -36,8 +20,10 @@ test "a wait or a lap doesn't carry a start across midnight, but a lap may end a
   set_time_limit(120s)
   tab = tab_from("23:00")
   expect gun_of(tab, "start-230") == "23:59"
-  expect_refused(tab, "start-230", "delay")
-  expect_refused(tab, "fleet-132", "add_lap")
+  choose(tab, "start-230")
+  expect_refused(tab, "delay", midnight)
+  choose(tab, "fleet-132")
+  expect_refused(tab, "add_lap", midnight)
 
   choose(tab, "fleet-222")
   press(tab, "add_lap")
@@ -50,9 +36,8 @@ test "a start can wait until 23:59, and only a longer rest takes it further" {
   choose(tab, "start-230")
   press(tab, "delay")
   expect gun_of(tab, "start-230") == "23:59" and gun_of(tab, "race-3") == "00:33"
-  expect_refused(tab, "start-230", "delay")
+  expect_refused(tab, "delay", midnight)
 
-  tab.click("Rest 10 minutes")
-  tab.click(css(".choice .label", text: "15 minutes"))
+  choose_rest(tab, 15)
   expect gun_of(tab, "start-230") == "00:04"
 }

@@ -1,6 +1,8 @@
 import test_tabs { BrowserTab, open_blank_tab, open_tab, wait }
-import ./reading { choose, clock_face, line, next_gun, outline, press, status }
-import ./rules/clock { time_text }
+import ./helpers {
+  begin_afternoon, choose, clock_face, fill_in_new, fire_guns, line, next_gun, outline, press,
+  sample_tab_at, status,
+}
 
 with test_tabs
 
@@ -8,60 +10,45 @@ test "a new afternoon keeps the order or goes back to the usual one" {
   tab = open_tab("/")
   choose(tab, "race-3")
   press(tab, "remove")
-  tab.click("New afternoon")
-  tab.type("First gun", "10:30")
-  tab.click("Keep my running order, not the club's usual one")
-  tab.click("Begin the afternoon")
+  begin_afternoon(tab, first_gun: "10:30", keeps_order: true)
   expect clock_face(tab) == "10:20" and tab.is_disabled("Undo")
   expect line(tab, "start-110") == "Start 1 10:30 – 10:53"
   expect line(tab, "race-3") == ""
 
-  tab.click("New afternoon")
-  tab.click("Begin the afternoon")
+  begin_afternoon(tab)
   expect line(tab, "race-3") == "Race 3 2 starts 14:38 – 15:12"
 }
 
 test "a new afternoon has the wind that was last chosen" {
   tab = open_tab("/")
   tab.click("Light wind")
-  tab.click("New afternoon")
-  tab.click("Begin the afternoon")
+  begin_afternoon(tab)
   expect line(tab, "start-110") == "Start 1 13:00 – 13:36"
 }
 
 test "a form that's left half filled changes nothing" {
   tab = open_tab("/")
   before = outline(tab)
-  tab.click("New afternoon")
-  tab.type("First gun", "")
+  fill_in_new(tab, first_gun: "")
   expect tab.is_disabled("Begin the afternoon")
   tab.click("Close")
   expect outline(tab) == before
 }
 
 test "by the real clock, a start can't go early, and the afternoon ends at midnight" {
-  tab = open_blank_tab()
-  tab.set_time_zone("Asia/Tokyo")
-  tab.visit("/")
-  now = (Clock.now().ms() / 60_000 + 9 * 60) % 1440
-  gun = time_text(now + 2)
-
-  tab.click("New afternoon")
-  tab.click("Race by this device's clock, not the practice one")
-  tab.type("First gun", time_text(now - 1))
+  tab = sample_tab_at(9, 30, 0, zone: "Asia/Tokyo")
+  fill_in_new(tab, first_gun: "18:29", is_real: true)
   expect tab.is_disabled("Begin the afternoon")
-  tab.type("First gun", gun)
+  tab.type("First gun", "18:32")
   tab.click("Begin the afternoon")
-  expect clock_face(tab) == time_text(now)
+  expect clock_face(tab) == "18:30"
 
-  tab.click("Gone")
-  tab.click("Yes, gone")
-  expect status(tab) == "Not changed. That start isn't due until {gun}."
+  fire_guns(tab, 1)
+  expect status(tab) == "Not changed. That start isn't due until 18:32."
   wait(2m)
-  expect next_gun(tab) == "Next gun due now: {gun} Skiffs"
-  tab.click("Gone")
-  tab.click("Yes, gone")
-  expect status(tab) == "Marked the Race 1 Skiffs start as gone at {gun}."
+  expect next_gun(tab) == "Next gun due now: 18:32 Skiffs"
+  fire_guns(tab, 1)
+  expect status(tab) == "Marked the Race 1 Skiffs start as gone at 18:32."
 
   tab.close()
   wait(48h)
@@ -90,8 +77,7 @@ test "a save that reads as JSON but uses an id twice is reported, and is kept as
 // Returns a tab that has only an older build's save, in which the Fireballs have gone.
 fn tab_with_older_save() -> BrowserTab {
   other = open_tab("/", browser: "other")
-  other.click("Gone")
-  other.click("Yes, gone")
+  fire_guns(other, 1)
 
   tab = open_blank_tab()
   tab.store(:local, "race-day", other.stored(:unsent, "race-day"))
@@ -133,8 +119,6 @@ test "the order that's kept is the latest, even if this tab hadn't heard of it" 
 
   tab = open_tab("/")
   tab.store(:unsent, "race-day", other.stored(:unsent, "race-day"), is_heard: false)
-  tab.click("New afternoon")
-  tab.click("Keep my running order, not the club's usual one")
-  tab.click("Begin the afternoon")
+  begin_afternoon(tab, keeps_order: true)
   expect line(tab, "race-4").starts_with("Race 4 5 starts")
 }

@@ -1,6 +1,8 @@
 import json
 import test_tabs { open_tab }
-import ./reading { choose, clock_face, line, next_gun, press, sentences, status }
+import ./helpers {
+  choose, clock_face, fire_guns, line, next_gun, press, put_clock_on, sentences, status,
+}
 import ./rules/afternoon { sample_day }
 import ./rules/clock { sharp }
 import ./rules/logbook { Logbook }
@@ -11,8 +13,7 @@ test "a gone start stays fixed through a postponement, a lull, a move and a relo
   tab = open_tab("/")
   tab.click("Postpone")
   expect next_gun(tab) == "Next gun in 10 min: 13:10 Fireballs"
-  tab.click("Gone")
-  tab.click("Yes, gone")
+  fire_guns(tab, 1)
   expect clock_face(tab) == "13:10" and tab.is_disabled("Undo")
 
   tab.click("Postpone")
@@ -32,8 +33,7 @@ test "a start isn't marked without a yes, nor twice from two tabs" {
   expect next_gun(tab) == "Next gun in 5 min: 13:05 Fireballs"
 
   tab.click("Gone")
-  other.click("Gone")
-  other.click("Yes, gone")
+  fire_guns(other, 1)
   tab.click("Yes, gone")
   expect status(tab) == "Not changed. The 13:05 start has gone, so its time and fleets are fixed."
   expect next_gun(tab) == "Next gun in 5 min: 13:10 Lasers + Toppers"
@@ -41,7 +41,7 @@ test "a start isn't marked without a yes, nor twice from two tabs" {
 
 test "an overdue start went on time, or goes now" {
   tab = open_tab("/")
-  for _ in 0..3 { tab.click("Put the clock on 5 minutes") }
+  put_clock_on(tab, 15)
   expect next_gun(tab) == "Next gun 10 min overdue: 13:05 Fireballs"
   tab.click("Went on time")
   tab.click("Yes, gone")
@@ -70,7 +70,7 @@ test "a fleet that's racing can be shortened, until it's too late" {
   press(tab, "remove_lap")
   expect line(tab, "fleet-111") == "Skiffs 1 lap 13:00 – 13:12"
   tab.click("Undo")
-  for _ in 0..2 { tab.click("Put the clock on 5 minutes") }
+  put_clock_on(tab, 10)
   press(tab, "remove_lap")
   expect status(tab) == "Not changed. The leading Skiffs have begun their last lap by now."
 }
@@ -79,7 +79,7 @@ test "Undo doesn't send a fleet round again once its leaders have finished" {
   tab = open_tab("/")
   choose(tab, "fleet-111")
   press(tab, "remove_lap")
-  for _ in 0..2 { tab.click("Put the clock on 5 minutes") }
+  put_clock_on(tab, 10)
   tab.click("Undo")
   expect line(tab, "fleet-111") == "Skiffs 1 lap 13:00 – 13:12"
   expect status(tab)
@@ -89,8 +89,7 @@ test "Undo doesn't send a fleet round again once its leaders have finished" {
 
 test "a tab that hasn't heard of another's gun can't lose it" {
   other = open_tab("/", browser: "other")
-  other.click("Gone")
-  other.click("Yes, gone")
+  fire_guns(other, 1)
 
   tab = open_tab("/")
   tab.click("Postpone")

@@ -1,34 +1,12 @@
 // By the real clock, she can press at any second of a minute.
-import json
-import test_tabs { BrowserTab, css, open_blank_tab, wait }
-import ./reading { choose, clock_face, gun_of, line, next_gun, press, status }
-import ./rules/afternoon { usual_order }
-import ./rules/day { Day }
-import ./rules/logbook { Logbook }
+import test_tabs { css, wait }
+import ./helpers {
+  choose, choose_rest, clock_face, gun_of, line, next_gun, pick, press, set_back, status, tab_at,
+  wait_until,
+}
 import ./rules/samples { racing_day, usual_day }
 
 with test_tabs
-
-const day_ms = 86_400_000
-
-fn wait_until(hour: Int, minute: Int, second: Int) {
-  wait(Duration.from_ms(((hour * 60 + minute) * 60 + second) * 1000 - Clock.now().ms() % day_ms))
-}
-
-// Opens this day by the real clock, at this time.
-fn tab_at(day: Day, hour: Int, minute: Int, second: Int, late_by: Duration = 0s) -> BrowserTab {
-  tab = open_blank_tab()
-  wait_until(hour, minute, second)
-  wait(late_by)
-  tab.visit("/")
-  tab.store(:unsent, "race-day", json.encode(Logbook(day, :real(Clock.now().ms() / day_ms))))
-  tab
-}
-
-fn choose_rest_of_5(tab: BrowserTab) {
-  tab.click("Rest 10 minutes")
-  tab.click(css(".choice .label", text: "5 minutes"))
-}
 
 test "a fleet that's moved up to the next gun gets five full minutes" {
   set_time_limit(120s)
@@ -93,7 +71,7 @@ test "a late Undo leaves five full minutes" {
 test "a shorter rest leaves five full minutes, and doesn't put a nearer gun back" {
   (minute, second, gun) = each((35, 55, "13:41"), (37, 30, "13:42"))
   tab = tab_at(racing_day(), 13, minute, second)
-  choose_rest_of_5(tab)
+  choose_rest(tab, 5)
   expect gun_of(tab, "start-210") == gun
 }
 
@@ -102,7 +80,7 @@ test "a finish leaves five full minutes" {
   choose(tab, "fleet-121")
   press(tab, "finished")
   expect tab.is_visible("Fireballs finished at 13:35?")
-  for _ in 0..7 { tab.click("1 min earlier") }
+  set_back(tab, 7)
   tab.click("Yes, finished")
   expect line(tab, "fleet-121") == "Fireballs Finished 2 laps 13:05 – 13:28"
   expect gun_of(tab, "start-210") == "13:41"
@@ -127,6 +105,6 @@ test "a menu that's open foretells the times of a press at this very second" {
   wait_until(12, 58, second)
   wait(100ms)
   expect tab.texts(css(".choice:first-child .label + small")) == ["Last boat in at {finish}"]
-  tab.click(css(".choice .label", text: "13:00 · Race 1 · Skiffs"))
+  pick(tab, "13:00 · Race 1 · Skiffs")
   expect tab.texts(css(".summary p span")) == ["Last boat in at {finish}"]
 }

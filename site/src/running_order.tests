@@ -1,5 +1,5 @@
 import test_tabs { BrowserTab, css, open_tab }
-import ./reading { choose, clock_face, close, fire_guns, line, load, put_clock_on, sentences }
+import ./helpers { choose, clock_face, close, fire_guns, line, load, put_clock_on, sentences }
 import ./rules/clock { sharp }
 import ./rules/outcomes { Ending }
 import ./rules/samples { ended, racing_day }

@@ -1,5 +1,5 @@
 import ./advice { preview }
-import ./afternoon { sample_day, usual_order }
+import ./afternoon { sample_day }
 import ./clock { sharp }
 import ./day { Change, Day }
 import ./logbook { DeviceTime, Logbook }

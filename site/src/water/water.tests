@@ -1,5 +1,5 @@
 import test_tabs { BrowserTab, css, open_tab, wait }
-import ../reading { choose, fire_guns, load, put_clock_on }
+import ../helpers { choose, fire_guns, load, put_clock_on }
 import ../rules/outcomes { Ending }
 import ../rules/samples { ended, racing_day }
 
@@ -40,7 +40,7 @@ test "the map steps through the meetings, and follows the chosen fleet" {
 
 test "the map shows the wind that blew at its time" {
   tab = open_tab("/")
-  tab.click("Put the clock on 5 minutes")
+  put_clock_on(tab, 5)
   tab.click("Light wind")
   expect tab.attribute(css(".past"), "style") != "width: 0%;"
   for (minute, wind) in [("784", "Medium wind"), ("785", "Light wind")] {
