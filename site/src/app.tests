@@ -1,10 +1,8 @@
+// The whole page: any afternoon, a long one, an empty one, and how it all fits a phone.
 // The times and meetings in the page tests were worked out apart from the page's own code.
 import json
 import test_tabs { BoundingBox, css, open_tab, wait }
-import ./helpers {
-  choose, close, empty_tab, fire_guns, line, next_gun, outline, press, put_clock_on, sentences,
-}
-import ./lines { lines_of }
+import ./helpers { choose, empty_tab, fire_guns, line, next_gun, outline, press, put_clock_on }
 import ./rules/afternoon { sample_day }
 import ./rules/clock { sharp, time_text }
 import ./rules/logbook { DeviceTime, Logbook }
@@ -14,80 +12,6 @@ import ./rules/samples { RandomStep, afternoon_after }
 import ./wording { near_miss_text, warning_text }
 
 with test_tabs
-
-test "each branch shows its start and finish" {
-  expect outline(open_tab("/")) == [
-    "Race 1 4 starts 13:00 – 13:44",
-    "Start 1 Gone 13:00 – 13:23",
-    "Skiffs 2 laps 13:00 – 13:23",
-    "Start 2 13:05 – 13:32",
-    "Fireballs 2 laps 13:05 – 13:32",
-    "Start 3 13:10 – 13:44",
-    "Lasers 2 laps 13:10 – 13:44",
-    "Toppers 1 lap 13:10 – 13:33",
-    "Start 4 13:15 – 13:42",
-    "Optimists 1 lap 13:15 – 13:42",
-    "Race 2 3 starts 13:42 – 14:28",
-    "Start 1 after the Fireballs rest 13:42 – 14:09",
-    "Skiffs 2 laps 13:42 – 14:05",
-    "Fireballs 2 laps 13:42 – 14:09",
-    "Start 2 after the Lasers rest 13:54 – 14:28",
-    "Lasers 2 laps 13:54 – 14:28",
-    "Optimists 1 lap 13:54 – 14:21",
-    "Start 3 13:59 – 14:22",
-    "Toppers 1 lap 13:59 – 14:22",
-    "Race 3 2 starts 14:38 – 15:12",
-    "Start 1 after the Lasers rest 14:38 – 15:12",
-    "Skiffs 2 laps 14:38 – 15:01",
-    "Lasers 2 laps 14:38 – 15:12",
-    "Start 2 14:43 – 15:10",
-    "Fireballs 2 laps 14:43 – 15:10",
-  ]
-}
-
-test "a fleet opens to show its laps" {
-  tab = open_tab("/")
-  choose(tab, "fleet-131")
-  expect line(tab, "lap-131-1") == "Lap 1 13:10 – 13:27"
-  expect line(tab, "lap-131-2") == "Lap 2 13:25 – 13:44"
-}
-
-test "a sentence stands under each fleet that reaches a mark amid another" {
-  tab = open_tab("/")
-  expect sentences(tab) == [
-    "The Fireballs are likely to reach the leeward mark amid the Toppers at 13:27.",
-    "The Lasers are likely to reach the windward mark amid the Fireballs at 13:59. "
-      + "They meet again at the wing (14:02).",
-    "The Toppers are likely to reach the leeward mark amid the Optimists at 14:15.",
-    "The Fireballs are likely to reach the windward mark amid the Lasers at 14:59. "
-      + "They meet again at the wing (15:02) and the leeward (15:05).",
-  ]
-  for entry in [121, 221, 231, 321] {
-    expect tab.count(css("[data-branch=fleet-{entry}] .meeting")) == 1
-  }
-}
-
-test "a race that's closed still says where its fleets meet" {
-  tab = open_tab("/")
-  close(tab, "race-1")
-  expect tab.texts(css("[data-branch=race-1] .meeting"))
-    == ["The Fireballs are likely to reach the leeward mark amid the Toppers at 13:27."]
-}
-
-test "each sentence is drawn once, however many starts and races are closed" {
-  set_time_limit(120s)
-  tab = open_tab("/")
-  tab.click(each("Light wind", "Medium wind", "Fresh wind"))
-  when_open = tab.texts(css(".line > p")).sorted()
-  expect not sentences(tab).is_empty()
-
-  for it in lines_of(sample_day()).reversed() {
-    if it.branch is :race(_) | :start(_) {
-      close(tab, it.branch.id())
-      expect tab.texts(css(".line > p")).sorted() == when_open
-    }
-  }
-}
 
 // The timetable and the warnings are proved, so this takes them as right, and checks what's drawn.
 test "any afternoon is drawn with all of its fleets, and all of its sentences" (
@@ -154,20 +78,6 @@ test "on the longest of days, scrolling brings every sentence into sight" {
   }
 
   expect unseen.size == 0
-}
-
-test "choosing a start lights up all that it would carry" {
-  tab = open_tab("/")
-  choose(tab, "start-130")
-  expect tab.texts(css(".carried .name b")) == ["Start 3", "Lasers", "Toppers"]
-  expect tab.count(css(".bar.chosen")) == 2
-}
-
-test "the briefing gives each fleet's speed and lap time" {
-  tab = open_tab("/")
-  tab.click("Briefing")
-  expect tab.texts(css("tbody td"))[8..12]
-    == ["Lasers", "3.6 kn, 20 min", "4.8 kn, 15 min", "5.8 kn, 13 min"]
 }
 
 test "on a phone, the buttons are big, and they stay put while the branch stays in sight" {

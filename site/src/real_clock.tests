@@ -1,8 +1,8 @@
 // By the real clock, she can press at any second of a minute.
-import test_tabs { css, wait }
+import test_tabs { css, open_tab, wait }
 import ./helpers {
-  choose, choose_rest, clock_face, gun_of, line, next_gun, pick, press, set_back, status, tab_at,
-  wait_until,
+  choose, choose_rest, clock_face, fill_in_new, fire_guns, gun_of, line, next_gun, pick, press,
+  sample_tab_at, set_back, status, tab_at, wait_until,
 }
 import ./rules/samples { racing_day, usual_day }
 
@@ -107,4 +107,24 @@ test "a menu that's open foretells the times of a press at this very second" {
   expect tab.texts(css(".choice:first-child .label + small")) == ["Last boat in at {finish}"]
   pick(tab, "13:00 · Race 1 · Skiffs")
   expect tab.texts(css(".summary p span")) == ["Last boat in at {finish}"]
+}
+
+test "by the real clock, a start can't go early, and the afternoon ends at midnight" {
+  tab = sample_tab_at(9, 30, 0, zone: "Asia/Tokyo")
+  fill_in_new(tab, first_gun: "18:29", is_real: true)
+  expect tab.is_disabled("Begin the afternoon")
+  tab.type("First gun", "18:32")
+  tab.click("Begin the afternoon")
+  expect clock_face(tab) == "18:30"
+
+  fire_guns(tab, 1)
+  expect status(tab) == "Not changed. That start isn't due until 18:32."
+  wait(2m)
+  expect next_gun(tab) == "Next gun due now: 18:32 Skiffs"
+  fire_guns(tab, 1)
+  expect status(tab) == "Marked the Race 1 Skiffs start as gone at 18:32."
+
+  tab.close()
+  wait(48h)
+  expect open_tab("/").is_visible("This afternoon is over")
 }

@@ -1,5 +1,6 @@
+// Saves that another tab has overtaken, that fail, or that can't be read.
 import test_tabs { BrowserTab, css, open_tab, role }
-import ./helpers { choose, fire_guns, next_gun, outline, press }
+import ./helpers { choose, fire_guns, line, next_gun, outline, press }
 
 with test_tabs
 
@@ -118,4 +119,35 @@ test "a panel, which can fill a phone's screen, also says that the afternoon isn
   tab.resize(360, 640)
   tab.click("Course")
   expect tab.texts(css("dialog [role=alert]")) == [unsaved_words]
+}
+
+test "a tab that hasn't heard of another's gun can't lose it" {
+  other = open_tab("/", browser: "other")
+  fire_guns(other, 1)
+
+  tab = open_tab("/")
+  tab.click("Postpone")
+  tab.store(:unsent, "race-day", other.stored(:unsent, "race-day"), is_heard: false)
+  tab.click(each("Undo", "Postpone", "Put the clock on 5 minutes"))
+  tab.reload()
+  expect line(tab, "start-120") == "Start 2 Gone 13:05 – 13:32"
+}
+
+test "a damaged save is reported" {
+  tab = open_tab("/")
+  tab.store(:unsent, "race-day", "\{")
+  expect tab.is_visible("The saved afternoon couldn't be read, so this is the sample one.")
+}
+
+test "a save that reads as JSON but uses an id twice is reported, and is kept aside" {
+  tab = open_tab("/")
+  tab.click("Postpone")
+  damaged = (try tab.stored(:unsent, "race-day")).replace(`"id":121`, `"id":131`)
+  tab.store(:unsent, "race-day", damaged)
+  tab.reload()
+  expect tab.is_visible("The saved afternoon couldn't be read, so this is the sample one.")
+  expect next_gun(tab) == "Next gun in 5 min: 13:05 Fireballs"
+
+  tab.click("Postpone")
+  expect tab.stored(:unsent, "race-day.unread") == damaged
 }
