@@ -7,7 +7,7 @@ import sys
 import tempfile
 
 sys.dont_write_bytecode = True
-from killed_browser import Browser, serve_site
+from chromium import Browser, serve_site
 
 # These include the narrowest screen of each layout.
 SCREENS = [

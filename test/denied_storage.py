@@ -9,7 +9,7 @@ import sys
 import tempfile
 
 sys.dont_write_bytecode = True
-from killed_browser import Browser, serve_site
+from chromium import Browser, serve_site
 
 BLOCK_SITE_DATA = {"profile": {"default_content_setting_values": {"cookies": 2}}}
 SAYS_UNSAVED = """document.querySelector('[role=alert]')?.innerText.includes("isn't saved")"""

@@ -14,7 +14,7 @@ import threading
 import time
 
 sys.dont_write_bytecode = True
-from killed_browser import FINISH_DATABASE_WRITES, Browser, serve_site
+from chromium import FINISH_DATABASE_WRITES, Browser, serve_site
 
 # Whether the browser has kept this release's script, and a document that loads it.
 HAS_COPY = """(async () => {
