@@ -52,6 +52,15 @@ test "a start waits five minutes more, and then less" {
   expect line(tab, "start-230") == "Start 3 13:59 – 14:22"
 }
 
+test "a start waits at most 30 minutes extra" {
+  set_time_limit(120s)
+  tab = open_tab("/")
+  choose(tab, "start-230")
+  for _ in 0..6 { press(tab, "delay") }
+  expect line(tab, "start-230") == "Start 3 waits 30 min extra 14:29 – 14:52"
+  expect_refused(tab, "delay", "A start can wait at most 30 extra minutes.")
+}
+
 test "for the next start, a longer wait is a postponement, which can be taken back" {
   tab = open_tab("/")
   choose(tab, "start-120")

@@ -245,3 +245,20 @@ test "midnight refuses a question that's open, and then all three buttons" {
     expect_refused(tab, button, "This afternoon ended at midnight.")
   }
 }
+
+test "once a gun has ended Undo, a finish can be corrected, but not cleared" {
+  set_time_limit(120s)
+  tab = open_tab("/")
+  fire_guns(tab, 2)
+  put_clock_on(tab, 5)
+  choose(tab, "fleet-132")
+  finish(tab, 0)
+  fire_guns(tab, 1)
+  expect tab.is_disabled("Undo")
+  for button in ["still_racing", "abandon"] {
+    expect_refused(tab, button, "The Toppers finished at 13:15.")
+  }
+
+  finish(tab, 1)
+  expect line(tab, "fleet-132") == "Toppers Finished 1 lap 13:10 – 13:14"
+}

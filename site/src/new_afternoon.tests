@@ -1,5 +1,7 @@
 import test_tabs { open_tab }
-import ./helpers { begin_afternoon, choose, clock_face, fill_in_new, line, outline, press }
+import ./helpers {
+  begin_afternoon, choose, clock_face, fill_in_new, line, next_gun, outline, press, sample_tab_at,
+}
 
 with test_tabs
 
@@ -41,4 +43,15 @@ test "the order that's kept is the latest, even if this tab hadn't heard of it" 
   tab.store(:unsent, "race-day", other.stored(:unsent, "race-day"), is_heard: false)
   begin_afternoon(tab, keeps_order: true)
   expect line(tab, "race-4").starts_with("Race 4 5 starts")
+}
+
+test "by the real clock, the first gun can be in this minute, but no earlier" {
+  tab = sample_tab_at(13, 6, 10)
+  fill_in_new(tab, first_gun: "13:00", is_real: true)
+  expect tab.is_visible("It's already 13:06, so choose a later first gun.")
+  expect tab.is_disabled("Begin the afternoon")
+
+  tab.type("First gun", "13:06")
+  tab.click("Begin the afternoon")
+  expect next_gun(tab) == "Next gun due now: 13:06 Skiffs"
 }

@@ -166,3 +166,13 @@ test "a tab that missed another's choice of rest can still choose the length tha
   tab.click("Undo")
   expect shown_rest(tab) == "Rest 20 min"
 }
+
+test "a longer rest moves an overdue gun, and choosing the old length doesn't bring it back" {
+  set_time_limit(120s)
+  tab = racing_tab(45)
+  expect next_gun(tab) == "Next gun 3 min overdue: 13:42 Skiffs + Fireballs"
+  choose_rest(tab, 20)
+  expect gun_of(tab, "start-210") == "13:52"
+  choose_rest(tab, 10)
+  expect gun_of(tab, "start-210") == "13:50"
+}

@@ -1,7 +1,8 @@
 // What Undo takes back, and when it asks, holds a gun or is refused.
 import test_tabs { css, open_tab }
 import ./helpers {
-  choose, fire_guns, line, lit_wind, next_gun, outline, press, put_clock_on, status,
+  choose, finish, fire_guns, line, lit_wind, next_gun, outline, press, put_clock_on, racing_tab,
+  status,
 }
 
 with test_tabs
@@ -139,4 +140,28 @@ test "a yes to Undo doesn't erase what another tab saved while the question was 
   expect lit_wind(tab) == "Fresh wind"
   expect status(tab)
     == "Not changed. Another tab altered the afternoon while the question was open."
+}
+
+test "Undo ends at a reload" {
+  tab = open_tab("/")
+  choose(tab, "race-2")
+  press(tab, "remove")
+  expect tab.is_enabled("Undo")
+  tab.reload()
+  expect line(tab, "race-2") == "" and line(tab, "race-3") == "Race 3 2 starts 13:54 – 14:28"
+  expect tab.is_disabled("Undo")
+}
+
+test "a late Undo erases a finish without asking" {
+  set_time_limit(120s)
+  tab = racing_tab(40, chosen: "fleet-121")
+  finish(tab, 0)
+  expect line(tab, "fleet-121") == "Fireballs Finished 2 laps 13:05 – 13:40"
+
+  put_clock_on(tab, 5)
+  tab.click("Undo")
+  expect tab.count(css("dialog")) == 0
+  expect line(tab, "fleet-121") == "Fireballs 2 laps 13:05 – 13:32"
+  expect status(tab)
+    == "Undid the last change, but held the Skiffs + Fireballs' gun at 13:50 to keep their warning."
 }
