@@ -3,7 +3,7 @@ import ./lines { Branch }
 import ./menus { Menu }
 import ./rules/advice { longer_wait }
 import ./rules/day { Change, Day }
-import ./rules/outcomes { Ending, find_sailing }
+import ./rules/recording { Ending, find_sailing }
 import ./rules/outline { Sailing }
 
 pub table Button | label: Str {

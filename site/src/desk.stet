@@ -11,7 +11,7 @@ import ./rules/day { Change, Day }
 import ./rules/logbook { DeviceTime, Logbook, Step, Timepiece, Undoable }
 import ./rules/meetings { find_warnings, warnings_left }
 import ./rules/near_misses { find_near_misses }
-import ./rules/outcomes { Ending, find_sailing }
+import ./rules/recording { Ending, find_sailing }
 import ./rules/outline { Sailing }
 import ./rules/promises/record
 import ./rules/refusal { Refusal }

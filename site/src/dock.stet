@@ -9,7 +9,7 @@ import ./end_question { ask_when_ended }
 import ./lines { path_to }
 import ./rules/advice { likely_end }
 import ./rules/clock { time_text }
-import ./rules/outcomes { Ending }
+import ./rules/recording { Ending }
 
 action undo_or_ask() {
   skip if running

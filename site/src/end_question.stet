@@ -2,7 +2,7 @@
 import widgets/dialog
 import ./desk
 import ./rules/clock { time_text }
-import ./rules/outcomes { Ending, earliest_end }
+import ./rules/recording { Ending, earliest_end }
 import ./rules/outline { Sailing }
 import ./time_setter { TimeSetter }
 

@@ -5,7 +5,7 @@ import ./helpers {
 import ./lines { lines_of }
 import ./rules/afternoon { sample_day }
 import ./rules/clock { sharp }
-import ./rules/outcomes { Ending }
+import ./rules/recording { Ending }
 import ./rules/samples { ended, racing_day }
 
 with test_tabs

@@ -2,7 +2,7 @@
 import ./clock { Instant, Minute }
 import ./day { Change, Day }
 import ./meetings { find_warnings, warnings_left }
-import ./outcomes { Ending }
+import ./recording { Ending }
 import ./outline { Race, Sailing }
 import ./refusal { Refusal }
 

@@ -3,7 +3,7 @@ import json
 import ./clock { Instant }
 import ./day { Change }
 import ./logbook { DeviceTime, Logbook, Timepiece, Undoable }
-import ./outcomes { find_sailing }
+import ./recording { find_sailing }
 import ./samples { RandomStep, after_guns, afternoon_after, change_for, sketch, usual_day }
 
 expect sketch(usual_order()) == "1: S2 F2 L2+T1 O1 | 2: S2+F2 L2+O1 T1 | 3: S2+L2 F2"

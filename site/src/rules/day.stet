@@ -2,29 +2,25 @@
 import json { Json }
 import ./amending { Amendment, add_fleet, amend }
 import ./clock { Instant, Minute, Soon, is_too_soon, last_minute }
-import ./fleets { Fleet }
 import ./ids { repeats_an_id }
 import ./order { Order }
-import ./outcomes { Ending, record_end, record_still_racing, refuse_if_ended }
-import ./outline { Gone, Laps, Race, Sailing }
+import ./outline { Gone, Sailing }
 import ./promises/changes {
-  can_change, can_shorten, ends_after_midnight, gives_warning, is_changed, is_fired, is_retimed,
-  is_held_for_warning, is_shortened, is_timetable, is_wait_in_the_way, cuts_no_warning, may_refuse,
-  corrected_by, has_no_newly_late_start, keeps_to_midnight, waiting_less_keeps_ready, warning_end,
+  can_change, ends_after_midnight, gives_warning, is_changed, is_fired, is_retimed,
+  is_held_for_warning, is_timetable, is_wait_in_the_way, cuts_no_warning, may_refuse, corrected_by,
+  has_no_newly_late_start, keeps_to_midnight, waiting_less_keeps_ready, warning_end,
 }
+import ./promises/ends { abandoning_frees_a_place, can_end, is_ended, keeps_ends }
 import ./promises/next {
   due_when_ready, first_start_is_first, is_due, is_ready, next_is_waiting, next_race, next_start,
   stays_ready,
 }
-import ./promises/ends { abandoning_frees_a_place, can_end, is_ended, keeps_ends }
 import ./promises/record { changes_laps_in_time, gains_no_lap, had_rests, keeps_gone }
-import ./promises/soundness {
-  entries_in_race, has_unique_ids, is_well_formed, sails_each_race_once, uses_in_start,
-}
+import ./promises/soundness { has_unique_ids, is_well_formed, sails_each_race_once }
 import ./rearranging { Move, carries_everything, rearrange }
+import ./recording { Ending, record_end, record_still_racing, refuse_rewriting, shorten }
 import ./refusal { Refusal }
 import ./rests { a_due_gun_keeps_rests, a_new_wind_keeps_rests, were_rested }
-import ./sailing { Passage }
 import ./timetable {
   Rest, Slot, gone_slots, interval_minutes, is_well_timed, resting_fleet, schedule, usual_rest,
 }
@@ -360,43 +356,7 @@ fn Day.resail(edit self, asked: Sailing, minute: Int, now: Instant) {
   @refuse_newly_late_start(abandoned)
 }
 
-// A fleet that's racing can lose its last lap, until its leaders have begun that.
-fn shorten(edit gone: List<Gone>, id: Int, winds: Winds, now: Minute) {
-  claim succeeds == can_shorten(old gone, id, now, winds)
-  claim every race: Race, fleet: Fleet {
-    entries_in_race(fleet, race, gone) == entries_in_race(fleet, race, old gone)
-  }
-
-  claim if succeeds { is_shortened(old gone, gone, id) }
-  claim every other: Int {
-    gone.sum(it => uses_in_start(it.start, other))
-      == old gone.sum(it => uses_in_start(it.start, other))
-  }
-
-  claim if had_rests(old gone, winds) { had_rests(gone, winds) }
-  claim gains_no_lap(old gone, gone), changes_laps_in_time(old gone, gone, now, winds)
-
-  holder =
-    gone.find_where(it => it.start.entries.any(entry => entry.id == id)) else fail Refusal.missing
-  at = gone[holder].start.entries.find_where(entry => entry.id == id) else fail Refusal.missing
-  gun = gone[holder].gun
-  edit entry = gone[holder].start.entries[at]
-
-  refuse_if_ended(entry)
-  laps = Laps.of(entry.laps - 1) else fail Refusal.only_lap(entry.fleet)
-  if have_leaders_sailed(Passage { fleet: entry.fleet, gun }, laps, now, winds) {
-    fail Refusal.too_late_to_shorten(entry.fleet)
-  }
-
-  entry.laps = laps
-}
-
-fn have_leaders_sailed(passage: Passage, laps: Laps, now: Minute, winds: Winds) -> Bool {
-  passage.lap_end(:leaders, laps, winds) <= now
-}
-
-// Goes back to an earlier version of the day, for Undo, but never to before a gun. A fleet that's
-// racing gets a lap back only while it could still lose one.
+// Goes back to an earlier version of the day, for Undo, if the record allows that.
 pub fn Day.restore(edit self, earlier: Day, now: Minute) {
   spec gone = old @order.gone
   claim succeeds
@@ -405,9 +365,7 @@ pub fn Day.restore(edit self, earlier: Day, now: Minute) {
   claim if succeeds { identical(self, earlier) } else { identical(self, old self) }
   claim keeps_gone(gone, @order.gone)
 
-  if earlier.order.gone.size != @order.gone.size { fail Refusal.gun_since }
-  for at, fired in @order.gone { refuse_rewriting(fired, earlier.order.gone[at], now, @winds) }
-
+  refuse_rewriting(@order.gone, earlier.order.gone, now, @winds)
   self = earlier
 }
 
@@ -431,23 +389,4 @@ pub fn Day.restore_late(edit self, earlier: Day, now: Instant) {
   }
 
   self = draft
-}
-
-fn refuse_rewriting(fired: Gone, wanted: Gone, now: Minute, winds: Winds) {
-  if (fired.race, fired.gun, fired.start.id) != (wanted.race, wanted.gun, wanted.start.id) {
-    fail Refusal.gun_since
-  }
-
-  if fired.start.entries.size != wanted.start.entries.size { fail Refusal.gun_since }
-
-  for at, entry in fired.start.entries {
-    other = wanted.start.entries[at]
-    if (entry.id, entry.fleet) != (other.id, other.fleet) { fail Refusal.gun_since }
-
-    passage = Passage { fleet: entry.fleet, gun: fired.gun }
-    if entry.laps != other.laps
-        and have_leaders_sailed(passage, min(entry.laps, other.laps), now, winds) {
-      fail Refusal.too_late_to_lengthen(entry.fleet)
-    }
-  }
 }

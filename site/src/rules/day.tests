@@ -1,5 +1,5 @@
 import ./clock { sharp }
-import ./samples { guns, sketch, small_day, small_order }
+import ./samples { guns, small_day, small_order }
 
 fn gone_at(id: Int, gun: Int) -> Change {
   slot = small_day().slots().first_where(it => it.start.id == id) else panic("no such start")
@@ -72,12 +72,6 @@ test "only the next start can go, once, and not before its time" {
   expect late.after(gone_at(20, 792), sharp(792)) fails Refusal.start_has_gone(787)
 }
 
-test "a fleet that's racing is shortened until its leaders begin their last lap" {
-  // The leading Skiff takes ten minutes a lap.
-  expect sketch(small_day().after(:shorten(11), sharp(799)).order) == "1: S2 L2+T1 O1 | 2: L4 | 3:"
-  expect small_day().after(:shorten(11), sharp(800)) fails Refusal.too_late_to_shorten(:skiffs)
-}
-
 test "a fleet sails a race once, counting the starts that have gone" {
   expect small_day().after(:move(:join(21, 40)), sharp(780)) fails Refusal.twice_in_race(:lasers, 2)
   expect small_day().after(:amend(:add_fleet(1, :skiffs)), sharp(780)) fails Refusal.twice_in_race(
@@ -107,13 +101,6 @@ test "an earlier version is restored, unless a gun has gone since" {
 test "Undo can't record a gun that hasn't been fired" {
   var day = small_day()
   expect day.restore(small_day().after(gone_at(20, 785), sharp(785)), 785) fails Refusal.gun_since
-}
-
-test "a racing fleet gets its lap back, until its leaders finish the shortened course" {
-  var day = small_day().after(:shorten(11), sharp(790))
-  expect day.restore(small_day(), 800) fails Refusal.too_late_to_lengthen(:skiffs)
-  day.restore(small_day(), 799)
-  expect day == small_day()
 }
 
 test "a late Undo is refused if midnight would cut a fleet's warning short" {

@@ -5,7 +5,7 @@ import ./day { Change, Day }
 import ./fleets { Fleet }
 import ./logbook { Logbook }
 import ./order { Order }
-import ./outcomes { Ending, find_sailing }
+import ./recording { Ending, find_sailing }
 import ./outline { Entry, Gone, Race, Start }
 import ./rearranging { Way }
 import ./timetable { rest_lengths }

@@ -1,6 +1,6 @@
 import test_tabs { BrowserTab, css, open_tab, wait }
 import ../helpers { choose, fire_guns, load, put_clock_on }
-import ../rules/outcomes { Ending }
+import ../rules/recording { Ending }
 import ../rules/samples { ended, racing_day }
 
 with test_tabs

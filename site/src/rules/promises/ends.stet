@@ -1,6 +1,6 @@
 // When an outcome can be recorded, and what becomes of it. Only claims use this file.
 import ../order { Order }
-import ../outcomes { Ending }
+import ../recording { Ending }
 import ../outline { Entry, Gone, Outcome, Sailing }
 import ../timetable { has_finished }
 import ../wind { Winds }

@@ -3,7 +3,7 @@ import ./afternoon { sample_day }
 import ./clock { sharp }
 import ./day { Change, Day }
 import ./logbook { DeviceTime, Logbook }
-import ./samples { after_guns, end_of, ended, late_day, racing_day, sketch }
+import ./samples { after_guns, end_of, ended, late_day, racing_day, sketch, small_day }
 import ./wind { Wind }
 
 const fireballs = 121
@@ -145,4 +145,17 @@ test "a resail is refused if its start can't be added, though the race can still
   )
   expect preview(day, end_of(day, lasers, :resailed, now), sharp(now)) == :refused(refusal)
   expect ended(day, lasers, :abandoned, now, now) succeeds
+}
+
+test "a fleet that's racing is shortened until its leaders begin their last lap" {
+  // The leading Skiff takes ten minutes a lap.
+  expect sketch(small_day().after(:shorten(11), sharp(799)).order) == "1: S2 L2+T1 O1 | 2: L4 | 3:"
+  expect small_day().after(:shorten(11), sharp(800)) fails Refusal.too_late_to_shorten(:skiffs)
+}
+
+test "a racing fleet gets its lap back, until its leaders finish the shortened course" {
+  var day = small_day().after(:shorten(11), sharp(790))
+  expect day.restore(small_day(), 800) fails Refusal.too_late_to_lengthen(:skiffs)
+  day.restore(small_day(), 799)
+  expect day == small_day()
 }

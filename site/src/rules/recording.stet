@@ -1,9 +1,14 @@
-// Records how a fleet's race really went.
+// The changes to the record of starts that have gone: how a fleet's race really went, a lap that it
+// loses, and what Undo may take back.
 import ./clock { Minute }
 import ./fleets { Fleet }
-import ./outline { Entry, Gone, Sailing }
+import ./outline { Entry, Gone, Laps, Race, Sailing }
+import ./promises/changes { can_shorten, is_shortened }
 import ./promises/ends { can_end, can_extend, is_ended, is_extended }
+import ./promises/record { changes_laps_in_time, gains_no_lap, had_rests }
+import ./promises/soundness { entries_in_race, uses_in_start }
 import ./refusal { Refusal }
+import ./sailing { Passage }
 import ./timetable { finish_after }
 import ./wind { Winds }
 
@@ -69,7 +74,68 @@ fn refuse_if_started_again(gone: [Gone], turn: Size, fleet: Fleet) {
   }
 }
 
-pub fn refuse_if_ended(entry: Entry) {
+fn refuse_if_ended(entry: Entry) {
   if entry.outcome is some(:finished(at)) { fail Refusal.has_finished(entry.fleet, at) }
   if entry.outcome is some(:abandoned(at)) { fail Refusal.was_abandoned(entry.fleet, at) }
+}
+
+// A fleet that's racing can lose its last lap, until its leaders have begun that.
+pub fn shorten(edit gone: List<Gone>, id: Int, winds: Winds, now: Minute) {
+  claim succeeds == can_shorten(old gone, id, now, winds)
+  claim every race: Race, fleet: Fleet {
+    entries_in_race(fleet, race, gone) == entries_in_race(fleet, race, old gone)
+  }
+
+  claim if succeeds { is_shortened(old gone, gone, id) }
+  claim every other: Int {
+    gone.sum(it => uses_in_start(it.start, other))
+      == old gone.sum(it => uses_in_start(it.start, other))
+  }
+
+  claim if had_rests(old gone, winds) { had_rests(gone, winds) }
+  claim gains_no_lap(old gone, gone), changes_laps_in_time(old gone, gone, now, winds)
+
+  (turn, at) = find_gone(gone, id) else fail Refusal.missing
+  gun = gone[turn].gun
+  edit entry = gone[turn].start.entries[at]
+
+  refuse_if_ended(entry)
+  laps = Laps.of(entry.laps - 1) else fail Refusal.only_lap(entry.fleet)
+  if have_leaders_sailed(Passage { fleet: entry.fleet, gun }, laps, now, winds) {
+    fail Refusal.too_late_to_shorten(entry.fleet)
+  }
+
+  entry.laps = laps
+}
+
+fn have_leaders_sailed(passage: Passage, laps: Laps, now: Minute, winds: Winds) -> Bool {
+  passage.lap_end(:leaders, laps, winds) <= now
+}
+
+// Undo never crosses a gun, and a fleet that's racing gets a lap back only while it could still
+// lose one.
+pub fn refuse_rewriting(gone: [Gone], wanted: [Gone], now: Minute, winds: Winds) {
+  claim succeeds == (wanted.size == gone.size and changes_laps_in_time(gone, wanted, now, winds))
+
+  if wanted.size != gone.size { fail Refusal.gun_since }
+  for turn, fired in gone { refuse_rewriting_start(fired, wanted[turn], now, winds) }
+}
+
+fn refuse_rewriting_start(fired: Gone, wanted: Gone, now: Minute, winds: Winds) {
+  if (fired.race, fired.gun, fired.start.id) != (wanted.race, wanted.gun, wanted.start.id) {
+    fail Refusal.gun_since
+  }
+
+  if fired.start.entries.size != wanted.start.entries.size { fail Refusal.gun_since }
+
+  for at, entry in fired.start.entries {
+    other = wanted.start.entries[at]
+    if (entry.id, entry.fleet) != (other.id, other.fleet) { fail Refusal.gun_since }
+
+    passage = Passage { fleet: entry.fleet, gun: fired.gun }
+    if entry.laps != other.laps
+        and have_leaders_sailed(passage, min(entry.laps, other.laps), now, winds) {
+      fail Refusal.too_late_to_lengthen(entry.fleet)
+    }
+  }
 }
