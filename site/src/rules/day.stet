@@ -1,4 +1,5 @@
 // An afternoon's racing. Other files can only read a Day, so every change comes through here.
+// safeguards.stet says which changes then hold the next gun, and which of them midnight limits.
 import json { Json }
 import ./amending { Amendment, add_fleet, amend }
 import ./clock { Instant, Minute, Soon, is_too_soon, last_minute }
@@ -25,6 +26,8 @@ import ./timetable {
   Rest, Slot, gone_slots, interval_minutes, is_well_timed, resting_fleet, schedule, usual_rest,
 }
 import ./wind { Wind, Winds }
+
+part safeguards
 
 // No waiting start goes before `hold`, which is how a postponement is remembered.
 // A saved day that breaks one of these claims can't be read.
@@ -137,80 +140,27 @@ pub fn Day.after(self, change: Change, now: Instant) -> Day {
   // The change is made to a copy, so that a refusal partway through disturbs nothing.
   var draft = copy self
   match change {
-    :move(move) => rearrange(edit draft.order, move)
-    :amend(amendment) => amend(edit draft.order, amendment)
+    :move(move) => {
+      rearrange(edit draft.order, move)
+      draft.order.refuse_repeated_fleet()
+    }
+    :amend(amendment) => {
+      amend(edit draft.order, amendment)
+      draft.order.refuse_repeated_fleet()
+    }
     :set_wind(wind) => draft.set_wind(wind, now)
-    :set_rest(rest) => draft.set_rest(rest, now)
+    :set_rest(rest) => draft.set_rest(rest)
     :postpone => draft.postpone(now)
     :bring_forward => draft.bring_forward(now)
     :shorten(entry) => shorten(edit draft.order.gone, entry, @winds, now.minute)
     :mark_gone(asked, gun) => draft.mark_gone(asked, gun, now)
-    :mark_ended(asked, :resailed, minute) => draft.resail(asked, minute, now)
+    :mark_ended(asked, :resailed, minute) => return @after_resail(asked, minute, now)
     :mark_ended(asked, ending, minute) => draft.mark_ended(asked, ending, minute, now)
     :still_racing(entry) => record_still_racing(edit draft.order.gone, entry, @winds, now.minute)
   }
 
-  if change is :move(_) | :amend(_) { draft.order.refuse_repeated_fleet() }
-  if change is not :mark_gone(_, _) | :mark_ended(_, _, _) | :set_rest(_) {
-    draft.allow_for_warning(self, now)
-  }
-
-  if change is :amend(_) | :postpone { draft.refuse_overrun(@last_gun()) }
-  if adds_or_delays(change) { draft.refuse_newly_late_start(self) }
-
+  draft.safeguard(kind_of(change, self), self, now)
   draft
-}
-
-// A change never gives a fleet less than five minutes' warning, unless it already had less.
-fn Day.allow_for_warning(edit self, before: Day, now: Instant) {
-  claim if succeeds { gives_warning(before, self, now) }
-  claim if fails {
-    fails Refusal.past_midnight and is_too_soon(last_minute, now)
-  }
-
-  claim if next_start(old self)?.entries == next_start(before)?.entries { succeeds }
-  claim @order == old @order, @winds == old @winds, @rest == old @rest
-  claim old @hold <= @hold <= max(old @hold, warning_end(now))
-  claim every minute: Int {
-    is_due(self, minute) == (is_due(old self, minute) and minute >= @hold)
-  }
-
-  var soonest = now.soonest_gun()
-  if @next_slot() is some(next) {
-    if before.next_slot() is some(was)
-        and next.start.entries.all(entry => was.start.entries.any(it => it.fleet == entry.fleet)) {
-      soonest = min(soonest, was.gun)
-    } else if soonest > last_minute {
-      fail Refusal.past_midnight
-    }
-  }
-
-  @hold = max(@hold, min(soonest, last_minute))
-}
-
-fn Day.last_gun(self) -> Int { @slots().last()?.gun else 0 }
-
-fn Day.refuse_overrun(self, last_gun_before: Int) {
-  claim if fails { ends_after_midnight(self) }
-
-  if @last_gun() > max(last_gun_before, last_minute) { fail Refusal.past_midnight }
-}
-
-fn adds_or_delays(change: Change) -> Bool {
-  change is :amend(:add_fleet(_, _) | :add_race | :add_lap(_) | :widen_gap(_)) | :postpone
-}
-
-// A start can be added after midnight, or carried across it, though the last gun doesn't move.
-fn Day.refuse_newly_late_start(self, before: Day) {
-  claim if succeeds { has_no_newly_late_start(before, self) } else { ends_after_midnight(self) }
-
-  earlier = before.slots()
-  for slot in @slots() {
-    if slot.gun <= last_minute { continue }
-    if not earlier.any(was => was.start.id == slot.start.id and was.gun > last_minute) {
-      fail Refusal.past_midnight
-    }
-  }
 }
 
 // A lull from before the last gun could take away a rest that a fleet has already had.
@@ -222,23 +172,29 @@ fn Day.set_wind(edit self, wind: Wind, now: Instant) {
   proof a_new_wind_keeps_rests(@order.gone, old @winds, @winds, wind, from)
 }
 
-fn Day.set_rest(edit self, rest: Rest, now: Instant) {
-  claim is_changed(:set_rest(rest), old self, self, now)
-  claim is_retimed(:set_rest(rest), old self, self, now)
-  claim cuts_no_warning(old self, self, now)
+fn Day.set_rest(edit self, rest: Rest) {
+  claim identical(self, Day { ..old self, rest })
+  claim every minute: Int {
+    if rest >= old @rest and is_due(self, minute) { is_due(old self, minute) }
+  }
 
-  if rest < @rest { @hold_next_gun(now) }
   @rest = rest
-}
-
-// Holds the next gun until its present time or five minutes from now, whichever comes first, and
-// past midnight if need be.
-fn Day.hold_next_gun(edit self, now: Instant) {
-  if @next_slot() is some(next) { @hold = max(@hold, min(next.gun, now.soonest_gun())) }
 }
 
 // A start that's overdue is postponed from now, since its own time is no use to anyone.
 fn Day.postpone(edit self, now: Instant) {
+  claim if succeeds {
+    can_change(:postpone, old self, now)
+  } else {
+    may_refuse(:postpone, old self, now)
+  }
+
+  claim if succeeds {
+    is_retimed(:postpone, old self, self, now) and @hold >= warning_end(now)
+  }
+
+  claim @order == old @order, @winds == old @winds, @rest == old @rest
+
   next = @next_slot() else fail Refusal.nothing_waiting
   wanted = max(next.gun + interval_minutes, now.soonest_gun())
   @hold = Minute.of(wanted) else fail Refusal.past_midnight
@@ -307,53 +263,53 @@ fn Day.mark_gone(edit self, asked: Slot, gun: Int, now: Instant) {
   proof a_due_gun_keeps_rests(old @order.gone, @order.gone, @hold, @winds, @rest)
 }
 
-// An end is a fact, so midnight can't refuse it. The next gun is held past midnight if need be.
 fn Day.mark_ended(edit self, asked: Sailing, ending: Ending, minute: Int, now: Instant) {
   claim succeeds == can_end(old @order.gone, asked, ending, minute, now.minute)
   claim if succeeds {
     is_ended(old @order.gone, @order.gone, asked.entry.id, ending, minute)
   }
 
-  claim if succeeds { cuts_no_warning(old self, self, now) }
-  claim @order.races == old @order.races, @winds == old @winds, @rest == old @rest
-  claim old @hold <= @hold <= max(old @hold, warning_end(now))
+  claim @order.races == old @order.races, @hold == old @hold
+  claim @winds == old @winds, @rest == old @rest
 
-  // The next gun is held until its old time or five minutes from now, whichever comes first.
-  claim every due: Int {
-    if is_due(old self, due) {
-      due >= @hold
-    } else {
-      next_start(self) is none or due < @hold or not is_too_soon(due, now)
-    }
-  }
-
-  @hold_next_gun(now)
   record_end(edit @order.gone, asked, ending, minute, now.minute)
 }
 
-// Abandons the sailing, and adds its fleet again as "Add a fleet…" would, with the laps that it
-// had.
-fn Day.resail(edit self, asked: Sailing, minute: Int, now: Instant) {
+// A resail is two changes. It abandons the sailing, and then adds its fleet again as "Add a fleet…"
+// would, with the laps that it had. So midnight judges the new start against the abandoned day.
+fn Day.after_resail(self, asked: Sailing, minute: Int, now: Instant) -> Day {
   spec change = Change.mark_ended(asked, :resailed, minute)
-  claim if succeeds { can_change(change, old self, now) } else { may_refuse(change, old self, now) }
-  claim if succeeds { is_changed(change, old self, self, now) }
-  claim if succeeds { is_retimed(change, old self, self, now) }
-  claim if succeeds { cuts_no_warning(old self, self, now) }
-  claim if succeeds { keeps_to_midnight(change, old self, self, now) }
+  claim if succeeds { can_change(change, self, now) } else { may_refuse(change, self, now) }
+  claim if succeeds { is_changed(change, self, result, now) }
+  claim if succeeds { is_retimed(change, self, result, now) }
+  claim if succeeds { cuts_no_warning(self, result, now) }
+  claim if succeeds { keeps_to_midnight(change, self, result, now) }
 
-  @mark_ended(asked, :abandoned, minute, now)
-  proof abandoning_frees_a_place(old @order, @order.gone, asked, minute, now.minute)
-  abandoned = copy self
-  add_fleet(edit @order, asked.race, asked.entry.fleet, asked.entry.laps)
-  @allow_for_warning(abandoned, now)
-  prove is_changed(change, old self, self, now), is_retimed(change, old self, self, now)
-  prove next_start(abandoned) == next_start(old self)
-  prove every due: Int {
-    if is_due(self, due) { due >= abandoned.hold }
+  var abandoned = copy self
+  abandoned.mark_ended(asked, :abandoned, minute, now)
+  abandoned.safeguard(:release, self, now)
+  proof abandoning_frees_a_place(@order, abandoned.order.gone, asked, minute, now.minute)
+  prove next_start(abandoned) == next_start(self)
+  spec abandonment = Change.mark_ended(asked, :abandoned, minute)
+  prove is_changed(abandonment, self, abandoned, now), is_retimed(abandonment, self, abandoned, now)
+
+  var draft = copy abandoned
+  add_fleet(edit draft.order, asked.race, asked.entry.fleet, asked.entry.laps)
+
+  // However long the next gun is then held, this is a resail, which midnight may refuse.
+  prove every held: Day {
+    if (held.order, held.winds, held.rest) == (draft.order, @winds, @rest)
+        and abandoned.hold <= held.hold <= max(abandoned.hold, warning_end(now)) {
+      is_changed(change, self, held, now) and is_retimed(change, self, held, now)
+    }
   }
 
-  @refuse_overrun(abandoned.last_gun())
-  @refuse_newly_late_start(abandoned)
+  draft.safeguard(:lengthening, abandoned, now)
+  prove every due: Int {
+    if is_due(draft, due) { due >= abandoned.hold }
+  }
+
+  draft
 }
 
 // Goes back to an earlier version of the day, for Undo, if the record allows that.
@@ -381,12 +337,6 @@ pub fn Day.restore_late(edit self, earlier: Day, now: Instant) {
 
   var draft = copy self
   draft.restore(earlier, now.minute)
-  draft.allow_for_warning(self, now)
-
-  // A hold ends at midnight, so it can't always keep back a gun that was planned for after that.
-  if draft.next_slot() is some(next) and @next_slot() is some(was) {
-    if next.gun < min(was.gun, now.soonest_gun()) { fail Refusal.past_midnight }
-  }
-
+  draft.safeguard(:late_undo, self, now)
   self = draft
 }

@@ -39,28 +39,6 @@ test "a lull lengthens the wait for a rest, and leaves an overdue gun alone" {
   expect guns(small_day().after(:set_wind(:light), sharp(787)))[1] == 785
 }
 
-test "a fleet that's moved up to the next gun gets five minutes' warning" {
-  expect guns(small_day().after(:move(:start(30, :earlier)), sharp(783)))[1] == 788
-  expect guns(small_day().after(:move(:fleet(22, :later)), sharp(783)))[1] == 785
-}
-
-test "a fleet isn't moved up if midnight would cut its warning short" {
-  late = Day(small_order(), 1435, :medium)
-  expect guns(late.after(:move(:start(30, :earlier)), sharp(1434)))[1] == 1439
-  expect late.after(:move(:start(30, :earlier)), sharp(1435)) fails Refusal.past_midnight
-}
-
-test "a move or a postponement is refused if midnight leaves it one second short" {
-  late = Day(small_order(), 1430, :medium)
-  (now, just_after) = (sharp(1434), Instant { minute: 1434, second: 1 })
-  expect guns(late.after(:move(:start(30, :earlier)), now))[1] == 1439
-  expect late.after(:move(:start(30, :earlier)), just_after) fails Refusal.past_midnight
-
-  last = late.after(:amend(:remove_race(2)), now).after(:amend(:remove_start(30)), now)
-  expect guns(last.after(:postpone, now)) == [780, 1439]
-  expect last.after(:postpone, just_after) fails Refusal.past_midnight
-}
-
 test "only the next start can go, once, and not before its time" {
   day = small_day()
   expect day.after(gone_at(30, 790), sharp(790)) fails Refusal.not_next
@@ -80,15 +58,6 @@ test "a fleet sails a race once, counting the starts that have gone" {
   )
 }
 
-test "nothing is added or postponed past midnight, but the wind can always change" {
-  late = Day(small_order(), 1395, :medium)
-  expect late.after(
-    each(Change.postpone, Change.amend(:add_race)),
-    sharp(780),
-  ) fails Refusal.past_midnight
-  expect guns(late.after(:set_wind(:light), sharp(780))) == [780, 1395, 1400, 1450]
-}
-
 test "an earlier version is restored, unless a gun has gone since" {
   var day = small_day().after(:postpone, sharp(780))
   day.restore(small_day(), 780)
@@ -101,25 +70,6 @@ test "an earlier version is restored, unless a gun has gone since" {
 test "Undo can't record a gun that hasn't been fired" {
   var day = small_day()
   expect day.restore(small_day().after(gone_at(20, 785), sharp(785)), 785) fails Refusal.gun_since
-}
-
-test "a late Undo is refused if midnight would cut a fleet's warning short" {
-  late = Day(small_order(), 1430, :medium)
-  var day = late.after(:move(:start(30, :earlier)), sharp(1420))
-  expect day.restore_late(late, sharp(1435)) fails Refusal.past_midnight
-  day.restore_late(late, sharp(1434))
-  expect guns(day)[1] == 1439
-}
-
-test "a late Undo doesn't pull a gun from after midnight to less than five minutes off" {
-  // The Skiffs went at 23:50, and the next start waits ten minutes extra, until 00:05.
-  var order = small_order()
-  order.gone[0].gun = 1430
-  earlier = Day(order, 1430, :medium)
-  order.races[0].starts[0].gap = 10
-  var day = Day(order, 1430, :medium)
-  expect guns(day)[1] == 1445
-  expect day.restore_late(earlier, sharp(1437)) fails Refusal.past_midnight
 }
 
 // Reads the small day back, after these edits to its saved text.
