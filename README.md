@@ -171,7 +171,7 @@ These limits apply to all of the proofs below:
   alters that race, time or fleets. No change gives those fleets a lap, and Undo gives one back only
   while the leaders have yet to finish.
 - Only tested: the question answers only on a yes, and with the time that it shows.
-- The compiler checks that only New and `desk.save` write the save. That `desk.save` does nothing
+- The compiler checks that only New and `saving.save` write the save. That `saving.save` does nothing
   but call the proved rules is only tested.
 
 **A finish or an abandonment stays at the time that she said yes to** (promises/ends.stet, app.stet)
@@ -290,13 +290,14 @@ models, suggestions with the buttons, and a tab that missed a save with one that
 
 ## Stet's parts
 
-The page uses the starter's look, icons, the dialog widget, extra/tree_view for the outline,
-extra/data_table for the speeds, and extra/undo. It leaves out these:
+The page uses the starter's look, icons, the dialog widget, extra/tree_view for the outline and
+extra/data_table for the speeds. It leaves out these:
 
 - extra/sortable and tree_view's `movable`, since the brief asks for buttons, and wet fingers drag
   badly. extra/panes and extra/zoomable need dragging too, and the whole course fits on the screen.
 - `dialog.confirm` for Gone, Finished and Abandon, since it has no room for the buttons that set the
   time. Each of those questions is a `dialog.AlertDialog`.
+- extra/undo, since Undo has to look at its last step before it takes that back, and has no Redo.
 - Toasts, since a refusal should stay beside the buttons until it's been read.
 - The storage slot's own notice of a failed save, since it covers buttons and can be dismissed.
 - Menus and tooltips, since each choice needs a big row with its effect in plain sight.

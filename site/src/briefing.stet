@@ -1,7 +1,7 @@
 // What the times rest on: the fleets' speeds, the course and the club's intervals.
 import fields
 import extra/data_table
-import ./desk
+import ./desk/desk
 import ./panel { Panel }
 import ./rules/fleets { Fleet }
 import ./rules/sailing { Passage }

@@ -1,5 +1,5 @@
 // A menu of moves, each with what it would do, or why it can't be made.
-import ./desk
+import ./desk/desk
 import ./effect { Effect }
 import ./menus { Choice, Menu }
 import ./panel { Panel }

@@ -3,7 +3,10 @@ import icons { Icon }
 import widgets/dialog
 import ./chooser { Chooser }
 import ./controls { Button, Control, controls_for }
-import ./desk
+import ./desk/desk
+import ./desk/report
+import ./desk/selection
+import ./desk/undo
 import ./effect { Effect }
 import ./end_question { ask_when_ended }
 import ./lines { path_to }
@@ -14,11 +17,11 @@ import ./rules/recording { Ending }
 action undo_or_ask() {
   skip if running
 
-  shift = desk.undo_last() else return
+  shift = undo.take_back() else return
   question = "Undo the {shift.wind.label} wind?"
   detail = "It has blown since {time_text(shift.at)}. Times will be reckoned as if it never had."
   if await dialog.confirm(question, detail: detail, accept: "Yes, undo", decline: "Keep it") {
-    _ = desk.undo_last(has_yes: true)
+    _ = undo.take_back(has_yes: true)
   }
 }
 
@@ -31,23 +34,23 @@ action ask_to_mark_ended(entry: Int, ending: Ending) {
 }
 
 pub view Dock() {
-  live path = if desk.selected is some(branch) { path_to(branch, desk.lines) } else { none }
+  live path = if selection.branch is some(branch) { path_to(branch, desk.lines) } else { none }
 
   <section class="dock" aria-label="Move buttons">
     <div class="report">
-      <p role="status" class.refused={desk.notice is some(:refused(_))}>
-        match desk.notice {
+      <p role="status" class.refused={report.latest is some(:refused(_))}>
+        match report.latest {
           some(:done(text)) => "{text}"
           some(:refused(refusal)) => { <b>"Not changed. "</b> {refusal.reason()} }
           none => <b>{@path else "Keep the fleets apart at the marks."}</b>
         }
       </p>
-      <button disabled={not desk.can_undo} on.click={undo_or_ask()}>
+      <button disabled={not undo.is_offered} on.click={undo_or_ask()}>
         <Icon name={icons.undo_2}/>"Undo"
       </button>
     </div>
     <div class="controls">
-      if desk.selected is some(branch) and @path is not none {
+      if selection.branch is some(branch) and @path is not none {
         for control in controls_for(branch, desk.day) { <MoveButton control={control}/> }
       } else if desk.lines.is_empty() {
         <MoveButton control={Control { button: :add_race, press: :make(:amend(:add_race)) }}/>

@@ -1,5 +1,5 @@
 // Says what a change would do to the warnings, before it's made.
-import ./desk
+import ./desk/desk
 import ./rules/advice { Preview }
 
 pub view Effect(preview: Preview) {

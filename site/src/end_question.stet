@@ -1,6 +1,6 @@
 // The question that Finished and Abandon ask.
 import widgets/dialog
-import ./desk
+import ./desk/desk
 import ./rules/clock { time_text }
 import ./rules/recording { Ending, earliest_end }
 import ./rules/outline { Sailing }

@@ -1,6 +1,6 @@
 // Gone's question. It's a dialog of its own, since `dialog.confirm` has no room to set a time.
 import widgets/dialog
-import ./desk
+import ./desk/desk
 import ./phrases { fleets_text }
 import ./rules/clock { time_text }
 import ./rules/timetable { Slot }

@@ -2,7 +2,7 @@
 import icons { Icon }
 import ./briefing { Briefing }
 import ./chooser { Chooser }
-import ./desk
+import ./desk/desk
 import ./new_afternoon { NewAfternoon }
 import ./rules/clock { time_text }
 import ./rules/wind { Wind }
@@ -31,7 +31,7 @@ pub view Masthead() {
         <button
           aria-label="{wind.label} wind"
           aria-pressed={desk.wind == wind}
-          on.click={desk.choose_wind(wind)}
+          on.click={desk.make(:set_wind(wind))}
         >
           {wind.label} <small>{wind.knots}</small>
         </button>

@@ -1,6 +1,7 @@
 // The form that begins an afternoon afresh.
 import time
-import ./desk
+import ./desk/desk
+import ./desk/device_clock
 import ./panel { Panel }
 import ./rules/clock { Minute, time_text }
 
@@ -15,7 +16,7 @@ pub view NewAfternoon(on.close) {
     none
   }
 
-  live has_passed = @is_real and @first_gun is some(gun) and gun < desk.device.minute
+  live has_passed = @is_real and @first_gun is some(gun) and gun < device_clock.time.minute
 
   fn begin() {
     gun = @first_gun else return
@@ -36,7 +37,7 @@ pub view NewAfternoon(on.close) {
       </label>
       if @has_passed {
         <p role="alert">
-          "It's already {time_text(desk.device.minute)}, so choose a later first gun."
+          "It's already {time_text(device_clock.time.minute)}, so choose a later first gun."
         </p>
       }
       <p>

@@ -1,6 +1,6 @@
 // The next start, to postpone or to mark as gone.
 import icons { Icon }
-import ./desk
+import ./desk/desk
 import ./gun_question { ask_when_gone }
 import ./phrases { fleets_text }
 import ./rules/clock { length_text, time_text }

@@ -2,7 +2,8 @@
 import icons { Icon }
 import extra/tree_view
 import extra/viewers/trees
-import ./desk
+import ./desk/desk
+import ./desk/selection
 import ./lines { Line, branches_within }
 import ./rules/clock { time_text }
 import ./rules/fleets { Fleet }
@@ -17,12 +18,12 @@ pub view RunningOrder() {
   live outline = trees.from_records(desk.lines, item_of, line => line.parent?.id())
   live tree = tree_view.tree(
     @outline,
-    selected: desk.selected?.id(),
+    selected: selection.branch?.id(),
     selects_branches: true,
-    on.select: desk.select(@by_id.get(value)?.branch),
+    on.select: selection.select(@by_id.get(value)?.branch),
   )
 
-  live position = if desk.selected is some(branch) {
+  live position = if selection.branch is some(branch) {
     trees.find(@outline, branch.id())
   } else {
     none

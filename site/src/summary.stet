@@ -1,7 +1,7 @@
 // How the afternoon stands, and a way to ask for help with it.
 import icons { Icon }
 import ./chooser { Chooser }
-import ./desk
+import ./desk/desk
 import ./panel { Panel }
 import ./rules/clock { time_text }
 import ./water/water { Water }

@@ -1,6 +1,6 @@
 // Big buttons that set a question's time, a minute a press, from `earliest` up to now.
 import icons { Icon }
-import ./desk
+import ./desk/desk
 import ./rules/clock { time_text }
 
 pub view TimeSetter(label: Str, minute: Int, earliest: Int, on.set: Int) {

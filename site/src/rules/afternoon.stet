@@ -3,6 +3,7 @@ import ./amending { usual_laps }
 import ./clock { sharp }
 import ./day { Day }
 import ./fleets { Fleet }
+import ./logbook { Logbook }
 import ./order { Order }
 import ./outline { Entry, Race, Start }
 import ./promises/keeping { all_starts, is_kept, is_placed, newcomers }
@@ -11,7 +12,7 @@ import ./promises/soundness {
   uses_in_starts,
 }
 
-pub const usual_first_gun = 13 * 60
+const usual_first_gun = 13 * 60
 
 pub fn usual_order() -> Order {
   claim result.gone.is_empty()
@@ -52,6 +53,8 @@ pub fn sample_day() -> Day {
     panic("the first start is due")
   }
 }
+
+pub fn sample_logbook() -> Logbook { Logbook(sample_day(), :practice(usual_first_gun)) }
 
 // The same races, with every start waiting again, and each fleet only at its first place in each.
 pub fn rewound(order: Order) -> Order {

@@ -1,5 +1,5 @@
 // The course from above, with each fleet where it's expected to be.
-import ../desk
+import ../desk/desk
 import ../rules/course { Mark }
 import ../rules/fleets { Fleet }
 import ./positions { boat_at, boats_of, lap_points }

@@ -1,5 +1,5 @@
 // The whole afternoon, with a lane for each fleet and a tie between two lanes at each meeting.
-import ../desk
+import ../desk/desk
 import ../rules/clock { time_text }
 import ../rules/fleets { Fleet }
 import ../rules/meetings { Meeting }

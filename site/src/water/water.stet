@@ -1,6 +1,7 @@
 // A look at the water at any time in the afternoon.
 import icons { Icon }
-import ../desk
+import ../desk/desk
+import ../desk/selection
 import ../rules/clock { time_text }
 import ../rules/fleets { Fleet }
 import ../rules/meetings { Meeting }
@@ -23,7 +24,7 @@ pub view Water() {
   var is_playing = false
 
   live meetings = desk.all_meetings.sorted_by(it => it.second())
-  live of_selected = match desk.selected {
+  live of_selected = match selection.branch {
     some(:fleet(entry)) => desk.warnings.first_where(it => it.involves(entry))?.first
     else => none
   }
@@ -48,7 +49,7 @@ pub view Water() {
   }
 
   task follow_the_outline {
-    restart on desk.selected, desk.day
+    restart on selection.branch, desk.day
 
     @asked = none
     @is_playing = false

@@ -1,6 +1,6 @@
 // What Undo takes back, and when it asks, holds a gun or is refused.
 import test_tabs { css, open_tab }
-import ./helpers {
+import ../helpers {
   choose, finish, fire_guns, line, lit_wind, next_gun, outline, press, put_clock_on, racing_tab,
   status,
 }

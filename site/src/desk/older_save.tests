@@ -1,6 +1,6 @@
 // Afternoons that an older build saved.
 import test_tabs { BrowserTab, open_blank_tab, open_tab }
-import ./helpers { fire_guns, line, next_gun }
+import ../helpers { fire_guns, line, next_gun }
 
 with test_tabs
 

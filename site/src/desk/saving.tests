@@ -1,6 +1,6 @@
 // Saves that another tab has overtaken, that fail, or that can't be read.
 import test_tabs { BrowserTab, css, open_tab, role }
-import ./helpers { choose, fire_guns, line, next_gun, outline, press }
+import ../helpers { choose, fire_guns, line, next_gun, outline, press }
 
 with test_tabs
 
