@@ -21,13 +21,13 @@ table Verb | offer: Str | report: Str {
 
 // Here and below, `slots` is the timetable from before the change.
 pub fn offer_text(change: Change, slots: [Slot]) -> Text {
-  (verb, rest) = phrase(change, slots)
-  "{verb.offer} {rest}"
+  (verb, object) = phrase(change, slots)
+  "{verb.offer} {object}"
 }
 
 pub fn report_text(change: Change, slots: [Slot]) -> Text {
-  (verb, rest) = phrase(change, slots)
-  "{verb.report} {rest}."
+  (verb, object) = phrase(change, slots)
+  "{verb.report} {object}."
 }
 
 // Undo went back to `earlier`, and left `day`, whose next gun it may have held.

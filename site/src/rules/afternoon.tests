@@ -225,7 +225,7 @@ fn five_minutes_on(now: Instant) -> Int {
   now.minute + if now.second == 0 { 5 } else { 6 }
 }
 
-fn expect_held(before: Day, earlier: Day, after: Day, warned: Int) {
+fn expect_held(before: Day, earlier: Day, after: Day, soonest: Int) {
   expect after.order == earlier.order
     and after.winds == earlier.winds
     and after.rest == earlier.rest
@@ -233,10 +233,10 @@ fn expect_held(before: Day, earlier: Day, after: Day, warned: Int) {
   wanted = earlier.next_slot() else return
   var gun = wanted.gun
   for fleet in wanted.start.fleets() {
-    if before.next_slot() is some(was) and was.start.fleets().has(fleet) and was.gun < warned {
+    if before.next_slot() is some(was) and was.start.fleets().has(fleet) and was.gun < soonest {
       gun = max(gun, was.gun)
     } else {
-      gun = max(gun, warned)
+      gun = max(gun, soonest)
     }
   }
 

@@ -2,7 +2,9 @@
 
 pub const last_minute = 24 * 60 - 1
 
-const warning_minutes = 5
+// A fleet is owed this much notice of its gun. The page's words call that a warning, as sailors do,
+// but in the code a warning is always about a meeting.
+const notice_minutes = 5
 
 // Minutes since midnight.
 pub type Minute = Int where 0 <= it <= last_minute
@@ -22,11 +24,11 @@ pub spec fn is_too_soon(gun: Int, now: Instant) -> Bool {
 // Five full minutes from now, which may be just after midnight, or any minute before that.
 pub type Soon = Int where 0 <= it <= last_minute + 6
 
-// The soonest gun that a fleet can be warned of now.
+// The soonest gun that a fleet can be given notice of now.
 pub fn Instant.soonest_gun(self) -> Soon {
   claim every gun: Int { is_too_soon(gun, self) == (gun < result) }
 
-  @minute + warning_minutes + Int(@second > 0)
+  @minute + notice_minutes + Int(@second > 0)
 }
 
 // An expected finish can fall after midnight, so this takes any count of minutes.

@@ -7,9 +7,9 @@ import ./ids { repeats_an_id }
 import ./order { Order }
 import ./outline { Gone, Sailing }
 import ./promises/changes {
-  can_change, ends_after_midnight, gives_warning, is_changed, is_fired, is_retimed,
-  is_held_for_warning, is_timetable, is_wait_in_the_way, cuts_no_warning, may_refuse, corrected_by,
-  has_no_newly_late_start, keeps_to_midnight, waiting_less_keeps_ready, warning_end,
+  can_change, ends_after_midnight, gives_notice, is_changed, is_fired, is_retimed,
+  is_held_for_notice, is_timetable, is_wait_in_the_way, cuts_no_notice, may_refuse, corrected_by,
+  has_no_newly_late_start, keeps_to_midnight, waiting_less_keeps_ready, notice_end,
 }
 import ./promises/ends { abandoning_frees_a_place, can_end, is_ended, keeps_ends }
 import ./promises/next {
@@ -99,19 +99,19 @@ pub fn Day.apply(edit self, change: Change, now: Instant) {
   claim if succeeds { can_change(change, old self, now) } else { may_refuse(change, old self, now) }
   claim if succeeds { is_changed(change, old self, self, now) }
   claim if succeeds { is_retimed(change, old self, self, now) }
-  claim if succeeds and change is not :mark_gone(_, _) { gives_warning(old self, self, now) }
+  claim if succeeds and change is not :mark_gone(_, _) { gives_notice(old self, self, now) }
   claim if succeeds { keeps_to_midnight(change, old self, self, now) }
   claim keeps_gone(old @order.gone, @order.gone)
   claim gains_no_lap(old @order.gone, @order.gone)
   claim changes_laps_in_time(old @order.gone, @order.gone, now.minute, old @winds)
   claim if succeeds and change is :move(move) { carries_everything(move, old @order, @order) }
 
-  // Only her own correction alters a recorded end, and recording one cuts no fleet's warning short.
+  // Only her own correction alters a recorded end, and recording one cuts no fleet's notice short.
   claim keeps_ends(old @order.gone, @order.gone, corrected_by(change))
-  claim if succeeds and change is :mark_ended(_, _, _) { cuts_no_warning(old self, self, now) }
+  claim if succeeds and change is :mark_ended(_, _, _) { cuts_no_notice(old self, self, now) }
 
-  // A rest can be chosen at any time, and it cuts no fleet's warning short either.
-  claim if change is :set_rest(_) { succeeds and cuts_no_warning(old self, self, now) }
+  // A rest can be chosen at any time, and it cuts no fleet's notice short either.
+  claim if change is :set_rest(_) { succeeds and cuts_no_notice(old self, self, now) }
 
   self = @after(change, now)
 }
@@ -121,7 +121,7 @@ pub fn Day.after(self, change: Change, now: Instant) -> Day {
   claim if succeeds { can_change(change, self, now) } else { may_refuse(change, self, now) }
   claim if succeeds { is_changed(change, self, result, now) }
   claim if succeeds { is_retimed(change, self, result, now) }
-  claim if succeeds and change is not :mark_gone(_, _) { gives_warning(self, result, now) }
+  claim if succeeds and change is not :mark_gone(_, _) { gives_notice(self, result, now) }
   claim if succeeds { keeps_to_midnight(change, self, result, now) }
   claim if succeeds { keeps_gone(@order.gone, result.order.gone) }
   claim if succeeds { gains_no_lap(@order.gone, result.order.gone) }
@@ -134,8 +134,8 @@ pub fn Day.after(self, change: Change, now: Instant) -> Day {
     keeps_ends(@order.gone, result.order.gone, corrected_by(change))
   }
 
-  claim if succeeds and change is :mark_ended(_, _, _) { cuts_no_warning(self, result, now) }
-  claim if change is :set_rest(_) { succeeds and cuts_no_warning(self, result, now) }
+  claim if succeeds and change is :mark_ended(_, _, _) { cuts_no_notice(self, result, now) }
+  claim if change is :set_rest(_) { succeeds and cuts_no_notice(self, result, now) }
 
   // The change is made to a copy, so that a refusal partway through disturbs nothing.
   var draft = copy self
@@ -190,7 +190,7 @@ fn Day.postpone(edit self, now: Instant) {
   }
 
   claim if succeeds {
-    is_retimed(:postpone, old self, self, now) and @hold >= warning_end(now)
+    is_retimed(:postpone, old self, self, now) and @hold >= notice_end(now)
   }
 
   claim @order == old @order, @winds == old @winds, @rest == old @rest
@@ -204,18 +204,18 @@ fn Day.bring_forward(edit self, now: Instant) {
   claim succeeds == can_change(:bring_forward, old self, now)
   claim if succeeds { is_changed(:bring_forward, old self, self, now) }
   claim if succeeds { is_retimed(:bring_forward, old self, self, now) }
-  claim if succeeds { not is_due(old self, warning_end(now)) }
+  claim if succeeds { not is_due(old self, notice_end(now)) }
 
   next = @next_slot() else fail Refusal.nothing_waiting
   wanted = max(next.gun - interval_minutes, now.soonest_gun())
-  if wanted >= next.gun { fail Refusal.needs_warning }
+  if wanted >= next.gun { fail Refusal.needs_notice }
 
   proof {
     next_is_waiting(self)
     due_when_ready(self)
   }
 
-  prove is_due(self, next.gun), not is_due(self, next.gun - 1), not is_due(self, warning_end(now))
+  prove is_due(self, next.gun), not is_due(self, next.gun - 1), not is_due(self, notice_end(now))
   cuts_wait = next.start.gap > 0 and not @could_go_at(wanted)
   prove cuts_wait == is_wait_in_the_way(self, now)
   @hold = min(@hold, wanted)
@@ -229,7 +229,7 @@ fn Day.bring_forward(edit self, now: Instant) {
   prove is_due(self, next.gun - 1) == can_change(:bring_forward, old self, now)
   if @next_slot()?.gun != next.gun { return }
 
-  fleet = resting_fleet(@slots(), @order.gone.size, @winds, @rest) else fail Refusal.needs_warning
+  fleet = resting_fleet(@slots(), @order.gone.size, @winds, @rest) else fail Refusal.needs_notice
   fail Refusal.resting(fleet, next.gun)
 }
 
@@ -282,7 +282,7 @@ fn Day.after_resail(self, asked: Sailing, minute: Int, now: Instant) -> Day {
   claim if succeeds { can_change(change, self, now) } else { may_refuse(change, self, now) }
   claim if succeeds { is_changed(change, self, result, now) }
   claim if succeeds { is_retimed(change, self, result, now) }
-  claim if succeeds { cuts_no_warning(self, result, now) }
+  claim if succeeds { cuts_no_notice(self, result, now) }
   claim if succeeds { keeps_to_midnight(change, self, result, now) }
 
   var abandoned = copy self
@@ -299,7 +299,7 @@ fn Day.after_resail(self, asked: Sailing, minute: Int, now: Instant) -> Day {
   // However long the next gun is then held, this is a resail, which midnight may refuse.
   prove every held: Day {
     if (held.order, held.winds, held.rest) == (draft.order, @winds, @rest)
-        and abandoned.hold <= held.hold <= max(abandoned.hold, warning_end(now)) {
+        and abandoned.hold <= held.hold <= max(abandoned.hold, notice_end(now)) {
       is_changed(change, self, held, now) and is_retimed(change, self, held, now)
     }
   }
@@ -325,14 +325,14 @@ pub fn Day.restore(edit self, earlier: Day, now: Minute) {
   self = earlier
 }
 
-// Goes back as `restore` does, but holds the next gun if its fleets would lose their warning.
+// Goes back as `restore` does, but holds the next gun if its fleets would lose their notice.
 pub fn Day.restore_late(edit self, earlier: Day, now: Instant) {
   spec gone = old @order.gone
   spec can_restore = earlier.order.gone.size == gone.size
     and changes_laps_in_time(gone, earlier.order.gone, now.minute, old @winds)
   claim if succeeds { can_restore } else { not can_restore or is_too_soon(last_minute, now) }
-  claim if succeeds { is_held_for_warning(old self, earlier, self, now) }
-  claim if succeeds { cuts_no_warning(old self, self, now) } else { identical(self, old self) }
+  claim if succeeds { is_held_for_notice(old self, earlier, self, now) }
+  claim if succeeds { cuts_no_notice(old self, self, now) } else { identical(self, old self) }
   claim keeps_gone(gone, @order.gone)
 
   var draft = copy self

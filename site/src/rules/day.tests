@@ -13,7 +13,7 @@ test "a postponement moves all that's waiting, and can be taken back" {
   expect guns(later) == [780, 790, 795, 834]
   expect guns(later.after(:bring_forward, sharp(780))) == [780, 785, 790, 829]
   expect guns(later.after(:bring_forward, sharp(783))) == [780, 788, 793, 832]
-  expect later.after(:bring_forward, sharp(785)) fails Refusal.needs_warning
+  expect later.after(:bring_forward, sharp(785)) fails Refusal.needs_notice
 }
 
 test "taking back a postponement leaves the start its extra wait" {

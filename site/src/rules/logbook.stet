@@ -3,7 +3,7 @@ import json { Json }
 import ./clock { Instant, Minute, Second, is_too_soon, last_minute, sharp }
 import ./day { Change, Day }
 import ./promises/changes {
-  can_change, cuts_no_warning, gives_warning, is_changed, is_held_for_warning, is_retimed,
+  can_change, cuts_no_notice, gives_notice, is_changed, is_held_for_notice, is_retimed,
   keeps_to_midnight, may_refuse,
 }
 import ./promises/record { changes_laps_in_time, keeps_gone }
@@ -51,7 +51,7 @@ pub fn Logbook.instant(self, device: DeviceTime) -> Instant {
   claim result.minute == @now(device)
   claim if @timepiece is :practice(_) { result.second == 0 }
 
-  // A warning that's counted from this is never short by the device's clock.
+  // Notice that's counted from this is never short by the device's clock.
   claim if @timepiece == :real(device.date) {
     result.minute * 60 + result.second
       == max(device.minute * 60 + device.second, (@day.order.gone.last()?.gun else 0) * 60)
@@ -121,9 +121,9 @@ spec fn is_made(change: Change, before: Logbook, after: Logbook, device: DeviceT
     and is_changed(change, before.day, after.day, now)
     and is_retimed(change, before.day, after.day, now)
     and keeps_to_midnight(change, before.day, after.day, now)
-    and (change is :mark_gone(_, _) or gives_warning(before.day, after.day, now))
+    and (change is :mark_gone(_, _) or gives_notice(before.day, after.day, now))
     and (change is not :mark_ended(_, _, _) | :set_rest(_)
-      or cuts_no_warning(before.day, after.day, now))
+      or cuts_no_notice(before.day, after.day, now))
     and not (is_sighting(change) and is_later_date(before, device))
 }
 
@@ -155,8 +155,8 @@ spec fn is_undone(last: Undoable, before: Logbook, after: Logbook, device: Devic
   now = before.instant(device)
   can_undo(before, last.earlier, device)
     and if is_late(last, now.minute) {
-      is_held_for_warning(before.day, last.earlier, after.day, now)
-        and cuts_no_warning(before.day, after.day, now)
+      is_held_for_notice(before.day, last.earlier, after.day, now)
+        and cuts_no_notice(before.day, after.day, now)
     } else {
       after.day == last.earlier
     }

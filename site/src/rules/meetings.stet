@@ -5,7 +5,7 @@ import ./fleets { Fleet }
 import ./outline { Entry }
 import ./promises/warnings {
   are_meetings_of, covers, describes, is_arrival, is_at, is_in_order, is_on_lap, is_past,
-  is_rest_of, listed, is_rounding, is_rounding_of, meet, outings_of, warns_of_every_meeting,
+  is_remainder_of, listed, is_rounding, is_rounding_of, meet, outings_of, warns_of_every_meeting,
 }
 import ./sailing { Passage, sails_onward, tail_is_behind }
 import ./timetable { Slot, is_round }
@@ -60,7 +60,7 @@ pub fn Warning.involves(self, entry: Int) -> Bool {
 // The same warning without its past meetings, or none if they're all past.
 pub fn Warning.left_at(self, now: Int) -> Warning? {
   claim match result {
-    some(rest) => is_rest_of(rest, self, now)
+    some(remainder) => is_remainder_of(remainder, self, now)
     none => every it in listed(self) { is_past(it.arriving, it.amid, now) }
   }
 
@@ -72,16 +72,18 @@ pub fn Warning.left_at(self, now: Int) -> Warning? {
 pub fn warnings_left(warnings: [Warning], now: Int) -> List<Warning> {
   claim result.size
     == warnings.count(warning => listed(warning).any(it => not is_past(it.arriving, it.amid, now)))
-  claim every rest in result {
-    any warning in warnings { is_rest_of(rest, warning, now) }
+  claim every remainder in result {
+    any warning in warnings { is_remainder_of(remainder, warning, now) }
   }
 
   // Every meeting that isn't past is in a sentence, and no past one is.
   claim every warning in warnings, it in listed(warning) {
-    is_past(it.arriving, it.amid, now) or any rest in result { listed(rest).has(it) }
+    is_past(it.arriving, it.amid, now) or any remainder in result { listed(remainder).has(it) }
   }
 
-  claim every rest in result, it in listed(rest) { not is_past(it.arriving, it.amid, now) }
+  claim every remainder in result, it in listed(remainder) {
+    not is_past(it.arriving, it.amid, now)
+  }
 
   warnings.filter_map(warning => warning.left_at(now)).sorted_by(warning => warning.first.second())
 }

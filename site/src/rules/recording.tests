@@ -36,7 +36,7 @@ test "an end pulls the next gun forward to five minutes from now, and doesn't pu
   expect ended(racing_day(), fireballs, :finished, 808, now).next_slot()?.gun == gun
 }
 
-test "midnight neither refuses an end, nor cuts the next gun's warning short" {
+test "midnight neither refuses an end, nor cuts the next gun's notice short" {
   ending = each(Ending.finished, Ending.abandoned)
   expect ended(late_day(1390), fireballs, ending, 1435, 1435).next_slot()?.gun == 1445
 
@@ -126,7 +126,7 @@ test "a resail is a start of the fleet's own at the end of its race, with the la
     == "1: S1 F2 L2+T1 O1 S1 | 2: S2+F2 L2+O1 T1 | 3: S2+L2 F2"
 }
 
-test "a resail gets its rest and its five minutes' warning, and can be resailed in its turn" {
+test "a resail gets its rest and its five minutes' notice, and can be resailed in its turn" {
   (now, gun) = each((800, 810), (808, 813))
   day = ended(racing_day(), lasers, :resailed, 800, now)
   next = try day.next_slot()

@@ -21,7 +21,7 @@ pub type Refusal =
   | too_late_to_shorten(Fleet)
   | too_late_to_lengthen(Fleet)
   | nothing_waiting
-  | needs_warning
+  | needs_notice
   | resting(fleet: Fleet, until: Int)
   | not_next
   | altered
@@ -58,7 +58,7 @@ pub fn Refusal.reason(self) -> Text {
     :too_late_to_lengthen(fleet) =>
       "The leading {fleet.label} have finished by now, so they can't have their lap back."
     :nothing_waiting => "No start is waiting."
-    :needs_warning => "The next start needs its five minutes of warning."
+    :needs_notice => "The next start needs its five minutes of warning."
     :resting(fleet, until) => "The {fleet.label} won't have rested until {time_text(until)}."
     :not_next => "Another start is due to go first."
     :altered => "That start was altered while the question was open."

@@ -12,7 +12,7 @@ test "a shorter rest pulls the next gun to five minutes from now, and leaves a n
   expect racing_day().after(:set_rest(5), sharp(now)).next_slot()?.gun == gun
 }
 
-test "a longer rest may put the next gun after midnight, and a shorter one still gives it warning" {
+test "a longer rest may put the next gun after midnight, and a shorter one still gives it notice" {
   // The Fireballs are in at 23:47.
   day = late_day(1395).after(:set_rest(30), sharp(1430))
   expect day.next_slot()?.gun == 1457
@@ -21,7 +21,7 @@ test "a longer rest may put the next gun after midnight, and a shorter one still
   expect day.after(:set_rest(5), sharp(now)).next_slot()?.gun == now + 5
 }
 
-test "a warning that's given in the day's last second runs to 00:05, and reads back" {
+test "notice that's given in the day's last second runs to 00:05, and reads back" {
   day = late_day(1395)
     .after(:set_rest(30), sharp(1430))
     .after(:set_rest(5), Instant { minute: 1439, second: 59 })

@@ -1,5 +1,5 @@
 // What follows a change once it has been made. The next gun is held so that its fleets keep their
-// warning, and then the change is refused if it takes the afternoon too far past midnight.
+// notice, and then the change is refused if it takes the afternoon too far past midnight.
 part of day
 
 // How far a hold on the next gun can reach, which matters only in the day's last five minutes.
@@ -55,13 +55,13 @@ fn Day.safeguard(edit self, kind: Kind, before: Day, now: Instant) {
   if kind.limit is some(limit) { @refuse_past_midnight(limit, before) }
 }
 
-// The fleets at the next gun are owed five minutes' warning, unless they already had less.
+// The fleets at the next gun are owed five minutes' notice, unless they already had less.
 fn Day.hold_next_gun(edit self, reach: Reach, before: Day, now: Instant) {
   spec is_same_start = next_start(old self)?.entries == next_start(before)?.entries
 
   proved require reach != :past_midnight or next_start(self)?.entries == next_start(before)?.entries
-  claim if succeeds { gives_warning(before, self, now) }
-  claim if succeeds and reach != :to_midnight { cuts_no_warning(before, self, now) }
+  claim if succeeds { gives_notice(before, self, now) }
+  claim if succeeds and reach != :to_midnight { cuts_no_notice(before, self, now) }
   claim if reach == :past_midnight or (reach == :to_midnight and is_same_start) { succeeds }
   claim if fails {
     fails Refusal.past_midnight and is_too_soon(last_minute, now)
@@ -69,7 +69,7 @@ fn Day.hold_next_gun(edit self, reach: Reach, before: Day, now: Instant) {
 
   // Nothing changes but the hold.
   claim @order == old @order, @winds == old @winds, @rest == old @rest
-  claim old @hold <= @hold <= max(old @hold, warning_end(now))
+  claim old @hold <= @hold <= max(old @hold, notice_end(now))
   claim every minute: Int {
     is_due(self, minute) == (is_due(old self, minute) and minute >= @hold)
   }

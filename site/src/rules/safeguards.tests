@@ -1,12 +1,12 @@
 import ./clock { sharp }
 import ./samples { guns, small_day, small_order }
 
-test "a fleet that's moved up to the next gun gets five minutes' warning" {
+test "a fleet that's moved up to the next gun gets five minutes' notice" {
   expect guns(small_day().after(:move(:start(30, :earlier)), sharp(783)))[1] == 788
   expect guns(small_day().after(:move(:fleet(22, :later)), sharp(783)))[1] == 785
 }
 
-test "a fleet isn't moved up if midnight would cut its warning short" {
+test "a fleet isn't moved up if midnight would cut its notice short" {
   late = Day(small_order(), 1435, :medium)
   expect guns(late.after(:move(:start(30, :earlier)), sharp(1434)))[1] == 1439
   expect late.after(:move(:start(30, :earlier)), sharp(1435)) fails Refusal.past_midnight
@@ -32,7 +32,7 @@ test "nothing is added or postponed past midnight, but the wind can always chang
   expect guns(late.after(:set_wind(:light), sharp(780))) == [780, 1395, 1400, 1450]
 }
 
-test "a late Undo is refused if midnight would cut a fleet's warning short" {
+test "a late Undo is refused if midnight would cut a fleet's notice short" {
   late = Day(small_order(), 1430, :medium)
   var day = late.after(:move(:start(30, :earlier)), sharp(1420))
   expect day.restore_late(late, sharp(1435)) fails Refusal.past_midnight

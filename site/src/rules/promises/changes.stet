@@ -14,7 +14,7 @@ import ./record { is_short_of }
 import ./soundness { sails_each_race_once }
 
 // Five full minutes from now, taken up to a whole minute.
-pub spec fn warning_end(now: Instant) -> Int { (now.minute * 60 + now.second + 300 + 59) / 60 }
+pub spec fn notice_end(now: Instant) -> Int { (now.minute * 60 + now.second + 300 + 59) / 60 }
 
 // These are the only grounds for refusing a change.
 pub spec fn may_refuse(change: Change, day: Day, now: Instant) -> Bool {
@@ -47,7 +47,7 @@ pub spec fn corrected_by(change: Change) -> Int? {
 // Whether the next start is over five minutes off, and only a hold or an extra wait keeps it there.
 spec fn can_bring_forward(day: Day, now: Instant) -> Bool {
   next = next_start(day) else return false
-  not is_due(day, warning_end(now))
+  not is_due(day, notice_end(now))
     and if is_wait_in_the_way(day, now) {
       next.gap >= 5
     } else {
@@ -58,7 +58,7 @@ spec fn can_bring_forward(day: Day, now: Instant) -> Bool {
 // Whether the next start has an extra wait that would keep it back, even if it were held for less.
 pub spec fn is_wait_in_the_way(day: Day, now: Instant) -> Bool {
   next = next_start(day) else return false
-  next.gap > 0 and not is_ready(day, max(day.hold - 5, warning_end(now)) - next.gap)
+  next.gap > 0 and not is_ready(day, max(day.hold - 5, notice_end(now)) - next.gap)
 }
 
 pub spec fn can_shorten(gone: [Gone], id: Int, now: Int, winds: Winds) -> Bool {
@@ -80,7 +80,7 @@ pub spec fn would_repeat_a_fleet(change: Change, day: Day) -> Bool {
   }
 }
 
-// Whether too little of the day is left for a warning, or a start would be pushed past its end.
+// Whether too little of the day is left for notice, or a start would be pushed past its end.
 pub spec fn would_pass_midnight(change: Change, day: Day, now: Instant) -> Bool {
   opaque
   match change {
@@ -187,7 +187,7 @@ pub spec fn is_changed(change: Change, before: Day, after: Day, now: Instant) ->
 }
 
 // Whether the next gun, or the time that it's held until, has changed as asked. Any other change
-// may hold it only for its five minutes' warning.
+// may hold it only for its five minutes' notice.
 pub spec fn is_retimed(change: Change, before: Day, after: Day, now: Instant) -> Bool {
   opaque
   match change {
@@ -202,24 +202,24 @@ pub spec fn is_retimed(change: Change, before: Day, after: Day, now: Instant) ->
     :mark_gone(_, _) => after.hold == before.hold
     // The next gun isn't held past its old time.
     :mark_ended(_, :finished | :abandoned, _) => {
-      before.hold <= after.hold <= max(before.hold, warning_end(now)) and every minute: Int {
+      before.hold <= after.hold <= max(before.hold, notice_end(now)) and every minute: Int {
         if is_due(before, minute) { minute >= after.hold }
       }
     }
     // Only a shorter rest holds the next gun, and not past its old time.
     :set_rest(rest) => {
-      before.hold <= after.hold <= max(before.hold, warning_end(now))
+      before.hold <= after.hold <= max(before.hold, notice_end(now))
         and (rest < before.rest or after.hold == before.hold)
         and every minute: Int {
           if is_due(before, minute) { minute >= after.hold }
         }
     }
-    else => before.hold <= after.hold <= max(before.hold, warning_end(now))
+    else => before.hold <= after.hold <= max(before.hold, notice_end(now))
   }
 }
 
-// Whether each fleet at the next gun has five minutes' warning, or all that it had before.
-pub spec fn gives_warning(before: Day, after: Day, now: Instant) -> Bool {
+// Whether each fleet at the next gun has five minutes' notice, or all that it had before.
+pub spec fn gives_notice(before: Day, after: Day, now: Instant) -> Bool {
   opaque
   next = next_start(after) else return true
   every entry in next.entries, minute: Int {
@@ -232,7 +232,7 @@ pub spec fn gives_warning(before: Day, after: Day, now: Instant) -> Bool {
 }
 
 // Whether no fleet can now be started within five minutes, unless it already could at that minute.
-pub spec fn cuts_no_warning(before: Day, after: Day, now: Instant) -> Bool {
+pub spec fn cuts_no_notice(before: Day, after: Day, now: Instant) -> Bool {
   opaque
   next = next_start(after) else return true
   every entry in next.entries, minute: Int {
@@ -248,23 +248,24 @@ spec fn was_expecting(fleet: Fleet, minute: Int, day: Day) -> Bool {
     and is_due(day, minute)
 }
 
-// Whether the day is the earlier one again, with its next gun held just as long as a warning needs.
-pub spec fn is_held_for_warning(before: Day, earlier: Day, after: Day, now: Instant) -> Bool {
+// Whether the day is the earlier one again, with its next gun held just as long as its notice
+// needs.
+pub spec fn is_held_for_notice(before: Day, earlier: Day, after: Day, now: Instant) -> Bool {
   opaque
   after.order == earlier.order
     and after.winds == earlier.winds
     and after.rest == earlier.rest
-    and earlier.hold <= after.hold <= max(earlier.hold, warning_end(now))
+    and earlier.hold <= after.hold <= max(earlier.hold, notice_end(now))
     and if next_start(earlier) is some(next) {
       every minute: Int {
-        is_warned = not is_too_soon(minute, now)
+        has_notice = not is_too_soon(minute, now)
           or every entry in next.entries { was_expecting(entry.fleet, minute, before) }
-        is_due(after, minute) == (is_due(earlier, minute) and is_warned)
+        is_due(after, minute) == (is_due(earlier, minute) and has_notice)
       }
     }
 }
 
-// Whether that fleet has lost one lap, and the rest of the record is as it was.
+// Whether that fleet has lost one lap, and all else in the record is as it was.
 pub spec fn is_shortened(before: [Gone], after: [Gone], id: Int) -> Bool {
   turn = before.find_where(it => it.start.entries.any(entry => entry.id == id)) else return false
   at = before[turn].start.entries.find_where(entry => entry.id == id) else return false

@@ -35,7 +35,7 @@ pub spec fn can_end(gone: [Gone], asked: Sailing, ending: Ending, minute: Int, n
     }
 }
 
-// Whether that fleet has ended at just this minute, and the rest of the record is as it was.
+// Whether that fleet has ended at just this minute, and all else in the record is as it was.
 pub spec fn is_ended(before: [Gone], after: [Gone], id: Int, ending: Ending, minute: Int) -> Bool {
   if not (0 <= minute < 1440) { return false }
   outcome: Outcome = if ending == :finished { :finished(minute) } else { :abandoned(minute) }
@@ -51,7 +51,7 @@ pub spec fn can_extend(gone: [Gone], id: Int, now: Int, winds: Winds) -> Bool {
     and has_finished(entry, gone[turn].gun, now + 4, winds)
 }
 
-// Whether that fleet is still racing for five minutes, and the rest of the record is as it was.
+// Whether that fleet is still racing for five minutes, and all else in the record is as it was.
 pub spec fn is_extended(before: [Gone], after: [Gone], id: Int, now: Int) -> Bool {
   0 <= now < 1440 and has_new_outcome(before, after, id, :still_racing(now + 5))
 }

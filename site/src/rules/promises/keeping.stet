@@ -24,11 +24,11 @@ pub spec fn is_kept(starts: [Start], kept: [Start]) -> Bool {
 // The entries whose fleets have no place further up, without their outcomes.
 pub spec fn newcomers(entries: [Entry], above: [Start]) -> [Entry] {
   last = entries.last() else return []
-  rest = entries[..entries.size - 1]
-  if is_placed(last.fleet, above) or rest.any(it => it.fleet == last.fleet) {
-    newcomers(rest, above)
+  earlier = entries[..entries.size - 1]
+  if is_placed(last.fleet, above) or earlier.any(it => it.fleet == last.fleet) {
+    newcomers(earlier, above)
   } else {
-    newcomers(rest, above) + [Entry { ..last, outcome: none }]
+    newcomers(earlier, above) + [Entry { ..last, outcome: none }]
   }
 }
 

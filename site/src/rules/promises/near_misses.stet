@@ -28,8 +28,9 @@ pub spec fn tells_of_every_miss(
 
 pub spec fn pairs_that_just_miss(outings: [Outing], now: Int, winds: Winds) -> Int {
   last = outings.last() else return 0
-  rest = outings[..outings.size - 1]
-  pairs_that_just_miss(rest, now, winds) + rest.count(it => only_just_miss(it, last, now, winds))
+  earlier = outings[..outings.size - 1]
+  pairs_that_just_miss(earlier, now, winds)
+    + earlier.count(it => only_just_miss(it, last, now, winds))
 }
 
 // Whether these two have a near miss left, and no meeting.

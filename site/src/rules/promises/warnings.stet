@@ -32,8 +32,8 @@ pub spec fn is_warranted(warning: Warning, outings: [Outing], winds: Winds) -> B
 
 pub spec fn pairs_that_meet(outings: [Outing], winds: Winds) -> Int {
   last = outings.last() else return 0
-  rest = outings[..outings.size - 1]
-  pairs_that_meet(rest, winds) + rest.count(it => meet(it, last, winds))
+  earlier = outings[..outings.size - 1]
+  pairs_that_meet(earlier, winds) + earlier.count(it => meet(it, last, winds))
 }
 
 pub spec fn meet(a: Outing, b: Outing, winds: Winds) -> Bool {
@@ -78,9 +78,9 @@ pub spec fn is_past(arriving: Rounding, other: Rounding, now: Int) -> Bool {
     or (arriving.is_gone and other.is_gone and now > arriving.from.floor_div(60))
 }
 
-// Whether `rest` has just those of the warning's meetings that aren't past, in the same order.
-pub spec fn is_rest_of(rest: Warning, warning: Warning, now: Int) -> Bool {
-  listed(rest) == listed(warning).filter(it => not is_past(it.arriving, it.amid, now))
+// Whether `remainder` has just those of the warning's meetings that aren't past, in the same order.
+pub spec fn is_remainder_of(remainder: Warning, warning: Warning, now: Int) -> Bool {
+  listed(remainder) == listed(warning).filter(it => not is_past(it.arriving, it.amid, now))
 }
 
 pub spec fn are_meetings_of(meetings: [Meeting], a: Outing, b: Outing, winds: Winds) -> Bool {
