@@ -22,14 +22,14 @@ pub fn Menu.title(self, slots: [Slot]) -> Text {
   }
 }
 
-pub fn Menu.choices(self, day: Day, now: Instant) -> List<Choice> {
+pub fn Menu.choices(self, day: Day, instant: Instant) -> List<Choice> {
   waiting = day.slots().filter(slot => not slot.is_gone)
   match self {
     :swap(start) => swap_choices(start, waiting)
     :shift(entry) => shift_choices(entry, waiting)
     :add_fleet(race) =>
       Fleet.all.map(it => Choice { label: it.label, change: :amend(:add_fleet(race, it)) })
-    :suggestions => suggested_choices(day, now)
+    :suggestions => suggested_choices(day, instant)
     :rest => rest_lengths.map(it => Choice { label: "{it} minutes", change: :set_rest(it) })
   }
 }
@@ -55,8 +55,8 @@ fn shift_choices(entry: Int, waiting: [Slot]) -> List<Choice> {
   choices
 }
 
-fn suggested_choices(day: Day, now: Instant) -> List<Choice> {
-  var changes = suggestions(day, now)
+fn suggested_choices(day: Day, instant: Instant) -> List<Choice> {
+  var changes = suggestions(day, instant)
   changes.truncate(most_suggestions)
   changes.map(change => Choice { label: offer_text(change, day.slots()), change })
 }

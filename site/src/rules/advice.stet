@@ -22,9 +22,9 @@ pub fn outlook_of(day: Day, now: Minute) -> Outlook {
   }
 }
 
-pub fn preview(day: Day, change: Change, now: Instant) -> Preview {
-  changed = day.after(change, now) catch refusal { return :refused(refusal) }
-  :allowed(outlook_of(changed, now.minute))
+pub fn preview(day: Day, change: Change, instant: Instant) -> Preview {
+  changed = day.after(change, instant) catch refusal { return :refused(refusal) }
+  :allowed(outlook_of(changed, instant.minute))
 }
 
 // To delay the next start is to postpone. Any other waits longer after the start before it.
@@ -39,11 +39,11 @@ pub fn likely_end(sailing: Sailing, ending: Ending, now: Minute) -> Change {
 
 // Returns single changes that leave fewer warnings. Those that clear most come first, and among
 // those, the ones that cost nobody a lap, and then the ones that get everyone in soonest.
-pub fn suggestions(day: Day, now: Instant) -> List<Change> {
-  current = outlook_of(day, now.minute)
+pub fn suggestions(day: Day, instant: Instant) -> List<Change> {
+  current = outlook_of(day, instant.minute)
   var helpful = List<(Change, Outlook)>()
   for change in changes_to_try(day) {
-    if preview(day, change, now) is :allowed(outlook) and outlook.warnings < current.warnings {
+    if preview(day, change, instant) is :allowed(outlook) and outlook.warnings < current.warnings {
       helpful.push((change, outlook))
     }
   }

@@ -221,8 +221,8 @@ fn undo(edit logbook: Logbook, last: Undoable, has_yes: Bool, device: DeviceTime
   true
 }
 
-fn five_minutes_on(now: Instant) -> Int {
-  now.minute + if now.second == 0 { 5 } else { 6 }
+fn five_minutes_on(instant: Instant) -> Int {
+  instant.minute + if instant.second == 0 { 5 } else { 6 }
 }
 
 fn expect_held(before: Day, earlier: Day, after: Day, soonest: Int) {
@@ -246,16 +246,16 @@ fn expect_held(before: Day, earlier: Day, after: Day, soonest: Int) {
 const half_a_day = 12 * 60
 
 // Whether midnight should refuse a change, judged by what it does to a day twelve hours earlier.
-fn is_past_noon(change: Change, morning: Day, now: Instant) -> Bool {
+fn is_past_noon(change: Change, morning: Day, instant: Instant) -> Bool {
   if change is not :amend(_) | :postpone | :mark_ended(_, :resailed, _) { return false }
   if change == :postpone and morning.next_slot() is some(next) and next.gun >= half_a_day {
     return true
   }
 
-  after = (morning.after(change, now) catch _ { return false }).slots()
+  after = (morning.after(change, instant) catch _ { return false }).slots()
   before = match change {
     :mark_ended(asked, _, minute) =>
-      morning.after(:mark_ended(asked, :abandoned, minute), now).slots()
+      morning.after(:mark_ended(asked, :abandoned, minute), instant).slots()
     else => morning.slots()
   }
 

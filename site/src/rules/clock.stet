@@ -9,23 +9,25 @@ const notice_minutes = 5
 // Minutes since midnight.
 pub type Minute = Int where 0 <= it <= last_minute
 
+// Any minute of the day, or one up to 00:05, which is as far as five full minutes from now can
+// reach.
+pub type ExtendedMinute = Int where 0 <= it <= last_minute + 6
+
 pub type Second = Int where 0 <= it < 60
 
-// What a clock reads, to the second. Its face shows just the minute.
+// What a clock reads, to the second. Its face shows just the minute, and that's what the rules
+// mean by `now`.
 pub data Instant { minute: Minute, second: Second }
 
 pub fn sharp(minute: Minute) -> Instant { Instant { minute, second: 0 } }
 
 // Whether a gun at this minute would come less than five full minutes from now.
-pub spec fn is_too_soon(gun: Int, now: Instant) -> Bool {
-  gun * 60 < now.minute * 60 + now.second + 300
+pub spec fn is_too_soon(gun: Int, instant: Instant) -> Bool {
+  gun * 60 < instant.minute * 60 + instant.second + 300
 }
 
-// Five full minutes from now, which may be just after midnight, or any minute before that.
-pub type Soon = Int where 0 <= it <= last_minute + 6
-
 // The soonest gun that a fleet can be given notice of now.
-pub fn Instant.soonest_gun(self) -> Soon {
+pub fn Instant.soonest_gun(self) -> ExtendedMinute {
   claim every gun: Int { is_too_soon(gun, self) == (gun < result) }
 
   @minute + notice_minutes + Int(@second > 0)

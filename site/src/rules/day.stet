@@ -2,7 +2,7 @@
 // safeguards.stet says which changes then hold the next gun, and which of them midnight limits.
 import json { Json }
 import ./amending { Amendment, add_fleet, amend }
-import ./clock { Instant, Minute, Soon, is_too_soon, last_minute }
+import ./clock { Instant, Minute, ExtendedMinute, is_too_soon, last_minute }
 import ./ids { repeats_an_id }
 import ./order { Order }
 import ./outline { Gone, Sailing }
@@ -22,18 +22,20 @@ import ./rearranging { Move, carries_everything, rearrange }
 import ./recording { Ending, record_end, record_still_racing, refuse_rewriting, shorten }
 import ./refusal { Refusal }
 import ./rests { a_due_gun_keeps_rests, a_new_wind_keeps_rests, were_rested }
-import ./timetable {
-  Rest, Slot, gone_slots, interval_minutes, is_well_timed, resting_fleet, schedule, usual_rest,
-}
+import ./timetable { Rest, Slot, gone_slots, is_well_timed, resting_fleet, schedule, usual_rest }
 import ./wind { Wind, Winds }
 
 part safeguards
 
-// No waiting start goes before `hold`, which is how a postponement is remembered.
+// How far one press puts the next gun back, or brings it forward again.
+const postponement_minutes = 5
+
+// No waiting start goes before `hold`. That begins as the time of the first gun. Postpone puts it
+// later, and so does any change after which the next gun has to wait for its five minutes' notice.
 // A saved day that breaks one of these claims can't be read.
 pub type Day {
   pub readonly order: Order,
-  pub readonly hold: Soon,
+  pub readonly hold: ExtendedMinute,
   pub readonly winds: Winds,
   pub readonly rest: Rest = usual_rest,
 }
@@ -94,39 +96,44 @@ pub fn Day.next_slot(self) -> Slot? {
   slots.get(@order.gone.size)
 }
 
-pub fn Day.apply(edit self, change: Change, now: Instant) {
+pub fn Day.apply(edit self, change: Change, instant: Instant) {
   claim if fails { identical(self, old self) }
-  claim if succeeds { can_change(change, old self, now) } else { may_refuse(change, old self, now) }
-  claim if succeeds { is_changed(change, old self, self, now) }
-  claim if succeeds { is_retimed(change, old self, self, now) }
-  claim if succeeds and change is not :mark_gone(_, _) { gives_notice(old self, self, now) }
-  claim if succeeds { keeps_to_midnight(change, old self, self, now) }
+  claim if succeeds {
+    can_change(change, old self, instant)
+  } else {
+    may_refuse(change, old self, instant)
+  }
+
+  claim if succeeds { is_changed(change, old self, self, instant) }
+  claim if succeeds { is_retimed(change, old self, self, instant) }
+  claim if succeeds and change is not :mark_gone(_, _) { gives_notice(old self, self, instant) }
+  claim if succeeds { keeps_to_midnight(change, old self, self, instant) }
   claim keeps_gone(old @order.gone, @order.gone)
   claim gains_no_lap(old @order.gone, @order.gone)
-  claim changes_laps_in_time(old @order.gone, @order.gone, now.minute, old @winds)
+  claim changes_laps_in_time(old @order.gone, @order.gone, instant.minute, old @winds)
   claim if succeeds and change is :move(move) { carries_everything(move, old @order, @order) }
 
   // Only her own correction alters a recorded end, and recording one cuts no fleet's notice short.
   claim keeps_ends(old @order.gone, @order.gone, corrected_by(change))
-  claim if succeeds and change is :mark_ended(_, _, _) { cuts_no_notice(old self, self, now) }
+  claim if succeeds and change is :mark_ended(_, _, _) { cuts_no_notice(old self, self, instant) }
 
   // A rest can be chosen at any time, and it cuts no fleet's notice short either.
-  claim if change is :set_rest(_) { succeeds and cuts_no_notice(old self, self, now) }
+  claim if change is :set_rest(_) { succeeds and cuts_no_notice(old self, self, instant) }
 
-  self = @after(change, now)
+  self = @after(change, instant)
 }
 
 // Returns the day as the change would leave it, or fails with a Refusal.
-pub fn Day.after(self, change: Change, now: Instant) -> Day {
-  claim if succeeds { can_change(change, self, now) } else { may_refuse(change, self, now) }
-  claim if succeeds { is_changed(change, self, result, now) }
-  claim if succeeds { is_retimed(change, self, result, now) }
-  claim if succeeds and change is not :mark_gone(_, _) { gives_notice(self, result, now) }
-  claim if succeeds { keeps_to_midnight(change, self, result, now) }
+pub fn Day.after(self, change: Change, instant: Instant) -> Day {
+  claim if succeeds { can_change(change, self, instant) } else { may_refuse(change, self, instant) }
+  claim if succeeds { is_changed(change, self, result, instant) }
+  claim if succeeds { is_retimed(change, self, result, instant) }
+  claim if succeeds and change is not :mark_gone(_, _) { gives_notice(self, result, instant) }
+  claim if succeeds { keeps_to_midnight(change, self, result, instant) }
   claim if succeeds { keeps_gone(@order.gone, result.order.gone) }
   claim if succeeds { gains_no_lap(@order.gone, result.order.gone) }
   claim if succeeds {
-    changes_laps_in_time(@order.gone, result.order.gone, now.minute, @winds)
+    changes_laps_in_time(@order.gone, result.order.gone, instant.minute, @winds)
   }
 
   claim if succeeds and change is :move(move) { carries_everything(move, @order, result.order) }
@@ -134,8 +141,8 @@ pub fn Day.after(self, change: Change, now: Instant) -> Day {
     keeps_ends(@order.gone, result.order.gone, corrected_by(change))
   }
 
-  claim if succeeds and change is :mark_ended(_, _, _) { cuts_no_notice(self, result, now) }
-  claim if change is :set_rest(_) { succeeds and cuts_no_notice(self, result, now) }
+  claim if succeeds and change is :mark_ended(_, _, _) { cuts_no_notice(self, result, instant) }
+  claim if change is :set_rest(_) { succeeds and cuts_no_notice(self, result, instant) }
 
   // The change is made to a copy, so that a refusal partway through disturbs nothing.
   var draft = copy self
@@ -148,26 +155,27 @@ pub fn Day.after(self, change: Change, now: Instant) -> Day {
       amend(edit draft.order, amendment)
       draft.order.refuse_repeated_fleet()
     }
-    :set_wind(wind) => draft.set_wind(wind, now)
+    :set_wind(wind) => draft.set_wind(wind, instant)
     :set_rest(rest) => draft.set_rest(rest)
-    :postpone => draft.postpone(now)
-    :bring_forward => draft.bring_forward(now)
-    :shorten(entry) => shorten(edit draft.order.gone, entry, @winds, now.minute)
-    :mark_gone(asked, gun) => draft.mark_gone(asked, gun, now)
-    :mark_ended(asked, :resailed, minute) => return @after_resail(asked, minute, now)
-    :mark_ended(asked, ending, minute) => draft.mark_ended(asked, ending, minute, now)
-    :still_racing(entry) => record_still_racing(edit draft.order.gone, entry, @winds, now.minute)
+    :postpone => draft.postpone(instant)
+    :bring_forward => draft.bring_forward(instant)
+    :shorten(entry) => shorten(edit draft.order.gone, entry, @winds, instant.minute)
+    :mark_gone(asked, gun) => draft.mark_gone(asked, gun, instant)
+    :mark_ended(asked, :resailed, minute) => return @after_resail(asked, minute, instant)
+    :mark_ended(asked, ending, minute) => draft.mark_ended(asked, ending, minute, instant)
+    :still_racing(entry) =>
+      record_still_racing(edit draft.order.gone, entry, @winds, instant.minute)
   }
 
-  draft.safeguard(kind_of(change, self), self, now)
+  draft.safeguard(kind_of(change, self), self, instant)
   draft
 }
 
 // A lull from before the last gun could take away a rest that a fleet has already had.
-fn Day.set_wind(edit self, wind: Wind, now: Instant) {
-  claim is_changed(:set_wind(wind), old self, self, now), @hold == old @hold
+fn Day.set_wind(edit self, wind: Wind, instant: Instant) {
+  claim is_changed(:set_wind(wind), old self, self, instant), @hold == old @hold
 
-  from = max(now.minute, @order.gone.last()?.gun else 0)
+  from = max(instant.minute, @order.gone.last()?.gun else 0)
   @winds.shift(wind, from)
   proof a_new_wind_keeps_rests(@order.gone, old @winds, @winds, wind, from)
 }
@@ -182,32 +190,32 @@ fn Day.set_rest(edit self, rest: Rest) {
 }
 
 // A start that's overdue is postponed from now, since its own time is no use to anyone.
-fn Day.postpone(edit self, now: Instant) {
+fn Day.postpone(edit self, instant: Instant) {
   claim if succeeds {
-    can_change(:postpone, old self, now)
+    can_change(:postpone, old self, instant)
   } else {
-    may_refuse(:postpone, old self, now)
+    may_refuse(:postpone, old self, instant)
   }
 
   claim if succeeds {
-    is_retimed(:postpone, old self, self, now) and @hold >= notice_end(now)
+    is_retimed(:postpone, old self, self, instant) and @hold >= notice_end(instant)
   }
 
   claim @order == old @order, @winds == old @winds, @rest == old @rest
 
   next = @next_slot() else fail Refusal.nothing_waiting
-  wanted = max(next.gun + interval_minutes, now.soonest_gun())
+  wanted = max(next.gun + postponement_minutes, instant.soonest_gun())
   @hold = Minute.of(wanted) else fail Refusal.past_midnight
 }
 
-fn Day.bring_forward(edit self, now: Instant) {
-  claim succeeds == can_change(:bring_forward, old self, now)
-  claim if succeeds { is_changed(:bring_forward, old self, self, now) }
-  claim if succeeds { is_retimed(:bring_forward, old self, self, now) }
-  claim if succeeds { not is_due(old self, notice_end(now)) }
+fn Day.bring_forward(edit self, instant: Instant) {
+  claim succeeds == can_change(:bring_forward, old self, instant)
+  claim if succeeds { is_changed(:bring_forward, old self, self, instant) }
+  claim if succeeds { is_retimed(:bring_forward, old self, self, instant) }
+  claim if succeeds { not is_due(old self, notice_end(instant)) }
 
   next = @next_slot() else fail Refusal.nothing_waiting
-  wanted = max(next.gun - interval_minutes, now.soonest_gun())
+  wanted = max(next.gun - postponement_minutes, instant.soonest_gun())
   if wanted >= next.gun { fail Refusal.needs_notice }
 
   proof {
@@ -215,18 +223,20 @@ fn Day.bring_forward(edit self, now: Instant) {
     due_when_ready(self)
   }
 
-  prove is_due(self, next.gun), not is_due(self, next.gun - 1), not is_due(self, notice_end(now))
+  prove is_due(self, next.gun),
+    not is_due(self, next.gun - 1),
+    not is_due(self, notice_end(instant))
   cuts_wait = next.start.gap > 0 and not @could_go_at(wanted)
-  prove cuts_wait == is_wait_in_the_way(self, now)
+  prove cuts_wait == is_wait_in_the_way(self, instant)
   @hold = min(@hold, wanted)
   if cuts_wait { amend(edit @order, :narrow_gap(next.start.id)) }
   proof {
-    waiting_less_keeps_ready(old self, self, now)
+    waiting_less_keeps_ready(old self, self, instant)
     due_when_ready(self)
   }
 
   proof stays_ready(self, next.gun - next.start.gap, next.gun - next.start.gap + 4)
-  prove is_due(self, next.gun - 1) == can_change(:bring_forward, old self, now)
+  prove is_due(self, next.gun - 1) == can_change(:bring_forward, old self, instant)
   if @next_slot()?.gun != next.gun { return }
 
   fleet = resting_fleet(@slots(), @order.gone.size, @winds, @rest) else fail Refusal.needs_notice
@@ -244,10 +254,10 @@ fn Day.could_go_at(self, minute: Int) -> Bool {
 }
 
 // A gun can be late, but an early one could cut into a fleet's rest.
-fn Day.mark_gone(edit self, asked: Slot, gun: Int, now: Instant) {
-  claim succeeds == can_change(:mark_gone(asked, gun), old self, now)
+fn Day.mark_gone(edit self, asked: Slot, gun: Int, instant: Instant) {
+  claim succeeds == can_change(:mark_gone(asked, gun), old self, instant)
   claim if succeeds {
-    is_fired(old self, self, asked, gun) and is_due(old self, gun) and gun <= now.minute
+    is_fired(old self, self, asked, gun) and is_due(old self, gun) and gun <= instant.minute
   }
 
   proof next_is_waiting(self)
@@ -255,7 +265,7 @@ fn Day.mark_gone(edit self, asked: Slot, gun: Int, now: Instant) {
   next = @next_slot() else fail Refusal.nothing_waiting
   if next.start.id != asked.start.id { fail Refusal.not_next }
   if next.race != asked.race or next.start != asked.start { fail Refusal.altered }
-  if gun < next.gun or gun > now.minute { fail Refusal.not_due(next.gun) }
+  if gun < next.gun or gun > instant.minute { fail Refusal.not_due(next.gun) }
 
   prove is_due(self, gun + next.start.gap)
   start = @order.races[place.race].starts.remove(place.start)
@@ -263,8 +273,8 @@ fn Day.mark_gone(edit self, asked: Slot, gun: Int, now: Instant) {
   proof a_due_gun_keeps_rests(old @order.gone, @order.gone, @hold, @winds, @rest)
 }
 
-fn Day.mark_ended(edit self, asked: Sailing, ending: Ending, minute: Int, now: Instant) {
-  claim succeeds == can_end(old @order.gone, asked, ending, minute, now.minute)
+fn Day.mark_ended(edit self, asked: Sailing, ending: Ending, minute: Int, instant: Instant) {
+  claim succeeds == can_end(old @order.gone, asked, ending, minute, instant.minute)
   claim if succeeds {
     is_ended(old @order.gone, @order.gone, asked.entry.id, ending, minute)
   }
@@ -272,26 +282,27 @@ fn Day.mark_ended(edit self, asked: Sailing, ending: Ending, minute: Int, now: I
   claim @order.races == old @order.races, @hold == old @hold
   claim @winds == old @winds, @rest == old @rest
 
-  record_end(edit @order.gone, asked, ending, minute, now.minute)
+  record_end(edit @order.gone, asked, ending, minute, instant.minute)
 }
 
 // A resail is two changes. It abandons the sailing, and then adds its fleet again as "Add a fleet…"
 // would, with the laps that it had. So midnight judges the new start against the abandoned day.
-fn Day.after_resail(self, asked: Sailing, minute: Int, now: Instant) -> Day {
+fn Day.after_resail(self, asked: Sailing, minute: Int, instant: Instant) -> Day {
   spec change = Change.mark_ended(asked, :resailed, minute)
-  claim if succeeds { can_change(change, self, now) } else { may_refuse(change, self, now) }
-  claim if succeeds { is_changed(change, self, result, now) }
-  claim if succeeds { is_retimed(change, self, result, now) }
-  claim if succeeds { cuts_no_notice(self, result, now) }
-  claim if succeeds { keeps_to_midnight(change, self, result, now) }
+  claim if succeeds { can_change(change, self, instant) } else { may_refuse(change, self, instant) }
+  claim if succeeds { is_changed(change, self, result, instant) }
+  claim if succeeds { is_retimed(change, self, result, instant) }
+  claim if succeeds { cuts_no_notice(self, result, instant) }
+  claim if succeeds { keeps_to_midnight(change, self, result, instant) }
 
   var abandoned = copy self
-  abandoned.mark_ended(asked, :abandoned, minute, now)
-  abandoned.safeguard(:release, self, now)
-  proof abandoning_frees_a_place(@order, abandoned.order.gone, asked, minute, now.minute)
+  abandoned.mark_ended(asked, :abandoned, minute, instant)
+  abandoned.safeguard(:release, self, instant)
+  proof abandoning_frees_a_place(@order, abandoned.order.gone, asked, minute, instant.minute)
   prove next_start(abandoned) == next_start(self)
   spec abandonment = Change.mark_ended(asked, :abandoned, minute)
-  prove is_changed(abandonment, self, abandoned, now), is_retimed(abandonment, self, abandoned, now)
+  prove is_changed(abandonment, self, abandoned, instant),
+    is_retimed(abandonment, self, abandoned, instant)
 
   var draft = copy abandoned
   add_fleet(edit draft.order, asked.race, asked.entry.fleet, asked.entry.laps)
@@ -299,12 +310,12 @@ fn Day.after_resail(self, asked: Sailing, minute: Int, now: Instant) -> Day {
   // However long the next gun is then held, this is a resail, which midnight may refuse.
   prove every held: Day {
     if (held.order, held.winds, held.rest) == (draft.order, @winds, @rest)
-        and abandoned.hold <= held.hold <= max(abandoned.hold, notice_end(now)) {
-      is_changed(change, self, held, now) and is_retimed(change, self, held, now)
+        and abandoned.hold <= held.hold <= max(abandoned.hold, notice_end(instant)) {
+      is_changed(change, self, held, instant) and is_retimed(change, self, held, instant)
     }
   }
 
-  draft.safeguard(:lengthening, abandoned, now)
+  draft.safeguard(:lengthening, abandoned, instant)
   prove every due: Int {
     if is_due(draft, due) { due >= abandoned.hold }
   }
@@ -326,17 +337,17 @@ pub fn Day.restore(edit self, earlier: Day, now: Minute) {
 }
 
 // Goes back as `restore` does, but holds the next gun if its fleets would lose their notice.
-pub fn Day.restore_late(edit self, earlier: Day, now: Instant) {
+pub fn Day.restore_late(edit self, earlier: Day, instant: Instant) {
   spec gone = old @order.gone
   spec can_restore = earlier.order.gone.size == gone.size
-    and changes_laps_in_time(gone, earlier.order.gone, now.minute, old @winds)
-  claim if succeeds { can_restore } else { not can_restore or is_too_soon(last_minute, now) }
-  claim if succeeds { is_held_for_notice(old self, earlier, self, now) }
-  claim if succeeds { cuts_no_notice(old self, self, now) } else { identical(self, old self) }
+    and changes_laps_in_time(gone, earlier.order.gone, instant.minute, old @winds)
+  claim if succeeds { can_restore } else { not can_restore or is_too_soon(last_minute, instant) }
+  claim if succeeds { is_held_for_notice(old self, earlier, self, instant) }
+  claim if succeeds { cuts_no_notice(old self, self, instant) } else { identical(self, old self) }
   claim keeps_gone(gone, @order.gone)
 
   var draft = copy self
-  draft.restore(earlier, now.minute)
-  draft.safeguard(:late_undo, self, now)
+  draft.restore(earlier, instant.minute)
+  draft.safeguard(:late_undo, self, instant)
   self = draft
 }

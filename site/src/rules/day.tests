@@ -75,9 +75,9 @@ test "Undo can't record a gun that hasn't been fired" {
 // Reads the small day back, after these edits to its saved text.
 fn loaded(edits: [(Str, Str)]) -> Day? {
   var text = json.encode(small_day())
-  for (was, now) in edits {
+  for (was, edited) in edits {
     expect text.contains(was)
-    text = text.replace(was, now)
+    text = text.replace(was, edited)
   }
 
   json.try_decode<Day>(text)
@@ -93,7 +93,7 @@ test "a saved day isn't read if it uses an id twice" {
 }
 
 test "a saved day isn't read if its outline breaks a rule" {
-  (_, was, now) = each(
+  (_, was, edited) = each(
     ("two races have one number", `"number":3`, `"number":2`),
     ("a gone start's race is missing", `"race":1`, `"race":9`),
     ("a start is waiting above a gone one", `"race":1`, `"race":2`),
@@ -106,7 +106,7 @@ test "a saved day isn't read if its outline breaks a rule" {
       `"shifts":[{"at":9,"wind":"light"},{"at":8,"wind":"fresh"}]`,
     ),
   )
-  expect loaded([(was, now)]) is none
+  expect loaded([(was, edited)]) is none
 }
 
 test "a saved rest is read only if it's one of the five lengths" {

@@ -116,14 +116,14 @@ pub fn Logbook.enter(edit self, step: Step, device: DeviceTime) {
 }
 
 spec fn is_made(change: Change, before: Logbook, after: Logbook, device: DeviceTime) -> Bool {
-  now = time_of(change, before, device)
-  can_change(change, before.day, now)
-    and is_changed(change, before.day, after.day, now)
-    and is_retimed(change, before.day, after.day, now)
-    and keeps_to_midnight(change, before.day, after.day, now)
-    and (change is :mark_gone(_, _) or gives_notice(before.day, after.day, now))
+  instant = instant_of(change, before, device)
+  can_change(change, before.day, instant)
+    and is_changed(change, before.day, after.day, instant)
+    and is_retimed(change, before.day, after.day, instant)
+    and keeps_to_midnight(change, before.day, after.day, instant)
+    and (change is :mark_gone(_, _) or gives_notice(before.day, after.day, instant))
     and (change is not :mark_ended(_, _, _) | :set_rest(_)
-      or cuts_no_notice(before.day, after.day, now))
+      or cuts_no_notice(before.day, after.day, instant))
     and not (is_sighting(change) and is_later_date(before, device))
 }
 
@@ -133,7 +133,7 @@ spec fn is_sighting(change: Change) -> Bool {
 }
 
 spec fn is_refusable(change: Change, logbook: Logbook, device: DeviceTime) -> Bool {
-  may_refuse(change, logbook.day, time_of(change, logbook, device))
+  may_refuse(change, logbook.day, instant_of(change, logbook, device))
     or (is_sighting(change) and is_later_date(logbook, device))
     or (change is :mark_gone(_, gun) and not (0 <= gun <= last_minute))
 }
@@ -152,11 +152,11 @@ spec fn can_undo(logbook: Logbook, earlier: Day, device: DeviceTime) -> Bool {
 spec fn is_late(last: Undoable, now: Int) -> Bool { now - last.at >= 2 }
 
 spec fn is_undone(last: Undoable, before: Logbook, after: Logbook, device: DeviceTime) -> Bool {
-  now = before.instant(device)
+  instant = before.instant(device)
   can_undo(before, last.earlier, device)
-    and if is_late(last, now.minute) {
-      is_held_for_notice(before.day, last.earlier, after.day, now)
-        and cuts_no_notice(before.day, after.day, now)
+    and if is_late(last, instant.minute) {
+      is_held_for_notice(before.day, last.earlier, after.day, instant)
+        and cuts_no_notice(before.day, after.day, instant)
     } else {
       after.day == last.earlier
     }
@@ -168,20 +168,20 @@ spec fn may_refuse_undo(
   logbook: Logbook,
   device: DeviceTime,
 ) -> Bool {
-  now = logbook.instant(device)
+  instant = logbook.instant(device)
   lacks_yes = last.earlier.winds != logbook.day.winds and not has_yes
   not can_undo(logbook, last.earlier, device)
-    or (is_late(last, now.minute) and (lacks_yes or is_too_soon(last_minute, now)))
+    or (is_late(last, instant.minute) and (lacks_yes or is_too_soon(last_minute, instant)))
 }
 
-spec fn time_of(change: Change, logbook: Logbook, device: DeviceTime) -> Instant {
-  now = logbook.instant(device)
+spec fn instant_of(change: Change, logbook: Logbook, device: DeviceTime) -> Instant {
+  instant = logbook.instant(device)
   if logbook.timepiece is :practice(_)
       and change is :mark_gone(_, gun)
-      and now.minute < gun <= last_minute {
+      and instant.minute < gun <= last_minute {
     sharp(gun)
   } else {
-    now
+    instant
   }
 }
 
@@ -197,22 +197,22 @@ fn Logbook.apply(edit self, change: Change, device: DeviceTime) {
   // The page hides Gone at midnight, but its question may still be open.
   if @is_too_late_for(change, device) { fail Refusal.afternoon_over }
 
-  now = @instant(device)
+  instant = @instant(device)
   if @timepiece is :practice(_) and change is :mark_gone(_, gun) {
-    @day.apply(change, sharp(max(now.minute, Minute.of(gun) else fail Refusal.past_midnight)))
+    @day.apply(change, sharp(max(instant.minute, Minute.of(gun) else fail Refusal.past_midnight)))
   } else {
-    @day.apply(change, now)
+    @day.apply(change, instant)
   }
 }
 
 fn Logbook.undo(edit self, last: Undoable, has_yes: Bool, device: DeviceTime) {
-  now = @instant(device)
-  if now.minute < last.at + late_undo_minutes {
-    @day.restore(last.earlier, now.minute)
+  instant = @instant(device)
+  if instant.minute < last.at + late_undo_minutes {
+    @day.restore(last.earlier, instant.minute)
   } else if last.earlier.winds != @day.winds and not has_yes {
     fail Refusal.needs_yes(Shift { at: last.at, wind: @day.winds.at(last.at) })
   } else {
-    @day.restore_late(last.earlier, now)
+    @day.restore_late(last.earlier, instant)
   }
 }
 

@@ -56,11 +56,11 @@ test "the meetings are those that a watcher at each mark would see" (
   (a, b) = (slot_of(first.0, first.1, 0), slot_of(second.0, second.1, delay))
 
   var seen = Map<(Mark, Int, Int), Int>()
-  for now in delay * 60..min(a.finish(winds), b.finish(winds)) * 60 {
+  for watched in delay * 60..min(a.finish(winds), b.finish(winds)) * 60 {
     for mark in Mark.all {
-      a_lap = lap_astride(a, mark, now, winds) else continue
-      b_lap = lap_astride(b, mark, now, winds) else continue
-      _ = seen.get_or_insert((mark, a_lap, b_lap), now)
+      a_lap = lap_astride(a, mark, watched, winds) else continue
+      b_lap = lap_astride(b, mark, watched, winds) else continue
+      _ = seen.get_or_insert((mark, a_lap, b_lap), watched)
     }
   }
 

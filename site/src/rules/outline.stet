@@ -1,6 +1,6 @@
 // The branches of a running order: races hold starts, which hold fleets, which sail laps.
 import json { Json }
-import ./clock { Minute, Soon }
+import ./clock { Minute, ExtendedMinute }
 import ./fleets { Fleet }
 
 pub const most_laps = 4
@@ -10,7 +10,10 @@ pub type Laps = Int where 1 <= it <= most_laps
 pub type Gap = Int where 0 <= it <= longest_gap
 
 // What the race officer saw of a fleet's race, which outranks the reckoning.
-pub type Outcome = still_racing(until: Soon) | finished(at: Minute) | abandoned(at: Minute)
+pub type Outcome =
+  | still_racing(until: ExtendedMinute)
+  | finished(at: Minute)
+  | abandoned(at: Minute)
 
 pub Outcome is Json
 

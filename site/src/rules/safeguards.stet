@@ -48,28 +48,28 @@ fn kind_of(change: Change, before: Day) -> Kind {
 }
 
 // Follows up a change of this kind, which has just turned `before` into this day.
-fn Day.safeguard(edit self, kind: Kind, before: Day, now: Instant) {
+fn Day.safeguard(edit self, kind: Kind, before: Day, instant: Instant) {
   proved require kind != :release or next_start(self)?.entries == next_start(before)?.entries
 
-  if kind.hold is some(reach) { @hold_next_gun(reach, before, now) }
+  if kind.hold is some(reach) { @hold_next_gun(reach, before, instant) }
   if kind.limit is some(limit) { @refuse_past_midnight(limit, before) }
 }
 
 // The fleets at the next gun are owed five minutes' notice, unless they already had less.
-fn Day.hold_next_gun(edit self, reach: Reach, before: Day, now: Instant) {
+fn Day.hold_next_gun(edit self, reach: Reach, before: Day, instant: Instant) {
   spec is_same_start = next_start(old self)?.entries == next_start(before)?.entries
 
   proved require reach != :past_midnight or next_start(self)?.entries == next_start(before)?.entries
-  claim if succeeds { gives_notice(before, self, now) }
-  claim if succeeds and reach != :to_midnight { cuts_no_notice(before, self, now) }
+  claim if succeeds { gives_notice(before, self, instant) }
+  claim if succeeds and reach != :to_midnight { cuts_no_notice(before, self, instant) }
   claim if reach == :past_midnight or (reach == :to_midnight and is_same_start) { succeeds }
   claim if fails {
-    fails Refusal.past_midnight and is_too_soon(last_minute, now)
+    fails Refusal.past_midnight and is_too_soon(last_minute, instant)
   }
 
   // Nothing changes but the hold.
   claim @order == old @order, @winds == old @winds, @rest == old @rest
-  claim old @hold <= @hold <= max(old @hold, notice_end(now))
+  claim old @hold <= @hold <= max(old @hold, notice_end(instant))
   claim every minute: Int {
     is_due(self, minute) == (is_due(old self, minute) and minute >= @hold)
   }
@@ -80,13 +80,13 @@ fn Day.hold_next_gun(edit self, reach: Reach, before: Day, now: Instant) {
       if is_due(before, minute) {
         minute >= @hold or @hold == old @hold
       } else {
-        next_start(self) is none or minute < @hold or not is_too_soon(minute, now)
+        next_start(self) is none or minute < @hold or not is_too_soon(minute, instant)
       }
     }
   }
 
   expected = @expected_gun(before)
-  soonest = now.soonest_gun()
+  soonest = instant.soonest_gun()
   owed = min(soonest, expected else soonest)
   if reach == :past_midnight {
     if expected is not none { @hold = max(@hold, owed) }

@@ -14,12 +14,12 @@ test "a fleet isn't moved up if midnight would cut its notice short" {
 
 test "a move or a postponement is refused if midnight leaves it one second short" {
   late = Day(small_order(), 1430, :medium)
-  (now, just_after) = (sharp(1434), Instant { minute: 1434, second: 1 })
-  expect guns(late.after(:move(:start(30, :earlier)), now))[1] == 1439
+  (instant, just_after) = (sharp(1434), Instant { minute: 1434, second: 1 })
+  expect guns(late.after(:move(:start(30, :earlier)), instant))[1] == 1439
   expect late.after(:move(:start(30, :earlier)), just_after) fails Refusal.past_midnight
 
-  last = late.after(:amend(:remove_race(2)), now).after(:amend(:remove_start(30)), now)
-  expect guns(last.after(:postpone, now)) == [780, 1439]
+  last = late.after(:amend(:remove_race(2)), instant).after(:amend(:remove_start(30)), instant)
+  expect guns(last.after(:postpone, instant)) == [780, 1439]
   expect last.after(:postpone, just_after) fails Refusal.past_midnight
 }
 

@@ -1,10 +1,11 @@
 // Gives each start its gun. Waiting starts store no times, so theirs can never be out of date.
-import ./clock { Soon }
+import ./clock { ExtendedMinute }
 import ./fleets { Fleet }
 import ./outline { Entry, Gone, Race, Start }
 import ./sailing { Passage, sailed }
 import ./wind { Winds }
 
+// The least time between one start and the next.
 pub const interval_minutes = 5
 
 // How many minutes a fleet rests between its finish and its next start.
@@ -104,7 +105,13 @@ pub spec fn may_go(
     and every slot in before { leaves_room(start, ready, slot, winds, rest) }
 }
 
-fn earliest_gun(start: Start, before: [Slot], hold: Soon, winds: Winds, rest: Rest) -> Int {
+fn earliest_gun(
+  start: Start,
+  before: [Slot],
+  hold: ExtendedMinute,
+  winds: Winds,
+  rest: Rest,
+) -> Int {
   claim result >= hold
   claim if before.last() is some(previous) { result >= previous.gun + 5 }
   claim every slot in before { leaves_room(start, result, slot, winds, rest) }
@@ -144,7 +151,13 @@ pub spec fn is_soonest(
 }
 
 // Lists every start in the order of its gun. No waiting start goes before `hold`.
-pub fn schedule(gone: [Gone], races: [Race], hold: Soon, winds: Winds, rest: Rest) -> List<Slot> {
+pub fn schedule(
+  gone: [Gone],
+  races: [Race],
+  hold: ExtendedMinute,
+  winds: Winds,
+  rest: Rest,
+) -> List<Slot> {
   claim lists_every_start(result, gone, races)
   claim every at in gone.size..result.size { is_well_timed(result, at, hold, winds, rest) }
   claim every at in gone.size..result.size {

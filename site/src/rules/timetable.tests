@@ -6,7 +6,7 @@ fn start_of(fleet: Fleet, laps: Laps, gap: Gap = 0) -> Start {
   Start { id: 0, entries: [Entry { id: 0, fleet, laps }], gap }
 }
 
-fn scheduled_guns(gone: [Gone], starts: List<Start>, hold: Soon) -> List<Int> {
+fn scheduled_guns(gone: [Gone], starts: List<Start>, hold: ExtendedMinute) -> List<Int> {
   schedule(gone, [Race { number: 1, starts }], hold, medium, 10).map(slot => slot.gun)
 }
 

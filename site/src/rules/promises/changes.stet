@@ -14,28 +14,31 @@ import ./record { is_short_of }
 import ./soundness { sails_each_race_once }
 
 // Five full minutes from now, taken up to a whole minute.
-pub spec fn notice_end(now: Instant) -> Int { (now.minute * 60 + now.second + 300 + 59) / 60 }
-
-// These are the only grounds for refusing a change.
-pub spec fn may_refuse(change: Change, day: Day, now: Instant) -> Bool {
-  not can_change(change, day, now)
-    or would_repeat_a_fleet(change, day)
-    or would_pass_midnight(change, day, now)
+pub spec fn notice_end(instant: Instant) -> Int {
+  (instant.minute * 60 + instant.second + 300 + 59) / 60
 }
 
-pub spec fn can_change(change: Change, day: Day, now: Instant) -> Bool {
+// These are the only grounds for refusing a change.
+pub spec fn may_refuse(change: Change, day: Day, instant: Instant) -> Bool {
+  not can_change(change, day, instant)
+    or would_repeat_a_fleet(change, day)
+    or would_pass_midnight(change, day, instant)
+}
+
+pub spec fn can_change(change: Change, day: Day, instant: Instant) -> Bool {
   opaque
   match change {
     :move(move) => can_move(move, day.order)
     :amend(amendment) => can_amend(amendment, day.order)
     :set_wind(_) | :set_rest(_) => true
     :postpone => next_start(day) is not none
-    :bring_forward => can_bring_forward(day, now)
-    :shorten(entry) => can_shorten(day.order.gone, entry, now.minute, day.winds)
-    :mark_gone(asked, gun) => is_next(day, asked) and is_due(day, gun) and gun <= now.minute
-    :mark_ended(asked, ending, minute) => can_end(day.order.gone, asked, ending, minute, now.minute)
-      and (ending != :resailed or takes_starts(day.order, asked.race))
-    :still_racing(entry) => can_extend(day.order.gone, entry, now.minute, day.winds)
+    :bring_forward => can_bring_forward(day, instant)
+    :shorten(entry) => can_shorten(day.order.gone, entry, instant.minute, day.winds)
+    :mark_gone(asked, gun) => is_next(day, asked) and is_due(day, gun) and gun <= instant.minute
+    :mark_ended(asked, ending, minute) => can_end(
+      day.order.gone, asked, ending, minute, instant.minute,
+    ) and (ending != :resailed or takes_starts(day.order, asked.race))
+    :still_racing(entry) => can_extend(day.order.gone, entry, instant.minute, day.winds)
   }
 }
 
@@ -45,10 +48,10 @@ pub spec fn corrected_by(change: Change) -> Int? {
 }
 
 // Whether the next start is over five minutes off, and only a hold or an extra wait keeps it there.
-spec fn can_bring_forward(day: Day, now: Instant) -> Bool {
+spec fn can_bring_forward(day: Day, instant: Instant) -> Bool {
   next = next_start(day) else return false
-  not is_due(day, notice_end(now))
-    and if is_wait_in_the_way(day, now) {
+  not is_due(day, notice_end(instant))
+    and if is_wait_in_the_way(day, instant) {
       next.gap >= 5
     } else {
       is_ready(day, day.hold - 1 - next.gap)
@@ -56,9 +59,9 @@ spec fn can_bring_forward(day: Day, now: Instant) -> Bool {
 }
 
 // Whether the next start has an extra wait that would keep it back, even if it were held for less.
-pub spec fn is_wait_in_the_way(day: Day, now: Instant) -> Bool {
+pub spec fn is_wait_in_the_way(day: Day, instant: Instant) -> Bool {
   next = next_start(day) else return false
-  next.gap > 0 and not is_ready(day, max(day.hold - 5, notice_end(now)) - next.gap)
+  next.gap > 0 and not is_ready(day, max(day.hold - 5, notice_end(instant)) - next.gap)
 }
 
 pub spec fn can_shorten(gone: [Gone], id: Int, now: Int, winds: Winds) -> Bool {
@@ -81,23 +84,23 @@ pub spec fn would_repeat_a_fleet(change: Change, day: Day) -> Bool {
 }
 
 // Whether too little of the day is left for notice, or a start would be pushed past its end.
-pub spec fn would_pass_midnight(change: Change, day: Day, now: Instant) -> Bool {
+pub spec fn would_pass_midnight(change: Change, day: Day, instant: Instant) -> Bool {
   opaque
   match change {
-    :move(_) => is_too_soon(last_minute, now)
+    :move(_) => is_too_soon(last_minute, instant)
     :amend(_) | :mark_ended(_, :resailed, _) =>
-      is_too_soon(last_minute, now) or would_overrun(change, day, now)
-    :postpone => is_too_soon(last_minute, now)
+      is_too_soon(last_minute, instant) or would_overrun(change, day, instant)
+    :postpone => is_too_soon(last_minute, instant)
       or not is_due(day, last_minute - 5)
-      or would_overrun(change, day, now)
+      or would_overrun(change, day, instant)
     else => false
   }
 }
 
-spec fn would_overrun(change: Change, day: Day, now: Instant) -> Bool {
+spec fn would_overrun(change: Change, day: Day, instant: Instant) -> Bool {
   any after: Day {
-    is_changed(change, day, after, now)
-      and is_retimed(change, day, after, now)
+    is_changed(change, day, after, instant)
+      and is_retimed(change, day, after, instant)
       and ends_after_midnight(after)
   }
 }
@@ -111,14 +114,14 @@ pub spec fn ends_after_midnight(day: Day) -> Bool {
 
 // Whether whatever she added or postponed has put no start after midnight. A resail answers for its
 // start, and not for what the abandonment would do alone.
-pub spec fn keeps_to_midnight(change: Change, before: Day, after: Day, now: Instant) -> Bool {
+pub spec fn keeps_to_midnight(change: Change, before: Day, after: Day, instant: Instant) -> Bool {
   opaque
   match change {
     :amend(:add_fleet(_, _) | :add_race | :add_lap(_) | :widen_gap(_)) | :postpone =>
       has_no_newly_late_start(before, after)
     :mark_ended(asked, :resailed, minute) => any abandoned: Day {
-      is_changed(:mark_ended(asked, :abandoned, minute), before, abandoned, now)
-        and is_retimed(:mark_ended(asked, :abandoned, minute), before, abandoned, now)
+      is_changed(:mark_ended(asked, :abandoned, minute), before, abandoned, instant)
+        and is_retimed(:mark_ended(asked, :abandoned, minute), before, abandoned, instant)
         and has_no_newly_late_start(abandoned, after)
     }
     else => true
@@ -145,7 +148,7 @@ pub spec fn is_timetable(slots: [Slot], day: Day) -> Bool {
 }
 
 // Whether the order, the wind and the rest have changed as asked, and in no other way.
-pub spec fn is_changed(change: Change, before: Day, after: Day, now: Instant) -> Bool {
+pub spec fn is_changed(change: Change, before: Day, after: Day, instant: Instant) -> Bool {
   opaque
   (was, order) = (before.order, after.order)
   (change is :set_wind(_) or after.winds == before.winds)
@@ -160,12 +163,12 @@ pub spec fn is_changed(change: Change, before: Day, after: Day, now: Instant) ->
           before.winds,
           after.winds,
           wind,
-          max(now.minute, was.gone.last()?.gun else 0),
+          max(instant.minute, was.gone.last()?.gun else 0),
         )
       :set_rest(rest) => order == was and after.rest == rest
       :postpone => order == was
       :bring_forward => next_start(before) is some(next)
-        and if is_wait_in_the_way(before, now) {
+        and if is_wait_in_the_way(before, instant) {
           is_amended(:narrow_gap(next.id), was.races, order.races)
         } else {
           order == was
@@ -182,17 +185,17 @@ pub spec fn is_changed(change: Change, before: Day, after: Day, now: Instant) ->
           }
       }
       :still_racing(entry) =>
-        order.races == was.races and is_extended(was.gone, order.gone, entry, now.minute)
+        order.races == was.races and is_extended(was.gone, order.gone, entry, instant.minute)
     }
 }
 
 // Whether the next gun, or the time that it's held until, has changed as asked. Any other change
 // may hold it only for its five minutes' notice.
-pub spec fn is_retimed(change: Change, before: Day, after: Day, now: Instant) -> Bool {
+pub spec fn is_retimed(change: Change, before: Day, after: Day, instant: Instant) -> Bool {
   opaque
   match change {
     :postpone => every minute: Int {
-      is_due(after, minute) == (not is_too_soon(minute, now) and is_due(before, minute - 5))
+      is_due(after, minute) == (not is_too_soon(minute, instant) and is_due(before, minute - 5))
     }
     // It comes forward by at least a minute, and at most five.
     :bring_forward => every minute: Size {
@@ -202,28 +205,28 @@ pub spec fn is_retimed(change: Change, before: Day, after: Day, now: Instant) ->
     :mark_gone(_, _) => after.hold == before.hold
     // The next gun isn't held past its old time.
     :mark_ended(_, :finished | :abandoned, _) => {
-      before.hold <= after.hold <= max(before.hold, notice_end(now)) and every minute: Int {
+      before.hold <= after.hold <= max(before.hold, notice_end(instant)) and every minute: Int {
         if is_due(before, minute) { minute >= after.hold }
       }
     }
     // Only a shorter rest holds the next gun, and not past its old time.
     :set_rest(rest) => {
-      before.hold <= after.hold <= max(before.hold, notice_end(now))
+      before.hold <= after.hold <= max(before.hold, notice_end(instant))
         and (rest < before.rest or after.hold == before.hold)
         and every minute: Int {
           if is_due(before, minute) { minute >= after.hold }
         }
     }
-    else => before.hold <= after.hold <= max(before.hold, notice_end(now))
+    else => before.hold <= after.hold <= max(before.hold, notice_end(instant))
   }
 }
 
 // Whether each fleet at the next gun has five minutes' notice, or all that it had before.
-pub spec fn gives_notice(before: Day, after: Day, now: Instant) -> Bool {
+pub spec fn gives_notice(before: Day, after: Day, instant: Instant) -> Bool {
   opaque
   next = next_start(after) else return true
   every entry in next.entries, minute: Int {
-    if is_due(after, minute) and is_too_soon(minute, now) {
+    if is_due(after, minute) and is_too_soon(minute, instant) {
       next_start(before) is some(was)
         and was.entries.any(it => it.fleet == entry.fleet)
         and (is_due(before, minute) or minute >= last_minute)
@@ -232,11 +235,11 @@ pub spec fn gives_notice(before: Day, after: Day, now: Instant) -> Bool {
 }
 
 // Whether no fleet can now be started within five minutes, unless it already could at that minute.
-pub spec fn cuts_no_notice(before: Day, after: Day, now: Instant) -> Bool {
+pub spec fn cuts_no_notice(before: Day, after: Day, instant: Instant) -> Bool {
   opaque
   next = next_start(after) else return true
   every entry in next.entries, minute: Int {
-    if is_due(after, minute) and is_too_soon(minute, now) {
+    if is_due(after, minute) and is_too_soon(minute, instant) {
       was_expecting(entry.fleet, minute, before)
     }
   }
@@ -250,15 +253,15 @@ spec fn was_expecting(fleet: Fleet, minute: Int, day: Day) -> Bool {
 
 // Whether the day is the earlier one again, with its next gun held just as long as its notice
 // needs.
-pub spec fn is_held_for_notice(before: Day, earlier: Day, after: Day, now: Instant) -> Bool {
+pub spec fn is_held_for_notice(before: Day, earlier: Day, after: Day, instant: Instant) -> Bool {
   opaque
   after.order == earlier.order
     and after.winds == earlier.winds
     and after.rest == earlier.rest
-    and earlier.hold <= after.hold <= max(earlier.hold, notice_end(now))
+    and earlier.hold <= after.hold <= max(earlier.hold, notice_end(instant))
     and if next_start(earlier) is some(next) {
       every minute: Int {
-        has_notice = not is_too_soon(minute, now)
+        has_notice = not is_too_soon(minute, instant)
           or every entry in next.entries { was_expecting(entry.fleet, minute, before) }
         is_due(after, minute) == (is_due(earlier, minute) and has_notice)
       }
@@ -291,12 +294,12 @@ pub spec fn is_fired(before: Day, after: Day, asked: Slot, gun: Int) -> Bool {
     }
 }
 
-pub proof fn waiting_less_keeps_ready(before: Day, after: Day, now: Instant) {
-  require is_changed(:bring_forward, before, after, now)
+pub proof fn waiting_less_keeps_ready(before: Day, after: Day, instant: Instant) {
+  require is_changed(:bring_forward, before, after, instant)
   claim next_start(before) is some(was)
     and next_start(after) is some(next)
     and next.entries == was.entries
-    and next.gap == if is_wait_in_the_way(before, now) { was.gap - 5 } else { was.gap }
+    and next.gap == if is_wait_in_the_way(before, instant) { was.gap - 5 } else { was.gap }
   claim every minute: Int { is_ready(after, minute) == is_ready(before, minute) }
 
   next_is_waiting(before)
@@ -308,10 +311,10 @@ pub proof fn a_change_keeps_rests(
   change: Change,
   before: Day,
   after: Day,
-  now: Instant,
+  instant: Instant,
   rest: Rest,
 ) {
-  require can_change(change, before, now), is_changed(change, before, after, now)
+  require can_change(change, before, instant), is_changed(change, before, after, instant)
   claim every later in 0..before.order.gone.size, earlier in 0..later {
     if had_rest(before, earlier, later, rest) { had_rest(after, earlier, later, rest) }
   }

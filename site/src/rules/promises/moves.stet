@@ -197,14 +197,14 @@ pub spec fn has_only_entries_changed(before: Start, after: Start, entries: [Entr
 pub spec fn is_split_off(before: [Race], after: [Race], from: Place, at: Int) -> Bool {
   opaque
   if not (are_same_races(before, after) and has_place(before, from)) { return false }
-  (was, now, turn) = (before[from.race].starts, after[from.race].starts, from.start)
+  (was, starts, turn) = (before[from.race].starts, after[from.race].starts, from.start)
   left = was[turn].entries
   0 <= at < left.size
-    and now.size == was.size + 1
-    and now[..turn] == was[..turn]
-    and has_only_entries_changed(was[turn], now[turn], left[..at] + left[at + 1..])
-    and now[turn + 1].entries == [left[at]]
-    and now[turn + 1].gap == 0
-    and now[turn + 2..] == was[turn + 1..]
+    and starts.size == was.size + 1
+    and starts[..turn] == was[..turn]
+    and has_only_entries_changed(was[turn], starts[turn], left[..at] + left[at + 1..])
+    and starts[turn + 1].entries == [left[at]]
+    and starts[turn + 1].gap == 0
+    and starts[turn + 2..] == was[turn + 1..]
     and every race, it in before { race == from.race or after[race] == it }
 }
