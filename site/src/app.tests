@@ -9,7 +9,7 @@ import ./rules/logbook { DeviceTime, Logbook }
 import ./rules/meetings { find_warnings, warnings_left }
 import ./rules/near_misses { find_near_misses }
 import ./rules/samples { RandomStep, afternoon_after }
-import ./wording { near_miss_text, warning_text }
+import ./meeting_sentences { near_miss_text, warning_text }
 
 with test_tabs
 

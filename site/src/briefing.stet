@@ -4,7 +4,7 @@ import extra/data_table
 import ./desk/desk
 import ./panel { Panel }
 import ./rules/fleets { Fleet }
-import ./rules/sailing { Passage }
+import ./rules/reckoning { Departure }
 import ./rules/timetable { interval_minutes }
 import ./rules/wind { Wind, Winds }
 
@@ -13,7 +13,7 @@ data SpeedRow { fleet: Text, light: Text, medium: Text, fresh: Text }
 SpeedRow is fields.Fields
 
 fn pace_text(fleet: Fleet, wind: Wind) -> Text {
-  minutes = Passage { fleet, gun: 0 }.lap_end(:leaders, 1, Winds(wind))
+  minutes = Departure { fleet, gun: 0 }.lap_end(:leaders, 1, Winds(wind))
   "{(F64(fleet.speed(wind)) / 10.0).to_fixed(1)} kn, {minutes} min"
 }
 

@@ -1,7 +1,7 @@
 // Gone's question. It's a dialog of its own, since `dialog.confirm` has no room to set a time.
 import widgets/dialog
 import ./desk/desk
-import ./phrases { fleets_text }
+import ./change_phrases { fleets_text }
 import ./rules/clock { time_text }
 import ./rules/timetable { Slot }
 import ./time_setter { TimeSetter }

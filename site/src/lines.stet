@@ -110,14 +110,14 @@ fn fleet_lines(slot: Slot, entry: Entry, winds: Winds) -> List<Line> {
 fn lap_span(slot: Slot, entry: Entry, lap: Int, winds: Winds) -> (Int, Int)? {
   if entry.ended_at() is not none { return none }
 
-  passage = slot.passage(entry)
+  departure = slot.departure(entry)
   until = if lap == entry.laps {
     slot.finish_of(entry, winds)
   } else {
-    passage.lap_end(:tail, lap, winds)
+    departure.lap_end(:tail, lap, winds)
   }
 
-  (passage.lap_end(:leaders, lap - 1, winds), until)
+  (departure.lap_end(:leaders, lap - 1, winds), until)
 }
 
 // Names a branch by the way down to it, or returns none if it's no longer in the outline.

@@ -1,5 +1,5 @@
 // The moves that need a second choice, such as which start to swap with.
-import ./phrases { fleet_name, fleets_text, offer_text, start_name }
+import ./change_phrases { fleet_name, fleets_text, offer_text, start_name }
 import ./rules/advice { suggestions }
 import ./rules/clock { Instant, time_text }
 import ./rules/day { Change, Day }

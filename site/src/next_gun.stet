@@ -2,7 +2,7 @@
 import icons { Icon }
 import ./desk/desk
 import ./gun_question { ask_when_gone }
-import ./phrases { fleets_text }
+import ./change_phrases { fleets_text }
 import ./rules/clock { length_text, time_text }
 import ./rules/timetable { Slot }
 

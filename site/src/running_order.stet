@@ -7,7 +7,7 @@ import ./desk/selection
 import ./lines { Line, branches_within }
 import ./rules/clock { time_text }
 import ./rules/fleets { Fleet }
-import ./wording { near_miss_text, warning_text }
+import ./meeting_sentences { near_miss_text, warning_text }
 
 fn item_of(line: Line) -> trees.Item {
   trees.Item { id: line.branch.id(), label: line.title, starts_open: line.fleet is none }

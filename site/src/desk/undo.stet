@@ -1,5 +1,5 @@
 // The changes that this tab can take back. They aren't saved, so Undo ends at a reload.
-import ../phrases { undo_text }
+import ../change_phrases { undo_text }
 import ../rules/logbook { Undoable }
 import ../rules/wind { Shift }
 import ./report

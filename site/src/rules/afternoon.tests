@@ -34,7 +34,7 @@ fn expect_rested(day: Day, edit rests: List<Int>) {
     previous_gun = slot.gun
     for entry in slot.start.entries {
       if finishes.get(entry.fleet) is some(earlier) { expect slot.gun >= earlier + rest }
-      reckoned = slot.passage(entry).lap_end(:tail, entry.laps, day.winds)
+      reckoned = slot.departure(entry).lap_end(:tail, entry.laps, day.winds)
       finish: Int = match entry.outcome {
         some(:finished(at)) | some(:abandoned(at)) => at
         some(:still_racing(until)) => max(reckoned, until)
@@ -131,9 +131,9 @@ fn expect_same_past(before: Day, after: Day) {
   second = (before.order.gone.last()?.gun else return) * 60
   for slot in before.slots() {
     for entry in slot.start.entries {
-      passage = slot.passage(entry)
-      expect passage.steps_sailed(:tail, second, after.winds)
-        == passage.steps_sailed(:tail, second, before.winds)
+      departure = slot.departure(entry)
+      expect departure.steps_sailed(:tail, second, after.winds)
+        == departure.steps_sailed(:tail, second, before.winds)
     }
   }
 }

@@ -5,9 +5,9 @@ import ./fleets { Fleet }
 import ./outline { Entry }
 import ./promises/warnings {
   are_meetings_of, covers, describes, is_arrival, is_at, is_in_order, is_on_lap, is_past,
-  is_remainder_of, listed, is_rounding, is_rounding_of, meet, outings_of, warns_of_every_meeting,
+  is_remainder_of, listed, is_rounding, is_rounding_of, meet, timed_entries, warns_of_every_meeting,
 }
-import ./sailing { Passage, sails_onward, tail_is_behind }
+import ./reckoning { Departure, sails_onward, tail_is_behind }
 import ./timetable { Slot, is_round }
 import ./wind { Winds }
 
@@ -98,98 +98,98 @@ fn meeting_of(a: Rounding, b: Rounding) -> Meeting? {
   if arriving.from <= amid.until { Meeting { arriving, amid } } else { none }
 }
 
-// One fleet's race, with the minute of its gun.
-pub data Outing { entry: Entry, gun: Int, is_gone: Bool }
+// An entry of the timetable, whether it's waiting or gone, with the minute of its gun.
+pub data TimedEntry { entry: Entry, gun: Int, is_gone: Bool }
 
-fn Outing.passage(self) -> Passage { Passage { fleet: @entry.fleet, gun: @gun } }
+fn TimedEntry.departure(self) -> Departure { Departure { fleet: @entry.fleet, gun: @gun } }
 
 // One fleet's way round the course, with the minute of its reckoned finish.
-pub data Track { outing: Outing, finish: Int, roundings: List<Rounding> }
+pub data Track { timed: TimedEntry, finish: Int, roundings: List<Rounding> }
 
-fn rounding_of(outing: Outing, mark: Mark, lap: Int, winds: Winds) -> Rounding {
-  proved require 1 <= lap <= outing.entry.laps
+fn rounding_of(timed: TimedEntry, mark: Mark, lap: Int, winds: Winds) -> Rounding {
+  proved require 1 <= lap <= timed.entry.laps
   claim result.mark == mark,
-    is_on_lap(result, outing, lap, winds),
-    is_rounding_of(result, outing, winds)
-  claim result.from > outing.gun * 60
+    is_on_lap(result, timed, lap, winds),
+    is_rounding_of(result, timed, winds)
+  claim result.from > timed.gun * 60
   claim every minute: Int {
-    if is_round(outing.entry, outing.gun, minute, winds) { result.until <= minute * 60 }
+    if is_round(timed.entry, timed.gun, minute, winds) { result.until <= minute * 60 }
   }
 
-  fleet = outing.entry.fleet
-  from = outing.passage().arrival(:leaders, cables_to(mark, lap), winds)
-  until = outing.passage().arrival(:tail, cables_to(mark, lap), winds)
+  fleet = timed.entry.fleet
+  from = timed.departure().arrival(:leaders, cables_to(mark, lap), winds)
+  until = timed.departure().arrival(:tail, cables_to(mark, lap), winds)
   prove every second: Int {
-    is_rounding(outing, mark, lap, second, winds) == (from <= second <= until)
+    is_rounding(timed, mark, lap, second, winds) == (from <= second <= until)
   } by {
-    sails_onward(fleet, :leaders, outing.gun, from, second, winds)
-    sails_onward(fleet, :leaders, outing.gun, second, from - 1, winds)
-    sails_onward(fleet, :tail, outing.gun, until, second - 1, winds)
+    sails_onward(fleet, :leaders, timed.gun, from, second, winds)
+    sails_onward(fleet, :leaders, timed.gun, second, from - 1, winds)
+    sails_onward(fleet, :tail, timed.gun, until, second - 1, winds)
   }
 
   // The last boat is never ahead of the leaders.
-  prove from <= until by { tail_is_behind(fleet, outing.gun, until, winds) }
+  prove from <= until by { tail_is_behind(fleet, timed.gun, until, winds) }
 
   // It rounds every mark before it finishes.
   prove every minute: Int {
-    if is_round(outing.entry, outing.gun, minute, winds) { until <= minute * 60 }
+    if is_round(timed.entry, timed.gun, minute, winds) { until <= minute * 60 }
   } by {
-    sails_onward(fleet, :tail, outing.gun, minute * 60, until - 1, winds)
+    sails_onward(fleet, :tail, timed.gun, minute * 60, until - 1, winds)
   }
 
   Rounding {
-    entry: outing.entry.id,
+    entry: timed.entry.id,
     fleet,
-    is_gone: outing.is_gone,
-    ended_at: outing.entry.ended_at(),
+    is_gone: timed.is_gone,
+    ended_at: timed.entry.ended_at(),
     mark,
     from,
     until,
   }
 }
 
-fn track_of(outing: Outing, winds: Winds) -> Track {
-  claim result.outing == outing, is_complete(result, winds)
+fn track_of(timed: TimedEntry, winds: Winds) -> Track {
+  claim result.timed == timed, is_complete(result, winds)
 
-  finish = outing.passage().lap_end(:tail, outing.entry.laps, winds)
-  prove is_round(outing.entry, outing.gun, finish, winds)
+  finish = timed.departure().lap_end(:tail, timed.entry.laps, winds)
+  prove is_round(timed.entry, timed.gun, finish, winds)
   var roundings = List<Rounding>()
-  for lap in 1..outing.entry.laps + 1 {
+  for lap in 1..timed.entry.laps + 1 {
     invariant every it in roundings {
-      is_rounding_of(it, outing, winds) and outing.gun * 60 < it.from and it.until <= finish * 60
+      is_rounding_of(it, timed, winds) and timed.gun * 60 < it.from and it.until <= finish * 60
     }
 
     for at, mark in Mark.all {
       invariant every done in 1..lap, each: Mark {
-        has_rounding(roundings, outing, each, done, winds)
+        has_rounding(roundings, timed, each, done, winds)
       }
 
-      invariant every each in Mark.all[..at] { has_rounding(roundings, outing, each, lap, winds) }
+      invariant every each in Mark.all[..at] { has_rounding(roundings, timed, each, lap, winds) }
 
-      roundings.push(rounding_of(outing, mark, lap, winds))
+      roundings.push(rounding_of(timed, mark, lap, winds))
     }
   }
 
   prove every it: Rounding {
-    if is_rounding_of(it, outing, winds) { roundings.has(it) }
+    if is_rounding_of(it, timed, winds) { roundings.has(it) }
   } by {
-    rounding_is_listed(roundings, it, outing, winds)
+    rounding_is_listed(roundings, it, timed, winds)
   }
 
-  Track { outing, finish, roundings }
+  Track { timed, finish, roundings }
 }
 
 pub fn tracks_of(slots: [Slot], winds: Winds) -> List<Track> {
-  claim result.map(track => track.outing) == outings_of(slots)
+  claim result.map(track => track.timed) == timed_entries(slots)
   claim every track in result { is_complete(track, winds) }
 
-  outings = slots.flat_map(slot => slot.start.entries.map(entry => Outing {
+  entries = slots.flat_map(slot => slot.start.entries.map(entry => TimedEntry {
     entry,
     gun: slot.gun,
     is_gone: slot.is_gone,
   }))
 
-  outings.map(outing => track_of(outing, winds))
+  entries.map(timed => track_of(timed, winds))
 }
 
 fn meetings_of(ours: [Rounding], theirs: [Rounding]) -> List<Meeting> {
@@ -203,18 +203,18 @@ fn meetings_of(ours: [Rounding], theirs: [Rounding]) -> List<Meeting> {
 pub fn warning_between(earlier: Track, later: Track) -> Warning? {
   claim every winds: Winds {
     if is_complete(earlier, winds) and is_complete(later, winds) {
-      (result is not none) == meet(earlier.outing, later.outing, winds)
-        and if result is some(warning) { describes(warning, earlier.outing, later.outing, winds) }
+      (result is not none) == meet(earlier.timed, later.timed, winds)
+        and if result is some(warning) { describes(warning, earlier.timed, later.timed, winds) }
     }
   }
 
-  if earlier.finish < later.outing.gun { return none }
+  if earlier.finish < later.timed.gun { return none }
 
   meetings = meetings_of(earlier.roundings, later.roundings)
   prove every winds: Winds {
     if is_complete(earlier, winds) and is_complete(later, winds) {
-      are_meetings_of(meetings, earlier.outing, later.outing, winds)
-        and meetings.is_empty() != meet(earlier.outing, later.outing, winds)
+      are_meetings_of(meetings, earlier.timed, later.timed, winds)
+        and meetings.is_empty() != meet(earlier.timed, later.timed, winds)
     }
   } by {
     overlaps_are_meetings(meetings, earlier, later, winds)
@@ -225,16 +225,16 @@ pub fn warning_between(earlier: Track, later: Track) -> Warning? {
 
 // Returns the whole day's warnings, with any meetings that are past, soonest first.
 pub fn find_warnings(slots: [Slot], winds: Winds) -> List<Warning> {
-  claim warns_of_every_meeting(result, outings_of(slots), winds)
+  claim warns_of_every_meeting(result, timed_entries(slots), winds)
 
   tracks = tracks_of(slots, winds)
-  spec outings = outings_of(slots)
+  spec entries = timed_entries(slots)
   var warnings = List<Warning>()
   for at, later in tracks {
     // Every pair among the fleets so far has been dealt with.
-    invariant warns_of_every_meeting(warnings, outings[..at], winds)
+    invariant warns_of_every_meeting(warnings, entries[..at], winds)
 
-    prove tracks[..at].map(track => track.outing) == outings[..at]
+    prove tracks[..at].map(track => track.timed) == entries[..at]
     warnings.append(warnings_for(later, tracks[..at], winds))
   }
 
@@ -243,16 +243,16 @@ pub fn find_warnings(slots: [Slot], winds: Winds) -> List<Warning> {
 
 fn warnings_for(later: Track, tracks: [Track], winds: Winds) -> List<Warning> {
   proved require is_complete(later, winds), every track in tracks { is_complete(track, winds) }
-  spec outings = tracks.map(track => track.outing)
-  claim result.size == outings.count(it => meet(it, later.outing, winds))
-  claim every it in outings {
-    if meet(it, later.outing, winds) {
-      any warning in result { describes(warning, it, later.outing, winds) }
+  spec entries = tracks.map(track => track.timed)
+  claim result.size == entries.count(it => meet(it, later.timed, winds))
+  claim every it in entries {
+    if meet(it, later.timed, winds) {
+      any warning in result { describes(warning, it, later.timed, winds) }
     }
   }
 
   claim every warning in result {
-    any it in outings { describes(warning, it, later.outing, winds) }
+    any it in entries { describes(warning, it, later.timed, winds) }
   }
 
   var warnings = List<Warning>()

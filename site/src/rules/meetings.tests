@@ -32,8 +32,8 @@ test "a fleet that's being lapped is met too" {
 // Returns the lap on which the fleet is strung out across this mark during that second, if it is.
 fn lap_astride(slot: Slot, mark: Mark, second: Int, winds: Winds) -> Int? {
   entry = slot.start.entries[0]
-  front = slot.passage(entry).steps_sailed(:leaders, second, winds)
-  back = slot.passage(entry).steps_sailed(:tail, second - 1, winds)
+  front = slot.departure(entry).steps_sailed(:leaders, second, winds)
+  back = slot.departure(entry).steps_sailed(:tail, second - 1, winds)
   for lap in 0..entry.laps {
     if back < (lap * 12 + mark.cables_from_line) * 36_000 <= front { return lap }
   }

@@ -3,7 +3,7 @@ import ./meetings { Rounding, Track, has_passed, is_complete, tracks_of, warning
 import ./promises/near_misses {
   has_meeting_left, is_first_miss, is_miss_left, only_just_miss, tells_of_every_miss,
 }
-import ./promises/warnings { outings_of }
+import ./promises/warnings { timed_entries }
 import ./timetable { Slot }
 import ./wind { Winds }
 
@@ -23,12 +23,12 @@ fn miss_left(a: Rounding, b: Rounding, now: Int) -> NearMiss? {
 fn miss_between(earlier: Track, later: Track, now: Int) -> NearMiss? {
   claim every winds: Winds {
     if is_complete(earlier, winds) and is_complete(later, winds) {
-      (result is not none) == only_just_miss(earlier.outing, later.outing, now, winds)
-        and if result is some(it) { is_first_miss(it, earlier.outing, later.outing, now, winds) }
+      (result is not none) == only_just_miss(earlier.timed, later.timed, now, winds)
+        and if result is some(it) { is_first_miss(it, earlier.timed, later.timed, now, winds) }
     }
   }
 
-  if earlier.finish < later.outing.gun { return none }
+  if earlier.finish < later.timed.gun { return none }
   if will_meet(earlier, later, now) { return none }
 
   misses_left(earlier, later, now).min_by(miss => miss.second())
@@ -37,7 +37,7 @@ fn miss_between(earlier: Track, later: Track, now: Int) -> NearMiss? {
 fn will_meet(earlier: Track, later: Track, now: Int) -> Bool {
   claim every winds: Winds {
     if is_complete(earlier, winds) and is_complete(later, winds) {
-      result == has_meeting_left(earlier.outing, later.outing, now, winds)
+      result == has_meeting_left(earlier.timed, later.timed, now, winds)
     }
   }
 
@@ -47,7 +47,7 @@ fn will_meet(earlier: Track, later: Track, now: Int) -> Bool {
 fn misses_left(earlier: Track, later: Track, now: Int) -> List<NearMiss> {
   claim every winds: Winds, miss: NearMiss {
     if is_complete(earlier, winds) and is_complete(later, winds) {
-      result.has(miss) == is_miss_left(miss, earlier.outing, later.outing, now, winds)
+      result.has(miss) == is_miss_left(miss, earlier.timed, later.timed, now, winds)
     }
   }
 
@@ -56,28 +56,28 @@ fn misses_left(earlier: Track, later: Track, now: Int) -> List<NearMiss> {
 
 // Returns the near misses that get a sentence, soonest first.
 pub fn find_near_misses(slots: [Slot], winds: Winds, now: Int) -> List<NearMiss> {
-  claim tells_of_every_miss(result, outings_of(slots), now, winds)
+  claim tells_of_every_miss(result, timed_entries(slots), now, winds)
 
   tracks = tracks_of(slots, winds)
-  spec outings = outings_of(slots)
+  spec entries = timed_entries(slots)
   var misses = List<NearMiss>()
   for at, later in tracks {
-    invariant tells_of_every_miss(misses, outings[..at], now, winds)
+    invariant tells_of_every_miss(misses, entries[..at], now, winds)
 
-    prove tracks[..at].map(track => track.outing) == outings[..at]
+    prove tracks[..at].map(track => track.timed) == entries[..at]
     found = tracks[..at].filter_map(earlier => miss_between(earlier, later, now))
-    prove found.size == outings[..at].count(it => only_just_miss(it, outings[at], now, winds))
+    prove found.size == entries[..at].count(it => only_just_miss(it, entries[at], now, winds))
     prove every earlier in 0..at {
-      if only_just_miss(outings[earlier], outings[at], now, winds) {
+      if only_just_miss(entries[earlier], entries[at], now, winds) {
         any miss in found {
-          is_first_miss(miss, outings[earlier], outings[at], now, winds)
+          is_first_miss(miss, entries[earlier], entries[at], now, winds)
         }
       }
     }
 
     prove every miss in found {
       any earlier in 0..at {
-        is_first_miss(miss, outings[earlier], outings[at], now, winds)
+        is_first_miss(miss, entries[earlier], entries[at], now, winds)
       }
     }
 

@@ -8,7 +8,7 @@ import ./promises/ends { can_end, can_extend, is_ended, is_extended }
 import ./promises/record { changes_laps_in_time, gains_no_lap, had_rests }
 import ./promises/soundness { entries_in_race, uses_in_start }
 import ./refusal { Refusal }
-import ./sailing { Passage }
+import ./reckoning { Departure }
 import ./timetable { finish_after }
 import ./wind { Winds }
 
@@ -101,15 +101,15 @@ pub fn shorten(edit gone: List<Gone>, id: Int, winds: Winds, now: Minute) {
 
   refuse_if_ended(entry)
   laps = Laps.of(entry.laps - 1) else fail Refusal.only_lap(entry.fleet)
-  if have_leaders_sailed(Passage { fleet: entry.fleet, gun }, laps, now, winds) {
+  if have_leaders_sailed(Departure { fleet: entry.fleet, gun }, laps, now, winds) {
     fail Refusal.too_late_to_shorten(entry.fleet)
   }
 
   entry.laps = laps
 }
 
-fn have_leaders_sailed(passage: Passage, laps: Laps, now: Minute, winds: Winds) -> Bool {
-  passage.lap_end(:leaders, laps, winds) <= now
+fn have_leaders_sailed(departure: Departure, laps: Laps, now: Minute, winds: Winds) -> Bool {
+  departure.lap_end(:leaders, laps, winds) <= now
 }
 
 // Undo never crosses a gun, and a fleet that's racing gets a lap back only while it could still
@@ -132,9 +132,9 @@ fn refuse_rewriting_start(fired: Gone, wanted: Gone, now: Minute, winds: Winds) 
     other = wanted.start.entries[at]
     if (entry.id, entry.fleet) != (other.id, other.fleet) { fail Refusal.gun_since }
 
-    passage = Passage { fleet: entry.fleet, gun: fired.gun }
+    departure = Departure { fleet: entry.fleet, gun: fired.gun }
     if entry.laps != other.laps
-        and have_leaders_sailed(passage, min(entry.laps, other.laps), now, winds) {
+        and have_leaders_sailed(departure, min(entry.laps, other.laps), now, winds) {
       fail Refusal.too_late_to_lengthen(entry.fleet)
     }
   }

@@ -2,7 +2,7 @@
 import ./clock { ExtendedMinute }
 import ./fleets { Fleet }
 import ./outline { Entry, Gone, Race, Start }
-import ./sailing { Passage, sailed }
+import ./reckoning { Departure, sailed }
 import ./wind { Winds }
 
 // The least time between one start and the next.
@@ -18,7 +18,9 @@ pub const usual_rest: Rest = 10
 // A start, with the time of its gun.
 pub data Slot { race: Int, start: Start, gun: Int, is_gone: Bool }
 
-pub fn Slot.passage(self, entry: Entry) -> Passage { Passage { fleet: entry.fleet, gun: @gun } }
+pub fn Slot.departure(self, entry: Entry) -> Departure {
+  Departure { fleet: entry.fleet, gun: @gun }
+}
 
 // Whether the fleet's last boat is reckoned to have sailed every lap, of 12 cables each.
 pub spec fn is_round(entry: Entry, gun: Int, minute: Int, winds: Winds) -> Bool {
@@ -43,7 +45,7 @@ pub fn finish_after(entry: Entry, gun: Int, winds: Winds) -> Int {
   }
 
   if entry.ended_at() is some(at) { return at }
-  reckoned = Passage { fleet: entry.fleet, gun }.lap_end(:tail, entry.laps, winds)
+  reckoned = Departure { fleet: entry.fleet, gun }.lap_end(:tail, entry.laps, winds)
   if entry.outcome is some(:still_racing(until)) { max(reckoned, until) } else { reckoned }
 }
 

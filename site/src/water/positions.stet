@@ -2,7 +2,7 @@
 import ../rules/course { Mark, lap_cables }
 import ../rules/fleets { Fleet }
 import ../rules/outline { Entry }
-import ../rules/sailing { steps_per_cable }
+import ../rules/reckoning { steps_per_cable }
 import ../rules/timetable { Rest, Slot }
 import ../rules/wind { Winds }
 
@@ -55,9 +55,9 @@ fn Progress.is_over(self, second: Int, winds: Winds) -> Bool {
 fn progress_of(fleet: Fleet, slots: [Slot], second: Int, winds: Winds) -> Progress? {
   slot = try slots.last_where(it => it.gun * 60 <= second and it.start.fleets().has(fleet))
   entry = try slot.start.entries.first_where(it => it.fleet == fleet)
-  passage = slot.passage(entry)
-  leaders = F64(passage.steps_sailed(:leaders, second, winds)) / F64(steps_per_cable)
-  tail = F64(passage.steps_sailed(:tail, second, winds)) / F64(steps_per_cable)
+  departure = slot.departure(entry)
+  leaders = F64(departure.steps_sailed(:leaders, second, winds)) / F64(steps_per_cable)
+  tail = F64(departure.steps_sailed(:tail, second, winds)) / F64(steps_per_cable)
   Progress { slot, entry, leaders, tail }
 }
 

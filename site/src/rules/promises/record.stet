@@ -1,6 +1,6 @@
 // What may happen to the record of starts that have gone. Only claims use this file.
 import ../outline { Entry, Gone }
-import ../sailing { sailed }
+import ../reckoning { sailed }
 import ../timetable { has_finished }
 import ../wind { Winds }
 

@@ -1,42 +1,46 @@
 // What it is for two fleets to meet, and to be warned of it. Only claims use this file.
 import ../course { Mark }
-import ../meetings { Meeting, Outing, Rounding, Warning }
-import ../sailing { sailed }
+import ../meetings { Meeting, TimedEntry, Rounding, Warning }
+import ../reckoning { sailed }
 import ../timetable { Slot }
 import ../wind { Winds }
 
 // Whether each two fleets that meet have one warning, and there's no other.
-pub spec fn warns_of_every_meeting(warnings: [Warning], outings: [Outing], winds: Winds) -> Bool {
-  (every later in 0..outings.size, earlier in 0..later {
-    if meet(outings[earlier], outings[later], winds) {
-      any warning in warnings { describes(warning, outings[earlier], outings[later], winds) }
+pub spec fn warns_of_every_meeting(
+  warnings: [Warning],
+  entries: [TimedEntry],
+  winds: Winds,
+) -> Bool {
+  (every later in 0..entries.size, earlier in 0..later {
+    if meet(entries[earlier], entries[later], winds) {
+      any warning in warnings { describes(warning, entries[earlier], entries[later], winds) }
     }
   })
-    and (every warning in warnings { is_warranted(warning, outings, winds) })
-    and warnings.size == pairs_that_meet(outings, winds)
+    and (every warning in warnings { is_warranted(warning, entries, winds) })
+    and warnings.size == pairs_that_meet(entries, winds)
 }
 
-pub spec fn outings_of(slots: [Slot]) -> [Outing] {
-  slots.flat_map(slot => slot.start.entries.map(entry => Outing {
+pub spec fn timed_entries(slots: [Slot]) -> [TimedEntry] {
+  slots.flat_map(slot => slot.start.entries.map(entry => TimedEntry {
     entry,
     gun: slot.gun,
     is_gone: slot.is_gone,
   }))
 }
 
-pub spec fn is_warranted(warning: Warning, outings: [Outing], winds: Winds) -> Bool {
-  any later in 0..outings.size, earlier in 0..later {
-    describes(warning, outings[earlier], outings[later], winds)
+pub spec fn is_warranted(warning: Warning, entries: [TimedEntry], winds: Winds) -> Bool {
+  any later in 0..entries.size, earlier in 0..later {
+    describes(warning, entries[earlier], entries[later], winds)
   }
 }
 
-pub spec fn pairs_that_meet(outings: [Outing], winds: Winds) -> Int {
-  last = outings.last() else return 0
-  earlier = outings[..outings.size - 1]
+pub spec fn pairs_that_meet(entries: [TimedEntry], winds: Winds) -> Int {
+  last = entries.last() else return 0
+  earlier = entries[..entries.size - 1]
   pairs_that_meet(earlier, winds) + earlier.count(it => meet(it, last, winds))
 }
 
-pub spec fn meet(a: Outing, b: Outing, winds: Winds) -> Bool {
+pub spec fn meet(a: TimedEntry, b: TimedEntry, winds: Winds) -> Bool {
   opaque
   any mark: Mark, second: Int {
     is_at(a, mark, second, winds) and is_at(b, mark, second, winds)
@@ -44,20 +48,26 @@ pub spec fn meet(a: Outing, b: Outing, winds: Winds) -> Bool {
 }
 
 // Whether, on some lap, the leaders have reached the mark and the last boat hadn't a second ago.
-pub spec fn is_at(outing: Outing, mark: Mark, second: Int, winds: Winds) -> Bool {
+pub spec fn is_at(timed: TimedEntry, mark: Mark, second: Int, winds: Winds) -> Bool {
   opaque
-  any lap in 1..=outing.entry.laps { is_rounding(outing, mark, lap, second, winds) }
+  any lap in 1..=timed.entry.laps { is_rounding(timed, mark, lap, second, winds) }
 }
 
-pub spec fn is_rounding(outing: Outing, mark: Mark, lap: Int, second: Int, winds: Winds) -> Bool {
+pub spec fn is_rounding(
+  timed: TimedEntry,
+  mark: Mark,
+  lap: Int,
+  second: Int,
+  winds: Winds,
+) -> Bool {
   opaque
   steps = ((lap - 1) * 12 + mark.cables_from_line) * 36_000
-  sailed(outing.entry.fleet, :tail, outing.gun, second - 1, winds) < steps
-    and steps <= sailed(outing.entry.fleet, :leaders, outing.gun, second, winds)
+  sailed(timed.entry.fleet, :tail, timed.gun, second - 1, winds) < steps
+    and steps <= sailed(timed.entry.fleet, :leaders, timed.gun, second, winds)
 }
 
 // Whether the warning has all the meetings of these two and no others, in order of time.
-pub spec fn describes(warning: Warning, a: Outing, b: Outing, winds: Winds) -> Bool {
+pub spec fn describes(warning: Warning, a: TimedEntry, b: TimedEntry, winds: Winds) -> Bool {
   opaque
   are_meetings_of(listed(warning), a, b, winds) and is_in_order(listed(warning))
 }
@@ -83,7 +93,12 @@ pub spec fn is_remainder_of(remainder: Warning, warning: Warning, now: Int) -> B
   listed(remainder) == listed(warning).filter(it => not is_past(it.arriving, it.amid, now))
 }
 
-pub spec fn are_meetings_of(meetings: [Meeting], a: Outing, b: Outing, winds: Winds) -> Bool {
+pub spec fn are_meetings_of(
+  meetings: [Meeting],
+  a: TimedEntry,
+  b: TimedEntry,
+  winds: Winds,
+) -> Bool {
   (every it in meetings { is_arrival(it, a, b, winds) or is_arrival(it, b, a, winds) })
     and (every meeting: Meeting {
       if is_arrival(meeting, a, b, winds) or is_arrival(meeting, b, a, winds) {
@@ -102,23 +117,28 @@ pub spec fn are_meetings_of(meetings: [Meeting], a: Outing, b: Outing, winds: Wi
 }
 
 // Whether the leaders of `arriving` do reach that mark then, while `amid` is going round it.
-pub spec fn is_arrival(meeting: Meeting, arriving: Outing, amid: Outing, winds: Winds) -> Bool {
+pub spec fn is_arrival(
+  meeting: Meeting,
+  arriving: TimedEntry,
+  amid: TimedEntry,
+  winds: Winds,
+) -> Bool {
   is_rounding_of(meeting.arriving, arriving, winds)
     and is_rounding_of(meeting.amid, amid, winds)
     and covers(meeting.amid, meeting.arriving.mark, meeting.arriving.from)
 }
 
-pub spec fn is_rounding_of(rounding: Rounding, outing: Outing, winds: Winds) -> Bool {
-  (rounding.entry, rounding.fleet) == (outing.entry.id, outing.entry.fleet)
-    and rounding.is_gone == outing.is_gone
-    and rounding.ended_at == outing.entry.ended_at()
+pub spec fn is_rounding_of(rounding: Rounding, timed: TimedEntry, winds: Winds) -> Bool {
+  (rounding.entry, rounding.fleet) == (timed.entry.id, timed.entry.fleet)
+    and rounding.is_gone == timed.is_gone
+    and rounding.ended_at == timed.entry.ended_at()
     and rounding.from <= rounding.until
-    and any lap in 1..=outing.entry.laps { is_on_lap(rounding, outing, lap, winds) }
+    and any lap in 1..=timed.entry.laps { is_on_lap(rounding, timed, lap, winds) }
 }
 
-pub spec fn is_on_lap(rounding: Rounding, outing: Outing, lap: Int, winds: Winds) -> Bool {
+pub spec fn is_on_lap(rounding: Rounding, timed: TimedEntry, lap: Int, winds: Winds) -> Bool {
   every second: Int {
-    is_rounding(outing, rounding.mark, lap, second, winds)
+    is_rounding(timed, rounding.mark, lap, second, winds)
       == (rounding.from <= second <= rounding.until)
   }
 }

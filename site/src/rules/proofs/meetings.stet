@@ -5,15 +5,15 @@ part of meetings
 pub spec fn is_complete(track: Track, winds: Winds) -> Bool {
   opaque
   (every it in track.roundings {
-    is_rounding_of(it, track.outing, winds)
-      and track.outing.gun * 60 < it.from
+    is_rounding_of(it, track.timed, winds)
+      and track.timed.gun * 60 < it.from
       and it.until <= track.finish * 60
   })
     and (every it: Rounding {
-      if is_rounding_of(it, track.outing, winds) { track.roundings.has(it) }
+      if is_rounding_of(it, track.timed, winds) { track.roundings.has(it) }
     })
     and every mark: Mark, second: Int {
-      if is_at(track.outing, mark, second, winds) {
+      if is_at(track.timed, mark, second, winds) {
         any it in track.roundings { covers(it, mark, second) }
       }
     }
@@ -21,30 +21,28 @@ pub spec fn is_complete(track: Track, winds: Winds) -> Bool {
 
 spec fn has_rounding(
   roundings: [Rounding],
-  outing: Outing,
+  timed: TimedEntry,
   mark: Mark,
   lap: Int,
   winds: Winds,
 ) -> Bool {
-  any it in roundings { it.mark == mark and is_on_lap(it, outing, lap, winds) }
+  any it in roundings { it.mark == mark and is_on_lap(it, timed, lap, winds) }
 }
 
 // A fleet rounds a mark once on each lap.
-proof fn rounding_is_listed(roundings: [Rounding], it: Rounding, outing: Outing, winds: Winds) {
-  require every each in roundings { is_rounding_of(each, outing, winds) }
-  require every lap in 1..=outing.entry.laps {
-    has_rounding(roundings, outing, it.mark, lap, winds)
-  }
+proof fn rounding_is_listed(roundings: [Rounding], it: Rounding, timed: TimedEntry, winds: Winds) {
+  require every each in roundings { is_rounding_of(each, timed, winds) }
+  require every lap in 1..=timed.entry.laps { has_rounding(roundings, timed, it.mark, lap, winds) }
 
-  claim if is_rounding_of(it, outing, winds) { roundings.has(it) }
+  claim if is_rounding_of(it, timed, winds) { roundings.has(it) }
 
-  prove every other in roundings, lap in 1..=outing.entry.laps {
-    if is_rounding_of(it, outing, winds)
+  prove every other in roundings, lap in 1..=timed.entry.laps {
+    if is_rounding_of(it, timed, winds)
         and other.mark == it.mark
-        and is_on_lap(it, outing, lap, winds)
-        and is_on_lap(other, outing, lap, winds) {
-      is_rounding(outing, it.mark, lap, min(it.from, other.from), winds)
-        and is_rounding(outing, it.mark, lap, max(it.until, other.until), winds)
+        and is_on_lap(it, timed, lap, winds)
+        and is_on_lap(other, timed, lap, winds) {
+      is_rounding(timed, it.mark, lap, min(it.from, other.from), winds)
+        and is_rounding(timed, it.mark, lap, max(it.until, other.until), winds)
         and other == it
     }
   }
@@ -64,11 +62,10 @@ proof fn overlaps_are_meetings(meetings: [Meeting], a: Track, b: Track, winds: W
   require is_complete(a, winds),
     is_complete(b, winds),
     lists_overlaps(meetings, a.roundings, b.roundings)
-  claim are_meetings_of(meetings, a.outing, b.outing, winds)
-  claim meetings.is_empty() != meet(a.outing, b.outing, winds)
+  claim are_meetings_of(meetings, a.timed, b.timed, winds)
+  claim meetings.is_empty() != meet(a.timed, b.timed, winds)
 
   if meetings.first() is some(first) {
-    prove is_arrival(first, a.outing, b.outing, winds)
-      or is_arrival(first, b.outing, a.outing, winds)
+    prove is_arrival(first, a.timed, b.timed, winds) or is_arrival(first, b.timed, a.timed, winds)
   }
 }

@@ -1,4 +1,4 @@
-// The page's sentences.
+// The sentences that tell of meetings and near misses.
 import ./rules/clock { time_text }
 import ./rules/meetings { Meeting, Warning }
 import ./rules/near_misses { NearMiss }

@@ -1,4 +1,4 @@
-const lasers = Passage { fleet: :lasers, gun: 780 }
+const lasers = Departure { fleet: :lasers, gun: 780 }
 
 test "a lap of 1.2 miles at 4.8 knots takes the leaders 15 minutes, and the tail 16:40" {
   steady = Winds(:medium)
@@ -37,7 +37,7 @@ test "reckoning agrees with sailing one second at a time" (
     second += 1
   }
 
-  passage = Passage { fleet, gun }
-  expect passage.arrival(boats, cables, winds) == second
-  expect passage.steps_sailed(boats, second, winds) == steps
+  departure = Departure { fleet, gun }
+  expect departure.arrival(boats, cables, winds) == second
+  expect departure.steps_sailed(boats, second, winds) == steps
 }

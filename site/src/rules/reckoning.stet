@@ -7,9 +7,9 @@ import ./wind { Wind, Winds }
 pub const steps_per_cable = 36_000
 
 // A fleet that leaves the line at `gun`, in minutes since midnight.
-pub data Passage { fleet: Fleet, gun: Int }
+pub data Departure { fleet: Fleet, gun: Int }
 
-fn Passage.steps_per_second(self, boats: Boats, wind: Wind) -> Int {
+fn Departure.steps_per_second(self, boats: Boats, wind: Wind) -> Int {
   @fleet.speed(wind) * boats.tenths
 }
 
@@ -33,13 +33,13 @@ spec fn pace(fleet: Fleet, boats: Boats, wind: Wind) -> Int {
 }
 
 // Whether this is the second at which the boats complete that distance.
-pub spec fn Passage.arrives(self, boats: Boats, cables: Int, second: Int, winds: Winds) -> Bool {
+pub spec fn Departure.arrives(self, boats: Boats, cables: Int, second: Int, winds: Winds) -> Bool {
   sailed(@fleet, boats, @gun, second - 1, winds) < cables * 36_000
     and cables * 36_000 <= sailed(@fleet, boats, @gun, second, winds)
 }
 
 // Returns the first second of the day by which these boats have sailed that far.
-pub fn Passage.arrival(self, boats: Boats, cables: Int, winds: Winds) -> Int {
+pub fn Departure.arrival(self, boats: Boats, cables: Int, winds: Winds) -> Int {
   claim if cables > 0 { @arrives(boats, cables, result, winds) }
 
   // However the wind shifts, no boat is expected sooner than a fresh wind could bring it.
@@ -77,7 +77,7 @@ pub fn Passage.arrival(self, boats: Boats, cables: Int, winds: Winds) -> Int {
 }
 
 // Returns the first whole minute by which these boats have sailed that many laps.
-pub fn Passage.lap_end(self, boats: Boats, laps: Int, winds: Winds) -> Int {
+pub fn Departure.lap_end(self, boats: Boats, laps: Int, winds: Winds) -> Int {
   claim if laps > 0 {
     every minute: Int {
       (minute >= result) == (sailed(@fleet, boats, @gun, minute * 60, winds) >= laps * 12 * 36_000)
@@ -99,7 +99,7 @@ pub fn Passage.lap_end(self, boats: Boats, laps: Int, winds: Winds) -> Int {
 }
 
 // Returns how far these boats would have sailed by that second of the day, if they never finished.
-pub fn Passage.steps_sailed(self, boats: Boats, until: Int, winds: Winds) -> Int {
+pub fn Departure.steps_sailed(self, boats: Boats, until: Int, winds: Winds) -> Int {
   var second = @gun * 60, steps = 0, wind = winds.first
   for shift in winds.shifts {
     seconds = max(min(shift.at * 60, until) - second, 0)
@@ -113,14 +113,14 @@ pub fn Passage.steps_sailed(self, boats: Boats, until: Int, winds: Winds) -> Int
 
 // Between one shift and the next, distance is speed times time.
 proof fn sails_steadily(
-  passage: Passage,
+  departure: Departure,
   boats: Boats,
   from: Int,
   seconds: Int,
   passed: Int,
   winds: Winds,
 ) {
-  require from >= passage.gun * 60, seconds >= 0, 0 <= passed <= winds.shifts.size
+  require from >= departure.gun * 60, seconds >= 0, 0 <= passed <= winds.shifts.size
   require passed == 0 or winds.shifts[passed - 1].at * 60 <= from
   require seconds == 0
     or passed == winds.shifts.size
@@ -128,12 +128,12 @@ proof fn sails_steadily(
   decreases seconds
 
   spec wind = if passed == 0 { winds.first } else { winds.shifts[passed - 1].wind }
-  claim sailed(passage.fleet, boats, passage.gun, from + seconds, winds)
-    == sailed(passage.fleet, boats, passage.gun, from, winds)
-      + seconds * pace(passage.fleet, boats, wind)
+  claim sailed(departure.fleet, boats, departure.gun, from + seconds, winds)
+    == sailed(departure.fleet, boats, departure.gun, from, winds)
+      + seconds * pace(departure.fleet, boats, wind)
 
   if seconds > 0 {
-    sails_steadily(passage, boats, from, seconds - 1, passed, winds)
+    sails_steadily(departure, boats, from, seconds - 1, passed, winds)
   }
 }
 
