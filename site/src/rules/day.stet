@@ -6,16 +6,15 @@ import ./clock { Instant, Minute, ExtendedMinute, is_too_soon, last_minute }
 import ./ids { repeats_an_id }
 import ./order { Order }
 import ./outline { Gone, Sailing }
-import ./promises/changes {
-  can_change, ends_after_midnight, gives_notice, is_changed, is_fired, is_retimed,
-  is_held_for_notice, is_timetable, is_wait_in_the_way, cuts_no_notice, may_refuse, corrected_by,
-  has_no_newly_late_start, keeps_to_midnight, waiting_less_keeps_ready, notice_end,
-}
-import ./promises/ends { abandoning_frees_a_place, can_end, is_ended, keeps_ends }
+import ./promises/allowed { can_change, is_wait_in_the_way, may_refuse }
+import ./promises/changes { is_changed, is_fired, is_retimed, waiting_less_keeps_ready }
+import ./promises/ends { abandoning_frees_a_place, can_end, corrected_by, is_ended, keeps_ends }
+import ./promises/midnight { ends_after_midnight, has_no_newly_late_start, keeps_to_midnight }
 import ./promises/next {
-  due_when_ready, first_start_is_first, is_due, is_ready, next_is_waiting, next_race, next_start,
-  stays_ready,
+  due_when_ready, first_start_is_first, is_due, is_ready, is_timetable, next_is_waiting, next_race,
+  next_start, stays_ready,
 }
+import ./promises/notice { cuts_no_notice, gives_notice, is_held_for_notice, notice_end }
 import ./promises/record { changes_laps_in_time, gains_no_lap, had_rests, keeps_gone }
 import ./promises/soundness { has_unique_ids, is_well_formed, sails_each_race_once }
 import ./rearranging { Move, carries_everything, rearrange }

@@ -2,10 +2,10 @@
 import json { Json }
 import ./clock { Instant, Minute, Second, is_too_soon, last_minute, sharp }
 import ./day { Change, Day }
-import ./promises/changes {
-  can_change, cuts_no_notice, gives_notice, is_changed, is_held_for_notice, is_retimed,
-  keeps_to_midnight, may_refuse,
-}
+import ./promises/allowed { can_change, may_refuse }
+import ./promises/changes { is_changed, is_retimed }
+import ./promises/midnight { keeps_to_midnight }
+import ./promises/notice { cuts_no_notice, gives_notice, is_held_for_notice }
 import ./promises/record { changes_laps_in_time, keeps_gone }
 import ./refusal { Refusal }
 import ./wind { Shift }

@@ -3,12 +3,13 @@
 import ./clock { Minute }
 import ./fleets { Fleet }
 import ./outline { Entry, Gone, Laps, Race, Sailing }
-import ./promises/changes { can_shorten, is_shortened }
 import ./promises/ends { can_end, can_extend, is_ended, is_extended }
-import ./promises/record { changes_laps_in_time, gains_no_lap, had_rests }
+import ./promises/record {
+  can_shorten, changes_laps_in_time, gains_no_lap, had_rests, is_shortened,
+}
 import ./promises/soundness { entries_in_race, uses_in_start }
-import ./refusal { Refusal }
 import ./reckoning { Departure }
+import ./refusal { Refusal }
 import ./timetable { finish_after }
 import ./wind { Winds }
 

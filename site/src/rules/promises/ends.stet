@@ -1,16 +1,12 @@
 // When an outcome can be recorded, and what becomes of it. Only claims use this file.
+import ../day { Change }
 import ../order { Order }
-import ../recording { Ending }
 import ../outline { Entry, Gone, Outcome, Sailing }
+import ../recording { Ending }
 import ../timetable { has_finished }
 import ../wind { Winds }
-import ./record { keeps_gone }
+import ./record { gone_place, keeps_gone }
 import ./soundness { entries_in_race, entries_in_start, sails_each_race_once }
-
-spec fn gone_place(gone: [Gone], id: Int) -> (Size, Size)? {
-  turn = try gone.find_where(it => it.start.entries.any(entry => entry.id == id))
-  (turn, try gone[turn].start.entries.find_where(entry => entry.id == id))
-}
 
 pub spec fn has_ended(entry: Entry) -> Bool {
   entry.outcome is some(:finished(_)) | some(:abandoned(_))
@@ -69,6 +65,11 @@ pub spec fn has_new_outcome(before: [Gone], after: [Gone], id: Int, outcome: Out
         }
     }
   }
+}
+
+// The entry whose recorded finish this change may correct.
+pub spec fn corrected_by(change: Change) -> Int? {
+  if change is :mark_ended(asked, :finished, _) { asked.entry.id } else { none }
 }
 
 // Whether each sailing that had ended is just as it was, unless it's a finish that was `corrected`.

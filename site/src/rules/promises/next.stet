@@ -1,9 +1,19 @@
-// Which start is next, and when it's due. Only claims use this file.
+// A day's timetable, which start is next in it, and when that's due. Only claims use this file.
 import ../day { Day }
 import ../outline { Place, Race, Start, has_place }
-import ../timetable { Slot, gone_slots, has_finished, may_go, numbered_starts }
+import ../timetable {
+  Slot, gone_slots, has_finished, is_soonest, lists_every_start, may_go, numbered_starts,
+}
 import ./moves { waiting_start }
 import ./soundness { id_count, uses_in_races }
+
+// Whether these are the day's starts, with each waiting one as early as the rules allow.
+pub spec fn is_timetable(slots: [Slot], day: Day) -> Bool {
+  lists_every_start(slots, day.order.gone, day.order.races)
+    and every at in day.order.gone.size..slots.size {
+      is_soonest(slots[at].start, slots[at].gun, slots[..at], day.hold, day.winds, day.rest)
+    }
+}
 
 // The position of the race that has the next start.
 pub spec fn next_race(day: Day) -> Size? {

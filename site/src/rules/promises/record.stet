@@ -3,6 +3,14 @@ import ../outline { Entry, Gone }
 import ../reckoning { sailed }
 import ../timetable { has_finished }
 import ../wind { Winds }
+import ./amendments { has_more_laps }
+import ./ends { has_ended }
+
+// The turn of the entry's start, and the entry's position in that start.
+pub spec fn gone_place(gone: [Gone], id: Int) -> (Size, Size)? {
+  turn = try gone.find_where(it => it.start.entries.any(entry => entry.id == id))
+  (turn, try gone[turn].start.entries.find_where(entry => entry.id == id))
+}
 
 // Whether each start that had gone still has, in the same race, at its time and with its fleets.
 pub spec fn keeps_gone(before: [Gone], after: [Gone]) -> Bool {
@@ -30,6 +38,23 @@ pub spec fn changes_laps_in_time(before: [Gone], after: [Gone], now: Int, winds:
       laps = after[turn].start.entries[at].laps
       laps == entry.laps or is_short_of(entry, it.gun, min(laps, entry.laps), now, winds)
     }
+  }
+}
+
+pub spec fn can_shorten(gone: [Gone], id: Int, now: Int, winds: Winds) -> Bool {
+  (turn, at) = gone_place(gone, id) else return false
+  entry = gone[turn].start.entries[at]
+  not has_ended(entry)
+    and entry.laps > 1
+    and is_short_of(entry, gone[turn].gun, entry.laps - 1, now, winds)
+}
+
+// Whether that fleet has lost one lap, and all else in the record is as it was.
+pub spec fn is_shortened(before: [Gone], after: [Gone], id: Int) -> Bool {
+  (turn, at) = gone_place(before, id) else return false
+  after.size == before.size and every other, it in before {
+    (after[other].race, after[other].gun) == (it.race, it.gun)
+      and has_more_laps(it.start, after[other].start, at, if other == turn { -1 } else { 0 })
   }
 }
 

@@ -1,6 +1,6 @@
 // What it is for two fleets to meet, and to be warned of it. Only claims use this file.
 import ../course { Mark }
-import ../meetings { Meeting, TimedEntry, Rounding, Warning }
+import ../meetings { Meeting, Rounding, TimedEntry, Warning }
 import ../reckoning { sailed }
 import ../timetable { Slot }
 import ../wind { Winds }
