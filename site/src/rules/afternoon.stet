@@ -12,6 +12,8 @@ import ./promises/soundness {
   uses_in_starts,
 }
 
+part proofs/afternoon
+
 const usual_first_gun = 13 * 60
 
 pub fn usual_order() -> Order {
@@ -73,7 +75,7 @@ pub fn rewound(order: Order) -> Order {
     invariant every id: Int {
       uses_in_races(races, id)
         <= uses_in_races(order.races[..done], id)
-          + soundness.uses_in_record(order.gone, order.races[..done], id)
+          + uses_in_record(order.gone, order.races[..done], id)
     }
 
     invariant races.size == done and every at, it in races {
@@ -90,7 +92,7 @@ pub fn rewound(order: Order) -> Order {
   prove every id: Int {
     if is_well_formed(order) { uses_in_races(races, id) <= id_count(order, id) }
   } by {
-    soundness.each_gone_has_one_race(order.gone, order.races, id)
+    each_gone_has_one_race(order.gone, order.races, id)
   }
 
   Order { races }

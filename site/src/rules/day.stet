@@ -7,24 +7,21 @@ import ./ids { repeats_an_id }
 import ./order { Order }
 import ./outline { Gone, Sailing }
 import ./promises/allowed { can_change, is_wait_in_the_way, may_refuse }
-import ./promises/changes { is_changed, is_fired, is_retimed, waiting_less_keeps_ready }
-import ./promises/ends { abandoning_frees_a_place, can_end, corrected_by, is_ended, keeps_ends }
-import ./promises/midnight { ends_after_midnight, has_no_newly_late_start, keeps_to_midnight }
-import ./promises/next {
-  due_when_ready, first_start_is_first, is_due, is_ready, is_timetable, next_is_waiting, next_race,
-  next_start, stays_ready,
-}
+import ./promises/changes { is_changed, is_fired, is_retimed }
+import ./promises/ends { can_end, corrected_by, is_ended, keeps_ends }
+import ./promises/midnight { keeps_to_midnight }
+import ./promises/next { is_due, is_ready, is_timetable, next_race, next_start }
 import ./promises/notice { cuts_no_notice, gives_notice, is_held_for_notice, notice_end }
-import ./promises/record { changes_laps_in_time, gains_no_lap, had_rests, keeps_gone }
+import ./promises/record { changes_laps_in_time, gains_no_lap, had_rests, keeps_gone, keeps_rests }
 import ./promises/soundness { has_unique_ids, is_well_formed, sails_each_race_once }
 import ./rearranging { Move, carries_everything, rearrange }
 import ./recording { Ending, record_end, record_still_racing, refuse_rewriting, shorten }
 import ./refusal { Refusal }
-import ./rests { a_due_gun_keeps_rests, a_new_wind_keeps_rests, were_rested }
+import ./rests { were_rested }
 import ./timetable { Rest, Slot, gone_slots, is_well_timed, resting_fleet, schedule, usual_rest }
 import ./wind { Wind, Winds }
 
-part safeguards
+part safeguards, proofs/day
 
 // How far one press puts the next gun back, or brings it forward again.
 const postponement_minutes = 5
@@ -108,6 +105,7 @@ pub fn Day.apply(edit self, change: Change, instant: Instant) {
   claim if succeeds and change is not :mark_gone(_, _) { gives_notice(old self, self, instant) }
   claim if succeeds { keeps_to_midnight(change, old self, self, instant) }
   claim keeps_gone(old @order.gone, @order.gone)
+  claim keeps_rests(old self, self)
   claim gains_no_lap(old @order.gone, @order.gone)
   claim changes_laps_in_time(old @order.gone, @order.gone, instant.minute, old @winds)
   claim if succeeds and change is :move(move) { carries_everything(move, old @order, @order) }
@@ -120,6 +118,7 @@ pub fn Day.apply(edit self, change: Change, instant: Instant) {
   claim if change is :set_rest(_) { succeeds and cuts_no_notice(old self, self, instant) }
 
   self = @after(change, instant)
+  proof a_change_keeps_rests(change, old self, self, instant)
 }
 
 // Returns the day as the change would leave it, or fails with a Refusal.

@@ -8,6 +8,8 @@ import ./promises/soundness {
 }
 import ./refusal { Refusal }
 
+part proofs/order
+
 pub data Order is Json { gone: List<Gone> = [], races: List<Race> }
 
 pub fn Order.race_position(self, number: Int) -> Size {
@@ -94,15 +96,6 @@ fn counted_fleets(start: Start) -> List<Fleet> {
   }
 
   start.entries.filter(entry => not entry.is_abandoned()).map(entry => entry.fleet)
-}
-
-proof fn fleets_add_up(starts: [Start]) {
-  spec fleets = starts.flat_map(counted_fleets)
-  claim every fleet: Fleet {
-    fleets.count(it => it == fleet) == starts.sum(start => entries_in_start(fleet, start))
-  }
-
-  if starts.size > 0 { fleets_add_up(starts[..starts.size - 1]) }
 }
 
 // A race takes no more starts once a later one has begun.

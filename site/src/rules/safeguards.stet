@@ -2,6 +2,8 @@
 // notice, and then the change is refused if it takes the afternoon too far past midnight.
 part of day
 
+import ./promises/midnight { ends_after_midnight, has_no_newly_late_start }
+
 // How far a hold on the next gun can reach, which matters only in the day's last five minutes.
 type Reach =
   // Until 23:59. If that's too soon for a fleet that's new to the next gun, the change is refused.

@@ -1,13 +1,13 @@
 // All that each change does to a day. Only claims use this file.
 import ../clock { Instant, is_too_soon }
 import ../day { Change, Day }
-import ../timetable { Rest, Slot, has_finished }
+import ../timetable { Slot }
 import ../wind { is_shifted }
-import ./allowed { can_change, is_wait_in_the_way }
+import ./allowed { is_wait_in_the_way }
 import ./amendments { is_amended, is_fleet_added }
 import ./ends { is_ended, is_extended }
 import ./moves { are_same_races, is_moved }
-import ./next { is_due, is_ready, next_is_waiting, next_race, next_start }
+import ./next { is_due, next_race, next_start }
 import ./notice { notice_end }
 import ./record { is_shortened }
 
@@ -99,37 +99,4 @@ pub spec fn is_fired(before: Day, after: Day, asked: Slot, gun: Int) -> Bool {
     and every at, it in before.order.races {
       after.order.races[at].starts == it.starts[if at == position { 1 } else { 0 }..]
     }
-}
-
-pub proof fn waiting_less_keeps_ready(before: Day, after: Day, instant: Instant) {
-  require is_changed(:bring_forward, before, after, instant)
-  claim next_start(before) is some(was)
-    and next_start(after) is some(next)
-    and next.entries == was.entries
-    and next.gap == if is_wait_in_the_way(before, instant) { was.gap - 5 } else { was.gap }
-  claim every minute: Int { is_ready(after, minute) == is_ready(before, minute) }
-
-  next_is_waiting(before)
-  prove next_race(after) == next_race(before)
-}
-
-// A start that has gone keeps whichever length of rest it had, through any later change.
-pub proof fn a_change_keeps_rests(
-  change: Change,
-  before: Day,
-  after: Day,
-  instant: Instant,
-  rest: Rest,
-) {
-  require can_change(change, before, instant), is_changed(change, before, after, instant)
-  claim every later in 0..before.order.gone.size, earlier in 0..later {
-    if had_rest(before, earlier, later, rest) { had_rest(after, earlier, later, rest) }
-  }
-}
-
-spec fn had_rest(day: Day, earlier: Int, later: Int, rest: Rest) -> Bool {
-  (first, second) = (day.order.gone[earlier], day.order.gone[later])
-  every entry in first.start.entries, again in second.start.entries {
-    entry.fleet != again.fleet or has_finished(entry, first.gun, second.gun - rest, day.winds)
-  }
 }

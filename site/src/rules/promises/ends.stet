@@ -1,12 +1,10 @@
 // When an outcome can be recorded, and what becomes of it. Only claims use this file.
 import ../day { Change }
-import ../order { Order }
 import ../outline { Entry, Gone, Outcome, Sailing }
 import ../recording { Ending }
 import ../timetable { has_finished }
 import ../wind { Winds }
 import ./record { gone_place, keeps_gone }
-import ./soundness { entries_in_race, entries_in_start, sails_each_race_once }
 
 pub spec fn has_ended(entry: Entry) -> Bool {
   entry.outcome is some(:finished(_)) | some(:abandoned(_))
@@ -80,31 +78,5 @@ pub spec fn keeps_ends(before: [Gone], after: [Gone], corrected: Int?) -> Bool {
         or after[turn].start.entries[at] == entry
         or (entry.id == corrected and entry.outcome is some(:finished(_)))
     }
-  }
-}
-
-// The abandoned sailing was the fleet's only one in its race, so a resail can't be a second.
-pub proof fn abandoning_frees_a_place(
-  before: Order,
-  after: [Gone],
-  asked: Sailing,
-  minute: Int,
-  now: Int,
-) {
-  require sails_each_race_once(before.gone, before.races)
-  require can_end(before.gone, asked, :abandoned, minute, now)
-  require is_ended(before.gone, after, asked.entry.id, :abandoned, minute)
-  claim every race in before.races {
-    race.number != asked.race or entries_in_race(asked.entry.fleet, race, after) == 0
-  }
-
-  (turn, at) = gone_place(before.gone, asked.entry.id) else return
-  fleet = asked.entry.fleet
-  prove entries_in_start(fleet, after[turn].start)
-    == entries_in_start(fleet, before.gone[turn].start) - 1
-  prove after[..turn] == before.gone[..turn], after[turn + 1..] == before.gone[turn + 1..]
-  prove every race in before.races {
-    race.number != asked.race
-      or entries_in_race(fleet, race, after) == entries_in_race(fleet, race, before.gone) - 1
   }
 }

@@ -1,11 +1,7 @@
 // A day's timetable, which start is next in it, and when that's due. Only claims use this file.
 import ../day { Day }
-import ../outline { Place, Race, Start, has_place }
-import ../timetable {
-  Slot, gone_slots, has_finished, is_soonest, lists_every_start, may_go, numbered_starts,
-}
-import ./moves { waiting_start }
-import ./soundness { id_count, uses_in_races }
+import ../outline { Start }
+import ../timetable { Slot, gone_slots, is_soonest, lists_every_start, may_go }
 
 // Whether these are the day's starts, with each waiting one as early as the rules allow.
 pub spec fn is_timetable(slots: [Slot], day: Day) -> Bool {
@@ -34,50 +30,9 @@ pub spec fn is_due(day: Day, minute: Int) -> Bool {
     and may_go(start, minute, gone_slots(day.order.gone), day.hold, day.winds, day.rest)
 }
 
-pub proof fn first_start_is_first(races: [Race]) {
-  claim races.flat_map(numbered_starts).first()
-    == match races.find_where(race => race.starts.size > 0) {
-      some(position) => some((races[position].number, races[position].starts[0]))
-      none => none
-    }
-
-  if races.size > 0 { first_start_is_first(races[..races.size - 1]) }
-}
-
-// Ids are unique, so the next start's id finds that start, and none that has gone.
-pub proof fn next_is_waiting(day: Day) {
-  claim if next_race(day) is some(race) and next_start(day) is some(next) {
-    waiting_start(day.order, next.id) == Place { race, start: 0 }
-  }
-
-  if next_race(day) is some(race) and next_start(day) is some(next) {
-    prove has_place(day.order.races, Place { race, start: 0 })
-    prove id_count(day.order, next.id) <= 1 <= uses_in_races(day.order.races, next.id)
-  }
-}
-
 // Whether the next start could go at this minute, if it had no hold and no extra wait.
 pub spec fn is_ready(day: Day, minute: Int) -> Bool {
   opaque
   next_start(day) is some(next)
     and may_go(next, minute + next.gap, gone_slots(day.order.gone), minute, day.winds, day.rest)
-}
-
-pub proof fn due_when_ready(day: Day) {
-  claim if next_start(day) is some(next) {
-    every minute: Int {
-      is_due(day, minute) == (minute >= day.hold and is_ready(day, minute - next.gap))
-    }
-  }
-}
-
-pub proof fn stays_ready(day: Day, from: Int, until: Int) {
-  require from <= until
-  claim if is_ready(day, from) { is_ready(day, until) }
-
-  prove every slot in gone_slots(day.order.gone), entry in slot.start.entries {
-    if has_finished(entry, slot.gun, from - day.rest, day.winds) {
-      has_finished(entry, slot.gun, until - day.rest, day.winds)
-    }
-  }
 }

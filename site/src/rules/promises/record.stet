@@ -1,7 +1,8 @@
 // What may happen to the record of starts that have gone. Only claims use this file.
+import ../day { Day }
 import ../outline { Entry, Gone }
 import ../reckoning { sailed }
-import ../timetable { has_finished }
+import ../timetable { Rest, has_finished }
 import ../wind { Winds }
 import ./amendments { has_more_laps }
 import ./ends { has_ended }
@@ -75,4 +76,19 @@ pub spec fn had_room(earlier: Gone, later: Gone, winds: Winds) -> Bool {
     and every entry in earlier.start.entries, again in later.start.entries {
       entry.fleet != again.fleet or has_finished(entry, earlier.gun, later.gun - 5, winds)
     }
+}
+
+// Whether each start that had gone keeps whichever length of rest it had.
+pub spec fn keeps_rests(before: Day, after: Day) -> Bool {
+  opaque
+  every later in 0..before.order.gone.size, earlier in 0..later, rest: Rest {
+    if had_rest(before, earlier, later, rest) { had_rest(after, earlier, later, rest) }
+  }
+}
+
+spec fn had_rest(day: Day, earlier: Int, later: Int, rest: Rest) -> Bool {
+  (first, second) = (day.order.gone[earlier], day.order.gone[later])
+  every entry in first.start.entries, again in second.start.entries {
+    entry.fleet != again.fleet or has_finished(entry, first.gun, second.gun - rest, day.winds)
+  }
 }
