@@ -47,14 +47,3 @@ button:focus-visible { outline: 3px solid #1d7ff0; outline-offset: 2px; }
 button.primary { background: var(--signal); }
 
 dialog.confirm p { color: var(--ink); }
-
-/* In the middle of a phone, a yes would lie over the dock, where a double tap could hit it. */
-dialog.confirm:not(.gun-question) { margin-top: clamp(0.5rem, 100dvh - 36rem, 8rem); }
-
-@media (min-width: 35rem) and (height < 36rem) {
-  dialog.confirm:not(.gun-question) {
-    max-width: calc(100vw - 9rem);
-    max-height: calc(100dvh - 1rem);
-    margin-left: 0.5rem;
-  }
-}

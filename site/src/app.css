@@ -58,3 +58,16 @@ main { overflow: auto; }
     background: var(--sand);
   }
 }
+
+/* The dock's buttons open these. In the middle of a phone, a yes would lie over the dock, where a
+   double tap could hit it. */
+.dock-questions { display: contents; }
+.dock-questions :global(dialog) { margin-top: clamp(0.5rem, 100dvh - 36rem, 8rem); }
+
+@media (min-width: 35rem) and (height < 36rem) {
+  .dock-questions :global(dialog) {
+    max-width: calc(100vw - 9rem);
+    max-height: calc(100dvh - 1rem);
+    margin-left: 0.5rem;
+  }
+}

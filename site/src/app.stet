@@ -59,7 +59,9 @@ view Page() {
     <div class="trouble"><Unsaved/></div>
     <div class="moves"><Dock/></div>
     <GunQuestion/>
-    <EndQuestion/>
-    <dialog.ConfirmDialog/>
+    <div class="dock-questions">
+      <EndQuestion/>
+      <dialog.ConfirmDialog/>
+    </div>
   </div>
 }

@@ -1,38 +1,32 @@
 // The question that Finished and Abandon ask.
-import widgets/dialog
 import ./desk/desk
 import ./rules/clock { time_text }
-import ./rules/recording { Ending, earliest_end }
 import ./rules/outline { Sailing }
+import ./rules/recording { Ending, earliest_end }
+import ./time_question { QuestionDialog, time_question }
 import ./time_setter { TimeSetter }
 
-type State = asking(Sailing, Ending, minute: Int) | agreed(Ending, minute: Int) | declined
-
-var state = State.declined
+live question = time_question<(Sailing, Ending), Ending>()
 
 // Returns the ending and the time that she says yes to, if she does.
 pub fn ask_when_ended(sailing: Sailing, ending: Ending) -> (Ending, Int)? {
-  @state = :asking(sailing, ending, sailing.entry.ended_at() else desk.now)
-  await until @state is not :asking(_, _, _)
-  if @state is :agreed(chosen, minute) { (chosen, minute) } else { none }
+  await @question.ask((sailing, ending), sailing.entry.ended_at() else desk.now)
 }
 
 pub view EndQuestion() {
-  :asking(sailing, ending, minute) = @state else return
-  question = "{sailing.entry.fleet.label} {ending.name} at {time_text(minute)}?"
+  (sailing, ending) = @question.subject else return
 
-  <dialog.AlertDialog
-    class="confirm end-question"
-    aria-label={question}
-    on.close={@state = :declined}
+  <QuestionDialog
+    class="end-question"
+    title="{sailing.entry.fleet.label} {ending.name} at {time_text(@question.minute)}?"
+    on.decline={@question.answer(none)}
   >
-    <h2>{question}</h2>
     // If the clock was put back behind a recorded finish, one press brings that back to now.
     <TimeSetter
       label="The time that it ended"
-      minute={minute}
+      minute={@question.minute}
       earliest={earliest_end(sailing, ending)}
-      on.set={@state = :asking(sailing, ending, min(value, desk.now))}
+      on.set={@question.set_time(min(value, desk.now))}
     />
     <p>
       if ending == :finished {
@@ -41,16 +35,13 @@ pub view EndQuestion() {
         "A resail is a start of their own, at the end of Race {sailing.race}."
       }
     </p>
-    <footer>
-      <button autofocus on.click={@state = :declined}>"Not yet"</button>
-      <button class="primary" on.click={@state = :agreed(ending, minute)}>
+    view yeses() {
+      <button class="primary" on.click={@question.answer(ending)}>
         if ending == :finished { "Yes, finished" } else { "Yes, abandon" }
       </button>
       if ending == :abandoned {
-        <button class="primary" on.click={@state = :agreed(:resailed, minute)}>
-          "Abandon and resail"
-        </button>
+        <button class="primary" on.click={@question.answer(:resailed)}>"Abandon and resail"</button>
       }
-    </footer>
-  </dialog.AlertDialog>
+    }
+  </QuestionDialog>
 }
