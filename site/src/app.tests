@@ -2,16 +2,33 @@
 // The times and meetings in the page tests were worked out apart from the page's own code.
 import json
 import test_tabs { BoundingBox, css, open_tab, wait }
-import ./helpers { choose, empty_tab, fire_guns, line, next_gun, outline, press, put_clock_on }
+import ./helpers {
+  choose, empty_tab, fire_guns, line, next_gun, outline, press, put_clock_on, sentences,
+}
+import ./meeting_sentences { near_miss_text, warning_text }
 import ./rules/afternoon { sample_day }
 import ./rules/clock { sharp, time_text }
 import ./rules/logbook { DeviceTime, Logbook }
 import ./rules/meetings { find_warnings, warnings_left }
 import ./rules/near_misses { find_near_misses }
 import ./rules/samples { RandomStep, afternoon_after }
-import ./meeting_sentences { near_miss_text, warning_text }
 
 with test_tabs
+
+test "the example in README.md runs as shown" {
+  sentence = "The Fireballs are likely to reach the leeward mark amid the Toppers at 13:27."
+  tab = open_tab("/")
+  expect tab.is_visible("4 warnings") and sentences(tab)[0] == sentence
+  choose(tab, "fleet-121")
+  expect tab.texts(css("[data-button=remove_lap] > :not(svg)")) == ["Drop a lap", "−2 warnings"]
+
+  press(tab, "remove_lap")
+  expect line(tab, "fleet-121") == "Fireballs 1 lap 13:05 – 13:19"
+  expect tab.is_visible("2 warnings") and not sentences(tab).has(sentence)
+
+  tab.click("Undo")
+  expect sentences(tab)[0] == sentence
+}
 
 // The timetable and the warnings are proved, so this takes them as right, and checks what's drawn.
 test "any afternoon is drawn with all of its fleets, and all of its sentences" (
