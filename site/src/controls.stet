@@ -3,8 +3,8 @@ import ./lines { Branch }
 import ./menus { Menu }
 import ./rules/advice { longer_wait }
 import ./rules/day { Change, Day }
-import ./rules/recording { Ending, find_sailing }
 import ./rules/outline { Sailing }
+import ./rules/recording { Ending, find_sailing }
 
 pub table Button | label: Str {
   earlier        | "Earlier"

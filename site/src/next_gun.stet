@@ -1,8 +1,8 @@
 // The next start, to postpone or to mark as gone.
 import icons { Icon }
+import ./change_phrases { fleets_text }
 import ./desk/desk
 import ./gun_question { ask_when_gone }
-import ./change_phrases { fleets_text }
 import ./rules/clock { length_text, time_text }
 import ./rules/timetable { Slot }
 

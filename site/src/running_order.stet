@@ -5,9 +5,9 @@ import extra/viewers/trees
 import ./desk/desk
 import ./desk/selection
 import ./lines { Line, branches_within }
+import ./meeting_sentences { near_miss_text, warning_text }
 import ./rules/clock { time_text }
 import ./rules/fleets { Fleet }
-import ./meeting_sentences { near_miss_text, warning_text }
 
 fn item_of(line: Line) -> trees.Item {
   trees.Item { id: line.branch.id(), label: line.title, starts_open: line.fleet is none }

@@ -1,6 +1,6 @@
 // The race officer's desk: what follows from the saved day, and the changes that she makes to it.
-import ../lines { branches_within, lines_of }
 import ../change_phrases { report_text }
+import ../lines { branches_within, lines_of }
 import ../rules/advice { Preview, likely_end, outlook_of, preview }
 import ../rules/afternoon { rewound, usual_order }
 import ../rules/clock { Minute }

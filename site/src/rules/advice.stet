@@ -2,8 +2,8 @@
 import ./clock { Instant, Minute }
 import ./day { Change, Day }
 import ./meetings { find_warnings, warnings_left }
-import ./recording { Ending }
 import ./outline { Race, Sailing }
+import ./recording { Ending }
 import ./refusal { Refusal }
 
 // What matters about a day at a glance. `finish` is when its last boat is in, if any goes out.

@@ -2,7 +2,7 @@
 // safeguards.stet says which changes then hold the next gun, and which of them midnight limits.
 import json { Json }
 import ./amending { Amendment, add_fleet, amend }
-import ./clock { Instant, Minute, ExtendedMinute, is_too_soon, last_minute }
+import ./clock { ExtendedMinute, Instant, Minute, is_too_soon, last_minute }
 import ./ids { repeats_an_id }
 import ./order { Order }
 import ./outline { Gone, Sailing }

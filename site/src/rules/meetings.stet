@@ -5,7 +5,7 @@ import ./fleets { Fleet }
 import ./outline { Entry }
 import ./promises/warnings {
   are_meetings_of, covers, describes, is_arrival, is_at, is_in_order, is_on_lap, is_past,
-  is_remainder_of, listed, is_rounding, is_rounding_of, meet, timed_entries, warns_of_every_meeting,
+  is_remainder_of, is_rounding, is_rounding_of, listed, meet, timed_entries, warns_of_every_meeting,
 }
 import ./reckoning { Departure, sails_onward, tail_is_behind }
 import ./timetable { Slot, is_round }
@@ -127,13 +127,16 @@ fn rounding_of(timed: TimedEntry, mark: Mark, lap: Int, winds: Winds) -> Roundin
     sails_onward(fleet, :tail, timed.gun, until, second - 1, winds)
   }
 
-  // The last boat is never ahead of the leaders.
-  prove from <= until by { tail_is_behind(fleet, timed.gun, until, winds) }
+  prove from <= until by {
+    // The last boat is never ahead of the leaders.
+    tail_is_behind(fleet, timed.gun, until, winds)
+  }
 
   // It rounds every mark before it finishes.
   prove every minute: Int {
     if is_round(timed.entry, timed.gun, minute, winds) { until <= minute * 60 }
   } by {
+    // It would otherwise have to sail backward.
     sails_onward(fleet, :tail, timed.gun, minute * 60, until - 1, winds)
   }
 

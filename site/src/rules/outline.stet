@@ -1,6 +1,6 @@
 // The branches of a running order: races hold starts, which hold fleets, which sail laps.
 import json { Json }
-import ./clock { Minute, ExtendedMinute }
+import ./clock { ExtendedMinute, Minute }
 import ./fleets { Fleet }
 
 pub const most_laps = 4

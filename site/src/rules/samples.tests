@@ -5,9 +5,9 @@ import ./day { Change, Day }
 import ./fleets { Fleet }
 import ./logbook { Logbook }
 import ./order { Order }
-import ./recording { Ending, find_sailing }
 import ./outline { Entry, Gone, Race, Start }
 import ./rearranging { Way }
+import ./recording { Ending, find_sailing }
 import ./timetable { rest_lengths }
 import ./wind { Wind }
 
